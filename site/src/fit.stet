@@ -1,0 +1,94 @@
+// What a worker observes, and what it means for a recorded stem to fit that.
+import ./plot { Diameter, Point, Quadrat, Stem, Tag }
+import ./species { Species }
+
+// A trunk near a line of stakes may have been mapped on the other side of it.
+pub const quadrat_margin = 200
+
+// The crew's tapes are 30 m long.
+pub type Distance = Int where 1 <= it <= 3_000
+
+pub type TapeError = Int where 0 <= it <= 100
+pub type DiameterError = Int where 0 <= it <= 30
+pub type GrowthPercent = Int where 0 <= it <= 300
+
+pub data Tolerances {
+  // This covers the error in the register's map as well as the tape's own.
+  tape: TapeError = 30,
+  diameter: DiameterError = 5,
+  // The growth to allow for, as a share of each species' `most_growth`.
+  growth_percent: GrowthPercent = 100,
+  allows_lookalikes: Bool = true,
+}
+
+// What's known of a neighbor. A tag says all that there is to say.
+pub type Identity = tagged(Tag) | untagged(species: Species?, diameter: Diameter?)
+
+// The distance is from the middle of one trunk to the middle of the other.
+pub data Neighbor { distance: Distance, identity: Identity }
+
+// The trunk that has lost its tag.
+pub data Trunk {
+  diameter: Diameter,
+  species: Species? = none,
+  quadrat: Quadrat? = none,
+  neighbors: List<Neighbor> = [],
+}
+
+pub fn Tolerances.most_growth(self, species: Species) -> Int {
+  Int(species.most_growth) * @growth_percent / 100
+}
+
+pub fn Tolerances.fits_diameter(self, stem: Stem, measured: Diameter) -> Bool {
+  // A tree that hasn't grown still fits, and one can only seem to shrink by the measuring error.
+  claim if measured == stem.diameter { result }
+  claim if result { stem.diameter <= measured + @diameter }
+
+  growth = measured - stem.diameter
+  growth >= -@diameter and growth <= @most_growth(stem.species) + @diameter
+}
+
+pub fn Tolerances.fits_species(self, stem: Stem, guess: Species?) -> Bool {
+  claim if guess is none or guess == stem.species { result }
+
+  likely = guess else return true
+  likely == stem.species or (@allows_lookalikes and likely.look == stem.species.look)
+}
+
+pub fn Tolerances.fits_tape(self, from: Point, to: Point, taped: Distance) -> Bool {
+  // Comparing squares gives the same answer as comparing lengths.
+  claim every length in 0..=2 * plot.width {
+    if length * length == from.squared_distance(to) { result == ((taped - length).abs() <= @tape) }
+  }
+
+  (shortest, longest) = (max(taped - @tape, 0), taped + @tape)
+  shortest * shortest <= from.squared_distance(to) <= longest * longest
+}
+
+fn fits_quadrat(stem: Stem, quadrat: Quadrat?) -> Bool {
+  corner = quadrat?.corner() else return true
+  reach = plot.quadrat_side + quadrat_margin
+  (east, north) = (stem.at.x - corner.x, stem.at.y - corner.y)
+  min(east, north) >= -quadrat_margin and max(east, north) <= reach
+}
+
+// Whether the stem could be the trunk, leaving its neighbors aside.
+pub fn Tolerances.fits_trunk(self, stem: Stem, trunk: Trunk) -> Bool {
+  @fits_diameter(stem, trunk.diameter)
+    and @fits_species(stem, trunk.species)
+    and fits_quadrat(stem, trunk.quadrat)
+}
+
+// Whether the stem could be this neighbor of a trunk that stands at `from`.
+pub fn Tolerances.fits_neighbor(self, from: Point, stem: Stem, neighbor: Neighbor) -> Bool {
+  // A tag that was read is never taken for another.
+  claim if result and neighbor.identity is :tagged(read_tag) { stem.tag == read_tag }
+
+  if not @fits_tape(from, stem.at, neighbor.distance) { return false }
+  match neighbor.identity {
+    :tagged(tag) => stem.tag == tag
+    :untagged(guess, none) => @fits_species(stem, guess)
+    :untagged(guess, some(measured)) =>
+      @fits_species(stem, guess) and @fits_diameter(stem, measured)
+  }
+}
