@@ -1,0 +1,112 @@
+// Searches the register for the stems that an untagged trunk could be.
+import ./fit { Neighbor, Tolerances, Trunk }
+import ./pairing
+import ./plot { Stem, Tag }
+
+// `neighbors` has the stem that each of the trunk's neighbors would be, in the same order.
+pub data Candidate { stem: Stem, neighbors: List<Stem> }
+
+// Each observed neighbor is matched to a recorded stem that fits it. No two share a stem, and none
+// is matched to the trunk's own.
+spec fn is_arrangement(
+  stem: Stem,
+  matched: [Stem],
+  register: [Stem],
+  trunk: Trunk,
+  tolerances: Tolerances,
+) -> Bool {
+  matched.size == trunk.neighbors.size and every i in 0..matched.size {
+    register.has(matched[i])
+      and tolerances.fits_neighbor(stem.at, matched[i], trunk.neighbors[i])
+      and matched[i].tag != stem.tag
+      and every j in 0..i { matched[j].tag != matched[i].tag }
+  }
+}
+
+// Returns the candidates, with the closest fit first.
+pub fn search(
+  register: [Stem],
+  found: Set<Tag>,
+  trunk: Trunk,
+  tolerances: Tolerances,
+) -> List<Candidate> {
+  // A tree that was already found in this census is never offered.
+  claim every offered in result { not found.has(offered.stem.tag) }
+
+  // What's offered is a recorded stem that fits all that was measured.
+  claim every offered in result {
+    register.has(offered.stem)
+      and tolerances.fits_trunk(offered.stem, trunk)
+      and is_arrangement(offered.stem, offered.neighbors, register, trunk, tolerances)
+  }
+
+  // No stem that fits is overlooked, so an empty answer means that nothing does.
+  claim every stem in register {
+    every matched: List<Stem> {
+      if not found.has(stem.tag)
+          and tolerances.fits_trunk(stem, trunk)
+          and is_arrangement(stem, matched, register, trunk, tolerances) {
+        any offered in result { offered.stem == stem }
+      }
+    }
+  }
+
+  var candidates = List<Candidate>()
+  for stem in register {
+    if not tolerances.fits_trunk(stem, trunk) or found.has(stem.tag) { continue }
+    neighbors = arrange(stem, register, trunk, tolerances) else continue
+    candidates.push(Candidate { stem, neighbors })
+  }
+
+  candidates.sort_by(candidate => candidate.misfit(trunk))
+  candidates
+}
+
+// Matches the trunk's neighbors to recorded stems, supposing that the trunk is `stem`.
+fn arrange(stem: Stem, register: [Stem], trunk: Trunk, tolerances: Tolerances) -> List<Stem>? {
+  claim if result is some(matched) { is_arrangement(stem, matched, register, trunk, tolerances) }
+  claim if result is none {
+    every matched: List<Stem> {
+      not is_arrangement(stem, matched, register, trunk, tolerances)
+    }
+  }
+
+  options = trunk.neighbors.map(neighbor => options_for(neighbor, stem, register, tolerances))
+  prove every matched: List<Stem> {
+    if is_arrangement(stem, matched, register, trunk, tolerances) {
+      pairing.is_pairing(matched, options, options.size, [stem.tag])
+    }
+  }
+
+  pairing.pair_off(options, options.size, [stem.tag])
+}
+
+// The stems that a neighbor of `center` could be, starting with the nearest to the tape's reading.
+fn options_for(
+  neighbor: Neighbor,
+  center: Stem,
+  register: [Stem],
+  tolerances: Tolerances,
+) -> List<Stem> {
+  claim every stem: Stem {
+    result.has(stem) == (register.has(stem) and tolerances.fits_neighbor(center.at, stem, neighbor))
+  }
+
+  register
+    .filter(stem => tolerances.fits_neighbor(center.at, stem, neighbor))
+    .sorted_by(stem => (center.at.distance(stem.at) - neighbor.distance).abs())
+}
+
+// This only puts candidates in order, and never rules one out. A tape that's 10 cm out weighs as
+// much as growth that's 1 cm from the species' middling growth, or as a look-alike species.
+fn Candidate.misfit(self, trunk: Trunk) -> Int {
+  odd_growth = trunk.diameter - @stem.diameter - @stem.species.most_growth / 2
+  var total = odd_growth * odd_growth
+  if trunk.species is some(likely) and likely != @stem.species { total += 100 }
+  for i, neighbor in trunk.neighbors {
+    tape_error = neighbor.distance - @stem.at.distance(@neighbors[i].at)
+    total += tape_error * tape_error
+  }
+
+  total
+}
