@@ -1,0 +1,106 @@
+// The field sheet, as it's typed, and how it's read. A line that's unfinished or mistaken is left
+// out of the search, so that a slip of the finger isn't taken for a new tree.
+import ./fit { Distance, Identity, Neighbor, Trunk }
+import ./forest
+import ./plot { Diameter }
+import ./species { Species }
+
+const letters: List<Text> = ["A", "B", "C", "D", "E", "F", "G", "H"]
+
+// One neighbor. It keeps its letter when another is removed.
+pub data Line {
+  key letter: Text,
+  distance: Text = "",
+  tag: Text = "",
+  species: Species? = none,
+  diameter: Text = "",
+}
+
+pub data Sheet {
+  diameter: Text = "",
+  species: Species? = none,
+  quadrat: Text = "",
+  lines: List<Line> = [],
+}
+
+// `letters` has the letter of each of the trunk's neighbors, and `left_out` has the other lines'.
+pub data Reading { trunk: Trunk, letters: List<Text>, left_out: List<Text> }
+
+pub table Problem | message: Str {
+  no_distance     | "Enter the distance, and this neighbor will count."
+  bad_distance    | "The distance has to be from 0.01 to 30 m, to the centimeter."
+  bad_diameter    | "The diameter has to be from 0.1 to 300 cm, to the millimeter."
+  unknown_tag     | "The register has no such tag."
+  repeated_tag    | "Another neighbor already has that tag."
+}
+
+pub fn Sheet.is_full(self) -> Bool { @lines.size >= letters.size }
+
+// Adds a blank line and returns its position, unless the sheet is full.
+pub fn Sheet.add_line(edit self) -> Size? {
+  letter = try letters.first_where(free => @lines.all(line => line.letter != free))
+  @lines.push(Line { letter })
+  @lines.size - 1
+}
+
+// There's nothing to search for until the trunk has a diameter.
+pub fn Sheet.reading(self) -> Reading? {
+  diameter = try read_diameter(@diameter)
+  quadrat = plot.quadrats.first_where(square => square.name() == @quadrat)
+  trunk = Trunk { diameter, species: @species, quadrat }
+  var reading = Reading { trunk, letters: [], left_out: [] }
+  for position, line in @lines {
+    neighbor = @neighbor_at(position) catch _ {
+      reading.left_out.push(line.letter)
+      continue
+    }
+
+    reading.trunk.neighbors.push(neighbor)
+    reading.letters.push(line.letter)
+  }
+
+  reading
+}
+
+pub fn Sheet.problem_at(self, position: Size) -> Problem? {
+  _ = @neighbor_at(position) catch problem { return problem }
+  none
+}
+
+fn Sheet.neighbor_at(self, position: Size) -> Neighbor {
+  line = @lines[position]
+  identity = line.identity()
+  if identity is :tagged(tag)
+      and @lines[..position].any(above => above.tag.trim().to_int() == Int(tag)) {
+    fail Problem.repeated_tag
+  }
+
+  if line.distance.is_blank() { fail Problem.no_distance }
+  Neighbor { distance: read_distance(line.distance) else fail Problem.bad_distance, identity }
+}
+
+fn Line.identity(self) -> Identity {
+  if not @tag.is_blank() {
+    number = @tag.trim().to_int() else fail Problem.unknown_tag
+    return :tagged(forest.stem_with(number)?.tag else fail Problem.unknown_tag)
+  }
+
+  if @diameter.is_blank() { return :untagged(@species, none) }
+  :untagged(@species, read_diameter(@diameter) else fail Problem.bad_diameter)
+}
+
+type Tenths = Decimal(1)
+type Hundredths = Decimal(2)
+
+// Reads centimeters, and gives millimeters.
+pub fn read_diameter(text: Str) -> Diameter? {
+  Diameter.of((try Tenths.read(with_point(text))).units)
+}
+
+// Reads meters, and gives centimeters.
+fn read_distance(text: Str) -> Distance? {
+  Distance.of((try Hundredths.read(with_point(text))).units)
+}
+
+// Many phones' number pads have a comma and no point.
+fn with_point(text: Str) -> Text { text.trim().replace(",", ".") }

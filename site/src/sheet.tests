@@ -1,0 +1,46 @@
+import ./samples { tagged, untagged }
+
+expect ["23.4", " 23,4 ", "23.40"].all(text => read_diameter(text) == 234)
+expect ["", "0", "-3", "300.1", "23.45", "big", "1e99"].all(text => read_diameter(text) is none)
+expect read_distance("3.") == 300 and read_distance(".5") == 50 and read_distance("30.01") is none
+
+test "a sheet is read in millimeters and centimeters" {
+  lines: List<Line> = [
+    Line { letter: "A", distance: "3.25", tag: "1500", diameter: "ignored beside a tag" },
+    Line { letter: "B" },
+    Line { letter: "C", distance: "4", species: :beech, diameter: "12" },
+  ]
+  sheet = Sheet { diameter: "23.4", species: :hemlock, quadrat: "C2", lines }
+  trunk = Trunk {
+    diameter: 234,
+    species: :hemlock,
+    quadrat: plot.Quadrat { column: 2, row: 1 },
+    neighbors: [tagged(1_500, 325), untagged(400, species: :beech, diameter: 120)],
+  }
+
+  expect sheet.reading() == Reading { trunk, letters: ["A", "C"], left_out: ["B"] }
+}
+
+fn problem_with(distance: Str, tag: Str = "", diameter: Str = "") -> Problem? {
+  first = Line { letter: "A", distance: "2", tag: "1500" }
+  Sheet { lines: [first, Line { letter: "B", distance, tag, diameter }] }.problem_at(1)
+}
+
+test "each mistake in a line is named" {
+  expect problem_with("3") is none
+  expect problem_with(" ") == :no_distance
+  expect problem_with("325") == :bad_distance
+  expect problem_with("3", diameter: "0") == :bad_diameter
+  expect problem_with("3", tag: "150") == :unknown_tag
+  expect problem_with("3", tag: "15oo") == :unknown_tag
+  expect problem_with("3", tag: " 01500") == :repeated_tag
+}
+
+test "a sheet has eight lines, and gives a removed line's letter to the next" {
+  var sheet = Sheet {}
+  for i in 0..8 { expect sheet.add_line() == i }
+  expect sheet.is_full() and sheet.add_line() is none
+  _ = sheet.lines.remove(1)
+  expect sheet.add_line() == 7
+  expect sheet.lines.map(line => line.letter).join("") == "ACDEFGHB"
+}
