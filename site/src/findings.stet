@@ -1,0 +1,77 @@
+// What the search came up with, in words.
+import ./plot { Tag }
+import ./search { Candidate }
+import ./sheet { Reading }
+import ./words
+
+const cards_at_a_time = 6
+
+pub view Verdict(reading: Reading, candidates: [Candidate]) {
+  tapes = reading.trunk.neighbors.size
+
+  <div class="verdict" class.settled={candidates.size == 1} class.unmatched={candidates.is_empty()}>
+    match candidates {
+      [] => {
+        <h2>"No candidate fits"</h2>
+        <p>"No missing stem is within the tolerances, so this may be a new tree."</p>
+      }
+      [only] => {
+        <h2>"Only {only.stem.tag} fits"</h2>
+        <p>
+          if tapes < 2 {
+            "With fewer than two tapes that could be chance, so check it with another."
+          } else {
+            "It agrees with {if tapes == 2 { "both" } else { "all {tapes}" }} tapes."
+          }
+        </p>
+      }
+      else => {
+        <h2>"{candidates.size} candidates fit"</h2>
+        <p>"Each is a stem from {plot.last_census} that hasn't been found in this census."</p>
+      }
+    }
+    if not reading.left_out.is_empty() {
+      <p class="left-out">"The search leaves out {words.listed(reading.left_out)} for now."</p>
+    }
+  </div>
+}
+
+pub view CandidateList(reading: Reading, candidates: [Candidate]) {
+  var limit = cards_at_a_time
+
+  <ol class="candidates" aria-label="Candidates, with the closest fit first">
+    for candidate in candidates[..min(@limit, candidates.size)] key candidate.stem.tag {
+      <li class="candidate"><Comparison candidate={candidate} reading={reading}/></li>
+    }
+  </ol>
+  if candidates.size > @limit {
+    <button class="ghost" on.click={@limit += 2 * cards_at_a_time}>
+      "Show more ({candidates.size - @limit} left)"
+    </button>
+  }
+}
+
+// Sets what the register says beside what was measured.
+view Comparison(candidate: Candidate, reading: Reading) {
+  stem = candidate.stem
+
+  <header>
+    <h3 class="tag">"{stem.tag}"</h3>
+    <p>
+      <b>"{stem.species.label} in {stem.at.quadrat().name()}"</b>
+      <small>
+        "was {words.diameter(stem.diameter)}, {words.growth(reading.trunk.diameter - stem.diameter)}"
+      </small>
+    </p>
+  </header>
+  <ul class="matches">
+    for i, other in candidate.neighbors key i {
+      mapped = stem.at.distance(other.at)
+      <li>
+        <span class="letter">{reading.letters[i]}</span>
+        <span class="match">"{other.tag} at {words.distance(mapped)}"</span>
+        <small>"{(reading.trunk.neighbors[i].distance - mapped).abs()} cm off"</small>
+      </li>
+    }
+  </ul>
+}

@@ -1,0 +1,24 @@
+// How measurements and lists are written on the page.
+import ./plot { Stem }
+
+pub fn in_meters(centimeters: Int) -> Text { (F64(centimeters) / 100.0).to_fixed(2) }
+pub fn in_centimeters(millimeters: Int) -> Text { (F64(millimeters) / 10.0).to_fixed(1) }
+
+pub fn distance(centimeters: Int) -> Text { "{in_meters(centimeters)} m" }
+pub fn diameter(millimeters: Int) -> Text { "{in_centimeters(millimeters)} cm" }
+
+pub fn described(stem: Stem) -> Text { "{stem.species.label}, {diameter(stem.diameter)}" }
+
+pub fn growth(millimeters: Int) -> Text {
+  if millimeters == 0 { return "no growth" }
+  "{if millimeters > 0 { "up" } else { "down" }} {diameter(millimeters.abs())}"
+}
+
+pub fn listed(items: [Text]) -> Text {
+  if items.size < 2 { return items.join("") }
+  "{items[..items.size - 1].join(", ")} and {items[items.size - 1]}"
+}
+
+expect distance(305) == "3.05 m" and diameter(7) == "0.7 cm"
+expect [12, 0, -3].map(growth) == ["up 1.2 cm", "no growth", "down 0.3 cm"]
+expect listed(["A"]) == "A" and listed(["A", "B", "C"]) == "A, B and C"

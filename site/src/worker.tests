@@ -1,0 +1,29 @@
+// The steps that the page tests share. Most of them measure beech 2075, which stands in the burn
+// among four others of its size. The answers were worked out from the register, apart from the
+// page.
+import test_tabs { BrowserTab, css, open_tab }
+
+pub fn open_blank_sheet() -> BrowserTab { open_tab("/") }
+
+pub fn open_with_beech() -> BrowserTab {
+  tab = open_blank_sheet()
+  tab.type("Diameter (cm)", "29.8")
+  tab.type("Likely species", "beech")
+  tab
+}
+
+pub fn tape_tagged(tab: BrowserTab, letter: Str, distance: Str, tag: Str) {
+  tab.click("Add a neighbor")
+  tab.type("Distance (m) to {letter}", distance)
+  tab.type("Tag of {letter}", tag)
+}
+
+pub fn tape_white_oak(tab: BrowserTab, letter: Str) {
+  tab.click("Add a neighbor")
+  tab.type("Distance (m) to {letter}", "4.2")
+  tab.type("Species of {letter}", "white oak")
+  tab.type("Diameter (cm) of {letter}", "42.6")
+}
+
+pub fn verdict(tab: BrowserTab) -> Text { tab.texts(css(".verdict h2")).join("") }
+pub fn offered(tab: BrowserTab) -> List<Text> { tab.texts(css(".candidate h3")) }
