@@ -16,7 +16,7 @@
   --next: light-dark(#1c62c4, #82b6ff);
 }
 
-body { background: var(--paper); color: var(--ink) }
+html, body { background: var(--paper); color: var(--ink) }
 h1, h2, h3, p { margin: 0 }
 h2 { font-size: 1.15rem }
 
@@ -48,7 +48,7 @@ h2 { font-size: 1.15rem }
 .fields .whole, .problem { grid-column: 1 / -1 }
 .problem { font-size: 0.8rem }
 .neighbors { display: grid; gap: 0.6rem; outline: none }
-.neighbor { display: grid; grid-template-columns: 1.8rem 1fr; grid-template-rows: auto 1fr; gap: 0.15rem 0.5rem; justify-items: center; padding-top: 0.6rem; border-top: 1px dashed var(--edge) }
+.neighbor { display: grid; grid-template-columns: 1.8rem 1fr; grid-template-rows: auto 1fr; gap: 0.15rem 0.5rem; place-items: start center; padding-top: 0.6rem; border-top: 1px dashed var(--edge) }
 .neighbor .fields { grid-area: 1 / 2 / 3; width: 100% }
 .tolerances { margin-top: 0.4rem; border-bottom: 0 }
 .tolerances b { float: right }
@@ -69,3 +69,34 @@ h2 { font-size: 1.15rem }
 .matches { display: grid; gap: 0.2rem; margin: 0; padding: 0; font-size: 0.85rem; font-variant-numeric: tabular-nums }
 .matches li { display: flex; gap: 0.5rem; align-items: center; margin: 0 }
 .matches small { margin-inline-start: auto }
+
+/* The map and the sketches */
+.pictures { display: grid; gap: 1rem }
+.pictures .panel { overflow: hidden }
+.pictures .panel > header { display: flex; flex-wrap: wrap; gap: 0.4rem 1rem; align-items: center; justify-content: space-between; padding: 0.55rem 0.9rem }
+.map svg[role=img] { display: block; width: 100% }
+.quadrat { fill: light-dark(#eef1dd, #232d21); stroke: light-dark(#cdd3b3, #3a4836) }
+.quadrat-name, .scale text { font-size: 10px; fill: var(--muted-foreground) }
+.scale path { fill: none; stroke: var(--muted-foreground) }
+.burn { fill: #9a6b3f; opacity: 0.14 }
+.brook { fill: none; stroke: light-dark(#9cc9dc, #35637a); stroke-linejoin: round }
+.found-stems { fill: light-dark(#a9c795, #47653f) }
+.missing-stems, .bystander { fill: light-dark(#5c6f59, #9aab93) }
+.marker { fill: var(--flag); stroke: var(--flag); stroke-opacity: 0.3; stroke-width: 8 }
+.stem-name { font-size: 11px; text-anchor: middle; fill: var(--muted-foreground) }
+.stem-name.marked { font-size: 12px; font-weight: 700; fill: var(--flag); stroke: var(--panel); stroke-width: 4; stroke-linejoin: round; paint-order: stroke }
+.tape-ring { fill: none; stroke: var(--tape); stroke-opacity: 0.3 }
+.tape-line { stroke: var(--tape-line); stroke-width: 1.5 }
+.letter-mark circle { fill: var(--tape); stroke: #6d5300 }
+.letter-mark text { font-size: 10px; font-weight: 700; text-anchor: middle; fill: #2b2200 }
+.candidate .sketch { display: block; width: 100%; height: auto; max-height: 13rem }
+.candidate:has([aria-pressed=true]) { border-color: var(--flag); box-shadow: 0 0 0 1px var(--flag) }
+
+.legend { display: flex; flex-wrap: wrap; gap: 0.1rem 1rem; margin: 0; padding: 0.5rem 0.9rem; list-style: none; color: var(--muted-foreground); font-size: 0.78rem }
+.legend li { margin: 0 }
+.legend li::before { content: ""; display: inline-block; width: 0.8em; height: 0.8em; margin-inline-end: 0.35em; border-radius: 50% }
+.legend .is-candidate::before { background: var(--flag) }
+.legend .is-missing::before { background: light-dark(#5c6f59, #9aab93) }
+.legend .is-found::before { background: light-dark(#a9c795, #47653f) }
+.legend .is-burn::before { background: #9a6b3f44 }
+.legend .is-ring::before { border: 2px solid var(--tape) }

@@ -1,7 +1,8 @@
 // What the search came up with, in words.
-import ./plot { Tag }
+import ./plot { Diameter, Stem, Tag }
 import ./search { Candidate }
 import ./sheet { Reading }
+import ./sketch { Sketch }
 import ./words
 
 const cards_at_a_time = 6
@@ -36,12 +37,29 @@ pub view Verdict(reading: Reading, candidates: [Candidate]) {
   </div>
 }
 
-pub view CandidateList(reading: Reading, candidates: [Candidate]) {
+pub view CandidateList(
+  reading: Reading,
+  candidates: [Candidate],
+  tape_error: Int,
+  edit spotlight: Tag?,
+) {
   var limit = cards_at_a_time
 
   <ol class="candidates" aria-label="Candidates, with the closest fit first">
     for candidate in candidates[..min(@limit, candidates.size)] key candidate.stem.tag {
-      <li class="candidate"><Comparison candidate={candidate} reading={reading}/></li>
+      tag = candidate.stem.tag
+      <li class="candidate">
+        <Heading stem={candidate.stem} measured={reading.trunk.diameter}/>
+        <button
+          class="plain"
+          aria-label="Show {tag} on the map"
+          aria-pressed={@spotlight == tag}
+          on.click={@spotlight = if @spotlight == tag { none } else { tag }}
+        >
+          <Sketch candidate={candidate} reading={reading} tape_error={tape_error}/>
+        </button>
+        <Matches candidate={candidate} reading={reading}/>
+      </li>
     }
   </ol>
   if candidates.size > @limit {
@@ -51,22 +69,21 @@ pub view CandidateList(reading: Reading, candidates: [Candidate]) {
   }
 }
 
-// Sets what the register says beside what was measured.
-view Comparison(candidate: Candidate, reading: Reading) {
-  stem = candidate.stem
-
+view Heading(stem: Stem, measured: Diameter) {
   <header>
     <h3 class="tag">"{stem.tag}"</h3>
     <p>
       <b>"{stem.species.label} in {stem.at.quadrat().name()}"</b>
-      <small>
-        "was {words.diameter(stem.diameter)}, {words.growth(reading.trunk.diameter - stem.diameter)}"
-      </small>
+      <small>"was {words.diameter(stem.diameter)}, {words.growth(measured - stem.diameter)}"</small>
     </p>
   </header>
+}
+
+// Sets the register's distances beside the tapes.
+view Matches(candidate: Candidate, reading: Reading) {
   <ul class="matches">
     for i, other in candidate.neighbors key i {
-      mapped = stem.at.distance(other.at)
+      mapped = candidate.stem.at.distance(other.at)
       <li>
         <span class="letter">{reading.letters[i]}</span>
         <span class="match">"{other.tag} at {words.distance(mapped)}"</span>

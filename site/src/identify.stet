@@ -3,12 +3,15 @@
 import ./findings { CandidateList, Verdict }
 import ./fit { Tolerances }
 import ./forest
+import ./plot { Tag }
+import ./plot_map { PlotMap }
 import ./search { Candidate }
 import ./sheet { Sheet }
 import ./sheet_form { SheetForm, TolerancesForm }
 
 var entries = Sheet {}
 var tolerances = Tolerances {}
+var spotlight: Tag? = none
 
 live found = Set.of(forest.found_by_crew)
 live reading = @entries.reading()
@@ -24,6 +27,25 @@ pub view Identify() {
       <SheetForm entries={edit @entries}/>
       <TolerancesForm tolerances={edit @tolerances}/>
     </section>
+    <div class="pictures">
+      <PlotMap
+        found={@found}
+        reading={@reading}
+        candidates={@candidates}
+        tape_error={@tolerances.tape}
+        spotlight={edit @spotlight}
+      />
+      if @reading is some(reading) {
+        <section class="shortlist" aria-label="Candidates">
+          <CandidateList
+            reading={reading}
+            candidates={@candidates}
+            tape_error={@tolerances.tape}
+            spotlight={edit @spotlight}
+          />
+        </section>
+      }
+    </div>
     <section class="findings" aria-label="Findings" aria-live="polite">
       if @reading is some(reading) {
         <Verdict reading={reading} candidates={@candidates}/>
@@ -32,11 +54,6 @@ pub view Identify() {
           <h2>"Start with the diameter"</h2>
           <p>"Measure the trunk at breast height, and the search will begin."</p>
         </div>
-      }
-    </section>
-    <section class="shortlist" aria-label="Candidates">
-      if @reading is some(reading) {
-        <CandidateList reading={reading} candidates={@candidates}/>
       }
     </section>
   </div>

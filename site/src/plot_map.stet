@@ -1,0 +1,178 @@
+// The map of the plot, with the candidates and the tapes drawn on it.
+import extra/zoomable { Zoomable }
+import ./forest
+import ./frame { Frame, canvas_height, canvas_width }
+import ./plot { Stem, Tag }
+import ./search { Candidate }
+import ./sheet { Reading }
+
+// The map closes in on the candidates, or on the one in the `spotlight`.
+pub view PlotMap(
+  found: Set<Tag>,
+  reading: Reading?,
+  candidates: [Candidate],
+  tape_error: Int,
+  edit spotlight: Tag?,
+) {
+  var wants_whole_plot = false
+
+  live chosen = candidates.first_where(candidate => candidate.stem.tag == @spotlight)
+  live is_whole = @wants_whole_plot and @chosen is none
+  live shown = match @chosen {
+    some(one) => frame.around([one.stem.at])
+    none if @is_whole => frame.whole_plot
+    none => frame.around(candidates.map(candidate => candidate.stem.at))
+  }
+
+  fn show_whole_plot(wanted: Bool) {
+    @wants_whole_plot = wanted
+    @spotlight = none
+  }
+
+  <section class="map panel" aria-label="Map">
+    <header>
+      <h2>"Where it could be"</h2>
+      <div class="segmented">
+        <button
+          class="small"
+          aria-pressed={not @is_whole and @chosen is none}
+          on.click={show_whole_plot(false)}
+        >
+          "All candidates"
+        </button>
+        <button class="small" aria-pressed={@is_whole} on.click={show_whole_plot(true)}>
+          "Whole plot"
+        </button>
+      </div>
+    </header>
+    <Zoomable label="Map of the plot" key="{@shown.east} {@shown.north} {@shown.scale}">
+      <svg
+        viewBox="0 0 {canvas_width} {canvas_height}"
+        role="img"
+        aria-label="The plot, with {candidates.size.with_noun("candidate")} marked"
+      >
+        <Ground shown={@shown}/>
+        <Stems shown={@shown} found={found}/>
+        if reading is some(measured) {
+          <TapeRings shown={@shown} reading={measured} tape_error={tape_error}/>
+          for candidate in candidates key candidate.stem.tag {
+            if candidates.size == 1 or candidate == @chosen {
+              <Tapes shown={@shown} candidate={candidate} letters={measured.letters}/>
+            }
+            <Marker shown={@shown} stem={candidate.stem}/>
+          }
+        }
+        <Scale shown={@shown}/>
+      </svg>
+    </Zoomable>
+    <ul class="legend">
+      <li class="is-candidate">"candidate"</li>
+      <li class="is-missing">"not found yet"</li>
+      <li class="is-found">"found in {plot.this_census}"</li>
+      <li class="is-burn">"old burn"</li>
+      <li class="is-ring">"tape from a tag"</li>
+    </ul>
+  </section>
+}
+
+view Ground(shown: Frame) {
+  side = shown.length(plot.quadrat_side)
+  bends = List.filled_by(201, i => i * plot.width / 200)
+  brook = bends.map(x => "{shown.x(x)},{shown.y(forest.brook_at(x).to_int_clamped())}")
+
+  for quadrat in plot.quadrats key quadrat.name() {
+    (left, bottom) = (shown.x(quadrat.corner().x), shown.y(quadrat.corner().y))
+    <rect class="quadrat" x={left} y={bottom - side} width={side} height={side}/>
+    <text class="quadrat-name" x={left + 4.0} y={bottom - 4.0}>{quadrat.name()}</text>
+  }
+  <circle
+    class="burn"
+    cx={shown.x(forest.burn_center.x)}
+    cy={shown.y(forest.burn_center.y)}
+    r={shown.length(forest.burn_radius)}
+  />
+  <polyline class="brook" points={brook.join(" ")} stroke-width={shown.length(130)}/>
+}
+
+// Thousands of stems are quicker to draw as two paths than as a circle each.
+view Stems(shown: Frame, found: Set<Tag>) {
+  live stems = forest.register.filter(stem => shown.shows(stem.at))
+
+  <path class="found-stems" d={dots(@stems.filter(stem => found.has(stem.tag)), shown)}/>
+  <path class="missing-stems" d={dots(@stems.filter(stem => not found.has(stem.tag)), shown)}/>
+  if shown.is_close() {
+    for stem in @stems {
+      <text class="stem-name" x={shown.x(stem.at.x)} y={name_y(stem, shown)}>"{stem.tag}"</text>
+    }
+  }
+}
+
+// A tagged neighbor's place is known, so the trunk has to be on a ring around it.
+view TapeRings(shown: Frame, reading: Reading, tape_error: Int) {
+  for i, neighbor in reading.trunk.neighbors key i {
+    :tagged(tag) = neighbor.identity else continue
+    stem = forest.stem_with(tag) else continue
+    (x, y) = (shown.x(stem.at.x), shown.y(stem.at.y))
+    <circle
+      class="tape-ring"
+      cx={x}
+      cy={y}
+      r={shown.length(neighbor.distance)}
+      stroke-width={shown.length(2 * tape_error)}
+    />
+    if shown.is_close() { <LetterMark x={x} y={y} letter={reading.letters[i]}/> }
+  }
+}
+
+view Tapes(shown: Frame, candidate: Candidate, letters: [Text]) {
+  from = candidate.stem.at
+
+  for i, other in candidate.neighbors key i {
+    (x, y) = (shown.x(other.at.x), shown.y(other.at.y))
+    <line class="tape-line" x1={shown.x(from.x)} y1={shown.y(from.y)} x2={x} y2={y}/>
+    if shown.is_close() { <LetterMark x={x} y={y} letter={letters[i]}/> }
+  }
+}
+
+view Marker(shown: Frame, stem: Stem) {
+  (x, y) = (shown.x(stem.at.x), shown.y(stem.at.y))
+
+  <circle class="marker" cx={x} cy={y} r={max(radius(stem, shown), 4.5)}>
+    <title>"Candidate {stem.tag}"</title>
+  </circle>
+  if shown.is_close() {
+    <text class="stem-name marked" x={x} y={name_y(stem, shown)}>"{stem.tag}"</text>
+  }
+}
+
+pub view LetterMark(x: F64, y: F64, letter: Str) {
+  <g class="letter-mark"><circle cx={x} cy={y} r="8"/><text x={x} y={y + 3.6}>{letter}</text></g>
+}
+
+view Scale(shown: Frame) {
+  meters = if shown.is_close() { 2 } else { 10 }
+
+  <g class="scale" transform="translate(12 11)">
+    <text>"North ↑"</text>
+    <path d="M60 -7v5h{shown.length(meters * 100)}v-5"/>
+    <text x={66.0 + shown.length(meters * 100)}>"{meters} m"</text>
+  </g>
+}
+
+// Stems are drawn thicker than they are, or most wouldn't show.
+fn radius(stem: Stem, shown: Frame) -> F64 {
+  (0.62 * (F64(stem.diameter) * shown.scale).sqrt()).round_to(1)
+}
+
+fn name_y(stem: Stem, shown: Frame) -> F64 {
+  shown.y(stem.at.y) + max(radius(stem, shown), 7.0) + 11.0
+}
+
+fn dots(stems: [Stem], shown: Frame) -> Text {
+  circles = stems.map(stem => {
+    r = radius(stem, shown)
+    "M{shown.x(stem.at.x)} {shown.y(stem.at.y)}m-{r} 0a{r} {r} 0 1 0 0 -0.01z"
+  })
+
+  circles.join("")
+}

@@ -1,0 +1,48 @@
+import test_tabs { BrowserTab, css }
+import ./worker { open_with_beech, tape_tagged, tape_white_oak }
+
+with test_tabs
+
+fn numbers(tab: BrowserTab, selector: Str, names: [Str]) -> List<F64> {
+  names.filter_map(name => (try tab.attribute(css(selector), name)).to_float())
+}
+
+fn dots_in(tab: BrowserTab, selector: Str) -> Int {
+  (tab.attribute(css(selector), "d") else "").bytes.count(byte => byte == 'M')
+}
+
+test "scattered candidates are marked on the whole plot" {
+  tab = open_with_beech()
+  expect tab.count(css(".map .marker")) == 12
+  expect dots_in(tab, ".found-stems") == 1_190 and dots_in(tab, ".missing-stems") == 1_210
+}
+
+test "the map and the sketch put each neighbor where the register has it" {
+  tab = open_with_beech()
+  tape_tagged(tab, "A", "4.8", "2087")
+
+  // The map is 420 pixels to 11 m, and 2087 is 3.59 m west and 3.21 m north of 2075.
+  expect numbers(tab, ".map .marker", ["cx", "cy"]) == [400.0, 210.0]
+  expect numbers(tab, ".map .tape-line", ["x2", "y2"]) == [262.9, 87.4]
+  expect numbers(tab, ".map .tape-ring", ["cx", "cy", "r", "stroke-width"])
+    == [262.9, 87.4, 183.3, 22.9]
+
+  // The sketch is 96 pixels to 6 m.
+  expect numbers(tab, ".sketch .letter-mark circle", ["cx", "cy"]) == [-57.4, -51.4]
+  expect numbers(tab, ".sketch .tape-ring", ["r"]) == [76.8]
+
+  tab.click("Whole plot")
+  expect numbers(tab, ".map .marker", ["cx", "cy"]) == [393.6, 138.4]
+}
+
+test "a candidate's sketch shows its tapes on the map, until it's ruled out" {
+  tab = open_with_beech()
+  tape_tagged(tab, "A", "4.4", "2341")
+  expect tab.texts(css(".map .marked")) == ["2075", "2080"]
+  expect tab.count(css(".map .tape-line")) == 0
+  tab.click("Show 2080 on the map")
+  expect numbers(tab, ".map .tape-line", ["x1", "y1", "x2", "y2"]) == [400.0, 210.0, 563.8, 209.6]
+  tape_white_oak(tab, "B")
+  expect tab.texts(css(".map .marked")) == ["2075"]
+  expect numbers(tab, ".map .marker", ["cx", "cy"]) == [400.0, 210.0]
+}
