@@ -1,0 +1,135 @@
+// Chooses the neighbor to measure next. The worker doesn't know which candidate they're standing
+// at, so a suggestion has to be one that they can follow at any of them.
+import ./fit { Tolerances }
+import ./plot { Stem, Tag }
+import ./search { Candidate }
+import ./species { Species }
+
+// A longer tape than this is slow to run through undergrowth.
+pub const reach = 750
+
+// Candidates are compared in pairs, so of a long list only this many of the best are weighed.
+const most_weighed = 40
+
+// `nearest` is the nearest tree that hasn't been taped yet, of one species or of any.
+pub type Target = tagged(Tag) | nearest(Species?)
+
+// A stem, as it's seen from a candidate.
+pub data Sighting { stem: Stem, distance: Int }
+
+// What the worker will find if the trunk is this candidate.
+pub data Forecast { key candidate: Tag, sighting: Sighting? }
+
+// Advice is decisive if no reading of the tape could fit two candidates.
+pub data Advice { target: Target, forecasts: List<Forecast>, is_decisive: Bool }
+
+// The stems in reach of a candidate that aren't matched to a neighbor, starting with the nearest.
+data Outlook { candidate: Tag, sightings: List<Sighting> }
+
+// Returns the target that leaves the candidates least alike. Of those that tie, it prefers a tag,
+// which can't be mistaken, and then the shortest tape.
+pub fn advise(
+  register: [Stem],
+  found: Set<Tag>,
+  candidates: [Candidate],
+  tolerances: Tolerances,
+  skipped: [Target],
+) -> Advice? {
+  weighed = candidates[..min(candidates.size, most_weighed)]
+  outlooks = weighed.map(candidate => outlook_from(candidate, register))
+  targets = targets_for(outlooks, found).filter(target => not skipped.has(target))
+  best = try targets.min_by(
+    target => (
+      confusion(target, outlooks, tolerances),
+      target is :nearest(_),
+      tape_needed(target, outlooks),
+    )
+  )
+
+  forecasts =
+    outlooks.map(outlook => Forecast { candidate: outlook.candidate, sighting: outlook.find(best) })
+  is_decisive = best is :tagged(_)
+    and weighed.size == candidates.size
+    and confusion(best, outlooks, tolerances) == 0
+  Advice { target: best, forecasts, is_decisive }
+}
+
+fn outlook_from(candidate: Candidate, register: [Stem]) -> Outlook {
+  center = candidate.stem
+  var sightings = List<Sighting>()
+  for stem in register {
+    if stem.at.squared_distance(center.at) > reach * reach { continue }
+    if stem == center or candidate.neighbors.has(stem) { continue }
+    sightings.push(Sighting { stem, distance: stem.at.distance(center.at) })
+  }
+
+  sightings.sort_by(sighting => sighting.distance)
+  Outlook { candidate: center.tag, sightings }
+}
+
+fn Outlook.find(self, target: Target) -> Sighting? {
+  @sightings.first_where(sighting => match target {
+    :tagged(tag) => sighting.stem.tag == tag
+    :nearest(wanted) => wanted is none or wanted == sighting.stem.species
+  })
+}
+
+// A tag is only asked for if it's in reach of every candidate, and was seen in this census.
+fn targets_for(outlooks: [Outlook], found: Set<Tag>) -> List<Target> {
+  var targets = Set<Target>()
+  for outlook in outlooks {
+    for sighting in outlook.sightings {
+      tag = sighting.stem.tag
+      if found.has(tag) and outlooks.all(other => other.find(:tagged(tag)) is not none) {
+        targets.add(:tagged(tag))
+      }
+
+      targets.add(:nearest(sighting.stem.species))
+      targets.add(:nearest(none))
+    }
+  }
+
+  targets.keys()
+}
+
+fn tape_needed(target: Target, outlooks: [Outlook]) -> Int {
+  outlooks.sum(outlook => outlook.find(target)?.distance else reach)
+}
+
+// Supposes that each candidate in turn is the right one, and adds up how easily each other
+// candidate could explain what would be measured. That's how many centimeters of tape would fit
+// both.
+fn confusion(target: Target, outlooks: [Outlook], tolerances: Tolerances) -> Int {
+  // The two extra centimeters allow for rounding.
+  window = 2 * tolerances.tape + 2
+  var total = 0
+  for truth in outlooks {
+    expected = truth.find(target)
+    for rival in outlooks {
+      if rival.candidate == truth.candidate { continue }
+      total += match expected {
+        some(seen) => window - min(rival.closest_miss(seen, target, tolerances) else window, window)
+        none => window
+      }
+    }
+  }
+
+  total
+}
+
+// How near this candidate comes to having a tree like the one that was seen, at the same distance.
+fn Outlook.closest_miss(self, seen: Sighting, target: Target, tolerances: Tolerances) -> Int? {
+  alike = @sightings.filter(other => match target {
+    :tagged(tag) => other.stem.tag == tag
+    :nearest(_) => look_alike(seen.stem, other.stem, tolerances)
+  })
+
+  alike.map(other => (other.distance - seen.distance).abs()).min()
+}
+
+// Two stems could measure the same today if the thinner could have caught up with the thicker.
+fn look_alike(a: Stem, b: Stem, tolerances: Tolerances) -> Bool {
+  thinner = if a.diameter < b.diameter { a } else { b }
+  slack = tolerances.most_growth(thinner.species) + 2 * tolerances.diameter
+  tolerances.fits_species(a, b.species) and (a.diameter - b.diameter).abs() <= slack
+}

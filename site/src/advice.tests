@@ -1,0 +1,76 @@
+import ./fit { Neighbor, Trunk }
+import ./samples { stem_at, tagged }
+
+const usual = Tolerances {}
+
+fn candidates_in(register: [Stem], found: [Tag], neighbors: List<Neighbor>) -> List<Candidate> {
+  search.search(register, Set.of(found), Trunk { diameter: 210, species: :beech, neighbors }, usual)
+}
+
+fn advice_in(
+  register: [Stem],
+  found: [Tag],
+  neighbors: List<Neighbor> = [],
+  skipped: List<Target> = [],
+) -> Advice? {
+  advise(register, Set.of(found), candidates_in(register, found, neighbors), usual, skipped)
+}
+
+// Two beeches are 2 m apart. The hemlock is as far from one as from the other, and the oak and the
+// pine are in line with them.
+fn twins() -> List<Stem> {
+  [
+    stem_at(1, 1_000, 1_000),
+    stem_at(2, 1_200, 1_000),
+    stem_at(3, 1_100, 1_100, species: :hemlock),
+    stem_at(4, 1_500, 1_000, species: :red_oak),
+    stem_at(5, 500, 1_000, species: :white_pine, diameter: 500),
+  ]
+}
+
+test "the nearest tag that separates two candidates is chosen over a nearer one that doesn't" {
+  advice = advice_in(twins(), [3, 4, 5]) else panic("there's advice")
+  expect advice.target == :tagged(4) and advice.is_decisive
+  expect advice.forecasts.map(it => (Int(it.candidate), it.sighting?.distance else 0))
+    == [(1, 500), (2, 300)]
+}
+
+test "a tag that nobody has seen in this census isn't asked for" {
+  advice = advice_in(twins(), [3]) else panic("there's advice")
+  expect advice.target == :nearest(:red_oak) and not advice.is_decisive
+}
+
+test "a skipped target gives way to the next best" {
+  expect advice_in(twins(), [3, 4, 5], skipped: [:tagged(4)])?.target == :tagged(5)
+}
+
+test "a lone candidate is checked by the nearest tag that hasn't been taped" {
+  expect advice_in(twins(), [2, 3, 4])?.target == :tagged(3)
+  expect advice_in(twins(), [2, 3, 4], neighbors: [tagged(3, 141)])?.target == :tagged(2)
+}
+
+test "candidates that are far apart get advice that can be followed at either" {
+  register = [
+    stem_at(1, 1_000, 1_000),
+    stem_at(2, 9_000, 1_000),
+    stem_at(3, 1_200, 1_000, species: :hemlock),
+    stem_at(4, 9_500, 1_000, species: :hemlock),
+  ]
+  expect advice_in(register, [3, 4])?.target == :nearest(:hemlock)
+}
+
+test "there's no advice without a candidate, or without a tree in reach" {
+  expect advice_in(twins(), [1, 2]) is none
+  expect advice_in([stem_at(1, 0, 0), stem_at(2, 5_000, 0)], []) is none
+}
+
+type Nearby = Int where 0 <= it <= 250
+
+test "after decisive advice, no reading leaves two candidates" (a: Nearby, b: Nearby, c: Nearby) {
+  register = [stem_at(1, a, b), stem_at(2, b, c), stem_at(3, c, a), stem_at(4, 300, 0)]
+  advice = advice_in(register, [4]) else panic("there's advice")
+  if not advice.is_decisive { return }
+  for reading in 1..=450 {
+    expect candidates_in(register, [4], [tagged(4, reading)]).size <= 1
+  }
+}
