@@ -100,3 +100,13 @@ h2 { font-size: 1.15rem }
 .legend .is-found::before { background: light-dark(#a9c795, #47653f) }
 .legend .is-burn::before { background: #9a6b3f44 }
 .legend .is-ring::before { border: 2px solid var(--tape) }
+
+/* The neighbor to measure next */
+.findings .panel { display: grid; gap: 0.5rem; padding: 1rem }
+.eyebrow { display: flex; gap: 0.4rem; align-items: center; color: var(--next); font-size: 0.85rem; font-weight: 700 }
+.forecasts { display: grid; gap: 0.3rem; margin: 0.2rem 0; padding: 0; font-size: 0.85rem; font-variant-numeric: tabular-nums }
+.forecasts li { display: grid; grid-template-columns: 5.6em 1fr 3.7em; gap: 0.4rem; align-items: center; margin: 0; white-space: nowrap }
+.forecasts b { text-align: end }
+.tape { display: block; height: 0.9rem; border-inline-end: 2px solid var(--flag); background: repeating-linear-gradient(90deg, #0008 0 1px, transparent 1px 6px) top / 100% 35% no-repeat, var(--tape) }
+.next-mark { fill: none; stroke: var(--next); stroke-width: 2.5 }
+.legend .is-next::before { border: 2px solid var(--next) }

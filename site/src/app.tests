@@ -66,3 +66,36 @@ test "the tolerances can be tightened and put back" {
   tab.click("Use the usual tolerances")
   expect offered(tab) == ["2075", "2080"]
 }
+
+test "the suggested neighbor settles two candidates, as its forecast says" {
+  tab = open_with_beech()
+  tape_tagged(tab, "A", "4.4", "2341")
+  expect tab.texts(css(".advice h2")) == ["The tree tagged 2093"]
+  expect tab.is_visible("Look for a white pine, 18.6 cm in 2022.")
+  expect tab.has_text(css(".reason"), "at most one candidate")
+  expect tab.texts(css(".forecasts li")) == ["If it's 2075 4.53 m", "If it's 2080 3.14 m"]
+  expect tab.count(css(".map .next-mark")) == 1
+
+  // A second press goes back to the same line.
+  tab.click("Measure it")
+  tab.click("Measure it")
+  expect tab.count(css(".neighbor")) == 2
+  expect tab.value("Tag of B") == "2093" and tab.is_focused("Distance (m) to B")
+  tab.type("Distance (m) to B", "3.2")
+  expect verdict(tab) == "Only 2080 fits"
+}
+
+test "suggestions can be passed over until they run out, and then begun again" {
+  tab = open_with_beech()
+  tape_tagged(tab, "A", "4.4", "2341")
+  var seen = Set<Text>()
+  while tab.is_visible("Suggest another") {
+    heading = tab.texts(css(".advice h2"))[0]
+    expect not seen.has(heading)
+    seen.add(heading)
+    tab.click("Suggest another")
+  }
+
+  tab.click("Start the suggestions again")
+  expect tab.texts(css(".advice h2")) == ["The tree tagged 2093"]
+}

@@ -1,5 +1,7 @@
 // The screen on which a trunk is identified. It has the state, and the views that it draws have
 // none that matters.
+import ./advice { Target }
+import ./advice_card { AdviceCard }
 import ./findings { CandidateList, Verdict }
 import ./fit { Tolerances }
 import ./forest
@@ -12,6 +14,7 @@ import ./sheet_form { SheetForm, TolerancesForm }
 var entries = Sheet {}
 var tolerances = Tolerances {}
 var spotlight: Tag? = none
+var skipped: List<Target> = []
 
 live found = Set.of(forest.found_by_crew)
 live reading = @entries.reading()
@@ -19,6 +22,13 @@ live reading = @entries.reading()
 live candidates: List<Candidate> = match @reading {
   some(reading) => search.search(forest.register, @found, reading.trunk, @tolerances)
   none => []
+}
+
+live suggested = advice.advise(forest.register, @found, @candidates, @tolerances, @skipped)
+
+fn follow(target: Target) {
+  position = @entries.line_for(target) else return
+  Window.focus("distance-{position}")
 }
 
 pub view Identify() {
@@ -32,6 +42,7 @@ pub view Identify() {
         found={@found}
         reading={@reading}
         candidates={@candidates}
+        target={@suggested?.target}
         tape_error={@tolerances.tape}
         spotlight={edit @spotlight}
       />
@@ -49,6 +60,7 @@ pub view Identify() {
     <section class="findings" aria-label="Findings" aria-live="polite">
       if @reading is some(reading) {
         <Verdict reading={reading} candidates={@candidates}/>
+        <NextStep/>
       } else {
         <div class="verdict">
           <h2>"Start with the diameter"</h2>
@@ -57,4 +69,25 @@ pub view Identify() {
       }
     </section>
   </div>
+}
+
+view NextStep() {
+  if @candidates.is_empty() { return }
+  if @entries.is_full() {
+    <p class="panel">"The sheet is full. Remove a neighbor to make room for another."</p>
+  } else if @suggested is some(suggested) {
+    <AdviceCard
+      suggested={suggested}
+      candidate_count={@candidates.size}
+      on.follow={follow(suggested.target)}
+      on.skip={@skipped.push(suggested.target)}
+    />
+  } else {
+    <div class="panel">
+      <p>"There's no other neighbor to suggest close by. Try a tagged tree that's farther off."</p>
+      if not @skipped.is_empty() {
+        <button on.click={@skipped = []}>"Start the suggestions again"</button>
+      }
+    </div>
+  }
 }

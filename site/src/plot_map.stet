@@ -1,5 +1,6 @@
 // The map of the plot, with the candidates and the tapes drawn on it.
 import extra/zoomable { Zoomable }
+import ./advice { Target }
 import ./forest
 import ./frame { Frame, canvas_height, canvas_width }
 import ./plot { Stem, Tag }
@@ -11,6 +12,7 @@ pub view PlotMap(
   found: Set<Tag>,
   reading: Reading?,
   candidates: [Candidate],
+  target: Target?,
   tape_error: Int,
   edit spotlight: Tag?,
 ) {
@@ -62,6 +64,9 @@ pub view PlotMap(
             <Marker shown={@shown} stem={candidate.stem}/>
           }
         }
+        if target is some(:tagged(tag)) and forest.stem_with(tag) is some(next) {
+          <circle class="next-mark" cx={@shown.x(next.at.x)} cy={@shown.y(next.at.y)} r="9"/>
+        }
         <Scale shown={@shown}/>
       </svg>
     </Zoomable>
@@ -71,6 +76,7 @@ pub view PlotMap(
       <li class="is-found">"found in {plot.this_census}"</li>
       <li class="is-burn">"old burn"</li>
       <li class="is-ring">"tape from a tag"</li>
+      <li class="is-next">"measure next"</li>
     </ul>
   </section>
 }

@@ -1,5 +1,6 @@
 // The field sheet, as it's typed, and how it's read. A line that's unfinished or mistaken is left
 // out of the search, so that a slip of the finger isn't taken for a new tree.
+import ./advice { Target }
 import ./fit { Distance, Identity, Neighbor, Trunk }
 import ./forest
 import ./plot { Diameter }
@@ -9,7 +10,7 @@ const letters: List<Text> = ["A", "B", "C", "D", "E", "F", "G", "H"]
 
 // One neighbor. It keeps its letter when another is removed.
 pub data Line {
-  key letter: Text,
+  key letter: Text = "",
   distance: Text = "",
   tag: Text = "",
   species: Species? = none,
@@ -36,11 +37,22 @@ pub table Problem | message: Str {
 
 pub fn Sheet.is_full(self) -> Bool { @lines.size >= letters.size }
 
-// Adds a blank line and returns its position, unless the sheet is full.
-pub fn Sheet.add_line(edit self) -> Size? {
+// Adds a line under a free letter and returns its position, unless the sheet is full.
+pub fn Sheet.add_line(edit self, added: Line) -> Size? {
   letter = try letters.first_where(free => @lines.all(line => line.letter != free))
-  @lines.push(Line { letter })
+  @lines.push(Line { ..added, letter })
   @lines.size - 1
+}
+
+// Returns the position of a line that's waiting for the target's distance, and adds one if need be.
+pub fn Sheet.line_for(edit self, target: Target) -> Size? {
+  wanted = match target {
+    :tagged(tag) => Line { tag: "{tag}" }
+    :nearest(kind) => Line { species: kind }
+  }
+
+  waiting = @lines.find_where(line => line == Line { ..wanted, letter: line.letter })
+  if waiting is none { @add_line(wanted) } else { waiting }
 }
 
 // There's nothing to search for until the trunk has a diameter.

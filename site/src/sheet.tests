@@ -38,9 +38,9 @@ test "each mistake in a line is named" {
 
 test "a sheet has eight lines, and gives a removed line's letter to the next" {
   var sheet = Sheet {}
-  for i in 0..8 { expect sheet.add_line() == i }
-  expect sheet.is_full() and sheet.add_line() is none
+  for i in 0..8 { expect sheet.add_line(Line {}) == i }
+  expect sheet.is_full() and sheet.add_line(Line {}) is none
   _ = sheet.lines.remove(1)
-  expect sheet.add_line() == 7
+  expect sheet.add_line(Line {}) == 7
   expect sheet.lines.map(line => line.letter).join("") == "ACDEFGHB"
 }

@@ -10,7 +10,7 @@ pub view SheetForm(edit entries: Sheet) {
     not @entries.diameter.is_blank() and read_diameter(@entries.diameter) is none
 
   fn add_neighbor() {
-    position = @entries.add_line() else return
+    position = @entries.add_line(Line {}) else return
     Window.focus("distance-{position}")
   }
 

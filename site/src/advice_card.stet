@@ -1,0 +1,63 @@
+// Tells the worker which neighbor to measure next, and what each candidate predicts.
+import icons { Icon }
+import ./advice { Advice, Forecast, Target }
+import ./forest
+import ./plot
+import ./words
+
+const most_forecasts = 6
+
+pub view AdviceCard(suggested: Advice, candidate_count: Int, on.follow, on.skip) {
+  <div class="advice panel">
+    <p class="eyebrow"><Icon name={icons.ruler}/>"Measure next"</p>
+    <h2>{heading(suggested.target)}</h2>
+    if suggested.target is :tagged(tag) and forest.stem_with(tag) is some(stem) {
+      <p class="hint">"Look for a {words.described(stem)} in {plot.last_census}."</p>
+    } else {
+      <p class="hint">
+        "Pass over any that you've taped. Note its tag, or else its species and diameter."
+      </p>
+    }
+    <p class="reason">{reason(suggested, candidate_count)}</p>
+    <ul class="forecasts" aria-label="What the tape should read">
+      for forecast in suggested.forecasts[..min(suggested.forecasts.size, most_forecasts)] {
+        <ForecastRow forecast={forecast}/>
+      }
+    </ul>
+    if candidate_count > most_forecasts {
+      <p class="hint">"…and {candidate_count - most_forecasts} more."</p>
+    }
+    <div class="row">
+      <button class="primary" on.click={on.follow()}>"Measure it"</button>
+      <button class="ghost" on.click={on.skip()}>"Suggest another"</button>
+    </div>
+  </div>
+}
+
+view ForecastRow(forecast: Forecast) {
+  <li>
+    <span>"If it's {forecast.candidate} "</span>
+    if forecast.sighting is some(seen) {
+      <span><span class="tape" style.width="{seen.distance * 100 / advice.reach}%"></span></span>
+      <b>{words.distance(seen.distance)}</b>
+    } else {
+      <small>"none within {words.distance(advice.reach)}"</small>
+    }
+  </li>
+}
+
+fn heading(target: Target) -> Text {
+  match target {
+    :tagged(tag) => "The tree tagged {tag}"
+    :nearest(wanted) => "The nearest {wanted?.label else "tree"}"
+  }
+}
+
+fn reason(suggested: Advice, candidate_count: Int) -> Text {
+  if candidate_count == 1 { return "This tape would be a check on the match." }
+  if suggested.is_decisive {
+    return "Whatever the tape reads, at most one candidate will be left."
+  }
+
+  "The candidates disagree about this one the most."
+}
