@@ -110,3 +110,7 @@ h2 { font-size: 1.15rem }
 .tape { display: block; height: 0.9rem; border-inline-end: 2px solid var(--flag); background: repeating-linear-gradient(90deg, #0008 0 1px, transparent 1px 6px) top / 100% 35% no-repeat, var(--tape) }
 .next-mark { fill: none; stroke: var(--next); stroke-width: 2.5 }
 .legend .is-next::before { border: 2px solid var(--next) }
+
+/* When nothing fits */
+.no-match h3 { font-size: 0.95rem }
+.doubts { margin: 0; padding-inline-start: 1.2rem }

@@ -131,5 +131,5 @@ fn Outlook.closest_miss(self, seen: Sighting, target: Target, tolerances: Tolera
 fn look_alike(a: Stem, b: Stem, tolerances: Tolerances) -> Bool {
   thinner = if a.diameter < b.diameter { a } else { b }
   slack = tolerances.most_growth(thinner.species) + 2 * tolerances.diameter
-  tolerances.fits_species(a, b.species) and (a.diameter - b.diameter).abs() <= slack
+  tolerances.fits_species(a.species, b.species) and (a.diameter - b.diameter).abs() <= slack
 }

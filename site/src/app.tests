@@ -99,3 +99,16 @@ test "suggestions can be passed over until they run out, and then begun again" {
   tab.click("Start the suggestions again")
   expect tab.texts(css(".advice h2")) == ["The tree tagged 2093"]
 }
+
+test "when nothing fits, the page says which entry to check" {
+  tab = open_with_beech()
+  tab.click("Add a neighbor")
+  tape_tagged(tab, "B", "4.4", "2341")
+  tape_tagged(tab, "C", "8.4", "2087")
+  expect verdict(tab) == "No candidate fits"
+  expect tab.texts(css(".doubts li")) == ["A stem would fit without neighbor C."]
+  expect tab.has_text(css(".no-match"), "that crew missed it")
+  tab.type("Diameter (cm)", "6")
+  expect tab.count(css(".doubts li")) == 0
+  expect tab.has_text(css(".no-match"), "could have grown past the register's 5.0 cm minimum")
+}

@@ -8,9 +8,13 @@ pub const quadrat_margin = 200
 // The crew's tapes are 30 m long.
 pub type Distance = Int where 1 <= it <= 3_000
 
-pub type TapeError = Int where 0 <= it <= 100
-pub type DiameterError = Int where 0 <= it <= 30
-pub type GrowthPercent = Int where 0 <= it <= 300
+pub const most_tape_error = 100
+pub const most_diameter_error = 30
+pub const most_growth_percent = 300
+
+pub type TapeError = Int where 0 <= it <= most_tape_error
+pub type DiameterError = Int where 0 <= it <= most_diameter_error
+pub type GrowthPercent = Int where 0 <= it <= most_growth_percent
 
 pub data Tolerances {
   // This covers the error in the register's map as well as the tape's own.
@@ -48,11 +52,11 @@ pub fn Tolerances.fits_diameter(self, stem: Stem, measured: Diameter) -> Bool {
   growth >= -@diameter and growth <= @most_growth(stem.species) + @diameter
 }
 
-pub fn Tolerances.fits_species(self, stem: Stem, guess: Species?) -> Bool {
-  claim if guess is none or guess == stem.species { result }
+pub fn Tolerances.fits_species(self, actual: Species, guess: Species?) -> Bool {
+  claim if guess is none or guess == actual { result }
 
   likely = guess else return true
-  likely == stem.species or (@allows_lookalikes and likely.look == stem.species.look)
+  likely == actual or (@allows_lookalikes and likely.look == actual.look)
 }
 
 pub fn Tolerances.fits_tape(self, from: Point, to: Point, taped: Distance) -> Bool {
@@ -75,7 +79,7 @@ fn fits_quadrat(stem: Stem, quadrat: Quadrat?) -> Bool {
 // Whether the stem could be the trunk, leaving its neighbors aside.
 pub fn Tolerances.fits_trunk(self, stem: Stem, trunk: Trunk) -> Bool {
   @fits_diameter(stem, trunk.diameter)
-    and @fits_species(stem, trunk.species)
+    and @fits_species(stem.species, trunk.species)
     and fits_quadrat(stem, trunk.quadrat)
 }
 
@@ -87,8 +91,8 @@ pub fn Tolerances.fits_neighbor(self, from: Point, stem: Stem, neighbor: Neighbo
   if not @fits_tape(from, stem.at, neighbor.distance) { return false }
   match neighbor.identity {
     :tagged(tag) => stem.tag == tag
-    :untagged(guess, none) => @fits_species(stem, guess)
+    :untagged(guess, none) => @fits_species(stem.species, guess)
     :untagged(guess, some(measured)) =>
-      @fits_species(stem, guess) and @fits_diameter(stem, measured)
+      @fits_species(stem.species, guess) and @fits_diameter(stem, measured)
   }
 }

@@ -21,8 +21,8 @@ test "a tape that's shorter than its error fits two stems on one stump" {
 }
 
 test "a likely species takes in its look-alikes, unless they're turned off" {
-  expect usual.fits_species(oak, :white_oak) and not usual.fits_species(oak, :beech)
-  expect not Tolerances { allows_lookalikes: false }.fits_species(oak, :white_oak)
+  expect usual.fits_species(:red_oak, :white_oak) and not usual.fits_species(:red_oak, :beech)
+  expect not Tolerances { allows_lookalikes: false }.fits_species(:red_oak, :white_oak)
 }
 
 test "a quadrat takes in stems up to 2 m outside it" {

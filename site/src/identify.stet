@@ -5,6 +5,7 @@ import ./advice_card { AdviceCard }
 import ./findings { CandidateList, Verdict }
 import ./fit { Tolerances }
 import ./forest
+import ./no_match { NoMatch }
 import ./plot { Tag }
 import ./plot_map { PlotMap }
 import ./search { Candidate }
@@ -60,7 +61,11 @@ pub view Identify() {
     <section class="findings" aria-label="Findings" aria-live="polite">
       if @reading is some(reading) {
         <Verdict reading={reading} candidates={@candidates}/>
-        <NextStep/>
+        if @candidates.is_empty() {
+          <NoMatch reading={reading} found={@found} tolerances={@tolerances}/>
+        } else {
+          <NextStep/>
+        }
       } else {
         <div class="verdict">
           <h2>"Start with the diameter"</h2>
@@ -72,7 +77,6 @@ pub view Identify() {
 }
 
 view NextStep() {
-  if @candidates.is_empty() { return }
   if @entries.is_full() {
     <p class="panel">"The sheet is full. Remove a neighbor to make room for another."</p>
   } else if @suggested is some(suggested) {

@@ -1,0 +1,53 @@
+// When nothing fits, the trunk is either a new tree or there's a slip on the sheet. This finds the
+// entries that are worth checking. It names no stem, since none is within the tolerances.
+import ./fit { Tolerances, Trunk }
+import ./plot { Stem, Tag }
+import ./search
+import ./species { Species }
+
+// A neighbor is given by its position.
+pub type Doubt = neighbor(Size) | species | quadrat | tolerances
+
+// Returns each entry without which some stem would fit.
+pub fn doubts_about(
+  register: [Stem],
+  found: Set<Tag>,
+  trunk: Trunk,
+  tolerances: Tolerances,
+) -> List<Doubt> {
+  var doubts = List.filled_by(trunk.neighbors.size, position => Doubt.neighbor(position))
+  doubts.extend([:species, :quadrat, :tolerances])
+  doubts.filter(doubt => {
+    allowed = if doubt == :tolerances { doubled(tolerances) } else { tolerances }
+    not search.search(register, found, without(trunk, doubt), allowed).is_empty()
+  })
+}
+
+fn without(take trunk: Trunk, doubt: Doubt) -> Trunk {
+  match doubt {
+    :neighbor(position) => _ = trunk.neighbors.remove(position)
+    :species => trunk.species = none
+    :quadrat => trunk.quadrat = none
+    :tolerances => {}
+  }
+
+  trunk
+}
+
+// Each is doubled, or as near as its slider goes.
+fn doubled(tolerances: Tolerances) -> Tolerances {
+  Tolerances {
+    ..tolerances,
+    tape: min(2 * tolerances.tape, fit.most_tape_error),
+    diameter: min(2 * tolerances.diameter, fit.most_diameter_error),
+    growth_percent: min(2 * tolerances.growth_percent, fit.most_growth_percent),
+  }
+}
+
+// Whether the trunk could have been too thin for the register at the last census.
+pub fn could_be_recruit(trunk: Trunk, tolerances: Tolerances) -> Bool {
+  Species.all.any(kind => {
+    thickest = plot.least_diameter + tolerances.most_growth(kind) + tolerances.diameter
+    tolerances.fits_species(kind, trunk.species) and trunk.diameter <= thickest
+  })
+}

@@ -1,0 +1,31 @@
+import ./plot { Quadrat }
+import ./samples { stem_at, tagged }
+
+fn doubts_in_grove(trunk: Trunk, found: List<Tag> = []) -> List<Doubt> {
+  register = [
+    stem_at(1, 1_000, 1_000),
+    stem_at(2, 1_300, 1_000, diameter: 500),
+    stem_at(3, 1_000, 1_400, diameter: 500),
+  ]
+  doubts_about(register, Set.of(found), trunk, Tolerances {})
+}
+
+test "each kind of slip is traced to its entry" {
+  right = Trunk { diameter: 210, species: :beech, neighbors: [tagged(2, 300), tagged(3, 400)] }
+  expect doubts_in_grove(Trunk { ..right, neighbors: [tagged(2, 300), tagged(3, 900)] })
+    == [:neighbor(1)]
+  expect doubts_in_grove(Trunk { ..right, species: :hemlock }) == [:species]
+  expect doubts_in_grove(Trunk { ..right, quadrat: Quadrat { column: 3, row: 3 } }) == [:quadrat]
+  expect doubts_in_grove(Trunk { ..right, diameter: 260 }) == [:tolerances]
+  expect doubts_in_grove(Trunk { ..right, diameter: 261 }) == []
+}
+
+test "a tree that was found raises no doubt" {
+  expect doubts_in_grove(Trunk { diameter: 210, species: :hemlock }, found: [1]) == []
+}
+
+test "a recruit can be no thicker than five years' growth past 5 cm" {
+  expect could_be_recruit(Trunk { diameter: 80, species: :beech }, Tolerances {})
+  expect not could_be_recruit(Trunk { diameter: 81, species: :beech }, Tolerances {})
+  expect could_be_recruit(Trunk { diameter: 100 }, Tolerances {})
+}

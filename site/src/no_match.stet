@@ -1,0 +1,47 @@
+// What to consider when no candidate fits.
+import icons { Icon }
+import ./doubts { Doubt, could_be_recruit, doubts_about }
+import ./fit { Tolerances, Trunk }
+import ./forest
+import ./plot { Tag }
+import ./sheet { Reading }
+import ./words
+
+pub view NoMatch(reading: Reading, found: Set<Tag>, tolerances: Tolerances) {
+  live worth_checking = doubts_about(forest.register, found, reading.trunk, tolerances)
+
+  <div class="no-match panel">
+    <p class="eyebrow"><Icon name={icons.sprout}/>"Is it a new tree?"</p>
+    <p>{about_size(reading.trunk, tolerances)}</p>
+    if @worth_checking.is_empty() {
+      <p>
+        "Nothing fits even with wider tolerances, or without the species, the quadrat or any one tape."
+      </p>
+    } else {
+      <h3>"Check first"</h3>
+      <ul class="doubts">
+        for i, doubt in @worth_checking key i { <li>{explained(doubt, reading.letters)}</li> }
+      </ul>
+    }
+  </div>
+}
+
+fn about_size(trunk: Trunk, tolerances: Tolerances) -> Text {
+  (size, least) = (words.diameter(trunk.diameter), words.diameter(plot.least_diameter))
+  if trunk.diameter < plot.least_diameter {
+    "At {size}, it's still under the {least} at which trees enter the register."
+  } else if could_be_recruit(trunk, tolerances) {
+    "At {size}, it could have grown past the register's {least} minimum since {plot.last_census}."
+  } else {
+    "At {size}, it was thick enough to record in {plot.last_census}. If it's new, that crew missed it."
+  }
+}
+
+fn explained(doubt: Doubt, letters: [Text]) -> Text {
+  match doubt {
+    :neighbor(position) => "A stem would fit without neighbor {letters[position]}."
+    :species => "A stem of another species would fit."
+    :quadrat => "A stem in another quadrat would fit."
+    :tolerances => "A stem would fit with wider tolerances."
+  }
+}
