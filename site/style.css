@@ -40,7 +40,7 @@ h2 { font-size: 1.15rem }
 .identify { display: grid; gap: 1rem; align-items: start; grid-template-columns: 21rem minmax(0, 1fr) 22rem }
 
 /* The field sheet */
-.sheet { display: grid; gap: 0.6rem; padding: 1rem }
+.sheet { display: grid; min-width: 0; margin: 0; gap: 0.6rem; padding: 1rem }
 .sheet label { font-size: 0.82rem; gap: 0.15rem 0.5rem }
 .fields { display: grid; grid-template-columns: minmax(0, 4fr) minmax(0, 5fr); gap: 0.5rem }
 .fields + h2 { margin-top: 0.6rem }
@@ -114,3 +114,9 @@ h2 { font-size: 1.15rem }
 /* When nothing fits */
 .no-match h3 { font-size: 0.95rem }
 .doubts { margin: 0; padding-inline-start: 1.2rem }
+
+/* A trunk that has been recorded */
+.outcome { justify-items: center; text-align: center; outline: none }
+.outcome .tag { margin-block: 0.8rem; font-size: 2.6rem; box-shadow: 0 4px 10px #0003; transform-origin: 0.65em 50% }
+@media (prefers-reduced-motion: no-preference) { .outcome .tag { animation: swing 1.4s ease-out } }
+@keyframes swing { 0% { rotate: 35deg } 35% { rotate: -14deg } 65% { rotate: 6deg } }

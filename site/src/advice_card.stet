@@ -28,7 +28,7 @@ pub view AdviceCard(suggested: Advice, candidate_count: Int, on.follow, on.skip)
       <p class="hint">"…and {candidate_count - most_forecasts} more."</p>
     }
     <div class="row">
-      <button class="primary" on.click={on.follow()}>"Measure it"</button>
+      <button class.primary={candidate_count > 1} on.click={on.follow()}>"Measure it"</button>
       <button class="ghost" on.click={on.skip()}>"Suggest another"</button>
     </div>
   </div>

@@ -1,4 +1,5 @@
 import icons { Icon }
+import widgets/toasts
 import ./identify { Identify }
 
 view Page() {
@@ -10,5 +11,6 @@ view Page() {
       </hgroup>
     </header>
     <main><Identify/></main>
+    <toasts.ToastList/>
   </div>
 }

@@ -19,7 +19,7 @@ pub fn doubts_about(
   doubts.extend([:species, :quadrat, :tolerances])
   doubts.filter(doubt => {
     allowed = if doubt == :tolerances { doubled(tolerances) } else { tolerances }
-    not search.search(register, found, without(trunk, doubt), allowed).is_empty()
+    not search.search(register, found, without(copy trunk, doubt), allowed).is_empty()
   })
 }
 

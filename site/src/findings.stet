@@ -42,6 +42,7 @@ pub view CandidateList(
   candidates: [Candidate],
   tape_error: Int,
   edit spotlight: Tag?,
+  on.record: Tag,
 ) {
   var limit = cards_at_a_time
 
@@ -59,6 +60,9 @@ pub view CandidateList(
           <Sketch candidate={candidate} reading={reading} tape_error={tape_error}/>
         </button>
         <Matches candidate={candidate} reading={reading}/>
+        <button class.primary={candidates.size == 1} on.click={on.record(tag)}>
+          "Record as {tag}"
+        </button>
       </li>
     }
   </ol>

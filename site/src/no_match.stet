@@ -7,7 +7,7 @@ import ./plot { Tag }
 import ./sheet { Reading }
 import ./words
 
-pub view NoMatch(reading: Reading, found: Set<Tag>, tolerances: Tolerances) {
+pub view NoMatch(reading: Reading, found: Set<Tag>, tolerances: Tolerances, on.record) {
   live worth_checking = doubts_about(forest.register, found, reading.trunk, tolerances)
 
   <div class="no-match panel">
@@ -22,6 +22,9 @@ pub view NoMatch(reading: Reading, found: Set<Tag>, tolerances: Tolerances) {
       <ul class="doubts">
         for i, doubt in @worth_checking key i { <li>{explained(doubt, reading.letters)}</li> }
       </ul>
+    }
+    if reading.trunk.diameter >= plot.least_diameter {
+      <button on.click={on.record()}>"Record as a new tree"</button>
     }
   </div>
 }

@@ -1,4 +1,5 @@
 // The species that grow in the plot.
+import json { Json }
 
 // Species that are easy to take for each other from the bark alone.
 pub type Look = maple | oak | birch | smooth_bark | conifer
@@ -15,3 +16,5 @@ pub table Species | label: Str     | look: Look   | most_growth: u8 {
   hemlock         | "hemlock"      | :conifer     | 20
   white_pine      | "white pine"   | :conifer     | 45
 }
+
+pub Species is Json

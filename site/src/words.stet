@@ -1,4 +1,5 @@
 // How measurements and lists are written on the page.
+import ./fit { Neighbor }
 import ./plot { Stem }
 
 pub fn in_meters(centimeters: Int) -> Text { (F64(centimeters) / 100.0).to_fixed(2) }
@@ -12,6 +13,16 @@ pub fn described(stem: Stem) -> Text { "{stem.species.label}, {diameter(stem.dia
 pub fn growth(millimeters: Int) -> Text {
   if millimeters == 0 { return "no growth" }
   "{if millimeters > 0 { "up" } else { "down" }} {diameter(millimeters.abs())}"
+}
+
+pub fn tape(neighbor: Neighbor) -> Text {
+  tree = match neighbor.identity {
+    :tagged(tag) => "{tag}"
+    :untagged(kind, none) => "untagged {kind?.label else "tree"}"
+    :untagged(kind, some(size)) => "untagged {kind?.label else "tree"} of {diameter(size)}"
+  }
+
+  "{distance(neighbor.distance)} to {tree}"
 }
 
 pub fn listed(items: [Text]) -> Text {

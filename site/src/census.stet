@@ -1,0 +1,82 @@
+// What has been found in this census: the crew's first sweep, and what's been recorded here since.
+import json { Json }
+import ./fit { Tolerances, Trunk }
+import ./forest
+import ./plot { Diameter, Tag }
+import ./search { Candidate }
+import ./species { Species }
+
+// New trees get their tags from a fresh roll.
+const first_new_tag = 5_001
+
+pub table Finding | label: Str {
+  tag_read        | "Tag read"
+  retagged        | "Retagged"
+  new_tree        | "New tree"
+}
+
+pub data Entry {
+  tag: Tag,
+  finding: Finding,
+  diameter: Diameter? = none,
+  species: Species? = none,
+  quadrat: Text = "",
+  tapes: Text = "",
+}
+
+pub type Census { pub readonly entries: List<Entry> }
+  // No tag is given to two trunks.
+  // allow(slow-guard): each entry is made by hand, for a plot of 2,400 stems.
+  claim every i in 0..@entries.size {
+    every j in 0..i { @entries[j].tag != @entries[i].tag }
+  }
+
+pub Finding is Json
+pub Entry is Json
+pub Census is Json
+
+pub fn Census.new() -> Census { Census { entries: [] } }
+
+pub fn Census.has_found(self, tag: Tag) -> Bool {
+  forest.found_by_crew.has(tag) or @entries.any(entry => entry.tag == tag)
+}
+
+pub fn Census.found(self) -> Set<Tag> {
+  claim every tag: Tag { result.has(tag) == @has_found(tag) }
+
+  Set.of(forest.found_by_crew + @entries.map(entry => entry.tag))
+}
+
+pub fn Census.candidates_for(self, trunk: Trunk, tolerances: Tolerances) -> List<Candidate> {
+  claim every offered in result {
+    not forest.found_by_crew.has(offered.stem.tag)
+      and every entry in @entries { entry.tag != offered.stem.tag }
+  }
+
+  search.search(forest.register, @found(), trunk, tolerances)
+}
+
+// Returns false if that tree was already found.
+pub fn Census.record(edit self, entry: Entry) -> Bool {
+  claim result == not old @has_found(entry.tag)
+  claim if result { @entries == old @entries + [entry] } else { identical(self, old self) }
+
+  if @has_found(entry.tag) { return false }
+  @entries.push(entry)
+  true
+}
+
+pub fn Census.take_back(edit self, entry: Entry) {
+  claim every other: Entry {
+    @entries.has(other) == (other != entry and old @entries.has(other))
+  }
+
+  position = @entries.find(entry) else return
+  _ = @entries.remove(position)
+}
+
+// This is none once the roll has run out.
+pub fn Census.next_new_tag(self) -> Tag? {
+  highest = @entries.map(entry => Int(entry.tag)).max() else 0
+  Tag.of(max(highest + 1, first_new_tag))
+}

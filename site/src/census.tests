@@ -1,0 +1,21 @@
+test "a tree can be recorded once, and again only after that's taken back" {
+  var census = Census()
+  entry = Entry { tag: 2_075, finding: :retagged }
+  expect census.record(entry)
+  expect not census.record(Entry { tag: 2_075, finding: :tag_read })
+  census.take_back(entry)
+  expect census.record(entry)
+}
+
+test "a tree that the crew found can't be recorded" {
+  var census = Census()
+  expect not census.record(Entry { tag: 2_077, finding: :retagged })
+}
+
+test "new trees are numbered from 5001" {
+  var census = Census()
+  expect census.record(Entry { tag: 2_075, finding: :retagged })
+  expect census.next_new_tag() == 5_001
+  expect census.record(Entry { tag: 5_001, finding: :new_tree })
+  expect census.next_new_tag() == 5_002
+}

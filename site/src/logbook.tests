@@ -1,0 +1,46 @@
+import test_tabs { css }
+import ./worker { offered, open_with_beech, tape_tagged, verdict }
+
+with test_tabs
+
+test "a recorded tree isn't offered again, even after a reload" {
+  tab = open_with_beech()
+  tab.click("Record as 2075")
+  expect tab.is_visible("It has its number back") and offered(tab).is_empty()
+  expect tab.is_disabled("Diameter (cm)")
+  tab.click("Next trunk")
+  expect tab.value("Diameter (cm)") == ""
+  tab.reload()
+  tab.type("Diameter (cm)", "29.8")
+  tape_tagged(tab, "A", "4.4", "2341")
+  expect offered(tab) == ["2080"]
+}
+
+test "undo brings back the sheet and the candidate" {
+  tab = open_with_beech()
+  tape_tagged(tab, "A", "4.4", "2341")
+  tab.click("Record as 2080")
+  tab.click("Undo")
+  expect offered(tab) == ["2075", "2080"] and tab.value("Tag of A") == "2341"
+}
+
+test "two tabs can't give one tag to two trunks" {
+  (first, second) = (open_with_beech(), open_with_beech())
+  tape_tagged(first, "A", "0.8", "2077")
+  tape_tagged(second, "A", "0.8", "2077")
+  first.click("Record as 2075")
+  expect verdict(second) == "No candidate fits"
+  first.click("Undo")
+  second.click("Record as 2075")
+  expect verdict(first) == "No candidate fits"
+}
+
+test "new trees in two tabs get different tags" {
+  (first, second) = (open_with_beech(), open_with_beech())
+  first.type("Diameter (cm)", "150")
+  second.type("Diameter (cm)", "150")
+  first.click("Record as a new tree")
+  second.click("Record as a new tree")
+  expect first.texts(css(".outcome .tag")) == ["5001"]
+  expect second.texts(css(".outcome .tag")) == ["5002"]
+}
