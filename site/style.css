@@ -26,6 +26,7 @@ h2 { font-size: 1.15rem }
 .masthead h1 { font-size: 1.6rem; color: var(--moss) }
 .masthead h1 svg { margin-inline-end: 0.4rem }
 
+[role=tabpanel] { margin: 0; padding: 0 }
 .panel { background: var(--panel); border: 1px solid var(--edge); border-radius: 0.75rem }
 .hint { color: var(--muted-foreground); font-size: 0.85rem }
 
@@ -120,3 +121,6 @@ h2 { font-size: 1.15rem }
 .outcome .tag { margin-block: 0.8rem; font-size: 2.6rem; box-shadow: 0 4px 10px #0003; transform-origin: 0.65em 50% }
 @media (prefers-reduced-motion: no-preference) { .outcome .tag { animation: swing 1.4s ease-out } }
 @keyframes swing { 0% { rotate: 35deg } 35% { rotate: -14deg } 65% { rotate: 6deg } }
+
+/* The register */
+.register { display: grid; grid-template-columns: minmax(0, 1fr); gap: 1rem; padding: 1rem }

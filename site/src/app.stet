@@ -1,16 +1,41 @@
 import icons { Icon }
+import widgets/tabs
 import widgets/toasts
 import ./identify { Identify }
+import ./register { Register }
+
+table Screen | label: Str {
+  identify   | "Identify a trunk"
+  register   | "Register"
+}
 
 view Page() {
+  var screen = Screen.identify
+
   <div class="app">
     <header class="masthead">
       <hgroup>
         <h1><Icon name={icons.trees}/>"Which Tree Is This"</h1>
         <p>"Give a tree its lost number back, from its girth and its neighbors."</p>
       </hgroup>
+      <tabs.Tabs
+        id="screens"
+        aria-label="Screens"
+        items={Screen.all}
+        selected={@screen}
+        on.select={@screen = value}
+      >
+        view label(choice) { {choice.label} }
+      </tabs.Tabs>
     </header>
-    <main><Identify/></main>
+    <main>
+      <tabs.Panel id="screens">
+        match @screen {
+          :identify => <Identify/>
+          :register => <Register/>
+        }
+      </tabs.Panel>
+    </main>
     <toasts.ToastList/>
   </div>
 }

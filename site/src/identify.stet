@@ -21,7 +21,10 @@ var entries = Sheet {}
 var tolerances = Tolerances {}
 var spotlight: Tag? = none
 var skipped: List<Target> = []
-var recorded: Entry? = none
+var last_entry: Entry? = none
+
+// An entry may have been taken back since, in the register or in another tab.
+live recorded: Entry? = logbook.current.entries.first_where(entry => entry == @last_entry)
 
 // Nothing is searched for once the trunk has been recorded.
 live reading = if @recorded is none { @entries.reading() } else { none }
@@ -51,7 +54,7 @@ fn record(tag: Tag, finding: Finding) {
   }
 
   if logbook.record(entry) {
-    @recorded = entry
+    @last_entry = entry
     Window.focus("outcome")
   } else {
     toasts.show("{tag} has just been recorded for another trunk.", kind: :warning)
@@ -67,11 +70,11 @@ fn record_new_tree() {
 
 fn undo(entry: Entry) {
   logbook.take_back(entry)
-  @recorded = none
+  @last_entry = none
 }
 
 fn start_blank_sheet() {
-  (@entries, @spotlight, @skipped, @recorded) = (Sheet {}, none, [], none)
+  (@entries, @spotlight, @skipped, @last_entry) = (Sheet {}, none, [], none)
   Window.focus("diameter")
 }
 

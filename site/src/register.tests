@@ -1,0 +1,53 @@
+import csv
+import test_tabs { css }
+import ./worker { offered, open_with_beech, tape_tagged, tape_white_oak, verdict }
+
+with test_tabs
+
+test "the register, its totals and the download have what was recorded" {
+  tab = open_with_beech()
+  tape_tagged(tab, "A", "4.4", "2341")
+  tape_white_oak(tab, "B")
+  tab.click("Record as 2075")
+  tab.click("Next trunk")
+  tab.type("Diameter (cm)", "150")
+  tab.type("Quadrat", "B2")
+  tab.click("Record as a new tree")
+  tab.click("Register")
+  expect tab.texts(css(".stats dd")) == ["2,400", "1,191", "1,209", "1", "1"]
+
+  tab.type(css("input[type=search]"), "2075")
+  test_tabs.wait(1s)
+  expect tab.texts(css("tbody tr > *")).join("|")
+    == "2075|beech|E4|98.35|68.46|28.7|29.8|Retagged|Take back"
+
+  tab.click("Download my records")
+  rows = csv.rows(tab.downloads()[0].text(), ',')
+  expect rows[1..].map(cells => cells.join(",")) == [
+    "2075,Retagged,29.8,beech,,4.40 m to 2341; 4.20 m to untagged white oak of 42.6 cm",
+    "5001,New tree,150.0,,B2,",
+  ]
+}
+
+test "a tree that's marked found in the register stops being a candidate" {
+  tab = open_with_beech()
+  tape_tagged(tab, "A", "4.4", "2341")
+  tab.click("Register")
+  tab.type(css("input[type=search]"), "2080")
+  test_tabs.wait(1s)
+  tab.click("Mark found: 2080")
+  expect tab.texts(css(".stats dd")) == ["2,400", "1,191", "1,209", "0", "0"]
+  tab.click("Identify a trunk")
+  expect offered(tab) == ["2075"]
+}
+
+test "taking a record back in the register reopens its sheet" {
+  tab = open_with_beech()
+  tab.click("Record as 2075")
+  tab.click("Register")
+  tab.type(css("input[type=search]"), "2075")
+  test_tabs.wait(1s)
+  tab.click("Take back 2075")
+  tab.click("Identify a trunk")
+  expect verdict(tab) == "12 candidates fit"
+}
