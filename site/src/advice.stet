@@ -68,10 +68,14 @@ fn outlook_from(candidate: Candidate, register: [Stem]) -> Outlook {
 }
 
 fn Outlook.find(self, target: Target) -> Sighting? {
-  @sightings.first_where(sighting => match target {
-    :tagged(tag) => sighting.stem.tag == tag
-    :nearest(wanted) => wanted is none or wanted == sighting.stem.species
-  })
+  @sightings.first_where(sighting => target.describes(sighting.stem))
+}
+
+pub fn Target.describes(self, stem: Stem) -> Bool {
+  match self {
+    :tagged(tag) => stem.tag == tag
+    :nearest(wanted) => wanted is none or wanted == stem.species
+  }
 }
 
 // A tag is only asked for if it's in reach of every candidate, and was seen in this census.

@@ -3,7 +3,7 @@
 import ./advice { Target }
 import ./fit { Distance, Identity, Neighbor, Trunk }
 import ./forest
-import ./plot { Diameter }
+import ./plot { Diameter, Tag }
 import ./species { Species }
 
 const letters: List<Text> = ["A", "B", "C", "D", "E", "F", "G", "H"]
@@ -15,6 +15,8 @@ pub data Line {
   tag: Text = "",
   species: Species? = none,
   diameter: Text = "",
+  // In practice, the tree that the tape is drawn to. It's no part of the reading.
+  practice_tree: Tag? = none,
 }
 
 pub data Sheet {
@@ -53,6 +55,28 @@ pub fn Sheet.line_for(edit self, target: Target) -> Size? {
 
   waiting = @lines.find_where(line => line == Line { ..wanted, letter: line.letter })
   if waiting is none { @add_line(wanted) } else { waiting }
+}
+
+// Puts a measurement in a line that's waiting for it, or in a new one. Returns false if there's no
+// room.
+pub fn Sheet.write_down(edit self, measured: Line) -> Bool {
+  for edit line in @lines {
+    is_empty = line == Line { letter: line.letter }
+    if is_empty or (line.distance.is_blank() and line.tag != "" and line.tag == measured.tag) {
+      line = Line { ..measured, letter: line.letter }
+      return true
+    }
+  }
+
+  @add_line(measured) is not none
+}
+
+// The line that has a distance to this tree, if one does.
+pub fn Sheet.line_of(self, tree: Tag) -> Line? {
+  @lines.first_where(
+    line => not line.distance.is_blank()
+      and (line.practice_tree == tree or line.tag.trim() == "{tree}")
+  )
 }
 
 // There's nothing to search for until the trunk has a diameter.

@@ -44,3 +44,10 @@ test "a sheet has eight lines, and gives a removed line's letter to the next" {
   expect sheet.add_line(Line {}) == 7
   expect sheet.lines.map(line => line.letter).join("") == "ACDEFGHB"
 }
+
+test "a practice tape goes in an empty line before it takes a new one" {
+  var sheet = Sheet { lines: [Line { letter: "A", tag: "1500" }, Line { letter: "B" }] }
+  expect sheet.write_down(Line { distance: "2" }) and sheet.write_down(Line { distance: "3" })
+  expect sheet.write_down(Line { distance: "4", tag: "1500" })
+  expect sheet.lines.map(line => "{line.letter}{line.distance}") == ["A4", "B2", "C3"]
+}

@@ -1,0 +1,36 @@
+import ./census { Census }
+import ./fit { Tolerances }
+
+// Follows the page's advice until it's down to one candidate with two tapes, or to none. Returns
+// the tags that are left.
+fn play(subject: Subject) -> List<Tag> {
+  (found, usual) = (Census().found(), Tolerances {})
+  var entries = subject.first_sheet(), skipped = List<Target>()
+  loop {
+    reading = entries.reading() else panic("a practice sheet has a diameter")
+    candidates = Census().candidates_for(reading.trunk, usual)
+    left = candidates.map(candidate => candidate.stem.tag)
+    if entries.is_full() or (left.size == 1 and entries.lines.size >= 2) { return left }
+    suggested = advice.advise(forest.register, found, candidates, usual, skipped) else return left
+    match find(suggested.target, subject.surroundings(found), entries) {
+      some(tree) => _ = entries.write_down(subject.tape_to(tree))
+      none => skipped.push(suggested.target)
+    }
+  }
+}
+
+test "following the advice leads to the right tree, or to none for a new one" {
+  set_time_limit(120s)
+  var round = 0
+  for _ in 0..150 {
+    subject = subject_of(round)
+    expected: List<Tag> = if subject.tag is some(tag) { [tag] } else { [] }
+    expect (round, play(subject)) == (round, expected)
+    round = playable_round(round + 1, Set())
+  }
+}
+
+test "a trunk that has its tag back isn't set again" {
+  expect subject_of(0).tag == 2_075 and playable_round(0, Set()) == 0
+  expect playable_round(0, Set.of([Tag(2_075)])) > 0
+}
