@@ -1,4 +1,5 @@
 // What a worker observes, and what it means for a recorded stem to fit that.
+import json { Json }
 import ./plot { Diameter, Point, Quadrat, Stem, Tag }
 import ./species { Species }
 
@@ -24,6 +25,8 @@ pub data Tolerances {
   growth_percent: GrowthPercent = 100,
   allows_lookalikes: Bool = true,
 }
+
+pub Tolerances is Json
 
 // What's known of a neighbor. A tag says all that there is to say.
 pub type Identity = tagged(Tag) | untagged(species: Species?, diameter: Diameter?)

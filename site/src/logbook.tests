@@ -44,3 +44,15 @@ test "new trees in two tabs get different tags" {
   expect first.texts(css(".outcome .tag")) == ["5001"]
   expect second.texts(css(".outcome .tag")) == ["5002"]
 }
+
+test "a reload loses neither a half-filled sheet nor the chance to undo" {
+  tab = open_with_beech()
+  tape_tagged(tab, "A", "4.4", "2341")
+  tape_tagged(tab, "B", "", "20")
+  tab.reload()
+  expect offered(tab) == ["2075", "2080"] and tab.value("Tag of B") == "20"
+  tab.click("Record as 2080")
+  tab.reload()
+  tab.click("Undo")
+  expect offered(tab) == ["2075", "2080"]
+}

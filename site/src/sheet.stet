@@ -1,5 +1,6 @@
 // The field sheet, as it's typed, and how it's read. A line that's unfinished or mistaken is left
 // out of the search, so that a slip of the finger isn't taken for a new tree.
+import json { Json }
 import ./advice { Target }
 import ./fit { Distance, Identity, Neighbor, Trunk }
 import ./forest
@@ -25,6 +26,9 @@ pub data Sheet {
   quadrat: Text = "",
   lines: List<Line> = [],
 }
+
+pub Line is Json
+pub Sheet is Json
 
 // `letters` has the letter of each of the trunk's neighbors, and `left_out` has the other lines'.
 pub data Reading { trunk: Trunk, letters: List<Text>, left_out: List<Text> }
