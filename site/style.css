@@ -41,6 +41,7 @@ h2 { font-size: 1.15rem }
 .identify { display: grid; gap: 1rem; align-items: start; grid-template-columns: 21rem minmax(0, 1fr) 22rem }
 
 /* The field sheet */
+.entry { display: grid; gap: 0.6rem }
 .sheet { display: grid; min-width: 0; margin: 0; gap: 0.6rem; padding: 1rem }
 .sheet label { font-size: 0.82rem; gap: 0.15rem 0.5rem }
 .fields { display: grid; grid-template-columns: minmax(0, 4fr) minmax(0, 5fr); gap: 0.5rem }

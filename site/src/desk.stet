@@ -1,6 +1,7 @@
 // The trunk that's being worked on, and all that can be done with it.
 import json { Json }
 import storage
+import widgets/dialog
 import widgets/toasts
 import ./advice { Target }
 import ./census { Entry, Finding }
@@ -11,20 +12,22 @@ import ./plot { Tag }
 import ./search { Candidate }
 import ./sheet { Sheet }
 import ./sheet_form { SheetForm, TolerancesForm }
+import ./woods { Standing }
 import ./words
 
-data Visit {
-  entries: Sheet = Sheet {},
-  tolerances: Tolerances = Tolerances {},
-  last_entry: Entry? = none,
-}
+// The work on one trunk. Only a practice trunk has a `round`.
+data Job { entries: Sheet = Sheet {}, last_entry: Entry? = none, round: Size? = none }
 
+// One job is the practice trunk, and the other is the worker's own.
+data Visit { job: Job = Job {}, set_aside: Job = Job {}, tolerances: Tolerances = Tolerances {} }
+
+Job is Json
 Visit is Json
 
 // A phone may reload the page while it's in a pocket. Each tab has a visit of its own.
 live saved = storage.slot("visit", Visit {}, area: :tab)
 
-var visit = @saved.value
+var visit = @saved.found else Visit { job: practice_job(0) }
 pub var skipped: List<Target> = []
 
 task save_visit {
@@ -33,14 +36,15 @@ task save_visit {
   @saved.set(@visit)
 }
 
-pub live entries = @visit.entries
+pub live entries = @visit.job.entries
 pub live tolerances = @visit.tolerances
 
 // An entry may have been taken back since, in the register or in another tab.
-pub live recorded: Entry? = logbook.current.entries.first_where(entry => entry == @visit.last_entry)
+pub live recorded: Entry? =
+  logbook.current.entries.first_where(entry => entry == @visit.job.last_entry)
 
 // Nothing is searched for once the trunk has been recorded.
-pub live reading = if @recorded is none { @visit.entries.reading() } else { none }
+pub live reading = if @recorded is none { @visit.job.entries.reading() } else { none }
 
 pub live candidates: List<Candidate> = match @reading {
   some(reading) => logbook.current.candidates_for(reading.trunk, @tolerances)
@@ -50,9 +54,32 @@ pub live candidates: List<Candidate> = match @reading {
 pub live suggested =
   advice.advise(forest.register, logbook.found, @candidates, @tolerances, @skipped)
 
+live round = @visit.job.round
+pub live subject = @round.map(number => woods.subject_of(number))
+pub live surroundings: List<Standing> = @subject?.surroundings(logbook.found) else []
+
+fn practice_job(from: Int) -> Job {
+  next = woods.playable_round(from, logbook.found)
+  Job { entries: woods.subject_of(next).first_sheet(), round: next }
+}
+
+// In practice the page runs the tape. Otherwise it gets a line ready for the worker's reading.
 pub fn follow(target: Target) {
-  position = @visit.entries.line_for(target) else return
-  Window.focus("distance-{position}")
+  if @subject is none {
+    position = @visit.job.entries.line_for(target) else return
+    Window.focus("distance-{position}")
+  } else if woods.find(target, @surroundings, @entries) is some(tree) {
+    tape(tree)
+  } else {
+    toasts.show("There's no such tree in sight, so here's another suggestion.")
+    skip(target)
+  }
+}
+
+pub fn tape(tree: Standing) {
+  measured = @subject?.tape_to(tree) else return
+  if @recorded is not none or @entries.line_of(tree.today.tag) is not none { return }
+  if not @visit.job.entries.write_down(measured) { toasts.show("The sheet is full.") }
 }
 
 pub fn skip(target: Target) { @skipped.push(target) }
@@ -66,12 +93,12 @@ pub fn record(tag: Tag, finding: Finding) {
     finding,
     diameter: trunk.diameter,
     species: trunk.species,
-    quadrat: @visit.entries.quadrat,
+    quadrat: @visit.job.entries.quadrat,
     tapes,
   }
 
   if logbook.record(entry) {
-    @visit.last_entry = entry
+    @visit.job.last_entry = entry
     Window.focus("outcome")
   } else {
     toasts.show("{tag} has just been recorded for another trunk.", kind: :warning)
@@ -87,18 +114,49 @@ pub fn record_new_tree() {
 
 pub fn undo(entry: Entry) {
   logbook.take_back(entry)
-  @visit.last_entry = none
+  @visit.job.last_entry = none
 }
 
-pub fn start_blank_sheet() {
-  (@visit, @skipped) = (Visit { tolerances: @tolerances }, [])
-  Window.focus("diameter")
+pub fn start_next_trunk() {
+  @skipped = []
+  if @round is some(round) {
+    @visit.job = practice_job(round + 1)
+  } else {
+    @visit.job = Job {}
+    Window.focus("diameter")
+  }
+}
+
+fn set_practicing(wanted: Bool) {
+  if wanted == (@round is not none) { return }
+  @visit = Visit { ..@visit, job: @visit.set_aside, set_aside: @visit.job }
+  @skipped = []
+}
+
+action clear_sheet() {
+  skip if running
+
+  if await dialog.confirm("Clear this sheet?", accept: "Clear it", is_destructive: true) {
+    start_next_trunk()
+  }
+}
+
+pub view Modes() {
+  <div class="modes row">
+    <div class="segmented">
+      <button aria-pressed={@round is not none} on.click={set_practicing(true)}>"Practice"</button>
+      <button aria-pressed={@round is none} on.click={set_practicing(false)}>"My own trunk"</button>
+    </div>
+    if @round is none and @recorded is none and @entries != Sheet {} {
+      <button class="ghost small end" on.click={clear_sheet()}>"Clear"</button>
+    }
+  </div>
 }
 
 // This view is here because only a var's own file can tie fields to it.
 pub view FieldSheet() {
   <fieldset class="sheet panel" aria-label="Field sheet" disabled={@recorded is not none}>
-    <SheetForm entries={edit @visit.entries}/>
+    <SheetForm entries={edit @visit.job.entries}/>
     <TolerancesForm tolerances={edit @visit.tolerances}/>
   </fieldset>
 }

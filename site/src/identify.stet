@@ -7,13 +7,16 @@ import ./no_match { NoMatch }
 import ./outcome { Outcome }
 import ./plot { Tag }
 import ./plot_map { PlotMap }
+import ./scene { Scene }
+import ./woods
 
 pub view Identify() {
   var spotlight: Tag? = none
 
   <div class="identify">
-    <desk.FieldSheet/>
+    <div class="entry"><desk.Modes/><desk.FieldSheet/></div>
     <div class="pictures">
+      <Practice/>
       <PlotMap
         found={logbook.found}
         reading={desk.reading}
@@ -40,9 +43,35 @@ pub view Identify() {
   </div>
 }
 
+view Practice() {
+  subject = desk.subject else return
+
+  <Scene
+    key="{subject.at.x} {subject.at.y}"
+    subject={subject}
+    trees={desk.surroundings}
+    entries={desk.entries}
+    next={
+      if desk.suggested is some(suggested) {
+        woods.find(suggested.target, desk.surroundings, desk.entries)
+      } else {
+        none
+      }
+    }
+    new_tag={desk.recorded?.tag}
+    on.tape={desk.tape(value)}
+    on.leave={desk.start_next_trunk()}
+  />
+}
+
 view Findings() {
   if desk.recorded is some(entry) {
-    <Outcome entry={entry} on.next={desk.start_blank_sheet()} on.undo={desk.undo(entry)}/>
+    <Outcome
+      entry={entry}
+      subject={desk.subject}
+      on.next={desk.start_next_trunk()}
+      on.undo={desk.undo(entry)}
+    />
   } else if desk.reading is some(reading) {
     <Verdict reading={reading} candidates={desk.candidates}/>
     if desk.candidates.is_empty() {

@@ -6,7 +6,7 @@ with test_tabs
 test "a recorded tree isn't offered again, even after a reload" {
   tab = open_with_beech()
   tab.click("Record as 2075")
-  expect tab.is_visible("It has its number back") and offered(tab).is_empty()
+  expect tab.is_visible("Recorded as 2075") and offered(tab).is_empty()
   expect tab.is_disabled("Diameter (cm)")
   tab.click("Next trunk")
   expect tab.value("Diameter (cm)") == ""

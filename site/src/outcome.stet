@@ -1,20 +1,33 @@
 // What's shown once a trunk has been recorded.
 import ./census { Entry }
 import ./plot
+import ./woods { Subject }
 
-pub view Outcome(entry: Entry, on.next, on.undo) {
+pub view Outcome(entry: Entry, subject: Subject?, on.next, on.undo) {
   <div class="outcome panel" id="outcome" tabindex="-1">
     <p class="tag">"{entry.tag}"</p>
     if entry.finding == :new_tree {
       <h2>"Recorded as a new tree"</h2>
       <p>"Hang tag {entry.tag} on the trunk. Its measurements are saved with the register."</p>
     } else {
-      <h2>"It has its number back"</h2>
+      <h2>"Recorded as {entry.tag}"</h2>
       <p>"{entry.tag} now counts as found in {plot.this_census}, and won't be offered again."</p>
     }
+    if subject is some(truth) { <Answer entry={entry} truth={truth}/> }
     <div class="row">
       <button class="primary" on.click={on.next()}>"Next trunk"</button>
       <button class="ghost" on.click={on.undo()}>"Undo"</button>
     </div>
   </div>
+}
+
+view Answer(entry: Entry, truth: Subject) {
+  if truth.tag == entry.tag or (truth.tag is none and entry.finding == :new_tree) {
+    <p class="answer alert success">"That's right."</p>
+  } else {
+    really = truth.tag.map(tag => "{tag}") else "a new tree"
+    <p class="answer alert danger">
+      "This practice trunk was really {really}. Undo to put it right."
+    </p>
+  }
 }

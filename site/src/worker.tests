@@ -3,7 +3,11 @@
 // page.
 import test_tabs { BrowserTab, css, open_tab }
 
-pub fn open_blank_sheet() -> BrowserTab { open_tab("/") }
+pub fn open_blank_sheet() -> BrowserTab {
+  tab = open_tab("/")
+  tab.click("My own trunk")
+  tab
+}
 
 pub fn open_with_beech() -> BrowserTab {
   tab = open_blank_sheet()

@@ -1,0 +1,211 @@
+// A picture of the practice trunk among its neighbors, any of which can be taped.
+import random
+import ./camera { Camera, Spot, middle, trunk_width }
+import ./plot { Tag }
+import ./sheet { Line, Sheet }
+import ./species { Species }
+import ./woods { Standing, Subject }
+
+const breast_height = 52.0
+
+// `next` is the suggested tree, and `new_tag` is what the trunk has been recorded as.
+pub view Scene(
+  subject: Subject,
+  trees: [Standing],
+  entries: Sheet,
+  next: Standing?,
+  new_tag: Tag?,
+  on.tape: Standing,
+  on.leave,
+) {
+  var turn = 0
+
+  live start = camera.clearest_bearing(subject.at, trees.map(tree => tree.today))
+  live eye = Camera { center: subject.at, bearing: @start + @turn }
+  live far_to_near = trees.sorted_by(tree => @eye.spot(tree.today.at).y.to_int_clamped())
+
+  <section class="scene panel" aria-label="Practice woods">
+    <header>
+      <h2>
+        if new_tag is none { "Pick a neighbor to tape it" } else { "Tagged" }
+      </h2>
+      <label>
+        "Walk around" <input type="range" min="-180" max="180" step="2" value={edit @turn}/>
+      </label>
+      <button class="small" on.click={on.leave()}>"Another trunk"</button>
+    </header>
+    <svg
+      viewBox="0 0 {camera.width} {camera.height}"
+      role="group"
+      aria-label="The trees around the trunk"
+    >
+      <Backdrop/>
+      for is_in_front in [false, true] {
+        if is_in_front { <SubjectTrunk subject={subject} new_tag={new_tag}/> }
+        for tree in @far_to_near key tree.today.tag {
+          spot = @eye.spot(tree.today.at)
+          if (spot.y > middle.y) != is_in_front { continue }
+          <NeighborTrunk
+            tree={tree}
+            spot={spot}
+            label={label(tree, trees)}
+            is_next={tree == next}
+            on.tape={on.tape(tree)}
+          />
+        }
+      }
+      <Canopy/>
+      for tree in trees key tree.today.tag {
+        if entries.line_of(tree.today.tag) is some(line) {
+          <Tape spot={@eye.spot(tree.today.at)} line={line}/>
+        }
+      }
+    </svg>
+  </section>
+}
+
+// An untagged tree's label mustn't give its number away.
+fn label(tree: Standing, trees: [Standing]) -> Text {
+  kind = tree.today.species
+  if tree.wears_tag { return "Tape {kind.label} {tree.today.tag}" }
+  alike = trees.filter(other => not other.wears_tag and other.today.species == kind)
+  "Tape untagged {kind.label} {(alike.find(tree) else 0) + 1} of {alike.size}"
+}
+
+view NeighborTrunk(tree: Standing, spot: Spot, label: Str, is_next: Bool, on.tape) {
+  half = max(trunk_width(tree.today.diameter), 14.0) / 2.0
+
+  <g
+    class="tree"
+    class.next={is_next}
+    role="button"
+    tabindex="0"
+    transform="translate({spot.x} {spot.y}) scale({spot.scale})"
+    on.click={on.tape()}
+    on.keydown.enter={on.tape()}
+    on.keydown.space.prevent={on.tape()}
+  >
+    <title>{label}</title>
+    <ellipse class="foot" rx={half + 12.0} ry="6"/>
+    <Bark
+      species={tree.today.species}
+      diameter={tree.today.diameter}
+      haze={max(1.0 - spot.scale, 0.0) * 2.6}
+    />
+    <rect x={-half} y="-300" width={2.0 * half} height="300" fill="transparent"/>
+    if is_next {
+      <path class="ribbon" d="M{-half} -84h{2.0 * half}l12 14m-12 -14l16 5"/>
+    }
+    if tree.wears_tag { <Plate text="{tree.today.tag}"/> }
+  </g>
+}
+
+view SubjectTrunk(subject: Subject, new_tag: Tag?) {
+  half = trunk_width(subject.diameter) / 2.0
+
+  <g class="subject" transform="translate({middle.x} {middle.y})">
+    <ellipse class="foot" rx={half + 16.0} ry="8"/>
+    <Bark species={subject.species} diameter={subject.diameter} haze={0.0}/>
+    <path class="ribbon" d="M{-half} -100h{2.0 * half}l12 14m-12 -14l16 5"/>
+    if new_tag is some(tag) {
+      <Plate text="{tag}"/>
+    } else {
+      <circle class="query" cy="-126" r="16"/>
+      <text class="query-mark" y="-118">"?"</text>
+    }
+  </g>
+}
+
+view Bark(species: Species, diameter: Int, haze: F64) {
+  half = trunk_width(diameter) / 2.0
+  outline = "M{-1.5 * half} 0Q{-half} -5 {-half} -26L{-0.8 * half} -300H{0.8 * half}L{half} -26Q{half} -5 {1.5 * half} 0Q0 {0.5 * half} {-1.5 * half} 0"
+
+  <g class="bark {species.name}">
+    <path class="wood" d={outline}/>
+    if species.look is :birch | :smooth_bark {
+      <path class="bands" d="M{-0.35 * half} -9V-300M{0.35 * half} -22V-300" stroke-width={half}/>
+    } else {
+      <path
+        class="furrows"
+        d="M{-0.55 * half} -3V-300M0 -14V-300M{0.55 * half} -8V-300"
+        stroke-width={half / 7.0}
+      />
+    }
+    <path
+      class="shade"
+      d="M{0.5 * half} 1L{0.3 * half} -300H{0.8 * half}L{half} -26Q{half} -5 {1.5 * half} 0z"
+    />
+    <path class="haze" d={outline} opacity={haze}/>
+  </g>
+}
+
+view Plate(text: Str) {
+  <g class="plate" transform="translate(0 {-breast_height - 12.0})">
+    <rect x="-17" y="-8" width="34" height="16" rx="8"/>
+    <text y="4">{text}</text>
+  </g>
+}
+
+view Tape(spot: Spot, line: Line) {
+  (from_y, to_y) = (middle.y - breast_height + 8.0, spot.y - (breast_height - 8.0) * spot.scale)
+
+  <g class="run-tape">
+    <path d="M{middle.x} {from_y}Q{(middle.x + spot.x) / 2.0} {(from_y + to_y) / 2.0 + 8.0} {spot.x} {to_y}"/>
+    <circle cx={spot.x} cy={to_y} r="9"/>
+    <text x={spot.x} y={to_y + 4.0}>{line.letter}</text>
+  </g>
+}
+
+// Places for leaves and distant trunks, with each number from 0 to 1.
+data Fleck { x: F64, y: F64, size: F64 }
+
+const flecks: List<Fleck> = scatter_flecks()
+
+fn scatter_flecks() -> List<Fleck> {
+  var rng = random.new(7)
+  List.filled_by(150, _ => Fleck { x: rng.float(), y: rng.float(), size: rng.float() })
+}
+
+view Backdrop() {
+  <linearGradient id="woods-light" x2="0" y2="1">
+    <stop class="sky" offset="0.1"/>
+    <stop class="mist" offset="0.43"/>
+    <stop class="far-ground" offset="0.54"/>
+    <stop class="near-ground" offset="1"/>
+  </linearGradient>
+  <rect width={camera.width} height={camera.height} fill="url(#woods-light)"/>
+  for i, fleck in flecks key i {
+    x = fleck.x * camera.width
+    if i % 3 == 0 {
+      <rect
+        class="distant"
+        x={x}
+        width={1.5 + 5.0 * fleck.size}
+        height={146.0 + 16.0 * fleck.size}
+      />
+    }
+    <ellipse
+      class="litter leaf-{i % 4}"
+      cx={x}
+      cy={172.0 + 158.0 * fleck.y}
+      rx={2.0 + 9.0 * fleck.y * fleck.size}
+      ry={0.8 + 1.8 * fleck.y}
+    />
+  }
+}
+
+view Canopy() {
+  <g class="canopy">
+    <rect class="leaf-0" width={camera.width} height="14"/>
+    for i, fleck in flecks key i {
+      size = (12.0 + 22.0 * fleck.size) * (1.25 - fleck.y)
+      <ellipse
+        class="leaf-{i % 4}"
+        cx={fleck.x * camera.width}
+        cy={52.0 * fleck.y * fleck.y}
+        rx={1.3 * size}
+        ry={0.7 * size}
+      />
+    }
+  </g>
+}

@@ -1,0 +1,72 @@
+import test_tabs { BrowserTab, css, open_tab }
+import ./worker { offered, open_with_beech, verdict }
+
+with test_tabs
+
+test "the page opens on a practice trunk, which two tapes identify" {
+  tab = open_tab("/")
+  expect tab.value("Likely species") == "beech"
+  tab.press_in("Tape red maple 2341", "enter")
+  expect offered(tab).sorted() == ["2075", "2080"]
+  expect tab.texts(css(".tree.next .plate")) == ["2093"]
+  tab.click("Measure it")
+  expect tab.value("Tag of B") == "2093" and tab.texts(css(".run-tape")).sorted() == ["A", "B"]
+  tab.click("Record as 2075")
+  expect tab.texts(css(".answer")) == ["That's right."]
+  expect tab.texts(css(".subject .plate")) == ["2075"]
+
+  // The sheet is closed once its trunk is recorded.
+  tab.press_in("Tape white pine 2077", "enter")
+  expect tab.count(css(".neighbor")) == 2
+  tab.click("Next trunk")
+  expect tab.count(css(".neighbor")) == 0 and tab.count(css(".query")) == 1
+}
+
+test "a wrong guess is told the answer" {
+  tab = open_tab("/")
+  tab.press_in("Tape red maple 2341", "enter")
+  tab.click("Record as 2080")
+  expect tab.texts(css(".answer")) == ["This practice trunk was really 2075. Undo to put it right."]
+}
+
+test "a tree that's picked twice is taped once, and can be taped again after it's removed" {
+  tab = open_tab("/")
+  oak = "Tape untagged white oak 1 of 2"
+  tab.double_click(oak)
+  expect tab.count(css(".neighbor")) == 1
+  expect tab.value("Tag of A") == "" and tab.value("Species of A") == "white_oak"
+  tab.click("Remove A")
+  expect tab.count(css(".run-tape")) == 0
+  tab.click(oak)
+  expect tab.count(css(".run-tape")) == 1
+}
+
+test "a full sheet takes no more tapes, and says why" {
+  tab = open_tab("/")
+  for _ in 0..8 { tab.click("Measure it") }
+  tab.press_in("Tape untagged red oak 2 of 2", "enter")
+  expect tab.count(css(".neighbor")) == 8 and tab.is_disabled("Add a neighbor")
+  expect tab.has_text(css(".toast"), "full")
+}
+
+test "switching between practice and one's own trunk loses neither sheet" {
+  tab = open_with_beech()
+  expect tab.count(css(".scene")) == 0
+  tab.click("Practice")
+  tab.click("Measure it")
+  tab.click("My own trunk")
+  tab.click("My own trunk")
+  expect verdict(tab) == "12 candidates fit" and tab.count(css(".neighbor")) == 0
+  tab.click("Practice")
+  expect tab.count(css(".neighbor")) == 1
+}
+
+test "clearing one's own sheet asks first" {
+  tab = open_with_beech()
+  tab.click("Clear")
+  tab.click("Cancel")
+  expect verdict(tab) == "12 candidates fit"
+  tab.click("Clear")
+  tab.click("Clear it")
+  expect verdict(tab) == "Start with the diameter"
+}
