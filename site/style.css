@@ -59,6 +59,7 @@ h2 { font-size: 1.15rem }
 .findings, .shortlist { display: grid; gap: 0.75rem }
 .verdict { display: grid; gap: 0.3rem; padding: 1rem; border-radius: 0.75rem; background: #2a382b; color: #f1f3e8 }
 .verdict h2 { font-size: 1.55rem; color: inherit }
+.verdict button { margin-top: 0.5rem; background: var(--tape); color: #2b2200; font-weight: 700 }
 .verdict.settled { background: #256b41 }
 .verdict.unmatched { background: #80421a }
 .left-out { color: #ffe28a }
@@ -107,7 +108,8 @@ h2 { font-size: 1.15rem }
 .findings .panel { display: grid; gap: 0.5rem; padding: 1rem }
 .eyebrow { display: flex; gap: 0.4rem; align-items: center; color: var(--next); font-size: 0.85rem; font-weight: 700 }
 .forecasts { display: grid; gap: 0.3rem; margin: 0.2rem 0; padding: 0; font-size: 0.85rem; font-variant-numeric: tabular-nums }
-.forecasts li { display: grid; grid-template-columns: 5.6em 1fr 3.7em; gap: 0.4rem; align-items: center; margin: 0; white-space: nowrap }
+.forecasts li { display: grid; grid-template-columns: 5.6em 1fr 3.7em; gap: 0 0.4rem; align-items: center; margin: 0; white-space: nowrap }
+.expected { grid-column: 2 / -1; font-size: 0.76rem; color: var(--muted-foreground) }
 .forecasts b { text-align: end }
 .tape { display: block; height: 0.9rem; border-inline-end: 2px solid var(--flag); background: repeating-linear-gradient(90deg, #0008 0 1px, transparent 1px 6px) top / 100% 35% no-repeat, var(--tape) }
 .next-mark { fill: none; stroke: var(--next); stroke-width: 2.5 }

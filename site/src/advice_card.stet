@@ -21,7 +21,7 @@ pub view AdviceCard(suggested: Advice, candidate_count: Int, on.follow, on.skip)
     <p class="reason">{reason(suggested, candidate_count)}</p>
     <ul class="forecasts" aria-label="What the tape should read">
       for forecast in suggested.forecasts[..min(suggested.forecasts.size, most_forecasts)] {
-        <ForecastRow forecast={forecast}/>
+        <ForecastRow forecast={forecast} names_tree={suggested.target is :nearest(_)}/>
       }
     </ul>
     if candidate_count > most_forecasts {
@@ -34,12 +34,17 @@ pub view AdviceCard(suggested: Advice, candidate_count: Int, on.follow, on.skip)
   </div>
 }
 
-view ForecastRow(forecast: Forecast) {
+// The nearest tree differs from one candidate to the next, and its looks say as much as its
+// distance.
+view ForecastRow(forecast: Forecast, names_tree: Bool) {
   <li>
     <span>"If it's {forecast.candidate} "</span>
     if forecast.sighting is some(seen) {
       <span><span class="tape" style.width="{seen.distance * 100 / advice.reach}%"></span></span>
       <b>{words.distance(seen.distance)}</b>
+      if names_tree {
+        <small class="expected">"to {seen.stem.tag}: {words.described(seen.stem)}"</small>
+      }
     } else {
       <small>"none within {words.distance(advice.reach)}"</small>
     }
@@ -59,5 +64,5 @@ fn reason(suggested: Advice, candidate_count: Int) -> Text {
     return "Whatever the tape reads, at most one candidate will be left."
   }
 
-  "The candidates disagree about this one the most."
+  "Here's what you should find at each candidate."
 }

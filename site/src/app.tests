@@ -112,3 +112,11 @@ test "when nothing fits, the page says which entry to check" {
   expect tab.count(css(".doubts li")) == 0
   expect tab.has_text(css(".no-match"), "could have grown past the register's 5.0 cm minimum")
 }
+
+test "scattered candidates each say which tree would be nearest" {
+  tab = open_with_beech()
+  expect tab.texts(css(".advice h2")) == ["The nearest tree"]
+  expect tab.texts(css(".forecasts li:nth-child(2) > :is(b, small)"))
+    == ["0.80 m", "to 2077: white pine, 12.3 cm"]
+  expect offered(tab)[1] == "2075" and tab.is_visible("…and 6 more.")
+}

@@ -7,7 +7,7 @@ import ./words
 
 const cards_at_a_time = 6
 
-pub view Verdict(reading: Reading, candidates: [Candidate]) {
+pub view Verdict(reading: Reading, candidates: [Candidate], on.record: Tag) {
   tapes = reading.trunk.neighbors.size
 
   <div class="verdict" class.settled={candidates.size == 1} class.unmatched={candidates.is_empty()}>
@@ -25,6 +25,7 @@ pub view Verdict(reading: Reading, candidates: [Candidate]) {
             "It agrees with {if tapes == 2 { "both" } else { "all {tapes}" }} tapes."
           }
         </p>
+        <button on.click={on.record(only.stem.tag)}>"Record as {only.stem.tag}"</button>
       }
       else => {
         <h2>"{candidates.size} candidates fit"</h2>
@@ -60,9 +61,9 @@ pub view CandidateList(
           <Sketch candidate={candidate} reading={reading} tape_error={tape_error}/>
         </button>
         <Matches candidate={candidate} reading={reading}/>
-        <button class.primary={candidates.size == 1} on.click={on.record(tag)}>
-          "Record as {tag}"
-        </button>
+        if candidates.size > 1 {
+          <button on.click={on.record(tag)}>"Record as {tag}"</button>
+        }
       </li>
     }
   </ol>

@@ -73,7 +73,11 @@ view Findings() {
       on.undo={desk.undo(entry)}
     />
   } else if desk.reading is some(reading) {
-    <Verdict reading={reading} candidates={desk.candidates}/>
+    <Verdict
+      reading={reading}
+      candidates={desk.candidates}
+      on.record={desk.record(value, :retagged)}
+    />
     if desk.candidates.is_empty() {
       <NoMatch
         reading={reading}
