@@ -95,7 +95,9 @@ h2 { font-size: 1.15rem }
 .candidate .sketch { display: block; width: 100%; height: auto; max-height: 13rem }
 .candidate:has([aria-pressed=true]) { border-color: var(--flag); box-shadow: 0 0 0 1px var(--flag) }
 
-.legend { display: flex; flex-wrap: wrap; gap: 0.1rem 1rem; margin: 0; padding: 0.5rem 0.9rem; list-style: none; color: var(--muted-foreground); font-size: 0.78rem }
+/* The zoom buttons go beside the legend, where they can't hide a candidate. */
+.map .zoomable-buttons { inset-block: calc(100% + 0.45rem) auto }
+.legend { display: flex; flex-wrap: wrap; gap: 0.1rem 1rem; margin: 0; min-height: 3rem; align-content: center; padding: 0.5rem 8rem 0.5rem 0.9rem; list-style: none; color: var(--muted-foreground); font-size: 0.78rem }
 .legend li { margin: 0 }
 .legend li::before { content: ""; display: inline-block; width: 0.8em; height: 0.8em; margin-inline-end: 0.35em; border-radius: 50% }
 .legend .is-candidate::before { background: var(--flag) }
@@ -126,4 +128,27 @@ h2 { font-size: 1.15rem }
 @keyframes swing { 0% { rotate: 35deg } 35% { rotate: -14deg } 65% { rotate: 6deg } }
 
 /* The register */
+.register tr { --row-background: var(--panel) }
 .register { display: grid; grid-template-columns: minmax(0, 1fr); gap: 1rem; padding: 1rem }
+
+/* The findings stay in sight on a screen that has room for them. */
+@media (width > 76rem) and (height > 44rem) {
+  .findings { position: sticky; top: 1rem }
+}
+
+@media (width <= 76rem) {
+  .identify { grid-template: auto auto 1fr / 21rem minmax(0, 1fr) }
+  .entry { display: contents }
+  .pictures { grid-area: 1 / 2 / 4 }
+  .identify:has(.scene) .sheet { order: 1 }
+}
+
+/* On a phone, the findings come straight after whatever the measurements are made with. */
+@media (width <= 48rem) {
+  .identify { grid-template: none / minmax(0, 1fr); gap: 0.75rem }
+  .pictures { display: contents }
+  .map, .shortlist { order: 1 }
+  .map .marker { stroke-width: 16 }
+  .stem-name.marked { font-size: 19px; translate: 0 6px }
+  .legend { padding-inline-end: 9.5rem }
+}

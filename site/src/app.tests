@@ -120,3 +120,18 @@ test "scattered candidates each say which tree would be nearest" {
     == ["0.80 m", "to 2077: white pine, 12.3 cm"]
   expect offered(tab)[1] == "2075" and tab.is_visible("…and 6 more.")
 }
+
+test "both screens fit a phone" {
+  set_time_limit(120s)
+  tab = test_tabs.open_tab("/")
+  tab.resize(360, 740)
+  tab.click("Measure it")
+  expect not tab.overflows_horizontally(css("html"))
+  tab.click("Register")
+  expect not tab.overflows_horizontally(css("html"))
+}
+
+test "random use doesn't break the page" {
+  set_time_limit(120s)
+  test_tabs.open_tab("/").run_random_steps(200)
+}

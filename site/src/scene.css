@@ -2,7 +2,8 @@
 h2 { margin-inline-end: auto }
 label { display: flex; gap: 0.5rem; align-items: center; font-size: 0.82rem; white-space: nowrap }
 input { width: 7rem }
-svg { display: block; width: 100%; user-select: none }
+/* A narrow screen crops the sides, and walking around brings those trees into view. */
+svg { display: block; width: 100%; min-height: 16rem; user-select: none }
 text { font-size: 11px; font-weight: 700; text-anchor: middle; fill: #22282c }
 
 .sky { stop-color: light-dark(#c9dfae, #2c4235) }

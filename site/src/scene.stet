@@ -36,6 +36,7 @@ pub view Scene(
     </header>
     <svg
       viewBox="0 0 {camera.width} {camera.height}"
+      preserveAspectRatio="xMidYMid slice"
       role="group"
       aria-label="The trees around the trunk"
     >
