@@ -5,6 +5,7 @@ import ./forest
 import ./plot { Diameter, Tag }
 import ./search { Candidate }
 import ./species { Species }
+import ./words
 
 // New trees get their tags from a fresh roll.
 const first_new_tag = 5_001
@@ -22,6 +23,20 @@ pub data Entry {
   species: Species? = none,
   quadrat: Text = "",
   tapes: Text = "",
+  // These neighbors were seen wearing their tags, so they've been found too.
+  tagged_neighbors: List<Tag> = [],
+}
+
+pub fn Entry.for_trunk(trunk: Trunk, tag: Tag, finding: Finding) -> Entry {
+  Entry {
+    tag,
+    finding,
+    diameter: trunk.diameter,
+    species: trunk.species,
+    quadrat: trunk.quadrat?.name() else "",
+    tapes: trunk.neighbors.map(words.tape).join("; "),
+    tagged_neighbors: trunk.tagged_neighbors(),
+  }
 }
 
 pub type Census { pub readonly entries: List<Entry> }
@@ -38,19 +53,22 @@ pub Census is Json
 pub fn Census.new() -> Census { Census { entries: [] } }
 
 pub fn Census.has_found(self, tag: Tag) -> Bool {
-  forest.found_by_crew.has(tag) or @entries.any(entry => entry.tag == tag)
+  forest.found_by_crew.has(tag)
+    or @entries.any(entry => entry.tag == tag or entry.tagged_neighbors.has(tag))
 }
 
 pub fn Census.found(self) -> Set<Tag> {
   claim every tag: Tag { result.has(tag) == @has_found(tag) }
 
-  Set.of(forest.found_by_crew + @entries.map(entry => entry.tag))
+  neighbors = @entries.flat_map(entry => entry.tagged_neighbors)
+  Set.of(forest.found_by_crew + @entries.map(entry => entry.tag) + neighbors)
 }
 
 pub fn Census.candidates_for(self, trunk: Trunk, tolerances: Tolerances) -> List<Candidate> {
   claim every offered in result {
-    not forest.found_by_crew.has(offered.stem.tag)
-      and every entry in @entries { entry.tag != offered.stem.tag }
+    not forest.found_by_crew.has(offered.stem.tag) and every entry in @entries {
+      entry.tag != offered.stem.tag and not entry.tagged_neighbors.has(offered.stem.tag)
+    }
   }
 
   search.search(forest.register, @found(), trunk, tolerances)

@@ -13,7 +13,6 @@ import ./search { Candidate }
 import ./sheet { Sheet }
 import ./sheet_form { SheetForm, TolerancesForm }
 import ./woods { Standing }
-import ./words
 
 // The work on one trunk. Only a practice trunk has a `round`.
 data Job { entries: Sheet = Sheet {}, last_entry: Entry? = none, round: Size? = none }
@@ -87,16 +86,7 @@ pub fn forget_skipped() { @skipped = [] }
 
 pub fn record(tag: Tag, finding: Finding) {
   trunk = @reading?.trunk else return
-  tapes = trunk.neighbors.map(words.tape).join("; ")
-  entry = Entry {
-    tag,
-    finding,
-    diameter: trunk.diameter,
-    species: trunk.species,
-    quadrat: @visit.job.entries.quadrat,
-    tapes,
-  }
-
+  entry = Entry.for_trunk(trunk, tag, finding)
   if logbook.record(entry) {
     @visit.job.last_entry = entry
     Window.focus("outcome")

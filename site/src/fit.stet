@@ -42,6 +42,14 @@ pub data Trunk {
   neighbors: List<Neighbor> = [],
 }
 
+pub fn Trunk.tagged_neighbors(self) -> List<Tag> {
+  @neighbors.filter_map(neighbor => if neighbor.identity is :tagged(tag) {
+    some(tag)
+  } else {
+    none
+  })
+}
+
 pub fn Tolerances.most_growth(self, species: Species) -> Int {
   Int(species.most_growth) * @growth_percent / 100
 }

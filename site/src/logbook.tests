@@ -56,3 +56,21 @@ test "a reload loses neither a half-filled sheet nor the chance to undo" {
   tab.click("Undo")
   expect offered(tab) == ["2075", "2080"]
 }
+
+test "a neighbor whose tag was read isn't offered for the next trunk" {
+  // The crew hasn't reached beech 2901, so it begins as one of the twelve candidates.
+  tab = worker.open_blank_sheet()
+  tab.type("Diameter (cm)", "19.6")
+  tape_tagged(tab, "A", "1", "2901")
+  tab.click("Record as 2896")
+  tab.click("Next trunk")
+  tab.type("Diameter (cm)", "29.8")
+  tab.type("Likely species", "beech")
+  tab.click("Show more (5 left)")
+  expect not offered(tab).has("2901")
+
+  tab.click("Register")
+  tab.type(css("input[type=search]"), "2901")
+  test_tabs.wait(1s)
+  expect tab.has_text(css("tbody"), "Tag read")
+}

@@ -105,6 +105,10 @@ view Change(tag: Tag) {
 
 fn listings(so_far: Census) -> List<Listing> {
   var rows = Map.of(forest.register, stem => (stem.tag, listing(stem)))
+  for tag in so_far.found() {
+    if edit rows.get(tag) is some(row) { row.status = census.Finding.tag_read.label }
+  }
+
   for tag in forest.found_by_crew { rows[tag].status = "Found by the crew" }
   for entry in so_far.entries {
     newcomer = Listing {
