@@ -71,7 +71,8 @@ fn arrange(stem: Stem, register: [Stem], trunk: Trunk, tolerances: Tolerances) -
     }
   }
 
-  options = trunk.neighbors.map(neighbor => options_for(neighbor, stem, register, tolerances))
+  nearby = within_reach(stem, register, trunk, tolerances)
+  options = trunk.neighbors.map(neighbor => options_for(neighbor, stem, nearby, tolerances))
   prove every matched: List<Stem> {
     if is_arrangement(stem, matched, register, trunk, tolerances) {
       pairing.is_pairing(matched, options, options.size, [stem.tag])
@@ -79,6 +80,25 @@ fn arrange(stem: Stem, register: [Stem], trunk: Trunk, tolerances: Tolerances) -
   }
 
   pairing.pair_off(options, options.size, [stem.tag])
+}
+
+// One pass through the register here saves a pass for each neighbor.
+fn within_reach(
+  center: Stem,
+  register: [Stem],
+  trunk: Trunk,
+  tolerances: Tolerances,
+) -> List<Stem> {
+  claim every stem in result { register.has(stem) }
+  claim every stem in register {
+    every neighbor in trunk.neighbors {
+      if tolerances.fits_neighbor(center.at, stem, neighbor) { result.has(stem) }
+    }
+  }
+
+  farthest = trunk.neighbors.max_by(neighbor => neighbor.distance) else return []
+  reach = farthest.distance + tolerances.tape
+  register.filter(stem => center.at.squared_distance(stem.at) <= reach * reach)
 }
 
 // The stems that a neighbor of `center` could be, starting with the nearest to the tape's reading.
