@@ -80,6 +80,7 @@ h2 { font-size: 1.15rem }
 .map svg[role=img] { display: block; width: 100% }
 .quadrat { fill: light-dark(#eef1dd, #232d21); stroke: light-dark(#cdd3b3, #3a4836) }
 .quadrat-name, .scale text { font-size: 10px; fill: var(--muted-foreground) }
+.scale rect { fill: var(--panel) }
 .scale path { fill: none; stroke: var(--muted-foreground) }
 .burn { fill: #9a6b3f; opacity: 0.14 }
 .brook { fill: none; stroke: light-dark(#9cc9dc, #35637a); stroke-linejoin: round }

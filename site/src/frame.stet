@@ -4,9 +4,6 @@ import ./plot { Point }
 pub const canvas_width = 800.0
 pub const canvas_height = 420.0
 
-// A close view still shows this many centimeters round the outermost points.
-const surroundings = 550.0
-
 // `east` and `north` are in the middle of the canvas, and `scale` is pixels to a centimeter.
 pub data Frame { east: F64, north: F64, scale: F64 }
 
@@ -16,7 +13,9 @@ pub const whole_plot = Frame {
   scale: (canvas_width - 24.0) / F64(plot.width),
 }
 
-pub fn around(points: [Point]) -> Frame {
+// There's room round the points for a tape of `longest_tape` centimeters, within reason.
+pub fn around(points: [Point], longest_tape: Int) -> Frame {
+  surroundings = F64((longest_tape + 70).clamp(550, 1_000))
   (xs, ys) = (points.map(point => point.x), points.map(point => point.y))
   (some(west), some(east)) = (xs.min(), xs.max()) else return whole_plot
   (some(south), some(north)) = (ys.min(), ys.max()) else return whole_plot
@@ -54,5 +53,5 @@ test "north is up, and east is to the right" {
 
 test "a frame shows every point of the plot that it was put around" (points: List<Point>) {
   in_plot = points.map(point => Point { ..point, y: point.y / 2 })
-  expect in_plot.all(point => around(in_plot).shows(point))
+  expect in_plot.all(point => around(in_plot, 0).shows(point))
 }

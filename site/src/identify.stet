@@ -21,7 +21,7 @@ pub view Identify() {
         found={logbook.found}
         reading={desk.reading}
         candidates={desk.candidates}
-        target={desk.suggested?.target}
+        suggested={desk.suggested}
         tape_error={desk.tolerances.tape}
         spotlight={edit @spotlight}
       />

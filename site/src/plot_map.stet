@@ -1,6 +1,6 @@
 // The map of the plot, with the candidates and the tapes drawn on it.
 import extra/zoomable { Zoomable }
-import ./advice { Target }
+import ./advice { Advice }
 import ./forest
 import ./frame { Frame, canvas_height, canvas_width }
 import ./plot { Stem, Tag }
@@ -12,7 +12,7 @@ pub view PlotMap(
   found: Set<Tag>,
   reading: Reading?,
   candidates: [Candidate],
-  target: Target?,
+  suggested: Advice?,
   tape_error: Int,
   edit spotlight: Tag?,
 ) {
@@ -21,9 +21,9 @@ pub view PlotMap(
   live chosen = candidates.first_where(candidate => candidate.stem.tag == @spotlight)
   live is_whole = @wants_whole_plot and @chosen is none
   live shown = match @chosen {
-    some(one) => frame.around([one.stem.at])
+    some(one) => close_frame([one], reading, suggested)
     none if @is_whole => frame.whole_plot
-    none => frame.around(candidates.map(candidate => candidate.stem.at))
+    none => close_frame(candidates, reading, suggested)
   }
 
   fn show_whole_plot(wanted: Bool) {
@@ -33,7 +33,9 @@ pub view PlotMap(
 
   <section class="map panel" aria-label="Map">
     <header>
-      <h2>"Where it could be"</h2>
+      <h2>
+        if candidates.is_empty() { "The plot" } else { "Where it could be" }
+      </h2>
       <div class="segmented">
         <button
           class="small"
@@ -64,21 +66,42 @@ pub view PlotMap(
             <Marker shown={@shown} stem={candidate.stem}/>
           }
         }
-        if target is some(:tagged(tag)) and forest.stem_with(tag) is some(next) {
+        if suggested?.target is some(:tagged(tag)) and forest.stem_with(tag) is some(next) {
           <circle class="next-mark" cx={@shown.x(next.at.x)} cy={@shown.y(next.at.y)} r="9"/>
         }
         <Scale shown={@shown}/>
       </svg>
     </Zoomable>
-    <ul class="legend">
-      <li class="is-candidate">"candidate"</li>
-      <li class="is-missing">"not found yet"</li>
-      <li class="is-found">"found in {plot.this_census}"</li>
-      <li class="is-burn">"old burn"</li>
-      <li class="is-ring">"tape from a tag"</li>
-      <li class="is-next">"measure next"</li>
-    </ul>
+    <Legend/>
   </section>
+}
+
+// With no candidates, the tagged neighbors still say where the worker is.
+fn close_frame(candidates: [Candidate], reading: Reading?, suggested: Advice?) -> Frame {
+  trunk = reading?.trunk else return frame.whole_plot
+  stems = if candidates.is_empty() {
+    trunk.tagged_neighbors().filter_map(tag => forest.stem_with(tag))
+  } else {
+    candidates.map(candidate => candidate.stem)
+  }
+
+  var tapes = trunk.neighbors.map(neighbor => Int(neighbor.distance))
+  if suggested is some(next) {
+    tapes += next.forecasts.filter_map(it => it.sighting?.distance)
+  }
+
+  frame.around(stems.map(stem => stem.at), tapes.max() else 0)
+}
+
+view Legend() {
+  <ul class="legend">
+    <li class="is-candidate">"candidate"</li>
+    <li class="is-missing">"not found yet"</li>
+    <li class="is-found">"found in {plot.this_census}"</li>
+    <li class="is-burn">"old burn"</li>
+    <li class="is-ring">"tape from a tag"</li>
+    <li class="is-next">"measure next"</li>
+  </ul>
 }
 
 view Ground(shown: Frame) {
@@ -159,6 +182,7 @@ view Scale(shown: Frame) {
   meters = if shown.is_close() { 2 } else { 10 }
 
   <g class="scale" transform="translate(12 11)">
+    <rect x="-12" y="-11" width={108.0 + shown.length(meters * 100)} height="15"/>
     <text>"North ↑"</text>
     <path d="M60 -7v5h{shown.length(meters * 100)}v-5"/>
     <text x={66.0 + shown.length(meters * 100)}>"{meters} m"</text>

@@ -46,3 +46,10 @@ test "a candidate's sketch shows its tapes on the map, until it's ruled out" {
   expect tab.texts(css(".map .marked")) == ["2075"]
   expect numbers(tab, ".map .marker", ["cx", "cy"]) == [400.0, 210.0]
 }
+
+test "when nothing fits, the map shows the whole ring around the tagged neighbor" {
+  tab = open_with_beech()
+  tape_tagged(tab, "A", "7.7", "2087")
+  expect tab.count(css(".map .marker")) == 0
+  expect numbers(tab, ".map .tape-ring", ["cx", "cy", "r"]) == [400.0, 210.0, 192.5]
+}
