@@ -57,6 +57,11 @@ live round = @visit.job.round
 pub live subject = @round.map(number => woods.subject_of(number))
 pub live surroundings: List<Standing> = @subject?.surroundings(logbook.found) else []
 
+pub live suggested_tree: Standing? = match @suggested {
+  some(suggested) => woods.find(suggested.target, @surroundings, @entries)
+  none => none
+}
+
 fn practice_job(from: Int) -> Job {
   next = woods.playable_round(from, logbook.found)
   Job { entries: woods.subject_of(next).first_sheet(), round: next }

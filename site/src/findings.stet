@@ -10,7 +10,12 @@ const cards_at_a_time = 6
 pub view Verdict(reading: Reading, candidates: [Candidate], on.record: Tag) {
   tapes = reading.trunk.neighbors.size
 
-  <div class="verdict" class.settled={candidates.size == 1} class.unmatched={candidates.is_empty()}>
+  <div
+    class="verdict"
+    role="status"
+    class.settled={candidates.size == 1}
+    class.unmatched={candidates.is_empty()}
+  >
     match candidates {
       [] => {
         <h2>"No candidate fits"</h2>

@@ -8,7 +8,6 @@ import ./outcome { Outcome }
 import ./plot { Tag }
 import ./plot_map { PlotMap }
 import ./scene { Scene }
-import ./woods
 
 pub view Identify() {
   var spotlight: Tag? = none
@@ -37,7 +36,7 @@ pub view Identify() {
         </section>
       }
     </div>
-    <section class="findings" aria-label="Findings" aria-live="polite">
+    <section class="findings" aria-label="Findings">
       <Findings/>
     </section>
   </div>
@@ -51,13 +50,7 @@ view Practice() {
     subject={subject}
     trees={desk.surroundings}
     entries={desk.entries}
-    next={
-      if desk.suggested is some(suggested) {
-        woods.find(suggested.target, desk.surroundings, desk.entries)
-      } else {
-        none
-      }
-    }
+    next={desk.suggested_tree}
     new_tag={desk.recorded?.tag}
     on.tape={desk.tape(value)}
     on.leave={desk.start_next_trunk()}

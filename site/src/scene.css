@@ -1,22 +1,12 @@
 .scene { --mist: light-dark(#f0efcb, #55684f) }
 h2 { margin-inline-end: auto }
 label { display: flex; gap: 0.5rem; align-items: center; font-size: 0.82rem; white-space: nowrap }
+p { padding: 0.5rem 0.9rem }
+b { color: var(--ink) }
 input { width: 7rem }
 /* A narrow screen crops the sides, and walking around brings those trees into view. */
 svg { display: block; width: 100%; min-height: 16rem; user-select: none }
 text { font-size: 11px; font-weight: 700; text-anchor: middle; fill: #22282c }
-
-.sky { stop-color: light-dark(#c9dfae, #2c4235) }
-.mist { stop-color: var(--mist) }
-.far-ground { stop-color: light-dark(#bcc98a, #425437) }
-.near-ground { stop-color: light-dark(#6f8545, #232e1b) }
-.distant { fill: #6f8a66; opacity: 0.14 }
-.litter { opacity: 0.45 }
-.leaf-0 { fill: light-dark(#3f7040, #1f3d26) }
-.leaf-1 { fill: light-dark(#58894a, #2b4f2e) }
-.leaf-2 { fill: light-dark(#78a355, #3b6237) }
-.leaf-3 { fill: light-dark(#a2bb5f, #557540) }
-.canopy, .run-tape { pointer-events: none }
 
 .red_maple { --bark: #857468 }
 .sugar_maple { --bark: #8d7c60 }
@@ -41,8 +31,12 @@ text { font-size: 11px; font-weight: 700; text-anchor: middle; fill: #22282c }
 .tree:is(:hover, :focus-visible) .wood { stroke: var(--tape); stroke-width: 5; paint-order: stroke }
 .next :is(.foot, .ribbon) { stroke: var(--next) }
 .subject :is(.foot, .ribbon) { stroke: #f0621f }
+.pin { cursor: pointer }
+.pin path { fill: #1c62c4; stroke: white }
+.pin text { font-size: 12px; fill: white }
 .query { fill: #d94f14; stroke: white; stroke-width: 2 }
 .query-mark { font-size: 22px; fill: white }
 
+.run-tape { pointer-events: none }
 .run-tape path { fill: none; stroke: var(--tape); stroke-width: 3; stroke-linecap: round; filter: drop-shadow(0 1px 0 #5c4500) }
 .run-tape circle { fill: var(--tape); stroke: #6d5300 }

@@ -1,10 +1,10 @@
 // A picture of the practice trunk among its neighbors, any of which can be taped.
-import random
 import ./camera { Camera, Spot, middle, trunk_width }
 import ./plot { Tag }
 import ./sheet { Line, Sheet }
 import ./species { Species }
 import ./woods { Standing, Subject }
+import ./scenery
 
 const breast_height = 52.0
 
@@ -26,9 +26,7 @@ pub view Scene(
 
   <section class="scene panel" aria-label="Practice woods">
     <header>
-      <h2>
-        if new_tag is none { "Pick a neighbor to tape it" } else { "Tagged" }
-      </h2>
+      <h2>"In the woods"</h2>
       <label>
         "Walk around" <input type="range" min="-180" max="180" step="2" value={edit @turn}/>
       </label>
@@ -40,7 +38,7 @@ pub view Scene(
       role="group"
       aria-label="The trees around the trunk"
     >
-      <Backdrop/>
+      <scenery.Backdrop/>
       for is_in_front in [false, true] {
         if is_in_front { <SubjectTrunk subject={subject} new_tag={new_tag}/> }
         for tree in @far_to_near key tree.today.tag {
@@ -55,14 +53,42 @@ pub view Scene(
           />
         }
       }
-      <Canopy/>
-      for tree in trees key tree.today.tag {
+      <scenery.Canopy/>
+      for tree in @far_to_near key tree.today.tag {
         if entries.line_of(tree.today.tag) is some(line) {
           <Tape spot={@eye.spot(tree.today.at)} line={line}/>
         }
       }
+      if next is some(tree) {
+        <Pin spot={@eye.spot(tree.today.at)} on.tape={on.tape(tree)}/>
+      }
     </svg>
+    <Caption new_tag={new_tag}/>
   </section>
+}
+
+view Caption(new_tag: Tag?) {
+  <p class="hint">
+    "The trunk with the orange ribbon "
+    if new_tag is some(tag) {
+      "now wears tag {tag}."
+    } else {
+      "has lost its tag. " <b>"Pick a neighbor to tape it."</b>
+    }
+  </p>
+}
+
+// The suggested tree may be behind another, so its pin is drawn over them all.
+view Pin(spot: Spot, on.tape) {
+  <g
+    class="pin"
+    transform="translate({spot.x} {spot.y + 5.0})"
+    aria-hidden="true"
+    on.click={on.tape()}
+  >
+    <path d="M0 0l6 9h9a9 9 0 0 1 0 18h-30a9 9 0 0 1 0 -18h9z"/>
+    <text y="22">"next"</text>
+  </g>
 }
 
 // An untagged tree's label mustn't give its number away.
@@ -154,59 +180,5 @@ view Tape(spot: Spot, line: Line) {
     <path d="M{middle.x} {from_y}Q{(middle.x + spot.x) / 2.0} {(from_y + to_y) / 2.0 + 8.0} {spot.x} {to_y}"/>
     <circle cx={spot.x} cy={to_y} r="9"/>
     <text x={spot.x} y={to_y + 4.0}>{line.letter}</text>
-  </g>
-}
-
-// Places for leaves and distant trunks, with each number from 0 to 1.
-data Fleck { x: F64, y: F64, size: F64 }
-
-const flecks: List<Fleck> = scatter_flecks()
-
-fn scatter_flecks() -> List<Fleck> {
-  var rng = random.new(7)
-  List.filled_by(150, _ => Fleck { x: rng.float(), y: rng.float(), size: rng.float() })
-}
-
-view Backdrop() {
-  <linearGradient id="woods-light" x2="0" y2="1">
-    <stop class="sky" offset="0.1"/>
-    <stop class="mist" offset="0.43"/>
-    <stop class="far-ground" offset="0.54"/>
-    <stop class="near-ground" offset="1"/>
-  </linearGradient>
-  <rect width={camera.width} height={camera.height} fill="url(#woods-light)"/>
-  for i, fleck in flecks key i {
-    x = fleck.x * camera.width
-    if i % 3 == 0 {
-      <rect
-        class="distant"
-        x={x}
-        width={1.5 + 5.0 * fleck.size}
-        height={146.0 + 16.0 * fleck.size}
-      />
-    }
-    <ellipse
-      class="litter leaf-{i % 4}"
-      cx={x}
-      cy={172.0 + 158.0 * fleck.y}
-      rx={2.0 + 9.0 * fleck.y * fleck.size}
-      ry={0.8 + 1.8 * fleck.y}
-    />
-  }
-}
-
-view Canopy() {
-  <g class="canopy">
-    <rect class="leaf-0" width={camera.width} height="14"/>
-    for i, fleck in flecks key i {
-      size = (12.0 + 22.0 * fleck.size) * (1.25 - fleck.y)
-      <ellipse
-        class="leaf-{i % 4}"
-        cx={fleck.x * camera.width}
-        cy={52.0 * fleck.y * fleck.y}
-        rx={1.3 * size}
-        ry={0.7 * size}
-      />
-    }
   </g>
 }

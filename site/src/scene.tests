@@ -70,3 +70,24 @@ test "clearing one's own sheet asks first" {
   tab.click("Clear it")
   expect verdict(tab) == "Start with the diameter"
 }
+
+test "the pin tapes the suggested tree" {
+  tab = open_tab("/")
+  tab.click(css(".pin"))
+  expect tab.value("Tag of A") == "2077"
+}
+
+test "some practice trunks are new trees" {
+  tab = open_tab("/")
+  for _ in 0..20 {
+    tab.click("Another trunk")
+    for _ in 0..3 {
+      if tab.is_visible("Measure it") { tab.click("Measure it") }
+    }
+
+    if verdict(tab) == "No candidate fits" { break }
+  }
+
+  tab.click("Record as a new tree")
+  expect tab.texts(css(".answer")) == ["That's right."]
+}
