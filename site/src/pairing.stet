@@ -34,10 +34,12 @@ pub fn pair_off(options: [List<Stem>], count: Size, taken: [Tag]) -> List<Stem>?
   // The others hold every stem that's open to the last, so one of them has to give way. That leaves
   // fewer than `count` stems to try, however long the lists are.
   for at, stem in options[last] {
+    // No pairing gives the last neighbor a stem that has already been tried.
     invariant every picks: List<Stem> {
       if is_pairing(picks, options, count, taken) { not options[last][..at].has(picks[last]) }
     }
 
+    // One that gave it this stem would pair off the others without it.
     prove every picks: List<Stem> {
       if is_pairing(picks, options, count, taken) and picks[last] == stem {
         is_pairing(picks, options, last, taken + [stem.tag])

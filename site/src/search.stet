@@ -73,6 +73,8 @@ fn arrange(stem: Stem, register: [Stem], trunk: Trunk, tolerances: Tolerances) -
 
   nearby = within_reach(stem, register, trunk, tolerances)
   options = trunk.neighbors.map(neighbor => options_for(neighbor, stem, nearby, tolerances))
+
+  // Any arrangement is a pairing of these options, so if there's no pairing there's no arrangement.
   prove every matched: List<Stem> {
     if is_arrangement(stem, matched, register, trunk, tolerances) {
       pairing.is_pairing(matched, options, options.size, [stem.tag])
