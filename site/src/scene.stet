@@ -78,12 +78,13 @@ view Caption(new_tag: Tag?) {
   </p>
 }
 
-// The suggested tree may be behind another, so its pin is drawn over them all.
+// The suggested tree may be behind another, so its pin is drawn over them all. The keyboard reaches
+// the tree itself.
 view Pin(spot: Spot, on.tape) {
   <g
     class="pin"
     transform="translate({spot.x} {spot.y + 5.0})"
-    aria-hidden="true"
+    role="presentation"
     on.click={on.tape()}
   >
     <path d="M0 0l6 9h9a9 9 0 0 1 0 18h-30a9 9 0 0 1 0 -18h9z"/>
