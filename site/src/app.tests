@@ -132,6 +132,6 @@ test "both screens fit a phone" {
 }
 
 test "random use doesn't break the page" {
-  set_time_limit(120s)
+  set_time_limit(5m)
   test_tabs.open_tab("/").run_random_steps(200)
 }

@@ -53,3 +53,15 @@ test "when nothing fits, the map shows the whole ring around the tagged neighbor
   expect tab.count(css(".map .marker")) == 0
   expect numbers(tab, ".map .tape-ring", ["cx", "cy", "r"]) == [400.0, 210.0, 192.5]
 }
+
+test "the suggested tree, the scales and the forecast's tapes are drawn to size" {
+  tab = open_with_beech()
+  tape_tagged(tab, "A", "4.4", "2341")
+
+  // The map is 420 pixels to 12.44 m, and 2093 is 1.56 m west and 3.5 m north of its middle.
+  expect numbers(tab, ".next-mark", ["cx", "cy"]) == [347.3, 91.8]
+  expect tab.attribute(css(".scale path"), "d") == "M60 -7v5h67.5v-5"
+  expect tab.texts(css(".scale text")) == ["North ↑", "2 m"]
+  expect tab.count(css(".sketch text", text: "⌀ 12 m")) == 2
+  expect (tab.attribute(css("li:first-child .tape"), "style") else "").contains("60%")
+}
