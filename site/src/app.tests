@@ -67,6 +67,16 @@ test "the tolerances can be tightened and put back" {
   expect offered(tab) == ["2075", "2080"]
 }
 
+test "look-alike species are offered only while the worker allows them" {
+  tab = open_blank_sheet()
+  tab.type("Diameter (cm)", "40")
+  tab.type("Likely species", "red maple")
+  expect verdict(tab) == "17 candidates fit"
+  tab.click("Tolerances")
+  tab.click("Allow look-alike species")
+  expect offered(tab).sorted() == ["1660", "1856", "2786", "3038"]
+}
+
 test "the suggested neighbor settles two candidates, as its forecast says" {
   tab = open_with_beech()
   tape_tagged(tab, "A", "4.4", "2341")

@@ -2,7 +2,7 @@
 import json { Json }
 import ./fit { Tolerances, Trunk }
 import ./forest
-import ./plot { Diameter, Tag }
+import ./plot { Diameter, Stem, Tag }
 import ./search { Candidate }
 import ./species { Species }
 import ./words
@@ -71,6 +71,30 @@ pub fn Census.candidates_for(self, trunk: Trunk, tolerances: Tolerances) -> List
     }
   }
 
+  // What's offered is a stem of the register that fits all that was measured, within these
+  // tolerances, with a different stem for each neighbor.
+  claim every offered in result {
+    forest.register.has(offered.stem)
+      and tolerances.fits_trunk(offered.stem, trunk)
+      and search.is_arrangement(offered.stem, offered.neighbors, forest.register, trunk, tolerances)
+  }
+
+  // Every missing stem that fits is offered, and only once.
+  claim every stem in forest.register {
+    every matched: List<Stem> {
+      if not @has_found(stem.tag)
+          and tolerances.fits_trunk(stem, trunk)
+          and search.is_arrangement(stem, matched, forest.register, trunk, tolerances) {
+        any offered in result { offered.stem == stem }
+      }
+    }
+  }
+
+  claim every i in 0..result.size {
+    every j in 0..i { result[j].stem.tag != result[i].stem.tag }
+  }
+
+  proof forest.tags_are_in_order()
   search.search(forest.register, @found(), trunk, tolerances)
 }
 

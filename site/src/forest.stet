@@ -23,7 +23,28 @@ pub const register: List<Stem> = trees.map(tree => tree.stem)
 pub const found_by_crew: List<Tag> =
   trees.filter(tree => tree.fate == :kept_tag and is_swept(tree.stem.at)).map(tree => tree.stem.tag)
 
+// A proof can't grow the forest, so the build works this out for it.
+const is_in_tag_order: Bool = has_tags_in_order(register)
+
+fn has_tags_in_order(stems: [Stem]) -> Bool {
+  stems.size == stem_count and stem_count.all_below(i => stems[i].tag == first_tag + i)
+}
+
+pub proof fn tags_are_in_order() {
+  claim register.size == stem_count
+  claim every i in 0..stem_count { register[i].tag == first_tag + i }
+  claim plot.has_distinct_tags(register)
+
+  prove is_in_tag_order
+}
+
 pub fn stem_with(tag: Int) -> Stem? {
+  claim if result is some(stem) { stem.tag == tag and register.has(stem) }
+  claim if result is none {
+    every stem in register { stem.tag != tag }
+  }
+
+  proof tags_are_in_order()
   if first_tag <= tag < first_tag + stem_count { register[tag - first_tag] } else { none }
 }
 

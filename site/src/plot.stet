@@ -24,6 +24,12 @@ pub data Point { x: Coordinate, y: Coordinate }
 // A line of the register, as it was written at the last census.
 pub data Stem { key tag: Tag, species: Species, diameter: Diameter, at: Point }
 
+pub spec fn has_distinct_tags(stems: [Stem]) -> Bool {
+  every i in 0..stems.size {
+    every j in 0..i { stems[j].tag != stems[i].tag }
+  }
+}
+
 pub fn Point.squared_distance(self, other: Point) -> Int {
   (@x - other.x) * (@x - other.x) + (@y - other.y) * (@y - other.y)
 }

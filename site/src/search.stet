@@ -8,7 +8,7 @@ pub data Candidate { stem: Stem, neighbors: List<Stem> }
 
 // Each observed neighbor is matched to a recorded stem that fits it. No two share a stem, and none
 // is matched to the trunk's own.
-spec fn is_arrangement(
+pub spec fn is_arrangement(
   stem: Stem,
   matched: [Stem],
   register: [Stem],
@@ -48,6 +48,13 @@ pub fn search(
           and is_arrangement(stem, matched, register, trunk, tolerances) {
         any offered in result { offered.stem == stem }
       }
+    }
+  }
+
+  // No stem is offered twice, so the number of candidates is the number of stems that fit.
+  claim if plot.has_distinct_tags(register) {
+    every i in 0..result.size {
+      every j in 0..i { result[j].stem.tag != result[i].stem.tag }
     }
   }
 
