@@ -59,12 +59,23 @@ pub fn Tolerances.fits_diameter(self, stem: Stem, measured: Diameter) -> Bool {
   claim if measured == stem.diameter { result }
   claim if result { stem.diameter <= measured + @diameter }
 
+  // It has grown by no more than the chosen share of what its species can, give or take the error.
+  spec least_growth = measured - @diameter - stem.diameter
+  claim result
+    == (stem.diameter <= measured + @diameter
+      and 100 * least_growth <= @growth_percent * stem.species.most_growth)
+
   growth = measured - stem.diameter
   growth >= -@diameter and growth <= @most_growth(stem.species) + @diameter
 }
 
 pub fn Tolerances.fits_species(self, actual: Species, guess: Species?) -> Bool {
   claim if guess is none or guess == actual { result }
+
+  // Another species fits only if it's a look-alike, and those are allowed.
+  claim if guess is some(other) and other != actual {
+    result == (@allows_lookalikes and other.look == actual.look)
+  }
 
   likely = guess else return true
   likely == actual or (@allows_lookalikes and likely.look == actual.look)
@@ -76,11 +87,26 @@ pub fn Tolerances.fits_tape(self, from: Point, to: Point, taped: Distance) -> Bo
     if length * length == from.squared_distance(to) { result == ((taped - length).abs() <= @tape) }
   }
 
+  // Few lengths are whole centimeters. One that lies between two fits only if both of those do.
+  claim every length in 0..2 * plot.width {
+    if length * length < from.squared_distance(to) < (length + 1) * (length + 1) {
+      result == (taped - @tape <= length and length + 1 <= taped + @tape)
+    }
+  }
+
   (shortest, longest) = (max(taped - @tape, 0), taped + @tape)
   shortest * shortest <= from.squared_distance(to) <= longest * longest
 }
 
 fn fits_quadrat(stem: Stem, quadrat: Quadrat?) -> Bool {
+  // A quadrat is 20 m square, and takes in 2 m past each edge.
+  claim if quadrat is none { result }
+  claim if quadrat is some(square) {
+    result
+      == ((stem.at.x - (2_000 * square.column + 1_000)).abs() <= 1_200
+        and (stem.at.y - (2_000 * square.row + 1_000)).abs() <= 1_200)
+  }
+
   corner = quadrat?.corner() else return true
   reach = plot.quadrat_side + quadrat_margin
   (east, north) = (stem.at.x - corner.x, stem.at.y - corner.y)

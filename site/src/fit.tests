@@ -6,6 +6,11 @@ test "a red oak may have grown 4 cm, give or take the error" {
   expect [294, 295, 345, 346].map(mm => usual.fits_diameter(oak, mm)) == [false, true, true, false]
 }
 
+test "each species has its own limit on growth" {
+  most = Species.all.map(species => usual.most_growth(species))
+  expect most == [30, 25, 40, 25, 25, 30, 25, 20, 45]
+}
+
 test "the growth allowance scales the growth, and not the error" {
   half = Tolerances { growth_percent: 50 }
   expect [294, 295, 325, 326].map(mm => half.fits_diameter(oak, mm)) == [false, true, true, false]
@@ -25,6 +30,14 @@ test "a likely species takes in its look-alikes, unless they're turned off" {
   expect not Tolerances { allows_lookalikes: false }.fits_species(:red_oak, :white_oak)
 }
 
+test "the look-alikes are the two maples, oaks, birches and conifers" {
+  alike = Species.all.map(
+    guess => Species.all.filter(kind => kind != guess and usual.fits_species(kind, guess))
+  )
+  expect alike.map(kinds => kinds.map(kind => kind.label).join(" or ")).join(", ")
+    == "sugar maple, red maple, white oak, red oak, paper birch, yellow birch, , white pine, hemlock"
+}
+
 test "a quadrat takes in stems up to 2 m outside it" {
   b3 = Quadrat { column: 1, row: 2 }
   for (x, y) in [(1_800, 5_000), (4_200, 5_000), (3_000, 3_800), (3_000, 6_200)] {
@@ -34,6 +47,14 @@ test "a quadrat takes in stems up to 2 m outside it" {
   for (x, y) in [(1_799, 5_000), (4_201, 5_000), (3_000, 3_799), (3_000, 6_201)] {
     expect not fits_quadrat(Stem { ..oak, at: Point { x, y } }, b3)
   }
+}
+
+test "a trunk has to fit in its diameter, its species and its quadrat" {
+  right = Trunk { diameter: 320, species: :red_oak, quadrat: Quadrat { column: 0, row: 0 } }
+  expect usual.fits_trunk(oak, right)
+  expect not usual.fits_trunk(oak, Trunk { ..right, diameter: 200 })
+  expect not usual.fits_trunk(oak, Trunk { ..right, species: :beech })
+  expect not usual.fits_trunk(oak, Trunk { ..right, quadrat: Quadrat { column: 1, row: 0 } })
 }
 
 fn could_be_oak(identity: Identity) -> Bool {
