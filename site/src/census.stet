@@ -28,6 +28,12 @@ pub data Entry {
 }
 
 pub fn Entry.for_trunk(trunk: Trunk, tag: Tag, finding: Finding) -> Entry {
+  claim result.tag == tag and result.finding == finding
+  claim result.diameter == trunk.diameter and result.species == trunk.species
+
+  // It lists every tag that was read beside the trunk, and no other.
+  claim every other: Tag { result.tagged_neighbors.has(other) == trunk.has_read(other) }
+
   Entry {
     tag,
     finding,
@@ -103,6 +109,14 @@ pub fn Census.record(edit self, entry: Entry) -> Bool {
   claim result == not old @has_found(entry.tag)
   claim if result { @entries == old @entries + [entry] } else { identical(self, old self) }
 
+  // The tree and its tagged neighbors are now found, and no other tree's standing has changed.
+  claim if result {
+    every tag: Tag {
+      @has_found(tag)
+        == (old @has_found(tag) or tag == entry.tag or entry.tagged_neighbors.has(tag))
+    }
+  }
+
   if @has_found(entry.tag) { return false }
   @entries.push(entry)
   true
@@ -119,6 +133,14 @@ pub fn Census.take_back(edit self, entry: Entry) {
 
 // This is none once the roll has run out.
 pub fn Census.next_new_tag(self) -> Tag? {
+  // A new tree never gets the tag of a stem in the register, or one that's already been given out.
+  claim if result is some(tag) {
+    forest.register.all(stem => stem.tag != tag) and @entries.all(entry => entry.tag != tag)
+  }
+
+  claim (result is none) == @entries.any(entry => entry.tag == 9_999)
+
+  proof forest.tags_are_in_order()
   highest = @entries.map(entry => Int(entry.tag)).max() else 0
   Tag.of(max(highest + 1, first_new_tag))
 }

@@ -42,7 +42,14 @@ pub data Trunk {
   neighbors: List<Neighbor> = [],
 }
 
+// Whether this tag was read on one of the trunk's neighbors.
+pub spec fn Trunk.has_read(self, tag: Tag) -> Bool {
+  any neighbor in @neighbors { neighbor.identity == :tagged(tag) }
+}
+
 pub fn Trunk.tagged_neighbors(self) -> List<Tag> {
+  claim every tag: Tag { result.has(tag) == @has_read(tag) }
+
   @neighbors.filter_map(neighbor => if neighbor.identity is :tagged(tag) {
     some(tag)
   } else {

@@ -57,6 +57,19 @@ test "a reload loses neither a half-filled sheet nor the chance to undo" {
   expect offered(tab) == ["2075", "2080"]
 }
 
+test "every tag on a recorded sheet counts as found, until the record is undone" {
+  tab = open_with_beech()
+  tape_tagged(tab, "A", "4.4", "2341")
+  tape_tagged(tab, "B", "1.45", "2080")
+  tape_tagged(tab, "C", "1.4", "2072")
+  tab.click("Record as 2075")
+  other = open_with_beech()
+  other.type("Quadrat", "E4")
+  expect offered(other).sorted() == ["2074", "2079"]
+  tab.click("Undo")
+  expect offered(other).sorted() == ["2072", "2074", "2075", "2079", "2080"]
+}
+
 test "a neighbor whose tag was read isn't offered for the next trunk" {
   // The crew hasn't reached beech 2901, so it begins as one of the twelve candidates.
   tab = worker.open_blank_sheet()
