@@ -53,6 +53,27 @@ test "a half-filled or mistaken neighbor is left out, and the page says so" {
   expect tab.has_text(css(".sheet"), "The diameter has to be")
 }
 
+test "a neighbor whose tag was read isn't offered, even before it has a distance" {
+  tab = open_with_beech()
+  tape_tagged(tab, "A", "4.4", "2341")
+  tape_tagged(tab, "B", "", "2080")
+  expect offered(tab) == ["2075"]
+  expect tab.texts(css(".left-out"))
+    == ["The search leaves out B for now.", "2080 can't be this trunk, since its tag was read."]
+  tab.type("Distance (m) to B", "145")
+  expect offered(tab) == ["2075"]
+  tab.click("Remove B")
+  expect offered(tab) == ["2075", "2080"]
+}
+
+test "a misread tag that rules out the only candidate is named as one to check" {
+  tab = open_with_beech()
+  tape_tagged(tab, "A", "0.8", "2077")
+  tape_tagged(tab, "B", "", "2075")
+  expect verdict(tab) == "No candidate fits"
+  expect tab.texts(css(".doubts li")).has("A stem would fit without the neighbor tagged 2075.")
+}
+
 test "the tolerances can be tightened and put back" {
   tab = open_with_beech()
   tape_tagged(tab, "A", "4.4", "2341")

@@ -71,11 +71,15 @@ pub fn Census.found(self) -> Set<Tag> {
 }
 
 pub fn Census.candidates_for(self, trunk: Trunk, tolerances: Tolerances) -> List<Candidate> {
+  // A tree that was found is never offered.
   claim every offered in result {
     not forest.found_by_crew.has(offered.stem.tag) and every entry in @entries {
       entry.tag != offered.stem.tag and not entry.tagged_neighbors.has(offered.stem.tag)
     }
   }
+
+  // Nor is a tree whose tag was read beside this trunk, with a tape to it or without.
+  claim every offered in result { not trunk.has_read(offered.stem.tag) }
 
   // What's offered is a stem of the register that fits all that was measured, within these
   // tolerances, with a different stem for each neighbor.

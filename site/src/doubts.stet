@@ -6,7 +6,7 @@ import ./search
 import ./species { Species }
 
 // A neighbor is given by its position.
-pub type Doubt = neighbor(Size) | species | quadrat | tolerances
+pub type Doubt = neighbor(Size) | untaped_tag(Tag) | species | quadrat | tolerances
 
 // Returns each entry without which some stem would fit.
 pub fn doubts_about(
@@ -16,6 +16,7 @@ pub fn doubts_about(
   tolerances: Tolerances,
 ) -> List<Doubt> {
   var doubts = List.filled_by(trunk.neighbors.size, position => Doubt.neighbor(position))
+  doubts.extend(trunk.untaped_tags.map(tag => Doubt.untaped_tag(tag)))
   doubts.extend([:species, :quadrat, :tolerances])
   doubts.filter(doubt => {
     allowed = if doubt == :tolerances { doubled(tolerances) } else { tolerances }
@@ -26,6 +27,7 @@ pub fn doubts_about(
 fn without(take trunk: Trunk, doubt: Doubt) -> Trunk {
   match doubt {
     :neighbor(position) => _ = trunk.neighbors.remove(position)
+    :untaped_tag(tag) => trunk.untaped_tags.retain(other => other != tag)
     :species => trunk.species = none
     :quadrat => trunk.quadrat = none
     :tolerances => {}

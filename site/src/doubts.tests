@@ -14,6 +14,7 @@ test "each kind of slip is traced to its entry" {
   right = Trunk { diameter: 210, species: :beech, neighbors: [tagged(2, 300), tagged(3, 400)] }
   expect doubts_in_grove(Trunk { ..right, neighbors: [tagged(2, 300), tagged(3, 900)] })
     == [:neighbor(1)]
+  expect doubts_in_grove(Trunk { ..right, untaped_tags: [9, 1] }) == [:untaped_tag(1)]
   expect doubts_in_grove(Trunk { ..right, species: :hemlock }) == [:species]
   expect doubts_in_grove(Trunk { ..right, quadrat: Quadrat { column: 3, row: 3 } }) == [:quadrat]
   expect doubts_in_grove(Trunk { ..right, diameter: 260 }) == [:tolerances]

@@ -40,6 +40,9 @@ pub view Verdict(reading: Reading, candidates: [Candidate], on.record: Tag) {
     if not reading.left_out.is_empty() {
       <p class="left-out">"The search leaves out {words.listed(reading.left_out)} for now."</p>
     }
+    for tag in reading.trunk.untaped_tags {
+      <p class="left-out">"{tag} can't be this trunk, since its tag was read."</p>
+    }
   </div>
 }
 

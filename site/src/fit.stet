@@ -40,21 +40,25 @@ pub data Trunk {
   species: Species? = none,
   quadrat: Quadrat? = none,
   neighbors: List<Neighbor> = [],
+  // The tags of neighbors that have no distance to go by. They can't be the trunk's own.
+  untaped_tags: List<Tag> = [],
 }
 
 // Whether this tag was read on one of the trunk's neighbors.
 pub spec fn Trunk.has_read(self, tag: Tag) -> Bool {
-  any neighbor in @neighbors { neighbor.identity == :tagged(tag) }
+  @untaped_tags.has(tag) or any neighbor in @neighbors { neighbor.identity == :tagged(tag) }
 }
 
 pub fn Trunk.tagged_neighbors(self) -> List<Tag> {
   claim every tag: Tag { result.has(tag) == @has_read(tag) }
 
-  @neighbors.filter_map(neighbor => if neighbor.identity is :tagged(tag) {
+  taped = @neighbors.filter_map(neighbor => if neighbor.identity is :tagged(tag) {
     some(tag)
   } else {
     none
   })
+
+  taped + @untaped_tags
 }
 
 pub fn Tolerances.most_growth(self, species: Species) -> Int {
@@ -120,11 +124,12 @@ fn fits_quadrat(stem: Stem, quadrat: Quadrat?) -> Bool {
   min(east, north) >= -quadrat_margin and max(east, north) <= reach
 }
 
-// Whether the stem could be the trunk, leaving its neighbors aside.
+// Whether the stem could be the trunk, leaving the tapes aside.
 pub fn Tolerances.fits_trunk(self, stem: Stem, trunk: Trunk) -> Bool {
   @fits_diameter(stem, trunk.diameter)
     and @fits_species(stem.species, trunk.species)
     and fits_quadrat(stem, trunk.quadrat)
+    and not trunk.untaped_tags.has(stem.tag)
 }
 
 // Whether the stem could be this neighbor of a trunk that stands at `from`.

@@ -62,10 +62,11 @@ test "every tag on a recorded sheet counts as found, until the record is undone"
   tape_tagged(tab, "A", "4.4", "2341")
   tape_tagged(tab, "B", "1.45", "2080")
   tape_tagged(tab, "C", "1.4", "2072")
+  tape_tagged(tab, "D", "", "2074")
   tab.click("Record as 2075")
   other = open_with_beech()
   other.type("Quadrat", "E4")
-  expect offered(other).sorted() == ["2074", "2079"]
+  expect offered(other).sorted() == ["2079"]
   tab.click("Undo")
   expect offered(other).sorted() == ["2072", "2074", "2075", "2079", "2080"]
 }

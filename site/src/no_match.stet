@@ -43,6 +43,7 @@ fn about_size(trunk: Trunk, tolerances: Tolerances) -> Text {
 fn explained(doubt: Doubt, letters: [Text]) -> Text {
   match doubt {
     :neighbor(position) => "A stem would fit without neighbor {letters[position]}."
+    :untaped_tag(tag) => "A stem would fit without the neighbor tagged {tag}."
     :species => "A stem of another species would fit."
     :quadrat => "A stem in another quadrat would fit."
     :tolerances => "A stem would fit with wider tolerances."

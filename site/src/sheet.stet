@@ -1,5 +1,6 @@
 // The field sheet, as it's typed, and how it's read. A line that's unfinished or mistaken is left
-// out of the search, so that a slip of the finger isn't taken for a new tree.
+// out of the search, so that a slip of the finger isn't taken for a new tree. Its tag still counts
+// as read.
 import json { Json }
 import ./advice { Target }
 import ./fit { Distance, Identity, Neighbor, Trunk }
@@ -92,6 +93,10 @@ pub fn Sheet.reading(self) -> Reading? {
   for position, line in @lines {
     neighbor = @neighbor_at(position) catch _ {
       reading.left_out.push(line.letter)
+      if line.known_tag() is some(tag) and not reading.trunk.tagged_neighbors().has(tag) {
+        reading.trunk.untaped_tags.push(tag)
+      }
+
       continue
     }
 
@@ -120,14 +125,13 @@ fn Sheet.neighbor_at(self, position: Size) -> Neighbor {
 }
 
 fn Line.identity(self) -> Identity {
-  if not @tag.is_blank() {
-    number = @tag.trim().to_int() else fail Problem.unknown_tag
-    return :tagged(forest.stem_with(number)?.tag else fail Problem.unknown_tag)
-  }
-
+  if not @tag.is_blank() { return :tagged(@known_tag() else fail Problem.unknown_tag) }
   if @diameter.is_blank() { return :untagged(@species, none) }
   :untagged(@species, read_diameter(@diameter) else fail Problem.bad_diameter)
 }
+
+// The tag that's written on the line, if the register has it.
+fn Line.known_tag(self) -> Tag? { forest.stem_with(try @tag.trim().to_int())?.tag }
 
 type Tenths = Decimal(1)
 type Hundredths = Decimal(2)

@@ -21,6 +21,20 @@ test "a sheet is read in millimeters and centimeters" {
   expect sheet.reading() == Reading { trunk, letters: ["A", "C"], left_out: ["B"] }
 }
 
+test "a tag counts as read even if its line is left out, unless the register lacks it" {
+  lines: List<Line> = [
+    Line { letter: "A", distance: "3", tag: "1500" },
+    Line { letter: "B", tag: " 1501 " },
+    Line { letter: "C", distance: "325", tag: "1502" },
+    Line { letter: "D", distance: "4", tag: "1501" },
+    Line { letter: "E", distance: "4", tag: "1500" },
+    Line { letter: "F", distance: "4", tag: "150" },
+  ]
+  trunk = Trunk { diameter: 234, neighbors: [tagged(1_500, 300)], untaped_tags: [1_501, 1_502] }
+  expect Sheet { diameter: "23.4", lines }.reading()
+    == Reading { trunk, letters: ["A"], left_out: ["B", "C", "D", "E", "F"] }
+}
+
 fn problem_with(distance: Str, tag: Str = "", diameter: Str = "") -> Problem? {
   first = Line { letter: "A", distance: "2", tag: "1500" }
   Sheet { lines: [first, Line { letter: "B", distance, tag, diameter }] }.problem_at(1)
