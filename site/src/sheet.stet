@@ -46,6 +46,13 @@ pub fn Sheet.is_full(self) -> Bool { @lines.size >= letters.size }
 
 // Adds a line under a free letter and returns its position, unless the sheet is full.
 pub fn Sheet.add_line(edit self, added: Line) -> Size? {
+  // The new line has a letter that no other has, and the others stay as they were.
+  claim if result is some(position) {
+    position == old @lines.size
+      and @lines == old @lines + [Line { ..added, letter: @lines[position].letter }]
+      and every line in old @lines { line.letter != @lines[position].letter }
+  }
+
   letter = try letters.first_where(free => @lines.all(line => line.letter != free))
   @lines.push(Line { ..added, letter })
   @lines.size - 1
@@ -84,13 +91,74 @@ pub fn Sheet.line_of(self, tree: Tag) -> Line? {
   )
 }
 
+// Of the first `count` lines, those with no problem are the neighbors, and the rest are left out.
+spec fn Sheet.is_read_as(self, made: Reading, count: Int) -> Bool {
+  sound = range_list(0, count).filter(position => @is_sound(position))
+  faulty = range_list(0, count).filter(position => not @is_sound(position))
+  made.letters == sound.map(position => @lines[position].letter)
+    and made.left_out == faulty.map(position => @lines[position].letter)
+    and made.trunk.neighbors.size == sound.size
+    and every i in 0..sound.size { @lines[sound[i]].says(made.trunk.neighbors[i]) }
+}
+
+// The line has a distance, and either a tag of the register that no line above has, or no tag and
+// no mistake in its diameter.
+spec fn Sheet.is_sound(self, position: Int) -> Bool {
+  if not 0 <= position < @lines.size { return false }
+  line = @lines[position]
+  if line.distance.is_blank() or read_distance(line.distance) is none { return false }
+  if line.tag.is_blank() {
+    return line.diameter.is_blank() or read_diameter(line.diameter) is not none
+  }
+
+  line.known_tag() is not none
+    and every above in 0..position { @lines[above].known_tag() != line.known_tag() }
+}
+
+// The neighbor has all that's written on the line, and nothing else.
+spec fn Line.says(self, neighbor: Neighbor) -> Bool {
+  neighbor.distance == read_distance(@distance) and match neighbor.identity {
+    :tagged(tag) => @known_tag() == tag
+    :untagged(species, diameter) => @tag.is_blank()
+      and species == @species
+      and diameter == if @diameter.is_blank() { none } else { read_diameter(@diameter) }
+  }
+}
+
 // There's nothing to search for until the trunk has a diameter.
 pub fn Sheet.reading(self) -> Reading? {
+  claim (result is none) == (read_diameter(@diameter) is none)
+  claim if result is some(made) {
+    made.trunk.diameter == read_diameter(@diameter) and made.trunk.species == @species
+  }
+
+  claim if result is some(made) {
+    match made.trunk.quadrat {
+      some(square) => square.name() == @quadrat
+      none => every square in plot.quadrats { square.name() != @quadrat }
+    }
+  }
+
+  // Each line is either one neighbor, under its own letter, or is named as left out.
+  claim if result is some(made) { @is_read_as(made, @lines.size) }
+
+  // The tags that count as read are the register's tags that are on any line, left out or not.
+  claim if result is some(made) {
+    every tag: Tag {
+      made.trunk.has_read(tag) == any line in @lines { line.known_tag() == tag }
+    }
+  }
+
   diameter = try read_diameter(@diameter)
   quadrat = plot.quadrats.first_where(square => square.name() == @quadrat)
   trunk = Trunk { diameter, species: @species, quadrat }
   var reading = Reading { trunk, letters: [], left_out: [] }
   for position, line in @lines {
+    invariant @is_read_as(reading, position)
+    invariant every tag: Tag {
+      reading.trunk.has_read(tag) == any above in @lines[..position] { above.known_tag() == tag }
+    }
+
     neighbor = @neighbor_at(position) catch _ {
       reading.left_out.push(line.letter)
       if line.known_tag() is some(tag) and not reading.trunk.tagged_neighbors().has(tag) {
@@ -108,11 +176,20 @@ pub fn Sheet.reading(self) -> Reading? {
 }
 
 pub fn Sheet.problem_at(self, position: Size) -> Problem? {
+  require position < @lines.size
+
+  // The form shows a problem beside just those lines that are left out.
+  claim (result is none) == @is_sound(position)
+
   _ = @neighbor_at(position) catch problem { return problem }
   none
 }
 
 fn Sheet.neighbor_at(self, position: Size) -> Neighbor {
+  require position < @lines.size
+  claim succeeds == @is_sound(position)
+  claim if succeeds { @lines[position].says(result) }
+
   line = @lines[position]
   identity = line.identity()
   if identity is :tagged(tag)
@@ -131,7 +208,16 @@ fn Line.identity(self) -> Identity {
 }
 
 // The tag that's written on the line, if the register has it.
-fn Line.known_tag(self) -> Tag? { forest.stem_with(try @tag.trim().to_int())?.tag }
+fn Line.known_tag(self) -> Tag? {
+  claim every tag: Tag {
+    (result == tag)
+      == (not @tag.is_blank()
+        and @tag.trim().to_int() == Int(tag)
+        and any stem in forest.register { stem.tag == tag })
+  }
+
+  forest.stem_with(try @tag.trim().to_int())?.tag
+}
 
 type Tenths = Decimal(1)
 type Hundredths = Decimal(2)

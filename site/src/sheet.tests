@@ -35,6 +35,12 @@ test "a tag counts as read even if its line is left out, unless the register lac
     == Reading { trunk, letters: ["A"], left_out: ["B", "C", "D", "E", "F"] }
 }
 
+test "every quadrat can be chosen by its name" {
+  for square in plot.quadrats {
+    expect Sheet { diameter: "20", quadrat: square.name() }.reading()?.trunk.quadrat == square
+  }
+}
+
 fn problem_with(distance: Str, tag: Str = "", diameter: Str = "") -> Problem? {
   first = Line { letter: "A", distance: "2", tag: "1500" }
   Sheet { lines: [first, Line { letter: "B", distance, tag, diameter }] }.problem_at(1)
