@@ -144,6 +144,19 @@ test "when nothing fits, the page says which entry to check" {
   expect tab.has_text(css(".no-match"), "could have grown past the register's 5.0 cm minimum")
 }
 
+test "a stem that's been found gives no reason to check an entry" {
+  tab = open_blank_sheet()
+  tab.type("Diameter (cm)", "29.8")
+  tab.type("Likely species", "hemlock")
+  tape_tagged(tab, "A", "0.8", "2077")
+  tape_tagged(tab, "B", "4.4", "2341")
+  expect tab.texts(css(".doubts li")) == ["A stem of another species would fit."]
+
+  other = open_with_beech()
+  other.click("Record as 2075")
+  expect tab.count(css(".doubts li")) == 0 and tab.has_text(css(".no-match"), "Nothing fits even")
+}
+
 test "scattered candidates each say which tree would be nearest" {
   tab = open_with_beech()
   expect tab.texts(css(".advice h2")) == ["The nearest tree"]

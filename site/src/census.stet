@@ -1,5 +1,6 @@
 // What has been found in this census: the crew's first sweep, and what's been recorded here since.
 import json { Json }
+import ./doubts { Doubt }
 import ./fit { Tolerances, Trunk }
 import ./forest
 import ./plot { Diameter, Stem, Tag }
@@ -106,6 +107,16 @@ pub fn Census.candidates_for(self, trunk: Trunk, tolerances: Tolerances) -> List
 
   proof forest.tags_are_in_order()
   search.search(forest.register, @found(), trunk, tolerances)
+}
+
+pub fn Census.doubts_about(self, trunk: Trunk, tolerances: Tolerances) -> List<Doubt> {
+  // An entry is worth checking just when a stem that's still missing would fit without it.
+  claim every doubt: Doubt {
+    result.has(doubt)
+      == doubts.is_worth_checking(doubt, forest.register, @found(), trunk, tolerances)
+  }
+
+  doubts.doubts_about(forest.register, @found(), trunk, tolerances)
 }
 
 // Returns false if that tree was already found.

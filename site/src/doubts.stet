@@ -8,6 +8,25 @@ import ./species { Species }
 // A neighbor is given by its position.
 pub type Doubt = neighbor(Size) | untaped_tag(Tag) | species | quadrat | tolerances
 
+// The entry is on the sheet, and without it a stem that hasn't been found would fit.
+pub spec fn is_worth_checking(
+  doubt: Doubt,
+  register: [Stem],
+  found: Set<Tag>,
+  trunk: Trunk,
+  tolerances: Tolerances,
+) -> Bool {
+  match doubt {
+    :neighbor(position) => position < trunk.neighbors.size
+      and search.something_fits(register, found, without(trunk, doubt), tolerances)
+    :untaped_tag(tag) => trunk.untaped_tags.has(tag)
+      and search.something_fits(register, found, without(trunk, doubt), tolerances)
+    :species => search.something_fits(register, found, Trunk { ..trunk, species: none }, tolerances)
+    :quadrat => search.something_fits(register, found, Trunk { ..trunk, quadrat: none }, tolerances)
+    :tolerances => search.something_fits(register, found, trunk, doubled(tolerances))
+  }
+}
+
 // Returns each entry without which some stem would fit.
 pub fn doubts_about(
   register: [Stem],
@@ -15,9 +34,22 @@ pub fn doubts_about(
   trunk: Trunk,
   tolerances: Tolerances,
 ) -> List<Doubt> {
+  claim every doubt: Doubt {
+    result.has(doubt) == is_worth_checking(doubt, register, found, trunk, tolerances)
+  }
+
   var doubts = List.filled_by(trunk.neighbors.size, position => Doubt.neighbor(position))
   doubts.extend(trunk.untaped_tags.map(tag => Doubt.untaped_tag(tag)))
   doubts.extend([:species, :quadrat, :tolerances])
+
+  // Every entry on the sheet is tried.
+  prove every position in 0..trunk.neighbors.size { doubts[position] == :neighbor(position) }
+  prove every tag in trunk.untaped_tags { doubts.has(:untaped_tag(tag)) }
+  prove doubts.has(:species), doubts.has(:quadrat), doubts.has(:tolerances)
+  prove every doubt: Doubt {
+    if is_worth_checking(doubt, register, found, trunk, tolerances) { doubts.has(doubt) }
+  }
+
   doubts.filter(doubt => {
     allowed = if doubt == :tolerances { doubled(tolerances) } else { tolerances }
     not search.search(register, found, without(copy trunk, doubt), allowed).is_empty()
@@ -25,6 +57,17 @@ pub fn doubts_about(
 }
 
 fn without(take trunk: Trunk, doubt: Doubt) -> Trunk {
+  // Just that entry goes.
+  claim if doubt is :neighbor(position) {
+    result.neighbors == (old trunk).neighbors.without(position)
+      and result == Trunk { ..old trunk, neighbors: result.neighbors }
+  }
+
+  claim if doubt is :untaped_tag(tag) {
+    result.untaped_tags == (old trunk).untaped_tags.filter(other => other != tag)
+      and result == Trunk { ..old trunk, untaped_tags: result.untaped_tags }
+  }
+
   match doubt {
     :neighbor(position) => _ = trunk.neighbors.remove(position)
     :untaped_tag(tag) => trunk.untaped_tags.retain(other => other != tag)

@@ -74,7 +74,7 @@ view Findings() {
     if desk.candidates.is_empty() {
       <NoMatch
         reading={reading}
-        found={logbook.found}
+        so_far={logbook.current}
         tolerances={desk.tolerances}
         on.record={desk.record_new_tree()}
       />

@@ -1,14 +1,14 @@
 // What to consider when no candidate fits.
 import icons { Icon }
-import ./doubts { Doubt, could_be_recruit, doubts_about }
+import ./census { Census }
+import ./doubts { Doubt, could_be_recruit }
 import ./fit { Tolerances, Trunk }
-import ./forest
-import ./plot { Tag }
+import ./plot
 import ./sheet { Reading }
 import ./words
 
-pub view NoMatch(reading: Reading, found: Set<Tag>, tolerances: Tolerances, on.record) {
-  live worth_checking = doubts_about(forest.register, found, reading.trunk, tolerances)
+pub view NoMatch(reading: Reading, so_far: Census, tolerances: Tolerances, on.record) {
+  live worth_checking = so_far.doubts_about(reading.trunk, tolerances)
 
   <div class="no-match panel">
     <p class="eyebrow"><Icon name={icons.sprout}/>"Is it a new tree?"</p>

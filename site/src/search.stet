@@ -23,6 +23,20 @@ pub spec fn is_arrangement(
   }
 }
 
+// Some stem that hasn't been found fits all that was measured.
+pub spec fn something_fits(
+  register: [Stem],
+  found: Set<Tag>,
+  trunk: Trunk,
+  tolerances: Tolerances,
+) -> Bool {
+  any stem in register {
+    not found.has(stem.tag)
+      and tolerances.fits_trunk(stem, trunk)
+      and any matched: List<Stem> { is_arrangement(stem, matched, register, trunk, tolerances) }
+  }
+}
+
 // Returns the candidates, with the closest fit first.
 pub fn search(
   register: [Stem],
@@ -50,6 +64,8 @@ pub fn search(
       }
     }
   }
+
+  claim result.is_empty() == not something_fits(register, found, trunk, tolerances)
 
   // No stem is offered twice, so the number of candidates is the number of stems that fit.
   claim if plot.has_distinct_tags(register) {
