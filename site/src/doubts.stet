@@ -23,7 +23,7 @@ pub spec fn is_worth_checking(
       and search.something_fits(register, found, without(trunk, doubt), tolerances)
     :species => search.something_fits(register, found, Trunk { ..trunk, species: none }, tolerances)
     :quadrat => search.something_fits(register, found, Trunk { ..trunk, quadrat: none }, tolerances)
-    :tolerances => search.something_fits(register, found, trunk, doubled(tolerances))
+    :tolerances => search.something_fits(register, found, trunk, widened(tolerances))
   }
 }
 
@@ -51,7 +51,7 @@ pub fn doubts_about(
   }
 
   doubts.filter(doubt => {
-    allowed = if doubt == :tolerances { doubled(tolerances) } else { tolerances }
+    allowed = if doubt == :tolerances { widened(tolerances) } else { tolerances }
     not search.search(register, found, without(copy trunk, doubt), allowed).is_empty()
   })
 }
@@ -79,13 +79,23 @@ fn without(take trunk: Trunk, doubt: Doubt) -> Trunk {
   trunk
 }
 
-// Each is doubled, or as near as its slider goes.
-fn doubled(tolerances: Tolerances) -> Tolerances {
+// Each is doubled, or as near as its slider goes, and is at least what it usually is.
+fn widened(tolerances: Tolerances) -> Tolerances {
+  // None is narrower than the worker's own or than the usual one, even if it was set to nothing.
+  claim every least in [tolerances, Tolerances {}] {
+    result.tape >= least.tape
+      and result.diameter >= least.diameter
+      and result.growth_percent >= least.growth_percent
+  }
+
+  usual = Tolerances {}
   Tolerances {
     ..tolerances,
-    tape: min(2 * tolerances.tape, fit.most_tape_error),
-    diameter: min(2 * tolerances.diameter, fit.most_diameter_error),
-    growth_percent: min(2 * tolerances.growth_percent, fit.most_growth_percent),
+    tape: (2 * tolerances.tape).clamp(usual.tape, fit.most_tape_error),
+    diameter: (2 * tolerances.diameter).clamp(usual.diameter, fit.most_diameter_error),
+    growth_percent: (2 * tolerances.growth_percent).clamp(
+      usual.growth_percent, fit.most_growth_percent,
+    ),
   }
 }
 

@@ -21,6 +21,18 @@ test "each kind of slip is traced to its entry" {
   expect doubts_in_grove(Trunk { ..right, diameter: 261 }) == []
 }
 
+test "a tolerance that was turned right down is widened to the usual one" {
+  register = [stem_at(1, 1_000, 1_000), stem_at(2, 1_300, 1_000, diameter: 500)]
+  trunk = Trunk { diameter: 230, neighbors: [tagged(2, 330)] }
+  usual = Tolerances {}
+  for tight in [
+    Tolerances { ..usual, tape: 5 },
+    Tolerances { ..usual, diameter: 0, growth_percent: 0 },
+  ] {
+    expect doubts_about(register, Set(), trunk, tight).has(:tolerances)
+  }
+}
+
 test "a tree that was found raises no doubt" {
   expect doubts_in_grove(Trunk { diameter: 210, species: :hemlock }, found: [1]) == []
 }
