@@ -1,9 +1,11 @@
 // Chooses the neighbor to measure next. The worker doesn't know which candidate they're standing
 // at, so a suggestion has to be one that they can follow at any of them.
-import ./fit { Tolerances }
-import ./plot { Stem, Tag }
+import ./fit { Distance, Tolerances }
+import ./plot { Point, Stem, Tag }
 import ./search { Candidate }
 import ./species { Species }
+
+part proofs/advice
 
 // A longer tape than this is slow to run through undergrowth.
 pub const reach = 750
@@ -26,6 +28,20 @@ pub data Advice { target: Target, forecasts: List<Forecast>, is_decisive: Bool }
 // The stems in reach of a candidate that aren't matched to a neighbor, starting with the nearest.
 data Outlook { candidate: Tag, sightings: List<Sighting> }
 
+// No distance to this stem could fit two candidates.
+pub spec fn separates(marked: Stem, candidates: [Candidate], tolerances: Tolerances) -> Bool {
+  every one in candidates {
+    every other in candidates {
+      every taped: Distance {
+        if tolerances.fits_tape(one.stem.at, marked.at, taped)
+            and tolerances.fits_tape(other.stem.at, marked.at, taped) {
+          one.stem.tag == other.stem.tag
+        }
+      }
+    }
+  }
+}
+
 // Returns the target that leaves the candidates least alike. Of those that tie, it prefers a tag,
 // which can't be mistaken, and then the shortest tape.
 pub fn advise(
@@ -35,6 +51,19 @@ pub fn advise(
   tolerances: Tolerances,
   skipped: [Target],
 ) -> Advice? {
+  // A tag that's asked for was seen in this census, and a skipped target doesn't come back.
+  claim if result?.target is some(target) {
+    not skipped.has(target) and if target is :tagged(tag) { found.has(tag) }
+  }
+
+  // After decisive advice, no reading of the tape fits two of the candidates, however many there
+  // are.
+  claim if plot.has_distinct_tags(register) and result is some(advice) and advice.is_decisive {
+    advice.target is :tagged(tag) and every marked in register {
+      if marked.tag == tag { separates(marked, candidates, tolerances) }
+    }
+  }
+
   weighed = candidates[..min(candidates.size, most_weighed)]
   outlooks = weighed.map(candidate => outlook_from(candidate, register))
   targets = targets_for(outlooks, found).filter(target => not skipped.has(target))
@@ -51,10 +80,27 @@ pub fn advise(
   is_decisive = best is :tagged(_)
     and weighed.size == candidates.size
     and confusion(best, outlooks, tolerances) == 0
+
+  prove every marked in register {
+    if plot.has_distinct_tags(register) and is_decisive and best == :tagged(marked.tag) {
+      separates(marked, candidates, tolerances)
+    }
+  } by {
+    one_tape_decides(marked, register, candidates, outlooks, tolerances)
+  }
+
   Advice { target: best, forecasts, is_decisive }
 }
 
+spec fn Outlook.is_from(self, center: Stem, register: [Stem]) -> Bool {
+  @candidate == center.tag and every seen in @sightings {
+    register.has(seen.stem) and seen.distance == seen.stem.at.distance(center.at)
+  }
+}
+
 fn outlook_from(candidate: Candidate, register: [Stem]) -> Outlook {
+  claim result.is_from(candidate.stem, register)
+
   center = candidate.stem
   var sightings = List<Sighting>()
   for stem in register {
@@ -79,10 +125,21 @@ pub fn Target.describes(self, stem: Stem) -> Bool {
 }
 
 // A tag is only asked for if it's in reach of every candidate, and was seen in this census.
+spec fn can_be_asked(target: Target, outlooks: [Outlook], found: Set<Tag>) -> Bool {
+  :tagged(tag) = target else return true
+  found.has(tag) and every outlook in outlooks { outlook.find(target) is not none }
+}
+
 fn targets_for(outlooks: [Outlook], found: Set<Tag>) -> List<Target> {
+  claim every target in result { can_be_asked(target, outlooks, found) }
+
   var targets = Set<Target>()
   for outlook in outlooks {
+    invariant every target in targets { can_be_asked(target, outlooks, found) }
+
     for sighting in outlook.sightings {
+      invariant every target in targets { can_be_asked(target, outlooks, found) }
+
       tag = sighting.stem.tag
       if found.has(tag) and outlooks.all(other => other.find(:tagged(tag)) is not none) {
         targets.add(:tagged(tag))
@@ -100,16 +157,51 @@ fn tape_needed(target: Target, outlooks: [Outlook]) -> Int {
   outlooks.sum(outlook => outlook.find(target)?.distance else reach)
 }
 
+spec fn are_told_apart(
+  truth: Outlook,
+  rival: Outlook,
+  target: Target,
+  tolerances: Tolerances,
+) -> Bool {
+  if rival.candidate == truth.candidate { return true }
+  seen = truth.find(target) else return false
+  every other in rival.sightings {
+    if target == :tagged(other.stem.tag) {
+      (other.distance - seen.distance).abs() > 2 * tolerances.tape
+    }
+  }
+}
+
 // Supposes that each candidate in turn is the right one, and adds up how easily each other
 // candidate could explain what would be measured. That's how many centimeters of tape would fit
 // both.
 fn confusion(target: Target, outlooks: [Outlook], tolerances: Tolerances) -> Int {
+  // It's 0 only if every two candidates are told apart by more than the tape's error either way.
+  claim if result == 0 {
+    every truth in outlooks {
+      every rival in outlooks { are_told_apart(truth, rival, target, tolerances) }
+    }
+  }
+
   // The two extra centimeters allow for rounding.
   window = 2 * tolerances.tape + 2
   var total = 0
-  for truth in outlooks {
+  for i, truth in outlooks {
+    invariant total >= 0
+    invariant if total == 0 {
+      every done in outlooks[..i] {
+        every rival in outlooks { are_told_apart(done, rival, target, tolerances) }
+      }
+    }
+
+    spec before = total
     expected = truth.find(target)
-    for rival in outlooks {
+    for j, rival in outlooks {
+      invariant total >= before
+      invariant if total == 0 {
+        every done in outlooks[..j] { are_told_apart(truth, done, target, tolerances) }
+      }
+
       if rival.candidate == truth.candidate { continue }
       total += match expected {
         some(seen) => window - min(rival.closest_miss(seen, target, tolerances) else window, window)

@@ -64,6 +64,31 @@ test "there's no advice without a candidate, or without a tree in reach" {
   expect advice_in([stem_at(1, 0, 0), stem_at(2, 5_000, 0)], []) is none
 }
 
+// Two beeches in line with a tagged oak.
+fn is_decisive_for(apart: Int, tape: Int) -> Bool {
+  register = [stem_at(1, 100, 0), stem_at(2, 100 + apart, 0), stem_at(3, 0, 0, species: :red_oak)]
+  candidates = candidates_in(register, [3], [])
+  advise(register, Set.of([Tag(3)]), candidates, Tolerances { tape }, [])?.is_decisive == true
+}
+
+test "advice is decisive once two forecasts are farther apart than twice the tape's error" {
+  for tape in [5, 30, 65, 100] {
+    expect not is_decisive_for(2 * tape, tape) and is_decisive_for(2 * tape + 2, tape)
+  }
+}
+
+test "advice isn't decisive if there are candidates that weren't weighed" {
+  // Forty beeches are each 15 cm farther from the oak. The last has a twin, which is listed after
+  // it.
+  var register = List.filled_by(40, i => stem_at(i + 1, 100 + 15 * i, 0))
+  register.extend([stem_at(41, 0, 100 + 15 * 39), stem_at(50, 0, 0, species: :red_oak)])
+  (found, tight) = (Set.of([Tag(50)]), Tolerances { tape: 5 })
+  candidates = candidates_in(register, [50], [])
+  expect advise(register, found, candidates[..40], tight, [])?.is_decisive == true
+  advice = advise(register, found, candidates, tight, []) else panic("there's advice")
+  expect advice.target == :tagged(50) and not advice.is_decisive
+}
+
 type Nearby = Int where 0 <= it <= 250
 
 test "after decisive advice, no reading leaves two candidates" (a: Nearby, b: Nearby, c: Nearby) {

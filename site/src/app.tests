@@ -116,6 +116,20 @@ test "the suggested neighbor settles two candidates, as its forecast says" {
   expect verdict(tab) == "Only 2080 fits"
 }
 
+test "the promise of at most one candidate goes by the worker's own tolerances" {
+  tab = open_with_beech()
+  tape_tagged(tab, "A", "4.4", "2341")
+  tab.click("Tolerances")
+
+  // Of the tags in reach, 2098 sets the two candidates farthest apart, at 5.13 m and 3.68 m.
+  tab.type("Tape and map error", "70")
+  expect tab.texts(css(".advice h2")) == ["The tree tagged 2098"]
+  expect tab.has_text(css(".reason"), "at most one candidate")
+  tab.type("Tape and map error", "75")
+  expect offered(tab) == ["2075", "2080"]
+  expect tab.texts(css(".reason")) == ["Here's what you should find at each candidate."]
+}
+
 test "suggestions can be passed over until they run out, and then begun again" {
   tab = open_with_beech()
   tape_tagged(tab, "A", "4.4", "2341")

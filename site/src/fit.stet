@@ -105,6 +105,9 @@ pub fn Tolerances.fits_tape(self, from: Point, to: Point, taped: Distance) -> Bo
     }
   }
 
+  // So a tape that fits is within its error of the distance that the page shows.
+  claim if result { (taped - to.distance(from)).abs() <= @tape }
+
   (shortest, longest) = (max(taped - @tape, 0), taped + @tape)
   shortest * shortest <= from.squared_distance(to) <= longest * longest
 }

@@ -36,7 +36,12 @@ pub fn Point.squared_distance(self, other: Point) -> Int {
 
 // This is rounded to the nearest centimeter.
 pub fn Point.distance(self, other: Point) -> Int {
-  F64(@squared_distance(other)).sqrt().round().to_int_clamped(0, 2 * width)
+  claim 0 <= result <= 2 * width
+  claim result * (result - 1) <= @squared_distance(other) <= result * (result + 1)
+
+  squared = @squared_distance(other)
+  whole = squared.isqrt()
+  if squared > whole * (whole + 1) { whole + 1 } else { whole }
 }
 
 pub type Column = Int where 0 <= it < columns

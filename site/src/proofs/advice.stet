@@ -1,0 +1,61 @@
+// Why advice with no confusion leaves at most one candidate.
+part of advice
+
+// A tape that fits is within its error of the rounded distance too.
+proof fn fits_when_rounded(from: Point, to: Point, tolerances: Tolerances) {
+  claim every taped: Distance {
+    if tolerances.fits_tape(from, to, taped) {
+      (taped - to.distance(from)).abs() <= tolerances.tape
+    }
+  }
+}
+
+// No other stem has the tag, so it's the marked one that's seen.
+proof fn sees_marked(marked: Stem, register: [Stem], center: Stem, outlook: Outlook) {
+  require plot.has_distinct_tags(register), register.has(marked), outlook.is_from(center, register)
+  claim every seen in outlook.sightings {
+    if seen.stem.tag == marked.tag { seen.distance == marked.at.distance(center.at) }
+  }
+}
+
+// Candidates that are told apart are too unequally far from the marked stem for one tape to fit
+// both.
+proof fn one_tape_decides(
+  marked: Stem,
+  register: [Stem],
+  candidates: [Candidate],
+  outlooks: [Outlook],
+  tolerances: Tolerances,
+) {
+  require plot.has_distinct_tags(register), register.has(marked), outlooks.size == candidates.size
+  require every i in 0..outlooks.size { outlooks[i].is_from(candidates[i].stem, register) }
+  require every truth in outlooks {
+    truth.find(:tagged(marked.tag)) is not none and every rival in outlooks {
+      are_told_apart(truth, rival, :tagged(marked.tag), tolerances)
+    }
+  }
+
+  claim separates(marked, candidates, tolerances)
+
+  prove every i in 0..candidates.size {
+    every j in 0..candidates.size {
+      (one, other) = (candidates[i].stem, candidates[j].stem)
+      one.tag == other.tag
+        or (marked.at.distance(one.at) - marked.at.distance(other.at)).abs() > 2 * tolerances.tape
+    }
+  } by {
+    sees_marked(marked, register, candidates[i].stem, outlooks[i])
+    sees_marked(marked, register, candidates[j].stem, outlooks[j])
+    prove are_told_apart(outlooks[i], outlooks[j], :tagged(marked.tag), tolerances)
+  }
+
+  prove every one in candidates {
+    every taped: Distance {
+      if tolerances.fits_tape(one.stem.at, marked.at, taped) {
+        (taped - marked.at.distance(one.stem.at)).abs() <= tolerances.tape
+      }
+    }
+  } by {
+    fits_when_rounded(one.stem.at, marked.at, tolerances)
+  }
+}
