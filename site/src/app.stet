@@ -2,8 +2,15 @@ import icons { Icon }
 import widgets/dialog
 import widgets/tabs
 import widgets/toasts
+import ./advice
+import ./census { Census }
 import ./identify { Identify }
 import ./register { Register }
+import ./search
+
+// The page searches and advises only through the census, which knows what has been found.
+claim never uses search.search except [Census.candidates_for, Census.doubts_about]
+claim never uses advice.advise except [Census.advice_for]
 
 table Screen | label: Str {
   identify   | "Identify a trunk"

@@ -1,7 +1,8 @@
 // What has been found in this census: the crew's first sweep, and what's been recorded here since.
 import json { Json }
+import ./advice { Advice, Target }
 import ./doubts { Doubt }
-import ./fit { Tolerances, Trunk }
+import ./fit { Neighbor, Tolerances, Trunk }
 import ./forest
 import ./plot { Diameter, Stem, Tag }
 import ./search { Candidate }
@@ -107,6 +108,70 @@ pub fn Census.candidates_for(self, trunk: Trunk, tolerances: Tolerances) -> List
 
   proof forest.tags_are_in_order()
   search.search(forest.register, @found(), trunk, tolerances)
+}
+
+pub fn Census.advice_for(
+  self,
+  candidates: [Candidate],
+  tolerances: Tolerances,
+  skipped: [Target],
+) -> Advice? {
+  claim if result?.target is some(:tagged(tag)) { @has_found(tag) }
+  claim if result is some(given) and given.is_decisive {
+    given.target is :tagged(tag) and every marked in forest.register {
+      if marked.tag == tag { advice.separates(marked, candidates, tolerances) }
+    }
+  }
+
+  proof forest.tags_are_in_order()
+  advice.advise(forest.register, @found(), candidates, tolerances, skipped)
+}
+
+// "Whatever the tape reads, at most one candidate will be left." `later` is the trunk once that
+// tape has been written on any line of its sheet.
+pub proof fn Census.keeps_its_promise(
+  self,
+  trunk: Trunk,
+  later: Trunk,
+  line: Size,
+  tolerances: Tolerances,
+  skipped: [Target],
+) {
+  require line < later.neighbors.size
+  require trunk
+    == Trunk { ..later, neighbors: later.neighbors.without(line), untaped_tags: trunk.untaped_tags }
+  require every tag in trunk.untaped_tags { later.has_read(tag) }
+  claim if @advice_for(@candidates_for(trunk, tolerances), tolerances, skipped) is some(given)
+      and given.is_decisive
+      and given.target is :tagged(tag)
+      and later.neighbors[line].identity == :tagged(tag) {
+    @candidates_for(later, tolerances).size <= 1
+  }
+
+  spec before = @candidates_for(trunk, tolerances)
+  spec after = @candidates_for(later, tolerances)
+  prove every left in after {
+    any offered in before { offered.stem == left.stem }
+  } by {
+    prove search.is_arrangement(
+      left.stem,
+      left.neighbors.without(line),
+      forest.register,
+      trunk,
+      tolerances,
+    )
+    prove tolerances.fits_trunk(left.stem, trunk)
+  }
+
+  // Two that were left would both fit the one tape, to the one stem that has that tag.
+  if after.size > 1 and later.neighbors[line].identity is :tagged(tag) {
+    forest.tags_are_in_order()
+    marked = after[0].neighbors[line]
+    prove marked.tag == tag, forest.register.has(marked), after[1].neighbors[line] == marked
+    prove tolerances.fits_tape(after[0].stem.at, marked.at, later.neighbors[line].distance)
+    prove tolerances.fits_tape(after[1].stem.at, marked.at, later.neighbors[line].distance)
+    prove not advice.separates(marked, before, tolerances)
+  }
 }
 
 pub fn Census.doubts_about(self, trunk: Trunk, tolerances: Tolerances) -> List<Doubt> {

@@ -6,7 +6,6 @@ import widgets/toasts
 import ./advice { Target }
 import ./census { Entry, Finding }
 import ./fit { Tolerances }
-import ./forest
 import ./logbook
 import ./plot { Tag }
 import ./search { Candidate }
@@ -50,8 +49,7 @@ pub live candidates: List<Candidate> = match @reading {
   none => []
 }
 
-pub live suggested =
-  advice.advise(forest.register, logbook.found, @candidates, @tolerances, @skipped)
+pub live suggested = logbook.current.advice_for(@candidates, @tolerances, @skipped)
 
 live round = @visit.job.round
 pub live subject = @round.map(number => woods.subject_of(number))
