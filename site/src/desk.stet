@@ -90,11 +90,13 @@ pub fn forget_skipped() { @skipped = [] }
 pub fn record(tag: Tag, finding: Finding) {
   trunk = @reading?.trunk else return
   entry = Entry.for_trunk(trunk, tag, finding)
-  if logbook.record(entry) {
-    @visit.job.last_entry = entry
-    Window.focus("outcome")
-  } else {
-    toasts.show("{tag} has just been recorded for another trunk.", kind: :warning)
+  match logbook.record(entry) {
+    :saved => {
+      @visit.job.last_entry = entry
+      Window.focus("outcome")
+    }
+    :refused => toasts.show("{tag} has just been recorded for another trunk.", kind: :warning)
+    :not_saved => {}
   }
 }
 
@@ -106,8 +108,7 @@ pub fn record_new_tree() {
 }
 
 pub fn undo(entry: Entry) {
-  logbook.take_back(entry)
-  @visit.job.last_entry = none
+  if logbook.take_back(entry) == :saved { @visit.job.last_entry = none }
 }
 
 pub fn start_next_trunk() {

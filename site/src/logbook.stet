@@ -1,13 +1,58 @@
-// Keeps the census in the browser, and the same in every tab.
+// Keeps the census in the browser, and the same in every tab. A change counts only once it's been
+// saved, so the page never shows a record that a reload would lose.
+import json
 import storage
+import widgets/toasts
 import ./census { Census, Entry }
 
-live saved = storage.slot("census", Census(), area: :unsent)
+const key = "census"
+
+pub type Answer = saved | refused | not_saved
+
+live saved = storage.slot(key, Census(), area: :unsent, shows_notice: false)
 
 pub live current = @saved.value
 pub live found = @current.found()
 
-// Returns false if that tree was already found, perhaps a moment ago in another tab.
-pub fn record(entry: Entry) -> Bool { @saved.change(it => it.record(entry)) }
+// It's refused if that tree was already found, perhaps a moment ago in another tab.
+pub fn record(entry: Entry) -> Answer {
+  if not start_saving() { return report_not_saved() }
+  before = @saved.change(it => {
+    earlier = copy it
+    if it.record(entry) { some(earlier) } else { none }
+  })
 
-pub fn take_back(entry: Entry) { @saved.change(it => it.take_back(entry)) }
+  keep_if_saved(before else return :refused)
+}
+
+pub fn take_back(entry: Entry) -> Answer {
+  before = @saved.change(it => {
+    earlier = copy it
+    it.take_back(entry)
+    earlier
+  })
+
+  keep_if_saved(before)
+}
+
+// A slot holds on to a change that it couldn't save, and stops hearing other tabs until it matches
+// what's stored again.
+fn keep_if_saved(before: Census) -> Answer {
+  if not @saved.has_failed { return :saved }
+  @saved.change(it => it = copy before)
+  report_not_saved()
+}
+
+// Stores an empty census if there's none yet, so that a change that fails has one to go back to.
+fn start_saving() -> Bool {
+  _ = Storage.set_if_unchanged(:unsent, key, none, json.encode(Census()))
+  Storage.get(:unsent, key) is not none
+}
+
+fn report_not_saved() -> Answer {
+  toasts.show(
+    "That couldn't be saved, so the census hasn't changed. Free some of this browser's storage, or reload, and try again.",
+    kind: :error,
+  )
+  :not_saved
+}

@@ -1,4 +1,4 @@
-import test_tabs { css }
+import test_tabs { BrowserTab, css }
 import ./worker { offered, open_with_beech, tape_tagged, verdict }
 
 with test_tabs
@@ -87,4 +87,78 @@ test "a neighbor whose tag was read isn't offered for the next trunk" {
   tab.type(css("input[type=search]"), "2901")
   test_tabs.wait(1s)
   expect tab.has_text(css("tbody"), "Tag read")
+}
+
+fn says_not_saved(tab: BrowserTab) -> Bool {
+  tab.has_text(css(".toast"), "the census hasn't changed")
+}
+
+fn open_with_twins() -> BrowserTab {
+  tab = open_with_beech()
+  tape_tagged(tab, "A", "4.4", "2341")
+  tab
+}
+
+// Records a trunk that's nowhere near the twins, as a new tree.
+fn record_giant(tab: BrowserTab) {
+  tab.type("Diameter (cm)", "150")
+  tab.click("Record as a new tree")
+}
+
+test "a record that can't be saved isn't made, and can be made once there's room" {
+  if each(false, true) { record_giant(open_with_beech()) }
+  tab = open_with_twins()
+  tab.set_storage_full(true)
+  tab.click("Record as 2075")
+  expect says_not_saved(tab) and not tab.has_text(css("body"), "won't be offered again")
+  expect offered(tab) == ["2075", "2080"]
+
+  tab.set_storage_full(false)
+  tab.click("Record as 2075")
+  expect tab.has_text(css("body"), "won't be offered again")
+  tab.reload()
+  expect tab.is_visible("Recorded as 2075") and offered(open_with_twins()) == ["2080"]
+}
+
+test "a tab whose save failed still hears of other tabs' records, and can add its own" {
+  if each(false, true) { record_giant(open_with_beech()) }
+  (first, second) = (open_with_twins(), open_with_twins())
+  first.set_storage_full(true)
+  first.click("Record as 2075")
+  first.set_storage_full(false)
+  second.click("Record as 2075")
+  expect offered(first) == ["2080"]
+  first.click("Record as 2080")
+  expect first.is_visible("Recorded as 2080") and second.is_visible("Recorded as 2075")
+}
+
+test "no tag is handed out for a new tree that couldn't be saved" {
+  tab = open_with_beech()
+  tab.set_storage_full(true)
+  record_giant(tab)
+  expect says_not_saved(tab) and tab.count(css(".outcome")) == 0
+  tab.set_storage_full(false)
+  tab.click("Record as a new tree")
+  expect tab.texts(css(".outcome .tag")) == ["5001"]
+}
+
+test "a record stays if its undoing can't be saved" {
+  tab = open_with_twins()
+  tab.click("Record as 2075")
+  tab.set_storage_full(true)
+  tab.click("Undo")
+  expect says_not_saved(tab) and tab.is_visible("Recorded as 2075")
+  tab.set_storage_full(false)
+  tab.click("Undo")
+  expect offered(tab) == ["2075", "2080"]
+}
+
+test "a tab that missed another's record can't give the same tag again, or erase that record" {
+  tab = open_with_twins()
+  tab.store(:unsent, key, `{"entries":[{"tag":2075,"finding":"retagged"}]}`, is_heard: false)
+  tab.click("Record as 2075")
+  expect tab.has_text(css(".toast"), "2075 has just been recorded for another trunk.")
+  expect offered(tab) == ["2080"]
+  tab.click("Record as 2080")
+  expect verdict(open_with_twins()) == "No candidate fits"
 }

@@ -89,7 +89,7 @@ view Total(label: Str, count: Int) {
 
 view Change(tag: Tag) {
   if logbook.current.entries.first_where(entry => entry.tag == tag) is some(entry) {
-    <button class="small" aria-label="Take back {tag}" on.click={logbook.take_back(entry)}>
+    <button class="small" aria-label="Take back {tag}" on.click={_ = logbook.take_back(entry)}>
       "Take back"
     </button>
   } else if not logbook.found.has(tag) {

@@ -51,3 +51,14 @@ test "taking a record back in the register reopens its sheet" {
   tab.click("Identify a trunk")
   expect verdict(tab) == "12 candidates fit"
 }
+
+test "a tree isn't marked as found unless that's saved" {
+  tab = open_with_beech()
+  tab.click("Register")
+  tab.type(css("input[type=search]"), "2080")
+  test_tabs.wait(1s)
+  tab.set_storage_full(true)
+  tab.click("Mark found: 2080")
+  expect tab.has_text(css(".toast"), "couldn't be saved") and tab.is_visible("Mark found: 2080")
+  expect tab.texts(css(".stats dd")) == ["2,400", "1,190", "1,210", "0", "0"]
+}
