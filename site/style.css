@@ -132,6 +132,9 @@ h2 { font-size: 1.15rem }
 .register tr { --row-background: var(--panel) }
 .register { display: grid; grid-template-columns: minmax(0, 1fr); gap: 1rem; padding: 1rem }
 
+/* When the saved census can't be read */
+.unreadable { display: grid; gap: 0.75rem; max-width: 36rem; margin: 2rem auto; padding: 1.25rem }
+
 /* The findings stay in sight on a screen that has room for them. */
 @media (width > 76rem) and (height > 44rem) {
   .findings { position: sticky; top: 1rem }

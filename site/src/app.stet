@@ -5,12 +5,17 @@ import widgets/toasts
 import ./advice
 import ./census { Census }
 import ./identify { Identify }
+import ./logbook
 import ./register { Register }
 import ./search
+import ./unreadable { Unreadable }
 
 // The page searches and advises only through the census, which knows what has been found.
 claim never uses search.search except [Census.candidates_for, Census.doubts_about]
 claim never uses advice.advise except [Census.advice_for]
+
+// Records that can't be read are given up only if the worker agrees.
+claim before logbook.give_up_unreadable() { dialog.confirm returned true }
 
 table Screen | label: Str {
   identify   | "Identify a trunk"
@@ -39,6 +44,7 @@ view Page() {
     <main>
       <tabs.Panel id="screens">
         match @screen {
+          _ if logbook.is_unreadable => <Unreadable/>
           :identify => <Identify/>
           :register => <Register/>
         }

@@ -13,6 +13,7 @@ live saved = storage.slot(key, Census(), area: :unsent, shows_notice: false)
 
 pub live current = @saved.value
 pub live found = @current.found()
+pub live is_unreadable = @saved.is_unreadable
 
 // It's refused if that tree was already found, perhaps a moment ago in another tab.
 pub fn record(entry: Entry) -> Answer {
@@ -33,6 +34,20 @@ pub fn take_back(entry: Entry) -> Answer {
   })
 
   keep_if_saved(before)
+}
+
+pub fn stored_text() -> Text { Storage.get(:unsent, key) else "" }
+
+// Replaces a census that can't be read by the last one that this tab could, or else an empty one.
+// It keeps a copy if there's room.
+pub fn give_up_unreadable() {
+  @saved.read_again()
+  if not @is_unreadable { return }
+  damaged = stored_text()
+  _ = Storage.set(:unsent, "{key}.unread", damaged)
+  if not Storage.set_if_unchanged(:unsent, key, damaged, json.encode(@current)) {
+    _ = report_not_saved()
+  }
 }
 
 // A slot holds on to a change that it couldn't save, and stops hearing other tabs until it matches

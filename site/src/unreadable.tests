@@ -1,0 +1,87 @@
+import json
+import test_tabs { BrowserTab, css }
+import ./census { Census }
+import ./worker { offered, open_with_beech, verdict }
+
+const notice = "Your saved records can't be read"
+
+// Records 2075, and returns what was saved.
+fn record_beech(tab: BrowserTab) -> Text {
+  tab.click("Record as 2075")
+  tab.click("Next trunk")
+  tab.type("Diameter (cm)", "29.8")
+  tab.type("Likely species", "beech")
+  tab.stored(:unsent, "census") else panic("a record is saved")
+}
+
+test "a census that's cut short anywhere is never taken for a smaller one" {
+  var so_far = Census()
+  expect so_far.record(census.Entry { tag: 2_075, finding: :retagged, tagged_neighbors: [2_080] })
+  expect so_far.record(census.Entry { tag: 5_001, finding: :new_tree })
+  text = json.encode(so_far)
+  expect json.try_decode<Census>(text) == so_far
+  for size in 0..text.size {
+    expect json.try_decode<Census>(text.first_bytes(size)) is none
+  }
+}
+
+test "while the census can't be read, the page says so and offers no tree" with test_tabs {
+  tab = open_with_beech()
+  whole = record_beech(tab)
+  twice = `{"entries":[{"tag":2075,"finding":"retagged"},{"tag":2075,"finding":"retagged"}]}`
+  damaged: Text = each(whole.first_bytes(40), "", twice)
+  tab.store(:unsent, "census", damaged)
+  expect tab.is_visible(notice) and offered(tab).is_empty()
+  tab.reload()
+  expect tab.is_visible(notice) and offered(tab).is_empty()
+  tab.click("Register")
+  expect tab.is_visible(notice) and tab.count(css(".register")) == 0
+  expect tab.stored(:unsent, "census") == damaged
+
+  // The sheet has been kept, in case the census can be read again.
+  tab.store(:unsent, "census", whole)
+  tab.click("Identify a trunk")
+  expect not tab.is_visible(notice) and verdict(tab) == "11 candidates fit"
+}
+
+test "the worker can download an unreadable census, and then carry on without it" with test_tabs {
+  tab = open_with_beech()
+  damaged = record_beech(tab).first_bytes(40)
+  tab.store(:unsent, "census", damaged)
+  tab.reload()
+  tab.click("Download what's left")
+  expect tab.downloads()[0].text() == damaged
+  tab.click("Carry on without them")
+  tab.click("Cancel")
+  expect tab.is_visible(notice)
+
+  tab.set_storage_full(true)
+  tab.click("Carry on without them")
+  tab.click("Carry on")
+  expect tab.is_visible(notice) and tab.has_text(css(".toast"), "couldn't be saved")
+
+  tab.set_storage_full(false)
+  tab.click("Carry on without them")
+  tab.click("Carry on")
+  tab.reload()
+  expect verdict(tab) == "12 candidates fit" and tab.stored(:unsent, "census.unread") == damaged
+}
+
+test "carrying on keeps a census that's been mended while the question was open" with test_tabs {
+  tab = open_with_beech()
+  whole = record_beech(tab)
+  tab.store(:unsent, "census", "")
+  tab.reload()
+  tab.click("Carry on without them")
+  tab.store(:unsent, "census", whole, is_heard: each(true, false))
+  tab.click("Carry on")
+  expect tab.stored(:unsent, "census") == whole and verdict(tab) == "11 candidates fit"
+}
+
+test "a sheet that can't be read costs no records" with test_tabs {
+  tab = open_with_beech()
+  _ = record_beech(tab)
+  tab.store(:tab, "visit", `{"job":`)
+  tab.reload()
+  expect tab.count(css(".scene")) == 1 and verdict(open_with_beech()) == "11 candidates fit"
+}
