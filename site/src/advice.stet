@@ -138,8 +138,6 @@ fn targets_for(outlooks: [Outlook], found: Set<Tag>) -> List<Target> {
     invariant every target in targets { can_be_asked(target, outlooks, found) }
 
     for sighting in outlook.sightings {
-      invariant every target in targets { can_be_asked(target, outlooks, found) }
-
       tag = sighting.stem.tag
       if found.has(tag) and outlooks.all(other => other.find(:tagged(tag)) is not none) {
         targets.add(:tagged(tag))
@@ -187,12 +185,13 @@ fn confusion(target: Target, outlooks: [Outlook], tolerances: Tolerances) -> Int
   window = 2 * tolerances.tape + 2
   var total = 0
   for i, truth in outlooks {
+    // Nothing is ever taken off the total, so while it's 0 every pair so far was told apart.
     invariant total >= 0
-    invariant if total == 0 {
-      every done in outlooks[..i] {
-        every rival in outlooks { are_told_apart(done, rival, target, tolerances) }
+      and if total == 0 {
+        every done in outlooks[..i] {
+          every rival in outlooks { are_told_apart(done, rival, target, tolerances) }
+        }
       }
-    }
 
     spec before = total
     expected = truth.find(target)

@@ -42,10 +42,10 @@ pub fn doubts_about(
   doubts.extend(trunk.untaped_tags.map(tag => Doubt.untaped_tag(tag)))
   doubts.extend([:species, :quadrat, :tolerances])
 
-  // Every entry on the sheet is tried.
   prove every position in 0..trunk.neighbors.size { doubts[position] == :neighbor(position) }
-  prove every tag in trunk.untaped_tags { doubts.has(:untaped_tag(tag)) }
   prove doubts.has(:species), doubts.has(:quadrat), doubts.has(:tolerances)
+
+  // So every entry on the sheet is tried.
   prove every doubt: Doubt {
     if is_worth_checking(doubt, register, found, trunk, tolerances) { doubts.has(doubt) }
   }

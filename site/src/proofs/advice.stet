@@ -1,15 +1,6 @@
 // Why advice with no confusion leaves at most one candidate.
 part of advice
 
-// A tape that fits is within its error of the rounded distance too.
-proof fn fits_when_rounded(from: Point, to: Point, tolerances: Tolerances) {
-  claim every taped: Distance {
-    if tolerances.fits_tape(from, to, taped) {
-      (taped - to.distance(from)).abs() <= tolerances.tape
-    }
-  }
-}
-
 // No other stem has the tag, so it's the marked one that's seen.
 proof fn sees_marked(marked: Stem, register: [Stem], center: Stem, outlook: Outlook) {
   require plot.has_distinct_tags(register), register.has(marked), outlook.is_from(center, register)
@@ -46,16 +37,5 @@ proof fn one_tape_decides(
   } by {
     sees_marked(marked, register, candidates[i].stem, outlooks[i])
     sees_marked(marked, register, candidates[j].stem, outlooks[j])
-    prove are_told_apart(outlooks[i], outlooks[j], :tagged(marked.tag), tolerances)
-  }
-
-  prove every one in candidates {
-    every taped: Distance {
-      if tolerances.fits_tape(one.stem.at, marked.at, taped) {
-        (taped - marked.at.distance(one.stem.at)).abs() <= tolerances.tape
-      }
-    }
-  } by {
-    fits_when_rounded(one.stem.at, marked.at, tolerances)
   }
 }
