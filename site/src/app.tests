@@ -171,6 +171,17 @@ test "a stem that's been found gives no reason to check an entry" {
   expect tab.count(css(".doubts li")) == 0 and tab.has_text(css(".no-match"), "Nothing fits even")
 }
 
+test "the entries to check go by the worker's own tolerances" {
+  // 2075 is 80 cm from 2077, so this tape is 70 cm out.
+  tab = open_with_beech()
+  tape_tagged(tab, "A", "0.1", "2077")
+  wider = "A stem would fit with wider tolerances."
+  expect verdict(tab) == "No candidate fits" and not tab.is_visible(wider)
+  tab.click("Tolerances")
+  tab.type("Tape and map error", "40")
+  expect tab.is_visible(wider)
+}
+
 test "scattered candidates each say which tree would be nearest" {
   tab = open_with_beech()
   expect tab.texts(css(".advice h2")) == ["The nearest tree"]

@@ -62,3 +62,15 @@ test "a tree isn't marked as found unless that's saved" {
   expect tab.has_text(css(".toast"), "couldn't be saved") and tab.is_visible("Mark found: 2080")
   expect tab.texts(css(".stats dd")) == ["2,400", "1,190", "1,210", "0", "0"]
 }
+
+test "a tree that's marked found can be suggested as a neighbor" {
+  tab = open_with_beech()
+  tape_tagged(tab, "A", "4.4", "2341")
+  tab.click("Register")
+  tab.type(css("input[type=search]"), "2084")
+  test_tabs.wait(1s)
+  tab.click("Mark found: 2084")
+  tab.click("Identify a trunk")
+  expect tab.texts(css(".advice h2")) == ["The tree tagged 2084"]
+  expect tab.texts(css(".forecasts li")) == ["If it's 2075 2.68 m", "If it's 2080 1.56 m"]
+}
