@@ -7,7 +7,7 @@ import ./logbook
 action ask_to_carry_on() {
   skip if running
 
-  question = "Carry on without these records? The trees in them may be offered again."
+  question = "Carry on without these records? Their trees and new tags may be offered again."
   if await dialog.confirm(question, accept: "Carry on", is_destructive: true) {
     logbook.give_up_unreadable()
   }
