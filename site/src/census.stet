@@ -61,6 +61,11 @@ pub Census is Json
 pub fn Census.new() -> Census { Census { entries: [] } }
 
 pub fn Census.has_found(self, tag: Tag) -> Bool {
+  // Other claims call this, so it says for itself what's still missing.
+  claim (not result)
+    == (not forest.found_by_crew.has(tag)
+      and every entry in @entries { entry.tag != tag and not entry.tagged_neighbors.has(tag) })
+
   forest.found_by_crew.has(tag)
     or @entries.any(entry => entry.tag == tag or entry.tagged_neighbors.has(tag))
 }
