@@ -37,38 +37,72 @@ under *Tolerances*. The growth limits are made up, like the plot.
 
 ## The rules, and how they're checked
 
-These are **proved**, for every input:
+These are **proved**, for every sheet, every census and every setting of the tolerances. The search,
+the advice and the entries to check are proved of the functions in `census.stet` that the page calls,
+and the compiler checks that it has no other way to search or to advise.
 
 - **Each observed neighbor is matched to a different recorded stem,** and never to the candidate
-  itself (`search.stet`, `pairing.stet`).
+  itself.
 - **A tree that's already been found in this census is never among the candidates.** That covers the
-  crew's finds, each recorded tag, and the tagged neighbors listed in each record (`census.stet`).
+  crew's finds, each recorded tag, the tagged neighbors listed in each record, and each tag on the
+  sheet in hand, even on a line that's left out.
 - **The search is exact.** Every candidate fits all the measurements that the search was given, and
-  no stem that's still missing and fits them is left out. So an empty answer means that none fits.
-- No tag is recorded twice, and taking one record back leaves the others.
+  every stem that's still missing and fits them is listed, once. So an empty answer means that none
+  fits.
+- **Each line of the sheet is either one neighbor, under its own letter, or is named as left out.**
+  It's left out just when it has no distance or has a mistake (`sheet.stet`).
+- **A record lists every tag of the register that was read on its sheet,** and no other. Recording it
+  makes those trees and its own found, and no others.
+- **"Whatever the tape reads, at most one candidate will be left" is true** whenever the advice says
+  so, if the rest of the sheet and the tolerances stay as they are. A tag is only asked for if its
+  tree has been found.
+- **"Check first" lists an entry just when a missing stem would fit without it.** It lists the
+  tolerances just when one would fit wider ones, which are never narrower than the worker's own or
+  the usual ones (`doubts.stet`).
+- No tag is recorded twice, a new tree never gets a tag that the register or a record has, and taking
+  one record back leaves the others.
+- Records that can't be read are given up only after the worker has said yes (`app.stet`).
 
-The search and its claims share one definition of "fits", in `fit.stet`. A few facts about it are
-proved, such as that a tag is never taken for another. Its limits, in the table above, are tested at
-their edges.
+**Where the proofs stop.** They're about calls that return, so they don't rule out a panic.
+
+- The search and its claims share one definition of "fits", in `fit.stet`. Each limit in the table
+  above is proved there, and so is that a tag is never taken for another. The species' growth and
+  look-alikes, the usual tolerances, and that a stem has to meet all of the limits, are only tested.
+- Turning typed text into millimeters and centimeters is only tested.
+- That the page hands these functions the current sheet, census and tolerances, and shows what they
+  answer, is only tested.
+- That the advice makes its promise when it could is only tested, on each side of the limit.
+
+One rule is **checked at run time:** a saved census that has a tag twice, or a number out of range,
+counts as unreadable. Damage that leaves a valid census, such as a changed digit, isn't noticed.
 
 These are **only tested**:
 
-- **When no candidate fits, the page says so and raises the possibility of a new tree.** It also
-  says which entries to check first.
-- Reading the sheet, making a record from it, saving, and working in two tabs.
-- The order of the candidates, the suggestions, and the promise that a tape will leave at most one.
-  In 150 practice rounds, following the suggestions ends at the right tree, or at none for a new one.
-- All that's drawn and written on the page. The search is also compared with one that tries every
-  arrangement.
+- **When no candidate fits, the page says so and raises the possibility of a new tree.**
+- **A change to the census counts only once it's saved.** If it can't be, the page says so, and the
+  census and the sheet stay as they were.
+- **While the saved census can't be read, the page says so and offers no tree.**
+- Reloading, and working in two tabs, including one that has missed the other's record.
+- The order of the candidates, which neighbor is suggested, and the forecasts. In 150 practice rounds,
+  following the suggestions ends at the right tree, or at none for a new one.
+- All that's drawn and written on the page, and the CSV. The search is also compared with one that
+  tries every arrangement.
 
 ## Choices where the brief was silent
 
-- A neighbor that's half entered or mistaken is left out of the search, and the page says so.
+- A neighbor that's half entered or mistaken is left out of the search, and the page says so. If
+  its tag is in the register, that still counts as read.
 - A tree that's been found can still be a neighbor, even one that's entered without its tag.
 - Recording a trunk counts its tagged neighbors as found, since their tags were read.
 - A neighbor that's itself a new tree has no stem to match, so leave it off the sheet.
 - New trees are tagged from 5001. They aren't mapped, so they can't serve as neighbors.
 - A sheet holds eight neighbors. A suggestion weighs the best 40 candidates, and trees within 7.5 m.
+- The wider tolerances under "Check first" are twice the worker's own, as far as the sliders go, and
+  at least the usual ones.
+- A browser whose storage is full or turned off can search, but can't record, even in practice.
+- An unreadable census isn't mended. The worker can download what's left, and carry on from the last
+  one that the tab could read, or else from an empty one. A copy stays under `census.unread` if
+  there's room.
 - Browsers have no lock on their storage, so if two tabs record within a few milliseconds of each
   other, one record can be lost.
 
@@ -79,9 +113,10 @@ It's all in `site/src`.
 | Part | Files |
 |-|-|
 | The rules | `species`, `plot`, `fit`, `pairing`, `search`, `advice`, `doubts`, `sheet`, `census` |
+| Lemmas | `proofs/advice` |
 | The made-up world | `forest` is the register, and `woods` is how it stands today |
 | State | `desk` has the sheet, and `logbook` has the saved census |
-| Views | `app`, `identify`, `register`, and the files that they import |
+| Views | `app`, `identify`, `register`, `unreadable`, and the files that they import |
 
 The page uses Stet's look, data table, zoomable frame, tabs, dialog, toasts and icons. It leaves out
 the combobox, since nine species suit a plain select, and offering tags to pick from would invite a
