@@ -54,8 +54,8 @@ and the compiler checks that it has no other way to search or to advise.
 - **A record lists every tag of the register that was read on its sheet,** and no other. Recording it
   makes those trees and its own found, and no others.
 - **"Whatever the tape reads, at most one candidate will be left" is true** whenever the advice says
-  so, if the rest of the sheet and the tolerances stay as they are. A tag is only asked for if its
-  tree has been found.
+  so, if the census, the tolerances and the rest of the sheet stay as they are. A tag is only asked
+  for if its tree has been found.
 - **"Check first" lists an entry just when a missing stem would fit without it.** It lists the
   tolerances just when one would fit wider ones, which are never narrower than the worker's own or
   the usual ones (`doubts.stet`).
