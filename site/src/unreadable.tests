@@ -85,3 +85,12 @@ test "a sheet that can't be read costs no records" with test_tabs {
   tab.reload()
   expect tab.count(css(".scene")) == 1 and verdict(open_with_beech()) == "11 candidates fit"
 }
+
+test "a tab that hasn't heard of the damage doesn't record over it" with test_tabs {
+  tab = open_with_beech()
+  newer = `{"entries":[{"tag":2072,"finding":"died"}]}`
+  tab.store(:unsent, "census", newer, is_heard: false)
+  tab.click("Record as 2075")
+  expect tab.stored(:unsent, "census") == newer
+  expect tab.is_visible(notice) and tab.has_text(css(".toast"), "wasn't saved")
+}
