@@ -4,6 +4,7 @@ import widgets/tabs
 import widgets/toasts
 import ./advice
 import ./census { Census }
+import ./desk
 import ./identify { Identify }
 import ./logbook
 import ./register { Register }
@@ -16,6 +17,14 @@ claim never uses advice.advise except [Census.advice_for]
 
 // Records that can't be read are given up only if the worker agrees.
 claim before logbook.give_up_unreadable() { dialog.confirm returned true }
+
+// Only these write to storage, and a test has the first two meet a census that can't be read.
+claim never uses Storage.set except [
+  logbook.record,
+  logbook.take_back,
+  logbook.give_up_unreadable,
+  desk.save_visit,
+]
 
 table Screen | label: Str {
   identify   | "Identify a trunk"

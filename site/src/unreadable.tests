@@ -1,7 +1,7 @@
 import json
 import test_tabs { BrowserTab, css }
 import ./census { Census }
-import ./worker { offered, open_with_beech, verdict }
+import ./worker { find_in_register, offered, open_with_beech, verdict }
 
 const notice = "Your saved records can't be read"
 
@@ -93,4 +93,28 @@ test "a tab that hasn't heard of the damage doesn't record over it" with test_ta
   tab.click("Record as 2075")
   expect tab.stored(:unsent, "census") == newer
   expect tab.is_visible(notice) and tab.has_text(css(".toast"), "wasn't saved")
+}
+
+type Change = retag | new_tree | undo | mark_found | take_back
+
+test "no change replaces a census that can't be read, whenever it was damaged" with test_tabs {
+  set_time_limit(120s)
+  change = each(Change.all)
+  tab = open_with_beech()
+  if change is :undo | :take_back { tab.click("Record as 2075") }
+  if change == :new_tree { tab.type("Diameter (cm)", "150") }
+  if change is :mark_found | :take_back { find_in_register(tab, "2075") }
+
+  damaged: Text =
+    each("", `{"entries":[{"tag":2072,`, `{"entries":[{"tag":2072,"finding":"died"}]}`)
+  tab.store(:unsent, "census", damaged, is_heard: false)
+  tab.click(match change {
+    :retag => "Record as 2075"
+    :new_tree => "Record as a new tree"
+    :undo => "Undo"
+    :mark_found => "Mark found: 2075"
+    :take_back => "Take back 2075"
+  })
+
+  expect tab.stored(:unsent, "census") == damaged and tab.is_visible(notice)
 }

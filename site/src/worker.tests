@@ -29,5 +29,11 @@ pub fn tape_white_oak(tab: BrowserTab, letter: Str) {
   tab.type("Diameter (cm) of {letter}", "42.6")
 }
 
+pub fn find_in_register(tab: BrowserTab, tag: Str) {
+  tab.click("Register")
+  tab.type(css("input[type=search]"), tag)
+  test_tabs.wait(1s)
+}
+
 pub fn verdict(tab: BrowserTab) -> Text { tab.texts(css(".verdict h2")).join("") }
 pub fn offered(tab: BrowserTab) -> List<Text> { tab.texts(css(".candidate h3")) }
