@@ -17,6 +17,7 @@ pub live is_unreadable = @saved.is_unreadable
 
 // It's refused if that tree was already found, perhaps a moment ago in another tab.
 pub fn record(entry: Entry) -> Answer {
+  if not can_be_read() { return report_unreadable() }
   if not start_saving() { return report_not_saved() }
   before = @saved.change(it => {
     earlier = copy it
@@ -27,6 +28,7 @@ pub fn record(entry: Entry) -> Answer {
 }
 
 pub fn take_back(entry: Entry) -> Answer {
+  if not can_be_read() { return report_unreadable() }
   before = @saved.change(it => {
     earlier = copy it
     it.take_back(entry)
@@ -41,13 +43,18 @@ pub fn stored_text() -> Text { Storage.get(:unsent, key) else "" }
 // Replaces a census that can't be read by the last one that this tab could, or else an empty one.
 // It keeps a copy if there's room.
 pub fn give_up_unreadable() {
-  @saved.read_again()
-  if not @is_unreadable { return }
+  if can_be_read() { return }
   damaged = stored_text()
   _ = Storage.set(:unsent, "{key}.unread", damaged)
   if not Storage.set_if_unchanged(:unsent, key, damaged, json.encode(@current)) {
     _ = report_not_saved()
   }
+}
+
+// A slot saves over text that it can't read, and this tab may not have heard of the damage yet.
+fn can_be_read() -> Bool {
+  @saved.read_again()
+  not @is_unreadable
 }
 
 // A slot holds on to a change that it couldn't save, and stops hearing other tabs until it matches
@@ -69,5 +76,10 @@ fn report_not_saved() -> Answer {
     "That couldn't be saved, so the census hasn't changed. Free some of this browser's storage, or reload, and try again.",
     kind: :error,
   )
+  :not_saved
+}
+
+fn report_unreadable() -> Answer {
+  toasts.show("That wasn't saved, since your records can't be read.", kind: :error)
   :not_saved
 }
