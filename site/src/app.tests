@@ -116,6 +116,17 @@ test "the suggested neighbor settles two candidates, as its forecast says" {
   expect verdict(tab) == "Only 2080 fits"
 }
 
+test "following a suggestion again goes back to a distance that was mistyped" {
+  tab = open_with_beech()
+  tape_tagged(tab, "A", "4.4", "2341")
+  tab.click("Measure it")
+  tab.type("Distance (m) to B", "453")
+  tab.click("Measure it")
+  expect tab.count(css(".neighbor")) == 2 and tab.is_focused("Distance (m) to B")
+  tab.type("Distance (m) to B", "4.53")
+  expect verdict(tab) == "Only 2075 fits"
+}
+
 test "the promise of at most one candidate goes by the worker's own tolerances" {
   tab = open_with_beech()
   tape_tagged(tab, "A", "4.4", "2341")

@@ -41,6 +41,15 @@ test "a tree that's picked twice is taped once, and can be taped again after it'
   expect tab.count(css(".run-tape")) == 1
 }
 
+test "a suggested tree is taped even if its tag is on a line that's left out" {
+  tab = open_tab("/")
+  tab.press_in("Tape red maple 2341", "enter")
+  (distance, tag) = each(("453", "2093"), ("", "2093 "))
+  worker.tape_tagged(tab, "B", distance, tag)
+  tab.click("Measure it")
+  expect verdict(tab) == "Only 2075 fits" and tab.count(css(".neighbor")) == 2
+}
+
 test "a full sheet takes no more tapes, and says why" {
   tab = open_tab("/")
   for _ in 0..8 { tab.click("Measure it") }
