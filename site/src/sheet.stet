@@ -60,6 +60,14 @@ pub fn Sheet.add_line(edit self, added: Line) -> Size? {
 
 // Returns the position of a line that's waiting for the target's distance, and adds one if need be.
 pub fn Sheet.line_for(edit self, target: Target) -> Size? {
+  // Any distance that can be read will count there, since no line above has the tag.
+  claim if target is :tagged(tag)
+      and forest.stem_with(tag) is not none
+      and result is some(position) {
+    @lines[position].known_tag() == tag
+      and every above in 0..position { @lines[above].known_tag() != tag }
+  }
+
   wanted = match target {
     :tagged(tag) => Line { tag: "{tag}" }
     :nearest(kind) => Line { species: kind }

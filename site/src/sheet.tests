@@ -71,3 +71,42 @@ test "a practice tape goes in an empty line before it takes a new one" {
   expect sheet.write_down(Line { distance: "4", tag: "1500" })
   expect sheet.lines.map(line => "{line.letter}{line.distance}") == ["A4", "B2", "C3"]
 }
+
+type Spelling = blank | plain | padded | with_zero | another_tag
+type Taping = not_yet | mistyped | done
+
+fn sheet_of(scribbles: [(Spelling, Taping, Species?)]) -> Sheet {
+  var sheet = Sheet { diameter: "20" }
+  for (spelling, taping, species) in scribbles[..min(scribbles.size, 7)] {
+    tag: Text = ["", "1500", " 1500 ", "01500", "1501"][Int(spelling)]
+    distance: Text = ["", "453", "2"][Int(taping)]
+    _ = sheet.add_line(Line { tag, distance, species })
+  }
+
+  sheet
+}
+
+fn neighbors_on(sheet: Sheet) -> List<Neighbor> {
+  sheet.reading()?.trunk.neighbors else panic("the sheet has a diameter")
+}
+
+test "a tape to a tag counts, whatever else is on the sheet" (
+  scribbles: List<(Spelling, Taping, Species?)>,
+) {
+  var sheet = sheet_of(scribbles)
+  before = neighbors_on(sheet)
+  is_taped = before.any(neighbor => neighbor.identity == :tagged(1_500))
+  expect (sheet.line_of(1_500) is not none) == is_taped
+  if is_taped { return }
+
+  is_practice = each(false, true)
+  if is_practice {
+    expect sheet.write_down(Line { distance: "4.53", tag: "1500" })
+  } else {
+    position = sheet.line_for(:tagged(1_500)) else panic("there's room")
+    sheet.lines[position].distance = "4.53"
+  }
+
+  after = neighbors_on(sheet)
+  expect after.has(tagged(1_500, 453)) and after.filter(it => it != tagged(1_500, 453)) == before
+}
