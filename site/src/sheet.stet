@@ -73,31 +73,35 @@ pub fn Sheet.line_for(edit self, target: Target) -> Size? {
     :nearest(kind) => Line { species: kind }
   }
 
-  waiting = @lines.find_where(line => line == Line { ..wanted, letter: line.letter })
+  waiting = @lines.find_where(line => match target {
+    :tagged(tag) => line.known_tag() == tag
+    :nearest(_) => line == Line { ..wanted, letter: line.letter }
+  })
+
   if waiting is none { @add_line(wanted) } else { waiting }
 }
 
-// Puts a measurement in a line that's waiting for it, or in a new one. Returns false if there's no
-// room.
+// Puts a measurement in the line that its tree already has, or in an empty one, or in a new one.
+// Returns false if there's no room.
 pub fn Sheet.write_down(edit self, measured: Line) -> Bool {
-  for edit line in @lines {
-    is_empty = line == Line { letter: line.letter }
-    if is_empty or (line.distance.is_blank() and line.tag != "" and line.tag == measured.tag) {
-      line = Line { ..measured, letter: line.letter }
-      return true
-    }
+  tree = measured.practice_tree else measured.known_tag()
+  begun = @lines.find_where(line => tree is some(tag) and line.is_to(tag))
+  empty = @lines.find_where(line => line == Line { letter: line.letter })
+  position = (begun else empty) else return @add_line(measured) is not none
+  @lines[position] = Line { ..measured, letter: @lines[position].letter }
+  true
+}
+
+// The line whose tape to this tree counts, if there is one.
+pub fn Sheet.line_of(self, tree: Tag) -> Line? {
+  for position, line in @lines {
+    if line.is_to(tree) and @problem_at(position) is none { return line }
   }
 
-  @add_line(measured) is not none
+  none
 }
 
-// The line that has a distance to this tree, if one does.
-pub fn Sheet.line_of(self, tree: Tag) -> Line? {
-  @lines.first_where(
-    line => not line.distance.is_blank()
-      and (line.practice_tree == tree or line.tag.trim() == "{tree}")
-  )
-}
+fn Line.is_to(self, tree: Tag) -> Bool { @practice_tree == tree or @known_tag() == tree }
 
 // Of the first `count` lines, those with no problem are the neighbors, and the rest are left out.
 spec fn Sheet.is_read_as(self, made: Reading, count: Int) -> Bool {
