@@ -127,6 +127,19 @@ test "following a suggestion again goes back to a distance that was mistyped" {
   expect verdict(tab) == "Only 2075 fits"
 }
 
+test "a suggestion stays in sight until it's measured, on whichever line" {
+  tab = open_with_beech()
+  tape_tagged(tab, "A", "4.4", "2341")
+  letters = ["B", "C", "D", "E", "F", "G", "H"]
+  count = each(0, 5, 6)
+  for letter in letters[..count] { tape_tagged(tab, letter, "2", "5001") }
+  tab.click("Measure it")
+  expect tab.texts(css(".forecasts li")) == ["If it's 2075 4.53 m", "If it's 2080 3.14 m"]
+  tab.type("Distance (m) to {letters[count]}", "4.5")
+  expect verdict(tab) == "Only 2075 fits"
+  expect tab.has_text(css(".findings"), "The sheet is full.") == (count == 6)
+}
+
 test "the promise of at most one candidate goes by the worker's own tolerances" {
   tab = open_with_beech()
   tape_tagged(tab, "A", "4.4", "2341")
