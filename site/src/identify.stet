@@ -90,15 +90,15 @@ view Findings() {
 }
 
 view NextStep() {
-  if desk.entries.is_full() {
-    <p class="panel">"The sheet is full. Remove a neighbor to make room for another."</p>
-  } else if desk.suggested is some(suggested) {
+  if desk.suggested is some(suggested) and desk.entries.has_room_for(suggested.target) {
     <AdviceCard
       suggested={suggested}
       candidate_count={desk.candidates.size}
       on.follow={desk.follow(suggested.target)}
       on.skip={desk.skip(suggested.target)}
     />
+  } else if desk.entries.is_full() {
+    <p class="panel">"The sheet is full. Remove a neighbor to make room for another."</p>
   } else {
     <div class="panel">
       <p>"There's no other neighbor to suggest close by. Try a tagged tree that's farther off."</p>

@@ -68,17 +68,26 @@ pub fn Sheet.line_for(edit self, target: Target) -> Size? {
       and every above in 0..position { @lines[above].known_tag() != tag }
   }
 
-  wanted = match target {
+  waiting = @waiting_for(target)
+  if waiting is none { @add_line(line_to(target)) } else { waiting }
+}
+
+pub fn Sheet.has_room_for(self, target: Target) -> Bool {
+  not @is_full() or @waiting_for(target) is not none
+}
+
+fn Sheet.waiting_for(self, target: Target) -> Size? {
+  @lines.find_where(line => match target {
+    :tagged(tag) => line.known_tag() == tag
+    :nearest(_) => line == Line { ..line_to(target), letter: line.letter }
+  })
+}
+
+fn line_to(target: Target) -> Line {
+  match target {
     :tagged(tag) => Line { tag: "{tag}" }
     :nearest(kind) => Line { species: kind }
   }
-
-  waiting = @lines.find_where(line => match target {
-    :tagged(tag) => line.known_tag() == tag
-    :nearest(_) => line == Line { ..wanted, letter: line.letter }
-  })
-
-  if waiting is none { @add_line(wanted) } else { waiting }
 }
 
 // Puts a measurement in the line that its tree already has, or in an empty one, or in a new one.
