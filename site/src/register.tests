@@ -1,6 +1,6 @@
 import csv
 import test_tabs { css }
-import ./worker { offered, open_with_beech, tape_tagged, tape_white_oak, verdict }
+import ./worker { find_in_register, offered, open_with_beech, tape_tagged, tape_white_oak, verdict }
 
 with test_tabs
 
@@ -73,4 +73,22 @@ test "a tree that's marked found can be suggested as a neighbor" {
   tab.click("Identify a trunk")
   expect tab.texts(css(".advice h2")) == ["The tree tagged 2084"]
   expect tab.texts(css(".forecasts li")) == ["If it's 2075 2.68 m", "If it's 2080 1.56 m"]
+}
+
+test "a suggested tag that the worker never found isn't recorded as read" {
+  // 2084 is marked by mistake, so the page asks for a tag that has fallen off.
+  tab = open_with_beech()
+  tape_tagged(tab, "A", "4.4", "2341")
+  find_in_register(tab, "2084")
+  tab.click("Mark found: 2084")
+  tab.click("Identify a trunk")
+  tab.click("Measure it")
+  expect tab.value("Tag of B") == "2084"
+  tab.click("Suggest another")
+  tape_tagged(tab, "C", "0.8", "2077")
+  tab.click("Record as 2075")
+
+  find_in_register(tab, "2084")
+  tab.click("Take back 2084")
+  expect tab.has_text(css("tbody"), "Not found yet")
 }
