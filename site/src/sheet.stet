@@ -60,6 +60,9 @@ pub fn Sheet.add_line(edit self, added: Line) -> Size? {
 
 // Returns the position of a line that's waiting for the target's distance, and adds one if need be.
 pub fn Sheet.line_for(edit self, target: Target) -> Size? {
+  // Only the worker can read a tag, so getting a line ready doesn't change which have been read.
+  claim every tag: Tag { @has_read(tag) == old @has_read(tag) }
+
   // Any distance that can be read will count there, since no line above has the tag.
   claim if target is :tagged(tag)
       and forest.stem_with(tag) is not none
@@ -112,6 +115,11 @@ pub fn Sheet.line_of(self, tree: Tag) -> Line? {
 
 fn Line.is_to(self, tree: Tag) -> Bool { @practice_tree == tree or @known_tag() == tree }
 
+// The tags that count as read are the register's tags that are on any line, left out or not.
+spec fn Sheet.has_read(self, tag: Tag) -> Bool {
+  any line in @lines { line.known_tag() == tag }
+}
+
 // Of the first `count` lines, those with no problem are the neighbors, and the rest are left out.
 spec fn Sheet.is_read_as(self, made: Reading, count: Int) -> Bool {
   sound = range_list(0, count).filter(position => @is_sound(position))
@@ -163,11 +171,9 @@ pub fn Sheet.reading(self) -> Reading? {
   // Each line is either one neighbor, under its own letter, or is named as left out.
   claim if result is some(made) { @is_read_as(made, @lines.size) }
 
-  // The tags that count as read are the register's tags that are on any line, left out or not.
+  // The trunk has every tag that was read on the sheet, and no other.
   claim if result is some(made) {
-    every tag: Tag {
-      made.trunk.has_read(tag) == any line in @lines { line.known_tag() == tag }
-    }
+    every tag: Tag { made.trunk.has_read(tag) == @has_read(tag) }
   }
 
   diameter = try read_diameter(@diameter)
