@@ -19,6 +19,8 @@ pub data Line {
   diameter: Text = "",
   // In practice, the tree that the tape is drawn to. It's no part of the reading.
   practice_tree: Tag? = none,
+  // The tag that the page wrote here, for the worker to look for.
+  suggested_tag: Tag? = none,
 }
 
 pub data Sheet {
@@ -88,7 +90,7 @@ fn Sheet.waiting_for(self, target: Target) -> Size? {
 
 fn line_to(target: Target) -> Line {
   match target {
-    :tagged(tag) => Line { tag: "{tag}" }
+    :tagged(tag) => Line { tag: "{tag}", suggested_tag: tag }
     :nearest(kind) => Line { species: kind }
   }
 }
@@ -115,9 +117,14 @@ pub fn Sheet.line_of(self, tree: Tag) -> Line? {
 
 fn Line.is_to(self, tree: Tag) -> Bool { @practice_tree == tree or @known_tag() == tree }
 
-// The tags that count as read are the register's tags that are on any line, left out or not.
+// The tags that count as read are the register's tags that are on any line, left out or not. One
+// that the page wrote counts only once it has a distance.
 spec fn Sheet.has_read(self, tag: Tag) -> Bool {
-  any line in @lines { line.known_tag() == tag }
+  any line in @lines { line.has_read(tag) }
+}
+
+fn Line.has_read(self, tag: Tag) -> Bool {
+  @known_tag() == tag and not (@suggested_tag == tag and @distance.is_blank())
 }
 
 // Of the first `count` lines, those with no problem are the neighbors, and the rest are left out.
@@ -183,12 +190,14 @@ pub fn Sheet.reading(self) -> Reading? {
   for position, line in @lines {
     invariant @is_read_as(reading, position)
     invariant every tag: Tag {
-      reading.trunk.has_read(tag) == any above in @lines[..position] { above.known_tag() == tag }
+      reading.trunk.has_read(tag) == any above in @lines[..position] { above.has_read(tag) }
     }
 
     neighbor = @neighbor_at(position) catch _ {
       reading.left_out.push(line.letter)
-      if line.known_tag() is some(tag) and not reading.trunk.tagged_neighbors().has(tag) {
+      if line.known_tag() is some(tag)
+          and line.has_read(tag)
+          and not reading.trunk.tagged_neighbors().has(tag) {
         reading.trunk.untaped_tags.push(tag)
       }
 

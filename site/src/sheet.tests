@@ -35,6 +35,16 @@ test "a tag counts as read even if its line is left out, unless the register lac
     == Reading { trunk, letters: ["A"], left_out: ["B", "C", "D", "E", "F"] }
 }
 
+test "a suggested tag counts as read once it has a distance, and one typed over it does at once" {
+  var sheet = Sheet { diameter: "23.4" }
+  expect sheet.line_for(:tagged(1_500)) == 0
+  expect sheet.reading()?.trunk == Trunk { diameter: 234 }
+  sheet.lines[0].tag = "1501"
+  expect sheet.reading()?.trunk == Trunk { diameter: 234, untaped_tags: [1_501] }
+  sheet.lines[0] = Line { ..sheet.lines[0], tag: "1500", distance: "325" }
+  expect sheet.reading()?.trunk == Trunk { diameter: 234, untaped_tags: [1_500] }
+}
+
 test "every quadrat can be chosen by its name" {
   for square in plot.quadrats {
     expect Sheet { diameter: "20", quadrat: square.name() }.reading()?.trunk.quadrat == square
