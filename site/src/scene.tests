@@ -100,3 +100,39 @@ test "some practice trunks are new trees" {
   tab.click("Record as a new tree")
   expect tab.texts(css(".answer")) == ["That's right."]
 }
+
+test "a practice trunk that's been recorded on another sheet isn't left to be identified" {
+  tab = open_with_beech()
+  tab.click("Record as 2075")
+  tab.click("Practice")
+  expect tab.texts(css(".findings h2")) == ["This trunk is already in the census"]
+  expect offered(tab).is_empty() and tab.count(css(".scene")) == 0
+
+  // It can be identified again once that's undone.
+  tab.click("My own trunk")
+  tab.click("Undo")
+  tab.click("Practice")
+  expect offered(tab).has("2075")
+}
+
+// Follows the advice, records the answer and goes on. Returns the trunk's diameter and species.
+fn play_round(tab: BrowserTab) -> Text {
+  trunk = "{tab.value("Diameter (cm)")} {tab.value("Likely species")}"
+  for _ in 0..3 {
+    if tab.is_visible("Measure it") { tab.click("Measure it") }
+  }
+
+  tab.click(css(".verdict button, .no-match button"))
+  expect tab.texts(css(".answer")) == ["That's right."]
+  tab.click("Next trunk")
+  trunk
+}
+
+test "a new tree that was tagged in practice isn't set again on the next visit" {
+  first = open_tab("/")
+  var played = List<Text>()
+  for _ in 0..4 { played.push(play_round(first)) }
+  expect played[3] == "5.8 beech"
+  first.close()
+  expect not played.has(play_round(open_tab("/")))
+}
