@@ -136,3 +136,17 @@ test "a new tree that was tagged in practice isn't set again on the next visit" 
   first.close()
   expect not played.has(play_round(open_tab("/")))
 }
+
+test "tabs that practice in turn are always right by the advice, and tag no trunk twice" {
+  set_time_limit(120s)
+  tabs = [open_tab("/"), open_tab("/")]
+  run_length = each(1, 2, 5)
+  var played = Set<Text>()
+  for turn in 0..10 {
+    tab = tabs[turn / run_length % 2]
+    if tab.is_visible("This trunk is already in the census") { tab.click("Next trunk") }
+    trunk = play_round(tab)
+    expect not played.has(trunk)
+    played.add(trunk)
+  }
+}
