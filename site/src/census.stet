@@ -27,6 +27,8 @@ pub data Entry {
   tapes: Text = "",
   // These neighbors were seen wearing their tags, so they've been found too.
   tagged_neighbors: List<Tag> = [],
+  // The round that set this trunk, if it was recorded in practice.
+  practice_round: Size? = none,
 }
 
 pub fn Entry.for_trunk(trunk: Trunk, tag: Tag, finding: Finding) -> Entry {

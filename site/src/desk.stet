@@ -41,8 +41,13 @@ pub live tolerances = @visit.tolerances
 pub live recorded: Entry? =
   logbook.current.entries.first_where(entry => entry == @visit.job.last_entry)
 
+// A practice trunk may also be recorded after it's set, on the worker's own sheet or in another
+// tab.
+pub live is_in_census =
+  @recorded is not none or (@round is some(round) and woods.is_in_census(round, logbook.current))
+
 // Nothing is searched for once the trunk has been recorded.
-pub live reading = if @recorded is none { @visit.job.entries.reading() } else { none }
+pub live reading = if @is_in_census { none } else { @visit.job.entries.reading() }
 
 pub live candidates: List<Candidate> = match @reading {
   some(reading) => logbook.current.candidates_for(reading.trunk, @tolerances)
@@ -61,7 +66,7 @@ pub live suggested_tree: Standing? = match @suggested {
 }
 
 fn practice_job(from: Int) -> Job {
-  next = woods.playable_round(from, logbook.found)
+  next = woods.playable_round(from, logbook.current)
   Job { entries: woods.subject_of(next).first_sheet(), round: next }
 }
 
@@ -80,7 +85,7 @@ pub fn follow(target: Target) {
 
 pub fn tape(tree: Standing) {
   measured = @subject?.tape_to(tree) else return
-  if @recorded is not none or @entries.line_of(tree.today.tag) is not none { return }
+  if @is_in_census or @entries.line_of(tree.today.tag) is not none { return }
   if not @visit.job.entries.write_down(measured) { toasts.show("The sheet is full.") }
 }
 
@@ -89,7 +94,7 @@ pub fn forget_skipped() { @skipped = [] }
 
 pub fn record(tag: Tag, finding: Finding) {
   trunk = @reading?.trunk else return
-  entry = Entry.for_trunk(trunk, tag, finding)
+  entry = Entry { ..Entry.for_trunk(trunk, tag, finding), practice_round: @round }
   match logbook.record(entry) {
     :saved => {
       @visit.job.last_entry = entry
@@ -149,7 +154,7 @@ pub view Modes() {
 
 // This view is here because only a var's own file can tie fields to it.
 pub view FieldSheet() {
-  <fieldset class="sheet panel" aria-label="Field sheet" disabled={@recorded is not none}>
+  <fieldset class="sheet panel" aria-label="Field sheet" disabled={@is_in_census}>
     <SheetForm entries={edit @visit.job.entries}/>
     <TolerancesForm tolerances={edit @visit.tolerances}/>
   </fieldset>

@@ -45,6 +45,8 @@ pub view Identify() {
 view Practice() {
   subject = desk.subject else return
 
+  if desk.is_in_census and desk.recorded is none { return }
+
   <Scene
     key="{subject.at.x} {subject.at.y}"
     subject={subject}
@@ -65,6 +67,12 @@ view Findings() {
       on.next={desk.start_next_trunk()}
       on.undo={desk.undo(entry)}
     />
+  } else if desk.is_in_census {
+    <div class="verdict" role="status">
+      <h2>"This trunk is already in the census"</h2>
+      <p>"It's been found since you came to it, on another sheet or in the register."</p>
+      <button on.click={desk.start_next_trunk()}>"Next trunk"</button>
+    </div>
   } else if desk.reading is some(reading) {
     <Verdict
       reading={reading}

@@ -2,6 +2,7 @@
 // quite where it was mapped. The search never sees this, but only what's written on the sheet.
 import random { Rng }
 import ./advice { Target }
+import ./census { Census }
 import ./forest
 import ./plot { Diameter, Point, Stem, Tag }
 import ./sheet { Line, Sheet }
@@ -50,15 +51,20 @@ fn newcomer(edit rng: Rng) -> Subject {
   Subject { tag: none, species, guess: species, diameter: plot.least_diameter + rng.below(18), at }
 }
 
+// A new tree has no old tag to be found by, so it's known by its round.
+pub fn is_in_census(round: Int, so_far: Census) -> Bool {
+  (subject_of(round).tag is some(tag) and so_far.has_found(tag))
+    or so_far.entries.any(entry => entry.practice_round == round)
+}
+
 // Returns the first round, from this one on, whose trunk is still untagged and has trees to tape.
-pub fn playable_round(from: Int, found: Set<Tag>) -> Int {
+pub fn playable_round(from: Int, so_far: Census) -> Int {
   var round = from
-  loop {
-    subject = subject_of(round)
-    is_found = subject.tag is some(tag) and found.has(tag)
-    if not is_found and subject.surroundings(found).size >= 12 { return round }
+  while is_in_census(round, so_far) or subject_of(round).surroundings(Set()).size < 12 {
     round += 1
   }
+
+  round
 }
 
 fn as_it_stands(stem: Stem) -> Stem {

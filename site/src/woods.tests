@@ -26,11 +26,13 @@ test "following the advice leads to the right tree, or to none for a new one" {
     subject = subject_of(round)
     expected: List<Tag> = if subject.tag is some(tag) { [tag] } else { [] }
     expect (round, play(subject)) == (round, expected)
-    round = playable_round(round + 1, Set())
+    round = playable_round(round + 1, Census())
   }
 }
 
 test "a trunk that has its tag back isn't set again" {
-  expect subject_of(0).tag == 2_075 and playable_round(0, Set()) == 0
-  expect playable_round(0, Set.of([Tag(2_075)])) > 0
+  expect subject_of(0).tag == 2_075 and playable_round(0, Census()) == 0
+  var so_far = Census()
+  expect so_far.record(census.Entry { tag: 2_075, finding: :tag_read })
+  expect playable_round(0, so_far) > 0
 }
