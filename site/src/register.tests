@@ -1,5 +1,5 @@
 import csv
-import test_tabs { css }
+import test_tabs { BrowserTab, css }
 import ./worker { find_in_register, offered, open_with_beech, tape_tagged, tape_white_oak, verdict }
 
 with test_tabs
@@ -91,4 +91,18 @@ test "a suggested tag that the worker never found isn't recorded as read" {
   find_in_register(tab, "2084")
   tab.click("Take back 2084")
   expect tab.has_text(css("tbody"), "Not found yet")
+}
+
+fn downloaded(tab: BrowserTab) -> Text {
+  tab.click("Download my records")
+  tab.downloads()[0].text()
+}
+
+test "the download has a tag that was read without a distance" {
+  tab = open_with_beech()
+  tape_tagged(tab, "A", "4.4", "2341")
+  tape_tagged(tab, "B", "", "2080")
+  tab.click("Record as 2075")
+  find_in_register(tab, "2080")
+  expect tab.has_text(css("tbody"), "Tag read") and downloaded(tab).contains("2080")
 }
