@@ -106,3 +106,21 @@ test "the download has a tag that was read without a distance" {
   find_in_register(tab, "2080")
   expect tab.has_text(css("tbody"), "Tag read") and downloaded(tab).contains("2080")
 }
+
+type Nearby = Int where 2_070 <= it <= 2_100
+
+test "the download names every tree that the records count as found" (
+  trunks: List<(Nearby, List<Nearby>)>,
+) {
+  var so_far = Census()
+  for (tag, others) in trunks {
+    tagged_neighbors = others.map(other => Tag(other))
+    _ = so_far.record(Entry { tag, finding: :retagged, tagged_neighbors })
+  }
+
+  text = as_csv(so_far.entries)
+  for tag in 2_070..=2_100 {
+    if forest.found_by_crew.has(tag) { continue }
+    expect (tag, text.contains("{tag}")) == (tag, so_far.has_found(tag))
+  }
+}
