@@ -138,7 +138,9 @@ fn listing(stem: Stem) -> Listing {
 
 fn as_csv(entries: [Entry]) -> Text {
   var writer = csv.Writer.for_people(',')
-  writer.write_row(["tag", "finding", "diameter_cm", "likely_species", "noted_quadrat", "tapes"])
+  writer.write_row([
+    "tag", "finding", "diameter_cm", "likely_species", "noted_quadrat", "tapes", "tags_read",
+  ])
   for entry in entries {
     diameter = entry.diameter.map(millimeters => words.in_centimeters(millimeters)) else ""
     likely = entry.species?.label else ""
@@ -149,6 +151,7 @@ fn as_csv(entries: [Entry]) -> Text {
       likely,
       entry.quadrat,
       entry.tapes,
+      entry.tagged_neighbors.map(tag => "{tag}").join("; "),
     ])
   }
 

@@ -24,8 +24,8 @@ test "the register, its totals and the download have what was recorded" {
   tab.click("Download my records")
   rows = csv.rows(tab.downloads()[0].text(), ',')
   expect rows[1..].map(cells => cells.join(",")) == [
-    "2075,Retagged,29.8,beech,,4.40 m to 2341; 4.20 m to untagged white oak of 42.6 cm",
-    "5001,New tree,150.0,,B2,",
+    "2075,Retagged,29.8,beech,,4.40 m to 2341; 4.20 m to untagged white oak of 42.6 cm,2341",
+    "5001,New tree,150.0,,B2,,",
   ]
 }
 
