@@ -52,6 +52,21 @@ test "taking a record back in the register reopens its sheet" {
   expect verdict(tab) == "12 candidates fit"
 }
 
+test "a record's measurements aren't lost to one stray press in the register" {
+  tab = open_with_beech()
+  tape_tagged(tab, "A", "4.4", "2341")
+  tab.click("Record as 2075")
+  tab.click("Next trunk")
+  find_in_register(tab, "2075")
+  tab.click("Take back 2075")
+  expect tab.has_text(css("tbody"), "Retagged")
+  tab.click("Cancel")
+  expect downloaded(tab).contains("2075,Retagged,29.8,beech,,4.40 m to 2341")
+  tab.click("Take back 2075")
+  tab.click("Take it back")
+  expect tab.has_text(css("tbody"), "Not found yet")
+}
+
 test "a tree isn't marked as found unless that's saved" {
   tab = open_with_beech()
   tab.click("Register")
