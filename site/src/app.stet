@@ -18,6 +18,10 @@ claim never uses advice.advise except [Census.advice_for]
 // Records that can't be read are given up only if the worker agrees.
 claim before logbook.give_up_unreadable() { dialog.confirm returned true }
 
+// Measurements are erased only if the worker agrees, or by Undo, which gives their sheet back.
+claim before register.erase(entry) { entry.diameter is none or dialog.confirm returned true }
+claim never uses logbook.take_back except [register.erase, desk.undo]
+
 // Only these write to storage, and a test has the first two meet a census that can't be read.
 claim never uses Storage.set except [
   logbook.record,

@@ -87,11 +87,11 @@ view Total(label: Str, count: Int) {
   <div><dt>{label}</dt><dd>{count.with_commas()}</dd></div>
 }
 
+fn erase(entry: Entry) { _ = logbook.take_back(entry) }
+
 view Change(tag: Tag) {
   if logbook.current.entries.first_where(entry => entry.tag == tag) is some(entry) {
-    <button class="small" aria-label="Take back {tag}" on.click={_ = logbook.take_back(entry)}>
-      "Take back"
-    </button>
+    <button class="small" aria-label="Take back {tag}" on.click={erase(entry)}>"Take back"</button>
   } else if not logbook.found.has(tag) {
     <button
       class="ghost small"
