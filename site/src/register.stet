@@ -4,6 +4,7 @@ import csv
 import fields
 import icons { Icon }
 import extra/data_table { DataTable, column }
+import widgets/dialog
 import ./census { Census, Entry }
 import ./forest
 import ./logbook
@@ -87,11 +88,25 @@ view Total(label: Str, count: Int) {
   <div><dt>{label}</dt><dd>{count.with_commas()}</dd></div>
 }
 
+// A tree that was only marked as found has no measurements to lose.
+action ask_to_take_back(entry: Entry) {
+  skip if running
+
+  if entry.diameter is not none {
+    question = "Take back {entry.tag}? Its measurements will be erased."
+    if not await dialog.confirm(question, accept: "Take it back", is_destructive: true) { return }
+  }
+
+  erase(entry)
+}
+
 fn erase(entry: Entry) { _ = logbook.take_back(entry) }
 
 view Change(tag: Tag) {
   if logbook.current.entries.first_where(entry => entry.tag == tag) is some(entry) {
-    <button class="small" aria-label="Take back {tag}" on.click={erase(entry)}>"Take back"</button>
+    <button class="small" aria-label="Take back {tag}" on.click={ask_to_take_back(entry)}>
+      "Take back"
+    </button>
   } else if not logbook.found.has(tag) {
     <button
       class="ghost small"

@@ -48,6 +48,7 @@ test "taking a record back in the register reopens its sheet" {
   tab.type(css("input[type=search]"), "2075")
   test_tabs.wait(1s)
   tab.click("Take back 2075")
+  tab.click("Take it back")
   tab.click("Identify a trunk")
   expect verdict(tab) == "12 candidates fit"
 }

@@ -116,5 +116,6 @@ test "no change replaces a census that can't be read, whenever it was damaged" w
     :take_back => "Take back 2075"
   })
 
+  if change == :take_back { tab.click("Take it back") }
   expect tab.stored(:unsent, "census") == damaged and tab.is_visible(notice)
 }
