@@ -182,6 +182,19 @@ test "when nothing fits, the page says which entry to check" {
   expect tab.has_text(css(".no-match"), "could have grown past the register's 5.0 cm minimum")
 }
 
+test "a slip in the diameter is named as one to check" {
+  tab = open_with_beech()
+  tape_tagged(tab, "A", "4.4", "2341")
+  tape_tagged(tab, "B", "0.8", "2077")
+  tape_tagged(tab, "C", "4.5", "2093")
+  expect verdict(tab) == "Only 2075 fits"
+
+  // These are its digits swapped, and its girth.
+  tab.type("Diameter (cm)", each("92.8", "93.6"))
+  expect verdict(tab) == "No candidate fits"
+  expect tab.texts(css(".doubts li")) == ["A stem of another diameter would fit."]
+}
+
 test "a stem that's been found gives no reason to check an entry" {
   tab = open_blank_sheet()
   tab.type("Diameter (cm)", "29.8")
