@@ -1,12 +1,12 @@
 // When nothing fits, the trunk is either a new tree or there's a slip on the sheet. This finds the
 // entries that are worth checking. It names no stem, since none is within the tolerances.
 import ./fit { Tolerances, Trunk }
-import ./plot { Stem, Tag }
+import ./plot { Diameter, Stem, Tag }
 import ./search
 import ./species { Species }
 
 // A neighbor is given by its position.
-pub type Doubt = neighbor(Size) | untaped_tag(Tag) | species | quadrat | tolerances
+pub type Doubt = neighbor(Size) | untaped_tag(Tag) | diameter | species | quadrat | tolerances
 
 // The entry is on the sheet, and without it a stem that hasn't been found would fit.
 pub spec fn is_worth_checking(
@@ -21,6 +21,9 @@ pub spec fn is_worth_checking(
       and search.something_fits(register, found, without(trunk, doubt), tolerances)
     :untaped_tag(tag) => trunk.untaped_tags.has(tag)
       and search.something_fits(register, found, without(trunk, doubt), tolerances)
+    :diameter => any diameter: Diameter {
+      search.something_fits(register, found, Trunk { ..trunk, diameter }, tolerances)
+    }
     :species => search.something_fits(register, found, Trunk { ..trunk, species: none }, tolerances)
     :quadrat => search.something_fits(register, found, Trunk { ..trunk, quadrat: none }, tolerances)
     :tolerances => search.something_fits(register, found, trunk, widened(tolerances))
@@ -73,7 +76,7 @@ fn without(take trunk: Trunk, doubt: Doubt) -> Trunk {
     :untaped_tag(tag) => trunk.untaped_tags.retain(other => other != tag)
     :species => trunk.species = none
     :quadrat => trunk.quadrat = none
-    :tolerances => {}
+    :diameter | :tolerances => {}
   }
 
   trunk

@@ -42,3 +42,15 @@ test "a recruit can be no thicker than five years' growth past 5 cm" {
   expect not could_be_recruit(Trunk { diameter: 81, species: :beech }, Tolerances {})
   expect could_be_recruit(Trunk { diameter: 100 }, Tolerances {})
 }
+
+test "whichever one entry is wrong, it's among those to check" (wrong: Trunk, slip: fit.Neighbor) {
+  right = Trunk { diameter: 210, species: :beech, neighbors: [tagged(2, 300), tagged(3, 400)] }
+
+  // This names every field, so that one that's added to a trunk has to be tried here too.
+  Trunk { diameter, species, quadrat, neighbors: _, untaped_tags: _ } = wrong
+  expect doubts_in_grove(Trunk { ..right, diameter }).has(:diameter)
+  expect doubts_in_grove(Trunk { ..right, species }).has(:species)
+  expect doubts_in_grove(Trunk { ..right, quadrat }).has(:quadrat)
+  expect doubts_in_grove(Trunk { ..right, neighbors: [slip, tagged(3, 400)] }).has(:neighbor(0))
+  expect doubts_in_grove(Trunk { ..right, untaped_tags: [1] }).has(:untaped_tag(1))
+}

@@ -44,6 +44,7 @@ fn explained(doubt: Doubt, letters: [Text]) -> Text {
   match doubt {
     :neighbor(position) => "A stem would fit without neighbor {letters[position]}."
     :untaped_tag(tag) => "A stem would fit without the neighbor tagged {tag}."
+    :diameter => "A stem of another diameter would fit."
     :species => "A stem of another species would fit."
     :quadrat => "A stem in another quadrat would fit."
     :tolerances => "A stem would fit with wider tolerances."
