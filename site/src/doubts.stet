@@ -43,10 +43,10 @@ pub fn doubts_about(
 
   var doubts = List.filled_by(trunk.neighbors.size, position => Doubt.neighbor(position))
   doubts.extend(trunk.untaped_tags.map(tag => Doubt.untaped_tag(tag)))
-  doubts.extend([:species, :quadrat, :tolerances])
+  doubts.extend([:diameter, :species, :quadrat, :tolerances])
 
   prove every position in 0..trunk.neighbors.size { doubts[position] == :neighbor(position) }
-  prove doubts.has(:species), doubts.has(:quadrat), doubts.has(:tolerances)
+  prove doubts.has(:diameter), doubts.has(:species), doubts.has(:quadrat), doubts.has(:tolerances)
 
   // So every entry on the sheet is tried.
   prove every doubt: Doubt {
@@ -54,6 +54,10 @@ pub fn doubts_about(
   }
 
   doubts.filter(doubt => {
+    if doubt == :diameter {
+      return search.fits_at_some_diameter(register, found, trunk, tolerances)
+    }
+
     allowed = if doubt == :tolerances { widened(tolerances) } else { tolerances }
     not search.search(register, found, without(copy trunk, doubt), allowed).is_empty()
   })

@@ -17,8 +17,8 @@ test "each kind of slip is traced to its entry" {
   expect doubts_in_grove(Trunk { ..right, untaped_tags: [9, 1] }) == [:untaped_tag(1)]
   expect doubts_in_grove(Trunk { ..right, species: :hemlock }) == [:species]
   expect doubts_in_grove(Trunk { ..right, quadrat: Quadrat { column: 3, row: 3 } }) == [:quadrat]
-  expect doubts_in_grove(Trunk { ..right, diameter: 260 }) == [:tolerances]
-  expect doubts_in_grove(Trunk { ..right, diameter: 261 }) == []
+  expect doubts_in_grove(Trunk { ..right, diameter: 260 }) == [:diameter, :tolerances]
+  expect doubts_in_grove(Trunk { ..right, diameter: 261 }) == [:diameter]
 }
 
 test "a tolerance that was turned right down is widened to the usual one" {

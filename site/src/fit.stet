@@ -129,8 +129,11 @@ fn fits_quadrat(stem: Stem, quadrat: Quadrat?) -> Bool {
 
 // Whether the stem could be the trunk, leaving the tapes aside.
 pub fn Tolerances.fits_trunk(self, stem: Stem, trunk: Trunk) -> Bool {
-  @fits_diameter(stem, trunk.diameter)
-    and @fits_species(stem.species, trunk.species)
+  @fits_diameter(stem, trunk.diameter) and @fits_apart_from_diameter(stem, trunk)
+}
+
+pub fn Tolerances.fits_apart_from_diameter(self, stem: Stem, trunk: Trunk) -> Bool {
+  @fits_species(stem.species, trunk.species)
     and fits_quadrat(stem, trunk.quadrat)
     and not trunk.untaped_tags.has(stem.tag)
 }

@@ -15,7 +15,7 @@ pub view NoMatch(reading: Reading, so_far: Census, tolerances: Tolerances, on.re
     <p>{about_size(reading.trunk, tolerances)}</p>
     if @worth_checking.is_empty() {
       <p>
-        "Nothing fits even with wider tolerances, or without the species, the quadrat or any one tape."
+        "Nothing fits even with wider tolerances, or without the diameter, the species, the quadrat or any one tape."
       </p>
     } else {
       <h3>"Check first"</h3>

@@ -1,7 +1,7 @@
 // Searches the register for the stems that an untagged trunk could be.
 import ./fit { Neighbor, Tolerances, Trunk }
 import ./pairing
-import ./plot { Stem, Tag }
+import ./plot { Diameter, Stem, Tag }
 
 // `neighbors` has the stem that each of the trunk's neighbors would be, in the same order.
 pub data Candidate { stem: Stem, neighbors: List<Stem> }
@@ -83,6 +83,48 @@ pub fn search(
 
   candidates.sort_by(candidate => candidate.misfit(trunk))
   candidates
+}
+
+// Whether some missing stem would fit if the trunk had another diameter.
+pub fn fits_at_some_diameter(
+  register: [Stem],
+  found: Set<Tag>,
+  trunk: Trunk,
+  tolerances: Tolerances,
+) -> Bool {
+  claim result == any diameter: Diameter {
+    something_fits(register, found, Trunk { ..trunk, diameter }, tolerances)
+  }
+
+  // Half the register may be left to try, and a tape to a tag rules out nearly all of that cheaply.
+  tags = trunk.tagged_neighbors()
+  marked = register.filter(stem => tags.has(stem.tag))
+  to_tags = trunk.neighbors.filter(neighbor => neighbor.identity is :tagged(_))
+
+  for at, stem in register {
+    invariant every tried in register[..at] {
+      if not found.has(tried.tag) and tolerances.fits_apart_from_diameter(tried, trunk) {
+        every matched: List<Stem> {
+          not is_arrangement(tried, matched, register, trunk, tolerances)
+        }
+      }
+    }
+
+    if found.has(stem.tag) or not tolerances.fits_apart_from_diameter(stem, trunk) { continue }
+    if not to_tags.all(
+      tape => marked.any(other => tolerances.fits_neighbor(stem.at, other, tape))
+    ) {
+      continue
+    }
+
+    if arrange(stem, register, trunk, tolerances) is not none {
+      // A stem always fits its own diameter.
+      prove something_fits(register, found, Trunk { ..trunk, diameter: stem.diameter }, tolerances)
+      return true
+    }
+  }
+
+  false
 }
 
 // Matches the trunk's neighbors to recorded stems, supposing that the trunk is `stem`.
