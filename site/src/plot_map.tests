@@ -47,6 +47,23 @@ test "a candidate's sketch shows its tapes on the map, until it's ruled out" {
   expect numbers(tab, ".map .marker", ["cx", "cy"]) == [400.0, 210.0]
 }
 
+test "the map of the next trunk shows all its candidates, whichever was picked out before" {
+  tab = open_with_beech()
+  tape_tagged(tab, "A", "4.4", "2341")
+  tab.click("Show 2080 on the map")
+  expect tab.attribute("All candidates", "aria-pressed") == "false"
+  if each(true, false) {
+    tab.click("Record as 2075")
+    tab.click("Next trunk")
+    tab.type("Diameter (cm)", "29.8")
+  } else {
+    tab.click("Practice")
+  }
+
+  expect tab.attribute("All candidates", "aria-pressed") == "true"
+  expect dots_in(tab, ".found-stems") + dots_in(tab, ".missing-stems") == 2_400
+}
+
 test "when nothing fits, the map shows the whole ring around the tagged neighbor" {
   tab = open_with_beech()
   tape_tagged(tab, "A", "7.7", "2087")
