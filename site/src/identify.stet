@@ -12,6 +12,13 @@ import ./scene { Scene }
 pub view Identify() {
   var spotlight: Tag? = none
 
+  // A candidate is picked out for one trunk. The worker's own trunks have no reading between them.
+  task forget_spotlight {
+    restart on desk.subject, desk.reading is none
+
+    @spotlight = none
+  }
+
   <div class="identify">
     <div class="entry"><desk.Modes/><desk.FieldSheet/></div>
     <div class="pictures">
