@@ -143,6 +143,12 @@ pub fn Tolerances.fits_neighbor(self, from: Point, stem: Stem, neighbor: Neighbo
   // A tag that was read is never taken for another.
   claim if result and neighbor.identity is :tagged(read_tag) { stem.tag == read_tag }
 
+  // A neighbor with no tag is held to the same limits as the trunk, and to its tape.
+  claim if neighbor.identity is :untagged(species, measured) {
+    as_trunk = Trunk { diameter: measured else stem.diameter, species }
+    result == (@fits_tape(from, stem.at, neighbor.distance) and @fits_trunk(stem, as_trunk))
+  }
+
   if not @fits_tape(from, stem.at, neighbor.distance) { return false }
   match neighbor.identity {
     :tagged(tag) => stem.tag == tag
