@@ -12,7 +12,7 @@ import ./scene { Scene }
 pub view Identify() {
   var spotlight: Tag? = none
 
-  // A candidate is picked out for one trunk. The worker's own trunks have no reading between them.
+  // A candidate is picked out for one trunk only. A new one has another subject or a blank sheet.
   task forget_spotlight {
     restart on desk.subject, desk.reading is none
 

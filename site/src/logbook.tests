@@ -1,5 +1,5 @@
 import test_tabs { BrowserTab, css }
-import ./worker { offered, open_with_beech, tape_tagged, verdict }
+import ./worker { find_in_register, offered, open_with_beech, tape_tagged, verdict }
 
 with test_tabs
 
@@ -83,9 +83,7 @@ test "a neighbor whose tag was read isn't offered for the next trunk" {
   tab.click("Show more (5 left)")
   expect not offered(tab).has("2901")
 
-  tab.click("Register")
-  tab.type(css("input[type=search]"), "2901")
-  test_tabs.wait(1s)
+  find_in_register(tab, "2901")
   expect tab.has_text(css("tbody"), "Tag read")
 }
 

@@ -32,9 +32,7 @@ test "the register, its totals and the download have what was recorded" {
 test "a tree that's marked found in the register stops being a candidate" {
   tab = open_with_beech()
   tape_tagged(tab, "A", "4.4", "2341")
-  tab.click("Register")
-  tab.type(css("input[type=search]"), "2080")
-  test_tabs.wait(1s)
+  find_in_register(tab, "2080")
   tab.click("Mark found: 2080")
   expect tab.texts(css(".stats dd")) == ["2,400", "1,191", "1,209", "0", "0"]
   tab.click("Identify a trunk")
@@ -44,9 +42,7 @@ test "a tree that's marked found in the register stops being a candidate" {
 test "taking a record back in the register reopens its sheet" {
   tab = open_with_beech()
   tab.click("Record as 2075")
-  tab.click("Register")
-  tab.type(css("input[type=search]"), "2075")
-  test_tabs.wait(1s)
+  find_in_register(tab, "2075")
   tab.click("Take back 2075")
   tab.click("Take it back")
   tab.click("Identify a trunk")
@@ -70,9 +66,7 @@ test "a record's measurements aren't lost to one stray press in the register" {
 
 test "a tree isn't marked as found unless that's saved" {
   tab = open_with_beech()
-  tab.click("Register")
-  tab.type(css("input[type=search]"), "2080")
-  test_tabs.wait(1s)
+  find_in_register(tab, "2080")
   tab.set_storage_full(true)
   tab.click("Mark found: 2080")
   expect tab.has_text(css(".toast"), "couldn't be saved") and tab.is_visible("Mark found: 2080")
@@ -82,9 +76,7 @@ test "a tree isn't marked as found unless that's saved" {
 test "a tree that's marked found can be suggested as a neighbor" {
   tab = open_with_beech()
   tape_tagged(tab, "A", "4.4", "2341")
-  tab.click("Register")
-  tab.type(css("input[type=search]"), "2084")
-  test_tabs.wait(1s)
+  find_in_register(tab, "2084")
   tab.click("Mark found: 2084")
   tab.click("Identify a trunk")
   expect tab.texts(css(".advice h2")) == ["The tree tagged 2084"]
