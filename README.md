@@ -12,6 +12,25 @@ tried in Chromium.
     stet prove          # proves the claims
     stet release        # writes the site to site/dist
 
+## Questions for the owner
+
+The brief doesn't settle these. Each can lose work, or make a recorded stem look like a new tree.
+
+1. **Should practice have a census of its own?** It shares yours. A wrong guess that isn't undone
+   keeps that stem from being offered for your own trunks, practice uses up new tags, and its records
+   are in the download unmarked. With its own census, practice wouldn't show in the register.
+2. **Should "Check first" say that a tree that's been found would fit?** It doesn't, so if a stem was
+   given to the wrong trunk, its own trunk is taken for a new tree. Saying so, without the tag, would
+   point to the earlier mistake.
+3. **Should taking a record back also clear that tag from later records?** It doesn't. If the tag was
+   read beside another trunk since, the stem stays found until that record is taken back too. The
+   download's `tags_read` shows which one it is.
+4. **Should the search pass over a neighbor that's a new tree?** New trees aren't mapped. One that's
+   entered by its tag is left out, as "no such tag". Without a tag, it usually leaves no candidate,
+   and "Check first" names it. The alternative is a "new tree" box on its line.
+5. **Should an unrecorded sheet outlast its tab?** It outlasts a reload, but closing the tab drops it
+   without a word. Keeping it would mean choosing which tab gets it back.
+
 ## Using it
 
 - **Practice** stands you at a trunk in a simulated wood. Pick a neighbor to tape it, or press
@@ -21,7 +40,8 @@ tried in Chromium.
 - **Register** lists every stem. There you can mark a tree as found, take a record back, or download
   your records as CSV.
 
-Records stay in your browser. Practice trunks go in the same census as your own.
+Records stay in your browser. Practice trunks go in the same census as your own, and one that's
+already there isn't set again.
 
 ## What counts as a fit
 
@@ -44,8 +64,9 @@ and the compiler checks that it has no other way to search or to advise.
 - **Each observed neighbor is matched to a different recorded stem,** and never to the candidate
   itself.
 - **A tree that's already been found in this census is never among the candidates.** That covers the
-  crew's finds, each recorded tag, the tagged neighbors listed in each record, and each tag on the
-  sheet in hand, even on a line that's left out.
+  crew's finds, each recorded tag, the tagged neighbors listed in each record, and each tag that
+  was read on the sheet in hand, even on a line that's left out. A tag that *Measure it* wrote counts
+  as read only once it has a distance.
 - **The search is exact.** Every candidate fits all the measurements that the search was given, and
   every stem that's still missing and fits them is listed, once. So an empty answer means that none
   fits.
@@ -55,19 +76,23 @@ and the compiler checks that it has no other way to search or to advise.
   makes those trees and its own found, and no others.
 - **"Whatever the tape reads, at most one candidate will be left" is true** whenever the advice says
   so, if the census, the tolerances and the rest of the sheet stay as they are. A tag is only asked
-  for if its tree has been found.
-- **"Check first" lists an entry just when a missing stem would fit without it.** It lists the
-  tolerances just when one would fit wider ones, which are never narrower than the worker's own or
-  the usual ones (`doubts.stet`).
+  for if its tree has been found, and the line that's got ready for it is the first with that tag, so
+  it isn't left out as a repeat.
+- **"Check first" lists an entry just when a missing stem would fit without it.** The entries are the
+  diameter, the species, the quadrat and each neighbor. It lists the tolerances just when one would
+  fit wider ones, which are never narrower than the worker's own or the usual ones (`doubts.stet`).
 - No tag is recorded twice, a new tree never gets a tag that the register or a record has, and taking
   one record back leaves the others.
-- Records that can't be read are given up only after the worker has said yes (`app.stet`).
+- The page carries on without unreadable records, or takes back a record with measurements in the
+  register, only after the worker has said yes. Nothing else takes a record back but Undo
+  (`app.stet`).
 
 **Where the proofs stop.** They're about calls that return, so they don't rule out a panic.
 
 - The search and its claims share one definition of "fits", in `fit.stet`. Each limit in the table
-  above is proved there, and so is that a tag is never taken for another. The species' growth and
-  look-alikes, the usual tolerances, and that a stem has to meet all of the limits, are only tested.
+  above is proved there, and so is that a tag is never taken for another, and that an untagged
+  neighbor is held to the same limits as the trunk. The species' growth and look-alikes, the usual
+  tolerances, and that a stem has to meet all of the limits, are only tested.
 - Turning typed text into millimeters and centimeters is only tested.
 - That the page hands these functions the current sheet, census and tolerances, and shows what they
   answer, is only tested.
@@ -81,10 +106,12 @@ These are **only tested**:
 - **When no candidate fits, the page says so and raises the possibility of a new tree.**
 - **A change to the census counts only once it's saved.** If it can't be, the page says so, and the
   census and the sheet stay as they were.
-- **While the saved census can't be read, the page says so and offers no tree.**
+- **While the saved census can't be read, the page says so and offers no tree,** and no change is
+  saved over it. A tab that missed the damage finds out at its next change.
 - Reloading, and working in two tabs, including one that has missed the other's record.
 - The order of the candidates, which neighbor is suggested, and the forecasts. In 150 practice rounds,
-  following the suggestions ends at the right tree, or at none for a new one.
+  following the suggestions ends at the right tree, or at none for a new one, and two tabs that
+  practice in turn tag no trunk twice.
 - All that's drawn and written on the page, and the CSV. The search is also compared with one that
   tries every arrangement.
 
