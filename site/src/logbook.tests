@@ -1,5 +1,5 @@
 import test_tabs { BrowserTab, css }
-import ./worker { find_in_register, offered, open_with_beech, tape_tagged, verdict }
+import ./worker { find_in_register, offered, open_with_beech, open_with_twins, tape_tagged, verdict }
 
 with test_tabs
 
@@ -89,12 +89,6 @@ test "a neighbor whose tag was read isn't offered for the next trunk" {
 
 fn says_not_saved(tab: BrowserTab) -> Bool {
   tab.has_text(css(".toast"), "the census hasn't changed")
-}
-
-fn open_with_twins() -> BrowserTab {
-  tab = open_with_beech()
-  tape_tagged(tab, "A", "4.4", "2341")
-  tab
 }
 
 // Records a trunk that's nowhere near the twins, as a new tree.

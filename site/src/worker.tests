@@ -1,6 +1,7 @@
 // The steps that the page tests share. Most of them measure beech 2075, which stands in the burn
 // among four others of its size. The answers were worked out from the register, apart from the
 // page.
+import csv
 import test_tabs { BrowserTab, css, open_tab }
 
 pub fn open_blank_sheet() -> BrowserTab {
@@ -13,6 +14,19 @@ pub fn open_with_beech() -> BrowserTab {
   tab = open_blank_sheet()
   tab.type("Diameter (cm)", "29.8")
   tab.type("Likely species", "beech")
+  tab
+}
+
+// The beech, with the one tape that leaves 2075 and 2080.
+pub fn type_beech(tab: BrowserTab) {
+  tab.type("Diameter (cm)", "29.8")
+  tab.type("Likely species", "beech")
+  tape_tagged(tab, "A", "4.4", "2341")
+}
+
+pub fn open_with_twins() -> BrowserTab {
+  tab = open_blank_sheet()
+  type_beech(tab)
   tab
 }
 
@@ -37,3 +51,11 @@ pub fn find_in_register(tab: BrowserTab, tag: Str) {
 
 pub fn verdict(tab: BrowserTab) -> Text { tab.texts(css(".verdict h2")).join("") }
 pub fn offered(tab: BrowserTab) -> List<Text> { tab.texts(css(".candidate h3")) }
+pub fn totals(tab: BrowserTab) -> List<Text> { tab.texts(css(".stats dd")) }
+
+// The rows under the heading.
+pub fn downloaded_rows(tab: BrowserTab) -> List<Text> {
+  tab.click("Download my records")
+  file = tab.downloads().last() else panic("the button downloads a file")
+  csv.rows(file.text(), ',')[1..].map(cells => cells.join(","))
+}
