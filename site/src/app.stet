@@ -16,6 +16,9 @@ claim never uses search.search except [Census.candidates_for, Census.doubts_abou
 claim never uses search.fits_at_some_diameter except [Census.doubts_about]
 claim never uses advice.advise except [Census.advice_for]
 
+// A trunk that practice set never goes in the worker's records.
+claim before logbook.record(entry) { entry.practice_round is none }
+
 // Records that can't be read are given up only if the worker agrees.
 claim before logbook.give_up_unreadable() { dialog.confirm returned true }
 

@@ -102,3 +102,78 @@ test "a practice record that an older page saved stays real, until it's taken ba
   tab.click("Take it back")
   expect totals(tab) == ["2,400", "1,190", "1,210", "0", "0"]
 }
+
+// The findings, the advice, the woods and the map's found stems.
+fn in_sight(tab: BrowserTab) -> List<Text> {
+  tab.texts(css(".identify")) + [tab.attribute(css(".found-stems"), "d") else panic("no map")]
+}
+
+// All that depends on a census: what's shown for the beech, and the tag that a new tree would get.
+fn probe(tab: BrowserTab) -> List<Text> {
+  var seen = in_sight(tab)
+  tab.type("Diameter (cm)", "150")
+  tab.click("Record as a new tree")
+  seen += tab.texts(css(".outcome"))
+  tab.click("Undo")
+  tab.type("Diameter (cm)", "29.8")
+  seen
+}
+
+type Change = retag | retag_and_undo | new_tree | read_a_tag
+
+fn make(change: Change, tab: BrowserTab) {
+  if change == :new_tree {
+    tab.type("Diameter (cm)", "150")
+    tab.click("Record as a new tree")
+    return
+  }
+
+  if change == :read_a_tag { tape_tagged(tab, "B", "", "2084") }
+  tab.click("Record as 2075")
+  if change == :retag_and_undo { tab.click("Undo") }
+}
+
+// Both sheets have the beech.
+fn open_both() -> BrowserTab {
+  tab = open_with_twins()
+  tab.click("Practice")
+  type_beech(tab)
+  tab
+}
+
+test "nothing that's done in practice changes the real census, or what it offers" {
+  set_time_limit(120s)
+  change = each(Change.all)
+  tab = open_both()
+  tab.click("My own trunk")
+
+  // The second is the very record that practice will make, and may undo.
+  if each(false, true) { make(:retag, open_with_twins()) }
+  before = (probe(tab), tab.stored(:unsent, "census"))
+  tab.click("Practice")
+  make(change, tab)
+  tab.click("My own trunk")
+  expect (probe(tab), tab.stored(:unsent, "census")) == before
+}
+
+test "nothing that happens to the real census changes practice" {
+  set_time_limit(120s)
+  tab = open_both()
+  before = probe(tab)
+  match each("own sheet", "other tab", "register", "damage") {
+    "own sheet" => {
+      tab.click("My own trunk")
+      make(each(Change.all), tab)
+      tab.click("Practice")
+    }
+    "other tab" => make(each(Change.all), open_with_twins())
+    "register" => {
+      find_in_register(tab, "2075")
+      tab.click("Mark found: 2075")
+      tab.click("Identify a trunk")
+    }
+    else => tab.store(:unsent, "census", `{"entries":[{"tag":2072,`)
+  }
+
+  expect probe(tab) == before
+}
