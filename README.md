@@ -16,9 +16,6 @@ tried in Chromium.
 
 The brief doesn't settle these. Each can lose work, or make a recorded stem look like a new tree.
 
-1. **Should practice have a census of its own?** It shares yours. A wrong guess that isn't undone
-   keeps that stem from being offered for your own trunks, practice uses up new tags, and its records
-   are in the download unmarked. With its own census, practice wouldn't show in the register.
 2. **Should "Check first" say that a tree that's been found would fit?** It doesn't, so if a stem was
    given to the wrong trunk, its own trunk is taken for a new tree. Saying so, without the tag, would
    point to the earlier mistake.
@@ -40,8 +37,20 @@ The brief doesn't settle these. Each can lose work, or make a recorded stem look
 - **Register** lists every stem. There you can mark a tree as found, take a record back, or download
   your records as CSV.
 
-Records stay in your browser. Practice trunks go in the same census as your own, and one that's
-already there isn't set again.
+Records stay in your browser.
+
+### Practice is kept apart
+
+- Practice has a census of its own, which starts from the crew's first sweep. Neither census affects
+  the other's candidates, advice, map or new tags. The tolerances are one setting for both.
+- The register, its totals and the download show only the real census. A practice record says
+  "Practice only: this isn't in your records."
+- The practice census lasts as long as its tab, reloads included, and a new tab starts afresh. A trunk
+  that's already in it isn't set again.
+- Practice can record even when storage is full or off, though a reload may then lose it. It also
+  goes on, under the notice, while your real records can't be read.
+- **Practice records that an earlier version saved stay in the real census.** Take them back by hand,
+  in the register.
 
 ## What counts as a fit
 
@@ -83,6 +92,7 @@ and the compiler checks that it has no other way to search or to advise.
   fit wider ones, which are never narrower than the worker's own or the usual ones (`doubts.stet`).
 - No tag is recorded twice, a new tree never gets a tag that the register or a record has, and taking
   one record back leaves the others.
+- **No record that was made for a practice trunk is added to the real census** (`app.stet`).
 - The page carries on without unreadable records, or takes back a record with measurements in the
   register, only after the worker has said yes. Nothing else takes a record back but Undo
   (`app.stet`).
@@ -104,14 +114,16 @@ counts as unreadable. Damage that leaves a valid census, such as a changed digit
 These are **only tested**:
 
 - **When no candidate fits, the page says so and raises the possibility of a new tree.**
-- **A change to the census counts only once it's saved.** If it can't be, the page says so, and the
+- **Nothing else in practice changes your real records, and nothing in them changes practice.** Each
+  kind of change is made to one census, and what the other shows is compared before and after.
+- **A change to the real census counts only once it's saved.** If it can't be, the page says so, and the
   census and the sheet stay as they were.
-- **While the saved census can't be read, the page says so and offers no tree,** and no change is
-  saved over it. A tab that missed the damage finds out at its next change.
+- **While the saved census can't be read, the page says so and offers no tree for your own trunk,**
+  and no change is saved over it. A tab that missed the damage finds out at its next change.
 - Reloading, and working in two tabs, including one that has missed the other's record.
 - The order of the candidates, which neighbor is suggested, and the forecasts. In 150 practice rounds,
   following the suggestions ends at the right tree, or at none for a new one, and two tabs that
-  practice in turn tag no trunk twice.
+  practice in turn are each set the same trunks, once.
 - All that's drawn and written on the page, and the CSV. The search is also compared with one that
   tries every arrangement.
 
@@ -126,7 +138,7 @@ These are **only tested**:
 - A sheet holds eight neighbors. A suggestion weighs the best 40 candidates, and trees within 7.5 m.
 - The wider tolerances under "Check first" are twice the worker's own, as far as the sliders go, and
   at least the usual ones.
-- A browser whose storage is full or turned off can search, but can't record, even in practice.
+- A browser whose storage is full or turned off can search and practice, but can't make real records.
 - An unreadable census isn't mended. The worker can download what's left, and carry on from the last
   one that the tab could read, or else from an empty one. A copy stays under `census.unread` if
   there's room.
@@ -142,7 +154,7 @@ It's all in `site/src`.
 | The rules | `species`, `plot`, `fit`, `pairing`, `search`, `advice`, `doubts`, `sheet`, `census` |
 | Lemmas | `proofs/advice` |
 | The made-up world | `forest` is the register, and `woods` is how it stands today |
-| State | `desk` has the sheet, and `logbook` has the saved census |
+| State | `desk` has the sheets and the practice census, and `logbook` has the real one |
 | Views | `app`, `identify`, `register`, `unreadable`, and the files that they import |
 
 The page uses Stet's look, data table, zoomable frame, tabs, dialog, toasts and icons. It leaves out

@@ -60,9 +60,12 @@ view Page() {
     </header>
     <main>
       <tabs.Panel id="screens">
+        if logbook.is_unreadable { <Unreadable/> }
         match @screen {
-          _ if logbook.is_unreadable => <Unreadable/>
-          :identify => <Identify/>
+          // Practice doesn't need the worker's records.
+          :identify if desk.is_practicing or not logbook.is_unreadable => <Identify/>
+          :identify => <desk.Modes/>
+          :register if logbook.is_unreadable => {}
           :register => <Register/>
         }
       </tabs.Panel>

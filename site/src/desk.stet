@@ -4,9 +4,9 @@ import storage
 import widgets/dialog
 import widgets/toasts
 import ./advice { Target }
-import ./census { Entry, Finding }
+import ./census { Census, Entry, Finding }
 import ./fit { Tolerances }
-import ./logbook
+import ./logbook { Answer }
 import ./plot { Tag }
 import ./search { Candidate }
 import ./sheet { Sheet }
@@ -17,7 +17,13 @@ import ./woods { Standing }
 data Job { entries: Sheet = Sheet {}, last_entry: Entry? = none, round: Size? = none }
 
 // One job is the practice trunk, and the other is the worker's own.
-data Visit { job: Job = Job {}, set_aside: Job = Job {}, tolerances: Tolerances = Tolerances {} }
+data Visit {
+  job: Job = Job {},
+  set_aside: Job = Job {},
+  tolerances: Tolerances = Tolerances {},
+  // Practice has a census of its own. The logbook has the real one.
+  practice: Census = Census(),
+}
 
 Job is Json
 Visit is Json
@@ -25,7 +31,7 @@ Visit is Json
 // A phone may reload the page while it's in a pocket. Each tab has a visit of its own.
 live saved = storage.slot("visit", Visit {}, area: :tab)
 
-var visit = @saved.found else Visit { job: practice_job(0) }
+var visit = @saved.found else Visit { job: practice_job(0, Census()) }
 pub var skipped: List<Target> = []
 
 task save_visit {
@@ -37,36 +43,36 @@ task save_visit {
 pub live entries = @visit.job.entries
 pub live tolerances = @visit.tolerances
 
-// An entry may have been taken back since, in the register or in another tab.
-pub live recorded: Entry? =
-  logbook.current.entries.first_where(entry => entry == @visit.job.last_entry)
+pub live is_practicing = @round is not none
 
-// A practice trunk may also be recorded after it's set, on the worker's own sheet or in another
-// tab.
-pub live is_in_census =
-  @recorded is not none or (@round is some(round) and woods.is_in_census(round, logbook.current))
+// The census that's being worked in.
+pub live so_far: Census = if @is_practicing { @visit.practice } else { logbook.current }
+pub live found = @so_far.found()
+
+// An entry may have been taken back since, in the register or in another tab.
+pub live recorded: Entry? = @so_far.entries.first_where(entry => entry == @visit.job.last_entry)
 
 // Nothing is searched for once the trunk has been recorded.
-pub live reading = if @is_in_census { none } else { @visit.job.entries.reading() }
+pub live reading = if @recorded is not none { none } else { @visit.job.entries.reading() }
 
 pub live candidates: List<Candidate> = match @reading {
-  some(reading) => logbook.current.candidates_for(reading.trunk, @tolerances)
+  some(reading) => @so_far.candidates_for(reading.trunk, @tolerances)
   none => []
 }
 
-pub live suggested = logbook.current.advice_for(@candidates, @tolerances, @skipped)
+pub live suggested = @so_far.advice_for(@candidates, @tolerances, @skipped)
 
 live round = @visit.job.round
 pub live subject = @round.map(number => woods.subject_of(number))
-pub live surroundings: List<Standing> = @subject?.surroundings(logbook.found) else []
+pub live surroundings: List<Standing> = @subject?.surroundings(@found) else []
 
 pub live suggested_tree: Standing? = match @suggested {
   some(suggested) => woods.find(suggested.target, @surroundings, @entries)
   none => none
 }
 
-fn practice_job(from: Int) -> Job {
-  next = woods.playable_round(from, logbook.current)
+fn practice_job(from: Int, practice: Census) -> Job {
+  next = woods.playable_round(from, practice)
   Job { entries: woods.subject_of(next).first_sheet(), round: next }
 }
 
@@ -85,7 +91,7 @@ pub fn follow(target: Target) {
 
 pub fn tape(tree: Standing) {
   measured = @subject?.tape_to(tree) else return
-  if @is_in_census or @entries.line_of(tree.today.tag) is not none { return }
+  if @recorded is not none or @entries.line_of(tree.today.tag) is not none { return }
   if not @visit.job.entries.write_down(measured) { toasts.show("The sheet is full.") }
 }
 
@@ -95,7 +101,7 @@ pub fn forget_skipped() { @skipped = [] }
 pub fn record(tag: Tag, finding: Finding) {
   trunk = @reading?.trunk else return
   entry = Entry { ..Entry.for_trunk(trunk, tag, finding), practice_round: @round }
-  match logbook.record(entry) {
+  match add_to_census(entry) {
     :saved => {
       @visit.job.last_entry = entry
       Window.focus("outcome")
@@ -105,21 +111,33 @@ pub fn record(tag: Tag, finding: Finding) {
   }
 }
 
+// A practice record counts even if the visit can't be saved.
+fn add_to_census(entry: Entry) -> Answer {
+  if entry.practice_round is none { return logbook.record(entry) }
+  if @visit.practice.record(entry) { :saved } else { :refused }
+}
+
 pub fn record_new_tree() {
-  match logbook.current.next_new_tag() {
+  match @so_far.next_new_tag() {
     some(tag) => record(tag, :new_tree)
     none => toasts.show("There are no new tags left.", kind: :error)
   }
 }
 
 pub fn undo(entry: Entry) {
-  if logbook.take_back(entry) == :saved { @visit.job.last_entry = none }
+  if @is_practicing {
+    @visit.practice.take_back(entry)
+  } else if logbook.take_back(entry) != :saved {
+    return
+  }
+
+  @visit.job.last_entry = none
 }
 
 pub fn start_next_trunk() {
   @skipped = []
   if @round is some(round) {
-    @visit.job = practice_job(round + 1)
+    @visit.job = practice_job(round + 1, @visit.practice)
   } else {
     @visit.job = Job {}
     Window.focus("diameter")
@@ -127,7 +145,7 @@ pub fn start_next_trunk() {
 }
 
 fn set_practicing(wanted: Bool) {
-  if wanted == (@round is not none) { return }
+  if wanted == @is_practicing { return }
   @visit = Visit { ..@visit, job: @visit.set_aside, set_aside: @visit.job }
   @skipped = []
 }
@@ -146,7 +164,7 @@ pub view Modes() {
       <button aria-pressed={@round is not none} on.click={set_practicing(true)}>"Practice"</button>
       <button aria-pressed={@round is none} on.click={set_practicing(false)}>"My own trunk"</button>
     </div>
-    if @round is none and @recorded is none and @entries != Sheet {} {
+    if @round is none and @recorded is none and @entries != Sheet {} and not logbook.is_unreadable {
       <button class="ghost small end" on.click={clear_sheet()}>"Clear"</button>
     }
   </div>
@@ -154,7 +172,7 @@ pub view Modes() {
 
 // This view is here because only a var's own file can tie fields to it.
 pub view FieldSheet() {
-  <fieldset class="sheet panel" aria-label="Field sheet" disabled={@is_in_census}>
+  <fieldset class="sheet panel" aria-label="Field sheet" disabled={@recorded is not none}>
     <SheetForm entries={edit @visit.job.entries}/>
     <TolerancesForm tolerances={edit @visit.tolerances}/>
   </fieldset>

@@ -2,7 +2,6 @@
 import ./advice_card { AdviceCard }
 import ./desk
 import ./findings { CandidateList, Verdict }
-import ./logbook
 import ./no_match { NoMatch }
 import ./outcome { Outcome }
 import ./plot { Tag }
@@ -24,7 +23,7 @@ pub view Identify() {
     <div class="pictures">
       <Practice/>
       <PlotMap
-        found={logbook.found}
+        found={desk.found}
         reading={desk.reading}
         candidates={desk.candidates}
         suggested={desk.suggested}
@@ -52,8 +51,6 @@ pub view Identify() {
 view Practice() {
   subject = desk.subject else return
 
-  if desk.is_in_census and desk.recorded is none { return }
-
   <Scene
     key="{subject.at.x} {subject.at.y}"
     subject={subject}
@@ -74,12 +71,6 @@ view Findings() {
       on.next={desk.start_next_trunk()}
       on.undo={desk.undo(entry)}
     />
-  } else if desk.is_in_census {
-    <div class="verdict" role="status">
-      <h2>"This trunk is already in the census"</h2>
-      <p>"It's been found since you came to it, on another sheet or in the register."</p>
-      <button on.click={desk.start_next_trunk()}>"Next trunk"</button>
-    </div>
   } else if desk.reading is some(reading) {
     <Verdict
       reading={reading}
@@ -89,7 +80,7 @@ view Findings() {
     if desk.candidates.is_empty() {
       <NoMatch
         reading={reading}
-        so_far={logbook.current}
+        so_far={desk.so_far}
         tolerances={desk.tolerances}
         on.record={desk.record_new_tree()}
       />

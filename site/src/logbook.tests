@@ -1,5 +1,7 @@
 import test_tabs { BrowserTab, css }
-import ./worker { find_in_register, offered, open_with_beech, open_with_twins, tape_tagged, verdict }
+import ./worker {
+  find_in_register, offered, open_with_beech, open_with_twins, tape_tagged, verdict,
+}
 
 with test_tabs
 

@@ -6,14 +6,17 @@ import ./woods { Subject }
 pub view Outcome(entry: Entry, subject: Subject?, on.next, on.undo) {
   <div class="outcome panel" id="outcome" tabindex="-1">
     <p class="tag">"{entry.tag}"</p>
-    if entry.finding == :new_tree {
-      <h2>"Recorded as a new tree"</h2>
+    <h2>
+      if entry.finding == :new_tree { "Recorded as a new tree" } else { "Recorded as {entry.tag}" }
+    </h2>
+    if subject is some(truth) {
+      <p>"Practice only: this isn't in your records."</p>
+      <Answer entry={entry} truth={truth}/>
+    } else if entry.finding == :new_tree {
       <p>"Hang tag {entry.tag} on the trunk. Its measurements are saved with the register."</p>
     } else {
-      <h2>"Recorded as {entry.tag}"</h2>
       <p>"{entry.tag} now counts as found in {plot.this_census}, and won't be offered again."</p>
     }
-    if subject is some(truth) { <Answer entry={entry} truth={truth}/> }
     <div class="row">
       <button class="primary" on.click={on.next()}>"Next trunk"</button>
       <button class="ghost" on.click={on.undo()}>"Undo"</button>

@@ -1,4 +1,5 @@
 import test_tabs { BrowserTab, css, open_tab }
+import ./census
 import ./worker { offered, open_with_beech, verdict }
 
 with test_tabs
@@ -101,20 +102,6 @@ test "some practice trunks are new trees" {
   expect tab.texts(css(".answer")) == ["That's right."]
 }
 
-test "a practice trunk that's been recorded on another sheet isn't left to be identified" {
-  tab = open_with_beech()
-  tab.click("Record as 2075")
-  tab.click("Practice")
-  expect tab.texts(css(".findings h2")) == ["This trunk is already in the census"]
-  expect offered(tab).is_empty() and tab.count(css(".scene")) == 0
-
-  // It can be identified again once that's undone.
-  tab.click("My own trunk")
-  tab.click("Undo")
-  tab.click("Practice")
-  expect offered(tab).has("2075")
-}
-
 // Follows the advice, records the answer and goes on. Returns the trunk's diameter and species.
 fn play_round(tab: BrowserTab) -> Text {
   trunk = "{tab.value("Diameter (cm)")} {tab.value("Likely species")}"
@@ -128,25 +115,37 @@ fn play_round(tab: BrowserTab) -> Text {
   trunk
 }
 
-test "a new tree that was tagged in practice isn't set again on the next visit" {
-  first = open_tab("/")
+test "a new tree that was tagged in practice isn't set again after a reload" {
+  tab = open_tab("/")
   var played = List<Text>()
-  for _ in 0..4 { played.push(play_round(first)) }
+  for _ in 0..4 { played.push(play_round(tab)) }
   expect played[3] == "5.8 beech"
-  first.close()
-  expect not played.has(play_round(open_tab("/")))
+  tab.reload()
+  expect not played.has(play_round(tab))
 }
 
-test "tabs that practice in turn are always right by the advice, and tag no trunk twice" {
+test "tabs that practice in turn are always right by the advice, and each tags every trunk once" {
   set_time_limit(120s)
   tabs = [open_tab("/"), open_tab("/")]
   run_length = each(1, 2, 5)
-  var played = Set<Text>()
+  var played = List.filled(2, List<Text>())
   for turn in 0..10 {
-    tab = tabs[turn / run_length % 2]
-    if tab.is_visible("This trunk is already in the census") { tab.click("Next trunk") }
-    trunk = play_round(tab)
-    expect not played.has(trunk)
-    played.add(trunk)
+    player = turn / run_length % 2
+    trunk = play_round(tabs[player])
+    expect not played[player].has(trunk)
+    played[player].push(trunk)
   }
+
+  expect played[0][..4] == played[1][..4]
+}
+
+test "a trunk whose tag was given to another in practice isn't set" {
+  second = woods.subject_of(woods.playable_round(1, census.Census()))
+  tab = open_tab("/")
+  tab.type("Diameter (cm)", second.first_sheet().diameter)
+  tab.type("Likely species", second.species.label)
+  tab.type("Quadrat", second.at.quadrat().name())
+  tab.click("Record as {second.tag else panic("the second trunk has lost its tag")}")
+  tab.click("Next trunk")
+  expect tab.value("Diameter (cm)") != second.first_sheet().diameter
 }

@@ -1,5 +1,5 @@
-// Stands in for both screens while the saved census can't be read, since without it the page would
-// offer trees that have been recorded.
+// Stands in for the worker's own trunk and the register while the saved census can't be read, since
+// without it the page would offer trees that have been recorded.
 import browser
 import widgets/dialog
 import ./logbook
@@ -18,7 +18,7 @@ pub view Unreadable() {
     <h2>"Your saved records can't be read"</h2>
     <p>
       "They're damaged, or a newer version of this page wrote them. The page can't tell which trees "
-      "have been found, so it offers none for now."
+      "have been found, so for now it offers none, except in practice."
     </p>
     <p>
       "Reload in case there's a newer version. Otherwise download what's left, carry on, and mark "

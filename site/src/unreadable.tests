@@ -44,6 +44,18 @@ test "while the census can't be read, the page says so and offers no tree" with 
   expect not tab.is_visible(notice) and verdict(tab) == "11 candidates fit"
 }
 
+test "practice goes on under the notice while the census can't be read" with test_tabs {
+  tab = open_with_beech()
+  damaged = record_beech(tab).first_bytes(40)
+  tab.store(:unsent, "census", damaged)
+  tab.click("Practice")
+  tab.click("Record as 2075")
+  expect tab.is_visible(notice) and tab.is_visible("That's right.")
+  tab.click("My own trunk")
+  expect tab.is_visible(notice) and offered(tab).is_empty() and not tab.is_visible("Clear")
+  expect tab.stored(:unsent, "census") == damaged
+}
+
 test "the worker can download an unreadable census, and then carry on without it" with test_tabs {
   tab = open_with_beech()
   damaged = record_beech(tab).first_bytes(40)

@@ -52,7 +52,7 @@ fn newcomer(edit rng: Rng) -> Subject {
 }
 
 // A new tree has no old tag to be found by, so it's known by its round.
-pub fn is_in_census(round: Int, so_far: Census) -> Bool {
+fn is_in_census(round: Int, so_far: Census) -> Bool {
   (subject_of(round).tag is some(tag) and so_far.has_found(tag))
     or so_far.entries.any(entry => entry.practice_round == round)
 }
