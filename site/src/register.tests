@@ -1,6 +1,9 @@
 import csv
 import test_tabs { BrowserTab, css }
-import ./worker { find_in_register, offered, open_with_beech, tape_tagged, tape_white_oak, verdict }
+import ./worker {
+  downloaded_rows, find_in_register, offered, open_with_beech, open_with_twins, tape_tagged,
+  tape_white_oak, totals, type_beech, verdict,
+}
 
 with test_tabs
 
@@ -131,4 +134,80 @@ test "the download names every tree that the records count as found" (
     if forest.found_by_crew.has(tag) { continue }
     expect (tag, text.contains("{tag}")) == (tag, so_far.has_found(tag))
   }
+}
+
+// The beech that stands beside 2075, with a tape to that tag.
+fn record_twin(tab: BrowserTab) {
+  tab.type("Diameter (cm)", "29.2")
+  tab.type("Likely species", "beech")
+  tape_tagged(tab, "A", "4.29", "2341")
+  tape_tagged(tab, "B", "1.45", "2075")
+  tab.click("Record as 2080")
+}
+
+fn open_with_both_recorded() -> BrowserTab {
+  tab = open_with_twins()
+  tab.click("Record as 2075")
+  tab.click("Next trunk")
+  record_twin(tab)
+  tab
+}
+
+const twin_without_2075 = "2080,Retagged,29.2,beech,,4.29 m to 2341; 1.45 m to 2075,2341"
+
+test "a retagging that's taken back can be made again, though a later record read its tag" {
+  tab = open_with_both_recorded()
+  find_in_register(tab, "2075")
+  tab.click("Take back 2075")
+  tab.click("Take it back")
+  expect tab.has_text(css("tbody"), "Not found yet")
+  expect totals(tab) == ["2,400", "1,191", "1,209", "1", "0"]
+  expect downloaded_rows(tab) == [twin_without_2075]
+
+  tab.click("Identify a trunk")
+  expect tab.is_visible("Recorded as 2080")
+  tab.click("Next trunk")
+  type_beech(tab)
+  expect verdict(tab) == "Only 2075 fits"
+  tab.click("Record as 2075")
+  expect tab.is_visible("Recorded as 2075")
+}
+
+test "Undo takes the tag out of another tab's record, which stays recorded and can be undone" {
+  (first, second) = (open_with_twins(), worker.open_blank_sheet())
+  first.click("Record as 2075")
+  record_twin(second)
+  first.click("Undo")
+  expect verdict(first) == "Only 2075 fits"
+  second.reload()
+  expect second.is_visible("Recorded as 2080")
+  second.click("Undo")
+  expect offered(first) == ["2075", "2080"]
+}
+
+test "a record is taken back even if it loses a tag while the question is open" {
+  (first, second) = (open_with_twins(), worker.open_blank_sheet())
+  first.click("Record as 2075")
+  record_twin(second)
+  find_in_register(second, "2080")
+  second.click("Take back 2080")
+  first.click("Undo")
+  expect verdict(first) == "Only 2075 fits"
+  second.click("Take it back")
+  expect totals(second) == ["2,400", "1,190", "1,210", "0", "0"]
+}
+
+test "if taking back a retagging can't be saved, no record loses its tag" {
+  tab = open_with_both_recorded()
+  find_in_register(tab, "2075")
+  before = downloaded_rows(tab)
+  tab.set_storage_full(true)
+  tab.click("Take back 2075")
+  tab.click("Take it back")
+  expect tab.has_text(css(".toast"), "couldn't be saved") and downloaded_rows(tab) == before
+
+  tab.set_storage_full(false)
+  tab.click("Take back 2075")
+  tab.click("Take it back")
+  expect downloaded_rows(tab) == [twin_without_2075]
 }
