@@ -210,6 +210,18 @@ pub fn Census.record(edit self, entry: Entry) -> Bool {
 }
 
 pub fn Census.take_back(edit self, entry: Entry) {
+  // A stem whose retagging is taken back is missing again, whichever records read its tag.
+  claim if entry.finding == :retagged and old @entries.has(entry) {
+    @has_found(entry.tag) == forest.found_by_crew.has(entry.tag)
+  }
+
+  // Every other tree's record stays, with all its measurements.
+  claim every other in old @entries {
+    other.tag == entry.tag or any kept in @entries {
+      kept == Entry { ..other, tagged_neighbors: kept.tagged_neighbors }
+    }
+  }
+
   claim every other: Entry {
     @entries.has(other) == (other != entry and old @entries.has(other))
   }
