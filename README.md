@@ -19,9 +19,6 @@ The brief doesn't settle these. Each can lose work, or make a recorded stem look
 2. **Should "Check first" say that a tree that's been found would fit?** It doesn't, so if a stem was
    given to the wrong trunk, its own trunk is taken for a new tree. Saying so, without the tag, would
    point to the earlier mistake.
-3. **Should taking a record back also clear that tag from later records?** It doesn't. If the tag was
-   read beside another trunk since, the stem stays found until that record is taken back too. The
-   download's `tags_read` shows which one it is.
 4. **Should the search pass over a neighbor that's a new tree?** New trees aren't mapped. One that's
    entered by its tag is left out, as "no such tag". Without a tag, it usually leaves no candidate,
    and "Check first" names it. The alternative is a "new tree" box on its line.
@@ -51,6 +48,18 @@ Records stay in your browser.
   goes on, under the notice, while your real records can't be read.
 - **Practice records that an earlier version saved stay in the real census.** Take them back by hand,
   in the register.
+
+### Taking a record back
+
+- Taking back a retagging, by Undo or in the register, takes that tag off the trunk. The stem is
+  missing again, and its tag leaves the tags read of every other record. Those records are otherwise
+  unchanged, tapes included, and stay recorded. It's all one change: if it can't be saved, none of it
+  happens.
+- Sheets aren't changed. If Undo gives you back one that has the tag on it, clear the tag before you
+  record it again.
+- A stem that an earlier version left as "Tag read", after its retagging was taken back, can't be told
+  from one that wears its own tag. To free it, take back the records that have it under `tags_read`
+  in the download.
 
 ## What counts as a fit
 
@@ -90,8 +99,9 @@ and the compiler checks that it has no other way to search or to advise.
 - **"Check first" lists an entry just when a missing stem would fit without it.** The entries are the
   diameter, the species, the quadrat and each neighbor. It lists the tolerances just when one would
   fit wider ones, which are never narrower than the worker's own or the usual ones (`doubts.stet`).
-- No tag is recorded twice, a new tree never gets a tag that the register or a record has, and taking
-  one record back leaves the others.
+- **Taking back a retagging makes that stem missing again.** Taking back any record leaves every other
+  record, with its measurements, and with all its tags read but the one that came off.
+- No tag is recorded twice, and a new tree never gets a tag that the register or a record has.
 - **No record that was made for a practice trunk is added to the real census** (`app.stet`).
 - The page carries on without unreadable records, or takes back a record with measurements in the
   register, only after the worker has said yes. Nothing else takes a record back but Undo

@@ -49,6 +49,22 @@ pub fn Entry.for_trunk(trunk: Trunk, tag: Tag, finding: Finding) -> Entry {
   }
 }
 
+// Whether this is the record that was made as `earlier`, though tags that it read may have come
+// off.
+pub fn Entry.was_made_as(self, earlier: Entry) -> Bool {
+  claim if self == earlier { result }
+  claim if result {
+    @tag == earlier.tag and @diameter == earlier.diameter and @tapes == earlier.tapes
+  }
+
+  self == Entry { ..earlier, tagged_neighbors: @tagged_neighbors }
+    and @tagged_neighbors.all(tag => earlier.tagged_neighbors.has(tag))
+}
+
+fn Entry.without_tag(self, removed: Tag) -> Entry {
+  Entry { ..self, tagged_neighbors: @tagged_neighbors.filter(tag => tag != removed) }
+}
+
 pub type Census { pub readonly entries: List<Entry> }
   // No tag is given to two trunks.
   // allow(slow-guard): each entry is made by hand, for a plot of 2,400 stems.
@@ -209,25 +225,34 @@ pub fn Census.record(edit self, entry: Entry) -> Bool {
   true
 }
 
+// It changes nothing if that record has already gone, even if its tag has been recorded afresh.
 pub fn Census.take_back(edit self, entry: Entry) {
-  // A stem whose retagging is taken back is missing again, whichever records read its tag.
-  claim if entry.finding == :retagged and old @entries.has(entry) {
-    @has_found(entry.tag) == forest.found_by_crew.has(entry.tag)
+  spec is_there = any record in old @entries { record.was_made_as(entry) }
+  spec comes_off = is_there and entry.finding == :retagged
+  claim if is_there {
+    @entries.size == old @entries.size - 1 and every kept in @entries { kept.tag != entry.tag }
+  } else {
+    identical(self, old self)
   }
 
-  // Every other tree's record stays, with all its measurements.
+  // A stem whose retagging is taken back is missing again, whichever records read its tag.
+  claim if comes_off { @has_found(entry.tag) == forest.found_by_crew.has(entry.tag) }
+
+  // Every other tree's record stays, with all its measurements, and loses just a tag that comes
+  // off.
   claim every other in old @entries {
     other.tag == entry.tag or any kept in @entries {
       kept == Entry { ..other, tagged_neighbors: kept.tagged_neighbors }
+        and kept.tagged_neighbors
+          == other.tagged_neighbors.filter(tag => not (comes_off and tag == entry.tag))
     }
   }
 
-  claim every other: Entry {
-    @entries.has(other) == (other != entry and old @entries.has(other))
-  }
-
-  position = @entries.find(entry) else return
+  position = @entries.find_where(record => record.was_made_as(entry)) else return
   _ = @entries.remove(position)
+  if entry.finding == :retagged {
+    @entries = @entries.map(other => other.without_tag(entry.tag))
+  }
 }
 
 // This is none once the roll has run out.

@@ -19,3 +19,17 @@ test "new trees are numbered from 5001" {
   expect census.record(Entry { tag: 5_001, finding: :new_tree })
   expect census.next_new_tag() == 5_002
 }
+
+test "a record is still known once it has lost a tag, and isn't taken for a later one of its tree" {
+  var census = Census()
+  first = Entry { tag: 2_075, finding: :retagged, diameter: 298 }
+  second = Entry { tag: 2_080, finding: :retagged, tagged_neighbors: [2_075, 2_072] }
+  expect census.record(first) and census.record(second)
+  census.take_back(Entry { ..first, diameter: 299 })
+  census.take_back(Entry { ..second, tagged_neighbors: [2_075] })
+  expect census.entries == [first, second]
+  census.take_back(first)
+  expect census.entries == [Entry { ..second, tagged_neighbors: [2_072] }]
+  census.take_back(second)
+  expect census.entries.is_empty()
+}

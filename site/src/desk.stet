@@ -50,7 +50,10 @@ pub live so_far: Census = if @is_practicing { @visit.practice } else { logbook.c
 pub live found = @so_far.found()
 
 // An entry may have been taken back since, in the register or in another tab.
-pub live recorded: Entry? = @so_far.entries.first_where(entry => entry == @visit.job.last_entry)
+pub live recorded: Entry? = match @visit.job.last_entry {
+  some(made) => @so_far.entries.first_where(entry => entry.was_made_as(made))
+  none => none
+}
 
 // Nothing is searched for once the trunk has been recorded.
 pub live reading = if @recorded is not none { none } else { @visit.job.entries.reading() }
