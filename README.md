@@ -53,8 +53,10 @@ Records stay in your browser.
 
 - Taking back a retagging, by Undo or in the register, takes that tag off the trunk. The stem is
   missing again, and its tag leaves the tags read of every other record. Those records are otherwise
-  unchanged, tapes included, and stay recorded. It's all one change: if it can't be saved, none of it
-  happens.
+  unchanged, tapes included, and stay recorded. The register's question names them. It's all one
+  change: if it can't be saved, none of it happens.
+- Taking back *Mark found* changes no other record, since they read the tree's own tag. The tree stays
+  found if any did, and the page says so and names those records.
 - Sheets aren't changed. If Undo gives you back one that has the tag on it, clear the tag before you
   record it again.
 - A stem that an earlier version left as "Tag read", after its retagging was taken back, can't be told

@@ -95,6 +95,16 @@ pub fn Census.found(self) -> Set<Tag> {
   Set.of(forest.found_by_crew + @entries.map(entry => entry.tag) + neighbors)
 }
 
+// The trees whose records read this tag.
+pub fn Census.readers_of(self, tag: Tag) -> List<Tag> {
+  claim every reader: Tag {
+    result.has(reader)
+      == any entry in @entries { entry.tag == reader and entry.tagged_neighbors.has(tag) }
+  }
+
+  @entries.filter(entry => entry.tagged_neighbors.has(tag)).map(entry => entry.tag)
+}
+
 pub fn Census.candidates_for(self, trunk: Trunk, tolerances: Tolerances) -> List<Candidate> {
   // A tree that was found is never offered.
   claim every offered in result {

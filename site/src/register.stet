@@ -5,6 +5,7 @@ import fields
 import icons { Icon }
 import extra/data_table { DataTable, column }
 import widgets/dialog
+import widgets/toasts
 import ./census { Census, Entry }
 import ./forest
 import ./logbook
@@ -94,13 +95,32 @@ action ask_to_take_back(entry: Entry) {
 
   if entry.diameter is not none {
     question = "Take back {entry.tag}? Its measurements will be erased."
-    if not await dialog.confirm(question, accept: "Take it back", is_destructive: true) { return }
+    detail = readers_of(entry).map(readers => "Its tag will no longer count as read in {readers}.")
+    if not await dialog.confirm(
+      question,
+      detail: detail else "",
+      accept: "Take it back",
+      is_destructive: true,
+    ) {
+      return
+    }
   }
 
   erase(entry)
 }
 
-fn erase(entry: Entry) { _ = logbook.take_back(entry) }
+fn erase(entry: Entry) {
+  if logbook.take_back(entry) != :saved { return }
+  if entry.finding == :tag_read and readers_of(entry) is some(readers) {
+    toasts.show("{entry.tag} stays found, since {readers} read its tag.", duration: 15s)
+  }
+}
+
+// Names the records that read this one's tag, if any did.
+fn readers_of(entry: Entry) -> Text? {
+  readers = logbook.current.readers_of(entry.tag)
+  if readers.is_empty() { none } else { words.records_of(readers) }
+}
 
 view Change(tag: Tag) {
   if logbook.current.entries.first_where(entry => entry.tag == tag) is some(entry) {

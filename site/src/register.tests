@@ -1,4 +1,5 @@
 import csv
+import json
 import test_tabs { BrowserTab, css }
 import ./worker {
   downloaded_rows, find_in_register, offered, open_with_beech, open_with_twins, tape_tagged,
@@ -59,7 +60,7 @@ test "a record's measurements aren't lost to one stray press in the register" {
   tab.click("Next trunk")
   find_in_register(tab, "2075")
   tab.click("Take back 2075")
-  expect tab.has_text(css("tbody"), "Retagged")
+  expect tab.has_text(css("tbody"), "Retagged") and not tab.has_text(css("dialog"), "count as read")
   tab.click("Cancel")
   expect downloaded(tab).contains("2075,Retagged,29.8,beech,,4.40 m to 2341")
   tab.click("Take back 2075")
@@ -101,7 +102,7 @@ test "a suggested tag that the worker never found isn't recorded as read" {
 
   find_in_register(tab, "2084")
   tab.click("Take back 2084")
-  expect tab.has_text(css("tbody"), "Not found yet")
+  expect tab.has_text(css("tbody"), "Not found yet") and tab.count(css(".toast")) == 0
 }
 
 fn downloaded(tab: BrowserTab) -> Text {
@@ -159,8 +160,9 @@ test "a retagging that's taken back can be made again, though a later record rea
   tab = open_with_both_recorded()
   find_in_register(tab, "2075")
   tab.click("Take back 2075")
+  expect tab.is_visible("Its tag will no longer count as read in 2080's record.")
   tab.click("Take it back")
-  expect tab.has_text(css("tbody"), "Not found yet")
+  expect tab.has_text(css("tbody"), "Not found yet") and tab.count(css(".toast")) == 0
   expect totals(tab) == ["2,400", "1,191", "1,209", "1", "0"]
   expect downloaded_rows(tab) == [twin_without_2075]
 
@@ -210,4 +212,53 @@ test "if taking back a retagging can't be saved, no record loses its tag" {
   tab.click("Take back 2075")
   tab.click("Take it back")
   expect downloaded_rows(tab) == [twin_without_2075]
+}
+
+test "a marked tree stays found if a record read its tag, and the page says which" {
+  tab = open_with_twins()
+  find_in_register(tab, "2072")
+  tab.click("Mark found: 2072")
+  tab.click("Identify a trunk")
+  tape_tagged(tab, "B", "1.4", "2072")
+  tab.click("Record as 2075")
+  find_in_register(tab, "2072")
+  tab.set_storage_full(true)
+  tab.click("Take back 2072")
+  expect not tab.has_text(css("body"), "stays found")
+
+  tab.set_storage_full(false)
+  tab.click("Take back 2072")
+  expect tab.has_text(css("tbody"), "Tag read") and not tab.is_visible("Take back 2072")
+  expect tab.is_visible("2072 stays found, since 2075's record read its tag.")
+  expect downloaded_rows(tab)
+    == ["2075,Retagged,29.8,beech,,4.40 m to 2341; 1.40 m to 2072,2341; 2072"]
+}
+
+test "every record that read a tag is named, and no other" {
+  is_retagged = each(true, false)
+  var so_far = Census()
+  for entry in [
+    Entry {
+      tag: 2_075,
+      finding: if is_retagged { :retagged } else { :tag_read },
+      diameter: if is_retagged { 298 } else { none },
+    },
+    Entry { tag: 2_080, finding: :retagged, tagged_neighbors: [2_341, 2_075] },
+    Entry { tag: 2_072, finding: :retagged, tagged_neighbors: [2_080] },
+    Entry { tag: 5_001, finding: :new_tree, tagged_neighbors: [2_075] },
+  ] {
+    expect so_far.record(entry)
+  }
+
+  tab = test_tabs.open_tab("/")
+  tab.store(:unsent, "census", json.encode(so_far))
+  find_in_register(tab, "2075")
+  tab.click("Take back 2075")
+  expect tab.is_visible(
+    if is_retagged {
+      "Its tag will no longer count as read in the records of 2080 and 5001."
+    } else {
+      "2075 stays found, since the records of 2080 and 5001 read its tag."
+    }
+  )
 }

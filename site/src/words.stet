@@ -1,6 +1,6 @@
 // How measurements and lists are written on the page.
 import ./fit { Neighbor }
-import ./plot { Stem }
+import ./plot { Stem, Tag }
 
 pub fn in_meters(centimeters: Int) -> Text { (F64(centimeters) / 100.0).to_fixed(2) }
 pub fn in_centimeters(millimeters: Int) -> Text { (F64(millimeters) / 10.0).to_fixed(1) }
@@ -28,6 +28,11 @@ pub fn tape(neighbor: Neighbor) -> Text {
 pub fn listed(items: [Text]) -> Text {
   if items.size < 2 { return items.join("") }
   "{items[..items.size - 1].join(", ")} and {items[items.size - 1]}"
+}
+
+pub fn records_of(trees: [Tag]) -> Text {
+  if trees is [only] { return "{only}'s record" }
+  "the records of {listed(trees.map(tag => "{tag}"))}"
 }
 
 expect distance(305) == "3.05 m" and diameter(7) == "0.7 cm"
