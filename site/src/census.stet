@@ -214,6 +214,17 @@ pub fn Census.doubts_about(self, trunk: Trunk, tolerances: Tolerances) -> List<D
       == doubts.is_worth_checking(doubt, forest.register, @found(), trunk, tolerances)
   }
 
+  // A trunk that fits any stem of the register is never passed as new with nothing to check,
+  // whatever has been recorded.
+  claim every stem in forest.register {
+    every matched: List<Stem> {
+      if tolerances.fits_trunk(stem, trunk)
+          and search.is_arrangement(stem, matched, forest.register, trunk, tolerances) {
+        not result.is_empty()
+      }
+    }
+  }
+
   doubts.doubts_about(forest.register, @found(), trunk, tolerances)
 }
 
