@@ -16,9 +16,6 @@ tried in Chromium.
 
 The brief doesn't settle these. Each can lose work, or make a recorded stem look like a new tree.
 
-2. **Should "Check first" say that a tree that's been found would fit?** It doesn't, so if a stem was
-   given to the wrong trunk, its own trunk is taken for a new tree. Saying so, without the tag, would
-   point to the earlier mistake.
 4. **Should the search pass over a neighbor that's a new tree?** New trees aren't mapped. One that's
    entered by its tag is left out, as "no such tag". Without a tag, it usually leaves no candidate,
    and "Check first" names it. The alternative is a "new tree" box on its line.
@@ -63,6 +60,13 @@ Records stay in your browser.
   from one that wears its own tag. To free it, take back the records that have it under `tags_read`
   in the download.
 
+### When a found tree would fit
+
+If no candidate fits, but a stem of the register that's already been found would fit the sheet as it
+stands, "Check first" begins with: "A tree that's already been found would fit. Check its tag and its
+record." That holds whoever found it, and in practice too. The line names no tag, and the stem gets no
+card or button. The page still raises the possibility of a new tree, and can still record one.
+
 ## What counts as a fit
 
 | Entry | A recorded stem fits if |
@@ -101,6 +105,8 @@ and the compiler checks that it has no other way to search or to advise.
 - **"Check first" lists an entry just when a missing stem would fit without it.** The entries are the
   diameter, the species, the quadrat and each neighbor. It lists the tolerances just when one would
   fit wider ones, which are never narrower than the worker's own or the usual ones (`doubts.stet`).
+- **"Check first" begins with the found-tree line just when a found stem fits the sheet as it stands.**
+  So a trunk that fits any stem of the register always has a candidate or something to check.
 - **Taking back a retagging makes that stem missing again.** Taking back any record leaves every other
   record, with its measurements, and with all its tags read but the one that came off.
 - No tag is recorded twice, and a new tree never gets a tag that the register or a record has.

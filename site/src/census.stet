@@ -208,7 +208,8 @@ pub proof fn Census.keeps_its_promise(
 }
 
 pub fn Census.doubts_about(self, trunk: Trunk, tolerances: Tolerances) -> List<Doubt> {
-  // An entry is worth checking just when a stem that's still missing would fit without it.
+  // An entry is worth checking just when a stem that's still missing would fit without it, and a
+  // found tree just when one fits the sheet as it stands.
   claim every doubt: Doubt {
     result.has(doubt)
       == doubts.is_worth_checking(doubt, forest.register, @found(), trunk, tolerances)

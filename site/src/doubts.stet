@@ -1,14 +1,22 @@
-// When nothing fits, the trunk is either a new tree or there's a slip on the sheet. This finds the
-// entries that are worth checking. It names no stem, since none is within the tolerances.
+// When nothing fits, the trunk is a new tree, or there's a slip on the sheet or in an earlier
+// record. This finds what's worth checking. It names no stem, since none can be offered.
 import ./fit { Tolerances, Trunk }
 import ./plot { Diameter, Stem, Tag }
 import ./search
 import ./species { Species }
 
 // A neighbor is given by its position.
-pub type Doubt = neighbor(Size) | untaped_tag(Tag) | diameter | species | quadrat | tolerances
+pub type Doubt =
+  | found_tree
+  | neighbor(Size)
+  | untaped_tag(Tag)
+  | diameter
+  | species
+  | quadrat
+  | tolerances
 
-// The entry is on the sheet, and without it a stem that hasn't been found would fit.
+// A stem that's been found fits the sheet as it stands. Or the entry is on the sheet, and without
+// it a stem that hasn't been found would fit.
 pub spec fn is_worth_checking(
   doubt: Doubt,
   register: [Stem],
@@ -17,6 +25,11 @@ pub spec fn is_worth_checking(
   tolerances: Tolerances,
 ) -> Bool {
   match doubt {
+    :found_tree => any stem in register {
+      found.has(stem.tag) and tolerances.fits_trunk(stem, trunk) and any matched: List<Stem> {
+        search.is_arrangement(stem, matched, register, trunk, tolerances)
+      }
+    }
     :neighbor(position) => position < trunk.neighbors.size
       and search.something_fits(register, found, without(trunk, doubt), tolerances)
     :untaped_tag(tag) => trunk.untaped_tags.has(tag)
@@ -30,7 +43,7 @@ pub spec fn is_worth_checking(
   }
 }
 
-// Returns each entry without which some stem would fit.
+// Returns all that's worth checking, starting with a found tree.
 pub fn doubts_about(
   register: [Stem],
   found: Set<Tag>,
@@ -41,11 +54,16 @@ pub fn doubts_about(
     result.has(doubt) == is_worth_checking(doubt, register, found, trunk, tolerances)
   }
 
-  var doubts = List.filled_by(trunk.neighbors.size, position => Doubt.neighbor(position))
+  claim if result.has(:found_tree) { result[0] == :found_tree }
+
+  var doubts: List<Doubt> = [:found_tree]
+  doubts.extend(List.filled_by(trunk.neighbors.size, position => Doubt.neighbor(position)))
   doubts.extend(trunk.untaped_tags.map(tag => Doubt.untaped_tag(tag)))
   doubts.extend([:diameter, :species, :quadrat, :tolerances])
 
-  prove every position in 0..trunk.neighbors.size { doubts[position] == :neighbor(position) }
+  prove doubts[0] == :found_tree, doubts.has(:found_tree)
+  prove every position in 0..trunk.neighbors.size { doubts[1 + position] == :neighbor(position) }
+  prove every tag in trunk.untaped_tags { doubts.has(:untaped_tag(tag)) }
   prove doubts.has(:diameter), doubts.has(:species), doubts.has(:quadrat), doubts.has(:tolerances)
 
   // So every entry on the sheet is tried.
@@ -54,6 +72,10 @@ pub fn doubts_about(
   }
 
   doubts.filter(doubt => {
+    if doubt == :found_tree {
+      return search.search(register, Set(), trunk, tolerances).any(it => found.has(it.stem.tag))
+    }
+
     if doubt == :diameter {
       return search.fits_at_some_diameter(register, found, trunk, tolerances)
     }
@@ -80,7 +102,7 @@ fn without(take trunk: Trunk, doubt: Doubt) -> Trunk {
     :untaped_tag(tag) => trunk.untaped_tags.retain(other => other != tag)
     :species => trunk.species = none
     :quadrat => trunk.quadrat = none
-    :diameter | :tolerances => {}
+    :found_tree | :diameter | :tolerances => {}
   }
 
   trunk

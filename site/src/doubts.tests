@@ -33,7 +33,20 @@ test "a tolerance that was turned right down is widened to the usual one" {
   }
 }
 
-test "a tree that was found raises no doubt" {
+test "a found tree comes first if it fits the sheet as it stands" {
+  right = Trunk { diameter: 210, species: :beech, neighbors: [tagged(2, 300), tagged(3, 400)] }
+  expect doubts_in_grove(right, found: [1]) == [:found_tree]
+  expect doubts_in_grove(Trunk { diameter: 210 }, found: [1]) == [:found_tree, :diameter]
+  at_neighbor = Trunk { diameter: 500, neighbors: [tagged(1, 300)] }
+  expect doubts_in_grove(at_neighbor, found: [1, 2]) == [:found_tree, :neighbor(0)]
+  expect doubts_in_grove(Trunk { ..right, diameter: 260 }, found: [1]) == []
+  expect doubts_in_grove(Trunk { ..right, neighbors: [tagged(2, 331)] }, found: [1]) == []
+
+  // Its tag was read on another tree, just now.
+  expect doubts_in_grove(Trunk { ..right, untaped_tags: [1] }, found: [1]) == []
+}
+
+test "a tree that was found raises no doubt about an entry" {
   expect doubts_in_grove(Trunk { diameter: 210, species: :hemlock }, found: [1]) == []
 }
 

@@ -42,6 +42,7 @@ fn about_size(trunk: Trunk, tolerances: Tolerances) -> Text {
 
 fn explained(doubt: Doubt, letters: [Text]) -> Text {
   match doubt {
+    :found_tree => "A tree that's already been found would fit. Check its tag and its record."
     :neighbor(position) => "A stem would fit without neighbor {letters[position]}."
     :untaped_tag(tag) => "A stem would fit without the neighbor tagged {tag}."
     :diameter => "A stem of another diameter would fit."
