@@ -12,16 +12,6 @@ tried in Chromium.
     stet prove          # proves the claims
     stet release        # writes the site to site/dist
 
-## Questions for the owner
-
-The brief doesn't settle these. Each can lose work, or make a recorded stem look like a new tree.
-
-4. **Should the search pass over a neighbor that's a new tree?** New trees aren't mapped. One that's
-   entered by its tag is left out, as "no such tag". Without a tag, it usually leaves no candidate,
-   and "Check first" names it. The alternative is a "new tree" box on its line.
-5. **Should an unrecorded sheet outlast its tab?** It outlasts a reload, but closing the tab drops it
-   without a word. Keeping it would mean choosing which tab gets it back.
-
 ## Using it
 
 - **Practice** stands you at a trunk in a simulated wood. Pick a neighbor to tape it, or press
@@ -54,8 +44,8 @@ Records stay in your browser.
   change: if it can't be saved, none of it happens.
 - Taking back *Mark found* changes no other record, since they read the tree's own tag. The tree stays
   found if any did, and the page says so and names those records.
-- Sheets aren't changed. If Undo gives you back one that has the tag on it, clear the tag before you
-  record it again.
+- Sheets aren't changed. If one still has a tag that has come off, clear that tag before you record
+  it, or the stem will count as found again.
 - A stem that an earlier version left as "Tag read", after its retagging was taken back, can't be told
   from one that wears its own tag. To free it, take back the records that have it under `tags_read`
   in the download.
@@ -87,17 +77,17 @@ and the compiler checks that it has no other way to search or to advise.
 
 - **Each observed neighbor is matched to a different recorded stem,** and never to the candidate
   itself.
-- **A tree that's already been found in this census is never among the candidates.** That covers the
-  crew's finds, each recorded tag, the tagged neighbors listed in each record, and each tag that
-  was read on the sheet in hand, even on a line that's left out. A tag that *Measure it* wrote counts
-  as read only once it has a distance.
+- **A tree that's already been found in a census is never among its candidates,** in practice as in
+  the real one. That covers the crew's finds, each recorded tag, the tagged neighbors listed in each
+  record, and each tag that was read on the sheet in hand, even on a line that's left out. A tag
+  that *Measure it* wrote counts as read only once it has a distance.
 - **The search is exact.** Every candidate fits all the measurements that the search was given, and
   every stem that's still missing and fits them is listed, once. So an empty answer means that none
   fits.
 - **Each line of the sheet is either one neighbor, under its own letter, or is named as left out.**
   It's left out just when it has no distance or has a mistake (`sheet.stet`).
-- **A record lists every tag of the register that was read on its sheet,** and no other. Recording it
-  makes those trees and its own found, and no others.
+- **A new record lists every tag of the register that was read on its sheet,** and no other. Recording
+  it makes those trees and its own found, and no others.
 - **"Whatever the tape reads, at most one candidate will be left" is true** whenever the advice says
   so, if the census, the tolerances and the rest of the sheet stay as they are. A tag is only asked
   for if its tree has been found, and the line that's got ready for it is the first with that tag, so
@@ -107,8 +97,9 @@ and the compiler checks that it has no other way to search or to advise.
   fit wider ones, which are never narrower than the worker's own or the usual ones (`doubts.stet`).
 - **"Check first" begins with the found-tree line just when a found stem fits the sheet as it stands.**
   So a trunk that fits any stem of the register always has a candidate or something to check.
-- **Taking back a retagging makes that stem missing again.** Taking back any record leaves every other
-  record, with its measurements, and with all its tags read but the one that came off.
+- **Taking back a retagging makes that stem missing again,** unless the crew found it, and such a stem
+  can't be retagged. Taking back any record leaves every other record, with its measurements, and
+  with all its tags read but the one that came off.
 - No tag is recorded twice, and a new tree never gets a tag that the register or a record has.
 - **No record that was made for a practice trunk is added to the real census** (`app.stet`).
 - The page carries on without unreadable records, or takes back a record with measurements in the
@@ -122,20 +113,23 @@ and the compiler checks that it has no other way to search or to advise.
   neighbor is held to the same limits as the trunk. The species' growth and look-alikes, the usual
   tolerances, and that a stem has to meet all of the limits, are only tested.
 - Turning typed text into millimeters and centimeters is only tested.
-- That the page hands these functions the current sheet, census and tolerances, and shows what they
-  answer, is only tested.
+- That the page hands these functions the current sheet and tolerances, and the census that you're
+  working in, and shows what they answer, is only tested. So is that a record made in practice is
+  marked as one.
 - That the advice makes its promise when it could is only tested, on each side of the limit.
 
 One rule is **checked at run time:** a saved census that has a tag twice, or a number out of range,
-counts as unreadable. Damage that leaves a valid census, such as a changed digit, isn't noticed.
+counts as unreadable.
 
 These are **only tested**:
 
 - **When no candidate fits, the page says so and raises the possibility of a new tree.**
 - **Nothing else in practice changes your real records, and nothing in them changes practice.** Each
   kind of change is made to one census, and what the other shows is compared before and after.
-- **A change to the real census counts only once it's saved.** If it can't be, the page says so, and the
-  census and the sheet stay as they were.
+- The register names the records that read a tag, and a record that loses a tag stays recorded on its
+  sheet, where it can still be undone.
+- **A change to the real census counts only once it's saved.** If it can't be, the page says so, and
+  the census and the sheet stay as they were.
 - **While the saved census can't be read, the page says so and offers no tree for your own trunk,**
   and no change is saved over it. A tab that missed the damage finds out at its next change.
 - Reloading, and working in two tabs, including one that has missed the other's record.
@@ -151,15 +145,23 @@ These are **only tested**:
   its tag is in the register, that still counts as read.
 - A tree that's been found can still be a neighbor, even one that's entered without its tag.
 - Recording a trunk counts its tagged neighbors as found, since their tags were read.
-- A neighbor that's itself a new tree has no stem to match, so leave it off the sheet.
-- New trees are tagged from 5001. They aren't mapped, so they can't serve as neighbors.
+- New trees are tagged from 5001.
 - A sheet holds eight neighbors. A suggestion weighs the best 40 candidates, and trees within 7.5 m.
 - The wider tolerances under "Check first" are twice the worker's own, as far as the sliders go, and
   at least the usual ones.
+
+## Limits
+
+The owner has accepted these.
+
+- A new tree can't be a neighbor, since it isn't mapped, so leave it off the sheet. One that's entered
+  by its tag is left out, as "no such tag". Without a tag, it usually leaves no candidate.
+- An unrecorded sheet outlasts a reload, but closing its tab drops it.
 - A browser whose storage is full or turned off can search and practice, but can't make real records.
 - An unreadable census isn't mended. The worker can download what's left, and carry on from the last
   one that the tab could read, or else from an empty one. A copy stays under `census.unread` if
   there's room.
+- Damage that leaves a valid census, such as a changed digit, isn't noticed.
 - Browsers have no lock on their storage, so if two tabs record within a few milliseconds of each
   other, one record can be lost.
 
