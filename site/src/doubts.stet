@@ -73,7 +73,7 @@ pub fn doubts_about(
 
   doubts.filter(doubt => {
     if doubt == :found_tree {
-      return search.search(register, Set(), trunk, tolerances).any(it => found.has(it.stem.tag))
+      return search.fits_a_found_stem(register, found, trunk, tolerances)
     }
 
     if doubt == :diameter {
