@@ -86,14 +86,23 @@ pub fn search(
 }
 
 // Whether a stem that's been found fits all that was measured. It doesn't say which.
-pub fn fits_a_found_stem(register: [Stem], found: Set<Tag>, trunk: Trunk, tolerances: Tolerances) -> Bool {
+pub fn fits_a_found_stem(
+  register: [Stem],
+  found: Set<Tag>,
+  trunk: Trunk,
+  tolerances: Tolerances,
+) -> Bool {
   claim result == any stem in register {
-    found.has(stem.tag) and tolerances.fits_trunk(stem, trunk) and any matched: List<Stem> {
-      is_arrangement(stem, matched, register, trunk, tolerances)
-    }
+    found.has(stem.tag)
+      and tolerances.fits_trunk(stem, trunk)
+      and any matched: List<Stem> { is_arrangement(stem, matched, register, trunk, tolerances) }
   }
 
-  register.any(stem => tolerances.fits_trunk(stem, trunk) and found.has(stem.tag) and arrange(stem, register, trunk, tolerances) is not none)
+  register.any(
+    stem => tolerances.fits_trunk(stem, trunk)
+      and found.has(stem.tag)
+      and arrange(stem, register, trunk, tolerances) is not none
+  )
 }
 
 // Whether some missing stem would fit if the trunk had another diameter.
