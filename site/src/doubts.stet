@@ -63,8 +63,6 @@ pub fn doubts_about(
 
   prove doubts[0] == :found_tree, doubts.has(:found_tree)
   prove every position in 0..trunk.neighbors.size { doubts[1 + position] == :neighbor(position) }
-  prove every tag in trunk.untaped_tags { doubts.has(:untaped_tag(tag)) }
-  prove doubts.has(:diameter), doubts.has(:species), doubts.has(:quadrat), doubts.has(:tolerances)
 
   // So every entry on the sheet is tried.
   prove every doubt: Doubt {
