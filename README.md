@@ -18,15 +18,55 @@ tried in Chromium.
   *Measure it* to follow the suggestion. Record your answer, and you're told whether it was right.
   Some of the trunks are new trees.
 - **My own trunk** is the same sheet, left blank. Try a 29.8 cm beech that's 4.4 m from tag 2341.
-- **Register** lists every stem. There you can mark a tree as found, take a record back, or download
-  your records as CSV.
+- **Register** lists every stem. There you can mark a tree as found, place a new tree, take a record
+  back, or download your records as CSV.
 
 Records stay in your browser.
+
+### Placing a new tree
+
+When no candidate fits, the page works out where the trunk stands. Only tapes to tags of the 2022
+register count, so errors don't pile up from one new tree to another. Try a 5.5 cm beech that's 2.52 m
+from 2341, 2.98 m from 2077 and 3.98 m from 2093.
+
+A *spot* is a point in the plot, edges included, on a 10 cm grid, that fits each such tape within your
+tolerance. The best has the least sum of squared misses, with distances rounded to the centimeter.
+Ties go west, then south. The page says the first that applies:
+
+| If there's | It says |
+|-|-|
+| fewer than three such tapes | "To place it, tape three tags from the 2022 register." |
+| no spot | "These tapes don't meet. Check them." |
+| a spot over 1 m from the best | "It could stand in more than one place. Tape another tag, off to one side." |
+| none of those | "It stands 100.50 m east and 71.50 m north, in F4.", and marks the best spot on the map |
+
+- Recording a new tree saves its place, or says "It has no place yet." Older records have none.
+- In the register, every new tree has *Place it*, which takes fresh tapes to tags and gives the same
+  four answers. Only a place can be saved there. That replaces the record's place and tapes, and adds
+  to its tags read. It leaves the rest of the record, and the sheet in hand, alone. Nothing else moves
+  a saved place.
+- The register shows a placed tree's east, north and the quadrat that they're in. The download's last
+  two columns, `east_m` and `north_m`, are filled only for placed new trees.
+
+### A new tree as a neighbor
+
+- A placed new tree is a neighbor like any found stem: by its tag or untagged, in suggestions and
+  forecasts, and on the map and the cards, where it has its own mark. It's never a candidate.
+- It's allowed no growth, only the diameter error. A species that was recorded as "not sure" fits any.
+- A line with an unplaced new tree's tag is left out, with "That new tree has no place yet." Placed or
+  not, the tag counts as read.
+
+### Tags on the map
+
+A close view labels the stems with their tags. Labels are at least 11 pixels on a screen that's 390
+wide, and never overlap. Those that don't fit are dropped, and the candidates, the sheet's tags and
+the suggested tree are kept longest.
 
 ### Practice is kept apart
 
 - Practice has a census of its own, which starts from the crew's first sweep. Neither census affects
-  the other's candidates, advice, map or new tags. The tolerances are one setting for both.
+  the other's candidates, advice, map or new tags, and each places its own new trees. The tolerances
+  are one setting for both.
 - The register, its totals and the download show only the real census. A practice record says
   "Practice only: this isn't in your records."
 - The practice census lasts as long as its tab, reloads included, and a new tab starts afresh. A trunk
@@ -42,6 +82,7 @@ Records stay in your browser.
   missing again, and its tag leaves the tags read of every other record. Those records are otherwise
   unchanged, tapes included, and stay recorded. The register's question names them. It's all one
   change: if it can't be saved, none of it happens.
+- Taking back a new tree takes it off the map, and its tag out of the other records in the same way.
 - Taking back *Mark found* changes no other record, since they read the tree's own tag. The tree stays
   found if any did, and the page says so and names those records.
 - Sheets aren't changed. If one still has a tag that has come off, clear that tag before you record
@@ -52,10 +93,11 @@ Records stay in your browser.
 
 ### When a found tree would fit
 
-If no candidate fits, but a stem of the register that's already been found would fit the sheet as it
-stands, "Check first" begins with: "A tree that's already been found would fit. Check its tag and its
-record." That holds whoever found it, and in practice too. The line names no tag, and the stem gets no
-card or button. The page still raises the possibility of a new tree, and can still record one.
+If no candidate fits, but a stem of the register that's already been found, or a placed new tree,
+would fit the sheet as it stands, "Check first" begins with: "A tree that's already been found would
+fit. Check its tag and its record." That holds whoever found it, and in practice too. The line names
+no tag, and the stem gets no card or button. The page still raises the possibility of a new tree, and
+can still record one.
 
 ## What counts as a fit
 
@@ -154,8 +196,6 @@ These are **only tested**:
 
 The owner has accepted these.
 
-- A new tree can't be a neighbor, since it isn't mapped, so leave it off the sheet. One that's entered
-  by its tag is left out, as "no such tag". Without a tag, it usually leaves no candidate.
 - An unrecorded sheet outlasts a reload, but closing its tab drops it.
 - A browser whose storage is full or turned off can search and practice, but can't make real records.
 - An unreadable census isn't mended. The worker can download what's left, and carry on from the last
