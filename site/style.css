@@ -9,11 +9,12 @@
   --edge: light-dark(#ddd6c2, #353e33);
   --ink: light-dark(#22291f, #e9ebe0);
   --moss: light-dark(#2f6b46, #8fcf9f);
-  /* A candidate is flagging-tape orange, a tape is yellow, and the tree to measure next is blue. */
+  /* A candidate is flagging-tape orange, a tape is yellow, the tree to measure next is blue, and a new tree is purple. */
   --flag: light-dark(#cf4a17, #ff8c5a);
   --tape: #f5c431;
   --tape-line: light-dark(#a97c00, #f5c431);
   --next: light-dark(#1c62c4, #82b6ff);
+  --new: light-dark(#8a2fb0, #dba1f5);
 }
 
 html, body { background: var(--paper); color: var(--ink) }
@@ -121,6 +122,9 @@ h2 { font-size: 1.15rem }
 /* When nothing fits */
 .no-match h3 { font-size: 0.95rem }
 .doubts { margin: 0; padding-inline-start: 1.2rem }
+.whereabouts { font-weight: 600 }
+.place-mark { fill: none; stroke: var(--new); stroke-width: 2.5 }
+.legend .is-place::before { border: 2px solid var(--new); background: linear-gradient(var(--new) 0 0) center / 2px 100% no-repeat, linear-gradient(var(--new) 0 0) center / 100% 2px no-repeat }
 
 /* A trunk that has been recorded */
 .outcome { justify-items: center; text-align: center; outline: none }

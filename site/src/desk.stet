@@ -7,6 +7,7 @@ import ./advice { Target }
 import ./census { Census, Entry, Finding }
 import ./fit { Tolerances }
 import ./logbook { Answer }
+import ./placing { Placing }
 import ./plot { Tag }
 import ./search { Candidate }
 import ./sheet { Sheet }
@@ -61,6 +62,12 @@ pub live reading = if @recorded is not none { none } else { @visit.job.entries.r
 pub live candidates: List<Candidate> = match @reading {
   some(reading) => @so_far.candidates_for(reading.trunk, @tolerances)
   none => []
+}
+
+// Where the trunk stands is worked out only when no candidate fits.
+pub live whereabouts: Placing? = match @reading {
+  some(reading) if @candidates.is_empty() => placing.locate(reading.trunk.neighbors, @tolerances)
+  else => none
 }
 
 pub live suggested = @so_far.advice_for(@candidates, @tolerances, @skipped)

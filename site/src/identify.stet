@@ -27,6 +27,7 @@ pub view Identify() {
         reading={desk.reading}
         candidates={desk.candidates}
         suggested={desk.suggested}
+        place={desk.whereabouts?.place()}
         tape_error={desk.tolerances.tape}
         spotlight={edit @spotlight}
       />
@@ -77,9 +78,10 @@ view Findings() {
       candidates={desk.candidates}
       on.record={desk.record(value, :retagged)}
     />
-    if desk.candidates.is_empty() {
+    if desk.whereabouts is some(whereabouts) {
       <NoMatch
         reading={reading}
+        whereabouts={whereabouts}
         so_far={desk.so_far}
         tolerances={desk.tolerances}
         on.record={desk.record_new_tree()}

@@ -3,11 +3,18 @@ import icons { Icon }
 import ./census { Census }
 import ./doubts { Doubt, could_be_recruit }
 import ./fit { Tolerances, Trunk }
+import ./placing { Placing }
 import ./plot
 import ./sheet { Reading }
 import ./words
 
-pub view NoMatch(reading: Reading, so_far: Census, tolerances: Tolerances, on.record) {
+pub view NoMatch(
+  reading: Reading,
+  whereabouts: Placing,
+  so_far: Census,
+  tolerances: Tolerances,
+  on.record,
+) {
   live worth_checking = so_far.doubts_about(reading.trunk, tolerances)
 
   <div class="no-match panel">
@@ -23,6 +30,7 @@ pub view NoMatch(reading: Reading, so_far: Census, tolerances: Tolerances, on.re
         for i, doubt in @worth_checking key i { <li>{explained(doubt, reading.letters)}</li> }
       </ul>
     }
+    <p class="whereabouts" role="status">{words.whereabouts(whereabouts)}</p>
     if reading.trunk.diameter >= plot.least_diameter {
       <button on.click={on.record()}>"Record as a new tree"</button>
     }

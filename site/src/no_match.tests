@@ -1,6 +1,7 @@
 import test_tabs { BrowserTab, css }
 import ./worker {
-  find_in_register, offered, open_blank_sheet, open_with_twins, tape_tagged, verdict,
+  find_in_register, offered, open_blank_sheet, open_with_twins, sapling_stands, tape_tagged,
+  type_sapling, type_trunk, verdict, whereabouts,
 }
 
 with test_tabs
@@ -8,12 +9,6 @@ with test_tabs
 const found_line = "A tree that's already been found would fit. Check its tag and its record."
 
 fn to_check(tab: BrowserTab) -> List<Text> { tab.texts(css(".doubts li")) }
-
-fn type_trunk(tab: BrowserTab, diameter: Str, species: Str, tapes: [(Str, Str)]) {
-  tab.type("Diameter (cm)", diameter)
-  tab.type("Likely species", species)
-  for i, (distance, tag) in tapes { tape_tagged(tab, ["A", "B", "C"][i], distance, tag) }
-}
 
 fn type_2080(tab: BrowserTab) {
   type_trunk(tab, "29.2", "beech", [("4.29", "2341"), ("1.28", "2077"), ("3.14", "2093")])
@@ -61,4 +56,47 @@ test "a trunk that no stem would fit has nothing to check" {
   tab = open_blank_sheet()
   type_trunk(tab, "5.5", "beech", [("2.52", "2341"), ("2.98", "2077"), ("3.98", "2093")])
   expect verdict(tab) == "No candidate fits" and not tab.is_visible("Check first")
+}
+
+test "a trunk is placed once three tapes meet" {
+  tab = open_blank_sheet()
+  type_sapling(tab, tapes: 2)
+  expect whereabouts(tab) == "To place it, tape three tags from the 2022 register."
+  tape_tagged(tab, "C", "5.98", "2093")
+  expect whereabouts(tab) == "These tapes don't meet. Check them."
+  expect tab.count(css(".map .place-mark")) == 0
+  tab.type("Distance (m) to C", "3.98")
+  expect verdict(tab) == "No candidate fits" and whereabouts(tab) == sapling_stands
+  expect tab.count(css(".map .place-mark")) == 1
+
+  tab.type("Distance (m) to A", "2.7")
+  tab.type("Distance (m) to B", "2.9")
+  tab.type("Distance (m) to C", "3.8")
+  expect whereabouts(tab) == "It stands 100.30 m east and 71.50 m north, in F4."
+}
+
+test "tags that are nearly in a line leave it in more than one place" {
+  tab = open_blank_sheet()
+  type_trunk(tab, "5.5", "beech", [("2.52", "2341"), ("3.29", "2098"), ("3.98", "2093")])
+  expect whereabouts(tab)
+    == "It could stand in more than one place. Tape another tag, off to one side."
+  expect tab.count(css(".map .place-mark")) == 0
+  tape_tagged(tab, "D", "2.98", "2077")
+  expect whereabouts(tab) == sapling_stands
+}
+
+test "placing goes by the worker's own tolerance" {
+  tab = open_blank_sheet()
+  type_trunk(tab, "5.5", "beech", [("2.32", "2341"), ("2.98", "2077"), ("3.78", "2093")])
+  expect whereabouts(tab).starts_with("It stands")
+  tab.click("Tolerances")
+  tab.type("Tape and map error", "5")
+  expect whereabouts(tab) == "These tapes don't meet. Check them."
+}
+
+test "a trunk that has a candidate isn't placed" {
+  tab = open_blank_sheet()
+  type_2080(tab)
+  expect verdict(tab) == "Only 2080 fits"
+  expect whereabouts(tab) == "" and tab.count(css(".map .place-mark")) == 0
 }

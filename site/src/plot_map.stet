@@ -3,16 +3,18 @@ import extra/zoomable { Zoomable }
 import ./advice { Advice }
 import ./forest
 import ./frame { Frame, canvas_height, canvas_width }
-import ./plot { Stem, Tag }
+import ./plot { Point, Stem, Tag }
 import ./search { Candidate }
 import ./sheet { Reading }
 
-// The map closes in on the candidates, or on the one in the `spotlight`.
+// The map closes in on the candidates, or on the one in the `spotlight`. `place` is where the
+// trunk stands, if no candidate fits and the tapes say.
 pub view PlotMap(
   found: Set<Tag>,
   reading: Reading?,
   candidates: [Candidate],
   suggested: Advice?,
+  place: Point?,
   tape_error: Int,
   edit spotlight: Tag?,
 ) {
@@ -21,9 +23,9 @@ pub view PlotMap(
   live chosen = candidates.first_where(candidate => candidate.stem.tag == @spotlight)
   live is_whole = @wants_whole_plot and @chosen is none
   live shown = match @chosen {
-    some(one) => close_frame([one], reading, suggested)
+    some(one) => close_frame([one], reading, suggested, place)
     none if @is_whole => frame.whole_plot
-    none => close_frame(candidates, reading, suggested)
+    none => close_frame(candidates, reading, suggested, place)
   }
 
   fn show_whole_plot(wanted: Bool) {
@@ -69,6 +71,7 @@ pub view PlotMap(
         if suggested?.target is some(:tagged(tag)) and forest.stem_with(tag) is some(next) {
           <circle class="next-mark" cx={@shown.x(next.at.x)} cy={@shown.y(next.at.y)} r="9"/>
         }
+        if place is some(at) { <PlaceMark x={@shown.x(at.x)} y={@shown.y(at.y)}/> }
         <Scale shown={@shown}/>
       </svg>
     </Zoomable>
@@ -77,7 +80,12 @@ pub view PlotMap(
 }
 
 // With no candidates, the tagged neighbors still say where the worker is.
-fn close_frame(candidates: [Candidate], reading: Reading?, suggested: Advice?) -> Frame {
+fn close_frame(
+  candidates: [Candidate],
+  reading: Reading?,
+  suggested: Advice?,
+  place: Point?,
+) -> Frame {
   trunk = reading?.trunk else return frame.whole_plot
   stems = if candidates.is_empty() {
     trunk.tagged_neighbors().filter_map(tag => forest.stem_with(tag))
@@ -90,7 +98,9 @@ fn close_frame(candidates: [Candidate], reading: Reading?, suggested: Advice?) -
     tapes += next.forecasts.filter_map(it => it.sighting?.distance)
   }
 
-  frame.around(stems.map(stem => stem.at), tapes.max() else 0)
+  var points = stems.map(stem => stem.at)
+  if place is some(at) { points.push(at) }
+  frame.around(points, tapes.max() else 0)
 }
 
 view Legend() {
@@ -101,6 +111,7 @@ view Legend() {
     <li class="is-burn">"old burn"</li>
     <li class="is-ring">"tape from a tag"</li>
     <li class="is-next">"measure next"</li>
+    <li class="is-place">"where it stands"</li>
   </ul>
 }
 
@@ -172,6 +183,14 @@ view Marker(shown: Frame, stem: Stem) {
   if shown.is_close() {
     <text class="stem-name marked" x={x} y={name_y(stem, shown)}>"{stem.tag}"</text>
   }
+}
+
+view PlaceMark(x: F64, y: F64) {
+  <g class="place-mark" transform="translate({x} {y})">
+    <title>"Where it stands"</title>
+    <circle r="9"/>
+    <path d="M-14 0h28M0 -14v28"/>
+  </g>
 }
 
 pub view LetterMark(x: F64, y: F64, letter: Str) {

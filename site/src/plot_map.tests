@@ -82,3 +82,11 @@ test "the suggested tree, the scales and the forecast's tapes are drawn to size"
   expect tab.count(css(".sketch text", text: "⌀ 12 m")) == 2
   expect (tab.attribute(css("li:first-child .tape"), "style") else "").contains("60%")
 }
+
+test "the place that the tapes give is marked where it is" {
+  tab = worker.open_blank_sheet()
+  worker.type_sapling(tab)
+
+  // The map is 420 pixels to 14.75 m, and the place is 92 cm east and 69.5 cm north of its middle.
+  expect tab.attribute(css(".place-mark"), "transform") == "translate(426.2 190.2)"
+}

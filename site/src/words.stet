@@ -1,5 +1,6 @@
 // How measurements and lists are written on the page.
 import ./fit { Neighbor }
+import ./placing { Placing }
 import ./plot { Stem, Tag }
 
 pub fn in_meters(centimeters: Int) -> Text { (F64(centimeters) / 100.0).to_fixed(2) }
@@ -23,6 +24,16 @@ pub fn tape(neighbor: Neighbor) -> Text {
   }
 
   "{distance(neighbor.distance)} to {tree}"
+}
+
+pub fn whereabouts(answer: Placing) -> Text {
+  match answer {
+    :too_few_tapes => "To place it, tape three tags from the {plot.last_census} register."
+    :no_spot => "These tapes don't meet. Check them."
+    :several_places => "It could stand in more than one place. Tape another tag, off to one side."
+    :placed(at) =>
+      "It stands {distance(at.x)} east and {distance(at.y)} north, in {at.quadrat().name()}."
+  }
 }
 
 pub fn listed(items: [Text]) -> Text {

@@ -30,6 +30,20 @@ pub fn open_with_twins() -> BrowserTab {
   tab
 }
 
+// Each tape is a distance and a tag.
+pub fn type_trunk(tab: BrowserTab, diameter: Str, species: Str, tapes: [(Str, Str)]) {
+  tab.type("Diameter (cm)", diameter)
+  tab.type("Likely species", species)
+  for i, (distance, tag) in tapes { tape_tagged(tab, ["A", "B", "C"][i], distance, tag) }
+}
+
+// A new tree that stands 3.72 m from 2075 and 2.83 m from 2080. It takes all three tapes to place it.
+pub fn type_sapling(tab: BrowserTab, tapes: Size = 3) {
+  type_trunk(tab, "5.5", "beech", [("2.52", "2341"), ("2.98", "2077"), ("3.98", "2093")][..tapes])
+}
+
+pub const sapling_stands = "It stands 100.50 m east and 71.50 m north, in F4."
+
 pub fn tape_tagged(tab: BrowserTab, letter: Str, distance: Str, tag: Str) {
   tab.click("Add a neighbor")
   tab.type("Distance (m) to {letter}", distance)
@@ -50,6 +64,7 @@ pub fn find_in_register(tab: BrowserTab, tag: Str) {
 }
 
 pub fn verdict(tab: BrowserTab) -> Text { tab.texts(css(".verdict h2")).join("") }
+pub fn whereabouts(tab: BrowserTab) -> Text { tab.texts(css(".whereabouts")).join("") }
 pub fn offered(tab: BrowserTab) -> List<Text> { tab.texts(css(".candidate h3")) }
 pub fn totals(tab: BrowserTab) -> List<Text> { tab.texts(css(".stats dd")) }
 
