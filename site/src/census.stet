@@ -4,7 +4,8 @@ import ./advice { Advice, Target }
 import ./doubts { Doubt }
 import ./fit { Neighbor, Tolerances, Trunk }
 import ./forest
-import ./plot { Diameter, Stem, Tag }
+import ./placing
+import ./plot { Diameter, Point, Stem, Tag }
 import ./search { Candidate }
 import ./species { Species }
 import ./words
@@ -29,14 +30,21 @@ pub data Entry {
   tagged_neighbors: List<Tag> = [],
   // The round that set this trunk, if it was recorded in practice.
   practice_round: Size? = none,
-}
+  // Where a new tree stands, once its tapes have placed it.
+  place: Point? = none,
+} where place is none or (finding == :new_tree and tag >= first_new_tag and diameter is not none)
 
-pub fn Entry.for_trunk(trunk: Trunk, tag: Tag, finding: Finding) -> Entry {
+pub fn Entry.for_trunk(trunk: Trunk, tag: Tag, finding: Finding, tolerances: Tolerances) -> Entry {
+  require finding != :new_tree or tag >= first_new_tag
   claim result.tag == tag and result.finding == finding
   claim result.diameter == trunk.diameter and result.species == trunk.species
 
   // It lists every tag that was read beside the trunk, and no other.
   claim every other: Tag { result.tagged_neighbors.has(other) == trunk.has_read(other) }
+
+  // Only a new tree gets a place, and it's the one that the page gave for its sheet.
+  claim result.place
+    == if finding == :new_tree { placing.locate(trunk.neighbors, tolerances).place() } else { none }
 
   Entry {
     tag,
@@ -46,6 +54,11 @@ pub fn Entry.for_trunk(trunk: Trunk, tag: Tag, finding: Finding) -> Entry {
     quadrat: trunk.quadrat?.name() else "",
     tapes: trunk.neighbors.map(words.tape).join("; "),
     tagged_neighbors: trunk.tagged_neighbors(),
+    place: if finding == :new_tree {
+      placing.locate(trunk.neighbors, tolerances).place()
+    } else {
+      none
+    },
   }
 }
 

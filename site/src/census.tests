@@ -33,3 +33,11 @@ test "a record is still known once it has lost a tag, and isn't taken for a late
   census.take_back(second)
   expect census.entries.is_empty()
 }
+
+test "only a new tree that was measured can be saved with a place" {
+  placed = `{"tag":5001,"finding":"new_tree","diameter":55,"place":{"x":10050,"y":7150}}`
+  expect json.try_decode<Entry>(placed)?.place == Point { x: 10_050, y: 7_150 }
+  for (right, wrong) in [("5001", "2075"), ("new_tree", "retagged"), (`"diameter":55,`, "")] {
+    expect json.try_decode<Entry>(placed.replace(right, wrong)) is none
+  }
+}

@@ -110,7 +110,7 @@ pub fn forget_skipped() { @skipped = [] }
 
 pub fn record(tag: Tag, finding: Finding) {
   trunk = @reading?.trunk else return
-  entry = Entry { ..Entry.for_trunk(trunk, tag, finding), practice_round: @round }
+  entry = Entry { ..Entry.for_trunk(trunk, tag, finding, @tolerances), practice_round: @round }
   match add_to_census(entry) {
     :saved => {
       @visit.job.last_entry = entry

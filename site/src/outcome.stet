@@ -2,6 +2,7 @@
 import ./census { Entry }
 import ./plot
 import ./woods { Subject }
+import ./words
 
 pub view Outcome(entry: Entry, subject: Subject?, on.next, on.undo) {
   <div class="outcome panel" id="outcome" tabindex="-1">
@@ -16,6 +17,11 @@ pub view Outcome(entry: Entry, subject: Subject?, on.next, on.undo) {
       <p>"Hang tag {entry.tag} on the trunk. Its measurements are saved with the register."</p>
     } else {
       <p>"{entry.tag} now counts as found in {plot.this_census}, and won't be offered again."</p>
+    }
+    if entry.place is some(at) {
+      <p class="whereabouts">{words.whereabouts(:placed(at))}</p>
+    } else if entry.finding == :new_tree {
+      <p class="whereabouts">"It has no place yet."</p>
     }
     <div class="row">
       <button class="primary" on.click={on.next()}>"Next trunk"</button>

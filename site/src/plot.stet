@@ -1,5 +1,6 @@
 // The plot, and the stems that were recorded in it. Places and distances are whole centimeters and
 // diameters are whole millimeters, so no rule depends on how a float is rounded.
+import json { Json }
 import ./species { Species }
 
 pub const last_census = 2022
@@ -20,6 +21,8 @@ pub type Coordinate = Int where 0 <= it <= width
 
 // x runs east and y runs north, from the plot's southwest corner.
 pub data Point { x: Coordinate, y: Coordinate }
+
+pub Point is Json
 
 // A line of the register, as it was written at the last census.
 pub data Stem { key tag: Tag, species: Species, diameter: Diameter, at: Point }

@@ -149,7 +149,9 @@ fn listings(so_far: Census) -> List<Listing> {
     newcomer = Listing {
       tag: "{entry.tag}",
       species: entry.species?.label else "not sure",
-      quadrat: entry.quadrat,
+      quadrat: entry.place?.quadrat().name() else entry.quadrat,
+      east: entry.place.map(at => Hundredths.units(at.x)),
+      north: entry.place.map(at => Hundredths.units(at.y)),
     }
 
     edit row = rows.get_or_insert(entry.tag, newcomer)
@@ -175,6 +177,7 @@ fn as_csv(entries: [Entry]) -> Text {
   var writer = csv.Writer.for_people(',')
   writer.write_row([
     "tag", "finding", "diameter_cm", "likely_species", "noted_quadrat", "tapes", "tags_read",
+    "east_m", "north_m",
   ])
   for entry in entries {
     diameter = entry.diameter.map(millimeters => words.in_centimeters(millimeters)) else ""
@@ -187,6 +190,8 @@ fn as_csv(entries: [Entry]) -> Text {
       entry.quadrat,
       entry.tapes,
       entry.tagged_neighbors.map(tag => "{tag}").join("; "),
+      entry.place.map(at => words.in_meters(at.x)) else "",
+      entry.place.map(at => words.in_meters(at.y)) else "",
     ])
   }
 

@@ -2,8 +2,9 @@ import csv
 import json
 import test_tabs { BrowserTab, css }
 import ./worker {
-  downloaded_rows, find_in_register, offered, open_with_beech, open_with_twins, tape_tagged,
-  tape_white_oak, totals, type_beech, verdict,
+  downloaded_rows, find_in_register, offered, open_with_beech, open_with_twins, register_row,
+  sapling_stands, type_sapling, whereabouts, tape_tagged, tape_white_oak, totals, type_beech,
+  verdict,
 }
 
 with test_tabs
@@ -28,8 +29,8 @@ test "the register, its totals and the download have what was recorded" {
   tab.click("Download my records")
   rows = csv.rows(tab.downloads()[0].text(), ',')
   expect rows[1..].map(cells => cells.join(",")) == [
-    "2075,Retagged,29.8,beech,,4.40 m to 2341; 4.20 m to untagged white oak of 42.6 cm,2341",
-    "5001,New tree,150.0,,B2,,",
+    "2075,Retagged,29.8,beech,,4.40 m to 2341; 4.20 m to untagged white oak of 42.6 cm,2341,,",
+    "5001,New tree,150.0,,B2,,,,",
   ]
 }
 
@@ -154,7 +155,7 @@ fn open_with_both_recorded() -> BrowserTab {
   tab
 }
 
-const twin_without_2075 = "2080,Retagged,29.2,beech,,4.29 m to 2341; 1.45 m to 2075,2341"
+const twin_without_2075 = "2080,Retagged,29.2,beech,,4.29 m to 2341; 1.45 m to 2075,2341,,"
 
 test "a retagging that's taken back can be made again, though a later record read its tag" {
   tab = open_with_both_recorded()
@@ -231,7 +232,7 @@ test "a marked tree stays found if a record read its tag, and the page says whic
   expect tab.has_text(css("tbody"), "Tag read") and not tab.is_visible("Take back 2072")
   expect tab.is_visible("2072 stays found, since 2075's record read its tag.")
   expect downloaded_rows(tab)
-    == ["2075,Retagged,29.8,beech,,4.40 m to 2341; 1.40 m to 2072,2341; 2072"]
+    == ["2075,Retagged,29.8,beech,,4.40 m to 2341; 1.40 m to 2072,2341; 2072,,"]
 }
 
 test "every record that read a tag is named, and no other" {
@@ -261,4 +262,52 @@ test "every record that read a tag is named, and no other" {
       "2075 stays found, since the records of 2080 and 5001 read its tag."
     }
   )
+}
+
+test "a new tree's place is saved, and is in the register and the download" {
+  tab = worker.open_blank_sheet()
+  type_sapling(tab)
+  noted = each("", "A1")
+  tab.type("Quadrat", noted)
+  tab.click("Record as a new tree")
+  tab.reload()
+  expect whereabouts(tab) == sapling_stands
+  expect register_row(tab, "5001") == "5001|beech|F4|100.50|71.50||5.5|New tree"
+  expect totals(tab) == ["2,400", "1,190", "1,210", "0", "1"]
+  expect downloaded(tab).lines()[0].ends_with(",tapes,tags_read,east_m,north_m")
+  expect downloaded_rows(tab) == [
+    "5001,New tree,5.5,beech,{noted},2.52 m to 2341; 2.98 m to 2077; 3.98 m to 2093,2341; 2077; 2093,100.50,71.50",
+  ]
+}
+
+test "a new tree whose tapes don't place it is recorded without a place" {
+  tab = worker.open_blank_sheet()
+  type_sapling(tab, tapes: 2)
+  if each(false, true) { tape_tagged(tab, "C", "5.98", "2093") }
+  tab.type("Quadrat", "F4")
+  tab.click("Record as a new tree")
+  expect tab.texts(css(".outcome .tag")) == ["5001"] and whereabouts(tab) == "It has no place yet."
+  expect register_row(tab, "5001") == "5001|beech|F4||||5.5|New tree"
+  expect downloaded_rows(tab)[0].ends_with(",,")
+}
+
+test "a retagged stem gets no place from its tapes" {
+  tab = open_with_twins()
+  tape_tagged(tab, "B", "0.8", "2077")
+  tape_tagged(tab, "C", "4.5", "2093")
+  tab.click("Record as 2075")
+  expect whereabouts(tab) == ""
+  expect register_row(tab, "2075") == "2075|beech|E4|98.35|68.46|28.7|29.8|Retagged"
+  expect downloaded_rows(tab)[0].ends_with("2341; 2077; 2093,,")
+}
+
+// The sapling, as the page saved it before it placed trees.
+const older_census =
+  `{"entries":[{"tag":5001,"finding":"new_tree","diameter":55,"species":"beech","quadrat":"",`
+    + `"tapes":"2.52 m to 2341; 2.98 m to 2077; 3.98 m to 2093","tagged_neighbors":[2341,2077,2093]}]}`
+
+test "an older record has no place, whatever its tapes" {
+  tab = test_tabs.open_tab("/")
+  tab.store(:unsent, "census", older_census)
+  expect register_row(tab, "5001") == "5001|beech|||||5.5|New tree"
 }

@@ -44,6 +44,15 @@ pub fn type_sapling(tab: BrowserTab, tapes: Size = 3) {
 
 pub const sapling_stands = "It stands 100.50 m east and 71.50 m north, in F4."
 
+// Records the sapling as 5001, and goes on to a blank sheet.
+pub fn open_after_sapling(tapes: Size = 3) -> BrowserTab {
+  tab = open_blank_sheet()
+  type_sapling(tab, tapes: tapes)
+  tab.click("Record as a new tree")
+  tab.click("Next trunk")
+  tab
+}
+
 pub fn tape_tagged(tab: BrowserTab, letter: Str, distance: Str, tag: Str) {
   tab.click("Add a neighbor")
   tab.type("Distance (m) to {letter}", distance)
@@ -67,6 +76,12 @@ pub fn verdict(tab: BrowserTab) -> Text { tab.texts(css(".verdict h2")).join("")
 pub fn whereabouts(tab: BrowserTab) -> Text { tab.texts(css(".whereabouts")).join("") }
 pub fn offered(tab: BrowserTab) -> List<Text> { tab.texts(css(".candidate h3")) }
 pub fn totals(tab: BrowserTab) -> List<Text> { tab.texts(css(".stats dd")) }
+
+// The cells of a tree's row in the register, without its buttons.
+pub fn register_row(tab: BrowserTab, tag: Str) -> Text {
+  find_in_register(tab, tag)
+  tab.texts(css("tbody tr > :not(:last-child)")).join("|")
+}
 
 // The rows under the heading.
 pub fn downloaded_rows(tab: BrowserTab) -> List<Text> {
