@@ -120,7 +120,7 @@ fn Outlook.find(self, target: Target) -> Sighting? {
 pub fn Target.describes(self, stem: Stem) -> Bool {
   match self {
     :tagged(tag) => stem.tag == tag
-    :nearest(wanted) => wanted is none or wanted == stem.species
+    :nearest(wanted) => wanted is none or stem.species is none or wanted == stem.species
   }
 }
 
@@ -225,6 +225,6 @@ fn Outlook.closest_miss(self, seen: Sighting, target: Target, tolerances: Tolera
 // Two stems could measure the same today if the thinner could have caught up with the thicker.
 fn look_alike(a: Stem, b: Stem, tolerances: Tolerances) -> Bool {
   thinner = if a.diameter < b.diameter { a } else { b }
-  slack = tolerances.most_growth(thinner.species) + 2 * tolerances.diameter
+  slack = tolerances.most_growth_of(thinner) + 2 * tolerances.diameter
   tolerances.fits_species(a.species, b.species) and (a.diameter - b.diameter).abs() <= slack
 }

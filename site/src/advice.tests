@@ -1,5 +1,5 @@
 import ./fit { Neighbor, Trunk }
-import ./samples { stem_at, tagged }
+import ./samples { new_stem_at, stem_at, tagged }
 
 const usual = Tolerances {}
 
@@ -98,4 +98,16 @@ test "after decisive advice, no reading leaves two candidates" (a: Nearby, b: Ne
   for reading in 1..=450 {
     expect candidates_in(register, [4], [tagged(4, reading)]).size <= 1
   }
+}
+
+test "a new tree of no sure species could be the nearest of any" {
+  hemlock = Target.nearest(:hemlock)
+  expect hemlock.describes(new_stem_at(5_001, 0, 0, species: none))
+  expect not hemlock.describes(new_stem_at(5_001, 0, 0, species: :beech))
+}
+
+test "a new tree can't have caught up with a thicker stem" {
+  (sapling, thicker) = (new_stem_at(5_001, 0, 0), stem_at(1, 0, 0, diameter: 66))
+  expect not look_alike(sapling, thicker, usual)
+  expect look_alike(Stem { ..sapling, is_new: false }, thicker, usual)
 }

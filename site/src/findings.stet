@@ -86,7 +86,7 @@ view Heading(stem: Stem, measured: Diameter) {
   <header>
     <h3 class="tag">"{stem.tag}"</h3>
     <p>
-      <b>"{stem.species.label} in {stem.at.quadrat().name()}"</b>
+      <b>"{words.kind_of(stem)} in {stem.at.quadrat().name()}"</b>
       <small>"was {words.diameter(stem.diameter)}, {words.growth(measured - stem.diameter)}"</small>
     </p>
   </header>

@@ -61,9 +61,10 @@ pub fn Trunk.tagged_neighbors(self) -> List<Tag> {
   taped + @untaped_tags
 }
 
-pub fn Tolerances.most_growth(self, species: Species) -> Int {
-  Int(species.most_growth) * @growth_percent / 100
-}
+pub fn Tolerances.most_growth(self, species: Species) -> Int { @share_of(species.most_growth) }
+pub fn Tolerances.most_growth_of(self, stem: Stem) -> Int { @share_of(stem.most_growth()) }
+
+fn Tolerances.share_of(self, growth: u8) -> Int { Int(growth) * @growth_percent / 100 }
 
 pub fn Tolerances.fits_diameter(self, stem: Stem, measured: Diameter) -> Bool {
   // A tree that hasn't grown still fits, and one can only seem to shrink by the measuring error.
@@ -74,21 +75,24 @@ pub fn Tolerances.fits_diameter(self, stem: Stem, measured: Diameter) -> Bool {
   spec least_growth = measured - @diameter - stem.diameter
   claim result
     == (stem.diameter <= measured + @diameter
-      and 100 * least_growth <= @growth_percent * stem.species.most_growth)
+      and 100 * least_growth <= @growth_percent * stem.most_growth())
+
+  // A new tree was measured in this census, so it's allowed only the error.
+  claim if stem.is_new { result == ((measured - stem.diameter).abs() <= @diameter) }
 
   growth = measured - stem.diameter
-  growth >= -@diameter and growth <= @most_growth(stem.species) + @diameter
+  growth >= -@diameter and growth <= @most_growth_of(stem) + @diameter
 }
 
-pub fn Tolerances.fits_species(self, actual: Species, guess: Species?) -> Bool {
-  claim if guess is none or guess == actual { result }
+pub fn Tolerances.fits_species(self, recorded: Species?, guess: Species?) -> Bool {
+  claim if recorded is none or guess is none or guess == recorded { result }
 
   // Another species fits only if it's a look-alike, and those are allowed.
-  claim if guess is some(other) and other != actual {
+  claim if recorded is some(actual) and guess is some(other) and other != actual {
     result == (@allows_lookalikes and other.look == actual.look)
   }
 
-  likely = guess else return true
+  (some(actual), some(likely)) = (recorded, guess) else return true
   likely == actual or (@allows_lookalikes and likely.look == actual.look)
 }
 

@@ -67,3 +67,14 @@ test "a neighbor has to fit all that's known of it" {
   expect not could_be_oak(:untagged(:beech, none)) and not could_be_oak(:untagged(:beech, 320))
   expect not could_be_oak(:untagged(:red_oak, 200))
 }
+
+test "a new tree is allowed no growth, however much the others are" {
+  generous = Tolerances { growth_percent: each(0, 100, 300) }
+  fits = [294, 295, 305, 306].map(mm => generous.fits_diameter(Stem { ..oak, is_new: true }, mm))
+  expect fits == [false, true, true, false]
+}
+
+test "a species that was recorded as not sure fits any" {
+  strict = Tolerances { allows_lookalikes: false }
+  expect Species.all.all(guess => strict.fits_species(none, guess))
+}

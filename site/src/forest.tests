@@ -6,6 +6,7 @@ test "every stem has a tag of its own, by which it can be looked up" {
 
 test "every stem is in the plot, and thick enough to have been recorded" {
   expect register.all(stem => stem.at.y < 10_000 and stem.diameter >= 50)
+  expect register.all(stem => stem.species is not none and not stem.is_new)
 }
 
 test "the crew has found nothing east of column G" {

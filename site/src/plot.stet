@@ -24,8 +24,17 @@ pub data Point { x: Coordinate, y: Coordinate }
 
 pub Point is Json
 
-// A line of the register, as it was written at the last census.
-pub data Stem { key tag: Tag, species: Species, diameter: Diameter, at: Point }
+// A line of the register, as it was written at the last census. Or a new tree that has been placed,
+// as it was measured in this one. Only a new tree's species can be "not sure".
+pub data Stem { key tag: Tag, species: Species?, diameter: Diameter, at: Point, is_new: Bool = false }
+
+// What it could have added to its recorded diameter by now, in millimeters, if it's thriving.
+pub fn Stem.most_growth(self) -> u8 {
+  claim if @is_new { result == 0 }
+  claim if not @is_new and @species is some(kind) { result == kind.most_growth }
+
+  if @species is some(kind) and not @is_new { kind.most_growth } else { 0 }
+}
 
 pub spec fn has_distinct_tags(stems: [Stem]) -> Bool {
   every i in 0..stems.size {

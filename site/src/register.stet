@@ -165,7 +165,7 @@ fn listings(so_far: Census) -> List<Listing> {
 fn listing(stem: Stem) -> Listing {
   Listing {
     tag: "{stem.tag}",
-    species: stem.species.label,
+    species: words.kind_of(stem),
     quadrat: stem.at.quadrat().name(),
     east: Hundredths.units(stem.at.x),
     north: Hundredths.units(stem.at.y),

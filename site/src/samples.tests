@@ -7,6 +7,10 @@ pub fn stem_at(tag: Int, x: Int, y: Int, species: Species = :beech, diameter: In
   Stem { tag, species, diameter, at: Point { x, y } }
 }
 
+pub fn new_stem_at(tag: Int, x: Int, y: Int, species: Species? = :beech) -> Stem {
+  Stem { tag, species, diameter: 55, at: Point { x, y }, is_new: true }
+}
+
 pub fn tagged(tag: Int, distance: Int) -> Neighbor { Neighbor { distance, identity: :tagged(tag) } }
 
 pub fn untagged(distance: Int, species: Species? = none, diameter: Diameter? = none) -> Neighbor {

@@ -94,7 +94,7 @@ view Pin(spot: Spot, on.tape) {
 
 // An untagged tree's label mustn't give its number away.
 fn label(tree: Standing, trees: [Standing]) -> Text {
-  kind = tree.today.species
+  kind = woods.species_of(tree.today)
   if tree.wears_tag { return "Tape {kind.label} {tree.today.tag}" }
   alike = trees.filter(other => not other.wears_tag and other.today.species == kind)
   "Tape untagged {kind.label} {(alike.find(tree) else 0) + 1} of {alike.size}"
@@ -116,7 +116,7 @@ view NeighborTrunk(tree: Standing, spot: Spot, label: Str, is_next: Bool, on.tap
     <title>{label}</title>
     <ellipse class="foot" rx={half + 12.0} ry="6"/>
     <Bark
-      species={tree.today.species}
+      species={woods.species_of(tree.today)}
       diameter={tree.today.diameter}
       haze={max(1.0 - spot.scale, 0.0) * 2.6}
     />

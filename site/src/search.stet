@@ -207,7 +207,7 @@ fn options_for(
 // This only puts candidates in order, and never rules one out. A tape that's 10 cm out weighs as
 // much as growth that's 1 cm from the species' middling growth, or as a look-alike species.
 fn Candidate.misfit(self, trunk: Trunk) -> Int {
-  odd_growth = trunk.diameter - @stem.diameter - @stem.species.most_growth / 2
+  odd_growth = trunk.diameter - @stem.diameter - @stem.most_growth() / 2
   var total = odd_growth * odd_growth
   if trunk.species is some(likely) and likely != @stem.species { total += 100 }
   for i, neighbor in trunk.neighbors {

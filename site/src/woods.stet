@@ -21,6 +21,10 @@ pub data Subject { tag: Tag?, species: Species, guess: Species, diameter: Diamet
 // `today` has the tree's true place and size.
 pub data Standing { today: Stem, wears_tag: Bool }
 
+pub fn species_of(stem: Stem) -> Species {
+  stem.species else panic("every tree in the woods has a species")
+}
+
 const lost_tags: List<Tag> = list_lost_tags()
 
 fn list_lost_tags() -> List<Tag> {
@@ -36,12 +40,12 @@ pub fn subject_of(round: Int) -> Subject {
   if round % 5 == 3 { return newcomer(edit rng) }
   tag = lost_tags[round % lost_tags.size]
   stem = as_it_stands(forest.stem_with(tag) else panic("every lost tag is in the register"))
+  species = species_of(stem)
 
   // Now and then the worker takes a species for its look-alike.
-  lookalike =
-    Species.all.first_where(kind => kind != stem.species and kind.look == stem.species.look)
-  guess = if rng.chance(0.2) { lookalike else stem.species } else { stem.species }
-  Subject { tag, species: stem.species, guess, diameter: stem.diameter, at: stem.at }
+  lookalike = Species.all.first_where(kind => kind != species and kind.look == species.look)
+  guess = if rng.chance(0.2) { lookalike else species } else { species }
+  Subject { tag, species, guess, diameter: stem.diameter, at: stem.at }
 }
 
 fn newcomer(edit rng: Rng) -> Subject {
@@ -69,7 +73,7 @@ pub fn playable_round(from: Int, so_far: Census) -> Int {
 
 fn as_it_stands(stem: Stem) -> Stem {
   var rng = random.stream(plot.this_census, stem.tag)
-  half_growth = stem.species.most_growth / 2
+  half_growth = stem.most_growth() / 2
   x = (stem.at.x + rng.below(17) - 8).clamp(0, plot.width)
   y = (stem.at.y + rng.below(17) - 8).clamp(0, plot.height)
   diameter = stem.diameter + rng.below(half_growth + 1) + rng.below(half_growth + 1)

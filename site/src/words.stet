@@ -9,7 +9,8 @@ pub fn in_centimeters(millimeters: Int) -> Text { (F64(millimeters) / 10.0).to_f
 pub fn distance(centimeters: Int) -> Text { "{in_meters(centimeters)} m" }
 pub fn diameter(millimeters: Int) -> Text { "{in_centimeters(millimeters)} cm" }
 
-pub fn described(stem: Stem) -> Text { "{stem.species.label}, {diameter(stem.diameter)}" }
+pub fn kind_of(stem: Stem) -> Text { stem.species?.label else "new tree" }
+pub fn described(stem: Stem) -> Text { "{kind_of(stem)}, {diameter(stem.diameter)}" }
 
 pub fn growth(millimeters: Int) -> Text {
   if millimeters == 0 { return "no growth" }
