@@ -53,7 +53,10 @@ pub fn advise(
 ) -> Advice? {
   // A tag that's asked for was seen in this census, and a skipped target doesn't come back.
   claim if result?.target is some(target) {
-    not skipped.has(target) and if target is :tagged(tag) { found.has(tag) }
+    not skipped.has(target)
+      and if target is :tagged(tag) {
+        found.has(tag) and any stem in register { stem.tag == tag }
+      }
   }
 
   // After decisive advice, no reading of the tape fits two of the candidates, however many there

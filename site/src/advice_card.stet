@@ -1,18 +1,19 @@
 // Tells the worker which neighbor to measure next, and what each candidate predicts.
 import icons { Icon }
 import ./advice { Advice, Forecast, Target }
-import ./forest
+import ./census { Census }
 import ./plot
 import ./words
 
 const most_forecasts = 6
 
-pub view AdviceCard(suggested: Advice, candidate_count: Int, on.follow, on.skip) {
+pub view AdviceCard(suggested: Advice, so_far: Census, candidate_count: Int, on.follow, on.skip) {
   <div class="advice panel">
     <p class="eyebrow"><Icon name={icons.ruler}/>"Measure next"</p>
     <h2>{heading(suggested.target)}</h2>
-    if suggested.target is :tagged(tag) and forest.stem_with(tag) is some(stem) {
-      <p class="hint">"Look for a {words.described(stem)} in {plot.last_census}."</p>
+    if suggested.target is :tagged(tag) and so_far.stem_with(tag) is some(stem) {
+      measured_in = if stem.is_new { plot.this_census } else { plot.last_census }
+      <p class="hint">"Look for a {words.described(stem)} in {measured_in}."</p>
     } else {
       <p class="hint">
         "Pass over any that you've taped. Note its tag, or else its species and diameter."

@@ -74,6 +74,11 @@ pub fn Entry.was_made_as(self, earlier: Entry) -> Bool {
     and @tagged_neighbors.all(tag => earlier.tagged_neighbors.has(tag))
 }
 
+// A new tree that has been placed is a stem on the map.
+fn Entry.stem(self) -> Stem? {
+  Stem { tag: @tag, species: @species, diameter: try @diameter, at: try @place, is_new: true }
+}
+
 fn Entry.without_tag(self, removed: Tag) -> Entry {
   Entry { ..self, tagged_neighbors: @tagged_neighbors.filter(tag => tag != removed) }
 }
@@ -108,6 +113,43 @@ pub fn Census.found(self) -> Set<Tag> {
   Set.of(forest.found_by_crew + @entries.map(entry => entry.tag) + neighbors)
 }
 
+pub fn Census.new_stems(self) -> List<Stem> { @entries.filter_map(entry => entry.stem()) }
+
+// The stems that a neighbor could be.
+pub fn Census.mapped(self) -> List<Stem> {
+  // They're the register's, and the new trees that have a place, just as they were recorded.
+  claim every stem: Stem {
+    result.has(stem)
+      == (forest.register.has(stem) or any entry in @entries {
+        stem.is_new
+          and entry.tag == stem.tag
+          and entry.place == stem.at
+          and entry.diameter == stem.diameter
+          and entry.species == stem.species
+      })
+  }
+
+  claim plot.has_distinct_tags(result)
+
+  proof forest.tags_are_in_order()
+  forest.register + @new_stems()
+}
+
+pub fn Census.stem_with(self, tag: Tag) -> Stem? {
+  claim if result is some(stem) { stem.tag == tag and @mapped().has(stem) }
+  claim if result is none {
+    every stem in @mapped() { stem.tag != tag }
+  }
+
+  if forest.stem_with(tag) is some(stem) { return stem }
+  (try @entries.first_where(entry => entry.tag == tag)).stem()
+}
+
+// Whether this is a tag of the register, or a new tree's.
+pub fn Census.knows(self, tag: Tag) -> Bool {
+  forest.stem_with(tag) is not none or @entries.any(entry => entry.tag == tag)
+}
+
 // The trees whose records read this tag.
 pub fn Census.readers_of(self, tag: Tag) -> List<Tag> {
   claim every reader: Tag {
@@ -129,12 +171,12 @@ pub fn Census.candidates_for(self, trunk: Trunk, tolerances: Tolerances) -> List
   // Nor is a tree whose tag was read beside this trunk, with a tape to it or without.
   claim every offered in result { not trunk.has_read(offered.stem.tag) }
 
-  // What's offered is a stem of the register that fits all that was measured, within these
-  // tolerances, with a different stem for each neighbor.
+  // What's offered is a stem of the register, and never a new tree. It fits all that was measured,
+  // within these tolerances, with a different stem for each neighbor, new trees included.
   claim every offered in result {
     forest.register.has(offered.stem)
       and tolerances.fits_trunk(offered.stem, trunk)
-      and search.is_arrangement(offered.stem, offered.neighbors, forest.register, trunk, tolerances)
+      and search.is_arrangement(offered.stem, offered.neighbors, @mapped(), trunk, tolerances)
   }
 
   // Every missing stem that fits is offered, and only once.
@@ -142,7 +184,7 @@ pub fn Census.candidates_for(self, trunk: Trunk, tolerances: Tolerances) -> List
     every matched: List<Stem> {
       if not @has_found(stem.tag)
           and tolerances.fits_trunk(stem, trunk)
-          and search.is_arrangement(stem, matched, forest.register, trunk, tolerances) {
+          and search.is_arrangement(stem, matched, @mapped(), trunk, tolerances) {
         any offered in result { offered.stem == stem }
       }
     }
@@ -152,8 +194,7 @@ pub fn Census.candidates_for(self, trunk: Trunk, tolerances: Tolerances) -> List
     every j in 0..i { result[j].stem.tag != result[i].stem.tag }
   }
 
-  proof forest.tags_are_in_order()
-  search.search(forest.register, @found(), trunk, tolerances)
+  search.search(@mapped(), @found(), trunk, tolerances)
 }
 
 pub fn Census.advice_for(
@@ -162,15 +203,14 @@ pub fn Census.advice_for(
   tolerances: Tolerances,
   skipped: [Target],
 ) -> Advice? {
-  claim if result?.target is some(:tagged(tag)) { @has_found(tag) }
+  claim if result?.target is some(:tagged(tag)) { @has_found(tag) and @stem_with(tag) is not none }
   claim if result is some(given) and given.is_decisive {
-    given.target is :tagged(tag) and every marked in forest.register {
+    given.target is :tagged(tag) and every marked in @mapped() {
       if marked.tag == tag { advice.separates(marked, candidates, tolerances) }
     }
   }
 
-  proof forest.tags_are_in_order()
-  advice.advise(forest.register, @found(), candidates, tolerances, skipped)
+  advice.advise(@mapped(), @found(), candidates, tolerances, skipped)
 }
 
 // "Whatever the tape reads, at most one candidate will be left." `later` is the trunk once that
@@ -202,7 +242,7 @@ pub proof fn Census.keeps_its_promise(
     prove search.is_arrangement(
       left.stem,
       left.neighbors.without(line),
-      forest.register,
+      @mapped(),
       trunk,
       tolerances,
     )
@@ -211,9 +251,8 @@ pub proof fn Census.keeps_its_promise(
 
   // Two that were left would both fit the one tape, to the one stem that has that tag.
   if after.size > 1 and later.neighbors[line].identity is :tagged(tag) {
-    forest.tags_are_in_order()
     marked = after[0].neighbors[line]
-    prove marked.tag == tag, forest.register.has(marked), after[1].neighbors[line] == marked
+    prove marked.tag == tag, @mapped().has(marked), after[1].neighbors[line] == marked
     prove tolerances.fits_tape(after[0].stem.at, marked.at, later.neighbors[line].distance)
     prove tolerances.fits_tape(after[1].stem.at, marked.at, later.neighbors[line].distance)
     prove not advice.separates(marked, before, tolerances)
@@ -224,22 +263,21 @@ pub fn Census.doubts_about(self, trunk: Trunk, tolerances: Tolerances) -> List<D
   // An entry is worth checking just when a stem that's still missing would fit without it, and a
   // found tree just when one fits the sheet as it stands.
   claim every doubt: Doubt {
-    result.has(doubt)
-      == doubts.is_worth_checking(doubt, forest.register, @found(), trunk, tolerances)
+    result.has(doubt) == doubts.is_worth_checking(doubt, @mapped(), @found(), trunk, tolerances)
   }
 
-  // A trunk that fits any stem of the register is never passed as new with nothing to check,
-  // whatever has been recorded.
-  claim every stem in forest.register {
+  // A trunk that fits any stem of the register, or a placed new tree, is never passed as new with
+  // nothing to check, whatever has been recorded.
+  claim every stem in @mapped() {
     every matched: List<Stem> {
       if tolerances.fits_trunk(stem, trunk)
-          and search.is_arrangement(stem, matched, forest.register, trunk, tolerances) {
+          and search.is_arrangement(stem, matched, @mapped(), trunk, tolerances) {
         not result.is_empty()
       }
     }
   }
 
-  doubts.doubts_about(forest.register, @found(), trunk, tolerances)
+  doubts.doubts_about(@mapped(), @found(), trunk, tolerances)
 }
 
 // Returns false if that tree was already found.
@@ -263,14 +301,15 @@ pub fn Census.record(edit self, entry: Entry) -> Bool {
 // It changes nothing if that record has already gone, even if its tag has been recorded afresh.
 pub fn Census.take_back(edit self, entry: Entry) {
   spec is_there = any record in old @entries { record.was_made_as(entry) }
-  spec comes_off = is_there and entry.finding == :retagged
+  spec comes_off = is_there and entry.finding is :retagged | :new_tree
   claim if is_there {
     @entries.size == old @entries.size - 1 and every kept in @entries { kept.tag != entry.tag }
   } else {
     identical(self, old self)
   }
 
-  // A stem whose retagging is taken back is missing again, whichever records read its tag.
+  // A stem whose retagging is taken back is missing again, whichever records read its tag, and a
+  // new tree is gone.
   claim if comes_off { @has_found(entry.tag) == forest.found_by_crew.has(entry.tag) }
 
   // Every other tree's record stays, with all its measurements, and loses just a tag that comes
@@ -285,7 +324,7 @@ pub fn Census.take_back(edit self, entry: Entry) {
 
   position = @entries.find_where(record => record.was_made_as(entry)) else return
   _ = @entries.remove(position)
-  if entry.finding == :retagged {
+  if entry.finding is :retagged | :new_tree {
     @entries = @entries.map(other => other.without_tag(entry.tag))
   }
 }

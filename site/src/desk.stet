@@ -57,7 +57,7 @@ pub live recorded: Entry? = match @visit.job.last_entry {
 }
 
 // Nothing is searched for once the trunk has been recorded.
-pub live reading = if @recorded is not none { none } else { @visit.job.entries.reading() }
+pub live reading = if @recorded is not none { none } else { @visit.job.entries.reading(@so_far) }
 
 pub live candidates: List<Candidate> = match @reading {
   some(reading) => @so_far.candidates_for(reading.trunk, @tolerances)
@@ -77,7 +77,7 @@ pub live subject = @round.map(number => woods.subject_of(number))
 pub live surroundings: List<Standing> = @subject?.surroundings(@found) else []
 
 pub live suggested_tree: Standing? = match @suggested {
-  some(suggested) => woods.find(suggested.target, @surroundings, @entries)
+  some(suggested) => woods.find(suggested.target, @surroundings, @entries, @so_far)
   none => none
 }
 
@@ -91,7 +91,7 @@ pub fn follow(target: Target) {
   if @subject is none {
     position = @visit.job.entries.line_for(target) else return
     Window.focus("distance-{position}")
-  } else if woods.find(target, @surroundings, @entries) is some(tree) {
+  } else if woods.find(target, @surroundings, @entries, @so_far) is some(tree) {
     tape(tree)
   } else {
     toasts.show("There's no such tree in sight, so here's another suggestion.")
@@ -101,7 +101,7 @@ pub fn follow(target: Target) {
 
 pub fn tape(tree: Standing) {
   measured = @subject?.tape_to(tree) else return
-  if @recorded is not none or @entries.line_of(tree.today.tag) is not none { return }
+  if @recorded is not none or @entries.line_of(tree.today.tag, @so_far) is not none { return }
   if not @visit.job.entries.write_down(measured) { toasts.show("The sheet is full.") }
 }
 
@@ -183,7 +183,7 @@ pub view Modes() {
 // This view is here because only a var's own file can tie fields to it.
 pub view FieldSheet() {
   <fieldset class="sheet panel" aria-label="Field sheet" disabled={@recorded is not none}>
-    <SheetForm entries={edit @visit.job.entries}/>
+    <SheetForm entries={edit @visit.job.entries} so_far={@so_far}/>
     <TolerancesForm tolerances={edit @visit.tolerances}/>
   </fieldset>
 }

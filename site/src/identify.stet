@@ -57,6 +57,7 @@ view Practice() {
     subject={subject}
     trees={desk.surroundings}
     entries={desk.entries}
+    so_far={desk.so_far}
     next={desk.suggested_tree}
     new_tag={desk.recorded?.tag}
     on.tape={desk.tape(value)}
@@ -101,6 +102,7 @@ view NextStep() {
   if desk.suggested is some(suggested) and desk.entries.has_room_for(suggested.target) {
     <AdviceCard
       suggested={suggested}
+      so_far={desk.so_far}
       candidate_count={desk.candidates.size}
       on.follow={desk.follow(suggested.target)}
       on.skip={desk.skip(suggested.target)}

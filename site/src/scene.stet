@@ -1,5 +1,6 @@
 // A picture of the practice trunk among its neighbors, any of which can be taped.
 import ./camera { Camera, Spot, middle, trunk_width }
+import ./census { Census }
 import ./plot { Tag }
 import ./sheet { Line, Sheet }
 import ./species { Species }
@@ -13,6 +14,7 @@ pub view Scene(
   subject: Subject,
   trees: [Standing],
   entries: Sheet,
+  so_far: Census,
   next: Standing?,
   new_tag: Tag?,
   on.tape: Standing,
@@ -55,7 +57,7 @@ pub view Scene(
       }
       <scenery.Canopy/>
       for tree in @far_to_near key tree.today.tag {
-        if entries.line_of(tree.today.tag) is some(line) {
+        if entries.line_of(tree.today.tag, so_far) is some(line) {
           <Tape spot={@eye.spot(tree.today.at)} line={line}/>
         }
       }

@@ -3,8 +3,8 @@
 // as read.
 import json { Json }
 import ./advice { Target }
+import ./census { Census }
 import ./fit { Distance, Identity, Neighbor, Trunk }
-import ./forest
 import ./plot { Diameter, Tag }
 import ./species { Species }
 
@@ -41,6 +41,7 @@ pub table Problem | message: Str {
   bad_distance    | "The distance has to be from 0.01 to 30 m, to the centimeter."
   bad_diameter    | "The diameter has to be from 0.1 to 300 cm, to the millimeter."
   unknown_tag     | "The register has no such tag."
+  no_place        | "That new tree has no place yet."
   repeated_tag    | "Another neighbor already has that tag."
 }
 
@@ -66,11 +67,9 @@ pub fn Sheet.line_for(edit self, target: Target) -> Size? {
   claim every tag: Tag { @has_read(tag) == old @has_read(tag) }
 
   // Any distance that can be read will count there, since no line above has the tag.
-  claim if target is :tagged(tag)
-      and forest.stem_with(tag) is not none
-      and result is some(position) {
-    @lines[position].known_tag() == tag
-      and every above in 0..position { @lines[above].known_tag() != tag }
+  claim if target is :tagged(tag) and result is some(position) {
+    @lines[position].written_tag() == tag
+      and every above in 0..position { @lines[above].written_tag() != tag }
   }
 
   waiting = @waiting_for(target)
@@ -83,7 +82,7 @@ pub fn Sheet.has_room_for(self, target: Target) -> Bool {
 
 fn Sheet.waiting_for(self, target: Target) -> Size? {
   @lines.find_where(line => match target {
-    :tagged(tag) => line.known_tag() == tag
+    :tagged(tag) => line.written_tag() == tag
     :nearest(_) => line == Line { ..line_to(target), letter: line.letter }
   })
 }
@@ -98,7 +97,7 @@ fn line_to(target: Target) -> Line {
 // Puts a measurement in the line that its tree already has, or in an empty one, or in a new one.
 // Returns false if there's no room.
 pub fn Sheet.write_down(edit self, measured: Line) -> Bool {
-  tree = measured.practice_tree else measured.known_tag()
+  tree = measured.practice_tree else measured.written_tag()
   begun = @lines.find_where(line => tree is some(tag) and line.is_to(tag))
   empty = @lines.find_where(line => line == Line { letter: line.letter })
   position = (begun else empty) else return @add_line(measured) is not none
@@ -107,39 +106,39 @@ pub fn Sheet.write_down(edit self, measured: Line) -> Bool {
 }
 
 // The line whose tape to this tree counts, if there is one.
-pub fn Sheet.line_of(self, tree: Tag) -> Line? {
+pub fn Sheet.line_of(self, tree: Tag, so_far: Census) -> Line? {
   for position, line in @lines {
-    if line.is_to(tree) and @problem_at(position) is none { return line }
+    if line.is_to(tree) and @problem_at(position, so_far) is none { return line }
   }
 
   none
 }
 
-fn Line.is_to(self, tree: Tag) -> Bool { @practice_tree == tree or @known_tag() == tree }
+fn Line.is_to(self, tree: Tag) -> Bool { @practice_tree == tree or @written_tag() == tree }
 
-// The tags that count as read are the register's tags that are on any line, left out or not. One
-// that the page wrote counts only once it has a distance.
+// A tag has been read if it's on any line, left out or not. One that the page wrote counts only
+// once it has a distance.
 spec fn Sheet.has_read(self, tag: Tag) -> Bool {
   any line in @lines { line.has_read(tag) }
 }
 
 fn Line.has_read(self, tag: Tag) -> Bool {
-  @known_tag() == tag and not (@suggested_tag == tag and @distance.is_blank())
+  @written_tag() == tag and not (@suggested_tag == tag and @distance.is_blank())
 }
 
 // Of the first `count` lines, those with no problem are the neighbors, and the rest are left out.
-spec fn Sheet.is_read_as(self, made: Reading, count: Int) -> Bool {
-  sound = range_list(0, count).filter(position => @is_sound(position))
-  faulty = range_list(0, count).filter(position => not @is_sound(position))
+spec fn Sheet.is_read_as(self, made: Reading, count: Int, so_far: Census) -> Bool {
+  sound = range_list(0, count).filter(position => @is_sound(position, so_far))
+  faulty = range_list(0, count).filter(position => not @is_sound(position, so_far))
   made.letters == sound.map(position => @lines[position].letter)
     and made.left_out == faulty.map(position => @lines[position].letter)
     and made.trunk.neighbors.size == sound.size
     and every i in 0..sound.size { @lines[sound[i]].says(made.trunk.neighbors[i]) }
 }
 
-// The line has a distance, and either a tag of the register that no line above has, or no tag and
-// no mistake in its diameter.
-spec fn Sheet.is_sound(self, position: Int) -> Bool {
+// The line has a distance, and either a mapped stem's tag that no line above has, or no tag and no
+// mistake in its diameter.
+spec fn Sheet.is_sound(self, position: Int, so_far: Census) -> Bool {
   if not 0 <= position < @lines.size { return false }
   line = @lines[position]
   if line.distance.is_blank() or read_distance(line.distance) is none { return false }
@@ -147,14 +146,15 @@ spec fn Sheet.is_sound(self, position: Int) -> Bool {
     return line.diameter.is_blank() or read_diameter(line.diameter) is not none
   }
 
-  line.known_tag() is not none
-    and every above in 0..position { @lines[above].known_tag() != line.known_tag() }
+  line.written_tag() is some(tag)
+    and so_far.stem_with(tag) is not none
+    and every above in 0..position { @lines[above].written_tag() != tag }
 }
 
 // The neighbor has all that's written on the line, and nothing else.
 spec fn Line.says(self, neighbor: Neighbor) -> Bool {
   neighbor.distance == read_distance(@distance) and match neighbor.identity {
-    :tagged(tag) => @known_tag() == tag
+    :tagged(tag) => @written_tag() == tag
     :untagged(species, diameter) => @tag.is_blank()
       and species == @species
       and diameter == if @diameter.is_blank() { none } else { read_diameter(@diameter) }
@@ -162,7 +162,7 @@ spec fn Line.says(self, neighbor: Neighbor) -> Bool {
 }
 
 // There's nothing to search for until the trunk has a diameter.
-pub fn Sheet.reading(self) -> Reading? {
+pub fn Sheet.reading(self, so_far: Census) -> Reading? {
   claim (result is none) == (read_diameter(@diameter) is none)
   claim if result is some(made) {
     made.trunk.diameter == read_diameter(@diameter) and made.trunk.species == @species
@@ -176,11 +176,14 @@ pub fn Sheet.reading(self) -> Reading? {
   }
 
   // Each line is either one neighbor, under its own letter, or is named as left out.
-  claim if result is some(made) { @is_read_as(made, @lines.size) }
+  claim if result is some(made) { @is_read_as(made, @lines.size, so_far) }
 
-  // The trunk has every tag that was read on the sheet, and no other.
+  // The trunk has every tag that was read on the sheet and is the register's or a new tree's, and
+  // no other.
   claim if result is some(made) {
-    every tag: Tag { made.trunk.has_read(tag) == @has_read(tag) }
+    every tag: Tag {
+      made.trunk.has_read(tag) == (@has_read(tag) and so_far.knows(tag))
+    }
   }
 
   diameter = try read_diameter(@diameter)
@@ -188,15 +191,17 @@ pub fn Sheet.reading(self) -> Reading? {
   trunk = Trunk { diameter, species: @species, quadrat }
   var reading = Reading { trunk, letters: [], left_out: [] }
   for position, line in @lines {
-    invariant @is_read_as(reading, position)
+    invariant @is_read_as(reading, position, so_far)
     invariant every tag: Tag {
-      reading.trunk.has_read(tag) == any above in @lines[..position] { above.has_read(tag) }
+      reading.trunk.has_read(tag)
+        == (so_far.knows(tag) and any above in @lines[..position] { above.has_read(tag) })
     }
 
-    neighbor = @neighbor_at(position) catch _ {
+    neighbor = @neighbor_at(position, so_far) catch _ {
       reading.left_out.push(line.letter)
-      if line.known_tag() is some(tag)
+      if line.written_tag() is some(tag)
           and line.has_read(tag)
+          and so_far.knows(tag)
           and not reading.trunk.tagged_neighbors().has(tag) {
         reading.trunk.untaped_tags.push(tag)
       }
@@ -211,25 +216,24 @@ pub fn Sheet.reading(self) -> Reading? {
   reading
 }
 
-pub fn Sheet.problem_at(self, position: Size) -> Problem? {
+pub fn Sheet.problem_at(self, position: Size, so_far: Census) -> Problem? {
   require position < @lines.size
 
   // The form shows a problem beside just those lines that are left out.
-  claim (result is none) == @is_sound(position)
+  claim (result is none) == @is_sound(position, so_far)
 
-  _ = @neighbor_at(position) catch problem { return problem }
+  _ = @neighbor_at(position, so_far) catch problem { return problem }
   none
 }
 
-fn Sheet.neighbor_at(self, position: Size) -> Neighbor {
+fn Sheet.neighbor_at(self, position: Size, so_far: Census) -> Neighbor {
   require position < @lines.size
-  claim succeeds == @is_sound(position)
+  claim succeeds == @is_sound(position, so_far)
   claim if succeeds { @lines[position].says(result) }
 
   line = @lines[position]
-  identity = line.identity()
-  if identity is :tagged(tag)
-      and @lines[..position].any(above => above.tag.trim().to_int() == Int(tag)) {
+  identity = line.identity(so_far)
+  if identity is :tagged(tag) and @lines[..position].any(above => above.written_tag() == tag) {
     fail Problem.repeated_tag
   }
 
@@ -237,22 +241,24 @@ fn Sheet.neighbor_at(self, position: Size) -> Neighbor {
   Neighbor { distance: read_distance(line.distance) else fail Problem.bad_distance, identity }
 }
 
-fn Line.identity(self) -> Identity {
-  if not @tag.is_blank() { return :tagged(@known_tag() else fail Problem.unknown_tag) }
+fn Line.identity(self, so_far: Census) -> Identity {
+  if not @tag.is_blank() {
+    tag = @written_tag() else fail Problem.unknown_tag
+    if so_far.stem_with(tag) is not none { return :tagged(tag) }
+    fail if so_far.knows(tag) { Problem.no_place } else { Problem.unknown_tag }
+  }
+
   if @diameter.is_blank() { return :untagged(@species, none) }
   :untagged(@species, read_diameter(@diameter) else fail Problem.bad_diameter)
 }
 
-// The tag that's written on the line, if the register has it.
-fn Line.known_tag(self) -> Tag? {
+// The tag that's written on the line, whether or not a tree has it.
+fn Line.written_tag(self) -> Tag? {
   claim every tag: Tag {
-    (result == tag)
-      == (not @tag.is_blank()
-        and @tag.trim().to_int() == Int(tag)
-        and any stem in forest.register { stem.tag == tag })
+    (result == tag) == (not @tag.is_blank() and @tag.trim().to_int() == Int(tag))
   }
 
-  forest.stem_with(try @tag.trim().to_int())?.tag
+  Tag.of(try @tag.trim().to_int())
 }
 
 type Tenths = Decimal(1)

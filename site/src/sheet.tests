@@ -18,7 +18,7 @@ test "a sheet is read in millimeters and centimeters" {
     neighbors: [tagged(1_500, 325), untagged(400, species: :beech, diameter: 120)],
   }
 
-  expect sheet.reading() == Reading { trunk, letters: ["A", "C"], left_out: ["B"] }
+  expect sheet.reading(Census()) == Reading { trunk, letters: ["A", "C"], left_out: ["B"] }
 }
 
 test "a tag counts as read even if its line is left out, unless the register lacks it" {
@@ -31,29 +31,30 @@ test "a tag counts as read even if its line is left out, unless the register lac
     Line { letter: "F", distance: "4", tag: "150" },
   ]
   trunk = Trunk { diameter: 234, neighbors: [tagged(1_500, 300)], untaped_tags: [1_501, 1_502] }
-  expect Sheet { diameter: "23.4", lines }.reading()
+  expect Sheet { diameter: "23.4", lines }.reading(Census())
     == Reading { trunk, letters: ["A"], left_out: ["B", "C", "D", "E", "F"] }
 }
 
 test "a suggested tag counts as read once it has a distance, and one typed over it does at once" {
   var sheet = Sheet { diameter: "23.4" }
   expect sheet.line_for(:tagged(1_500)) == 0
-  expect sheet.reading()?.trunk == Trunk { diameter: 234 }
+  expect sheet.reading(Census())?.trunk == Trunk { diameter: 234 }
   sheet.lines[0].tag = "1501"
-  expect sheet.reading()?.trunk == Trunk { diameter: 234, untaped_tags: [1_501] }
+  expect sheet.reading(Census())?.trunk == Trunk { diameter: 234, untaped_tags: [1_501] }
   sheet.lines[0] = Line { ..sheet.lines[0], tag: "1500", distance: "325" }
-  expect sheet.reading()?.trunk == Trunk { diameter: 234, untaped_tags: [1_500] }
+  expect sheet.reading(Census())?.trunk == Trunk { diameter: 234, untaped_tags: [1_500] }
 }
 
 test "every quadrat can be chosen by its name" {
   for square in plot.quadrats {
-    expect Sheet { diameter: "20", quadrat: square.name() }.reading()?.trunk.quadrat == square
+    expect Sheet { diameter: "20", quadrat: square.name() }.reading(Census())?.trunk.quadrat
+      == square
   }
 }
 
 fn problem_with(distance: Str, tag: Str = "", diameter: Str = "") -> Problem? {
   first = Line { letter: "A", distance: "2", tag: "1500" }
-  Sheet { lines: [first, Line { letter: "B", distance, tag, diameter }] }.problem_at(1)
+  Sheet { lines: [first, Line { letter: "B", distance, tag, diameter }] }.problem_at(1, Census())
 }
 
 test "each mistake in a line is named" {
@@ -97,7 +98,7 @@ fn sheet_of(scribbles: [(Spelling, Taping, Species?)]) -> Sheet {
 }
 
 fn neighbors_on(sheet: Sheet) -> List<Neighbor> {
-  sheet.reading()?.trunk.neighbors else panic("the sheet has a diameter")
+  sheet.reading(Census())?.trunk.neighbors else panic("the sheet has a diameter")
 }
 
 test "a tape to a tag counts, whatever else is on the sheet" (
@@ -106,7 +107,7 @@ test "a tape to a tag counts, whatever else is on the sheet" (
   var sheet = sheet_of(scribbles)
   before = neighbors_on(sheet)
   is_taped = before.any(neighbor => neighbor.identity == :tagged(1_500))
-  expect (sheet.line_of(1_500) is not none) == is_taped
+  expect (sheet.line_of(1_500, Census()) is not none) == is_taped
   if is_taped { return }
 
   is_practice = each(false, true)
@@ -119,4 +120,18 @@ test "a tape to a tag counts, whatever else is on the sheet" (
 
   after = neighbors_on(sheet)
   expect after.has(tagged(1_500, 453)) and after.filter(it => it != tagged(1_500, 453)) == before
+}
+
+test "a new tree's tag is read, and its line counts once the tree has a place" {
+  var so_far = Census()
+  unplaced = census.Entry { tag: 5_001, finding: :new_tree, diameter: 55 }
+  placed = census.Entry { ..unplaced, tag: 5_002, place: plot.Point { x: 100, y: 100 } }
+  expect so_far.record(unplaced) and so_far.record(placed)
+
+  var sheet = Sheet { diameter: "23.4" }
+  for tag in ["5001", "5002", "5002", "5003"] { _ = sheet.add_line(Line { distance: "3", tag }) }
+  expect List.filled_by(4, position => sheet.problem_at(position, so_far))
+    == [some(:no_place), none, some(:repeated_tag), some(:unknown_tag)]
+  expect sheet.reading(so_far)?.trunk
+    == Trunk { diameter: 234, neighbors: [tagged(5_002, 300)], untaped_tags: [5_001] }
 }

@@ -1,11 +1,12 @@
 // The form in which a worker enters a trunk and its neighbors.
 import icons { Icon }
+import ./census { Census }
 import ./fit { Tolerances }
 import ./plot
 import ./sheet { Line, Problem, Sheet, read_diameter }
 import ./species { Species }
 
-pub view SheetForm(edit entries: Sheet) {
+pub view SheetForm(edit entries: Sheet, so_far: Census) {
   live is_diameter_bad =
     not @entries.diameter.is_blank() and read_diameter(@entries.diameter) is none
 
@@ -50,7 +51,7 @@ pub view SheetForm(edit entries: Sheet) {
       <NeighborFields
         line={edit @entries.lines[position]}
         position={position}
-        problem={@entries.problem_at(position)}
+        problem={@entries.problem_at(position, so_far)}
         on.remove={@entries.lines.retain(other => other.letter != line.letter)}
       />
     }

@@ -7,12 +7,12 @@ fn play(subject: Subject) -> List<Tag> {
   (found, usual) = (Census().found(), Tolerances {})
   var entries = subject.first_sheet(), skipped = List<Target>()
   loop {
-    reading = entries.reading() else panic("a practice sheet has a diameter")
+    reading = entries.reading(Census()) else panic("a practice sheet has a diameter")
     candidates = Census().candidates_for(reading.trunk, usual)
     left = candidates.map(candidate => candidate.stem.tag)
     if entries.is_full() or (left.size == 1 and entries.lines.size >= 2) { return left }
     suggested = advice.advise(forest.register, found, candidates, usual, skipped) else return left
-    match find(suggested.target, subject.surroundings(found), entries) {
+    match find(suggested.target, subject.surroundings(found), entries, Census()) {
       some(tree) => _ = entries.write_down(subject.tape_to(tree))
       none => skipped.push(suggested.target)
     }
