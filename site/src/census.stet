@@ -280,21 +280,27 @@ pub fn Census.doubts_about(self, trunk: Trunk, tolerances: Tolerances) -> List<D
   doubts.doubts_about(@mapped(), @found(), trunk, tolerances)
 }
 
-// Returns false if that tree was already found.
+// Returns false if that tree was already found. Another tab may have just taken back a new tree
+// whose tag the entry read, and then that tag is left out.
 pub fn Census.record(edit self, entry: Entry) -> Bool {
   claim result == not old @has_found(entry.tag)
-  claim if result { @entries == old @entries + [entry] } else { identical(self, old self) }
+  spec known = entry.tagged_neighbors.filter(tag => (old self).knows(tag))
+  claim if result {
+    @entries == old @entries + [Entry { ..entry, tagged_neighbors: known }]
+  } else {
+    identical(self, old self)
+  }
 
   // The tree and its tagged neighbors are now found, and no other tree's standing has changed.
   claim if result {
     every tag: Tag {
-      @has_found(tag)
-        == (old @has_found(tag) or tag == entry.tag or entry.tagged_neighbors.has(tag))
+      @has_found(tag) == (old @has_found(tag) or tag == entry.tag or known.has(tag))
     }
   }
 
   if @has_found(entry.tag) { return false }
-  @entries.push(entry)
+  tagged_neighbors = entry.tagged_neighbors.filter(tag => @knows(tag))
+  @entries.push(Entry { ..entry, tagged_neighbors })
   true
 }
 

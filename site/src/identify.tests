@@ -105,3 +105,19 @@ test "taking back a new tree takes its tag out of the other records, and frees i
   tab.click("Record as a new tree")
   expect tab.texts(css(".outcome .tag")) == ["5001"]
 }
+
+test "a tab that missed a new tree being taken back doesn't leave its tag as read" {
+  tab = open_after_sapling()
+  type_beech(tab)
+  tape_tagged(tab, "B", "3.72", "5001")
+  tab.store(:unsent, "census", `{"entries":[]}`, is_heard: false)
+  tab.click("Record as 2075")
+  tab.click("Next trunk")
+
+  // Or the next new tree would be refused, since its tag would count as found.
+  type_sapling(tab)
+  tab.click("Record as a new tree")
+  expect tab.texts(css(".outcome .tag")) == ["5001"]
+  tab.click("Register")
+  expect downloaded_rows(tab)[0].ends_with("3.72 m to 5001,2341,,")
+}
