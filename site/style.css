@@ -87,6 +87,7 @@ h2 { font-size: 1.15rem }
 .brook { fill: none; stroke: light-dark(#9cc9dc, #35637a); stroke-linejoin: round }
 .found-stems { fill: light-dark(#a9c795, #47653f) }
 .missing-stems, .bystander { fill: light-dark(#5c6f59, #9aab93) }
+.new-stems { fill: var(--new) }
 .marker { fill: var(--flag); stroke: var(--flag); stroke-opacity: 0.3; stroke-width: 8 }
 .stem-name { font-size: 11px; text-anchor: middle; fill: var(--muted-foreground) }
 .stem-name.marked { font-size: 12px; font-weight: 700; fill: var(--flag); stroke: var(--panel); stroke-width: 4; stroke-linejoin: round; paint-order: stroke }
@@ -105,6 +106,7 @@ h2 { font-size: 1.15rem }
 .legend .is-candidate::before { background: var(--flag) }
 .legend .is-missing::before { background: light-dark(#5c6f59, #9aab93) }
 .legend .is-found::before { background: light-dark(#a9c795, #47653f) }
+.legend .is-new::before { border-radius: 0; background: var(--new); rotate: 45deg; scale: 0.8 }
 .legend .is-burn::before { background: #9a6b3f44 }
 .legend .is-ring::before { border: 2px solid var(--tape) }
 

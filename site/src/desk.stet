@@ -49,6 +49,7 @@ pub live is_practicing = @round is not none
 // The census that's being worked in.
 pub live so_far: Census = if @is_practicing { @visit.practice } else { logbook.current }
 pub live found = @so_far.found()
+pub live mapped = @so_far.mapped()
 
 // An entry may have been taken back since, in the register or in another tab.
 pub live recorded: Entry? = match @visit.job.last_entry {

@@ -49,6 +49,7 @@ pub view Verdict(reading: Reading, candidates: [Candidate], on.record: Tag) {
 pub view CandidateList(
   reading: Reading,
   candidates: [Candidate],
+  mapped: [Stem],
   tape_error: Int,
   edit spotlight: Tag?,
   on.record: Tag,
@@ -66,7 +67,7 @@ pub view CandidateList(
           aria-pressed={@spotlight == tag}
           on.click={@spotlight = if @spotlight == tag { none } else { tag }}
         >
-          <Sketch candidate={candidate} reading={reading} tape_error={tape_error}/>
+          <Sketch candidate={candidate} mapped={mapped} reading={reading} tape_error={tape_error}/>
         </button>
         <Matches candidate={candidate} reading={reading}/>
         if candidates.size > 1 {

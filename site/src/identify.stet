@@ -23,6 +23,7 @@ pub view Identify() {
     <div class="pictures">
       <Practice/>
       <PlotMap
+        so_far={desk.so_far}
         found={desk.found}
         reading={desk.reading}
         candidates={desk.candidates}
@@ -36,6 +37,7 @@ pub view Identify() {
           <CandidateList
             reading={reading}
             candidates={desk.candidates}
+            mapped={desk.mapped}
             tape_error={desk.tolerances.tape}
             spotlight={edit @spotlight}
             on.record={desk.record(value, :retagged)}

@@ -1,6 +1,7 @@
 // The map of the plot, with the candidates and the tapes drawn on it.
 import extra/zoomable { Zoomable }
 import ./advice { Advice }
+import ./census { Census }
 import ./forest
 import ./frame { Frame, canvas_height, canvas_width }
 import ./plot { Point, Stem, Tag }
@@ -10,6 +11,7 @@ import ./sheet { Reading }
 // The map closes in on the candidates, or on the one in the `spotlight`. `place` is where the
 // trunk stands, if no candidate fits and the tapes say.
 pub view PlotMap(
+  so_far: Census,
   found: Set<Tag>,
   reading: Reading?,
   candidates: [Candidate],
@@ -23,9 +25,9 @@ pub view PlotMap(
   live chosen = candidates.first_where(candidate => candidate.stem.tag == @spotlight)
   live is_whole = @wants_whole_plot and @chosen is none
   live shown = match @chosen {
-    some(one) => close_frame([one], reading, suggested, place)
+    some(one) => close_frame([one], reading, suggested, place, so_far)
     none if @is_whole => frame.whole_plot
-    none => close_frame(candidates, reading, suggested, place)
+    none => close_frame(candidates, reading, suggested, place, so_far)
   }
 
   fn show_whole_plot(wanted: Bool) {
@@ -58,9 +60,9 @@ pub view PlotMap(
         aria-label="The plot, with {candidates.size.with_noun("candidate")} marked"
       >
         <Ground shown={@shown}/>
-        <Stems shown={@shown} found={found}/>
+        <Stems shown={@shown} so_far={so_far} found={found}/>
         if reading is some(measured) {
-          <TapeRings shown={@shown} reading={measured} tape_error={tape_error}/>
+          <TapeRings shown={@shown} so_far={so_far} reading={measured} tape_error={tape_error}/>
           for candidate in candidates key candidate.stem.tag {
             if candidates.size == 1 or candidate == @chosen {
               <Tapes shown={@shown} candidate={candidate} letters={measured.letters}/>
@@ -68,7 +70,7 @@ pub view PlotMap(
             <Marker shown={@shown} stem={candidate.stem}/>
           }
         }
-        if suggested?.target is some(:tagged(tag)) and forest.stem_with(tag) is some(next) {
+        if suggested?.target is some(:tagged(tag)) and so_far.stem_with(tag) is some(next) {
           <circle class="next-mark" cx={@shown.x(next.at.x)} cy={@shown.y(next.at.y)} r="9"/>
         }
         if place is some(at) { <PlaceMark x={@shown.x(at.x)} y={@shown.y(at.y)}/> }
@@ -85,10 +87,11 @@ fn close_frame(
   reading: Reading?,
   suggested: Advice?,
   place: Point?,
+  so_far: Census,
 ) -> Frame {
   trunk = reading?.trunk else return frame.whole_plot
   stems = if candidates.is_empty() {
-    trunk.tagged_neighbors().filter_map(tag => forest.stem_with(tag))
+    trunk.tagged_neighbors().filter_map(tag => so_far.stem_with(tag))
   } else {
     candidates.map(candidate => candidate.stem)
   }
@@ -108,6 +111,7 @@ view Legend() {
     <li class="is-candidate">"candidate"</li>
     <li class="is-missing">"not found yet"</li>
     <li class="is-found">"found in {plot.this_census}"</li>
+    <li class="is-new">"new tree"</li>
     <li class="is-burn">"old burn"</li>
     <li class="is-ring">"tape from a tag"</li>
     <li class="is-next">"measure next"</li>
@@ -134,24 +138,26 @@ view Ground(shown: Frame) {
   <polyline class="brook" points={brook.join(" ")} stroke-width={shown.length(130)}/>
 }
 
-// Thousands of stems are quicker to draw as two paths than as a circle each.
-view Stems(shown: Frame, found: Set<Tag>) {
+// Thousands of stems are quicker to draw as three paths than as a circle each.
+view Stems(shown: Frame, so_far: Census, found: Set<Tag>) {
   live stems = forest.register.filter(stem => shown.shows(stem.at))
+  live new_stems = so_far.new_stems().filter(stem => shown.shows(stem.at))
 
   <path class="found-stems" d={dots(@stems.filter(stem => found.has(stem.tag)), shown)}/>
   <path class="missing-stems" d={dots(@stems.filter(stem => not found.has(stem.tag)), shown)}/>
+  <path class="new-stems" d={diamonds(@new_stems, shown)}/>
   if shown.is_close() {
-    for stem in @stems {
+    for stem in @stems + @new_stems {
       <text class="stem-name" x={shown.x(stem.at.x)} y={name_y(stem, shown)}>"{stem.tag}"</text>
     }
   }
 }
 
 // A tagged neighbor's place is known, so the trunk has to be on a ring around it.
-view TapeRings(shown: Frame, reading: Reading, tape_error: Int) {
+view TapeRings(shown: Frame, so_far: Census, reading: Reading, tape_error: Int) {
   for i, neighbor in reading.trunk.neighbors key i {
     :tagged(tag) = neighbor.identity else continue
-    stem = forest.stem_with(tag) else continue
+    stem = so_far.stem_with(tag) else continue
     (x, y) = (shown.x(stem.at.x), shown.y(stem.at.y))
     <circle
       class="tape-ring"
@@ -225,3 +231,14 @@ fn dots(stems: [Stem], shown: Frame) -> Text {
 
   circles.join("")
 }
+
+fn diamonds(stems: [Stem], shown: Frame) -> Text {
+  least = if shown.is_close() { 7.0 } else { 4.0 }
+  marks = stems.map(
+    stem => diamond(shown.x(stem.at.x), shown.y(stem.at.y), max(radius(stem, shown), least))
+  )
+  marks.join("")
+}
+
+// A new tree's mark.
+pub fn diamond(x: F64, y: F64, r: F64) -> Text { "M{x} {y}m-{r} 0l{r} -{r} {r} {r} -{r} {r}z" }

@@ -90,3 +90,32 @@ test "the place that the tapes give is marked where it is" {
   // The map is 420 pixels to 14.75 m, and the place is 92 cm east and 69.5 cm north of its middle.
   expect tab.attribute(css(".place-mark"), "transform") == "translate(426.2 190.2)"
 }
+
+test "a placed new tree has its own mark on the map and the cards, until it's taken back" {
+  tab = worker.open_after_sapling()
+  expect tab.texts(css(".legend .is-new")) == ["new tree"]
+  expect dots_in(tab, ".map .new-stems") == 1
+  expect dots_in(tab, ".found-stems") == 1_190 and dots_in(tab, ".missing-stems") == 1_210
+
+  // The map is 420 pixels to 12.44 m, and 5001 is 2.24 m east and 2.32 m north of its middle.
+  worker.type_beech(tab)
+  expect (tab.attribute(css(".map .new-stems"), "d") else "").starts_with("M475.6 131.7m")
+  expect numbers(tab, ".next-mark", ["cx", "cy"]) == [475.6, 131.7]
+  expect tab.texts(css(".stem-name")).has("5001") and tab.count(css(".sketch .new-stems")) == 2
+  tape_tagged(tab, "B", "3.72", "5001")
+  expect tab.count(css(".map .tape-ring")) == 2 and tab.count(css(".map .tape-line")) == 2
+
+  worker.find_in_register(tab, "5001")
+  tab.click("Take back 5001")
+  tab.click("Take it back")
+  tab.click("Identify a trunk")
+  expect dots_in(tab, ".map .new-stems") == 0 and tab.count(css(".sketch .new-stems")) == 0
+  expect not tab.texts(css(".stem-name")).has("5001") and tab.count(css(".map .tape-ring")) == 1
+}
+
+test "a new tree with no place, or from the other census, isn't on the map" {
+  is_placed = each(true, false)
+  tab = worker.open_after_sapling(tapes: if is_placed { 3 } else { 2 })
+  if is_placed { tab.click("Practice") }
+  expect dots_in(tab, ".map .new-stems") == 0
+}

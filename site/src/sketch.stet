@@ -1,19 +1,18 @@
-// A candidate's surroundings as the register has them, to hold up against the trees themselves.
-import ./forest
-import ./plot { Point }
-import ./plot_map { LetterMark }
+// A candidate's surroundings as they are mapped, to hold up against the trees themselves.
+import ./plot { Point, Stem }
+import ./plot_map { LetterMark, diamond }
 import ./search { Candidate }
 import ./sheet { Reading }
 
 const radius = 96.0
 
 // Each tape is a ring round the candidate, and the stem that it was matched to lies on that ring.
-pub view Sketch(candidate: Candidate, reading: Reading, tape_error: Int) {
+pub view Sketch(candidate: Candidate, mapped: [Stem], reading: Reading, tape_error: Int) {
   center = candidate.stem
   longest = reading.trunk.neighbors.map(neighbor => Int(neighbor.distance)).max() else 0
   reach = max(longest * 11 / 10 + tape_error, 600)
   scale = radius / F64(reach)
-  nearby = forest.register.filter(stem => 0 < stem.at.squared_distance(center.at) <= reach * reach)
+  nearby = mapped.filter(stem => 0 < stem.at.squared_distance(center.at) <= reach * reach)
 
   <svg class="sketch" viewBox="-120 -102 240 204" aria-hidden="true">
     <circle class="quadrat" r={radius}/>
@@ -30,7 +29,12 @@ pub view Sketch(candidate: Candidate, reading: Reading, tape_error: Int) {
     }
     for stem in nearby {
       (x, y) = offset(center.at, stem.at, scale)
-      <circle class="bystander" cx={x} cy={y} r={0.28 * F64(stem.diameter).sqrt()}/>
+      r = 0.28 * F64(stem.diameter).sqrt()
+      if stem.is_new {
+        <path class="new-stems" d={diamond(x, y, max(r, 4.5))}/>
+      } else {
+        <circle class="bystander" cx={x} cy={y} r={r}/>
+      }
     }
     for i, stem in candidate.neighbors key i {
       (x, y) = offset(center.at, stem.at, scale)
