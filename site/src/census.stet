@@ -75,7 +75,7 @@ pub fn Entry.was_made_as(self, earlier: Entry) -> Bool {
 }
 
 // A new tree that has been placed is a stem on the map.
-fn Entry.stem(self) -> Stem? {
+pub fn Entry.stem(self) -> Stem? {
   Stem { tag: @tag, species: @species, diameter: try @diameter, at: try @place, is_new: true }
 }
 

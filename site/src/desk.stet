@@ -75,7 +75,8 @@ pub live suggested = @so_far.advice_for(@candidates, @tolerances, @skipped)
 
 live round = @visit.job.round
 pub live subject = @round.map(number => woods.subject_of(number))
-pub live surroundings: List<Standing> = @subject?.surroundings(@found) else []
+live new_trees = @round.map(number => woods.new_trees_beside(number, @visit.practice)) else []
+pub live surroundings: List<Standing> = @subject?.surroundings(@found, @new_trees) else []
 
 pub live suggested_tree: Standing? = match @suggested {
   some(suggested) => woods.find(suggested.target, @surroundings, @entries, @so_far)

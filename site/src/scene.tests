@@ -149,3 +149,36 @@ test "a trunk whose tag was given to another in practice isn't set" {
   tab.click("Next trunk")
   expect tab.value("Diameter (cm)") != second.first_sheet().diameter
 }
+
+test "a new tree that practice placed stands in its woods, and can be taped" {
+  entry = `{"tag":5001,"finding":"new_tree","diameter":55,"species":"beech","practice_round":3,`
+    + `"place":{"x":10050,"y":7150}}`
+  tab = open_tab("/")
+  job = `"job":{"entries":{"diameter":"29.8","species":"beech"},"round":0}`
+  tab.store(:tab, "visit", "\{{job},\"practice\":\{\"entries\":[{entry}]}}")
+  tab.reload()
+  tab.press_in("Tape red maple 2341", "enter")
+  expect tab.texts(css(".tree.next .plate")) == ["5001"]
+  tab.click("Measure it")
+  expect tab.value("Tag of B") == "5001" and verdict(tab) == "Only 2075 fits"
+  expect tab.texts(css(".run-tape")).sorted() == ["A", "B"]
+}
+
+test "practice places a new tree in its own census, and doesn't stand it beside itself" {
+  tab = open_tab("/")
+  worker.type_sapling(tab)
+  tab.click("Record as a new tree")
+  tab.reload()
+  expect worker.whereabouts(tab) == worker.sapling_stands
+  expect tab.texts(css(".subject .plate")) == ["5001"] and not tab.is_visible("Tape beech 5001")
+  tab.click("Next trunk")
+  worker.type_beech(tab)
+  expect tab.texts(css(".advice h2")) == ["The tree tagged 5001"]
+
+  tab.click("My own trunk")
+  worker.type_beech(tab)
+  worker.tape_tagged(tab, "B", "3.72", "5001")
+  expect tab.texts(css(".problem")) == ["The register has no such tag."]
+  tab.click("Register")
+  expect worker.totals(tab) == ["2,400", "1,190", "1,210", "0", "0"]
+}

@@ -64,7 +64,7 @@ fn is_in_census(round: Int, so_far: Census) -> Bool {
 // Returns the first round, from this one on, whose trunk is still untagged and has trees to tape.
 pub fn playable_round(from: Int, so_far: Census) -> Int {
   var round = from
-  while is_in_census(round, so_far) or subject_of(round).surroundings(Set()).size < 12 {
+  while is_in_census(round, so_far) or subject_of(round).surroundings(Set(), []).size < 12 {
     round += 1
   }
 
@@ -80,14 +80,28 @@ fn as_it_stands(stem: Stem) -> Stem {
   Stem { ..stem, diameter, at: Point { x, y } }
 }
 
+// The new trees that other rounds placed. One whose species wasn't sure has its round's.
+pub fn new_trees_beside(round: Int, so_far: Census) -> List<Stem> {
+  so_far.entries.filter_map(entry => {
+    (stem, tagged_in) = (try entry.stem(), try entry.practice_round)
+    if tagged_in == round { return none }
+    Stem { ..stem, species: stem.species else subject_of(tagged_in).species }
+  })
+}
+
 // The trees in sight, starting with the nearest.
-pub fn Subject.surroundings(self, found: Set<Tag>) -> List<Standing> {
+pub fn Subject.surroundings(self, found: Set<Tag>, new_trees: [Stem]) -> List<Standing> {
   var standing = List<Standing>()
   for tree in forest.trees {
     if tree.stem.at.squared_distance(@at) > sight * sight { continue }
     if tree.fate == :fell or tree.stem.tag == @tag { continue }
     wears_tag = tree.fate == :kept_tag or found.has(tree.stem.tag)
     standing.push(Standing { today: as_it_stands(tree.stem), wears_tag })
+  }
+
+  for stem in new_trees {
+    if stem.at.squared_distance(@at) > sight * sight { continue }
+    standing.push(Standing { today: as_it_stands(stem), wears_tag: true })
   }
 
   standing.sorted_by(tree => tree.today.at.squared_distance(@at))

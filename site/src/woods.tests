@@ -3,16 +3,21 @@ import ./fit { Tolerances }
 
 // Follows the page's advice until it's down to one candidate with two tapes, or to none. Returns
 // the tags that are left.
-fn play(subject: Subject) -> List<Tag> {
-  (found, usual) = (Census().found(), Tolerances {})
+fn play(round: Int, so_far: Census) -> List<Tag> {
+  (subject, found, usual) = (subject_of(round), so_far.found(), Tolerances {})
   var entries = subject.first_sheet(), skipped = List<Target>()
   loop {
-    reading = entries.reading(Census()) else panic("a practice sheet has a diameter")
-    candidates = Census().candidates_for(reading.trunk, usual)
+    reading = entries.reading(so_far) else panic("a practice sheet has a diameter")
+    candidates = so_far.candidates_for(reading.trunk, usual)
     left = candidates.map(candidate => candidate.stem.tag)
     if entries.is_full() or (left.size == 1 and entries.lines.size >= 2) { return left }
-    suggested = advice.advise(forest.register, found, candidates, usual, skipped) else return left
-    match find(suggested.target, subject.surroundings(found), entries, Census()) {
+    suggested = so_far.advice_for(candidates, usual, skipped) else return left
+    match find(
+      suggested.target,
+      subject.surroundings(found, new_trees_beside(round, so_far)),
+      entries,
+      so_far,
+    ) {
       some(tree) => _ = entries.write_down(subject.tape_to(tree))
       none => skipped.push(suggested.target)
     }
@@ -25,7 +30,7 @@ test "following the advice leads to the right tree, or to none for a new one" {
   for _ in 0..150 {
     subject = subject_of(round)
     expected: List<Tag> = if subject.tag is some(tag) { [tag] } else { [] }
-    expect (round, play(subject)) == (round, expected)
+    expect (round, play(round, Census())) == (round, expected)
     round = playable_round(round + 1, Census())
   }
 }
@@ -35,4 +40,23 @@ test "a trunk that has its tag back isn't set again" {
   var so_far = Census()
   expect so_far.record(census.Entry { tag: 2_075, finding: :tag_read })
   expect playable_round(0, so_far) > 0
+}
+
+test "the advice still leads to the right tree with new trees placed around it" {
+  set_time_limit(120s)
+  var round = 0
+  for _ in 0..40 {
+    subject = subject_of(round)
+    var so_far = Census()
+    for i, (east, north) in [(90, 0), (-40, 110), (-150, -150)] {
+      place = Point { x: (subject.at.x + east).abs(), y: (subject.at.y + north).abs() }
+      species = if i == 0 { none } else { subject.species }
+      entry = census.Entry { tag: 5_001 + i, finding: :new_tree, diameter: 55, species, place }
+      expect so_far.record(census.Entry { ..entry, practice_round: 1_000 + i })
+    }
+
+    expected: List<Tag> = if subject.tag is some(tag) { [tag] } else { [] }
+    expect (round, play(round, so_far)) == (round, expected)
+    round = playable_round(round + 1, Census())
+  }
 }
