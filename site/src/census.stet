@@ -32,6 +32,9 @@ pub data Entry {
   practice_round: Size? = none,
   // Where a new tree stands, once its tapes have placed it.
   place: Point? = none,
+  // If it has been placed by fresh tapes, the ones that it was recorded with. They only serve to
+  // tell it from a later record of the same tag.
+  first_tapes: Text? = none,
 } where place is none or (finding == :new_tree and tag >= first_new_tag and diameter is not none)
 
 pub fn Entry.for_trunk(trunk: Trunk, tag: Tag, finding: Finding, tolerances: Tolerances) -> Entry {
@@ -52,7 +55,7 @@ pub fn Entry.for_trunk(trunk: Trunk, tag: Tag, finding: Finding, tolerances: Tol
     diameter: trunk.diameter,
     species: trunk.species,
     quadrat: trunk.quadrat?.name() else "",
-    tapes: trunk.neighbors.map(words.tape).join("; "),
+    tapes: tapes_of(trunk),
     tagged_neighbors: trunk.tagged_neighbors(),
     place: if finding == :new_tree {
       placing.locate(trunk.neighbors, tolerances).place()
@@ -62,16 +65,37 @@ pub fn Entry.for_trunk(trunk: Trunk, tag: Tag, finding: Finding, tolerances: Tol
   }
 }
 
+fn tapes_of(trunk: Trunk) -> Text { trunk.neighbors.map(words.tape).join("; ") }
+
+fn Entry.tapes_when_made(self) -> Text { @first_tapes else @tapes }
+
 // Whether this is the record that was made as `earlier`, though tags that it read may have come
-// off.
+// off, and it may have been placed by fresh tapes.
 pub fn Entry.was_made_as(self, earlier: Entry) -> Bool {
   claim if self == earlier { result }
   claim if result {
-    @tag == earlier.tag and @diameter == earlier.diameter and @tapes == earlier.tapes
+    @tag == earlier.tag
+      and @diameter == earlier.diameter
+      and @tapes_when_made() == earlier.tapes_when_made()
+  }
+
+  if @first_tapes is some(first) {
+    return first == earlier.tapes_when_made() and @is_same_trunk(earlier)
   }
 
   self == Entry { ..earlier, tagged_neighbors: @tagged_neighbors }
     and @tagged_neighbors.all(tag => earlier.tagged_neighbors.has(tag))
+}
+
+// Whether the two agree in all that placing a tree leaves alone.
+fn Entry.is_same_trunk(self, other: Entry) -> Bool {
+  (@tag, @finding, @diameter, @species) == (other.tag, other.finding, other.diameter, other.species)
+    and @quadrat == other.quadrat
+    and @practice_round == other.practice_round
+}
+
+pub fn Entry.can_be_placed(self) -> Bool {
+  @finding == :new_tree and @tag >= first_new_tag and @diameter is not none
 }
 
 // A new tree that has been placed is a stem on the map.
@@ -301,6 +325,48 @@ pub fn Census.record(edit self, entry: Entry) -> Bool {
   if @has_found(entry.tag) { return false }
   tagged_neighbors = entry.tagged_neighbors.filter(tag => @knows(tag))
   @entries.push(Entry { ..entry, tagged_neighbors })
+  true
+}
+
+// Places a new tree by the fresh tapes that `taped` has. Returns false if they give no place, or if
+// that record has gone.
+pub fn Census.place(edit self, entry: Entry, taped: Trunk, tolerances: Tolerances) -> Bool {
+  spec place = placing.locate(taped.neighbors, tolerances).place()
+  claim result
+    == (place is not none
+      and any record in old @entries { record.was_made_as(entry) and record.can_be_placed() })
+  claim if not result { identical(self, old self) }
+
+  // No other record changes.
+  claim @entries.size == old @entries.size
+  claim every i, before in old @entries { before.tag == entry.tag or @entries[i] == before }
+
+  // That one's place and tapes are replaced, and the tags that were read are added to its own. The
+  // rest of it stays, and it's still the record that a sheet was recorded as.
+  claim every i, before in old @entries {
+    after = @entries[i]
+    if result and before.tag == entry.tag {
+      after.place == place
+        and after.tapes == tapes_of(taped)
+        and after.is_same_trunk(before)
+        and after.was_made_as(entry)
+        and every tag: Tag {
+          after.tagged_neighbors.has(tag)
+            == (before.tagged_neighbors.has(tag) or (taped.has_read(tag) and (old self).knows(tag)))
+        }
+    }
+  }
+
+  at = placing.locate(taped.neighbors, tolerances).place() else return false
+  position = @entries.find_where(record => record.was_made_as(entry) and record.can_be_placed())
+    else return false
+  tags_read = taped.tagged_neighbors().filter(tag => @knows(tag))
+  edit placed = @entries[position]
+  added = tags_read.filter(tag => not placed.tagged_neighbors.has(tag))
+  placed.tagged_neighbors.extend(added)
+  placed.first_tapes = placed.tapes_when_made()
+  placed.tapes = tapes_of(taped)
+  placed.place = at
   true
 }
 

@@ -1,3 +1,5 @@
+import ./samples { tagged }
+
 test "a tree can be recorded once, and again only after that's taken back" {
   var census = Census()
   entry = Entry { tag: 2_075, finding: :retagged }
@@ -40,4 +42,56 @@ test "only a new tree that was measured can be saved with a place" {
   for (right, wrong) in [("5001", "2075"), ("new_tree", "retagged"), (`"diameter":55,`, "")] {
     expect json.try_decode<Entry>(placed.replace(right, wrong)) is none
   }
+}
+
+const sapling_tapes: List<Neighbor> = [tagged(2_341, 252), tagged(2_077, 298), tagged(2_093, 398)]
+
+fn sapling_with(neighbors: List<Neighbor>) -> Trunk {
+  Trunk { diameter: 55, species: :beech, neighbors }
+}
+
+fn new_tree(trunk: Trunk) -> Entry { Entry.for_trunk(trunk, 5_001, :new_tree, Tolerances {}) }
+
+test "fresh tapes replace a record's place and tapes, and add to its tags read" {
+  var census = Census()
+  made = new_tree(Trunk { ..sapling_with([tagged(2_098, 100)]), untaped_tags: [2_077] })
+  expect census.record(made)
+  expect not census.place(made, sapling_with([tagged(2_341, 252)]), Tolerances {})
+  expect census.entries == [made]
+
+  fresh = Trunk { diameter: 999, neighbors: sapling_tapes, untaped_tags: [2_084, 5_002] }
+  expect census.place(made, fresh, Tolerances {})
+  expect census.entries == [
+    Entry {
+      ..made,
+      place: Point { x: 10_050, y: 7_150 },
+      tapes: "2.52 m to 2341; 2.98 m to 2077; 3.98 m to 2093",
+      first_tapes: "1.00 m to 2098",
+      tagged_neighbors: [2_098, 2_077, 2_341, 2_093, 2_084],
+    },
+  ]
+}
+
+test "a record is still known once it's been placed, and isn't taken for a later one of its tag" {
+  var census = Census()
+  (made, later) = (new_tree(sapling_with([])), new_tree(sapling_with([tagged(2_098, 100)])))
+  expect census.record(made)
+  for _ in 0..2 {
+    expect census.place(made, sapling_with(sapling_tapes), Tolerances {})
+  }
+
+  census.take_back(made)
+  expect census.entries.is_empty() and census.record(later)
+
+  expect not census.place(made, sapling_with(sapling_tapes), Tolerances {})
+  expect census.place(later, sapling_with(sapling_tapes), Tolerances {})
+  census.take_back(made)
+  expect census.entries.size == 1
+}
+
+test "a retagged stem can't be placed" {
+  var census = Census()
+  entry = Entry { tag: 2_075, finding: :retagged, diameter: 298 }
+  expect census.record(entry)
+  expect not census.place(entry, sapling_with(sapling_tapes), Tolerances {})
 }
