@@ -137,6 +137,8 @@ h2 { font-size: 1.15rem }
 /* The register */
 .register tr { --row-background: var(--panel) }
 .register { display: grid; grid-template-columns: minmax(0, 1fr); gap: 1rem; padding: 1rem }
+.register td button + button { margin-inline-start: 0.4rem }
+.place-form .sheet { padding: 0 }
 
 /* When the saved census can't be read */
 .unreadable { display: grid; gap: 0.75rem; max-width: 36rem; margin: 2rem auto; padding: 1.25rem }

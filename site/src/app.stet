@@ -7,6 +7,7 @@ import ./census { Census }
 import ./desk
 import ./identify { Identify }
 import ./logbook
+import ./place_form
 import ./register { Register }
 import ./search
 import ./unreadable { Unreadable }
@@ -27,9 +28,14 @@ claim before logbook.give_up_unreadable() { dialog.confirm returned true }
 claim before register.erase(entry) { entry.diameter is none or dialog.confirm returned true }
 claim never uses logbook.take_back except [register.erase, desk.undo]
 
-// Only these write to storage, and a test has the first two meet a census that can't be read.
+// Only "Place it" moves a saved place.
+claim never uses Census.place except [logbook.place]
+claim never uses logbook.place except [place_form.PlaceForm]
+
+// Only these write to storage, and a test has the first three meet a census that can't be read.
 claim never uses Storage.set except [
   logbook.record,
+  logbook.place,
   logbook.take_back,
   logbook.give_up_unreadable,
   desk.save_visit,
@@ -67,7 +73,7 @@ view Page() {
           :identify if desk.is_practicing or not logbook.is_unreadable => <Identify/>
           :identify => <desk.Modes/>
           :register if logbook.is_unreadable => {}
-          :register => <Register/>
+          :register => <Register tolerances={desk.tolerances}/>
         }
       </tabs.Panel>
     </main>

@@ -4,6 +4,7 @@ import json
 import storage
 import widgets/toasts
 import ./census { Census, Entry }
+import ./fit { Tolerances, Trunk }
 
 const key = "census"
 
@@ -22,6 +23,17 @@ pub fn record(entry: Entry) -> Answer {
   before = @saved.change(it => {
     earlier = copy it
     if it.record(entry) { some(earlier) } else { none }
+  })
+
+  keep_if_saved(before else return :refused)
+}
+
+// It's refused if that record has been taken back.
+pub fn place(entry: Entry, taped: Trunk, tolerances: Tolerances) -> Answer {
+  if not can_be_read() { return report_unreadable() }
+  before = @saved.change(it => {
+    earlier = copy it
+    if it.place(entry, taped, tolerances) { some(earlier) } else { none }
   })
 
   keep_if_saved(before else return :refused)

@@ -5,7 +5,7 @@ import ./forest
 import ./plot { Point }
 
 const grid = 10
-const least_tapes = 3
+pub const least_tapes = 3
 
 // A spot that's farther than this from the best is another place.
 const most_spread = 100

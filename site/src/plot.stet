@@ -26,7 +26,13 @@ pub Point is Json
 
 // A line of the register, as it was written at the last census. Or a new tree that has been placed,
 // as it was measured in this one. Only a new tree's species can be "not sure".
-pub data Stem { key tag: Tag, species: Species?, diameter: Diameter, at: Point, is_new: Bool = false }
+pub data Stem {
+  key tag: Tag,
+  species: Species?,
+  diameter: Diameter,
+  at: Point,
+  is_new: Bool = false,
+}
 
 // What it could have added to its recorded diameter by now, in millimeters, if it's thriving.
 pub fn Stem.most_growth(self) -> u8 {

@@ -7,8 +7,10 @@ import extra/data_table { DataTable, column }
 import widgets/dialog
 import widgets/toasts
 import ./census { Census, Entry }
+import ./fit { Tolerances }
 import ./forest
 import ./logbook
+import ./place_form { PlaceForm }
 import ./plot { Stem, Tag }
 import ./words
 
@@ -30,7 +32,9 @@ pub data Listing {
 
 pub Listing is fields.Fields
 
-pub view Register() {
+pub view Register(tolerances: Tolerances) {
+  var being_placed: Entry? = none
+
   live entries = logbook.current.entries
   live rows = listings(logbook.current)
   live columns = [
@@ -42,7 +46,7 @@ pub view Register() {
     column("before", "{plot.last_census} diameter (cm)", searchable: false),
     column("now", "{plot.this_census} diameter (cm)", searchable: false),
     column("status", "Status", filter: true),
-    data_table.actions_column("Change", width: 130),
+    data_table.actions_column("Change", width: 200),
   ]
   live table = data_table.table(@rows, row => row.tag, @columns)
 
@@ -55,7 +59,10 @@ pub view Register() {
     <DataTable table={@table} label="Stems">
       view cell(row, field) {
         if field == "actions" {
-          <Change tag={row.tag.to_int() else panic("a tag is a number")}/>
+          <Change
+            tag={row.tag.to_int() else panic("a tag is a number")}
+            on.place={@being_placed = value}
+          />
         } else {
           "{@table.cell_text(row, field)}"
         }
@@ -69,6 +76,9 @@ pub view Register() {
         </button>
       }
     </DataTable>
+    if @being_placed is some(entry) {
+      <PlaceForm entry={entry} tolerances={tolerances} on.close={@being_placed = none}/>
+    }
   </section>
 }
 
@@ -122,8 +132,13 @@ fn readers_of(entry: Entry) -> Text? {
   if readers.is_empty() { none } else { words.records_of(readers) }
 }
 
-view Change(tag: Tag) {
+view Change(tag: Tag, on.place: Entry) {
   if logbook.current.entries.first_where(entry => entry.tag == tag) is some(entry) {
+    if entry.can_be_placed() {
+      <button class="small" aria-label="Place it: {tag}" on.click={on.place(entry)}>
+        "Place it"
+      </button>
+    }
     <button class="small" aria-label="Take back {tag}" on.click={ask_to_take_back(entry)}>
       "Take back"
     </button>

@@ -3,10 +3,11 @@
 // as read.
 import json { Json }
 import ./advice { Target }
-import ./census { Census }
+import ./census { Census, Entry }
 import ./fit { Distance, Identity, Neighbor, Trunk }
 import ./plot { Diameter, Tag }
 import ./species { Species }
+import ./words
 
 const letters: List<Text> = ["A", "B", "C", "D", "E", "F", "G", "H"]
 
@@ -43,6 +44,8 @@ pub table Problem | message: Str {
   unknown_tag     | "The register has no such tag."
   no_place        | "That new tree has no place yet."
   repeated_tag    | "Another neighbor already has that tag."
+  no_tag          | "Enter the tag, and this tape will count."
+  own_tag         | "That's this tree's own tag."
 }
 
 pub fn Sheet.is_full(self) -> Bool { @lines.size >= letters.size }
@@ -224,6 +227,30 @@ pub fn Sheet.problem_at(self, position: Size, so_far: Census) -> Problem? {
 
   _ = @neighbor_at(position, so_far) catch problem { return problem }
   none
+}
+
+// A recorded tree is placed by tapes to other trees' tags, so any other line is left out.
+pub fn Sheet.placing_problem_at(self, position: Size, tree: Tag, so_far: Census) -> Problem? {
+  require position < @lines.size
+
+  @lines[position].problem_in_placing(tree) else @problem_at(position, so_far)
+}
+
+// The recorded tree, with this sheet's tapes and tags.
+pub fn Sheet.reading_to_place(self, entry: Entry, so_far: Census) -> Trunk? {
+  // It has only tapes to tags, and never reads its own.
+  claim if result is some(trunk) {
+    not trunk.has_read(entry.tag)
+      and every neighbor in trunk.neighbors { neighbor.identity is :tagged(_) }
+  }
+
+  lines = @lines.filter(line => line.problem_in_placing(entry.tag) is none)
+  Sheet { diameter: words.in_centimeters(try entry.diameter), lines }.reading(so_far)?.trunk
+}
+
+fn Line.problem_in_placing(self, tree: Tag) -> Problem? {
+  if @tag.is_blank() { return :no_tag }
+  if @written_tag() == tree { :own_tag } else { none }
 }
 
 fn Sheet.neighbor_at(self, position: Size, so_far: Census) -> Neighbor {

@@ -61,7 +61,13 @@ pub view SheetForm(edit entries: Sheet, so_far: Census) {
   </div>
 }
 
-view NeighborFields(edit line: Line, position: Int, problem: Problem?, on.remove) {
+pub view NeighborFields(
+  edit line: Line,
+  position: Int,
+  problem: Problem?,
+  needs_tag: Bool = false,
+  on.remove,
+) {
   <div class="neighbor" role="group" aria-label="Neighbor {@line.letter}">
     <span class="letter">{@line.letter}</span>
     <div class="fields">
@@ -79,13 +85,13 @@ view NeighborFields(edit line: Line, position: Int, problem: Problem?, on.remove
         "Tag"
         <input
           aria-label="Tag of {@line.letter}"
-          aria-invalid={problem is some(:unknown_tag | :repeated_tag)}
+          aria-invalid={problem is some(:unknown_tag | :repeated_tag | :own_tag)}
           inputmode="numeric"
-          placeholder="none"
+          placeholder={if needs_tag { "" } else { "none" }}
           value={edit @line.tag}
         />
       </label>
-      if @line.tag.is_blank() {
+      if @line.tag.is_blank() and not needs_tag {
         <label>
           "Diameter (cm)"
           <input
@@ -102,7 +108,7 @@ view NeighborFields(edit line: Line, position: Int, problem: Problem?, on.remove
         </label>
       }
       if problem is some(found) {
-        <p class="problem" class.danger={found != :no_distance}>{found.message}</p>
+        <p class="problem" class.danger={found is not :no_distance | :no_tag}>{found.message}</p>
       }
     </div>
     <button class="ghost icon small" aria-label="Remove {@line.letter}" on.click={on.remove()}>

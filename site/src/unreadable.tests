@@ -107,7 +107,7 @@ test "a tab that hasn't heard of the damage doesn't record over it" with test_ta
   expect tab.is_visible(notice) and tab.has_text(css(".toast"), "wasn't saved")
 }
 
-type Change = retag | new_tree | undo | mark_found | take_back
+type Change = retag | new_tree | undo | mark_found | take_back | place
 
 test "no change replaces a census that can't be read, whenever it was damaged" with test_tabs {
   set_time_limit(120s)
@@ -116,6 +116,11 @@ test "no change replaces a census that can't be read, whenever it was damaged" w
   if change is :undo | :take_back { tab.click("Record as 2075") }
   if change == :new_tree { tab.type("Diameter (cm)", "150") }
   if change is :mark_found | :take_back { find_in_register(tab, "2075") }
+  if change == :place {
+    tab.type("Diameter (cm)", "150")
+    tab.click("Record as a new tree")
+    worker.tape_afresh(tab, worker.sapling_tapes)
+  }
 
   damaged: Text =
     each("", `{"entries":[{"tag":2072,`, `{"entries":[{"tag":2072,"finding":"died"}]}`)
@@ -126,6 +131,7 @@ test "no change replaces a census that can't be read, whenever it was damaged" w
     :undo => "Undo"
     :mark_found => "Mark found: 2075"
     :take_back => "Take back 2075"
+    :place => "Save its place"
   })
 
   if change == :take_back { tab.click("Take it back") }

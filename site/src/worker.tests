@@ -37,11 +37,13 @@ pub fn type_trunk(tab: BrowserTab, diameter: Str, species: Str, tapes: [(Str, St
   for i, (distance, tag) in tapes { tape_tagged(tab, ["A", "B", "C"][i], distance, tag) }
 }
 
-// A new tree that stands 3.72 m from 2075 and 2.83 m from 2080. It takes all three tapes to place it.
+// A new tree that stands 3.72 m from 2075 and 2.83 m from 2080. It takes all three tapes to place
+// it.
 pub fn type_sapling(tab: BrowserTab, tapes: Size = 3) {
-  type_trunk(tab, "5.5", "beech", [("2.52", "2341"), ("2.98", "2077"), ("3.98", "2093")][..tapes])
+  type_trunk(tab, "5.5", "beech", sapling_tapes[..tapes])
 }
 
+pub const sapling_tapes: List<(Str, Str)> = [("2.52", "2341"), ("2.98", "2077"), ("3.98", "2093")]
 pub const sapling_stands = "It stands 100.50 m east and 71.50 m north, in F4."
 
 // Records the sapling as 5001, and goes on to a blank sheet.
@@ -70,6 +72,18 @@ pub fn find_in_register(tab: BrowserTab, tag: Str) {
   tab.click("Register")
   tab.type(css("input[type=search]"), tag)
   test_tabs.wait(1s)
+}
+
+// Opens "Place it" for 5001, and fills in its first lines.
+pub fn tape_afresh(tab: BrowserTab, tapes: [(Str, Str)]) {
+  find_in_register(tab, "5001")
+  tab.click("Place it: 5001")
+  for i, (distance, tag) in tapes {
+    letter = ["A", "B", "C", "D", "E", "F", "G", "H"][i]
+    if i >= 3 { tab.click("Add a neighbor") }
+    tab.type("Distance (m) to {letter}", distance)
+    tab.type("Tag of {letter}", tag)
+  }
 }
 
 pub fn verdict(tab: BrowserTab) -> Text { tab.texts(css(".verdict h2")).join("") }
