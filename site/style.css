@@ -89,8 +89,8 @@ h2 { font-size: 1.15rem }
 .missing-stems, .bystander { fill: light-dark(#5c6f59, #9aab93) }
 .new-stems { fill: var(--new) }
 .marker { fill: var(--flag); stroke: var(--flag); stroke-opacity: 0.3; stroke-width: 8 }
-.stem-name { font-size: 11px; text-anchor: middle; fill: var(--muted-foreground) }
-.stem-name.marked { font-size: 12px; font-weight: 700; fill: var(--flag); stroke: var(--panel); stroke-width: 4; stroke-linejoin: round; paint-order: stroke }
+.stem-name { text-anchor: middle; fill: var(--muted-foreground); stroke: var(--panel); stroke-opacity: 0.6; stroke-width: 3; stroke-linejoin: round; paint-order: stroke }
+.stem-name.marked { font-weight: 700; fill: var(--flag); stroke-opacity: 1; stroke-width: 4 }
 .tape-ring { fill: none; stroke: var(--tape); stroke-opacity: 0.3 }
 .tape-line { stroke: var(--tape-line); stroke-width: 1.5 }
 .letter-mark circle { fill: var(--tape); stroke: #6d5300 }
@@ -161,6 +161,5 @@ h2 { font-size: 1.15rem }
   .pictures { display: contents }
   .map, .shortlist { order: 1 }
   .map .marker { stroke-width: 16 }
-  .stem-name.marked { font-size: 19px; translate: 0 6px }
   .legend { padding-inline-end: 9.5rem }
 }

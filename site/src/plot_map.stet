@@ -7,6 +7,7 @@ import ./frame { Frame, canvas_height, canvas_width }
 import ./plot { Point, Stem, Tag }
 import ./search { Candidate }
 import ./sheet { Reading }
+import ./tag_labels { TagLabels }
 
 // The map closes in on the candidates, or on the one in the `spotlight`. `place` is where the
 // trunk stands, if no candidate fits and the tapes say.
@@ -74,6 +75,15 @@ pub view PlotMap(
           <circle class="next-mark" cx={@shown.x(next.at.x)} cy={@shown.y(next.at.y)} r="9"/>
         }
         if place is some(at) { <PlaceMark x={@shown.x(at.x)} y={@shown.y(at.y)}/> }
+        if @shown.is_close() {
+          <TagLabels
+            shown={@shown}
+            stems={so_far.mapped()}
+            wanted={wanted_tags(@chosen, candidates, reading, suggested)}
+            candidates={Set.of(candidates.map(candidate => candidate.stem.tag))}
+            place={place}
+          />
+        }
         <Scale shown={@shown}/>
       </svg>
     </Zoomable>
@@ -104,6 +114,26 @@ fn close_frame(
   var points = stems.map(stem => stem.at)
   if place is some(at) { points.push(at) }
   frame.around(points, tapes.max() else 0)
+}
+
+// The labels to keep longest are the candidates', starting with the one that's picked out, and then
+// those of the sheet's tags, the suggested tree, and the stems that tapes are drawn to.
+fn wanted_tags(
+  chosen: Candidate?,
+  candidates: [Candidate],
+  reading: Reading?,
+  suggested: Advice?,
+) -> List<Tag> {
+  var tags = candidates.map(candidate => candidate.stem.tag)
+  if chosen is some(one) { tags.insert(0, one.stem.tag) }
+  if reading is some(measured) { tags += measured.trunk.tagged_neighbors() }
+  if suggested is some(next) {
+    tags += next.forecasts.filter_map(it => it.sighting?.stem.tag)
+  }
+
+  taped_from = if candidates is [only] { some(only) } else { chosen }
+  if taped_from is some(one) { tags += one.neighbors.map(stem => stem.tag) }
+  tags
 }
 
 view Legend() {
@@ -146,11 +176,6 @@ view Stems(shown: Frame, so_far: Census, found: Set<Tag>) {
   <path class="found-stems" d={dots(@stems.filter(stem => found.has(stem.tag)), shown)}/>
   <path class="missing-stems" d={dots(@stems.filter(stem => not found.has(stem.tag)), shown)}/>
   <path class="new-stems" d={diamonds(@new_stems, shown)}/>
-  if shown.is_close() {
-    for stem in @stems + @new_stems {
-      <text class="stem-name" x={shown.x(stem.at.x)} y={name_y(stem, shown)}>"{stem.tag}"</text>
-    }
-  }
 }
 
 // A tagged neighbor's place is known, so the trunk has to be on a ring around it.
@@ -186,9 +211,6 @@ view Marker(shown: Frame, stem: Stem) {
   <circle class="marker" cx={x} cy={y} r={max(radius(stem, shown), 4.5)}>
     <title>"Candidate {stem.tag}"</title>
   </circle>
-  if shown.is_close() {
-    <text class="stem-name marked" x={x} y={name_y(stem, shown)}>"{stem.tag}"</text>
-  }
 }
 
 view PlaceMark(x: F64, y: F64) {
@@ -215,12 +237,8 @@ view Scale(shown: Frame) {
 }
 
 // Stems are drawn thicker than they are, or most wouldn't show.
-fn radius(stem: Stem, shown: Frame) -> F64 {
+pub fn radius(stem: Stem, shown: Frame) -> F64 {
   (0.62 * (F64(stem.diameter) * shown.scale).sqrt()).round_to(1)
-}
-
-fn name_y(stem: Stem, shown: Frame) -> F64 {
-  shown.y(stem.at.y) + max(radius(stem, shown), 7.0) + 11.0
 }
 
 fn dots(stems: [Stem], shown: Frame) -> Text {

@@ -119,3 +119,37 @@ test "a new tree with no place, or from the other census, isn't on the map" {
   if is_placed { tab.click("Practice") }
   expect dots_in(tab, ".map .new-stems") == 0
 }
+
+test "labels are at least 11 pixels, and never overlap or run off the map" {
+  set_time_limit(120s)
+  tab = worker.open_after_sapling()
+  worker.type_beech(tab)
+  tape_tagged(tab, "B", "", "2077")
+  for width in [390, 320, 768, 769, 1_216, 1_217, 1_400, 1_920] {
+    tab.resize(width, 800)
+    map = tab.bounding_box(css(".map svg[role=img]"))
+    size = numbers(tab, ".map g[font-size]", ["font-size"])[0]
+    expect (width, size * map.width / 800.0 >= 11.0) == (width, true)
+
+    boxes = tab.bounding_boxes(css(".stem-name"))
+    expect boxes.size >= 12
+    for i, box in boxes {
+      expect (width, boxes[..i].any(other => other.overlaps(box))) == (width, false)
+      expect map.x <= box.x and box.x + box.width <= map.x + map.width
+      expect map.y <= box.y and box.y + box.height <= map.y + map.height
+    }
+
+    // These are the candidates, the sheet's tags and the suggested tree.
+    expect tab.texts(css(".stem-name"))[..5] == ["2075", "2080", "2341", "2077", "5001"]
+  }
+}
+
+test "in a clump on a phone, the candidates keep their labels and other stems lose theirs" {
+  tab = open_with_beech()
+  tab.type("Quadrat", "E4")
+  on_desk = tab.count(css(".stem-name"))
+  tab.resize(390, 800)
+  names = tab.texts(css(".stem-name"))
+  expect names.size < on_desk and Set.of(names).size == names.size
+  expect tab.texts(css(".map .marked")).sorted() == ["2072", "2074", "2075", "2079", "2080"]
+}

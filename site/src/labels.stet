@@ -1,0 +1,84 @@
+// Which stems have their tags written on the map, and where. All sizes are in the canvas's units.
+import ./frame { canvas_height, canvas_width }
+import ./plot { Tag }
+
+// On the screen, a label's type is at least this many pixels.
+const least_pixels = 11
+
+// The scale is drawn over this much of the top of the canvas.
+const top_margin = 15
+
+pub data Area { left: Int, top: Int, right: Int, bottom: Int }
+
+pub fn Area.around(x: Int, y: Int, reach: Int) -> Area {
+  Area { left: x - reach, top: y - reach, right: x + reach, bottom: y + reach }
+}
+
+fn Area.overlaps(self, other: Area) -> Bool {
+  @left < other.right and other.left < @right and @top < other.bottom and other.top < @bottom
+}
+
+fn Area.is_on_canvas(self) -> Bool {
+  @left >= 0
+    and @top >= top_margin
+    and F64(@right) <= canvas_width
+    and F64(@bottom) <= canvas_height
+}
+
+// A stem that could be labeled, and the area that its mark takes. The worker is looking for one
+// that `is_wanted`.
+pub data Dot { tag: Tag, mark: Area, is_wanted: Bool = false }
+
+pub data Label { key tag: Tag, area: Area }
+
+// The size of type for a window of this width. The map gets what the columns in style.css leave it.
+pub fn type_size(window_width: Int) -> Int {
+  columns = if window_width > 1_216 { 2 } else if window_width > 768 { 1 } else { 0 }
+  map_width = (window_width - 50 - 360 * columns).clamp(200, 800)
+  (least_pixels * 800).ceil_div(map_width)
+}
+
+// Four digits are drawn to just this width, whatever the font.
+pub fn text_width(size: Int) -> Int { size * 23 / 10 }
+
+// Labels as many of the dots as there's room for, in their order. A label keeps off the wanted dots
+// and off `other_marks`, unless it's wanted itself and has nowhere else to go.
+pub fn lay_out(dots: [Dot], other_marks: [Area], size: Int) -> List<Label> {
+  // No two labels overlap.
+  claim every i in 0..result.size {
+    every j in 0..i {
+      (one, other) = (result[i].area, result[j].area)
+      one.right <= other.left
+        or other.right <= one.left
+        or one.bottom <= other.top
+        or other.bottom <= one.top
+    }
+  }
+
+  marks = dots.filter(dot => dot.is_wanted).map(dot => dot.mark) + other_marks
+  var labels = List<Label>()
+  for dot in dots {
+    free = areas_for(dot, size)
+      .filter(area => area.is_on_canvas() and labels.all(label => not label.area.overlaps(area)))
+    clear = free.first_where(area => marks.all(mark => not mark.overlaps(area)))
+    if (if clear is none and dot.is_wanted { free.first() } else { clear }) is some(area) {
+      labels.push(Label { tag: dot.tag, area })
+    }
+  }
+
+  labels
+}
+
+// A label goes below its dot. A wanted one may also go above it, or to either side.
+fn areas_for(dot: Dot, size: Int) -> List<Area> {
+  (width, height) = (text_width(size) + size / 2, size * 13 / 10)
+  Area { left, top, right, bottom } = dot.mark
+  (centered, level) = ((left + right - width) / 2, (top + bottom - height) / 2)
+  corners = [(centered, bottom), (centered, top - height), (right, level), (left - width, level)]
+  corners[..if dot.is_wanted { 4 } else { 1 }].map(((x, y)) => Area {
+    left: x,
+    top: y,
+    right: x + width,
+    bottom: y + height,
+  })
+}

@@ -1,0 +1,37 @@
+fn dot(tag: Tag, x: Int, y: Int, is_wanted: Bool = false) -> Dot {
+  Dot { tag, mark: Area.around(x, y, 5), is_wanted }
+}
+
+// At this size a label takes 56 by 26.
+fn corners(dots: [Dot]) -> List<(Int, Int, Int)> {
+  lay_out(dots, [], 20).map(label => (Int(label.tag), label.area.left, label.area.top))
+}
+
+test "a label goes below its dot, and a later one that would overlap it is dropped" {
+  expect corners([]).is_empty()
+  expect corners([dot(1, 100, 100), dot(2, 155, 100), dot(3, 156, 100)])
+    == [(1, 72, 105), (3, 128, 105)]
+}
+
+test "a wanted label moves rather than be dropped, cut off or hide another wanted dot" {
+  expect corners([dot(1, 100, 100, is_wanted: true), dot(2, 100, 120, is_wanted: true)])
+    == [(1, 72, 69), (2, 72, 125)]
+  expect corners([dot(1, 2, 200, is_wanted: true), dot(2, 2, 300)]) == [(1, 7, 187)]
+}
+
+test "a wanted label is drawn over a mark if it has to be, and another isn't" {
+  everywhere = [Area.around(100, 100, 99)]
+  expect lay_out([dot(1, 100, 100, is_wanted: true)], everywhere, 20).size == 1
+  expect lay_out([dot(1, 100, 100)], everywhere, 20).is_empty()
+}
+
+type Near = Int where 0 <= it <= 150
+
+test "the other dots never cost a wanted one its label" (
+  wanted: List<(Near, Near)>,
+  others: List<(Near, Near)>,
+) {
+  first = wanted.map(((x, y)) => dot(1, x, y, is_wanted: true))
+  all = lay_out(first + others.map(((x, y)) => dot(2, x, y)), [], 20)
+  expect all.filter(label => label.tag == 1) == lay_out(first, [], 20)
+}
