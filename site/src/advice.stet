@@ -78,6 +78,7 @@ pub fn advise(
     )
   )
 
+  prove if best is :tagged(_) { outlooks.size > 0 and outlooks[0].find(best) is not none }
   forecasts =
     outlooks.map(outlook => Forecast { candidate: outlook.candidate, sighting: outlook.find(best) })
   is_decisive = best is :tagged(_)
@@ -135,6 +136,7 @@ spec fn can_be_asked(target: Target, outlooks: [Outlook], found: Set<Tag>) -> Bo
 
 fn targets_for(outlooks: [Outlook], found: Set<Tag>) -> List<Target> {
   claim every target in result { can_be_asked(target, outlooks, found) }
+  claim if outlooks.is_empty() { result.is_empty() }
 
   var targets = Set<Target>()
   for outlook in outlooks {
