@@ -35,7 +35,13 @@ pub data Entry {
   // If it has been placed by fresh tapes, the ones that it was recorded with. They only serve to
   // tell it from a later record of the same tag.
   first_tapes: Text? = none,
-} where place is none or (finding == :new_tree and tag >= first_new_tag and diameter is not none)
+}
+  where place is none
+    or (place is some(at)
+      and at.y <= plot.height
+      and finding == :new_tree
+      and tag >= first_new_tag
+      and diameter is not none)
 
 pub fn Entry.for_trunk(trunk: Trunk, tag: Tag, finding: Finding, tolerances: Tolerances) -> Entry {
   require finding != :new_tree or tag >= first_new_tag
