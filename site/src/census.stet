@@ -139,8 +139,17 @@ pub fn Census.has_found(self, tag: Tag) -> Bool {
 pub fn Census.found(self) -> Set<Tag> {
   claim every tag: Tag { result.has(tag) == @has_found(tag) }
 
+  recorded = @entries.map(entry => entry.tag)
   neighbors = @entries.flat_map(entry => entry.tagged_neighbors)
-  Set.of(forest.found_by_crew + @entries.map(entry => entry.tag) + neighbors)
+  prove every tag: Tag {
+    recorded.has(tag) == any entry in @entries { entry.tag == tag }
+  }
+
+  prove every tag: Tag {
+    neighbors.has(tag) == any entry in @entries { entry.tagged_neighbors.has(tag) }
+  }
+
+  Set.of(forest.found_by_crew + recorded + neighbors)
 }
 
 pub fn Census.new_stems(self) -> List<Stem> { @entries.filter_map(entry => entry.stem()) }
