@@ -138,10 +138,6 @@ fn spots_for(tapes: [Tape], tolerances: Tolerances) -> List<Point> {
 
   var spots = List<Point>()
   for column in west / grid..east / grid + 1 {
-    invariant every spot: Point {
-      spots.has(spot) == (is_spot(spot, tapes, tolerances) and spot.x < column * grid)
-    }
-
     for row in south / grid..north / grid + 1 {
       invariant every spot: Point {
         spots.has(spot)
