@@ -58,15 +58,17 @@ Ties go west, then south. The page says the first that applies:
 
 ### Tags on the map
 
-A close view labels the stems with their tags. Labels are at least 11 pixels on a screen that's 390
+A close view labels the stems with their tags. Labels are at least 11 pixels on any screen from 320
 wide, and never overlap. Those that don't fit are dropped, and the candidates, the sheet's tags and
-the suggested tree are kept longest.
+the suggested tree are kept longest, in that order. Zooming in doesn't bring a dropped label back.
 
 ### Practice is kept apart
 
 - Practice has a census of its own, which starts from the crew's first sweep. Neither census affects
   the other's candidates, advice, map or new tags, and each places its own new trees. The tolerances
   are one setting for both.
+- A new tree that practice has placed stands in its woods, where it can be taped. One with no place
+  doesn't, and practice has no *Place it*, so to place it, Undo and tape again.
 - The register, its totals and the download show only the real census. A practice record says
   "Practice only: this isn't in your records."
 - The practice census lasts as long as its tab, reloads included, and a new tab starts afresh. A trunk
@@ -86,7 +88,8 @@ the suggested tree are kept longest.
 - Taking back *Mark found* changes no other record, since they read the tree's own tag. The tree stays
   found if any did, and the page says so and names those records.
 - Sheets aren't changed. If one still has a tag that has come off, clear that tag before you record
-  it, or the stem will count as found again.
+  it, or the stem will count as found again. A new tree's tag is "no such tag" until it's given out
+  again, and then means the tree that has it.
 - A stem that an earlier version left as "Tag read", after its retagging was taken back, can't be told
   from one that wears its own tag. To free it, take back the records that have it under `tags_read`
   in the download.
@@ -103,8 +106,8 @@ can still record one.
 
 | Entry | A recorded stem fits if |
 |-|-|
-| Diameter | it has grown by no more than its species can in five years (20 to 45 mm), and hasn't shrunk, give or take 5 mm |
-| Species | it's that species or its look-alike: the other maple, oak, birch or conifer |
+| Diameter | it has grown by no more than its species can in five years (20 to 45 mm, or none for a new tree), and hasn't shrunk, give or take 5 mm |
+| Species | it's that species or its look-alike: the other maple, oak, birch or conifer. A new tree that's "not sure" fits any |
 | Quadrat | it's in that 20 m square, or up to 2 m past its edges |
 | Distance | it's within 30 cm of the tape, from the middle of one trunk to the middle of the other |
 
@@ -117,8 +120,16 @@ These are **proved**, for every sheet, every census and every setting of the tol
 the advice and the entries to check are proved of the functions in `census.stet` that the page calls,
 and the compiler checks that it has no other way to search or to advise.
 
-- **Each observed neighbor is matched to a different recorded stem,** and never to the candidate
-  itself.
+- **A tree is placed only where every tape that counts fits, and never when a spot over 1 m from there
+  fits too.** The answer is the first of the four that applies, and a place is the best spot, ties
+  included (`placing.stet`). A record that's made from a sheet has that place if it's a new tree, and
+  otherwise has none.
+- **Placing a recorded tree changes only its place, its tapes and its tags read,** which it adds to,
+  and changes nothing if the tapes give no place. Recording or taking back another tree moves no
+  place, and the compiler checks that only *Place it* places a recorded tree.
+- **Each observed neighbor is matched to a different stem, new trees included,** and never to the
+  candidate itself. The stems are the register's and the placed new trees, as they were recorded.
+- **A new tree is never a candidate.**
 - **A tree that's already been found in a census is never among its candidates,** in practice as in
   the real one. That covers the crew's finds, each recorded tag, the tagged neighbors listed in each
   record, and each tag that was read on the sheet in hand, even on a line that's left out. A tag
@@ -128,20 +139,23 @@ and the compiler checks that it has no other way to search or to advise.
   fits.
 - **Each line of the sheet is either one neighbor, under its own letter, or is named as left out.**
   It's left out just when it has no distance or has a mistake (`sheet.stet`).
-- **A new record lists every tag of the register that was read on its sheet,** and no other. Recording
-  it makes those trees and its own found, and no others.
+- **A new record lists every tag that was read on its sheet and is the register's or a new tree's,**
+  and no other. Recording it makes those trees and its own found, and no others.
 - **"Whatever the tape reads, at most one candidate will be left" is true** whenever the advice says
-  so, if the census, the tolerances and the rest of the sheet stay as they are. A tag is only asked
-  for if its tree has been found, and the line that's got ready for it is the first with that tag, so
-  it isn't left out as a repeat.
+  so, of a new tree too, if the census, the tolerances and the rest of the sheet stay as they are. A
+  tag is only asked for if its tree has been found and has a place, and the line that's got ready for
+  it is the first with that tag, so it isn't left out as a repeat.
 - **"Check first" lists an entry just when a missing stem would fit without it.** The entries are the
   diameter, the species, the quadrat and each neighbor. It lists the tolerances just when one would
   fit wider ones, which are never narrower than the worker's own or the usual ones (`doubts.stet`).
 - **"Check first" begins with the found-tree line just when a found stem fits the sheet as it stands.**
-  So a trunk that fits any stem of the register always has a candidate or something to check.
+  So a trunk that fits any stem of the register, or a placed new tree, always has a candidate or
+  something to check.
 - **Taking back a retagging makes that stem missing again,** unless the crew found it, and such a stem
-  can't be retagged. Taking back any record leaves every other record, with its measurements, and
-  with all its tags read but the one that came off.
+  can't be retagged. Taking back a new tree takes its tag out of the census in the same way. Taking
+  back any record leaves every other record, with its measurements and its place, and with all its
+  tags read but the one that came off.
+- No two of the areas that are laid out for the map's labels overlap (`labels.stet`).
 - No tag is recorded twice, and a new tree never gets a tag that the register or a record has.
 - **No record that was made for a practice trunk is added to the real census** (`app.stet`).
 - The page carries on without unreadable records, or takes back a record with measurements in the
@@ -150,26 +164,29 @@ and the compiler checks that it has no other way to search or to advise.
 
 **Where the proofs stop.** They're about calls that return, so they don't rule out a panic.
 
-- The search and its claims share one definition of "fits", in `fit.stet`. Each limit in the table
+- The search, placing and their claims share one definition of "fits", in `fit.stet`. Each limit in the table
   above is proved there, and so is that a tag is never taken for another, and that an untagged
   neighbor is held to the same limits as the trunk. The species' growth and look-alikes, the usual
   tolerances, and that a stem has to meet all of the limits, are only tested.
+- Placing and its claims share the sum of squared misses, which is only tested.
 - Turning typed text into millimeters and centimeters is only tested.
 - That the page hands these functions the current sheet and tolerances, and the census that you're
   working in, and shows what they answer, is only tested. So is that a record made in practice is
   marked as one.
 - That the advice makes its promise when it could is only tested, on each side of the limit.
 
-One rule is **checked at run time:** a saved census that has a tag twice, or a number out of range,
-counts as unreadable.
+One rule is **checked at run time:** a saved census that has a tag twice, a number out of range, or a
+place for anything but a new tree, counts as unreadable.
 
 These are **only tested**:
 
 - **When no candidate fits, the page says so and raises the possibility of a new tree.**
 - **Nothing else in practice changes your real records, and nothing in them changes practice.** Each
   kind of change is made to one census, and what the other shows is compared before and after.
-- The register names the records that read a tag, and a record that loses a tag stays recorded on its
-  sheet, where it can still be undone.
+- The register names the records that read a tag. A record that loses a tag, or is placed, stays
+  recorded on its sheet, where it can still be undone. *Place it* leaves the sheet in hand alone.
+- That each label is drawn within its area and is large enough, which is measured in Chromium at eight
+  widths, and which labels are kept.
 - **A change to the real census counts only once it's saved.** If it can't be, the page says so, and
   the census and the sheet stay as they were.
 - **While the saved census can't be read, the page says so and offers no tree for your own trunk,**
@@ -179,15 +196,21 @@ These are **only tested**:
   following the suggestions ends at the right tree, or at none for a new one, and two tabs that
   practice in turn are each set the same trunks, once.
 - All that's drawn and written on the page, and the CSV. The search is also compared with one that
-  tries every arrangement.
+  tries every arrangement, and placing with one that tries every point.
 
 ## Choices where the brief was silent
 
 - A neighbor that's half entered or mistaken is left out of the search, and the page says so. If
-  its tag is in the register, that still counts as read.
+  its tag is the register's or a new tree's, that still counts as read.
 - A tree that's been found can still be a neighbor, even one that's entered without its tag.
 - Recording a trunk counts its tagged neighbors as found, since their tags were read.
 - New trees are tagged from 5001.
+- Whether a spot fits a tape, and whether it's over 1 m from the best, go by exact distances, as the
+  search does. Only the misses are rounded.
+- *Place it* leaves out a line with no tag, or with the tree's own. Its tapes are kept only once
+  they're saved, so Cancel or a reload drops them. Undo takes a record back even if it has been placed
+  since.
+- A new tree whose species is "not sure" can be forecast as the nearest of any species.
 - A sheet holds eight neighbors. A suggestion weighs the best 40 candidates, and trees within 7.5 m.
 - The wider tolerances under "Check first" are twice the worker's own, as far as the sliders go, and
   at least the usual ones.
@@ -211,7 +234,8 @@ It's all in `site/src`.
 
 | Part | Files |
 |-|-|
-| The rules | `species`, `plot`, `fit`, `pairing`, `search`, `advice`, `doubts`, `sheet`, `census` |
+| The rules | `species`, `plot`, `fit`, `pairing`, `search`, `advice`, `doubts`, `placing`, `sheet`, `census` |
+| The map's layout | `frame`, `labels` |
 | Lemmas | `proofs/advice` |
 | The made-up world | `forest` is the register, and `woods` is how it stands today |
 | State | `desk` has the sheets and the practice census, and `logbook` has the real one |
