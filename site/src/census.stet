@@ -186,6 +186,11 @@ pub fn Census.stem_with(self, tag: Tag) -> Stem? {
 
 // Whether this is a tag of the register, or a new tree's.
 pub fn Census.knows(self, tag: Tag) -> Bool {
+  // The sheet's claims call this, so it says for itself which tags those are.
+  claim result
+    == (any stem in forest.register { stem.tag == tag }
+      or any entry in @entries { entry.tag == tag })
+
   forest.stem_with(tag) is not none or @entries.any(entry => entry.tag == tag)
 }
 
