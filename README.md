@@ -164,10 +164,10 @@ and the compiler checks that it has no other way to search or to advise.
 
 **Where the proofs stop.** They're about calls that return, so they don't rule out a panic.
 
-- The search, placing and their claims share one definition of "fits", in `fit.stet`. Each limit in the table
-  above is proved there, and so is that a tag is never taken for another, and that an untagged
-  neighbor is held to the same limits as the trunk. The species' growth and look-alikes, the usual
-  tolerances, and that a stem has to meet all of the limits, are only tested.
+- The search, placing and their claims share one definition of "fits", in `fit.stet`. Each limit in
+  the table above is proved there, and so is that a tag is never taken for another, and that an
+  untagged neighbor is held to the same limits as the trunk. The species' growth and look-alikes, the
+  usual tolerances, and that a stem has to meet all of the limits, are only tested.
 - Placing and its claims share the sum of squared misses, which is only tested.
 - Turning typed text into millimeters and centimeters is only tested.
 - That the page hands these functions the current sheet and tolerances, and the census that you're
