@@ -45,8 +45,8 @@ Ties go west, then south. The page says the first that applies:
   four answers. Only a place can be saved there. That replaces the record's place and tapes, and adds
   to its tags read. It leaves the rest of the record, and the sheet in hand, alone. Nothing else moves
   a saved place.
-- The register shows a placed tree's east, north and the quadrat that they're in. The download's last
-  two columns, `east_m` and `north_m`, are filled only for placed new trees.
+- The register shows a placed tree's east, north and the quadrat that they're in. The download's
+  `east_m` and `north_m` are filled only for placed new trees.
 
 ### A new tree as a neighbor
 
@@ -61,6 +61,9 @@ Ties go west, then south. The page says the first that applies:
 A close view labels the stems with their tags. Labels are at least 11 pixels on any screen from 320
 wide, and never overlap. Those that don't fit are dropped, and the candidates, the sheet's tags and
 the suggested tree are kept longest, in that order. Zooming in doesn't bring a dropped label back.
+
+"North" and the scale are as large as the labels. They have a strip of their own above the map, so
+they cover no label and no stem.
 
 ### Practice is kept apart
 
@@ -94,13 +97,31 @@ the suggested tree are kept longest, in that order. Zooming in doesn't bring a d
   from one that wears its own tag. To free it, take back the records that have it under `tags_read`
   in the download.
 
+### Which stem would fit, and recording it anyway
+
+When no candidate fits, each line under "Check first" goes on to say which stem it means. Try a
+27.5 cm beech that's 4.4 m from 2341.
+
+- If just one would fit, the line adds "It's 2080, a beech, 28.1 cm in 2022." and a button, *Record as
+  2080 anyway*. If more would, it adds their number, as in "2 stems would.", and has no button.
+- **A tree that's been found is named, but never has the button.** That includes a stem whose tag was
+  read on the sheet in hand, even on the very neighbor that the line sets aside. If you misread that
+  tag, correct the sheet.
+- The button makes an ordinary retagging, in the census that you're working in. The record has the
+  measurements as they were typed, including the one that was set aside. As in any record, a line
+  that the search leaves out gives only its tag.
+- The download's last column, `set_aside`, has what the pressed line set aside: "diameter", "species",
+  "quadrat", "tolerances", or that neighbor's tape as `tapes` writes it. It's empty for every other
+  record.
+- These stems aren't candidates, so they get no card, and no mark on the map.
+
 ### When a found tree would fit
 
 If no candidate fits, but a stem of the register that's already been found, or a placed new tree,
 would fit the sheet as it stands, "Check first" begins with: "A tree that's already been found would
 fit. Check its tag and its record." That holds whoever found it, and in practice too. The line names
-no tag, and the stem gets no card or button. The page still raises the possibility of a new tree, and
-can still record one.
+the stem, or counts them, as the others do, but the stem gets no card or button. The page still raises
+the possibility of a new tree, and can still record one.
 
 ## What counts as a fit
 
