@@ -2,7 +2,6 @@
 import icons { Icon }
 import ./advice { Advice, Forecast, Target }
 import ./census { Census }
-import ./plot
 import ./words
 
 const most_forecasts = 6
@@ -12,8 +11,7 @@ pub view AdviceCard(suggested: Advice, so_far: Census, candidate_count: Int, on.
     <p class="eyebrow"><Icon name={icons.ruler}/>"Measure next"</p>
     <h2>{heading(suggested.target)}</h2>
     if suggested.target is :tagged(tag) and so_far.stem_with(tag) is some(stem) {
-      measured_in = if stem.is_new { plot.this_census } else { plot.last_census }
-      <p class="hint">"Look for a {words.described(stem)} in {measured_in}."</p>
+      <p class="hint">"Look for {words.as_recorded(stem)}."</p>
     } else {
       <p class="hint">
         "Pass over any that you've taped. Note its tag, or else its species and diameter."

@@ -14,8 +14,8 @@ import ./unreadable { Unreadable }
 
 // The page searches and advises only through the census, which knows what has been found.
 claim never uses search.search except [Census.candidates_for, Census.doubts_about]
-claim never uses search.fits_at_some_diameter except [Census.doubts_about]
-claim never uses search.fits_a_found_stem except [Census.doubts_about]
+claim never uses search.stems_of_any_diameter except [Census.doubts_about]
+claim never uses search.found_stems_that_fit except [Census.doubts_about]
 claim never uses advice.advise except [Census.advice_for]
 
 // A trunk that practice set never goes in the worker's records.

@@ -1,5 +1,8 @@
 import test_tabs { css }
-import ./worker { offered, open_blank_sheet, open_with_beech, tape_tagged, tape_white_oak, verdict }
+import ./worker {
+  its_2075, to_check, offered, open_blank_sheet, open_with_beech, tape_tagged, tape_white_oak,
+  verdict,
+}
 
 with test_tabs
 
@@ -71,7 +74,7 @@ test "a misread tag that rules out the only candidate is named as one to check" 
   tape_tagged(tab, "A", "0.8", "2077")
   tape_tagged(tab, "B", "", "2075")
   expect verdict(tab) == "No candidate fits"
-  expect tab.texts(css(".doubts li")).has("A stem would fit without the neighbor tagged 2075.")
+  expect to_check(tab).has("A stem would fit without the neighbor tagged 2075. {its_2075}")
 }
 
 test "the tolerances can be tightened and put back" {
@@ -175,7 +178,7 @@ test "when nothing fits, the page says which entry to check" {
   tape_tagged(tab, "B", "4.4", "2341")
   tape_tagged(tab, "C", "8.4", "2087")
   expect verdict(tab) == "No candidate fits"
-  expect tab.texts(css(".doubts li")) == ["A stem would fit without neighbor C."]
+  expect to_check(tab) == ["A stem would fit without neighbor C. 2 stems would."]
   expect tab.has_text(css(".no-match"), "that crew missed it")
   tab.type("Diameter (cm)", "6")
   expect tab.count(css(".doubts li")) == 0
@@ -192,7 +195,7 @@ test "a slip in the diameter is named as one to check" {
   // These are its digits swapped, and its girth.
   tab.type("Diameter (cm)", each("92.8", "93.6"))
   expect verdict(tab) == "No candidate fits"
-  expect tab.texts(css(".doubts li")) == ["A stem of another diameter would fit."]
+  expect to_check(tab) == ["A stem of another diameter would fit. {its_2075}"]
 }
 
 test "a stem that's been found gives no reason to check an entry" {
@@ -201,7 +204,7 @@ test "a stem that's been found gives no reason to check an entry" {
   tab.type("Likely species", "hemlock")
   tape_tagged(tab, "A", "0.8", "2077")
   tape_tagged(tab, "B", "4.4", "2341")
-  expect tab.texts(css(".doubts li")) == ["A stem of another species would fit."]
+  expect to_check(tab) == ["A stem of another species would fit. {its_2075}"]
 
   other = open_with_beech()
   other.click("Record as 2075")
@@ -213,10 +216,10 @@ test "the entries to check go by the worker's own tolerances" {
   tab = open_with_beech()
   tape_tagged(tab, "A", "0.1", "2077")
   wider = "A stem would fit with wider tolerances."
-  expect verdict(tab) == "No candidate fits" and not tab.is_visible(wider)
+  expect verdict(tab) == "No candidate fits" and not tab.has_text(css(".no-match"), wider)
   tab.click("Tolerances")
   tab.type("Tape and map error", "40")
-  expect tab.is_visible(wider)
+  expect to_check(tab).has("{wider} {its_2075}")
 }
 
 test "scattered candidates each say which tree would be nearest" {

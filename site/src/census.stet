@@ -1,7 +1,7 @@
 // What has been found in this census: the crew's first sweep, and what's been recorded here since.
 import json { Json }
 import ./advice { Advice, Target }
-import ./doubts { Doubt }
+import ./doubts { Doubt, Lead }
 import ./fit { Neighbor, Tolerances, Trunk }
 import ./forest
 import ./placing
@@ -303,11 +303,21 @@ pub proof fn Census.keeps_its_promise(
   }
 }
 
-pub fn Census.doubts_about(self, trunk: Trunk, tolerances: Tolerances) -> List<Doubt> {
+pub fn Census.doubts_about(self, trunk: Trunk, tolerances: Tolerances) -> List<Lead> {
   // An entry is worth checking just when a stem that's still missing would fit without it, and a
   // found tree just when one fits the sheet as it stands.
   claim every doubt: Doubt {
-    result.has(doubt) == doubts.is_worth_checking(doubt, @mapped(), @found(), trunk, tolerances)
+    result.any(lead => lead.doubt == doubt)
+      == doubts.is_worth_checking(doubt, @mapped(), @found(), trunk, tolerances)
+  }
+
+  // A stem that a line names would fit just as that line says, and a line counts every stem that
+  // would, once.
+  claim every lead in result {
+    plot.has_distinct_tags(lead.stems) and every stem: Stem {
+      lead.stems.has(stem)
+        == doubts.would_fit(stem, lead.doubt, @mapped(), @found(), trunk, tolerances)
+    }
   }
 
   // A trunk that fits any stem of the register, or a placed new tree, is never passed as new with

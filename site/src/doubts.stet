@@ -1,5 +1,5 @@
 // When nothing fits, the trunk is a new tree, or there's a slip on the sheet or in an earlier
-// record. This finds what's worth checking. It names no stem, since none can be offered.
+// record. This finds what's worth checking, and which stems would fit.
 import ./fit { Tolerances, Trunk }
 import ./plot { Diameter, Stem, Tag }
 import ./search
@@ -14,6 +14,9 @@ pub type Doubt =
   | species
   | quadrat
   | tolerances
+
+// One line under "Check first", with the stems that it means.
+pub data Lead { doubt: Doubt, stems: List<Stem> }
 
 // A stem that's been found fits the sheet as it stands. Or the entry is on the sheet, and without
 // it a stem that hasn't been found would fit.
@@ -43,18 +46,53 @@ pub spec fn is_worth_checking(
   }
 }
 
+// The stem would fit just as this doubt's line says.
+pub spec fn would_fit(
+  stem: Stem,
+  doubt: Doubt,
+  register: [Stem],
+  found: Set<Tag>,
+  trunk: Trunk,
+  tolerances: Tolerances,
+) -> Bool {
+  register.has(stem) and found.has(stem.tag) == (doubt == :found_tree) and match doubt {
+    :found_tree => search.fits(stem, register, trunk, tolerances)
+    :neighbor(position) => position < trunk.neighbors.size
+      and search.fits(stem, register, without(trunk, doubt), tolerances)
+    :untaped_tag(_) => search.fits(stem, register, without(trunk, doubt), tolerances)
+    :diameter => any diameter: Diameter {
+      search.fits(stem, register, Trunk { ..trunk, diameter }, tolerances)
+    }
+    :species => search.fits(stem, register, Trunk { ..trunk, species: none }, tolerances)
+    :quadrat => search.fits(stem, register, Trunk { ..trunk, quadrat: none }, tolerances)
+    :tolerances => search.fits(stem, register, trunk, widened(tolerances))
+  }
+}
+
 // Returns all that's worth checking, starting with a found tree.
 pub fn doubts_about(
   register: [Stem],
   found: Set<Tag>,
   trunk: Trunk,
   tolerances: Tolerances,
-) -> List<Doubt> {
+) -> List<Lead> {
   claim every doubt: Doubt {
-    result.has(doubt) == is_worth_checking(doubt, register, found, trunk, tolerances)
+    result.any(lead => lead.doubt == doubt)
+      == is_worth_checking(doubt, register, found, trunk, tolerances)
   }
 
-  claim if result.has(:found_tree) { result[0] == :found_tree }
+  claim if result.any(lead => lead.doubt == :found_tree) { result[0].doubt == :found_tree }
+
+  // Each has just the stems that would fit as it says, once each.
+  claim every lead in result {
+    every stem: Stem {
+      lead.stems.has(stem) == would_fit(stem, lead.doubt, register, found, trunk, tolerances)
+    }
+  }
+
+  claim every lead in result {
+    if plot.has_distinct_tags(register) { plot.has_distinct_tags(lead.stems) }
+  }
 
   var doubts: List<Doubt> = [:found_tree]
   doubts.extend(List.filled_by(trunk.neighbors.size, position => Doubt.neighbor(position)))
@@ -69,18 +107,29 @@ pub fn doubts_about(
     if is_worth_checking(doubt, register, found, trunk, tolerances) { doubts.has(doubt) }
   }
 
-  doubts.filter(doubt => {
-    if doubt == :found_tree {
-      return search.fits_a_found_stem(register, found, trunk, tolerances)
-    }
+  doubts
+    .map(doubt => Lead { doubt, stems: stems_for(doubt, register, found, trunk, tolerances) })
+    .filter(lead => not lead.stems.is_empty())
+}
 
-    if doubt == :diameter {
-      return search.fits_at_some_diameter(register, found, trunk, tolerances)
-    }
+fn stems_for(
+  doubt: Doubt,
+  register: [Stem],
+  found: Set<Tag>,
+  trunk: Trunk,
+  tolerances: Tolerances,
+) -> List<Stem> {
+  if doubt == :found_tree {
+    return search.found_stems_that_fit(register, found, trunk, tolerances)
+  }
 
-    allowed = if doubt == :tolerances { widened(tolerances) } else { tolerances }
-    not search.search(register, found, without(copy trunk, doubt), allowed).is_empty()
-  })
+  if doubt == :diameter {
+    return search.stems_of_any_diameter(register, found, trunk, tolerances)
+  }
+
+  allowed = if doubt == :tolerances { widened(tolerances) } else { tolerances }
+  candidates = search.search(register, found, without(copy trunk, doubt), allowed)
+  candidates.map(candidate => candidate.stem)
 }
 
 fn without(take trunk: Trunk, doubt: Doubt) -> Trunk {

@@ -7,7 +7,7 @@ fn doubts_in_grove(trunk: Trunk, found: List<Tag> = []) -> List<Doubt> {
     stem_at(2, 1_300, 1_000, diameter: 500),
     stem_at(3, 1_000, 1_400, diameter: 500),
   ]
-  doubts_about(register, Set.of(found), trunk, Tolerances {})
+  doubts_about(register, Set.of(found), trunk, Tolerances {}).map(lead => lead.doubt)
 }
 
 test "each kind of slip is traced to its entry" {
@@ -29,7 +29,7 @@ test "a tolerance that was turned right down is widened to the usual one" {
     Tolerances { ..usual, tape: 5 },
     Tolerances { ..usual, diameter: 0, growth_percent: 0 },
   ] {
-    expect doubts_about(register, Set(), trunk, tight).has(:tolerances)
+    expect doubts_about(register, Set(), trunk, tight).any(lead => lead.doubt == :tolerances)
   }
 }
 
@@ -66,4 +66,53 @@ test "whichever one entry is wrong, it's among those to check" (wrong: Trunk, sl
   expect doubts_in_grove(Trunk { ..right, quadrat }).has(:quadrat)
   expect doubts_in_grove(Trunk { ..right, neighbors: [slip, tagged(3, 400)] }).has(:neighbor(0))
   expect doubts_in_grove(Trunk { ..right, untaped_tags: [1] }).has(:untaped_tag(1))
+}
+
+// Stems and tapes come in half meters, so that many of them clash.
+type Steps = Int where 1 <= it <= 4
+type Kind = Int where 0 <= it <= 2
+
+// Finds the stems as the worker used to, by changing the sheet and searching again.
+fn by_trial(doubt: Doubt, register: [Stem], found: Set<Tag>, trunk: Trunk) -> List<Tag> {
+  var sheets: List<Trunk> = [copy trunk], allowed = Tolerances {}, passed_over = copy found
+  match doubt {
+    :found_tree => passed_over = Set.of(register.map(it => it.tag).filter(it => not found.has(it)))
+    :neighbor(position) => _ = sheets[0].neighbors.remove(position)
+    :untaped_tag(_) => sheets[0].untaped_tags = []
+    :diameter => sheets = register.map(stem => Trunk { ..trunk, diameter: stem.diameter })
+    :species => sheets[0].species = none
+    :quadrat => sheets[0].quadrat = none
+    :tolerances => allowed = Tolerances { tape: 60, diameter: 10, growth_percent: 200 }
+  }
+
+  fitting = sheets.flat_map(sheet => search.search(register, passed_over, sheet, allowed))
+  register.map(stem => stem.tag).filter(tag => fitting.any(it => it.stem.tag == tag))
+}
+
+test "each line has the stems that changing the sheet would turn up" (
+  stems: List<(Steps, Steps, Kind, Kind, Bool)>,
+  tapes: List<(Steps, Steps?)>,
+  column: Kind,
+) {
+  var register = List<Stem>(), found = Set<Tag>()
+  for i, (x, y, size, kind, is_found) in stems[..min(stems.size, 8)] {
+    species = if kind == 0 { Species.hemlock } else { Species.beech }
+    register.push(stem_at(i + 1, 1_700 + x * 50, y * 50, species, diameter: 160 + 40 * size))
+    if is_found { found.add(i + 1) }
+  }
+
+  neighbors = tapes[..min(tapes.size, 3)].map(((steps, tag)) => match tag {
+    some(number) => tagged(number, steps * 50)
+    none => samples.untagged(steps * 50)
+  })
+
+  quadrat = Quadrat { column, row: 0 }
+  trunk = Trunk { diameter: 200, species: :beech, quadrat, neighbors, untaped_tags: [5] }
+  in_order = [Doubt.found_tree]
+    + List.filled_by(neighbors.size, position => Doubt.neighbor(position))
+    + [:untaped_tag(5), :diameter, :species, :quadrat, :tolerances]
+  expected = in_order.map(doubt => (doubt, by_trial(doubt, register, found, trunk)))
+  leads = doubts_about(register, found, trunk, Tolerances {})
+  expect leads.map(lead => (lead.doubt, lead.stems.map(stem => stem.tag).sorted()))
+    == expected.filter(((_, tags)) => not tags.is_empty())
 }

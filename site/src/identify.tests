@@ -63,8 +63,9 @@ test "a new tree isn't a candidate at its own trunk, but is the first thing to c
   tab = open_after_sapling()
   type_sapling(tab)
   expect verdict(tab) == "No candidate fits"
-  expect tab.texts(css(".doubts li"))
-    == ["A tree that's already been found would fit. Check its tag and its record."]
+  expect tab.texts(css(".doubts li")) == [
+    "A tree that's already been found would fit. Check its tag and its record. It's 5001, a beech, 5.5 cm in 2027.",
+  ]
 
   // A tape to it doesn't help to place another.
   tab.click("Clear")

@@ -4,7 +4,7 @@ import ./census { Census }
 import ./doubts { Doubt, could_be_recruit }
 import ./fit { Tolerances, Trunk }
 import ./placing { Placing }
-import ./plot
+import ./plot { Stem }
 import ./sheet { Reading }
 import ./words
 
@@ -27,7 +27,9 @@ pub view NoMatch(
     } else {
       <h3>"Check first"</h3>
       <ul class="doubts">
-        for i, doubt in @worth_checking key i { <li>{explained(doubt, reading.letters)}</li> }
+        for i, lead in @worth_checking key i {
+          <li><p>"{explained(lead.doubt, reading.letters)} {which_of(lead.stems)}"</p></li>
+        }
       </ul>
     }
     <p class="whereabouts" role="status">{words.whereabouts(whereabouts)}</p>
@@ -58,4 +60,9 @@ fn explained(doubt: Doubt, letters: [Text]) -> Text {
     :quadrat => "A stem in another quadrat would fit."
     :tolerances => "A stem would fit with wider tolerances."
   }
+}
+
+fn which_of(stems: [Stem]) -> Text {
+  if stems is [only] { return "It's {only.tag}, {words.as_recorded(only)}." }
+  "{stems.size.with_commas()} stems would."
 }

@@ -1,14 +1,14 @@
 import test_tabs { BrowserTab, css }
 import ./worker {
-  find_in_register, offered, open_blank_sheet, open_with_twins, sapling_stands, tape_tagged,
-  type_sapling, type_trunk, verdict, whereabouts,
+  beech_tapes, its_2075, to_check, find_in_register, offered, open_blank_sheet, open_with_twins,
+  sapling_stands, tape_tagged, type_sapling, type_trunk, verdict, whereabouts,
 }
 
 with test_tabs
 
 const found_line = "A tree that's already been found would fit. Check its tag and its record."
 
-fn to_check(tab: BrowserTab) -> List<Text> { tab.texts(css(".doubts li")) }
+const found_2080 = "{found_line} It's 2080, a beech, 28.1 cm in 2022."
 
 fn type_2080(tab: BrowserTab) {
   type_trunk(tab, "29.2", "beech", [("4.29", "2341"), ("1.28", "2077"), ("3.14", "2093")])
@@ -19,9 +19,9 @@ test "a stem whose tag went to the wrong trunk is a reason to check, at its own 
   tab.click("Record as 2080")
   tab.click("Next trunk")
   type_2080(tab)
-  expect verdict(tab) == "No candidate fits" and to_check(tab) == [found_line]
+  expect verdict(tab) == "No candidate fits" and to_check(tab) == [found_2080]
   expect offered(tab).is_empty() and tab.count(css(".map .marker")) == 0
-  expect not tab.has_text(css(".findings"), "2080")
+  expect tab.texts(css(".findings button")) == ["Record as a new tree"]
   expect tab.has_text(css(".verdict"), "may be a new tree")
     and tab.is_visible("Record as a new tree")
 
@@ -29,13 +29,14 @@ test "a stem whose tag went to the wrong trunk is a reason to check, at its own 
   tab.click("Take back 2080")
   tab.click("Take it back")
   tab.click("Identify a trunk")
-  expect verdict(tab) == "Only 2080 fits" and not tab.is_visible(found_line)
+  expect verdict(tab) == "Only 2080 fits" and not tab.is_visible(found_2080)
 }
 
 test "so is a stem that the crew found, and the trunk can still be recorded as new" {
   tab = open_blank_sheet()
   type_trunk(tab, "13.5", "white pine", [("3.6", "2341"), ("4.4", "2093"), ("4.76", "2098")])
-  expect verdict(tab) == "No candidate fits" and to_check(tab) == [found_line]
+  expect verdict(tab) == "No candidate fits"
+  expect to_check(tab) == ["{found_line} It's 2077, a white pine, 12.3 cm in 2022."]
   tab.click("Record as a new tree")
   expect tab.texts(css(".outcome .tag")) == ["5001"]
 }
@@ -46,10 +47,39 @@ test "so is a stem that was found in practice, but only there" {
   tab.click("Record as 2080")
   tab.click("Next trunk")
   type_2080(tab)
-  expect verdict(tab) == "No candidate fits" and to_check(tab) == [found_line]
+  expect verdict(tab) == "No candidate fits" and to_check(tab) == [found_2080]
   tab.click("My own trunk")
   type_2080(tab)
   expect verdict(tab) == "Only 2080 fits"
+}
+
+test "a line names its stem if it has just one, and otherwise counts them" {
+  tab = open_blank_sheet()
+  type_trunk(tab, "27.5", "beech", beech_tapes[..1])
+  expect to_check(tab) == [
+    "A stem would fit without neighbor A. 9 stems would.",
+    "A stem of another diameter would fit. 2 stems would.",
+    "A stem would fit with wider tolerances. It's 2080, a beech, 28.1 cm in 2022.",
+  ]
+  expect verdict(tab) == "No candidate fits"
+  expect offered(tab).is_empty() and tab.count(css(".map .marker, .map .marked")) == 0
+}
+
+test "a count can be every missing stem, and doesn't look like a tag" {
+  tab = open_blank_sheet()
+  tab.type("Diameter (cm)", "300")
+  expect to_check(tab) == ["A stem of another diameter would fit. 1,210 stems would."]
+}
+
+test "found trees are counted too" {
+  tab = open_with_twins()
+  for tag in ["2075", "2080"] {
+    find_in_register(tab, tag)
+    tab.click("Mark found: {tag}")
+  }
+
+  tab.click("Identify a trunk")
+  expect to_check(tab)[0] == "{found_line} 2 stems would."
 }
 
 test "a trunk that no stem would fit has nothing to check" {

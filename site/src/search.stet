@@ -23,6 +23,12 @@ pub spec fn is_arrangement(
   }
 }
 
+// The stem fits all that was measured.
+pub spec fn fits(stem: Stem, register: [Stem], trunk: Trunk, tolerances: Tolerances) -> Bool {
+  tolerances.fits_trunk(stem, trunk)
+    and any matched: List<Stem> { is_arrangement(stem, matched, register, trunk, tolerances) }
+}
+
 // Some stem that hasn't been found fits all that was measured.
 pub spec fn something_fits(
   register: [Stem],
@@ -85,66 +91,54 @@ pub fn search(
   candidates
 }
 
-// Whether a stem that's been found fits all that was measured. It doesn't say which.
-pub fn fits_a_found_stem(
+// The stems that have been found, and fit all that was measured.
+pub fn found_stems_that_fit(
   register: [Stem],
   found: Set<Tag>,
   trunk: Trunk,
   tolerances: Tolerances,
-) -> Bool {
-  claim result == any stem in register {
-    found.has(stem.tag)
-      and tolerances.fits_trunk(stem, trunk)
-      and any matched: List<Stem> { is_arrangement(stem, matched, register, trunk, tolerances) }
+) -> List<Stem> {
+  claim every stem: Stem {
+    result.has(stem)
+      == (register.has(stem) and found.has(stem.tag) and fits(stem, register, trunk, tolerances))
   }
 
-  register.any(
+  claim if plot.has_distinct_tags(register) { plot.has_distinct_tags(result) }
+
+  register.filter(
     stem => tolerances.fits_trunk(stem, trunk)
       and found.has(stem.tag)
       and arrange(stem, register, trunk, tolerances) is not none
   )
 }
 
-// Whether some missing stem would fit if the trunk had another diameter.
-pub fn fits_at_some_diameter(
+// The missing stems that would fit if the trunk had the right diameter.
+pub fn stems_of_any_diameter(
   register: [Stem],
   found: Set<Tag>,
   trunk: Trunk,
   tolerances: Tolerances,
-) -> Bool {
-  claim result == any diameter: Diameter {
-    something_fits(register, found, Trunk { ..trunk, diameter }, tolerances)
+) -> List<Stem> {
+  claim every stem: Stem {
+    result.has(stem)
+      == (register.has(stem) and not found.has(stem.tag) and any diameter: Diameter {
+        fits(stem, register, Trunk { ..trunk, diameter }, tolerances)
+      })
   }
+
+  claim if plot.has_distinct_tags(register) { plot.has_distinct_tags(result) }
 
   // Half the register may be left to try, and a tape to a tag rules out nearly all of that cheaply.
   tags = trunk.tagged_neighbors()
   marked = register.filter(stem => tags.has(stem.tag))
   to_tags = trunk.neighbors.filter(neighbor => neighbor.identity is :tagged(_))
 
-  for at, stem in register {
-    invariant every tried in register[..at] {
-      if not found.has(tried.tag) and tolerances.fits_apart_from_diameter(tried, trunk) {
-        every matched: List<Stem> {
-          not is_arrangement(tried, matched, register, trunk, tolerances)
-        }
-      }
-    }
-
-    if found.has(stem.tag) or not tolerances.fits_apart_from_diameter(stem, trunk) { continue }
-    if not to_tags.all(
-      tape => marked.any(other => tolerances.fits_neighbor(stem.at, other, tape))
-    ) {
-      continue
-    }
-
-    if arrange(stem, register, trunk, tolerances) is not none {
-      // A stem always fits its own diameter.
-      prove something_fits(register, found, Trunk { ..trunk, diameter: stem.diameter }, tolerances)
-      return true
-    }
-  }
-
-  false
+  register.filter(
+    stem => not found.has(stem.tag)
+      and tolerances.fits_apart_from_diameter(stem, trunk)
+      and to_tags.all(tape => marked.any(other => tolerances.fits_neighbor(stem.at, other, tape)))
+      and arrange(stem, register, trunk, tolerances) is not none
+  )
 }
 
 // Matches the trunk's neighbors to recorded stems, supposing that the trunk is `stem`.

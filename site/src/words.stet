@@ -12,6 +12,10 @@ pub fn diameter(millimeters: Int) -> Text { "{in_centimeters(millimeters)} cm" }
 pub fn kind_of(stem: Stem) -> Text { stem.species?.label else "new tree" }
 pub fn described(stem: Stem) -> Text { "{kind_of(stem)}, {diameter(stem.diameter)}" }
 
+pub fn as_recorded(stem: Stem) -> Text {
+  "a {described(stem)} in {if stem.is_new { plot.this_census } else { plot.last_census }}"
+}
+
 pub fn growth(millimeters: Int) -> Text {
   if millimeters == 0 { return "no growth" }
   "{if millimeters > 0 { "up" } else { "down" }} {diameter(millimeters.abs())}"

@@ -37,6 +37,9 @@ pub fn type_trunk(tab: BrowserTab, diameter: Str, species: Str, tapes: [(Str, St
   for i, (distance, tag) in tapes { tape_tagged(tab, ["A", "B", "C"][i], distance, tag) }
 }
 
+pub const beech_tapes: List<(Str, Str)> = [("4.4", "2341"), ("0.8", "2077"), ("4.53", "2093")]
+pub const its_2075 = "It's 2075, a beech, 28.7 cm in 2022."
+
 // A new tree that stands 3.72 m from 2075 and 2.83 m from 2080. It takes all three tapes to place
 // it.
 pub fn type_sapling(tab: BrowserTab, tapes: Size = 3) {
@@ -88,6 +91,7 @@ pub fn tape_afresh(tab: BrowserTab, tapes: [(Str, Str)]) {
 
 pub fn verdict(tab: BrowserTab) -> Text { tab.texts(css(".verdict h2")).join("") }
 pub fn whereabouts(tab: BrowserTab) -> Text { tab.texts(css(".whereabouts")).join("") }
+pub fn to_check(tab: BrowserTab) -> List<Text> { tab.texts(css(".doubts p")) }
 pub fn offered(tab: BrowserTab) -> List<Text> { tab.texts(css(".candidate h3")) }
 pub fn totals(tab: BrowserTab) -> List<Text> { tab.texts(css(".stats dd")) }
 
