@@ -35,6 +35,8 @@ pub data Entry {
   // If it has been placed by fresh tapes, the ones that it was recorded with. They only serve to
   // tell it from a later record of the same tag.
   first_tapes: Text? = none,
+  // If the stem was recorded anyway, what had to be set aside for it to fit.
+  set_aside: Text = "",
 }
   where place is none
     or (place is some(at)
@@ -47,6 +49,7 @@ pub fn Entry.for_trunk(trunk: Trunk, tag: Tag, finding: Finding, tolerances: Tol
   require finding != :new_tree or tag >= first_new_tag
   claim result.tag == tag and result.finding == finding
   claim result.diameter == trunk.diameter and result.species == trunk.species
+  claim result.set_aside == ""
 
   // It lists every tag that was read beside the trunk, and no other.
   claim every other: Tag { result.tagged_neighbors.has(other) == trunk.has_read(other) }
@@ -98,6 +101,7 @@ fn Entry.is_same_trunk(self, other: Entry) -> Bool {
   (@tag, @finding, @diameter, @species) == (other.tag, other.finding, other.diameter, other.species)
     and @quadrat == other.quadrat
     and @practice_round == other.practice_round
+    and @set_aside == other.set_aside
 }
 
 pub fn Entry.can_be_placed(self) -> Bool {

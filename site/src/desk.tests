@@ -64,7 +64,7 @@ test "each census numbers its own new trees" {
   }
 
   tab.click("Register")
-  expect downloaded_rows(tab) == ["5001,New tree,150.0,,,,,,"]
+  expect downloaded_rows(tab) == ["5001,New tree,150.0,,,,,,,"]
 }
 
 test "practice can record and undo while storage is full, and the worker's own trunk can't" {
@@ -97,7 +97,7 @@ test "a practice record that an older page saved stays real, until it's taken ba
   tab.reload()
   expect verdict(tab) == "12 candidates fit" and tab.count(css(".scene")) == 1
   find_in_register(tab, "2075")
-  expect downloaded_rows(tab) == ["2075,Retagged,29.8,,,,,,"]
+  expect downloaded_rows(tab) == ["2075,Retagged,29.8,,,,,,,"]
   tab.click("Take back 2075")
   tab.click("Take it back")
   expect totals(tab) == ["2,400", "1,190", "1,210", "0", "0"]

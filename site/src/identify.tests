@@ -85,7 +85,7 @@ test "a new tree with no place is left out and isn't suggested, but its tag is r
   expect offered(tab) == ["2075", "2080"]
   tab.click("Record as 2075")
   tab.click("Register")
-  expect downloaded_rows(tab)[1] == "2075,Retagged,29.8,beech,,4.40 m to 2341,2341; 5001,,"
+  expect downloaded_rows(tab)[1] == "2075,Retagged,29.8,beech,,4.40 m to 2341,2341; 5001,,,"
 }
 
 test "taking back a new tree takes its tag out of the other records, and frees it" {
@@ -97,7 +97,8 @@ test "taking back a new tree takes its tag out of the other records, and frees i
   tab.click("Take back 5001")
   expect tab.is_visible("Its tag will no longer count as read in 2075's record.")
   tab.click("Take it back")
-  expect downloaded_rows(tab) == ["2075,Retagged,29.8,beech,,4.40 m to 2341; 3.72 m to 5001,2341,,"]
+  expect downloaded_rows(tab)
+    == ["2075,Retagged,29.8,beech,,4.40 m to 2341; 3.72 m to 5001,2341,,,"]
 
   tab.click("Identify a trunk")
   tab.click("Next trunk")
@@ -120,5 +121,5 @@ test "a tab that missed a new tree being taken back doesn't leave its tag as rea
   tab.click("Record as a new tree")
   expect tab.texts(css(".outcome .tag")) == ["5001"]
   tab.click("Register")
-  expect downloaded_rows(tab)[0].ends_with("3.72 m to 5001,2341,,")
+  expect downloaded_rows(tab)[0].ends_with("3.72 m to 5001,2341,,,")
 }

@@ -8,7 +8,7 @@ import ./worker {
 with test_tabs
 
 const save = "Save its place"
-const placed_row = "5001,New tree,5.5,beech,,2.52 m to 2341; 2.98 m to 2077; 3.98 m to 2093,2341; 2077; 2093,100.50,71.50"
+const placed_row = "5001,New tree,5.5,beech,,2.52 m to 2341; 2.98 m to 2077; 3.98 m to 2093,2341; 2077; 2093,100.50,71.50,"
 
 test "a new tree is placed from the register, and then counts on the sheet in hand" {
   tab = open_after_sapling(tapes: 2)
@@ -78,8 +78,8 @@ test "a placed tree can be moved, and every tag but its own is added to those it
   ]
   tab.click(save)
   expect downloaded_rows(tab) == [
-    "5001,New tree,5.5,beech,,2.76 m to 2341; 3.72 m to 2098; 4.36 m to 2077,2341; 2077; 2093; 2098; 2084; 5002,101.50,72.50",
-    "5002,New tree,150.0,,,,,,",
+    "5001,New tree,5.5,beech,,2.76 m to 2341; 3.72 m to 2098; 4.36 m to 2077,2341; 2077; 2093; 2098; 2084; 5002,101.50,72.50,",
+    "5002,New tree,150.0,,,,,,,",
   ]
   expect totals(tab) == ["2,400", "1,191", "1,209", "0", "2"]
 }
@@ -111,7 +111,7 @@ test "a place isn't given to another tree that got the tag while the form was op
   first.click("Record as a new tree")
   second.click(save)
   expect second.has_text(css(".toast"), "5001's record has just been taken back.")
-  expect downloaded_rows(second) == ["5001,New tree,5.5,beech,,0.10 m to 2093,2093,,"]
+  expect downloaded_rows(second) == ["5001,New tree,5.5,beech,,0.10 m to 2093,2093,,,"]
 }
 
 test "only a new tree has Place it" {

@@ -192,7 +192,7 @@ fn as_csv(entries: [Entry]) -> Text {
   var writer = csv.Writer.for_people(',')
   writer.write_row([
     "tag", "finding", "diameter_cm", "likely_species", "noted_quadrat", "tapes", "tags_read",
-    "east_m", "north_m",
+    "east_m", "north_m", "set_aside",
   ])
   for entry in entries {
     diameter = entry.diameter.map(millimeters => words.in_centimeters(millimeters)) else ""
@@ -207,6 +207,7 @@ fn as_csv(entries: [Entry]) -> Text {
       entry.tagged_neighbors.map(tag => "{tag}").join("; "),
       entry.place.map(at => words.in_meters(at.x)) else "",
       entry.place.map(at => words.in_meters(at.y)) else "",
+      entry.set_aside,
     ])
   }
 

@@ -29,8 +29,8 @@ test "the register, its totals and the download have what was recorded" {
   tab.click("Download my records")
   rows = csv.rows(tab.downloads()[0].text(), ',')
   expect rows[1..].map(cells => cells.join(",")) == [
-    "2075,Retagged,29.8,beech,,4.40 m to 2341; 4.20 m to untagged white oak of 42.6 cm,2341,,",
-    "5001,New tree,150.0,,B2,,,,",
+    "2075,Retagged,29.8,beech,,4.40 m to 2341; 4.20 m to untagged white oak of 42.6 cm,2341,,,",
+    "5001,New tree,150.0,,B2,,,,,",
   ]
 }
 
@@ -155,7 +155,7 @@ fn open_with_both_recorded() -> BrowserTab {
   tab
 }
 
-const twin_without_2075 = "2080,Retagged,29.2,beech,,4.29 m to 2341; 1.45 m to 2075,2341,,"
+const twin_without_2075 = "2080,Retagged,29.2,beech,,4.29 m to 2341; 1.45 m to 2075,2341,,,"
 
 test "a retagging that's taken back can be made again, though a later record read its tag" {
   tab = open_with_both_recorded()
@@ -232,7 +232,7 @@ test "a marked tree stays found if a record read its tag, and the page says whic
   expect tab.has_text(css("tbody"), "Tag read") and not tab.is_visible("Take back 2072")
   expect tab.is_visible("2072 stays found, since 2075's record read its tag.")
   expect downloaded_rows(tab)
-    == ["2075,Retagged,29.8,beech,,4.40 m to 2341; 1.40 m to 2072,2341; 2072,,"]
+    == ["2075,Retagged,29.8,beech,,4.40 m to 2341; 1.40 m to 2072,2341; 2072,,,"]
 }
 
 test "every record that read a tag is named, and no other" {
@@ -274,9 +274,9 @@ test "a new tree's place is saved, and is in the register and the download" {
   expect whereabouts(tab) == sapling_stands
   expect register_row(tab, "5001") == "5001|beech|F4|100.50|71.50||5.5|New tree"
   expect totals(tab) == ["2,400", "1,190", "1,210", "0", "1"]
-  expect downloaded(tab).lines()[0].ends_with(",tapes,tags_read,east_m,north_m")
+  expect downloaded(tab).lines()[0].ends_with(",tapes,tags_read,east_m,north_m,set_aside")
   expect downloaded_rows(tab) == [
-    "5001,New tree,5.5,beech,{noted},2.52 m to 2341; 2.98 m to 2077; 3.98 m to 2093,2341; 2077; 2093,100.50,71.50",
+    "5001,New tree,5.5,beech,{noted},2.52 m to 2341; 2.98 m to 2077; 3.98 m to 2093,2341; 2077; 2093,100.50,71.50,",
   ]
 }
 
@@ -288,7 +288,7 @@ test "a new tree whose tapes don't place it is recorded without a place" {
   tab.click("Record as a new tree")
   expect tab.texts(css(".outcome .tag")) == ["5001"] and whereabouts(tab) == "It has no place yet."
   expect register_row(tab, "5001") == "5001|beech|F4||||5.5|New tree"
-  expect downloaded_rows(tab)[0].ends_with(",,")
+  expect downloaded_rows(tab)[0].ends_with(",,,")
 }
 
 test "a retagged stem gets no place from its tapes" {
@@ -298,7 +298,7 @@ test "a retagged stem gets no place from its tapes" {
   tab.click("Record as 2075")
   expect whereabouts(tab) == ""
   expect register_row(tab, "2075") == "2075|beech|E4|98.35|68.46|28.7|29.8|Retagged"
-  expect downloaded_rows(tab)[0].ends_with("2341; 2077; 2093,,")
+  expect downloaded_rows(tab)[0].ends_with("2341; 2077; 2093,,,")
 }
 
 // The sapling, as the page saved it before it placed trees.
@@ -306,8 +306,17 @@ const older_census =
   `{"entries":[{"tag":5001,"finding":"new_tree","diameter":55,"species":"beech","quadrat":"",`
     + `"tapes":"2.52 m to 2341; 2.98 m to 2077; 3.98 m to 2093","tagged_neighbors":[2341,2077,2093]}]}`
 
-test "an older record has no place, whatever its tapes" {
+test "an older record has no place, whatever its tapes, and nothing set aside" {
   tab = test_tabs.open_tab("/")
   tab.store(:unsent, "census", older_census)
   expect register_row(tab, "5001") == "5001|beech|||||5.5|New tree"
+  expect downloaded_rows(tab)[0].ends_with(",2341; 2077; 2093,,,")
+}
+
+test "the download's last column has what a record set aside" {
+  tab = test_tabs.open_tab("/")
+  forced = `{"tag":2075,"finding":"retagged","diameter":275,"set_aside":"diameter"}`
+  tab.store(:unsent, "census", "\{\"entries\":[{forced}]}")
+  tab.click("Register")
+  expect downloaded_rows(tab) == ["2075,Retagged,27.5,,,,,,,diameter"]
 }
