@@ -124,6 +124,8 @@ h2 { font-size: 1.15rem }
 /* When nothing fits */
 .no-match h3 { font-size: 0.95rem }
 .doubts { margin: 0; padding-inline-start: 1.2rem }
+.doubts li + li { margin-top: 0.5rem }
+.doubts button { margin-top: 0.3rem }
 .whereabouts { font-weight: 600 }
 .place-mark { fill: none; stroke: var(--new); stroke-width: 2.5 }
 .legend .is-place::before { border: 2px solid var(--new); background: linear-gradient(var(--new) 0 0) center / 2px 100% no-repeat, linear-gradient(var(--new) 0 0) center / 100% 2px no-repeat }

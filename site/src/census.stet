@@ -1,7 +1,7 @@
 // What has been found in this census: the crew's first sweep, and what's been recorded here since.
 import json { Json }
 import ./advice { Advice, Target }
-import ./doubts { Doubt, Lead }
+import ./doubts { Doubt, Lead, Offer }
 import ./fit { Neighbor, Tolerances, Trunk }
 import ./forest
 import ./placing
@@ -72,6 +72,20 @@ pub fn Entry.for_trunk(trunk: Trunk, tag: Tag, finding: Finding, tolerances: Tol
       none
     },
   }
+}
+
+pub fn Entry.for_offer(trunk: Trunk, offer: Offer, tolerances: Tolerances) -> Entry {
+  // It's an ordinary retagging, which says what was set aside.
+  claim result.tag == offer.tag and result.finding == :retagged and result.place is none
+  claim result.set_aside == offer.set_aside
+
+  // No measurement is dropped or altered, not even that one.
+  claim result.diameter == trunk.diameter and result.species == trunk.species
+  claim result.quadrat == (trunk.quadrat?.name() else "")
+  claim result.tapes == trunk.neighbors.map(words.tape).join("; ")
+  claim every other: Tag { result.tagged_neighbors.has(other) == trunk.has_read(other) }
+
+  Entry { ..Entry.for_trunk(trunk, offer.tag, :retagged, tolerances), set_aside: offer.set_aside }
 }
 
 fn tapes_of(trunk: Trunk) -> Text { trunk.neighbors.map(words.tape).join("; ") }
@@ -321,6 +335,16 @@ pub fn Census.doubts_about(self, trunk: Trunk, tolerances: Tolerances) -> List<L
     plot.has_distinct_tags(lead.stems) and every stem: Stem {
       lead.stems.has(stem)
         == doubts.would_fit(stem, lead.doubt, @mapped(), @found(), trunk, tolerances)
+    }
+  }
+
+  // What can be recorded anyway is a stem of the register that hasn't been found, and whose tag
+  // wasn't read beside this trunk.
+  claim every lead in result {
+    if lead.offer(trunk) is some(offer) {
+      not @has_found(offer.tag)
+        and not trunk.has_read(offer.tag)
+        and any stem in forest.register { stem.tag == offer.tag }
     }
   }
 

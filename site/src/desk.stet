@@ -5,6 +5,7 @@ import widgets/dialog
 import widgets/toasts
 import ./advice { Target }
 import ./census { Census, Entry, Finding }
+import ./doubts { Offer }
 import ./fit { Tolerances }
 import ./logbook { Answer }
 import ./placing { Placing }
@@ -112,13 +113,22 @@ pub fn forget_skipped() { @skipped = [] }
 
 pub fn record(tag: Tag, finding: Finding) {
   trunk = @reading?.trunk else return
-  entry = Entry { ..Entry.for_trunk(trunk, tag, finding, @tolerances), practice_round: @round }
+  finish_with(Entry.for_trunk(trunk, tag, finding, @tolerances))
+}
+
+pub fn record_anyway(offer: Offer) {
+  trunk = @reading?.trunk else return
+  finish_with(Entry.for_offer(trunk, offer, @tolerances))
+}
+
+fn finish_with(made: Entry) {
+  entry = Entry { ..made, practice_round: @round }
   match add_to_census(entry) {
     :saved => {
       @visit.job.last_entry = entry
       Window.focus("outcome")
     }
-    :refused => toasts.show("{tag} has just been recorded for another trunk.", kind: :warning)
+    :refused => toasts.show("{entry.tag} has just been recorded for another trunk.", kind: :warning)
     :not_saved => {}
   }
 }

@@ -4,6 +4,7 @@ import ./fit { Tolerances, Trunk }
 import ./plot { Diameter, Stem, Tag }
 import ./search
 import ./species { Species }
+import ./words
 
 // A neighbor is given by its position.
 pub type Doubt =
@@ -17,6 +18,9 @@ pub type Doubt =
 
 // One line under "Check first", with the stems that it means.
 pub data Lead { doubt: Doubt, stems: List<Stem> }
+
+// A stem that the trunk can be recorded as anyway, and what that sets aside.
+pub type Offer { pub readonly tag: Tag, pub readonly set_aside: Text }
 
 // A stem that's been found fits the sheet as it stands. Or the entry is on the sheet, and without
 // it a stem that hasn't been found would fit.
@@ -130,6 +134,29 @@ fn stems_for(
   allowed = if doubt == :tolerances { widened(tolerances) } else { tolerances }
   candidates = search.search(register, found, without(copy trunk, doubt), allowed)
   candidates.map(candidate => candidate.stem)
+}
+
+// A found tree is never offered. Nor is one whose tag was read beside this trunk, though it would
+// fit without that neighbor, since the record would have its tag on both trees.
+pub fn Lead.offer(self, trunk: Trunk) -> Offer? {
+  claim (result is not none)
+    == (@stems is [only]
+      and not trunk.has_read(only.tag)
+      and @doubt is not :found_tree | :untaped_tag(_))
+  claim if result is some(made) { made.tag == @stems[0].tag }
+
+  [only] = @stems else return none
+  if trunk.tagged_neighbors().has(only.tag) { return none }
+  set_aside: Text = match @doubt {
+    :found_tree | :untaped_tag(_) => return none
+    :neighbor(position) => words.tape(trunk.neighbors[position])
+    :diameter => "diameter"
+    :species => "species"
+    :quadrat => "quadrat"
+    :tolerances => "tolerances"
+  }
+
+  Offer { tag: only.tag, set_aside }
 }
 
 fn without(take trunk: Trunk, doubt: Doubt) -> Trunk {

@@ -88,6 +88,7 @@ view Findings() {
         so_far={desk.so_far}
         tolerances={desk.tolerances}
         on.record={desk.record_new_tree()}
+        on.record_anyway={desk.record_anyway(value)}
       />
     } else {
       <NextStep/>

@@ -1,7 +1,7 @@
 // What to consider when no candidate fits.
 import icons { Icon }
 import ./census { Census }
-import ./doubts { Doubt, could_be_recruit }
+import ./doubts { Doubt, Offer, could_be_recruit }
 import ./fit { Tolerances, Trunk }
 import ./placing { Placing }
 import ./plot { Stem }
@@ -14,6 +14,7 @@ pub view NoMatch(
   so_far: Census,
   tolerances: Tolerances,
   on.record,
+  on.record_anyway: Offer,
 ) {
   live worth_checking = so_far.doubts_about(reading.trunk, tolerances)
 
@@ -28,7 +29,14 @@ pub view NoMatch(
       <h3>"Check first"</h3>
       <ul class="doubts">
         for i, lead in @worth_checking key i {
-          <li><p>"{explained(lead.doubt, reading.letters)} {which_of(lead.stems)}"</p></li>
+          <li>
+            <p id="doubt-{i}">"{explained(lead.doubt, reading.letters)} {which_of(lead.stems)}"</p>
+            if lead.offer(reading.trunk) is some(offer) {
+              <button class="small" aria-describedby="doubt-{i}" on.click={on.record_anyway(offer)}>
+                "Record as {offer.tag} anyway"
+              </button>
+            }
+          </li>
         }
       </ul>
     }

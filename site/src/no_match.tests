@@ -61,7 +61,8 @@ test "a line names its stem if it has just one, and otherwise counts them" {
     "A stem of another diameter would fit. 2 stems would.",
     "A stem would fit with wider tolerances. It's 2080, a beech, 28.1 cm in 2022.",
   ]
-  expect verdict(tab) == "No candidate fits"
+  expect tab.texts(css(".doubts button")) == ["Record as 2080 anyway"]
+  expect tab.count(css(".doubts li:last-child button")) == 1 and verdict(tab) == "No candidate fits"
   expect offered(tab).is_empty() and tab.count(css(".map .marker, .map .marked")) == 0
 }
 

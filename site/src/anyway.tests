@@ -1,0 +1,170 @@
+// Recording a stem that "Check first" names, though it isn't a candidate.
+import test_tabs { BrowserTab, css }
+import ./worker {
+  beech_tapes, downloaded_rows, find_in_register, its_2075, offered, open_blank_sheet, register_row,
+  tape_tagged, to_check, totals, type_trunk, verdict,
+}
+
+with test_tabs
+
+const anyway = "Record as 2075 anyway"
+const three_tapes = "4.40 m to 2341; 0.80 m to 2077; 4.53 m to 2093"
+const tags_read = "2341; 2077; 2093"
+
+fn open_with(diameter: Str, species: Str = "beech", tape_c: Str = "4.53") -> BrowserTab {
+  tab = open_blank_sheet()
+  type_trunk(tab, diameter, species, beech_tapes)
+  tab.type("Distance (m) to C", tape_c)
+  tab
+}
+
+fn rows(tab: BrowserTab) -> List<Text> {
+  tab.click("Register")
+  downloaded = downloaded_rows(tab)
+  tab.click("Identify a trunk")
+  downloaded
+}
+
+fn row_with(tape_c: Str, set_aside: Str) -> Text {
+  tapes = "4.40 m to 2341; 0.80 m to 2077; {tape_c} m to 2093"
+  "2075,Retagged,29.8,beech,,{tapes},{tags_read},,,{set_aside}"
+}
+
+test "a beech that has shrunk is recorded with its true diameter, and can be taken back" {
+  tab = open_with("27.5")
+  line = "A stem of another diameter would fit. {its_2075}"
+  expect verdict(tab) == "No candidate fits" and offered(tab).is_empty() and to_check(tab) == [line]
+  tab.click(anyway)
+  expect tab.is_visible("Recorded as 2075")
+  tab.reload()
+  expect tab.is_visible("Recorded as 2075")
+  find_in_register(tab, "2075")
+  expect totals(tab) == ["2,400", "1,191", "1,209", "1", "0"]
+  expect downloaded_rows(tab) == ["2075,Retagged,27.5,beech,,{three_tapes},{tags_read},,,diameter"]
+
+  tab.click("Take back 2075")
+  tab.click("Take it back")
+  expect totals(tab) == ["2,400", "1,190", "1,210", "0", "0"]
+  tab.click("Identify a trunk")
+  expect to_check(tab) == [line]
+}
+
+test "a tape that's set aside stays in the record, and Undo brings back the sheet and the line" {
+  tab = open_with("29.8", tape_c: "5.53")
+  line = "A stem would fit without neighbor C. {its_2075}"
+  expect to_check(tab) == [line]
+  tab.click(anyway)
+  expect rows(tab) == [row_with("5.53", "5.53 m to 2093")]
+  tab.click("Undo")
+  expect to_check(tab) == [line] and tab.value("Distance (m) to C") == "5.53"
+  tab.type("Distance (m) to C", "4.53")
+  tab.click("Record as 2075")
+  expect rows(tab) == [row_with("4.53", "")]
+}
+
+test "two lines that name one stem each set aside their own entry, and leave the tolerances" {
+  tab = open_with("29.8", tape_c: "4.98")
+  expect to_check(tab) == [
+    "A stem would fit without neighbor C. {its_2075}",
+    "A stem would fit with wider tolerances. {its_2075}",
+  ]
+  expect tab.texts(css(".doubts button")) == [anyway, anyway]
+  (line, set_aside) = each((1, "4.98 m to 2093"), (2, "tolerances"))
+  tab.click(css(".doubts li:nth-child({line}) button"))
+  expect rows(tab) == [row_with("4.98", set_aside)]
+  tab.click("Undo")
+  tab.click("Tolerances")
+  sliders = ["Tape and map error", "Diameter error", "Growth allowed"]
+  expect sliders.map(slider => tab.value(slider)) == ["30", "5", "100"]
+}
+
+test "a species that's set aside is in the download, and the register keeps its own" {
+  tab = open_with("29.8", species: "red oak")
+  expect to_check(tab) == ["A stem of another species would fit. {its_2075}"]
+  tab.click(anyway)
+  expect register_row(tab, "2075") == "2075|beech|E4|98.35|68.46|28.7|29.8|Retagged"
+  expect downloaded_rows(tab) == ["2075,Retagged,29.8,red oak,,{three_tapes},{tags_read},,,species"]
+}
+
+test "so is a quadrat" {
+  tab = open_with("29.8")
+  tab.type("Quadrat", "E2")
+  expect to_check(tab) == ["A stem in another quadrat would fit. {its_2075}"]
+  tab.click(anyway)
+  expect register_row(tab, "2075") == "2075|beech|E4|98.35|68.46|28.7|29.8|Retagged"
+  expect downloaded_rows(tab) == ["2075,Retagged,29.8,beech,E2,{three_tapes},{tags_read},,,quadrat"]
+}
+
+test "an untagged neighbor can be set aside, and nothing changes until that's saved" {
+  tab = open_with("29.8")
+  tab.click("Add a neighbor")
+  tab.type("Distance (m) to D", "2")
+  tab.type("Species of D", "hemlock")
+  tab.type("Diameter (cm) of D", "5.5")
+  line = "A stem would fit without neighbor D. {its_2075}"
+  expect to_check(tab) == [line]
+  tab.set_storage_full(true)
+  tab.click(anyway)
+  expect tab.has_text(css(".toast"), "couldn't be saved")
+  expect to_check(tab) == [line] and tab.stored(:unsent, "census") is none
+
+  tab.set_storage_full(false)
+  tab.click(anyway)
+  hemlock = "2.00 m to untagged hemlock of 5.5 cm"
+  expect rows(tab) == ["2075,Retagged,29.8,beech,,{three_tapes}; {hemlock},{tags_read},,,{hemlock}"]
+}
+
+test "the right tape is set aside when a line above it is left out" {
+  tab = open_blank_sheet()
+  type_trunk(tab, "29.8", "beech", [("", "2084"), ("5.53", "2093"), ("4.4", "2341")])
+  tape_tagged(tab, "D", "0.8", "2077")
+  expect to_check(tab) == ["A stem would fit without neighbor B. {its_2075}"]
+  tab.click(anyway)
+  expect rows(tab)[0].ends_with(",2093; 2341; 2077; 2084,,,5.53 m to 2093")
+}
+
+test "practice records anyway in its own census" {
+  tab = test_tabs.open_tab("/")
+  tab.press_in("Tape red maple 2341", "enter")
+  tab.press_in("Tape white pine 2093", "enter")
+  tab.type("Diameter (cm)", "27.5")
+  expect to_check(tab).has("A stem of another diameter would fit. {its_2075}")
+  tab.click(anyway)
+  expect tab.is_visible("That's right.")
+  expect tab.is_visible("Practice only: this isn't in your records.")
+  tab.click("Register")
+  expect totals(tab) == ["2,400", "1,190", "1,210", "0", "0"]
+}
+
+test "a stem whose tag was read on a neighbor is named, but can't be recorded" {
+  tab = open_with("29.8")
+  (distance, neighbor) = each(("", "the neighbor tagged 2075"), ("1.45", "neighbor D"))
+  tape_tagged(tab, "D", distance, "2075")
+  expect to_check(tab) == ["A stem would fit without {neighbor}. {its_2075}"]
+  expect tab.texts(css(".findings button")) == ["Record as a new tree"]
+}
+
+test "two tabs can't both record one stem anyway, even if one missed the other's record" {
+  (first, second) = (open_with("27.5"), open_with("29.8", species: "red oak"))
+  first.click(anyway)
+  expect not second.is_visible(anyway)
+  saved = first.stored(:unsent, "census")
+  first.click("Undo")
+  second.store(:unsent, "census", saved, is_heard: false)
+  second.click(anyway)
+  expect second.has_text(css(".toast"), "2075 has just been recorded for another trunk.")
+  expect second.stored(:unsent, "census") == saved
+}
+
+test "a new tree has nothing set aside, and is still placed by the worker's own tolerance" {
+  tab = open_blank_sheet()
+  tab.click("Tolerances")
+  tab.type("Tape and map error", "5")
+  type_trunk(tab, "5.5", "beech", [("2.32", "2341"), ("2.98", "2077"), ("3.78", "2093")])
+  expect verdict(tab) == "No candidate fits" and not tab.is_visible("Check first")
+  tab.click("Record as a new tree")
+  expect tab.is_visible("It has no place yet.")
+  worker.tape_afresh(tab, [("2.52", "2341"), ("3.29", "2098"), ("3.98", "2093")])
+  tab.click("Save its place")
+  expect downloaded_rows(tab)[0].ends_with(",100.50,71.50,")
+}
