@@ -80,9 +80,10 @@ h2 { font-size: 1.15rem }
 .pictures .panel > header { display: flex; flex-wrap: wrap; gap: 0.4rem 1rem; align-items: center; justify-content: space-between; padding: 0.55rem 0.9rem }
 .map svg[role=img] { display: block; width: 100% }
 .quadrat { fill: light-dark(#eef1dd, #232d21); stroke: light-dark(#cdd3b3, #3a4836) }
-.quadrat-name, .scale text { font-size: 10px; fill: var(--muted-foreground) }
+.quadrat-name { font-size: 10px }
+.quadrat-name, .scale text { fill: var(--muted-foreground) }
 .scale rect { fill: var(--panel) }
-.scale path { fill: none; stroke: var(--muted-foreground) }
+.scale path { fill: none; stroke: var(--muted-foreground); vector-effect: non-scaling-stroke }
 .burn { fill: #9a6b3f; opacity: 0.14 }
 .brook { fill: none; stroke: light-dark(#9cc9dc, #35637a); stroke-linejoin: round }
 .found-stems { fill: light-dark(#a9c795, #47653f) }

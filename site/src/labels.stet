@@ -5,9 +5,6 @@ import ./plot { Tag }
 // On the screen, a label's type is at least this many pixels.
 const least_pixels = 11
 
-// The scale is drawn over this much of the top of the canvas.
-const top_margin = 15
-
 pub data Area { left: Int, top: Int, right: Int, bottom: Int }
 
 pub fn Area.around(x: Int, y: Int, reach: Int) -> Area {
@@ -19,10 +16,7 @@ fn Area.overlaps(self, other: Area) -> Bool {
 }
 
 fn Area.is_on_canvas(self) -> Bool {
-  @left >= 0
-    and @top >= top_margin
-    and F64(@right) <= canvas_width
-    and F64(@bottom) <= canvas_height
+  @left >= 0 and @top >= 0 and F64(@right) <= canvas_width and F64(@bottom) <= canvas_height
 }
 
 // A stem that could be labeled, and the area that its mark takes. The worker is looking for one
@@ -54,6 +48,9 @@ pub fn lay_out(dots: [Dot], other_marks: [Area], size: Int) -> List<Label> {
         or other.bottom <= one.top
     }
   }
+
+  // None reaches above the canvas, where the scale is.
+  claim every label in result { label.area.top >= 0 }
 
   marks = dots.filter(dot => dot.is_wanted).map(dot => dot.mark) + other_marks
   var labels = List<Label>()

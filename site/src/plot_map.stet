@@ -4,6 +4,7 @@ import ./advice { Advice }
 import ./census { Census }
 import ./forest
 import ./frame { Frame, canvas_height, canvas_width }
+import ./labels
 import ./plot { Point, Stem, Tag }
 import ./search { Candidate }
 import ./sheet { Reading }
@@ -22,7 +23,17 @@ pub view PlotMap(
   edit spotlight: Tag?,
 ) {
   var wants_whole_plot = false
+  var window_width = Window.size().0
 
+  task follow_window {
+    loop {
+      await Window.wait_for(["resize"])
+      @window_width = Window.size().0
+    }
+  }
+
+  live type_size = labels.type_size(@window_width)
+  live strip = strip_height(@type_size)
   live chosen = candidates.first_where(candidate => candidate.stem.tag == @spotlight)
   live is_whole = @wants_whole_plot and @chosen is none
   live shown = match @chosen {
@@ -56,7 +67,7 @@ pub view PlotMap(
     </header>
     <Zoomable label="Map of the plot" key="{@shown.east} {@shown.north} {@shown.scale}">
       <svg
-        viewBox="0 0 {canvas_width} {canvas_height}"
+        viewBox="0 {-@strip} {canvas_width} {canvas_height + F64(@strip)}"
         role="img"
         aria-label="The plot, with {candidates.size.with_noun("candidate")} marked"
       >
@@ -82,9 +93,10 @@ pub view PlotMap(
             wanted={wanted_tags(@chosen, candidates, reading, suggested)}
             candidates={Set.of(candidates.map(candidate => candidate.stem.tag))}
             place={place}
+            size={@type_size}
           />
         }
-        <Scale shown={@shown}/>
+        <Scale shown={@shown} size={@type_size}/>
       </svg>
     </Zoomable>
     <Legend/>
@@ -225,16 +237,21 @@ pub view LetterMark(x: F64, y: F64, letter: Str) {
   <g class="letter-mark"><circle cx={x} cy={y} r="8"/><text x={x} y={y + 3.6}>{letter}</text></g>
 }
 
-view Scale(shown: Frame) {
+// North and the scale have a strip above the canvas, where they can't hide a label or a stem.
+view Scale(shown: Frame, size: Int) {
   meters = if shown.is_close() { 2 } else { 10 }
+  (strip, start, length) = (strip_height(size), 6 * size, shown.length(meters * 100))
+  (baseline, tick) = (-size * 2 / 5, size / 2)
 
-  <g class="scale" transform="translate(12 11)">
-    <rect x="-12" y="-11" width={108.0 + shown.length(meters * 100)} height="15"/>
-    <text>"North ↑"</text>
-    <path d="M60 -7v5h{shown.length(meters * 100)}v-5"/>
-    <text x={66.0 + shown.length(meters * 100)}>"{meters} m"</text>
+  <g class="scale" font-size={size}>
+    <rect y={-strip} width={canvas_width} height={strip}/>
+    <text x={size} y={baseline}>"North ↑"</text>
+    <path d="M{start} {baseline - tick}v{tick}h{length}v-{tick}"/>
+    <text x={F64(start + tick) + length} y={baseline}>"{meters} m"</text>
   </g>
 }
+
+fn strip_height(size: Int) -> Int { size * 3 / 2 }
 
 // Stems are drawn thicker than they are, or most wouldn't show.
 pub fn radius(stem: Stem, shown: Frame) -> F64 {

@@ -77,7 +77,7 @@ test "the suggested tree, the scales and the forecast's tapes are drawn to size"
 
   // The map is 420 pixels to 12.44 m, and 2093 is 1.56 m west and 3.5 m north of its middle.
   expect numbers(tab, ".next-mark", ["cx", "cy"]) == [347.3, 91.8]
-  expect tab.attribute(css(".scale path"), "d") == "M60 -7v5h67.5v-5"
+  expect tab.attribute(css(".scale path"), "d") == "M108 -16v9h67.5v-9"
   expect tab.texts(css(".scale text")) == ["North ↑", "2 m"]
   expect tab.count(css(".sketch text", text: "⌀ 12 m")) == 2
   expect (tab.attribute(css("li:first-child .tape"), "style") else "").contains("60%")
@@ -128,7 +128,7 @@ test "labels are at least 11 pixels, and never overlap or run off the map" {
   for width in [390, 320, 768, 769, 1_216, 1_217, 1_400, 1_920] {
     tab.resize(width, 800)
     map = tab.bounding_box(css(".map svg[role=img]"))
-    size = numbers(tab, ".map g[font-size]", ["font-size"])[0]
+    size = numbers(tab, ".map g:has(> .stem-name)", ["font-size"])[0]
     expect (width, size * map.width / 800.0 >= 11.0) == (width, true)
 
     boxes = tab.bounding_boxes(css(".stem-name"))
@@ -141,6 +141,32 @@ test "labels are at least 11 pixels, and never overlap or run off the map" {
 
     // These are the candidates, the sheet's tags and the suggested tree.
     expect tab.texts(css(".stem-name"))[..5] == ["2075", "2080", "2341", "2077", "5001"]
+  }
+}
+
+test "North and the scale are at least 11 pixels, and cover no label or stem" {
+  set_time_limit(120s)
+  tab = worker.open_with_twins()
+  is_close = each(true, false)
+  if not is_close { tab.click("Whole plot") }
+  expect tab.texts(css(".scale text")) == ["North ↑", if is_close { "2 m" } else { "10 m" }]
+  for width in [390, 320, 768, 769, 1_216, 1_217, 1_400, 1_920] {
+    tab.resize(width, 800)
+    (map, strip) =
+      (tab.bounding_box(css(".map svg[role=img]")), tab.bounding_box(css(".scale rect")))
+    size = numbers(tab, ".scale", ["font-size"])[0]
+    expect (width, size * map.width / 800.0 >= 11.0) == (width, true)
+
+    parts = tab.bounding_boxes(css(".scale :is(text, path)"))
+    for i, part in parts {
+      expect (width, parts[..i].any(other => other.overlaps(part))) == (width, false)
+      expect map.x <= part.x and part.x + part.width <= map.x + map.width
+      expect map.y <= part.y and part.y + part.height <= strip.y + strip.height
+    }
+
+    expect tab.bounding_boxes(css(".scale text")).all(text => text.height >= 11.0)
+    below = tab.bounding_boxes(css(if is_close { ".stem-name" } else { ".map .missing-stems" }))
+    expect not below.is_empty() and not below.any(box => box.overlaps(strip))
   }
 }
 

@@ -11,27 +11,18 @@ pub view TagLabels(
   wanted: [Tag],
   candidates: Set<Tag>,
   place: Point?,
+  size: Int,
 ) {
-  var window_width = Window.size().0
+  live laid_out = labels.lay_out(dots_for(stems, wanted, shown), other_marks(place, shown), size)
 
-  task follow_window {
-    loop {
-      await Window.wait_for(["resize"])
-      @window_width = Window.size().0
-    }
-  }
-
-  live size = labels.type_size(@window_width)
-  live laid_out = labels.lay_out(dots_for(stems, wanted, shown), other_marks(place, shown), @size)
-
-  <g font-size={@size}>
+  <g font-size={size}>
     for label in @laid_out {
       <text
         class="stem-name"
         class.marked={candidates.has(label.tag)}
         x={F64(label.area.left + label.area.right) / 2.0}
-        y={label.area.top + @size}
-        textLength={labels.text_width(@size)}
+        y={label.area.top + size}
+        textLength={labels.text_width(size)}
         lengthAdjust="spacingAndGlyphs"
       >
         "{label.tag}"
