@@ -30,7 +30,10 @@ pub view NoMatch(
       <ul class="doubts">
         for i, lead in @worth_checking key i {
           <li>
-            <p id="doubt-{i}">"{explained(lead.doubt, reading.letters)} {which_of(lead.stems)}"</p>
+            <p id="doubt-{i}">
+              "{explained(lead.doubt, reading.letters)} "
+              <span class="which">{which_of(lead.stems)}</span>
+            </p>
             if lead.offer(reading.trunk) is some(offer) {
               <button class="small" aria-describedby="doubt-{i}" on.click={on.record_anyway(offer)}>
                 "Record as {offer.tag} anyway"
