@@ -359,6 +359,17 @@ pub fn Census.doubts_about(self, trunk: Trunk, tolerances: Tolerances) -> List<L
     }
   }
 
+  // A new tree has a record, so a stem that's missing is the register's.
+  prove every stem in @mapped() { @has_found(stem.tag) or forest.register.has(stem) }
+
+  // A missing stem that fits the sheet fits it without the quadrat too.
+  prove every stem in @mapped() {
+    if search.fits(stem, @mapped(), trunk, tolerances) {
+      doubts.is_worth_checking(:found_tree, @mapped(), @found(), trunk, tolerances)
+        or doubts.is_worth_checking(:quadrat, @mapped(), @found(), trunk, tolerances)
+    }
+  }
+
   doubts.doubts_about(@mapped(), @found(), trunk, tolerances)
 }
 

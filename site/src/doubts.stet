@@ -123,6 +123,15 @@ fn stems_for(
   trunk: Trunk,
   tolerances: Tolerances,
 ) -> List<Stem> {
+  require if doubt is :neighbor(position) { position < trunk.neighbors.size }
+  require if doubt is :untaped_tag(tag) { trunk.untaped_tags.has(tag) }
+  claim every stem: Stem {
+    result.has(stem) == would_fit(stem, doubt, register, found, trunk, tolerances)
+  }
+
+  claim if plot.has_distinct_tags(register) { plot.has_distinct_tags(result) }
+  claim result.is_empty() == not is_worth_checking(doubt, register, found, trunk, tolerances)
+
   if doubt == :found_tree {
     return search.found_stems_that_fit(register, found, trunk, tolerances)
   }

@@ -133,12 +133,30 @@ pub fn stems_of_any_diameter(
   marked = register.filter(stem => tags.has(stem.tag))
   to_tags = trunk.neighbors.filter(neighbor => neighbor.identity is :tagged(_))
 
-  register.filter(
+  stems = register.filter(
     stem => not found.has(stem.tag)
       and tolerances.fits_apart_from_diameter(stem, trunk)
       and to_tags.all(tape => marked.any(other => tolerances.fits_neighbor(stem.at, other, tape)))
       and arrange(stem, register, trunk, tolerances) is not none
   )
+
+  // A stem always fits its own diameter.
+  prove every stem in stems {
+    fits(stem, register, Trunk { ..trunk, diameter: stem.diameter }, tolerances)
+  }
+
+  // The shortcut loses no stem.
+  prove every stem in register {
+    every matched: List<Stem> {
+      if is_arrangement(stem, matched, register, trunk, tolerances) {
+        every tape in to_tags {
+          any other in marked { tolerances.fits_neighbor(stem.at, other, tape) }
+        }
+      }
+    }
+  }
+
+  stems
 }
 
 // Matches the trunk's neighbors to recorded stems, supposing that the trunk is `stem`.
