@@ -172,11 +172,20 @@ and the compiler checks that it has no other way to search or to advise.
 - **"Check first" begins with the found-tree line just when a found stem fits the sheet as it stands.**
   So a trunk that fits any stem of the register, or a placed new tree, always has a candidate or
   something to check.
+- **A stem that a line names would fit just as that line says.** A line has every stem that would,
+  once each, so its number is exact.
+- **What can be recorded anyway is a stem of the register that hasn't been found,** and whose tag
+  wasn't read on the sheet. A line offers its stem just when it has only one, that tag wasn't read,
+  and it isn't the line about a found tree or about a tag with no tape.
+- **Recording a stem anyway drops or alters no measurement.** The record is a retagging with the
+  diameter, species, quadrat, tapes and tags that were read from the sheet, including the one that
+  was set aside. Any other record that's made from a sheet has nothing set aside.
 - **Taking back a retagging makes that stem missing again,** unless the crew found it, and such a stem
   can't be retagged. Taking back a new tree takes its tag out of the census in the same way. Taking
   back any record leaves every other record, with its measurements and its place, and with all its
   tags read but the one that came off.
-- No two of the areas that are laid out for the map's labels overlap (`labels.stet`).
+- No two of the areas that are laid out for the map's labels overlap, and none reaches above the map
+  (`labels.stet`).
 - No tag is recorded twice, and a new tree never gets a tag that the register or a record has.
 - **No record that was made for a practice trunk is added to the real census** (`app.stet`).
 - The page carries on without unreadable records, or takes back a record with measurements in the
@@ -190,7 +199,8 @@ and the compiler checks that it has no other way to search or to advise.
   untagged neighbor is held to the same limits as the trunk. The species' growth and look-alikes, the
   usual tolerances, and that a stem has to meet all of the limits, are only tested.
 - Placing and its claims share the sum of squared misses, which is only tested.
-- Turning typed text into millimeters and centimeters is only tested.
+- Turning typed text into millimeters and centimeters is only tested. So is how a tape is written in a
+  record, and what's written under `set_aside`.
 - That the page hands these functions the current sheet and tolerances, and the census that you're
   working in, and shows what they answer, is only tested. So is that a record made in practice is
   marked as one.
@@ -207,7 +217,7 @@ These are **only tested**:
 - The register names the records that read a tag. A record that loses a tag, or is placed, stays
   recorded on its sheet, where it can still be undone. *Place it* leaves the sheet in hand alone.
 - That each label is drawn within its area and is large enough, which is measured in Chromium at eight
-  widths, and which labels are kept.
+  widths, and which labels are kept. "North" and the scale are measured in the same way.
 - **A change to the real census counts only once it's saved.** If it can't be, the page says so, and
   the census and the sheet stay as they were.
 - **While the saved census can't be read, the page says so and offers no tree for your own trunk,**
@@ -217,7 +227,8 @@ These are **only tested**:
   following the suggestions ends at the right tree, or at none for a new one, and two tabs that
   practice in turn are each set the same trunks, once.
 - All that's drawn and written on the page, and the CSV. The search is also compared with one that
-  tries every arrangement, and placing with one that tries every point.
+  tries every arrangement, placing with one that tries every point, and each line's stems with
+  changing the sheet and searching again.
 
 ## Choices where the brief was silent
 
@@ -233,6 +244,8 @@ These are **only tested**:
   since.
 - A new tree whose species is "not sure" can be forecast as the nearest of any species.
 - A sheet holds eight neighbors. A suggestion weighs the best 40 candidates, and trees within 7.5 m.
+- A line's number has a comma from 1,000 on, so that it isn't taken for a tag. A placed new tree that
+  the found-tree line names has its diameter "in 2027".
 - The wider tolerances under "Check first" are twice the worker's own, as far as the sliders go, and
   at least the usual ones.
 
