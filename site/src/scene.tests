@@ -109,7 +109,7 @@ fn play_round(tab: BrowserTab) -> Text {
     if tab.is_visible("Measure it") { tab.click("Measure it") }
   }
 
-  tab.click(css(".verdict button, .no-match button"))
+  tab.click(css(".verdict button, .no-match > button"))
   expect tab.texts(css(".answer")) == ["That's right."]
   tab.click("Next trunk")
   trunk
