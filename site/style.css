@@ -126,6 +126,7 @@ h2 { font-size: 1.15rem }
 .no-match h3 { font-size: 0.95rem }
 .doubts { margin: 0; padding-inline-start: 1.2rem }
 .doubts li + li { margin-top: 0.5rem }
+.doubts p { text-wrap: wrap }
 .doubts .which { display: inline-block }
 .doubts button { margin-top: 0.3rem }
 .whereabouts { font-weight: 600 }
