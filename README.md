@@ -137,73 +137,85 @@ under *Tolerances*. The growth limits are made up, like the plot.
 
 ## The rules, and how they're checked
 
-These are **proved**, for every sheet, every census and every setting of the tolerances. The search,
-the advice and the entries to check are proved of the functions in `census.stet` that the page calls,
-and the compiler checks that it has no other way to search or to advise.
+These are **proved**, for every sheet, every census and every setting of the tolerances, up to the
+gaps under "Where the proofs stop". The compiler checks that the page searches and advises only
+through the proved functions in `census.stet`.
+
+The sheet and the search:
+
+- **Each line of the sheet is either one neighbor, under its own letter, or is named as left out.**
+  It's left out just when it has no distance, has a mistake, or has the tag of a new tree with no
+  place (`sheet.stet`).
+- **Each observed neighbor is matched to a different stem, new trees included,** and never to the
+  candidate itself.
+- **A tree that's already been found in a census is never among its candidates,** in practice as in
+  the real one. That covers the crew's finds, each recorded tag, each record's tags read, and each tag
+  that was read on the sheet in hand, even on a line that's left out. A tag that *Measure it* wrote
+  counts as read only once it has a distance.
+- **A new tree is never a candidate.**
+- **The search is exact.** Every candidate fits, and every missing stem that fits is listed, once.
+- **"Whatever the tape reads, at most one candidate will be left" is true** whenever the advice says
+  so, as long as nothing else changes on the sheet, in the tolerances or in the census. The advice
+  only asks for a tag whose tree has been found and has a place.
+
+"Check first":
+
+- **It lists the diameter, the species, the quadrat or a neighbor just when a missing stem would fit
+  without it** (`doubts.stet`).
+- **It lists the tolerances just when a missing stem would fit wider ones,** which are never narrower
+  than the worker's own or the usual ones. That they're never narrower is proved for the growth and
+  the two errors. It doesn't hold for look-alikes, which stay off if the worker turned them off
+  (REVIEWS.md).
+- **It begins with the found-tree line just when a found stem fits the sheet as it stands.** So a
+  trunk that fits a stem of the register, or a placed new tree, always has a candidate or something
+  to check. The other lines look only at missing stems.
+- **A stem that a line names would fit just as that line says,** and a line's count is exact.
+- **Only a missing stem of the register can be recorded anyway,** and never one whose tag was read on
+  the sheet. Any such stem can be, if it's the only one on its line.
+
+Records:
+
+- **Recording a stem anyway drops or alters no measurement.** That's proved for the diameter, the
+  species, the quadrat and the tapes that the search was given, including the one that was set aside.
+  It doesn't hold for a line that's left out (see below). A sheet that's recorded in any other way
+  has nothing set aside.
+- **A record lists every tag that was read on its sheet and is the register's or a new tree's,** and
+  no other. Recording it makes those trees and its own found, and no others.
+- **No two records have the same tag,** and a new tree never gets the tag of a stem in the register.
+  A tag that was taken back can be given out again, even while another record's tapes name it.
+- **Taking back a retagging makes that stem missing again, and taking back a new tree frees its tag.**
+  Every other record keeps its measurements and its place, and loses only that tag from its tags read.
+- **No record that was made for a practice trunk is added to the real census** (`app.stet`).
+- The page asks before it gives up unreadable records, and before the register takes back a record
+  that has measurements. The only other way to take a record back is Undo, which doesn't ask
+  (`app.stet`).
+
+Placing and the map:
 
 - **A tree is placed only where every tape that counts fits, and never when a spot over 1 m from there
   fits too.** The answer is the first of the four that applies, and a place is the best spot, ties
-  included (`placing.stet`). A record that's made from a sheet has that place if it's a new tree, and
-  otherwise has none.
-- **Placing a recorded tree changes only its place, its tapes and its tags read,** which it adds to,
-  and changes nothing if the tapes give no place. Recording or taking back another tree moves no
-  place, and the compiler checks that only *Place it* places a recorded tree.
-- **Each observed neighbor is matched to a different stem, new trees included,** and never to the
-  candidate itself. The stems are the register's and the placed new trees, as they were recorded.
-- **A new tree is never a candidate.**
-- **A tree that's already been found in a census is never among its candidates,** in practice as in
-  the real one. That covers the crew's finds, each recorded tag, the tagged neighbors listed in each
-  record, and each tag that was read on the sheet in hand, even on a line that's left out. A tag
-  that *Measure it* wrote counts as read only once it has a distance.
-- **The search is exact.** Every candidate fits all the measurements that the search was given, and
-  every stem that's still missing and fits them is listed, once. So an empty answer means that none
-  fits.
-- **Each line of the sheet is either one neighbor, under its own letter, or is named as left out.**
-  It's left out just when it has no distance or has a mistake (`sheet.stet`).
-- **A new record lists every tag that was read on its sheet and is the register's or a new tree's,**
-  and no other. Recording it makes those trees and its own found, and no others.
-- **"Whatever the tape reads, at most one candidate will be left" is true** whenever the advice says
-  so, of a new tree too, if the census, the tolerances and the rest of the sheet stay as they are. A
-  tag is only asked for if its tree has been found and has a place, and the line that's got ready for
-  it is the first with that tag, so it isn't left out as a repeat.
-- **"Check first" lists an entry just when a missing stem would fit without it.** The entries are the
-  diameter, the species, the quadrat and each neighbor. It lists the tolerances just when one would
-  fit wider ones, which are never narrower than the worker's own or the usual ones (`doubts.stet`).
-- **"Check first" begins with the found-tree line just when a found stem fits the sheet as it stands.**
-  So a trunk that fits any stem of the register, or a placed new tree, always has a candidate or
-  something to check.
-- **A stem that a line names would fit just as that line says.** A line has every stem that would,
-  once each, so its number is exact.
-- **What can be recorded anyway is a stem of the register that hasn't been found,** and whose tag
-  wasn't read on the sheet. A line offers its stem just when it has only one, that tag wasn't read,
-  and it isn't the line about a found tree or about a tag with no tape.
-- **Recording a stem anyway drops or alters no measurement.** The record is a retagging with the
-  diameter, species, quadrat, tapes and tags that were read from the sheet, including the one that
-  was set aside. Any other record that's made from a sheet has nothing set aside.
-- **Taking back a retagging makes that stem missing again,** unless the crew found it, and such a stem
-  can't be retagged. Taking back a new tree takes its tag out of the census in the same way. Taking
-  back any record leaves every other record, with its measurements and its place, and with all its
-  tags read but the one that came off.
-- No two of the areas that are laid out for the map's labels overlap, and none reaches above the map
+  included (`placing.stet`). A new tree is recorded with that place, and a retagging with none.
+- **Placing a recorded tree changes only its place, its tapes and its tags read,** which it adds to.
+  It changes nothing if the tapes give no place. Nothing but *Place it* moves a saved place.
+- The spaces that are set out for the map's labels never overlap, or reach above the map
   (`labels.stet`).
-- No tag is recorded twice, and a new tree never gets a tag that the register or a record has.
-- **No record that was made for a practice trunk is added to the real census** (`app.stet`).
-- The page carries on without unreadable records, or takes back a record with measurements in the
-  register, only after the worker has said yes. Nothing else takes a record back but Undo
-  (`app.stet`).
 
 **Where the proofs stop.** They're about calls that return, so they don't rule out a panic.
 
+- **A line that's left out counts only for its tag.** Its distance, species and diameter aren't
+  searched for, and aren't saved in any record. The search may match an untagged neighbor to the stem
+  that has that tag.
 - The search, placing and their claims share one definition of "fits", in `fit.stet`. Each limit in
   the table above is proved there, and so is that a tag is never taken for another, and that an
-  untagged neighbor is held to the same limits as the trunk. The species' growth and look-alikes, the
-  usual tolerances, and that a stem has to meet all of the limits, are only tested.
+  untagged neighbor is held to the same limits as the trunk. That a stem fits just when it meets all
+  of the limits is only tested. So are the species' growth and look-alikes, the usual tolerances, and
+  how much wider the wider ones are.
 - Placing and its claims share the sum of squared misses, which is only tested.
 - Turning typed text into millimeters and centimeters is only tested. So is how a tape is written in a
   record, and what's written under `set_aside`.
-- That the page hands these functions the current sheet and tolerances, and the census that you're
-  working in, and shows what they answer, is only tested. So is that a record made in practice is
-  marked as one.
+- That the page uses the current sheet, the tapes in *Place it*, your tolerances and the census that
+  you're working in, and shows the answers that it gets, is only tested. So is that a record made in
+  practice is marked as one.
 - That the advice makes its promise when it could is only tested, on each side of the limit.
 
 One rule is **checked at run time:** a saved census that has a tag twice, a number out of range, or a
