@@ -74,3 +74,79 @@ README.md or a ticket allows each of these, but each could hurt.
 6. **Should Undo ask before it erases a later placing?** Record the sapling without its third tape,
    place it in the register, go back and press Undo. The place and the fresh tapes go with no
    question, and the sheet that comes back has only the first two tapes.
+
+## 2027-01-09, of f1a28ee
+
+This is a second look at the same code, where the first didn't go. I drove the released page in
+Chromium, and changed no code. The findings above aren't repeated. These showed nothing wrong, apart
+from the bugs below:
+
+- 600 trunks from all over the plot, taped by the advice, in 1,068 sheets. I checked the cards, the
+  forecasts, the candidates' marks and "at most one candidate will be left" against the register, by a
+  model that I wrote apart. The right stem was never lost.
+- Sheets and records from the two earlier versions, and a tab of each left open beside this one. The
+  old tab refuses to save, and no place or `set_aside` is lost.
+- A browser killed just after Undo, a taking back and a placing. Storage blocked in the browser's
+  settings. A slow reload, and Back to a page that had missed another tab's record.
+- An emulated phone and tablet with double taps, *Place it* with eight lines on a small screen, dark
+  mode, recording and taking back by keyboard, and changing rows in a filtered or paged register.
+
+Each case starts in a fresh browser, under My own trunk, and "the three tapes" are as above.
+
+### Bugs, worst first
+
+1. **The map can write two candidates' tags on each other's marks.**
+   - Input: a 39.9 cm red oak in quadrat J5, with no tapes, in a window 1,400 wide. Or a 12.9 cm white
+     oak in E4, on a phone 390 wide.
+   - Right: 3390 is shown north of 3387, since the register has them 95.06 and 94.47 m north. So is
+     2097 of 2090, at 73.14 and 72.38 m. The page is there to tell such neighbors apart, and README.md
+     has labels that don't fit being dropped.
+   - Seen: "3387" is written across the northern mark, which is 3390's, and "3390" across 3387's.
+     Zooming in leaves them swapped. On the phone, 2090 and 2097 are swapped too, and "2092" covers the
+     "measure next" ring. A worker who goes by the map would give each tree the other's tag. Of 278
+     sheets with no tapes, for stems that have a close look-alike, 5 had a swapped pair at 1,400 wide,
+     2 at 390 and none at 1,920.
+
+2. **A forecast can be for the tree that was just taped, so the true reading points to another
+   candidate.**
+   - Input: stand at 2734, and enter a 38.1 cm hemlock in H2. On A, enter only 1.02 m. That's a tape to
+     the untagged yellow birch 2735, and it's 8 cm off the map, well within the tolerance.
+   - Right: the page suggests "The nearest yellow birch", and says "Pass over any that you've taped"
+     and "Here's what you should find at each candidate." So 2734's forecast should allow for 2.08 m, to
+     2729, which is what the worker finds.
+   - Seen: "If it's 2734", 0.94 m to 2735, and "If it's 2747", 2.04 m, with no sign of doubt. The tape
+     agrees with the wrong stem's forecast. The search stays right: 2.08 m leaves both, and the birch's
+     diameter then leaves 2734. In 6 of the 1,068 sheets, the true stem's forecast was for a tree that
+     had been taped.
+
+3. **Going Back to an earlier visit in the same tab loses the sheet and the practice census.** This is
+   minor, and real records are safe.
+   - Input: open the page, go to another address, and open the page again in that tab. Record the
+     practice trunk as 2075, and enter a 29.8 cm beech of your own with the three tapes. Press Back
+     twice, and then *Practice*.
+   - Right: README.md says that the practice census "lasts as long as its tab", and that an unrecorded
+     sheet "outlasts a reload".
+   - Seen: the sheet is blank, and practice is at 11 candidates again. Going Forward shows the beech,
+     but after a reload it and the practice record are gone.
+
+### For the owner to decide
+
+Nothing rules these out plainly, but each could hurt.
+
+1. **Should *Place it* warn when the place is a missing stem's?** Record a 29.8 cm beech as a new tree,
+   with bad tapes: 5.4 m from 2341, 1.8 m from 2077 and 7.53 m from 2093. Place it by the three tapes.
+   It's saved 6 cm from 2075 with no warning, and 2075 stays "Not found yet". On the sheet, those tapes
+   get "Only 2075 fits".
+2. **Should taking a record back say which trees will be missing again?** Record a 29.8 cm beech as
+   2075, with 4.4 m from 2341, 1.4 m from 2072 and 4.53 m from 2093. Now 2072 is "Tag read", so it has no
+   *Mark found*. Take back 2075. The question doesn't name 2072, which is then offered as a candidate,
+   though its tag was read in this census.
+3. **Should the download show a match that was forced by a slider?** Enter a 27.5 cm beech with the
+   three tapes, set the diameter error to 15 mm, and record it as 2075. Its `set_aside` is empty, as the
+   ticket asks, so the office can't tell it from a match at the usual tolerances.
+4. **Should "without neighbor C" allow for a second tape to C's tag?** Enter a 29.8 cm beech with the
+   three tapes, but 5.53 m on C, and 5.5 m from 2093 on D, which is left out. The page says "A stem would
+   fit without neighbor C. It's 2075". Remove C, and D takes its place, so still no candidate fits.
+5. **Should the page open with no signal?** Reloaded offline, it gives the browser's error page. Nothing
+   is lost, but a crew in the forest can't reach the sheet or the records until the signal is back.
+   README.md's limits don't mention it.
