@@ -88,6 +88,17 @@ pub fn Entry.for_offer(trunk: Trunk, offer: Offer, tolerances: Tolerances) -> En
   Entry { ..Entry.for_trunk(trunk, offer.tag, :retagged, tolerances), set_aside: offer.set_aside }
 }
 
+// A record that's made anyway lists every tag that was read beside the trunk, except that of a
+// neighbor that was set aside, however many lines have it. `Census.record` finds no other tree.
+pub proof fn reads_no_tag_set_aside(trunk: Trunk, lead: Lead, made: Entry, tolerances: Tolerances) {
+  require lead.offer(trunk) is some(offer) and made == Entry.for_offer(trunk, offer, tolerances)
+  claim every tag: Tag {
+    is_set_aside =
+      lead.doubt is :neighbor(position) and trunk.neighbors[position].identity == :tagged(tag)
+    made.tagged_neighbors.has(tag) == (trunk.has_read(tag) and not is_set_aside)
+  }
+}
+
 fn tapes_of(trunk: Trunk) -> Text { trunk.neighbors.map(words.tape).join("; ") }
 
 fn Entry.tapes_when_made(self) -> Text { @first_tapes else @tapes }
