@@ -110,6 +110,11 @@ When no candidate fits, each line under "Check first" goes on to say which stem 
 - The button makes an ordinary retagging, in the census that you're working in. The record has the
   measurements as they were typed, including the one that was set aside. As in any record, a line
   that the search leaves out gives only its tag.
+- **A record that's made without a neighbor doesn't count that neighbor's tag as read,** even if
+  another line repeats it, since the tag may be what was wrong. The tape stays in the record. While
+  that tree is missing, the outcome adds "3093 isn't counted as found, since its tape was set aside."
+  The tag still counts as read while the sheet is in hand, and in records that an earlier version
+  saved. Every other way of recording counts all its tags.
 - The download's last column, `set_aside`, has what the pressed line set aside: "diameter", "species",
   "quadrat", "tolerances", or that neighbor's tape as `tapes` writes it. It's empty for every other
   record.
@@ -179,8 +184,9 @@ Records:
   species, the quadrat and the tapes that the search was given, including the one that was set aside.
   It doesn't hold for a line that's left out (see below). A sheet that's recorded in any other way
   has nothing set aside.
-- **A record lists every tag that was read on its sheet and is the register's or a new tree's,** and
-  no other. Recording it makes those trees and its own found, and no others.
+- **Recording never makes a tree found by a tape that was set aside.** Apart from that neighbor's tag,
+  a record lists every tag that was read on its sheet and is the register's or a new tree's, and no
+  other. Recording it makes those trees and its own found, and no others.
 - **No two records have the same tag,** and a new tree never gets the tag of a stem in the register.
   A tag that was taken back can be given out again, even while another record's tapes name it.
 - **Taking back a retagging makes that stem missing again, and taking back a new tree frees its tag.**
@@ -247,7 +253,8 @@ These are **only tested**:
 - A neighbor that's half entered or mistaken is left out of the search, and the page says so. If
   its tag is the register's or a new tree's, that still counts as read.
 - A tree that's been found can still be a neighbor, even one that's entered without its tag.
-- Recording a trunk counts its tagged neighbors as found, since their tags were read.
+- Recording a trunk counts its tagged neighbors as found, since their tags were read, unless one was
+  set aside.
 - New trees are tagged from 5001.
 - Whether a spot fits a tape, and whether it's over 1 m from the best, go by exact distances, as the
   search does. Only the misses are rounded.

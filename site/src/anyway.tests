@@ -25,9 +25,9 @@ fn rows(tab: BrowserTab) -> List<Text> {
   downloaded
 }
 
-fn row_with(tape_c: Str, set_aside: Str) -> Text {
+fn row_with(tape_c: Str, tags: Str, set_aside: Str) -> Text {
   tapes = "4.40 m to 2341; 0.80 m to 2077; {tape_c} m to 2093"
-  "2075,Retagged,29.8,beech,,{tapes},{tags_read},,,{set_aside}"
+  "2075,Retagged,29.8,beech,,{tapes},{tags},,,{set_aside}"
 }
 
 test "a beech that has shrunk is recorded with its true diameter, and can be taken back" {
@@ -54,12 +54,12 @@ test "a tape that's set aside stays in the record, and Undo brings back the shee
   line = "A stem would fit without neighbor C. {its_2075}"
   expect to_check(tab) == [line]
   tab.click(anyway)
-  expect rows(tab) == [row_with("5.53", "5.53 m to 2093")]
+  expect rows(tab) == [row_with("5.53", "2341; 2077", "5.53 m to 2093")]
   tab.click("Undo")
   expect to_check(tab) == [line] and tab.value("Distance (m) to C") == "5.53"
   tab.type("Distance (m) to C", "4.53")
   tab.click("Record as 2075")
-  expect rows(tab) == [row_with("4.53", "")]
+  expect rows(tab) == [row_with("4.53", tags_read, "")]
 }
 
 test "two lines that name one stem each set aside their own entry, and leave the tolerances" {
@@ -69,9 +69,9 @@ test "two lines that name one stem each set aside their own entry, and leave the
     "A stem would fit with wider tolerances. {its_2075}",
   ]
   expect tab.texts(css(".doubts button")) == [anyway, anyway]
-  (line, set_aside) = each((1, "4.98 m to 2093"), (2, "tolerances"))
+  (line, tags, set_aside) = each((1, "2341; 2077", "4.98 m to 2093"), (2, tags_read, "tolerances"))
   tab.click(css(".doubts li:nth-child({line}) button"))
-  expect rows(tab) == [row_with("4.98", set_aside)]
+  expect rows(tab) == [row_with("4.98", tags, set_aside)]
   tab.click("Undo")
   tab.click("Tolerances")
   sliders = ["Tape and map error", "Diameter error", "Growth allowed"]
@@ -120,7 +120,7 @@ test "the right tape is set aside when a line above it is left out" {
   tape_tagged(tab, "D", "0.8", "2077")
   expect to_check(tab) == ["A stem would fit without neighbor B. {its_2075}"]
   tab.click(anyway)
-  expect rows(tab)[0].ends_with(",2093; 2341; 2077; 2084,,,5.53 m to 2093")
+  expect rows(tab)[0].ends_with(",2341; 2077; 2084,,,5.53 m to 2093")
 }
 
 test "practice records anyway in its own census" {

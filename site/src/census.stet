@@ -37,6 +37,8 @@ pub data Entry {
   first_tapes: Text? = none,
   // If the stem was recorded anyway, what had to be set aside for it to fit.
   set_aside: Text = "",
+  // If that was a tape to a tag, the tag. It may have been misread, so it doesn't count as read.
+  set_aside_tag: Tag? = none,
 }
   where place is none
     or (place is some(at)
@@ -49,7 +51,7 @@ pub fn Entry.for_trunk(trunk: Trunk, tag: Tag, finding: Finding, tolerances: Tol
   require finding != :new_tree or tag >= first_new_tag
   claim result.tag == tag and result.finding == finding
   claim result.diameter == trunk.diameter and result.species == trunk.species
-  claim result.set_aside == ""
+  claim result.set_aside == "" and result.set_aside_tag is none
 
   // It lists every tag that was read beside the trunk, and no other.
   claim every other: Tag { result.tagged_neighbors.has(other) == trunk.has_read(other) }
@@ -77,15 +79,20 @@ pub fn Entry.for_trunk(trunk: Trunk, tag: Tag, finding: Finding, tolerances: Tol
 pub fn Entry.for_offer(trunk: Trunk, offer: Offer, tolerances: Tolerances) -> Entry {
   // It's an ordinary retagging, which says what was set aside.
   claim result.tag == offer.tag and result.finding == :retagged and result.place is none
-  claim result.set_aside == offer.set_aside
+  claim result.set_aside == offer.set_aside and result.set_aside_tag == offer.set_aside_tag
 
   // No measurement is dropped or altered, not even that one.
   claim result.diameter == trunk.diameter and result.species == trunk.species
   claim result.quadrat == (trunk.quadrat?.name() else "")
   claim result.tapes == trunk.neighbors.map(words.tape).join("; ")
-  claim every other: Tag { result.tagged_neighbors.has(other) == trunk.has_read(other) }
 
-  Entry { ..Entry.for_trunk(trunk, offer.tag, :retagged, tolerances), set_aside: offer.set_aside }
+  ordinary = Entry.for_trunk(trunk, offer.tag, :retagged, tolerances)
+  Entry {
+    ..ordinary,
+    tagged_neighbors: ordinary.tagged_neighbors.filter(tag => tag != offer.set_aside_tag),
+    set_aside: offer.set_aside,
+    set_aside_tag: offer.set_aside_tag,
+  }
 }
 
 // A record that's made anyway lists every tag that was read beside the trunk, except that of a
@@ -126,7 +133,7 @@ fn Entry.is_same_trunk(self, other: Entry) -> Bool {
   (@tag, @finding, @diameter, @species) == (other.tag, other.finding, other.diameter, other.species)
     and @quadrat == other.quadrat
     and @practice_round == other.practice_round
-    and @set_aside == other.set_aside
+    and (@set_aside, @set_aside_tag) == (other.set_aside, other.set_aside_tag)
 }
 
 pub fn Entry.can_be_placed(self) -> Bool {
@@ -221,6 +228,12 @@ pub fn Census.knows(self, tag: Tag) -> Bool {
       or any entry in @entries { entry.tag == tag })
 
   forest.stem_with(tag) is not none or @entries.any(entry => entry.tag == tag)
+}
+
+// The tree whose tape this record set aside, if nothing else has found it.
+pub fn Census.left_missing_by(self, entry: Entry) -> Tag? {
+  tag = try entry.set_aside_tag
+  if @knows(tag) and not @has_found(tag) { tag } else { none }
 }
 
 // The trees whose records read this tag.

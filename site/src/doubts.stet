@@ -20,7 +20,7 @@ pub type Doubt =
 pub data Lead { doubt: Doubt, stems: List<Stem> }
 
 // A stem that the trunk can be recorded as anyway, and what that sets aside.
-pub type Offer { pub readonly tag: Tag, pub readonly set_aside: Text }
+pub type Offer { pub readonly tag: Tag, pub readonly set_aside: Text, pub readonly set_aside_tag: Tag? }
 
 // A stem that's been found fits the sheet as it stands. Or the entry is on the sheet, and without
 // it a stem that hasn't been found would fit.
@@ -165,7 +165,8 @@ pub fn Lead.offer(self, trunk: Trunk) -> Offer? {
     :tolerances => "tolerances"
   }
 
-  Offer { tag: only.tag, set_aside }
+  set_aside_tag = if @doubt is :neighbor(position) { trunk.neighbors[position].tag() } else { none }
+  Offer { tag: only.tag, set_aside, set_aside_tag }
 }
 
 fn without(take trunk: Trunk, doubt: Doubt) -> Trunk {

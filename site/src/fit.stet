@@ -34,6 +34,10 @@ pub type Identity = tagged(Tag) | untagged(species: Species?, diameter: Diameter
 // The distance is from the middle of one trunk to the middle of the other.
 pub data Neighbor { distance: Distance, identity: Identity }
 
+pub fn Neighbor.tag(self) -> Tag? {
+  if @identity is :tagged(tag) { tag } else { none }
+}
+
 // The trunk that has lost its tag.
 pub data Trunk {
   diameter: Diameter,
@@ -52,13 +56,7 @@ pub spec fn Trunk.has_read(self, tag: Tag) -> Bool {
 pub fn Trunk.tagged_neighbors(self) -> List<Tag> {
   claim every tag: Tag { result.has(tag) == @has_read(tag) }
 
-  taped = @neighbors.filter_map(neighbor => if neighbor.identity is :tagged(tag) {
-    some(tag)
-  } else {
-    none
-  })
-
-  taped + @untaped_tags
+  @neighbors.filter_map(neighbor => neighbor.tag()) + @untaped_tags
 }
 
 pub fn Tolerances.most_growth(self, species: Species) -> Int { @share_of(species.most_growth) }

@@ -71,6 +71,7 @@ view Findings() {
   if desk.recorded is some(entry) {
     <Outcome
       entry={entry}
+      so_far={desk.so_far}
       subject={desk.subject}
       on.next={desk.start_next_trunk()}
       on.undo={desk.undo(entry)}

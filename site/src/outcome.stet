@@ -1,10 +1,10 @@
 // What's shown once a trunk has been recorded.
-import ./census { Entry }
+import ./census { Census, Entry }
 import ./plot
 import ./woods { Subject }
 import ./words
 
-pub view Outcome(entry: Entry, subject: Subject?, on.next, on.undo) {
+pub view Outcome(entry: Entry, so_far: Census, subject: Subject?, on.next, on.undo) {
   <div class="outcome panel" id="outcome" tabindex="-1">
     <p class="tag">"{entry.tag}"</p>
     <h2>
@@ -17,6 +17,9 @@ pub view Outcome(entry: Entry, subject: Subject?, on.next, on.undo) {
       <p>"Hang tag {entry.tag} on the trunk. Its measurements are saved with the register."</p>
     } else {
       <p>"{entry.tag} now counts as found in {plot.this_census}, and won't be offered again."</p>
+    }
+    if so_far.left_missing_by(entry) is some(tag) {
+      <p>"{tag} isn't counted as found, since its tape was set aside."</p>
     }
     if entry.place is some(at) {
       <p class="whereabouts">{words.whereabouts(:placed(at))}</p>
