@@ -1,5 +1,7 @@
 // A record keeps every line that has a distance, even one that the search leaves out.
+import json { Json }
 import test_tabs { BrowserTab }
+import ./census { Census }
 import ./worker {
   beech_tapes, downloaded_rows, open_after_sapling, open_with_beech, sapling_stands, sapling_tapes,
   tape_afresh, tape_tagged, type_sapling, type_trunk, whereabouts,
@@ -58,4 +60,115 @@ test "so does Place it, which places the tree without them" {
   first = "left out: 1,0 m to 5001; left out: 2 m to untagged tree"
   expect last_row(tab)
     == "5001,New tree,5.5,beech,,{first}; {to_sapling}; left out: 9 m to 2341,2341; 2077; 2093,100.50,71.50,"
+}
+
+// What's typed in a line's fields, and what a record says of each if the line counts. 2098 is
+// 3.29 m from the sapling.
+table Length | typed: Str | counted: Str {
+  blank      | " "        | ""
+  plain      | "3.29"     | "3.29"
+  padded     | " 3,3 "    | "3.30"
+  too_fine   | "3.105 "   | ""
+  too_long   | "329"      | ""
+  in_words   | " 3 or 4"  | ""
+}
+
+table Tagging | typed: Str {
+  no_tag      | ""
+  mapped      | " 02098"
+  unplaced    | "5001"
+  unknown     | "9999 "
+  smudged     | "20?8"
+}
+
+table Thickness | typed: Str | counted: Str {
+  blank         | ""         | ""
+  plain         | " 12"      | " of 12.0 cm"
+  too_thick     | "400 "     | ""
+}
+
+data Scribble { length: Length, tagging: Tagging, thickness: Thickness, is_hemlock: Bool }
+type Scribbles = List<Scribble> where it.size <= 5
+type Way = retagging | anyway | new_tree | placing | practice
+
+// What a record has to say of those lines. Place it takes only tags, and has no other fields.
+fn tapes_for(scribbles: [Scribble], is_placing: Bool) -> List<Text> {
+  var tapes = List<Text>()
+  for i, line in scribbles {
+    if line.length == :blank { continue }
+    thickness = if is_placing { Thickness.blank } else { line.thickness }
+    untagged = if line.is_hemlock and not is_placing { "untagged hemlock" } else { "untagged tree" }
+    can_count = match line.tagging {
+      :no_tag => thickness != :too_thick and not is_placing
+      :mapped => scribbles[..i].all(above => above.tagging != :mapped)
+      else => false
+    }
+
+    if can_count and line.length.counted != "" {
+      tree = if line.tagging == :mapped { "2098" } else { "{untagged}{thickness.counted}" }
+      tapes.push("{line.length.counted} m to {tree}")
+    } else {
+      size = if thickness == :blank { "" } else { " of {thickness.typed.trim()} cm" }
+      tree = if line.tagging == :no_tag {
+        "{untagged}{size}"
+      } else {
+        "{line.tagging.typed.trim()}"
+      }
+
+      tapes.push("left out: {line.length.typed.trim()} m to {tree}")
+    }
+  }
+
+  tapes
+}
+
+// A tag hides the species and the diameter, so they're typed before it.
+fn type_line(tab: BrowserTab, letter: Str, line: Scribble, is_placing: Bool) {
+  tab.click("Add a neighbor")
+  tab.type("Distance (m) to {letter}", line.length.typed)
+  if not is_placing {
+    tab.type("Diameter (cm) of {letter}", line.thickness.typed)
+    if line.is_hemlock { tab.type("Species of {letter}", "hemlock") }
+  }
+
+  tab.type("Tag of {letter}", line.tagging.typed)
+}
+
+data Visit { practice: Census }
+
+Visit is Json
+
+fn saved_census(tab: BrowserTab, is_practice: Bool) -> Census {
+  if is_practice {
+    return json.decode<Visit>(tab.stored(:tab, "visit") else "").practice
+  }
+
+  json.decode<Census>(tab.stored(:unsent, "census") else "")
+}
+
+test "however a sheet is recorded, each line that has a distance is kept, in order" (
+  scribbles: Scribbles,
+  way: Way,
+) {
+  set_time_limit(5m)
+  tab = open_after_sapling(tapes: 2)
+  if way == :practice { tab.click("Practice") }
+  match way {
+    :retagging | :practice => type_trunk(tab, "29.8", "beech", beech_tapes)
+    :anyway => type_trunk(tab, "27.5", "beech", beech_tapes)
+    :new_tree => type_sapling(tab)
+    :placing => tape_afresh(tab, sapling_tapes)
+  }
+
+  for i, line in scribbles {
+    type_line(tab, ["D", "E", "F", "G", "H"][i], line, way == :placing)
+  }
+
+  // A tape that counts may rule 2075 out, and leave only another way to record the trunk.
+  buttons = ["Save its place", "Record as 2075", "Record as 2075 anyway", "Record as a new tree"]
+  tab.click(buttons.first_where(button => tab.count(button) == 1) else panic("there's always one"))
+
+  first = if way is :new_tree | :placing { to_sapling } else { three_tapes }
+  expect saved_census(tab, way == :practice).entries.last()?.tapes
+    == (["{first}"] + tapes_for(scribbles, way == :placing)).join("; ")
 }
