@@ -23,6 +23,13 @@ tried in Chromium.
 
 Records stay in your browser.
 
+### The tapes in a record
+
+Every record, and *Place it* too, keeps every line that has a distance, in the sheet's order. A line
+that's left out is written as it was typed, without spaces at the ends of each entry: "left out:
+3.72 m to 5001", or "left out: 2 m to untagged hemlock of 400 cm". It plays no part in searching or
+placing. A line with no distance gives only its tag.
+
 ### Placing a new tree
 
 When no candidate fits, the page works out where the trunk stands. Only tapes to tags of the 2022
@@ -108,8 +115,7 @@ When no candidate fits, each line under "Check first" goes on to say which stem 
   read on the sheet in hand, even on the very neighbor that the line sets aside. If you misread that
   tag, correct the sheet.
 - The button makes an ordinary retagging, in the census that you're working in. The record has the
-  measurements as they were typed, including the one that was set aside. As in any record, a line
-  that the search leaves out gives only its tag.
+  measurements as they were typed, including the one that was set aside.
 - **A record that's made without a neighbor doesn't count that neighbor's tag as read,** even if
   another line repeats it, since the tag may be what was wrong. The tape stays in the record. While
   that tree is missing, the outcome adds "3093 isn't counted as found, since its tape was set aside."
@@ -180,10 +186,10 @@ The sheet and the search:
 
 Records:
 
-- **Recording a stem anyway drops or alters no measurement.** That's proved for the diameter, the
-  species, the quadrat and the tapes that the search was given, including the one that was set aside.
-  It doesn't hold for a line that's left out (see below). A sheet that's recorded in any other way
-  has nothing set aside.
+- **No record drops or alters a measurement, short of being placed afresh or taken back.** It has the
+  diameter, the species, the quadrat, and one tape for each line that has a distance, in order, even
+  if that line was left out or set aside. *Place it* keeps its lines in the same way. Only a stem
+  that's recorded anyway has something set aside.
 - **Recording never makes a tree found by a tape that was set aside.** Apart from that neighbor's tag,
   a record lists every tag that was read on its sheet and is the register's or a new tree's, and no
   other. Recording it makes those trees and its own found, and no others.
@@ -208,9 +214,8 @@ Placing and the map:
 
 **Where the proofs stop.** They're about calls that return, so they don't rule out a panic.
 
-- **A line that's left out counts only for its tag.** Its distance, species and diameter aren't
-  searched for, and aren't saved in any record. The search may match an untagged neighbor to the stem
-  that has that tag.
+- **In the search, a line that's left out counts only for its tag.** Its distance, species and
+  diameter are recorded, but aren't searched for.
 - The search, placing and their claims share one definition of "fits", in `fit.stet`. Each limit in
   the table above is proved there, and so is that a tag is never taken for another, and that an
   untagged neighbor is held to the same limits as the trunk. That a stem fits just when it meets all

@@ -7,8 +7,8 @@ import ./forest
 import ./placing
 import ./plot { Diameter, Point, Stem, Tag }
 import ./search { Candidate }
+import ./sheet { Reading }
 import ./species { Species }
-import ./words
 
 // New trees get their tags from a fresh roll.
 const first_new_tag = 5_001
@@ -47,26 +47,37 @@ pub data Entry {
       and tag >= first_new_tag
       and diameter is not none)
 
-pub fn Entry.for_trunk(trunk: Trunk, tag: Tag, finding: Finding, tolerances: Tolerances) -> Entry {
+pub fn Entry.for_trunk(
+  reading: Reading,
+  tag: Tag,
+  finding: Finding,
+  tolerances: Tolerances,
+) -> Entry {
   require finding != :new_tree or tag >= first_new_tag
-  claim result.tag == tag and result.finding == finding
-  claim result.diameter == trunk.diameter and result.species == trunk.species
+  claim result.tag == tag and result.finding == finding and result.has_all_of(reading)
   claim result.set_aside == "" and result.set_aside_tag is none
 
   // It lists every tag that was read beside the trunk, and no other.
-  claim every other: Tag { result.tagged_neighbors.has(other) == trunk.has_read(other) }
+  claim every other: Tag {
+    result.tagged_neighbors.has(other) == reading.trunk.has_read(other)
+  }
 
   // Only a new tree gets a place, and it's the one that the page gave for its sheet.
   claim result.place
-    == if finding == :new_tree { placing.locate(trunk.neighbors, tolerances).place() } else { none }
+    == if finding == :new_tree {
+      placing.locate(reading.trunk.neighbors, tolerances).place()
+    } else {
+      none
+    }
 
+  trunk = reading.trunk
   Entry {
     tag,
     finding,
     diameter: trunk.diameter,
     species: trunk.species,
     quadrat: trunk.quadrat?.name() else "",
-    tapes: tapes_of(trunk),
+    tapes: tapes_of(reading),
     tagged_neighbors: trunk.tagged_neighbors(),
     place: if finding == :new_tree {
       placing.locate(trunk.neighbors, tolerances).place()
@@ -76,17 +87,15 @@ pub fn Entry.for_trunk(trunk: Trunk, tag: Tag, finding: Finding, tolerances: Tol
   }
 }
 
-pub fn Entry.for_offer(trunk: Trunk, offer: Offer, tolerances: Tolerances) -> Entry {
+pub fn Entry.for_offer(reading: Reading, offer: Offer, tolerances: Tolerances) -> Entry {
   // It's an ordinary retagging, which says what was set aside.
   claim result.tag == offer.tag and result.finding == :retagged and result.place is none
   claim result.set_aside == offer.set_aside and result.set_aside_tag == offer.set_aside_tag
 
   // No measurement is dropped or altered, not even that one.
-  claim result.diameter == trunk.diameter and result.species == trunk.species
-  claim result.quadrat == (trunk.quadrat?.name() else "")
-  claim result.tapes == trunk.neighbors.map(words.tape).join("; ")
+  claim result.has_all_of(reading)
 
-  ordinary = Entry.for_trunk(trunk, offer.tag, :retagged, tolerances)
+  ordinary = Entry.for_trunk(reading, offer.tag, :retagged, tolerances)
   Entry {
     ..ordinary,
     tagged_neighbors: ordinary.tagged_neighbors.filter(tag => tag != offer.set_aside_tag),
@@ -97,16 +106,30 @@ pub fn Entry.for_offer(trunk: Trunk, offer: Offer, tolerances: Tolerances) -> En
 
 // A record that's made anyway lists every tag that was read beside the trunk, except that of a
 // neighbor that was set aside, however many lines have it. `Census.record` finds no other tree.
-pub proof fn reads_no_tag_set_aside(trunk: Trunk, lead: Lead, made: Entry, tolerances: Tolerances) {
-  require lead.offer(trunk) is some(offer) and made == Entry.for_offer(trunk, offer, tolerances)
+pub proof fn reads_no_tag_set_aside(
+  reading: Reading,
+  lead: Lead,
+  made: Entry,
+  tolerances: Tolerances,
+) {
+  require lead.offer(reading.trunk) is some(offer)
+    and made == Entry.for_offer(reading, offer, tolerances)
   claim every tag: Tag {
-    is_set_aside =
-      lead.doubt is :neighbor(position) and trunk.neighbors[position].identity == :tagged(tag)
-    made.tagged_neighbors.has(tag) == (trunk.has_read(tag) and not is_set_aside)
+    is_set_aside = lead.doubt is :neighbor(position)
+      and reading.trunk.neighbors[position].identity == :tagged(tag)
+    made.tagged_neighbors.has(tag) == (reading.trunk.has_read(tag) and not is_set_aside)
   }
 }
 
-fn tapes_of(trunk: Trunk) -> Text { trunk.neighbors.map(words.tape).join("; ") }
+// The record has every measurement on the sheet, even on a line that's left out.
+spec fn Entry.has_all_of(self, reading: Reading) -> Bool {
+  @diameter == reading.trunk.diameter
+    and @species == reading.trunk.species
+    and @quadrat == (reading.trunk.quadrat?.name() else "")
+    and @tapes == reading.tapes.join("; ")
+}
+
+fn tapes_of(reading: Reading) -> Text { reading.tapes.join("; ") }
 
 fn Entry.tapes_when_made(self) -> Text { @first_tapes else @tapes }
 
@@ -423,8 +446,8 @@ pub fn Census.record(edit self, entry: Entry) -> Bool {
 
 // Places a new tree by the fresh tapes that `taped` has. Returns false if they give no place, or if
 // that record has gone.
-pub fn Census.place(edit self, entry: Entry, taped: Trunk, tolerances: Tolerances) -> Bool {
-  spec place = placing.locate(taped.neighbors, tolerances).place()
+pub fn Census.place(edit self, entry: Entry, taped: Reading, tolerances: Tolerances) -> Bool {
+  spec place = placing.locate(taped.trunk.neighbors, tolerances).place()
   claim result
     == (place is not none
       and any record in old @entries { record.was_made_as(entry) and record.can_be_placed() })
@@ -440,20 +463,21 @@ pub fn Census.place(edit self, entry: Entry, taped: Trunk, tolerances: Tolerance
     after = @entries[i]
     if result and before.tag == entry.tag {
       after.place == place
-        and after.tapes == tapes_of(taped)
+        and after.tapes == taped.tapes.join("; ")
         and after.is_same_trunk(before)
         and after.was_made_as(entry)
         and every tag: Tag {
           after.tagged_neighbors.has(tag)
-            == (before.tagged_neighbors.has(tag) or (taped.has_read(tag) and (old self).knows(tag)))
+            == (before.tagged_neighbors.has(tag)
+              or (taped.trunk.has_read(tag) and (old self).knows(tag)))
         }
     }
   }
 
-  at = placing.locate(taped.neighbors, tolerances).place() else return false
+  at = placing.locate(taped.trunk.neighbors, tolerances).place() else return false
   position = @entries.find_where(record => record.was_made_as(entry) and record.can_be_placed())
     else return false
-  tags_read = taped.tagged_neighbors().filter(tag => @knows(tag))
+  tags_read = taped.trunk.tagged_neighbors().filter(tag => @knows(tag))
   edit placed = @entries[position]
   added = tags_read.filter(tag => not placed.tagged_neighbors.has(tag))
   placed.tagged_neighbors.extend(added)

@@ -1,4 +1,5 @@
 import ./samples { tagged }
+import ./words
 
 test "a tree can be recorded once, and again only after that's taken back" {
   var census = Census()
@@ -51,21 +52,25 @@ test "only a new tree that was measured can be saved with a place, and only in t
 
 const sapling_tapes: List<Neighbor> = [tagged(2_341, 252), tagged(2_077, 298), tagged(2_093, 398)]
 
-fn sapling_with(neighbors: List<Neighbor>) -> Trunk {
-  Trunk { diameter: 55, species: :beech, neighbors }
+fn reading_of(trunk: Trunk) -> Reading {
+  Reading { trunk, letters: [], left_out: [], tapes: trunk.neighbors.map(words.tape) }
 }
 
-fn new_tree(trunk: Trunk) -> Entry { Entry.for_trunk(trunk, 5_001, :new_tree, Tolerances {}) }
+fn sapling_with(neighbors: List<Neighbor>, untaped_tags: List<Tag> = []) -> Reading {
+  reading_of(Trunk { diameter: 55, species: :beech, neighbors, untaped_tags })
+}
+
+fn new_tree(reading: Reading) -> Entry { Entry.for_trunk(reading, 5_001, :new_tree, Tolerances {}) }
 
 test "fresh tapes replace a record's place and tapes, and add to its tags read" {
   var census = Census()
-  made = new_tree(Trunk { ..sapling_with([tagged(2_098, 100)]), untaped_tags: [2_077] })
+  made = new_tree(sapling_with([tagged(2_098, 100)], untaped_tags: [2_077]))
   expect census.record(made)
   expect not census.place(made, sapling_with([tagged(2_341, 252)]), Tolerances {})
   expect census.entries == [made]
 
   fresh = Trunk { diameter: 999, neighbors: sapling_tapes, untaped_tags: [2_084, 5_002] }
-  expect census.place(made, fresh, Tolerances {})
+  expect census.place(made, reading_of(fresh), Tolerances {})
   expect census.entries == [
     Entry {
       ..made,

@@ -112,13 +112,11 @@ pub fn skip(target: Target) { @skipped.push(target) }
 pub fn forget_skipped() { @skipped = [] }
 
 pub fn record(tag: Tag, finding: Finding) {
-  trunk = @reading?.trunk else return
-  finish_with(Entry.for_trunk(trunk, tag, finding, @tolerances))
+  finish_with(Entry.for_trunk(@reading else return, tag, finding, @tolerances))
 }
 
 pub fn record_anyway(offer: Offer) {
-  trunk = @reading?.trunk else return
-  finish_with(Entry.for_offer(trunk, offer, @tolerances))
+  finish_with(Entry.for_offer(@reading else return, offer, @tolerances))
 }
 
 fn finish_with(made: Entry) {

@@ -20,7 +20,11 @@ pub type Doubt =
 pub data Lead { doubt: Doubt, stems: List<Stem> }
 
 // A stem that the trunk can be recorded as anyway, and what that sets aside.
-pub type Offer { pub readonly tag: Tag, pub readonly set_aside: Text, pub readonly set_aside_tag: Tag? }
+pub type Offer {
+  pub readonly tag: Tag,
+  pub readonly set_aside: Text,
+  pub readonly set_aside_tag: Tag?,
+}
 
 // A stem that's been found fits the sheet as it stands. Or the entry is on the sheet, and without
 // it a stem that hasn't been found would fit.

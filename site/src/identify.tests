@@ -85,7 +85,8 @@ test "a new tree with no place is left out and isn't suggested, but its tag is r
   expect offered(tab) == ["2075", "2080"]
   tab.click("Record as 2075")
   tab.click("Register")
-  expect downloaded_rows(tab)[1] == "2075,Retagged,29.8,beech,,4.40 m to 2341,2341; 5001,,,"
+  expect downloaded_rows(tab)[1]
+    == "2075,Retagged,29.8,beech,,4.40 m to 2341; left out: 3.72 m to 5001,2341; 5001,,,"
 }
 
 test "taking back a new tree takes its tag out of the other records, and frees it" {

@@ -4,7 +4,8 @@ import json
 import storage
 import widgets/toasts
 import ./census { Census, Entry }
-import ./fit { Tolerances, Trunk }
+import ./fit { Tolerances }
+import ./sheet { Reading }
 
 const key = "census"
 
@@ -29,7 +30,7 @@ pub fn record(entry: Entry) -> Answer {
 }
 
 // It's refused if that record has been taken back.
-pub fn place(entry: Entry, taped: Trunk, tolerances: Tolerances) -> Answer {
+pub fn place(entry: Entry, taped: Reading, tolerances: Tolerances) -> Answer {
   if not can_be_read() { return report_unreadable() }
   before = @saved.change(it => {
     earlier = copy it

@@ -3,10 +3,10 @@ import icons { Icon }
 import widgets/dialog
 import widgets/toasts
 import ./census { Entry }
-import ./fit { Tolerances, Trunk }
+import ./fit { Tolerances }
 import ./logbook
 import ./placing
-import ./sheet { Line, Sheet }
+import ./sheet { Line, Reading, Sheet }
 import ./sheet_form { NeighborFields }
 import ./words
 
@@ -19,9 +19,9 @@ fn blank_tapes() -> Sheet {
 pub view PlaceForm(entry: Entry, tolerances: Tolerances, on.close) {
   var tapes = blank_tapes()
 
-  live taped: Trunk = @tapes.reading_to_place(entry, logbook.current)
+  live taped: Reading = @tapes.reading_to_place(entry, logbook.current)
     else panic("a tree that can be placed has a diameter")
-  live answer = placing.locate(@taped.neighbors, tolerances)
+  live answer = placing.locate(@taped.trunk.neighbors, tolerances)
 
   fn add_tape() {
     position = @tapes.add_line(Line {}) else return

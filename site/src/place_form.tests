@@ -77,8 +77,9 @@ test "a placed tree can be moved, and every tag but its own is added to those it
     "The register has no such tag.",
   ]
   tab.click(save)
+  left_out = "left out: 1 m to 5001; left out: 2 m to untagged tree; left out: 3 m to 5002; left out: 4 m to 9"
   expect downloaded_rows(tab) == [
-    "5001,New tree,5.5,beech,,2.76 m to 2341; 3.72 m to 2098; 4.36 m to 2077,2341; 2077; 2093; 2098; 2084; 5002,101.50,72.50,",
+    "5001,New tree,5.5,beech,,{left_out}; 2.76 m to 2341; 3.72 m to 2098; 4.36 m to 2077,2341; 2077; 2093; 2098; 2084; 5002,101.50,72.50,",
     "5002,New tree,150.0,,,,,,,",
   ]
   expect totals(tab) == ["2,400", "1,191", "1,209", "0", "2"]

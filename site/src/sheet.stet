@@ -1,7 +1,8 @@
 // The field sheet, as it's typed, and how it's read. A line that's unfinished or mistaken is left
 // out of the search, so that a slip of the finger isn't taken for a new tree. Its tag still counts
-// as read.
+// as read, and its distance is still recorded.
 import json { Json }
+import unicode
 import ./advice { Target }
 import ./census { Census, Entry }
 import ./fit { Distance, Identity, Neighbor, Trunk }
@@ -35,7 +36,8 @@ pub Line is Json
 pub Sheet is Json
 
 // `letters` has the letter of each of the trunk's neighbors, and `left_out` has the other lines'.
-pub data Reading { trunk: Trunk, letters: List<Text>, left_out: List<Text> }
+// `tapes` has what a record says of each line that has a distance, left out or not.
+pub data Reading { trunk: Trunk, letters: List<Text>, left_out: List<Text>, tapes: List<Text> }
 
 pub table Problem | message: Str {
   no_distance     | "Enter the distance, and this neighbor will count."
@@ -164,6 +166,21 @@ spec fn Line.says(self, neighbor: Neighbor) -> Bool {
   }
 }
 
+// Of the first `count` lines, each that has a distance has one tape, in order. That's its neighbor
+// if the line counts, and otherwise what was typed. `placed` is the tree that the sheet is to
+// place.
+spec fn Sheet.is_kept_as(self, tapes: [Text], count: Int, placed: Tag?, so_far: Census) -> Bool {
+  taped = range_list(0, count).filter(position => not @lines[position].distance.is_blank())
+  tapes.size == taped.size and every i in 0..taped.size {
+    line = @lines[taped[i]]
+    if @is_sound(taped[i], so_far) and not line.is_unfit_to_place(placed) {
+      any neighbor: Neighbor { line.says(neighbor) and tapes[i] == words.tape(neighbor) }
+    } else {
+      tapes[i] == line.as_left_out()
+    }
+  }
+}
+
 // There's nothing to search for until the trunk has a diameter.
 pub fn Sheet.reading(self, so_far: Census) -> Reading? {
   claim (result is none) == (read_diameter(@diameter) is none)
@@ -181,6 +198,9 @@ pub fn Sheet.reading(self, so_far: Census) -> Reading? {
   // Each line is either one neighbor, under its own letter, or is named as left out.
   claim if result is some(made) { @is_read_as(made, @lines.size, so_far) }
 
+  // No distance is dropped or altered.
+  claim if result is some(made) { @is_kept_as(made.tapes, @lines.size, none, so_far) }
+
   // The trunk has every tag that was read on the sheet and is the register's or a new tree's, and
   // no other.
   claim if result is some(made) {
@@ -192,7 +212,7 @@ pub fn Sheet.reading(self, so_far: Census) -> Reading? {
   diameter = try read_diameter(@diameter)
   quadrat = plot.quadrats.first_where(square => square.name() == @quadrat)
   trunk = Trunk { diameter, species: @species, quadrat }
-  var reading = Reading { trunk, letters: [], left_out: [] }
+  var reading = Reading { trunk, letters: [], left_out: [], tapes: @tapes(none, so_far) }
   for position, line in @lines {
     invariant @is_read_as(reading, position, so_far)
     invariant every tag: Tag {
@@ -237,15 +257,54 @@ pub fn Sheet.placing_problem_at(self, position: Size, tree: Tag, so_far: Census)
 }
 
 // The recorded tree, with this sheet's tapes and tags.
-pub fn Sheet.reading_to_place(self, entry: Entry, so_far: Census) -> Trunk? {
-  // It has only tapes to tags, and never reads its own.
-  claim if result is some(trunk) {
-    not trunk.has_read(entry.tag)
-      and every neighbor in trunk.neighbors { neighbor.identity is :tagged(_) }
+pub fn Sheet.reading_to_place(self, entry: Entry, so_far: Census) -> Reading? {
+  // It's placed only by tapes to tags, and never reads its own.
+  claim if result is some(made) {
+    not made.trunk.has_read(entry.tag)
+      and every neighbor in made.trunk.neighbors { neighbor.identity is :tagged(_) }
   }
 
+  // No distance is dropped or altered.
+  claim if result is some(made) { @is_kept_as(made.tapes, @lines.size, entry.tag, so_far) }
+
   lines = @lines.filter(line => line.problem_in_placing(entry.tag) is none)
-  Sheet { diameter: words.in_centimeters(try entry.diameter), lines }.reading(so_far)?.trunk
+  to_others =
+    try Sheet { diameter: words.in_centimeters(try entry.diameter), lines }.reading(so_far)
+  left_out = @lines.map(line => line.letter).filter(letter => not to_others.letters.has(letter))
+  Reading { ..to_others, left_out, tapes: @tapes(entry.tag, so_far) }
+}
+
+fn Sheet.tapes(self, placed: Tag?, so_far: Census) -> List<Text> {
+  claim @is_kept_as(result, @lines.size, placed, so_far)
+
+  var tapes = List<Text>()
+  for position, line in @lines {
+    invariant @is_kept_as(tapes, position, placed, so_far)
+
+    if not line.distance.is_blank() { tapes.push(@tape_at(position, placed, so_far)) }
+  }
+
+  tapes
+}
+
+fn Sheet.tape_at(self, position: Size, placed: Tag?, so_far: Census) -> Text {
+  require position < @lines.size
+
+  line = @lines[position]
+  if line.is_unfit_to_place(placed) { return line.as_left_out() }
+  words.tape(@neighbor_at(position, so_far)) catch _ { line.as_left_out() }
+}
+
+// The form hides the species and the diameter once there's a tag.
+fn Line.as_left_out(self) -> Text {
+  start = "left out: {unicode.trim(@distance)} m to"
+  if not @tag.is_blank() { return "{start} {unicode.trim(@tag)}" }
+  size = if @diameter.is_blank() { "" } else { " of {unicode.trim(@diameter)} cm" }
+  "{start} {words.untagged(@species)}{size}"
+}
+
+fn Line.is_unfit_to_place(self, placed: Tag?) -> Bool {
+  placed is some(tree) and @problem_in_placing(tree) is not none
 }
 
 fn Line.problem_in_placing(self, tree: Tag) -> Problem? {

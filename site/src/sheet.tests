@@ -18,7 +18,8 @@ test "a sheet is read in millimeters and centimeters" {
     neighbors: [tagged(1_500, 325), untagged(400, species: :beech, diameter: 120)],
   }
 
-  expect sheet.reading(Census()) == Reading { trunk, letters: ["A", "C"], left_out: ["B"] }
+  tapes: List<Text> = ["3.25 m to 1500", "4.00 m to untagged beech of 12.0 cm"]
+  expect sheet.reading(Census()) == Reading { trunk, letters: ["A", "C"], left_out: ["B"], tapes }
 }
 
 test "a tag counts as read even if its line is left out, unless the register lacks it" {
@@ -31,8 +32,28 @@ test "a tag counts as read even if its line is left out, unless the register lac
     Line { letter: "F", distance: "4", tag: "150" },
   ]
   trunk = Trunk { diameter: 234, neighbors: [tagged(1_500, 300)], untaped_tags: [1_501, 1_502] }
+  tapes: List<Text> = [
+    "3.00 m to 1500",
+    "left out: 325 m to 1502",
+    "left out: 4 m to 1501",
+    "left out: 4 m to 1500",
+    "left out: 4 m to 150",
+  ]
   expect Sheet { diameter: "23.4", lines }.reading(Census())
-    == Reading { trunk, letters: ["A"], left_out: ["B", "C", "D", "E", "F"] }
+    == Reading { trunk, letters: ["A"], left_out: ["B", "C", "D", "E", "F"], tapes }
+}
+
+test "a line that's left out loses the spaces at the ends of its entries, of any kind" {
+  line = Line { distance: "\u{a0}3 or 4\u{3000}", diameter: " 12 " }
+  expect line.as_left_out() == "left out: 3 or 4 m to untagged tree of 12 cm"
+}
+
+test "every distance that counts is recorded as the one that was typed" {
+  for centimeters in 1..=3_000 {
+    distance = "{centimeters / 100}.{(centimeters % 100).zero_pad(2)}"
+    expect Sheet { lines: [Line { distance, tag: "1500" }] }.tapes(none, Census())
+      == ["{distance} m to 1500"]
+  }
 }
 
 test "a suggested tag counts as read once it has a distance, and one typed over it does at once" {

@@ -1,7 +1,10 @@
 // A record keeps every line that has a distance, even one that the search leaves out.
 import json { Json }
 import test_tabs { BrowserTab }
-import ./census { Census }
+import ./census { Census, Entry }
+import ./fit { Tolerances }
+import ./sheet { Line, Sheet }
+import ./species { Species }
 import ./worker {
   beech_tapes, downloaded_rows, open_after_sapling, open_with_beech, sapling_stands, sapling_tapes,
   tape_afresh, tape_tagged, type_sapling, type_trunk, whereabouts,
@@ -89,7 +92,6 @@ table Thickness | typed: Str | counted: Str {
 
 data Scribble { length: Length, tagging: Tagging, thickness: Thickness, is_hemlock: Bool }
 type Scribbles = List<Scribble> where it.size <= 5
-type Way = retagging | anyway | new_tree | placing | practice
 
 // What a record has to say of those lines. Place it takes only tags, and has no other fields.
 fn tapes_for(scribbles: [Scribble], is_placing: Bool) -> List<Text> {
@@ -122,6 +124,36 @@ fn tapes_for(scribbles: [Scribble], is_placing: Bool) -> List<Text> {
   tapes
 }
 
+fn line_for(scribble: Scribble, is_placing: Bool) -> Line {
+  line = Line { distance: scribble.length.typed, tag: scribble.tagging.typed }
+  if is_placing { return line }
+  species = if scribble.is_hemlock { some(Species.hemlock) } else { none }
+  Line { ..line, species, diameter: scribble.thickness.typed }
+}
+
+test "a record of any sheet has each line that has a distance, in order" (scribbles: Scribbles) {
+  (usual, is_placing) = (Tolerances {}, each(false, true))
+  var so_far = Census(), sheet = Sheet { diameter: "5.5" }
+  unplaced = Entry { tag: 5_001, finding: :new_tree, diameter: 55 }
+  expect so_far.record(unplaced)
+  for line in scribbles { _ = sheet.add_line(line_for(line, is_placing)) }
+  for (distance, tag) in sapling_tapes { _ = sheet.add_line(Line { distance, tag }) }
+
+  if is_placing {
+    expect so_far.place(
+      unplaced,
+      sheet.reading_to_place(unplaced, so_far) else panic("it has a diameter"),
+      usual,
+    )
+  } else {
+    reading = sheet.reading(so_far) else panic("it has a diameter")
+    expect so_far.record(Entry.for_trunk(reading, 5_002, :new_tree, usual))
+  }
+
+  expect so_far.entries.last()?.tapes
+    == (tapes_for(scribbles, is_placing) + [to_sapling]).join("; ")
+}
+
 // A tag hides the species and the diameter, so they're typed before it.
 fn type_line(tab: BrowserTab, letter: Str, line: Scribble, is_placing: Bool) {
   tab.click("Add a neighbor")
@@ -146,11 +178,23 @@ fn saved_census(tab: BrowserTab, is_practice: Bool) -> Census {
   json.decode<Census>(tab.stored(:unsent, "census") else "")
 }
 
-test "however a sheet is recorded, each line that has a distance is kept, in order" (
-  scribbles: Scribbles,
-  way: Way,
-) {
-  set_time_limit(5m)
+table Way   | button: Str {
+  retagging | "Record as 2075"
+  anyway    | "Record as 2075 anyway"
+  new_tree  | "Record as a new tree"
+  placing   | "Save its place"
+  practice  | "Record as 2075"
+}
+
+test "however the page records a sheet, it saves each line that has a distance, in order" {
+  set_time_limit(120s)
+  way = each(Way.all)
+  scribbles: Scribbles = [
+    Scribble { length: :too_fine, tagging: :mapped, thickness: :plain, is_hemlock: true },
+    Scribble { length: :blank, tagging: :unplaced, thickness: :blank, is_hemlock: false },
+    Scribble { length: :padded, tagging: :no_tag, thickness: :too_thick, is_hemlock: true },
+    Scribble { length: :plain, tagging: :unplaced, thickness: :blank, is_hemlock: false },
+  ]
   tab = open_after_sapling(tapes: 2)
   if way == :practice { tab.click("Practice") }
   match way {
@@ -164,10 +208,7 @@ test "however a sheet is recorded, each line that has a distance is kept, in ord
     type_line(tab, ["D", "E", "F", "G", "H"][i], line, way == :placing)
   }
 
-  // A tape that counts may rule 2075 out, and leave only another way to record the trunk.
-  buttons = ["Save its place", "Record as 2075", "Record as 2075 anyway", "Record as a new tree"]
-  tab.click(buttons.first_where(button => tab.count(button) == 1) else panic("there's always one"))
-
+  tab.click(way.button)
   first = if way is :new_tree | :placing { to_sapling } else { three_tapes }
   expect saved_census(tab, way == :practice).entries.last()?.tapes
     == (["{first}"] + tapes_for(scribbles, way == :placing)).join("; ")

@@ -2,6 +2,7 @@
 import ./fit { Neighbor }
 import ./placing { Placing }
 import ./plot { Stem, Tag }
+import ./species { Species }
 
 pub fn in_meters(centimeters: Int) -> Text { (F64(centimeters) / 100.0).to_fixed(2) }
 pub fn in_centimeters(millimeters: Int) -> Text { (F64(millimeters) / 10.0).to_fixed(1) }
@@ -21,11 +22,13 @@ pub fn growth(millimeters: Int) -> Text {
   "{if millimeters > 0 { "up" } else { "down" }} {diameter(millimeters.abs())}"
 }
 
+pub fn untagged(kind: Species?) -> Text { "untagged {kind?.label else "tree"}" }
+
 pub fn tape(neighbor: Neighbor) -> Text {
   tree = match neighbor.identity {
     :tagged(tag) => "{tag}"
-    :untagged(kind, none) => "untagged {kind?.label else "tree"}"
-    :untagged(kind, some(size)) => "untagged {kind?.label else "tree"} of {diameter(size)}"
+    :untagged(kind, none) => untagged(kind)
+    :untagged(kind, some(size)) => "{untagged(kind)} of {diameter(size)}"
   }
 
   "{distance(neighbor.distance)} to {tree}"
