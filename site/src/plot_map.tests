@@ -1,4 +1,4 @@
-import test_tabs { BrowserTab, css }
+import test_tabs { BoundingBox, BrowserTab, css }
 import ./worker { open_with_beech, tape_tagged, tape_white_oak }
 
 with test_tabs
@@ -178,4 +178,71 @@ test "in a clump on a phone, the candidates keep their labels and other stems lo
   names = tab.texts(css(".stem-name"))
   expect names.size < on_desk and Set.of(names).size == names.size
   expect tab.texts(css(".map .marked")).sorted() == ["2072", "2074", "2075", "2079", "2080"]
+}
+
+fn open_in_quadrat(width: Int, diameter: Str, species: Str, quadrat: Str) -> BrowserTab {
+  tab = worker.open_blank_sheet()
+  tab.resize(width, 800)
+  tab.type("Quadrat", quadrat)
+  worker.type_trunk(tab, diameter, species, [])
+  tab
+}
+
+fn apart(one: BoundingBox, other: BoundingBox) -> F64 {
+  east = one.x - other.x + (one.width - other.width) / 2.0
+  east.hypot(one.y - other.y + (one.height - other.height) / 2.0)
+}
+
+// A shape's box leaves out its stroke, which reaches this far on the canvas.
+fn with_stroke(tab: BrowserTab, selector: Str, reach: F64) -> List<BoundingBox> {
+  if tab.count(css(selector)) == 0 { return [] }
+  by = reach * tab.bounding_box(css(".map svg[role=img]")).width / 800.0
+  tab.bounding_boxes(css(selector)).map(box => BoundingBox {
+    x: box.x - by,
+    y: box.y - by,
+    width: box.width + 2.0 * by,
+    height: box.height + 2.0 * by,
+  })
+}
+
+// What's wrong with the labels as they're drawn. The marks are in the same order as the cards.
+fn misleading_labels(tab: BrowserTab, width: Int) -> List<Text> {
+  (tags, names) = (worker.offered(tab), tab.texts(css(".stem-name")))
+  marks = with_stroke(tab, ".map .marker", if width <= 768 { 8.0 } else { 4.0 })
+  rings = with_stroke(tab, ".map .next-mark", 1.25)
+  expect marks.size == tags.size
+
+  var faults = List<Text>()
+  for i, label in tab.bounding_boxes(css(".stem-name")) {
+    if rings.any(ring => label.overlaps(ring)) { faults.push("{names[i]} covers the ring") }
+    for j, mark in marks {
+      if label.overlaps(mark) { faults.push("{names[i]} covers {tags[j]}") }
+      if tags.find(names[i]) is some(own)
+          and own != j
+          and apart(label, mark) <= apart(label, marks[own]) {
+        faults.push("{names[i]} is nearer {tags[j]}")
+      }
+    }
+  }
+
+  faults
+}
+
+test "two oaks that stand close together don't get each other's labels" {
+  tab = open_in_quadrat(1_400, "39.9", "red oak", "J5")
+  expect misleading_labels(tab, 1_400) == []
+  expect ["3384", "3392"].all(tag => tab.texts(css(".map .marked")).has(tag))
+}
+
+test "nor do two on a phone, where no label covers the ring either" {
+  tab = open_in_quadrat(390, "12.9", "white oak", "E4")
+  expect tab.texts(css(".advice h2")) == ["The tree tagged 2094"]
+  expect misleading_labels(tab, 390) == []
+}
+
+test "two beeches that stand farther apart keep their labels on a phone" {
+  tab = worker.open_with_twins()
+  tab.resize(390, 800)
+  expect misleading_labels(tab, 390) == []
+  expect tab.texts(css(".map .marked")) == ["2075", "2080"]
 }
