@@ -35,17 +35,48 @@ pub fn type_size(window_width: Int) -> Int {
 // Four digits are drawn to just this width, whatever the font.
 pub fn text_width(size: Int) -> Int { size * 23 / 10 }
 
+spec fn are_apart(one: Area, other: Area) -> Bool {
+  one.right <= other.left
+    or other.right <= one.left
+    or one.bottom <= other.top
+    or other.bottom <= one.top
+}
+
+// From middle to middle, in half units.
+spec fn squared_distance(one: Area, other: Area) -> Int {
+  across = (one.left + one.right) - (other.left + other.right)
+  down = (one.top + one.bottom) - (other.top + other.bottom)
+  across * across + down * down
+}
+
 // Labels as many of the dots as there's room for, in their order. A label keeps off the wanted dots
 // and off `other_marks`, unless it's wanted itself and has nowhere else to go.
-pub fn lay_out(dots: [Dot], other_marks: [Area], size: Int) -> List<Label> {
+pub fn lay_out(
+  dots: [Dot],
+  candidates: [Dot],
+  ring: Area?,
+  other_marks: [Area],
+  size: Int,
+) -> List<Label> {
   // No two labels overlap.
   claim every i in 0..result.size {
-    every j in 0..i {
-      (one, other) = (result[i].area, result[j].area)
-      one.right <= other.left
-        or other.right <= one.left
-        or one.bottom <= other.top
-        or other.bottom <= one.top
+    every j in 0..i { are_apart(result[i].area, result[j].area) }
+  }
+
+  // None covers a candidate's mark, or the ring on the tree to measure next.
+  claim every label in result {
+    every candidate in candidates { are_apart(label.area, candidate.mark) }
+      and if ring is some(next) { are_apart(label.area, next) }
+  }
+
+  // The middle of a candidate's label is nearer its own stem than any other candidate.
+  claim every label in result {
+    every own in candidates {
+      every other in candidates {
+        if own.tag == label.tag and other.tag != label.tag {
+          squared_distance(label.area, own.mark) < squared_distance(label.area, other.mark)
+        }
+      }
     }
   }
 

@@ -4,7 +4,7 @@ fn dot(tag: Tag, x: Int, y: Int, is_wanted: Bool = false) -> Dot {
 
 // At this size a label takes 56 by 26.
 fn corners(dots: [Dot]) -> List<(Int, Int, Int)> {
-  lay_out(dots, [], 20).map(label => (Int(label.tag), label.area.left, label.area.top))
+  lay_out(dots, [], none, [], 20).map(label => (Int(label.tag), label.area.left, label.area.top))
 }
 
 test "a label goes below its dot, and a later one that would overlap it is dropped" {
@@ -21,8 +21,8 @@ test "a wanted label moves rather than be dropped, cut off or hide another wante
 
 test "a wanted label is drawn over a mark if it has to be, and another isn't" {
   everywhere = [Area.around(100, 100, 99)]
-  expect lay_out([dot(1, 100, 100, is_wanted: true)], everywhere, 20).size == 1
-  expect lay_out([dot(1, 100, 100)], everywhere, 20).is_empty()
+  expect lay_out([dot(1, 100, 100, is_wanted: true)], [], none, everywhere, 20).size == 1
+  expect lay_out([dot(1, 100, 100)], [], none, everywhere, 20).is_empty()
 }
 
 type Near = Int where 0 <= it <= 150
@@ -32,6 +32,6 @@ test "the other dots never cost a wanted one its label" (
   others: List<(Near, Near)>,
 ) {
   first = wanted.map(((x, y)) => dot(1, x, y, is_wanted: true))
-  all = lay_out(first + others.map(((x, y)) => dot(2, x, y)), [], 20)
-  expect all.filter(label => label.tag == 1) == lay_out(first, [], 20)
+  all = lay_out(first + others.map(((x, y)) => dot(2, x, y)), [], none, [], 20)
+  expect all.filter(label => label.tag == 1) == lay_out(first, [], none, [], 20)
 }

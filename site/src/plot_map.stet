@@ -35,6 +35,12 @@ pub view PlotMap(
   live type_size = labels.type_size(@window_width)
   live strip = strip_height(@type_size)
   live chosen = candidates.first_where(candidate => candidate.stem.tag == @spotlight)
+  live next: Stem? = if suggested?.target is some(:tagged(tag)) {
+    so_far.stem_with(tag)
+  } else {
+    none
+  }
+
   live is_whole = @wants_whole_plot and @chosen is none
   live shown = match @chosen {
     some(one) => close_frame([one], reading, suggested, place, so_far)
@@ -82,7 +88,7 @@ pub view PlotMap(
             <Marker shown={@shown} stem={candidate.stem}/>
           }
         }
-        if suggested?.target is some(:tagged(tag)) and so_far.stem_with(tag) is some(next) {
+        if @next is some(next) {
           <circle class="next-mark" cx={@shown.x(next.at.x)} cy={@shown.y(next.at.y)} r="9"/>
         }
         if place is some(at) { <PlaceMark x={@shown.x(at.x)} y={@shown.y(at.y)}/> }
@@ -91,7 +97,8 @@ pub view PlotMap(
             shown={@shown}
             stems={so_far.mapped()}
             wanted={wanted_tags(@chosen, candidates, reading, suggested)}
-            candidates={Set.of(candidates.map(candidate => candidate.stem.tag))}
+            candidates={candidates.map(candidate => candidate.stem)}
+            next={@next}
             place={place}
             size={@type_size}
           />

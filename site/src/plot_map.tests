@@ -1,4 +1,5 @@
 import test_tabs { BoundingBox, BrowserTab, css }
+import ./words
 import ./worker { open_with_beech, tape_tagged, tape_white_oak }
 
 with test_tabs
@@ -245,4 +246,36 @@ test "two beeches that stand farther apart keep their labels on a phone" {
   tab.resize(390, 800)
   expect misleading_labels(tab, 390) == []
   expect tab.texts(css(".map .marked")) == ["2075", "2080"]
+}
+
+// Missing stems that have a missing look-alike of much the same size within a meter.
+fn close_look_alikes() -> List<Stem> {
+  found = Set.of(forest.found_by_crew)
+  missing = forest.register.filter(stem => not found.has(stem.tag))
+  missing.filter(
+    stem => missing.any(
+      other => other.tag > stem.tag
+        and other.species?.look == stem.species?.look
+        and (other.diameter - stem.diameter).abs() <= 10
+        and other.at.distance(stem.at) <= 100
+    )
+  )
+}
+
+test "no label misleads in a clump, on any screen, or with a candidate picked out" {
+  set_time_limit(5m)
+  (width, first) = each((320, 0), (768, 1), (769, 2), (1_400, 3))
+  tab = worker.open_blank_sheet()
+  tab.resize(width, 800)
+  clumps = close_look_alikes()
+  for i in first..clumps.size by 4 {
+    stem = clumps[i]
+    tab.type("Quadrat", stem.at.quadrat().name())
+    worker.type_trunk(tab, words.in_centimeters(stem.diameter + 10), words.kind_of(stem), [])
+    while tab.count(css(".shortlist > button")) > 0 { tab.click(css(".shortlist > button")) }
+    expect (stem.tag, misleading_labels(tab, width)) == (stem.tag, [])
+    tab.click("Show {stem.tag} on the map")
+    expect (stem.tag, misleading_labels(tab, width)) == (stem.tag, [])
+    tab.click("All candidates")
+  }
 }

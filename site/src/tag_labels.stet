@@ -9,17 +9,24 @@ pub view TagLabels(
   shown: Frame,
   stems: [Stem],
   wanted: [Tag],
-  candidates: Set<Tag>,
+  candidates: [Stem],
+  next: Stem?,
   place: Point?,
   size: Int,
 ) {
-  live laid_out = labels.lay_out(dots_for(stems, wanted, shown), other_marks(place, shown), size)
+  live laid_out = labels.lay_out(
+    dots_for(stems, wanted, shown),
+    candidates.map(stem => Dot { tag: stem.tag, mark: around(stem.at, 10, shown) }),
+    next.map(stem => around(stem.at, 10, shown)),
+    other_marks(place, shown),
+    size,
+  )
 
   <g font-size={size}>
     for label in @laid_out {
       <text
         class="stem-name"
-        class.marked={candidates.has(label.tag)}
+        class.marked={candidates.any(stem => stem.tag == label.tag)}
         x={F64(label.area.left + label.area.right) / 2.0}
         y={label.area.top + size}
         textLength={labels.text_width(size)}
