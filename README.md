@@ -69,6 +69,10 @@ A close view labels the stems with their tags. Labels are at least 11 pixels on 
 wide, and never overlap. Those that don't fit are dropped, and the candidates, the sheet's tags and
 the suggested tree are kept longest, in that order. Zooming in doesn't bring a dropped label back.
 
+No label covers a candidate's mark, halo included, or the "measure next" ring. The middle of a
+candidate's label is nearer its own stem than any other candidate. A label that has no such spot is
+dropped. The spot is below the stem, or for the trees that are kept longest, on any of its four sides.
+
 "North" and the scale are as large as the labels. They have a strip of their own above the map, so
 they cover no label and no stem.
 
@@ -209,8 +213,9 @@ Placing and the map:
   included (`placing.stet`). A new tree is recorded with that place, and a retagging with none.
 - **Placing a recorded tree changes only its place, its tapes and its tags read,** which it adds to.
   It changes nothing if the tapes give no place. Nothing but *Place it* moves a saved place.
-- The spaces that are set out for the map's labels never overlap, or reach above the map
-  (`labels.stet`).
+- The spaces that are set out for the map's labels never overlap, reach above the map, or cover the
+  space that's given for a candidate's mark or the ring. The middle of a candidate's is nearer its own
+  mark than any other candidate's (`labels.stet`).
 
 **Where the proofs stop.** They're about calls that return, so they don't rule out a panic.
 
@@ -240,7 +245,8 @@ These are **only tested**:
 - The register names the records that read a tag. A record that loses a tag, or is placed, stays
   recorded on its sheet, where it can still be undone. *Place it* leaves the sheet in hand alone.
 - That each label is drawn within its area and is large enough, which is measured in Chromium at eight
-  widths, and which labels are kept. "North" and the scale are measured in the same way.
+  widths, and which labels are kept. "North" and the scale are measured in the same way, and so are
+  the labels against the marks and the ring as they're drawn, in 26 clumps of look-alikes.
 - **A change to the real census counts only once it's saved.** If it can't be, the page says so, and
   the census and the sheet stay as they were.
 - **While the saved census can't be read, the page says so and offers no tree for your own trunk,**

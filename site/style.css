@@ -165,6 +165,5 @@ h2 { font-size: 1.15rem }
   .identify { grid-template: none / minmax(0, 1fr); gap: 0.75rem }
   .pictures { display: contents }
   .map, .shortlist { order: 1 }
-  .map .marker { stroke-width: 16 }
   .legend { padding-inline-end: 9.5rem }
 }

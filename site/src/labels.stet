@@ -32,6 +32,11 @@ pub fn type_size(window_width: Int) -> Int {
   (least_pixels * 800).ceil_div(map_width)
 }
 
+// A candidate's mark has a halo this wide, which is wider on a phone so that it stands out.
+pub fn halo(window_width: Int) -> Int {
+  if window_width > 768 { 4 } else { 8 }
+}
+
 // Four digits are drawn to just this width, whatever the font.
 pub fn text_width(size: Int) -> Int { size * 23 / 10 }
 
@@ -49,8 +54,19 @@ spec fn squared_distance(one: Area, other: Area) -> Int {
   across * across + down * down
 }
 
-// Labels as many of the dots as there's room for, in their order. A label keeps off the wanted dots
-// and off `other_marks`, unless it's wanted itself and has nowhere else to go.
+spec fn is_by_own_stem(label: Label, candidates: [Dot]) -> Bool {
+  every own in candidates {
+    every other in candidates {
+      if own.tag == label.tag and other.tag != label.tag {
+        squared_distance(label.area, own.mark) < squared_distance(label.area, other.mark)
+      }
+    }
+  }
+}
+
+// Labels as many of the dots as there's room for, in their order. A label never goes where it could
+// mislead. It also keeps off the wanted dots and off `other_marks`, unless it's wanted itself and
+// has nowhere else to go.
 pub fn lay_out(
   dots: [Dot],
   candidates: [Dot],
@@ -70,15 +86,7 @@ pub fn lay_out(
   }
 
   // The middle of a candidate's label is nearer its own stem than any other candidate.
-  claim every label in result {
-    every own in candidates {
-      every other in candidates {
-        if own.tag == label.tag and other.tag != label.tag {
-          squared_distance(label.area, own.mark) < squared_distance(label.area, other.mark)
-        }
-      }
-    }
-  }
+  claim every label in result { is_by_own_stem(label, candidates) }
 
   // None reaches above the canvas, where the scale is.
   claim every label in result { label.area.top >= 0 }
@@ -88,6 +96,7 @@ pub fn lay_out(
   for dot in dots {
     free = areas_for(dot, size)
       .filter(area => area.is_on_canvas() and labels.all(label => not label.area.overlaps(area)))
+      .filter(area => not could_mislead(Label { tag: dot.tag, area }, candidates, ring))
     clear = free.first_where(area => marks.all(mark => not mark.overlaps(area)))
     if (if clear is none and dot.is_wanted { free.first() } else { clear }) is some(area) {
       labels.push(Label { tag: dot.tag, area })
@@ -97,16 +106,53 @@ pub fn lay_out(
   labels
 }
 
-// A label goes below its dot. A wanted one may also go above it, or to either side.
+fn could_mislead(label: Label, candidates: [Dot], ring: Area?) -> Bool {
+  claim result or is_by_own_stem(label, candidates)
+
+  (ring is some(next) and label.area.overlaps(next))
+    or candidates.any(dot => label.area.overlaps(dot.mark))
+    or candidates.any(dot => dot.tag == label.tag and not is_nearest(dot, label.area, candidates))
+}
+
+fn is_nearest(own: Dot, area: Area, candidates: [Dot]) -> Bool {
+  candidates.all(other => other.tag == own.tag or area.is_nearer(own.mark, other.mark))
+}
+
+// Marks are rounded to whole units, so the answer has to hold with each a unit out either way.
+fn Area.is_nearer(self, own: Area, other: Area) -> Bool {
+  claim if result { squared_distance(self, own) < squared_distance(self, other) }
+
+  (own_x, own_y) = @offset_from(own)
+  (other_x, other_y) = @offset_from(other)
+  (far_x, far_y) = (own_x + 2, own_y + 2)
+  (near_x, near_y) = (max(other_x - 2, 0), max(other_y - 2, 0))
+  far_x * far_x + far_y * far_y < near_x * near_x + near_y * near_y
+}
+
+// From middle to middle, in half units.
+fn Area.offset_from(self, other: Area) -> (Int, Int) {
+  (
+    (@left + @right - other.left - other.right).abs(),
+    (@top + @bottom - other.top - other.bottom).abs(),
+  )
+}
+
+// A label goes below its dot. A wanted one may also go above it or to either side, and then a
+// little farther out, where it may clear a mark that touches its own.
 fn areas_for(dot: Dot, size: Int) -> List<Area> {
+  if not dot.is_wanted { return [areas_beside(dot.mark, 0, size)[0]] }
+  areas_beside(dot.mark, 0, size) + areas_beside(dot.mark, size / 3, size)
+}
+
+fn areas_beside(mark: Area, gap: Int, size: Int) -> List<Area> {
   (width, height) = (text_width(size) + size / 2, size * 13 / 10)
-  Area { left, top, right, bottom } = dot.mark
+  Area { left, top, right, bottom } = mark
   (centered, level) = ((left + right - width) / 2, (top + bottom - height) / 2)
-  corners = [(centered, bottom), (centered, top - height), (right, level), (left - width, level)]
-  corners[..if dot.is_wanted { 4 } else { 1 }].map(((x, y)) => Area {
-    left: x,
-    top: y,
-    right: x + width,
-    bottom: y + height,
-  })
+  corners = [
+    (centered, bottom + gap),
+    (centered, top - gap - height),
+    (right + gap, level),
+    (left - gap - width, level),
+  ]
+  corners.map(((x, y)) => Area { left: x, top: y, right: x + width, bottom: y + height })
 }

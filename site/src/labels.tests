@@ -19,10 +19,30 @@ test "a wanted label moves rather than be dropped, cut off or hide another wante
   expect corners([dot(1, 2, 200, is_wanted: true), dot(2, 2, 300)]) == [(1, 7, 187)]
 }
 
-test "a wanted label is drawn over a mark if it has to be, and another isn't" {
+test "a wanted label is drawn over a lesser mark if it has to be, and another isn't" {
   everywhere = [Area.around(100, 100, 99)]
   expect lay_out([dot(1, 100, 100, is_wanted: true)], [], none, everywhere, 20).size == 1
   expect lay_out([dot(1, 100, 100)], [], none, everywhere, 20).is_empty()
+}
+
+test "a label is dropped if it would have to cover a candidate or the ring" {
+  (dots, everywhere) = ([dot(1, 100, 100, is_wanted: true)], Area.around(100, 100, 99))
+  expect lay_out(dots, [Dot { tag: 2, mark: everywhere }], none, [], 20).is_empty()
+  expect lay_out(dots, [], everywhere, [], 20).is_empty()
+}
+
+test "a candidate's label keeps away from another candidate, even one that isn't labeled" {
+  // Below the first, its middle would be 18 from both, though it would cover neither.
+  (own, other) = (dot(1, 100, 100, is_wanted: true), dot(2, 100, 136))
+  expect lay_out([own], [own, other], none, [], 20).map(label => label.area.top) == [69]
+  expect lay_out([own], [own, dot(2, 100, 140)], none, [], 20).map(label => label.area.top) == [105]
+  expect lay_out([own], [own, dot(2, 100, 100)], none, [], 20).is_empty()
+}
+
+test "a candidate's label steps out past a mark that touches its own" {
+  own = dot(1, 100, 100, is_wanted: true)
+  around = [dot(2, 120, 96), dot(3, 100, 120), dot(4, 80, 110)]
+  expect lay_out([own], [own] + around, none, [], 20).map(label => label.area.top) == [63]
 }
 
 type Near = Int where 0 <= it <= 150

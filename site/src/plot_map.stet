@@ -33,6 +33,7 @@ pub view PlotMap(
   }
 
   live type_size = labels.type_size(@window_width)
+  live halo = labels.halo(@window_width)
   live strip = strip_height(@type_size)
   live chosen = candidates.first_where(candidate => candidate.stem.tag == @spotlight)
   live next: Stem? = if suggested?.target is some(:tagged(tag)) {
@@ -85,7 +86,7 @@ pub view PlotMap(
             if candidates.size == 1 or candidate == @chosen {
               <Tapes shown={@shown} candidate={candidate} letters={measured.letters}/>
             }
-            <Marker shown={@shown} stem={candidate.stem}/>
+            <Marker shown={@shown} stem={candidate.stem} halo={@halo}/>
           }
         }
         if @next is some(next) {
@@ -101,6 +102,7 @@ pub view PlotMap(
             next={@next}
             place={place}
             size={@type_size}
+            halo={@halo}
           />
         }
         <Scale shown={@shown} size={@type_size}/>
@@ -224,10 +226,10 @@ view Tapes(shown: Frame, candidate: Candidate, letters: [Text]) {
   }
 }
 
-view Marker(shown: Frame, stem: Stem) {
+view Marker(shown: Frame, stem: Stem, halo: Int) {
   (x, y) = (shown.x(stem.at.x), shown.y(stem.at.y))
 
-  <circle class="marker" cx={x} cy={y} r={max(radius(stem, shown), 4.5)}>
+  <circle class="marker" cx={x} cy={y} r={marker_radius(stem, shown)} style.stroke-width={2 * halo}>
     <title>"Candidate {stem.tag}"</title>
   </circle>
 }
@@ -264,6 +266,8 @@ fn strip_height(size: Int) -> Int { size * 3 / 2 }
 pub fn radius(stem: Stem, shown: Frame) -> F64 {
   (0.62 * (F64(stem.diameter) * shown.scale).sqrt()).round_to(1)
 }
+
+pub fn marker_radius(stem: Stem, shown: Frame) -> F64 { max(radius(stem, shown), 4.5) }
 
 fn dots(stems: [Stem], shown: Frame) -> Text {
   circles = stems.map(stem => {

@@ -140,8 +140,11 @@ test "labels are at least 11 pixels, and never overlap or run off the map" {
       expect map.y <= box.y and box.y + box.height <= map.y + map.height
     }
 
-    // These are the candidates, the sheet's tags and the suggested tree.
-    expect tab.texts(css(".stem-name"))[..5] == ["2075", "2080", "2341", "2077", "5001"]
+    // These are the candidates, the sheet's tags and the suggested tree. On a phone, 2077's label
+    // has nowhere to go but over a candidate.
+    first: List<Text> = ["2075", "2080", "2341", "2077", "5001"]
+    kept = first.filter(tag => width > 390 or tag != "2077")
+    expect tab.texts(css(".stem-name"))[..kept.size] == kept
   }
 }
 
@@ -213,6 +216,9 @@ fn misleading_labels(tab: BrowserTab, width: Int) -> List<Text> {
   rings = with_stroke(tab, ".map .next-mark", 1.25)
   expect marks.size == tags.size
 
+  // A map that takes in a whole quadrat has no labels.
+  if names.is_empty() { return [] }
+
   var faults = List<Text>()
   for i, label in tab.bounding_boxes(css(".stem-name")) {
     if rings.any(ring => label.overlaps(ring)) { faults.push("{names[i]} covers the ring") }
@@ -275,6 +281,7 @@ test "no label misleads in a clump, on any screen, or with a candidate picked ou
     while tab.count(css(".shortlist > button")) > 0 { tab.click(css(".shortlist > button")) }
     expect (stem.tag, misleading_labels(tab, width)) == (stem.tag, [])
     tab.click("Show {stem.tag} on the map")
+    expect tab.count(css(".stem-name")) > 0
     expect (stem.tag, misleading_labels(tab, width)) == (stem.tag, [])
     tab.click("All candidates")
   }
