@@ -240,3 +240,17 @@ test "a new tree whose tape was set aside isn't called missing, even once it's t
   tab.click("Identify a trunk")
   expect remarks(tab) == [counts_as_found]
 }
+
+test "wider tolerances allow look-alikes, and leave the worker's own setting off" {
+  tab = open_blank_sheet()
+  tab.click("Tolerances")
+  tab.type("Tape and map error", "10")
+  tab.click("Allow look-alike species")
+  type_trunk(tab, "13.4", "sugar maple", [("7.98", "2042"), ("7.91", "2077"), ("8.39", "2082")])
+  expect to_check(tab)
+    == ["A stem would fit with wider tolerances. It's 2058, a red maple, 12.4 cm in 2022."]
+  tab.click("Record as 2058 anyway")
+  expect not tab.is_checked("Allow look-alike species")
+  tapes = "7.98 m to 2042; 7.91 m to 2077; 8.39 m to 2082"
+  expect rows(tab) == ["2058,Retagged,13.4,sugar maple,,{tapes},2042; 2077; 2082,,,tolerances"]
+}
