@@ -406,6 +406,14 @@ pub fn Census.doubts_about(self, trunk: Trunk, tolerances: Tolerances) -> List<L
     }
   }
 
+  // Every missing stem that would fit at the usual tolerances is named or counted, however the
+  // worker's own are set.
+  claim every stem in forest.register {
+    if not @has_found(stem.tag) and search.fits(stem, @mapped(), trunk, Tolerances {}) {
+      any lead in result { lead.stems.has(stem) }
+    }
+  }
+
   // A new tree has a record, so a stem that's missing is the register's.
   prove every stem in @mapped() { @has_found(stem.tag) or forest.register.has(stem) }
 

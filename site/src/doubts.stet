@@ -196,6 +196,20 @@ fn without(take trunk: Trunk, doubt: Doubt) -> Trunk {
   trunk
 }
 
+// Whatever fits the worker's own tolerances or the usual ones fits the wider ones.
+pub proof fn wider_ones_lose_no_stem(
+  stem: Stem,
+  register: [Stem],
+  trunk: Trunk,
+  tolerances: Tolerances,
+) {
+  claim every least in [tolerances, Tolerances {}] {
+    if search.fits(stem, register, trunk, least) {
+      search.fits(stem, register, trunk, widened(tolerances))
+    }
+  }
+}
+
 // Each is doubled, or as near as its slider goes, and is at least what it usually is.
 fn widened(tolerances: Tolerances) -> Tolerances {
   // None is narrower than the worker's own or than the usual one, even if it was set to nothing.
