@@ -178,9 +178,9 @@ The sheet and the search:
 - **It lists the diameter, the species, the quadrat or a neighbor just when a missing stem would fit
   without it** (`doubts.stet`).
 - **It lists the tolerances just when a missing stem would fit wider ones,** which are never narrower
-  than the worker's own or the usual ones. That they're never narrower is proved for the growth and
-  the two errors. It doesn't hold for look-alikes, which stay off if the worker turned them off
-  (REVIEWS.md).
+  than the worker's own or the usual ones.
+- **It names or counts every missing stem that would fit at the usual tolerances,** however the
+  worker's own are set.
 - **It begins with the found-tree line just when a found stem fits the sheet as it stands.** So a
   trunk that fits a stem of the register, or a placed new tree, always has a candidate or something
   to check. The other lines look only at missing stems.
@@ -277,7 +277,7 @@ These are **only tested**:
 - A line's number has a comma from 1,000 on, so that it isn't taken for a tag. A placed new tree that
   the found-tree line names has its diameter "in 2027".
 - The wider tolerances under "Check first" are twice the worker's own, as far as the sliders go, and
-  at least the usual ones.
+  at least the usual ones. They always allow look-alikes, and leave the worker's own setting alone.
 
 ## Limits
 

@@ -425,7 +425,16 @@ pub fn Census.doubts_about(self, trunk: Trunk, tolerances: Tolerances) -> List<L
     }
   }
 
-  doubts.doubts_about(@mapped(), @found(), trunk, tolerances)
+  leads = doubts.doubts_about(@mapped(), @found(), trunk, tolerances)
+
+  // Only the found-tree line has a stem that's been found.
+  prove every lead in leads {
+    if lead.stems is [only] and lead.doubt != :found_tree {
+      lead.stems.has(only) and not @has_found(only.tag) and forest.register.has(only)
+    }
+  }
+
+  leads
 }
 
 // Returns false if that tree was already found. Another tab may have just taken back a new tree

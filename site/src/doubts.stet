@@ -102,6 +102,22 @@ pub fn doubts_about(
     if plot.has_distinct_tags(register) { plot.has_distinct_tags(lead.stems) }
   }
 
+  // No missing stem that would fit at the usual tolerances goes unmentioned.
+  claim every stem in register {
+    if not found.has(stem.tag) and search.fits(stem, register, trunk, Tolerances {}) {
+      any lead in result { lead.stems.has(stem) }
+    }
+  }
+
+  prove every stem in register {
+    if not found.has(stem.tag) and search.fits(stem, register, trunk, Tolerances {}) {
+      would_fit(stem, :tolerances, register, found, trunk, tolerances)
+        and is_worth_checking(:tolerances, register, found, trunk, tolerances)
+    }
+  } by {
+    wider_ones_lose_no_stem(stem, register, trunk, tolerances)
+  }
+
   var doubts: List<Doubt> = [:found_tree]
   doubts.extend(List.filled_by(trunk.neighbors.size, position => Doubt.neighbor(position)))
   doubts.extend(trunk.untaped_tags.map(tag => Doubt.untaped_tag(tag)))
@@ -210,7 +226,8 @@ pub proof fn wider_ones_lose_no_stem(
   }
 }
 
-// Each is doubled, or as near as its slider goes, and is at least what it usually is.
+// Each is doubled, or as near as its slider goes, and is at least what it usually is. Look-alikes
+// are always allowed.
 fn widened(tolerances: Tolerances) -> Tolerances {
   // None is narrower than the worker's own or than the usual one, even if it was set to nothing.
   claim every least in [tolerances, Tolerances {}] {
@@ -221,12 +238,12 @@ fn widened(tolerances: Tolerances) -> Tolerances {
 
   usual = Tolerances {}
   Tolerances {
-    ..tolerances,
     tape: (2 * tolerances.tape).clamp(usual.tape, fit.most_tape_error),
     diameter: (2 * tolerances.diameter).clamp(usual.diameter, fit.most_diameter_error),
     growth_percent: (2 * tolerances.growth_percent).clamp(
       usual.growth_percent, fit.most_growth_percent,
     ),
+    allows_lookalikes: true,
   }
 }
 
