@@ -1,4 +1,4 @@
-import test_tabs { css }
+import test_tabs { BrowserTab, css }
 import ./worker {
   its_2075, to_check, offered, open_blank_sheet, open_with_beech, tape_tagged, tape_white_oak,
   verdict,
@@ -228,6 +228,38 @@ test "scattered candidates each say which tree would be nearest" {
   expect tab.texts(css(".forecasts li:nth-child(2) > :is(b, small)"))
     == ["0.80 m", "to 2077: white pine, 12.3 cm"]
   expect offered(tab)[1] == "2075" and tab.is_visible("…and 6 more.")
+}
+
+// Each row's candidate, and then its figure and its tree.
+fn forecasts(tab: BrowserTab) -> List<Text> {
+  List
+    .filled_by(tab.count(css(".forecasts li")), row => {
+      tab.texts(css(".forecasts li:nth-child({row + 1}) > :is(:first-child, b, small)")).join(" ")
+    })
+    .sorted()
+}
+
+test "there's no forecast where it depends on which tree an untagged neighbor is" {
+  tab = test_tabs.open_tab("/")
+  if each(true, false) { tab.click("My own trunk") }
+  worker.type_trunk(tab, "38.1", "hemlock", [("1.02", "")])
+  tab.type("Quadrat", "H2")
+  expect tab.texts(css(".advice h2")) == ["The nearest yellow birch"]
+  expect forecasts(tab) == [
+    "If it's 2714 2.52 m to 2979: yellow birch, 11.3 cm",
+    "If it's 2732 2.76 m to 2729: yellow birch, 26.8 cm",
+    "If it's 2734 It depends on which tree you taped.",
+    "If it's 2747 It depends on which tree you taped.",
+    "If it's 2971 1.69 m to 2979: yellow birch, 11.3 cm",
+  ]
+  expect tab.count(css(".forecasts .tape")) == 3
+
+  tab.type("Species of A", "yellow birch")
+  expect forecasts(tab) == [
+    "If it's 2732 2.76 m to 2729: yellow birch, 26.8 cm",
+    "If it's 2734 2.08 m to 2729: yellow birch, 26.8 cm",
+    "If it's 2747 2.04 m to 2743: yellow birch, 21.2 cm",
+  ]
 }
 
 test "both screens fit a phone" {
