@@ -1,5 +1,5 @@
 import ./fit { Neighbor, Trunk }
-import ./samples { new_stem_at, stem_at, tagged }
+import ./samples { new_stem_at, stem_at, tagged, untagged }
 
 const usual = Tolerances {}
 
@@ -110,4 +110,58 @@ test "a new tree can't have caught up with a thicker stem" {
   (sapling, thicker) = (new_stem_at(5_001, 0, 0), stem_at(1, 0, 0, diameter: 66))
   expect not look_alike(sapling, thicker, usual)
   expect look_alike(Stem { ..sapling, is_new: false }, thicker, usual)
+}
+
+// Every way to give each neighbor a stem of its own.
+fn arrangements(center: Stem, others: [Stem], neighbors: [Neighbor]) -> List<List<Stem>> {
+  neighbor = neighbors.first() else return [[]]
+  others.filter(stem => usual.fits_neighbor(center.at, stem, neighbor)).flat_map(stem => {
+    rest = arrangements(center, others.filter(other => other != stem), neighbors[1..])
+    rest.map(matched => matched + [stem])
+  })
+}
+
+// The tree that the worker would come to under each arrangement, without repeats.
+fn could_find(
+  center: Stem,
+  register: [Stem],
+  neighbors: [Neighbor],
+  wanted: Species?,
+) -> List<Tag?> {
+  others = register.filter(stem => stem != center)
+  fitting = others.filter(stem => wanted is none or stem.species == wanted)
+  nearest = arrangements(center, others, neighbors).map(
+    taped => fitting
+      .filter(stem => not taped.has(stem))
+      .min_by(stem => stem.at.distance(center.at))?.tag
+  )
+  Set.of(nearest).keys()
+}
+
+// Stems and tapes come in half meters, so that many of them clash, and all are in reach.
+type Steps = Int where 1 <= it <= 4
+type Grove = List<(Steps, Steps, Bool)> where it.size <= 7
+type Tapes = List<(Steps, Bool)> where it.size <= 3
+
+test "the nearest tree is forecast just when every arrangement agrees on it" (
+  grove: Grove,
+  tapes: Tapes,
+) {
+  var register: List<Stem> = [stem_at(1, 100, 100)]
+  for i, (x, y, is_beech) in grove {
+    register.push(stem_at(i + 2, x * 50, y * 50, if is_beech { :beech } else { :hemlock }))
+  }
+
+  neighbors =
+    tapes.map(((steps, is_sure)) => untagged(steps * 50, if is_sure { :hemlock } else { none }))
+  var skipped = List<Target>()
+  while advice_in(register, [], neighbors, skipped) is some(advice) {
+    :nearest(wanted) = advice.target else panic("no tag has been seen")
+    for forecast in advice.forecasts {
+      ways = could_find(register[forecast.candidate - 1], register, neighbors, wanted)
+      expect forecast.sighting?.stem.tag == if ways is [only] { only } else { none }
+    }
+
+    skipped.push(advice.target)
+  }
 }
