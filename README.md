@@ -30,6 +30,13 @@ that's left out is written as it was typed, without spaces at the ends of each e
 3.72 m to 5001", or "left out: 2 m to untagged hemlock of 400 cm". It plays no part in searching or
 placing. A line with no distance gives only its tag.
 
+### Forecasts
+
+A forecast for "The nearest …" is given only if it's the same whichever stems the untagged neighbors
+are, of all the ways that they fit that candidate. Otherwise its row has no figure or tree, and says
+"It depends on which tree you taped." That plays no part in which neighbor is suggested. Try a 38.1 cm
+hemlock in H2, with only 1.02 m on A.
+
 ### Placing a new tree
 
 When no candidate fits, the page works out where the trunk stands. Only tapes to tags of the 2022
@@ -172,6 +179,9 @@ The sheet and the search:
 - **"Whatever the tape reads, at most one candidate will be left" is true** whenever the advice says
   so, as long as nothing else changes on the sheet, in the tolerances or in the census. The advice
   only asks for a tag whose tree has been found and has a place.
+- **A forecast for "The nearest …" never names a tree that a neighbor could be,** or passes over a
+  nearer one of that kind that could still be untaped (`advice.stet`). That it's withheld only when it
+  has to be, and which of two equally near trees it names, are only tested.
 
 "Check first":
 
@@ -252,11 +262,11 @@ These are **only tested**:
 - **While the saved census can't be read, the page says so and offers no tree for your own trunk,**
   and no change is saved over it. A tab that missed the damage finds out at its next change.
 - Reloading, and working in two tabs, including one that has missed the other's record.
-- The order of the candidates, which neighbor is suggested, and the forecasts. In 150 practice rounds,
+- The order of the candidates, which neighbor is suggested, and the rest of the forecasts. In 150 practice rounds,
   following the suggestions ends at the right tree, or at none for a new one, and two tabs that
   practice in turn are each set the same trunks, once.
-- All that's drawn and written on the page, and the CSV. The search is also compared with one that
-  tries every arrangement, placing with one that tries every point, and each line's stems with
+- All that's drawn and written on the page, and the CSV. The search and the forecasts are also compared
+  with trying every arrangement, placing with one that tries every point, and each line's stems with
   changing the sheet and searching again.
 
 ## Choices where the brief was silent

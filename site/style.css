@@ -117,6 +117,7 @@ h2 { font-size: 1.15rem }
 .forecasts { display: grid; gap: 0.3rem; margin: 0.2rem 0; padding: 0; font-size: 0.85rem; font-variant-numeric: tabular-nums }
 .forecasts li { display: grid; grid-template-columns: 5.6em 1fr 3.7em; gap: 0 0.4rem; align-items: center; margin: 0; white-space: nowrap }
 .expected { grid-column: 2 / -1; font-size: 0.76rem; color: var(--muted-foreground) }
+.depends { grid-column: 2 / -1; white-space: normal }
 .forecasts b { text-align: end }
 .tape { display: block; height: 0.9rem; border-inline-end: 2px solid var(--flag); background: repeating-linear-gradient(90deg, #0008 0 1px, transparent 1px 6px) top / 100% 35% no-repeat, var(--tape) }
 .next-mark { fill: none; stroke: var(--next); stroke-width: 2.5 }

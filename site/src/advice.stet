@@ -1,6 +1,6 @@
 // Chooses the neighbor to measure next. The worker doesn't know which candidate they're standing
 // at, so a suggestion has to be one that they can follow at any of them.
-import ./fit { Distance, Tolerances }
+import ./fit { Distance, Tolerances, Trunk }
 import ./plot { Point, Stem, Tag }
 import ./search { Candidate }
 import ./species { Species }
@@ -19,8 +19,15 @@ pub type Target = tagged(Tag) | nearest(Species?)
 // A stem, as it's seen from a candidate.
 pub data Sighting { stem: Stem, distance: Int }
 
+// Which tree is the nearest that's left may depend on which stems the untagged neighbors are.
+pub type Prospect = seen(Sighting) | none_in_reach | depends
+
 // What the worker will find if the trunk is this candidate.
-pub data Forecast { key candidate: Tag, sighting: Sighting? }
+pub data Forecast { key candidate: Tag, prospect: Prospect }
+
+pub fn Forecast.sighting(self) -> Sighting? {
+  if @prospect is :seen(sighting) { sighting } else { none }
+}
 
 // Advice is decisive if no reading of the tape could fit two candidates.
 pub data Advice { target: Target, forecasts: List<Forecast>, is_decisive: Bool }
@@ -42,11 +49,36 @@ pub spec fn separates(marked: Stem, candidates: [Candidate], tolerances: Toleran
   }
 }
 
+// However the neighbors are matched, the tree that's forecast hasn't been taped, and every nearer
+// one of its kind has. If there's said to be none in reach, they've all been taped.
+spec fn Prospect.always_holds(
+  self,
+  center: Stem,
+  target: Target,
+  register: [Stem],
+  trunk: Trunk,
+  tolerances: Tolerances,
+) -> Bool {
+  self == :depends or every matched: List<Stem> {
+    if search.is_arrangement(center, matched, register, trunk, tolerances) {
+      (if self is :seen(nearest) { not matched.has(nearest.stem) }) and every stem in register {
+        if stem != center
+            and target.describes(stem)
+            and is_in_reach(stem, center)
+            and not matched.has(stem) {
+          self is :seen(nearest) and nearest.distance <= stem.at.distance(center.at)
+        }
+      }
+    }
+  }
+}
+
 // Returns the target that leaves the candidates least alike. Of those that tie, it prefers a tag,
 // which can't be mistaken, and then the shortest tape.
 pub fn advise(
   register: [Stem],
   found: Set<Tag>,
+  trunk: Trunk,
   candidates: [Candidate],
   tolerances: Tolerances,
   skipped: [Target],
@@ -67,6 +99,20 @@ pub fn advise(
     }
   }
 
+  // A forecast for the nearest tree holds whichever stems the neighbors are.
+  claim if result is some(advice) and advice.target is :nearest(_) {
+    every i, forecast in advice.forecasts {
+      forecast.candidate == candidates[i].stem.tag
+        and forecast.prospect.always_holds(
+          candidates[i].stem,
+          advice.target,
+          register,
+          trunk,
+          tolerances,
+        )
+    }
+  }
+
   weighed = candidates[..min(candidates.size, most_weighed)]
   outlooks = weighed.map(candidate => outlook_from(candidate, register))
   targets = targets_for(outlooks, found).filter(target => not skipped.has(target))
@@ -79,8 +125,11 @@ pub fn advise(
   )
 
   prove if best is :tagged(_) { outlooks.size > 0 and outlooks[0].find(best) is not none }
-  forecasts =
-    outlooks.map(outlook => Forecast { candidate: outlook.candidate, sighting: outlook.find(best) })
+  forecasts = weighed.map(candidate => Forecast {
+    candidate: candidate.stem.tag,
+    prospect: prospect_at(candidate, best, register, trunk, tolerances),
+  })
+
   is_decisive = best is :tagged(_)
     and weighed.size == candidates.size
     and confusion(best, outlooks, tolerances) == 0
@@ -96,6 +145,35 @@ pub fn advise(
   Advice { target: best, forecasts, is_decisive }
 }
 
+fn prospect_at(
+  candidate: Candidate,
+  target: Target,
+  register: [Stem],
+  trunk: Trunk,
+  tolerances: Tolerances,
+) -> Prospect {
+  claim if target is :nearest(_) {
+    result.always_holds(candidate.stem, target, register, trunk, tolerances)
+  }
+
+  center = candidate.stem
+  surely_taped = candidate.neighbors.filter(
+    stem => target.describes(stem)
+      and search.is_always_matched(stem, center, register, trunk, tolerances)
+  )
+  nearest = outlook_from(Candidate { stem: center, neighbors: surely_taped }, register).find(target)
+    else return :none_in_reach
+
+  // Some arrangement leaves that tree untaped. If it fits a neighbor, another has it taped.
+  may_be_taped =
+    trunk.neighbors.any(neighbor => tolerances.fits_neighbor(center.at, nearest.stem, neighbor))
+  if target is :nearest(_) and may_be_taped { :depends } else { :seen(nearest) }
+}
+
+fn is_in_reach(stem: Stem, center: Stem) -> Bool {
+  stem.at.squared_distance(center.at) <= reach * reach
+}
+
 spec fn Outlook.is_from(self, center: Stem, register: [Stem]) -> Bool {
   @candidate == center.tag and every seen in @sightings {
     register.has(seen.stem) and seen.distance == seen.stem.at.distance(center.at)
@@ -104,11 +182,22 @@ spec fn Outlook.is_from(self, center: Stem, register: [Stem]) -> Bool {
 
 fn outlook_from(candidate: Candidate, register: [Stem]) -> Outlook {
   claim result.is_from(candidate.stem, register)
+  claim every stem in register {
+    if is_in_reach(stem, candidate.stem)
+        and stem != candidate.stem
+        and not candidate.neighbors.has(stem) {
+      any seen in result.sightings { seen.stem == stem }
+    }
+  }
+
+  claim every i, seen in result.sightings {
+    every j in 0..i { result.sightings[j].distance <= seen.distance }
+  }
 
   center = candidate.stem
   var sightings = List<Sighting>()
   for stem in register {
-    if stem.at.squared_distance(center.at) > reach * reach { continue }
+    if not is_in_reach(stem, center) { continue }
     if stem == center or candidate.neighbors.has(stem) { continue }
     sightings.push(Sighting { stem, distance: stem.at.distance(center.at) })
   }

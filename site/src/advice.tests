@@ -3,8 +3,10 @@ import ./samples { new_stem_at, stem_at, tagged, untagged }
 
 const usual = Tolerances {}
 
+const beech = Trunk { diameter: 210, species: :beech }
+
 fn candidates_in(register: [Stem], found: [Tag], neighbors: List<Neighbor>) -> List<Candidate> {
-  search.search(register, Set.of(found), Trunk { diameter: 210, species: :beech, neighbors }, usual)
+  search.search(register, Set.of(found), Trunk { ..beech, neighbors }, usual)
 }
 
 fn advice_in(
@@ -13,7 +15,14 @@ fn advice_in(
   neighbors: List<Neighbor> = [],
   skipped: List<Target> = [],
 ) -> Advice? {
-  advise(register, Set.of(found), candidates_in(register, found, neighbors), usual, skipped)
+  advise(
+    register,
+    Set.of(found),
+    Trunk { ..beech, neighbors },
+    candidates_in(register, found, neighbors),
+    usual,
+    skipped,
+  )
 }
 
 // Two beeches are 2 m apart. The hemlock is as far from one as from the other, and the oak and the
@@ -31,7 +40,7 @@ fn twins() -> List<Stem> {
 test "the nearest tag that separates two candidates is chosen over a nearer one that doesn't" {
   advice = advice_in(twins(), [3, 4, 5]) else panic("there's advice")
   expect advice.target == :tagged(4) and advice.is_decisive
-  expect advice.forecasts.map(it => (Int(it.candidate), it.sighting?.distance else 0))
+  expect advice.forecasts.map(it => (Int(it.candidate), it.sighting()?.distance else 0))
     == [(1, 500), (2, 300)]
 }
 
@@ -68,7 +77,8 @@ test "there's no advice without a candidate, or without a tree in reach" {
 fn is_decisive_for(apart: Int, tape: Int) -> Bool {
   register = [stem_at(1, 100, 0), stem_at(2, 100 + apart, 0), stem_at(3, 0, 0, species: :red_oak)]
   candidates = candidates_in(register, [3], [])
-  advise(register, Set.of([Tag(3)]), candidates, Tolerances { tape }, [])?.is_decisive == true
+  advise(register, Set.of([Tag(3)]), beech, candidates, Tolerances { tape }, [])?.is_decisive
+    == true
 }
 
 test "advice is decisive once two forecasts are farther apart than twice the tape's error" {
@@ -84,8 +94,8 @@ test "advice isn't decisive if there are candidates that weren't weighed" {
   register.extend([stem_at(41, 0, 100 + 15 * 39), stem_at(50, 0, 0, species: :red_oak)])
   (found, tight) = (Set.of([Tag(50)]), Tolerances { tape: 5 })
   candidates = candidates_in(register, [50], [])
-  expect advise(register, found, candidates[..40], tight, [])?.is_decisive == true
-  advice = advise(register, found, candidates, tight, []) else panic("there's advice")
+  expect advise(register, found, beech, candidates[..40], tight, [])?.is_decisive == true
+  advice = advise(register, found, beech, candidates, tight, []) else panic("there's advice")
   expect advice.target == :tagged(50) and not advice.is_decisive
 }
 
@@ -110,6 +120,12 @@ test "a new tree can't have caught up with a thicker stem" {
   (sapling, thicker) = (new_stem_at(5_001, 0, 0), stem_at(1, 0, 0, diameter: 66))
   expect not look_alike(sapling, thicker, usual)
   expect look_alike(Stem { ..sapling, is_new: false }, thicker, usual)
+}
+
+test "a tag's forecast stands, though an untagged neighbor could be that tree" {
+  register = [stem_at(1, 0, 0), stem_at(2, 100, 0, :hemlock), stem_at(3, 0, 110, :hemlock)]
+  advice = advice_in(register, [3], [untagged(100)]) else panic("there's advice")
+  expect advice.target == :tagged(3) and advice.forecasts[0].sighting()?.distance == 110
 }
 
 // Every way to give each neighbor a stem of its own.
@@ -159,7 +175,8 @@ test "the nearest tree is forecast just when every arrangement agrees on it" (
     :nearest(wanted) = advice.target else panic("no tag has been seen")
     for forecast in advice.forecasts {
       ways = could_find(register[forecast.candidate - 1], register, neighbors, wanted)
-      expect forecast.sighting?.stem.tag == if ways is [only] { only } else { none }
+      expect forecast.sighting()?.stem.tag == if ways is [only] { only } else { none }
+      expect (forecast.prospect == :depends) == (ways.size > 1)
     }
 
     skipped.push(advice.target)

@@ -38,14 +38,16 @@ pub view AdviceCard(suggested: Advice, so_far: Census, candidate_count: Int, on.
 view ForecastRow(forecast: Forecast, names_tree: Bool) {
   <li>
     <span>"If it's {forecast.candidate} "</span>
-    if forecast.sighting is some(seen) {
-      <span><span class="tape" style.width="{seen.distance * 100 / advice.reach}%"></span></span>
-      <b>{words.distance(seen.distance)}</b>
-      if names_tree {
-        <small class="expected">"to {seen.stem.tag}: {words.described(seen.stem)}"</small>
+    match forecast.prospect {
+      :seen(seen) => {
+        <span><span class="tape" style.width="{seen.distance * 100 / advice.reach}%"></span></span>
+        <b>{words.distance(seen.distance)}</b>
+        if names_tree {
+          <small class="expected">"to {seen.stem.tag}: {words.described(seen.stem)}"</small>
+        }
       }
-    } else {
-      <small>"none within {words.distance(advice.reach)}"</small>
+      :none_in_reach => <small>"none within {words.distance(advice.reach)}"</small>
+      :depends => <small class="depends">"It depends on which tree you taped."</small>
     }
   </li>
 }

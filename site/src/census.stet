@@ -308,6 +308,7 @@ pub fn Census.candidates_for(self, trunk: Trunk, tolerances: Tolerances) -> List
 
 pub fn Census.advice_for(
   self,
+  trunk: Trunk,
   candidates: [Candidate],
   tolerances: Tolerances,
   skipped: [Target],
@@ -319,7 +320,7 @@ pub fn Census.advice_for(
     }
   }
 
-  advice.advise(@mapped(), @found(), candidates, tolerances, skipped)
+  advice.advise(@mapped(), @found(), trunk, candidates, tolerances, skipped)
 }
 
 // "Whatever the tape reads, at most one candidate will be left." `later` is the trunk once that
@@ -336,7 +337,7 @@ pub proof fn Census.keeps_its_promise(
   require trunk
     == Trunk { ..later, neighbors: later.neighbors.without(line), untaped_tags: trunk.untaped_tags }
   require every tag in trunk.untaped_tags { later.has_read(tag) }
-  claim if @advice_for(@candidates_for(trunk, tolerances), tolerances, skipped) is some(given)
+  claim if @advice_for(trunk, @candidates_for(trunk, tolerances), tolerances, skipped) is some(given)
       and given.is_decisive
       and given.target is :tagged(tag)
       and later.neighbors[line].identity == :tagged(tag) {

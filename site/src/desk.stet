@@ -3,7 +3,7 @@ import json { Json }
 import storage
 import widgets/dialog
 import widgets/toasts
-import ./advice { Target }
+import ./advice { Advice, Target }
 import ./census { Census, Entry, Finding }
 import ./doubts { Offer }
 import ./fit { Tolerances }
@@ -72,7 +72,10 @@ pub live whereabouts: Placing? = match @reading {
   else => none
 }
 
-pub live suggested = @so_far.advice_for(@candidates, @tolerances, @skipped)
+pub live suggested: Advice? = match @reading {
+  some(reading) => @so_far.advice_for(reading.trunk, @candidates, @tolerances, @skipped)
+  none => none
+}
 
 live round = @visit.job.round
 pub live subject = @round.map(number => woods.subject_of(number))

@@ -129,7 +129,7 @@ fn close_frame(
 
   var tapes = trunk.neighbors.map(neighbor => Int(neighbor.distance))
   if suggested is some(next) {
-    tapes += next.forecasts.filter_map(it => it.sighting?.distance)
+    tapes += next.forecasts.filter_map(it => it.sighting()?.distance)
   }
 
   var points = stems.map(stem => stem.at)
@@ -149,7 +149,7 @@ fn wanted_tags(
   if chosen is some(one) { tags.insert(0, one.stem.tag) }
   if reading is some(measured) { tags += measured.trunk.tagged_neighbors() }
   if suggested is some(next) {
-    tags += next.forecasts.filter_map(it => it.sighting?.stem.tag)
+    tags += next.forecasts.filter_map(it => it.sighting()?.stem.tag)
   }
 
   taped_from = if candidates is [only] { some(only) } else { chosen }

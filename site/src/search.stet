@@ -159,6 +159,15 @@ pub fn stems_of_any_diameter(
   stems
 }
 
+// Whether `other` has to be one of the neighbors, if the trunk is `stem`.
+pub fn is_always_matched(other: Stem, stem: Stem, register: [Stem], trunk: Trunk, tolerances: Tolerances) -> Bool {
+  claim result == every matched: List<Stem> {
+    if is_arrangement(stem, matched, register, trunk, tolerances) { matched.has(other) }
+  }
+
+  arrange(stem, register.filter(it => it != other), trunk, tolerances) is none
+}
+
 // Matches the trunk's neighbors to recorded stems, supposing that the trunk is `stem`.
 fn arrange(stem: Stem, register: [Stem], trunk: Trunk, tolerances: Tolerances) -> List<Stem>? {
   claim if result is some(matched) { is_arrangement(stem, matched, register, trunk, tolerances) }

@@ -11,7 +11,7 @@ fn play(round: Int, so_far: Census) -> List<Tag> {
     candidates = so_far.candidates_for(reading.trunk, usual)
     left = candidates.map(candidate => candidate.stem.tag)
     if entries.is_full() or (left.size == 1 and entries.lines.size >= 2) { return left }
-    suggested = so_far.advice_for(candidates, usual, skipped) else return left
+    suggested = so_far.advice_for(reading.trunk, candidates, usual, skipped) else return left
     match find(
       suggested.target,
       subject.surroundings(found, new_trees_beside(round, so_far)),
