@@ -157,12 +157,12 @@ fn prospect_at(
   }
 
   center = candidate.stem
-  surely_taped = candidate.neighbors.filter(
-    stem => target.describes(stem)
-      and search.is_always_matched(stem, center, register, trunk, tolerances)
-  )
-  nearest = outlook_from(Candidate { stem: center, neighbors: surely_taped }, register).find(target)
-    else return :none_in_reach
+  all_around = outlook_from(Candidate { stem: center, neighbors: [] }, register)
+  nearest = all_around.sightings.first_where(
+    seen => target.describes(seen.stem)
+      and not (candidate.neighbors.has(seen.stem)
+        and search.is_always_matched(seen.stem, center, register, trunk, tolerances))
+  ) else return :none_in_reach
 
   // Some arrangement leaves that tree untaped. If it fits a neighbor, another has it taped.
   may_be_taped =
