@@ -254,3 +254,15 @@ test "wider tolerances allow look-alikes, and leave the worker's own setting off
   tapes = "7.98 m to 2042; 7.91 m to 2077; 8.39 m to 2082"
   expect rows(tab) == ["2058,Retagged,13.4,sugar maple,,{tapes},2042; 2077; 2082,,,tolerances"]
 }
+
+test "an older record that counted a tag that it set aside stays as it is" {
+  tape = "4.53 m to 3093"
+  older =
+    `{"tag":2080,"finding":"retagged","tapes":"TAPE","tagged_neighbors":[3093],"set_aside":"TAPE"}`
+  tab = open_with_misread_tag()
+  tab.store(:unsent, "census", "\{\"entries\":[{older.replace("TAPE", tape)}]}")
+  tab.click(anyway)
+  expect remarks(tab) == [counts_as_found]
+  expect register_row(tab, "3093").ends_with("|Tag read")
+  expect downloaded_rows(tab)[0] == "2080,Retagged,,,,{tape},3093,,,{tape}"
+}
