@@ -59,7 +59,14 @@ spec fn Prospect.always_holds(
   trunk: Trunk,
   tolerances: Tolerances,
 ) -> Bool {
-  self == :depends or every matched: List<Stem> {
+  if self == :depends { return true }
+  if self is :seen(nearest)
+      and not (target.describes(nearest.stem)
+        and nearest.distance == nearest.stem.at.distance(center.at)) {
+    return false
+  }
+
+  every matched: List<Stem> {
     if search.is_arrangement(center, matched, register, trunk, tolerances) {
       (if self is :seen(nearest) { not matched.has(nearest.stem) }) and every stem in register {
         if stem != center

@@ -337,7 +337,8 @@ pub proof fn Census.keeps_its_promise(
   require trunk
     == Trunk { ..later, neighbors: later.neighbors.without(line), untaped_tags: trunk.untaped_tags }
   require every tag in trunk.untaped_tags { later.has_read(tag) }
-  claim if @advice_for(trunk, @candidates_for(trunk, tolerances), tolerances, skipped) is some(given)
+  claim if @advice_for(trunk, @candidates_for(trunk, tolerances), tolerances, skipped)
+        is some(given)
       and given.is_decisive
       and given.target is :tagged(tag)
       and later.neighbors[line].identity == :tagged(tag) {

@@ -160,7 +160,13 @@ pub fn stems_of_any_diameter(
 }
 
 // Whether `other` has to be one of the neighbors, if the trunk is `stem`.
-pub fn is_always_matched(other: Stem, stem: Stem, register: [Stem], trunk: Trunk, tolerances: Tolerances) -> Bool {
+pub fn is_always_matched(
+  other: Stem,
+  stem: Stem,
+  register: [Stem],
+  trunk: Trunk,
+  tolerances: Tolerances,
+) -> Bool {
   claim result == every matched: List<Stem> {
     if is_arrangement(stem, matched, register, trunk, tolerances) { matched.has(other) }
   }
