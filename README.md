@@ -72,9 +72,10 @@ Ties go west, then south. The page says the first that applies:
 
 ### Tags on the map
 
-A close view labels the stems with their tags. Labels are at least 11 pixels on any screen from 320
-wide, and never overlap. Those that don't fit are dropped, and the candidates, the sheet's tags and
-the suggested tree are kept longest, in that order. Zooming in doesn't bring a dropped label back.
+A close view labels the stems with their tags. Labels are sized for 11 pixels or more on a screen from
+320 wide (but see "Limits"), and never overlap. Those that don't fit are dropped, and the candidates,
+the sheet's tags and the suggested tree are kept longest, in that order. Zooming in doesn't bring a
+dropped label back.
 
 No label covers a candidate's mark, halo included, or the "measure next" ring. The middle of a
 candidate's label is nearer its own stem than any other candidate. A label that has no such spot is
@@ -92,8 +93,8 @@ they cover no label and no stem.
   doesn't, and practice has no *Place it*, so to place it, Undo and tape again.
 - The register, its totals and the download show only the real census. A practice record says
   "Practice only: this isn't in your records."
-- The practice census lasts as long as its tab, reloads included, and a new tab starts afresh. A trunk
-  that's already in it isn't set again.
+- The practice census outlasts a reload, and a new tab starts afresh. A trunk that's already in it
+  isn't set again.
 - Practice can record even when storage is full or off, though a reload may then lose it. It also
   goes on, under the notice, while your real records can't be read.
 - **Practice records that an earlier version saved stay in the real census.** Take them back by hand,
@@ -168,8 +169,8 @@ The sheet and the search:
 - **Each line of the sheet is either one neighbor, under its own letter, or is named as left out.**
   It's left out just when it has no distance, has a mistake, or has the tag of a new tree with no
   place (`sheet.stet`).
-- **Each observed neighbor is matched to a different stem, new trees included,** and never to the
-  candidate itself.
+- **Each neighbor that isn't left out is matched to a different stem, new trees included,** and never
+  to the candidate itself.
 - **A tree that's already been found in a census is never among its candidates,** in practice as in
   the real one. That covers the crew's finds, each recorded tag, each record's tags read, and each tag
   that was read on the sheet in hand, even on a line that's left out. A tag that *Measure it* wrote
@@ -180,8 +181,8 @@ The sheet and the search:
   so, as long as nothing else changes on the sheet, in the tolerances or in the census. The advice
   only asks for a tag whose tree has been found and has a place.
 - **A forecast for "The nearest …" never names a tree that a neighbor could be,** or passes over a
-  nearer one of that kind that could still be untaped (`advice.stet`). That it's withheld only when it
-  has to be, and which of two equally near trees it names, are only tested.
+  nearer one of that kind that could still be untaped (`advice.stet`). That it's withheld just when
+  the arrangements disagree is only tested.
 
 "Check first":
 
@@ -194,7 +195,8 @@ The sheet and the search:
 - **It begins with the found-tree line just when a found stem fits the sheet as it stands.** So a
   trunk that fits a stem of the register, or a placed new tree, always has a candidate or something
   to check. The other lines look only at missing stems.
-- **A stem that a line names would fit just as that line says,** and a line's count is exact.
+- **A stem that a line names would fit just as that line says,** while the lines that are left out stay
+  out, and a line's count is exact.
 - **Only a missing stem of the register can be recorded anyway,** and never one whose tag was read on
   the sheet. Any such stem can be, if it's the only one on its line.
 
@@ -208,7 +210,6 @@ Records:
   a record lists every tag that was read on its sheet and is the register's or a new tree's, and no
   other. Recording it makes those trees and its own found, and no others.
 - **No two records have the same tag,** and a new tree never gets the tag of a stem in the register.
-  A tag that was taken back can be given out again, even while another record's tapes name it.
 - **Taking back a retagging makes that stem missing again, and taking back a new tree frees its tag.**
   Every other record keeps its measurements and its place, and loses only that tag from its tags read.
 - **No record that was made for a practice trunk is added to the real census** (`app.stet`).
@@ -255,18 +256,20 @@ These are **only tested**:
 - The register names the records that read a tag. A record that loses a tag, or is placed, stays
   recorded on its sheet, where it can still be undone. *Place it* leaves the sheet in hand alone.
 - That each label is drawn within its area and is large enough, which is measured in Chromium at eight
-  widths, and which labels are kept. "North" and the scale are measured in the same way, and so are
-  the labels against the marks and the ring as they're drawn, in 26 clumps of look-alikes.
+  widths, with no scroll bar and the usual font size, and which labels are kept. "North" and the scale
+  are measured in the same way.
+- That the labels keep to their rules against the marks and the ring as they're drawn. That's measured
+  for 26 stems that have a close look-alike, each at one of four widths.
 - **A change to the real census counts only once it's saved.** If it can't be, the page says so, and
   the census and the sheet stay as they were.
 - **While the saved census can't be read, the page says so and offers no tree for your own trunk,**
   and no change is saved over it. A tab that missed the damage finds out at its next change.
 - Reloading, and working in two tabs, including one that has missed the other's record.
-- The order of the candidates, which neighbor is suggested, and the rest of the forecasts. In 150 practice rounds,
-  following the suggestions ends at the right tree, or at none for a new one, and two tabs that
-  practice in turn are each set the same trunks, once.
-- All that's drawn and written on the page, and the CSV. The search and the forecasts are also compared
-  with trying every arrangement, placing with one that tries every point, and each line's stems with
+- The order of the candidates, which neighbor is suggested, and the forecasts for a tag. In 150
+  practice rounds, following the suggestions ends at the right tree, or at none for a new one, and two
+  tabs that practice in turn are each set the same trunks, once.
+- All that's drawn and written on the page, and the CSV. The search and the forecasts are also
+  compared with trying every arrangement, placing with trying every point, and each line's stems with
   changing the sheet and searching again.
 
 ## Choices where the brief was silent
@@ -280,8 +283,7 @@ These are **only tested**:
 - Whether a spot fits a tape, and whether it's over 1 m from the best, go by exact distances, as the
   search does. Only the misses are rounded.
 - *Place it* leaves out a line with no tag, or with the tree's own. Its tapes are kept only once
-  they're saved, so Cancel or a reload drops them. Undo takes a record back even if it has been placed
-  since.
+  they're saved, so Cancel or a reload drops them.
 - A new tree whose species is "not sure" can be forecast as the nearest of any species.
 - A sheet holds eight neighbors. A suggestion weighs the best 40 candidates, and trees within 7.5 m.
 - A line's number has a comma from 1,000 on, so that it isn't taken for a tag. A placed new tree that
@@ -294,6 +296,18 @@ These are **only tested**:
 The owner has accepted these.
 
 - An unrecorded sheet outlasts a reload, but closing its tab drops it.
+- Going Back to an earlier visit in the same tab can lose the unrecorded sheet and the practice census.
+- The page doesn't open with no signal, though nothing that's saved is lost.
+- Map labels, "North" and the scale can be under 11 pixels beside a scroll bar or with a larger font.
+- A new tree's tag that was taken back can be given out again while another record's tapes name it.
+- A new tree that's taken back and recorded again may get another tag than the one that's on it.
+- Nothing warns of a trunk that's already recorded, if its stem doesn't fit the sheet or has no place.
+- An untagged neighbor can be matched to a stem whose tag is on a line that's left out.
+- "Without neighbor C" doesn't allow for a second tape to C's tag, which counts once C is removed.
+- Undo doesn't ask before it erases a place and tapes that *Place it* has saved since.
+- *Place it* doesn't warn when the place is a missing stem's.
+- Taking a record back doesn't say that the trees which only it had read will be missing again.
+- A match that was forced by a slider has an empty `set_aside`, like one at the usual tolerances.
 - A browser whose storage is full or turned off can search and practice, but can't make real records.
 - An unreadable census isn't mended. The worker can download what's left, and carry on from the last
   one that the tab could read, or else from an empty one. A copy stays under `census.unread` if
