@@ -1,28 +1,20 @@
 // Recording a stem that "Check first" names, though it isn't a candidate.
 import test_tabs { BrowserTab, css }
+import ./samples { beech_tapes, from_beech, three_tags }
 import ./worker {
-  beech_tapes, downloaded_rows, find_in_register, its_2075, offered, open_blank_sheet, register_row,
-  tape_tagged, to_check, totals, type_trunk, verdict,
+  downloaded_rows, find_in_register, its_2075, offered, open_after_sapling, open_blank_sheet,
+  register_row, tape_afresh, tape_tagged, to_check, totals, type_trunk, verdict,
 }
 
 with test_tabs
 
 const anyway = "Record as 2075 anyway"
-const three_tapes = "4.40 m to 2341; 0.80 m to 2077; 4.53 m to 2093"
-const tags_read = "2341; 2077; 2093"
 
 fn open_with(diameter: Str, species: Str = "beech", tape_c: Str = "4.53") -> BrowserTab {
   tab = open_blank_sheet()
   type_trunk(tab, diameter, species, beech_tapes)
   tab.type("Distance (m) to C", tape_c)
   tab
-}
-
-fn rows(tab: BrowserTab) -> List<Text> {
-  tab.click("Register")
-  downloaded = downloaded_rows(tab)
-  tab.click("Identify a trunk")
-  downloaded
 }
 
 fn row_with(tape_c: Str, tags: Str, set_aside: Str) -> Text {
@@ -40,7 +32,7 @@ test "a beech that has shrunk is recorded with its true diameter, and can be tak
   expect tab.is_visible("Recorded as 2075")
   find_in_register(tab, "2075")
   expect totals(tab) == ["2,400", "1,191", "1,209", "1", "0"]
-  expect downloaded_rows(tab) == ["2075,Retagged,27.5,beech,,{three_tapes},{tags_read},,,diameter"]
+  expect downloaded_rows(tab) == ["2075,Retagged,27.5,beech,,{from_beech},{three_tags},,,diameter"]
 
   tab.click("Take back 2075")
   tab.click("Take it back")
@@ -54,12 +46,12 @@ test "a tape that's set aside stays in the record, and Undo brings back the shee
   line = "A stem would fit without neighbor C. {its_2075}"
   expect to_check(tab) == [line]
   tab.click(anyway)
-  expect rows(tab) == [row_with("5.53", "2341; 2077", "5.53 m to 2093")]
+  expect downloaded_rows(tab) == [row_with("5.53", "2341; 2077", "5.53 m to 2093")]
   tab.click("Undo")
   expect to_check(tab) == [line] and tab.value("Distance (m) to C") == "5.53"
   tab.type("Distance (m) to C", "4.53")
   tab.click("Record as 2075")
-  expect rows(tab) == [row_with("4.53", tags_read, "")]
+  expect downloaded_rows(tab) == [row_with("4.53", three_tags, "")]
 }
 
 test "two lines that name one stem each set aside their own entry, and leave the tolerances" {
@@ -69,9 +61,9 @@ test "two lines that name one stem each set aside their own entry, and leave the
     "A stem would fit with wider tolerances. {its_2075}",
   ]
   expect tab.texts(css(".doubts button")) == [anyway, anyway]
-  (line, tags, set_aside) = each((1, "2341; 2077", "4.98 m to 2093"), (2, tags_read, "tolerances"))
+  (line, tags, set_aside) = each((1, "2341; 2077", "4.98 m to 2093"), (2, three_tags, "tolerances"))
   tab.click(css(".doubts li:nth-child({line}) button"))
-  expect rows(tab) == [row_with("4.98", tags, set_aside)]
+  expect downloaded_rows(tab) == [row_with("4.98", tags, set_aside)]
   tab.click("Undo")
   tab.click("Tolerances")
   sliders = ["Tape and map error", "Diameter error", "Growth allowed"]
@@ -83,7 +75,7 @@ test "a species that's set aside is in the download, and the register keeps its 
   expect to_check(tab) == ["A stem of another species would fit. {its_2075}"]
   tab.click(anyway)
   expect register_row(tab, "2075") == "2075|beech|E4|98.35|68.46|28.7|29.8|Retagged"
-  expect downloaded_rows(tab) == ["2075,Retagged,29.8,red oak,,{three_tapes},{tags_read},,,species"]
+  expect downloaded_rows(tab) == ["2075,Retagged,29.8,red oak,,{from_beech},{three_tags},,,species"]
 }
 
 test "so is a quadrat" {
@@ -92,7 +84,7 @@ test "so is a quadrat" {
   expect to_check(tab) == ["A stem in another quadrat would fit. {its_2075}"]
   tab.click(anyway)
   expect register_row(tab, "2075") == "2075|beech|E4|98.35|68.46|28.7|29.8|Retagged"
-  expect downloaded_rows(tab) == ["2075,Retagged,29.8,beech,E2,{three_tapes},{tags_read},,,quadrat"]
+  expect downloaded_rows(tab) == ["2075,Retagged,29.8,beech,E2,{from_beech},{three_tags},,,quadrat"]
 }
 
 test "an untagged neighbor can be set aside, and nothing changes until that's saved" {
@@ -111,7 +103,8 @@ test "an untagged neighbor can be set aside, and nothing changes until that's sa
   tab.set_storage_full(false)
   tab.click(anyway)
   hemlock = "2.00 m to untagged hemlock of 5.5 cm"
-  expect rows(tab) == ["2075,Retagged,29.8,beech,,{three_tapes}; {hemlock},{tags_read},,,{hemlock}"]
+  expect downloaded_rows(tab)
+    == ["2075,Retagged,29.8,beech,,{from_beech}; {hemlock},{three_tags},,,{hemlock}"]
 }
 
 test "the right tape is set aside when a line above it is left out" {
@@ -120,7 +113,7 @@ test "the right tape is set aside when a line above it is left out" {
   tape_tagged(tab, "D", "0.8", "2077")
   expect to_check(tab) == ["A stem would fit without neighbor B. {its_2075}"]
   tab.click(anyway)
-  expect rows(tab)[0].ends_with(",2341; 2077; 2084,,,5.53 m to 2093")
+  expect downloaded_rows(tab)[0].ends_with(",2341; 2077; 2084,,,5.53 m to 2093")
 }
 
 test "practice records anyway in its own census" {
@@ -164,7 +157,7 @@ test "a new tree has nothing set aside, and is still placed by the worker's own 
   expect verdict(tab) == "No candidate fits" and not tab.is_visible("Check first")
   tab.click("Record as a new tree")
   expect tab.is_visible("It has no place yet.")
-  worker.tape_afresh(tab, [("2.52", "2341"), ("3.29", "2098"), ("3.98", "2093")])
+  tape_afresh(tab, [("2.52", "2341"), ("3.29", "2098"), ("3.98", "2093")])
   tab.click("Save its place")
   expect downloaded_rows(tab)[0].ends_with(",100.50,71.50,")
 }
@@ -204,7 +197,7 @@ test "nor does another line that repeats it" {
   tape_tagged(tab, "E", "", "2084")
   tab.click(anyway)
   expect remarks(tab) == [counts_as_found, uncounted]
-  expect rows(tab)[0].ends_with(",2341; 2077; 2084,,,4.53 m to 3093")
+  expect downloaded_rows(tab)[0].ends_with(",2341; 2077; 2084,,,4.53 m to 3093")
 }
 
 test "a stem whose tag was set aside is still offered at its own trunk, in practice too" {
@@ -228,12 +221,12 @@ test "a tree that was found already stays found when its tape is set aside" {
 }
 
 test "a new tree whose tape was set aside isn't called missing, even once it's taken back" {
-  tab = worker.open_after_sapling()
+  tab = open_after_sapling()
   type_trunk(tab, "29.8", "beech", beech_tapes)
   tape_tagged(tab, "D", "9", "5001")
   tab.click(anyway)
   expect remarks(tab) == [counts_as_found]
-  expect rows(tab)[1].ends_with(",{tags_read},,,9.00 m to 5001")
+  expect downloaded_rows(tab)[1].ends_with(",{three_tags},,,9.00 m to 5001")
   find_in_register(tab, "5001")
   tab.click("Take back 5001")
   tab.click("Take it back")
@@ -252,7 +245,8 @@ test "wider tolerances allow look-alikes, and leave the worker's own setting off
   tab.click("Record as 2058 anyway")
   expect not tab.is_checked("Allow look-alike species")
   tapes = "7.98 m to 2042; 7.91 m to 2077; 8.39 m to 2082"
-  expect rows(tab) == ["2058,Retagged,13.4,sugar maple,,{tapes},2042; 2077; 2082,,,tolerances"]
+  expect downloaded_rows(tab)
+    == ["2058,Retagged,13.4,sugar maple,,{tapes},2042; 2077; 2082,,,tolerances"]
 }
 
 test "an older record that counted a tag that it set aside stays as it is" {

@@ -1,7 +1,7 @@
 import test_tabs { BrowserTab, css }
 import ./worker {
-  its_2075, to_check, offered, open_blank_sheet, open_with_beech, tape_tagged, tape_white_oak,
-  verdict,
+  its_2075, offered, open_blank_sheet, open_with_beech, tape_tagged, tape_white_oak, to_check,
+  type_trunk, verdict,
 }
 
 with test_tabs
@@ -242,7 +242,7 @@ fn forecasts(tab: BrowserTab) -> List<Text> {
 test "there's no forecast where it depends on which tree an untagged neighbor is" {
   tab = test_tabs.open_tab("/")
   if each(true, false) { tab.click("My own trunk") }
-  worker.type_trunk(tab, "38.1", "hemlock", [("1.02", "")])
+  type_trunk(tab, "38.1", "hemlock", [("1.02", "")])
   tab.type("Quadrat", "H2")
   expect tab.texts(css(".advice h2")) == ["The nearest yellow birch"]
   expect forecasts(tab) == [

@@ -1,4 +1,4 @@
-import ./samples { tagged }
+import ./samples { from_sapling, sapling_neighbors, tagged }
 import ./words
 
 test "a tree can be recorded once, and again only after that's taken back" {
@@ -50,8 +50,6 @@ test "only a new tree that was measured can be saved with a place, and only in t
   }
 }
 
-const sapling_tapes: List<Neighbor> = [tagged(2_341, 252), tagged(2_077, 298), tagged(2_093, 398)]
-
 fn reading_of(trunk: Trunk) -> Reading {
   Reading { trunk, letters: [], left_out: [], tapes: trunk.neighbors.map(words.tape) }
 }
@@ -69,13 +67,13 @@ test "fresh tapes replace a record's place and tapes, and add to its tags read" 
   expect not census.place(made, sapling_with([tagged(2_341, 252)]), Tolerances {})
   expect census.entries == [made]
 
-  fresh = Trunk { diameter: 999, neighbors: sapling_tapes, untaped_tags: [2_084, 5_002] }
+  fresh = Trunk { diameter: 999, neighbors: sapling_neighbors, untaped_tags: [2_084, 5_002] }
   expect census.place(made, reading_of(fresh), Tolerances {})
   expect census.entries == [
     Entry {
       ..made,
       place: Point { x: 10_050, y: 7_150 },
-      tapes: "2.52 m to 2341; 2.98 m to 2077; 3.98 m to 2093",
+      tapes: from_sapling,
       first_tapes: "1.00 m to 2098",
       tagged_neighbors: [2_098, 2_077, 2_341, 2_093, 2_084],
     },
@@ -87,14 +85,14 @@ test "a record is still known once it's been placed, and isn't taken for a later
   (made, later) = (new_tree(sapling_with([])), new_tree(sapling_with([tagged(2_098, 100)])))
   expect census.record(made)
   for _ in 0..2 {
-    expect census.place(made, sapling_with(sapling_tapes), Tolerances {})
+    expect census.place(made, sapling_with(sapling_neighbors), Tolerances {})
   }
 
   census.take_back(made)
   expect census.entries.is_empty() and census.record(later)
 
-  expect not census.place(made, sapling_with(sapling_tapes), Tolerances {})
-  expect census.place(later, sapling_with(sapling_tapes), Tolerances {})
+  expect not census.place(made, sapling_with(sapling_neighbors), Tolerances {})
+  expect census.place(later, sapling_with(sapling_neighbors), Tolerances {})
   census.take_back(made)
   expect census.entries.size == 1
 }
@@ -103,5 +101,5 @@ test "a retagged stem can't be placed" {
   var census = Census()
   entry = Entry { tag: 2_075, finding: :retagged, diameter: 298 }
   expect census.record(entry)
-  expect not census.place(entry, sapling_with(sapling_tapes), Tolerances {})
+  expect not census.place(entry, sapling_with(sapling_neighbors), Tolerances {})
 }

@@ -63,7 +63,6 @@ test "each census numbers its own new trees" {
     expect tab.texts(css(".outcome .tag")) == ["5001"]
   }
 
-  tab.click("Register")
   expect downloaded_rows(tab) == ["5001,New tree,150.0,,,,,,,"]
 }
 

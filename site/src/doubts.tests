@@ -1,5 +1,5 @@
 import ./plot { Quadrat }
-import ./samples { stem_at, tagged }
+import ./samples { stem_at, tagged, untagged }
 
 fn doubts_in_grove(trunk: Trunk, found: List<Tag> = []) -> List<Doubt> {
   register = [
@@ -103,7 +103,7 @@ test "each line has the stems that changing the sheet would turn up" (
 
   neighbors = tapes[..min(tapes.size, 3)].map(((steps, tag)) => match tag {
     some(number) => tagged(number, steps * 50)
-    none => samples.untagged(steps * 50)
+    none => untagged(steps * 50)
   })
 
   quadrat = Quadrat { column, row: 0 }

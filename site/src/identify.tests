@@ -1,8 +1,8 @@
 // New trees as neighbors.
 import test_tabs { BrowserTab, css }
 import ./worker {
-  downloaded_rows, find_in_register, offered, open_after_sapling, tape_tagged, type_beech,
-  type_sapling, type_trunk, verdict, whereabouts,
+  downloaded_rows, find_in_register, offered, open_after_sapling, open_blank_sheet, tape_tagged,
+  type_beech, type_sapling, type_trunk, verdict, whereabouts,
 }
 
 with test_tabs
@@ -47,7 +47,7 @@ test "an untagged neighbor can be a new tree that hasn't grown, but two can't be
 }
 
 test "a new tree fits another species only if its own wasn't sure" {
-  tab = worker.open_blank_sheet()
+  tab = open_blank_sheet()
   type_sapling(tab)
   is_sure = each(true, false)
   if not is_sure { tab.type("Likely species", "not sure") }
@@ -84,7 +84,6 @@ test "a new tree with no place is left out and isn't suggested, but its tag is r
   expect tab.texts(css(".problem")) == ["That new tree has no place yet."]
   expect offered(tab) == ["2075", "2080"]
   tab.click("Record as 2075")
-  tab.click("Register")
   expect downloaded_rows(tab)[1]
     == "2075,Retagged,29.8,beech,,4.40 m to 2341; left out: 3.72 m to 5001,2341; 5001,,,"
 }
@@ -121,6 +120,5 @@ test "a tab that missed a new tree being taken back doesn't leave its tag as rea
   type_sapling(tab)
   tab.click("Record as a new tree")
   expect tab.texts(css(".outcome .tag")) == ["5001"]
-  tab.click("Register")
   expect downloaded_rows(tab)[0].ends_with("3.72 m to 5001,2341,,,")
 }

@@ -1,6 +1,7 @@
 import test_tabs { BrowserTab, css }
 import ./worker {
-  find_in_register, offered, open_with_beech, open_with_twins, tape_tagged, verdict,
+  find_in_register, offered, open_blank_sheet, open_with_beech, open_with_twins, tape_tagged,
+  verdict,
 }
 
 with test_tabs
@@ -75,7 +76,7 @@ test "every tag on a recorded sheet counts as found, until the record is undone"
 
 test "a neighbor whose tag was read isn't offered for the next trunk" {
   // The crew hasn't reached beech 2901, so it begins as one of the twelve candidates.
-  tab = worker.open_blank_sheet()
+  tab = open_blank_sheet()
   tab.type("Diameter (cm)", "19.6")
   tape_tagged(tab, "A", "1", "2901")
   tab.click("Record as 2896")

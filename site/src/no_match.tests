@@ -1,7 +1,8 @@
 import test_tabs { BrowserTab, css }
+import ./samples { beech_tapes }
 import ./worker {
-  beech_tapes, its_2075, to_check, find_in_register, offered, open_blank_sheet, open_with_twins,
-  sapling_stands, tape_tagged, type_sapling, type_trunk, verdict, whereabouts,
+  find_in_register, offered, open_blank_sheet, open_with_twins, sapling_stands, tape_tagged,
+  to_check, type_sapling, type_trunk, verdict, whereabouts,
 }
 
 with test_tabs
@@ -85,7 +86,7 @@ test "found trees are counted too" {
 
 test "a trunk that no stem would fit has nothing to check" {
   tab = open_blank_sheet()
-  type_trunk(tab, "5.5", "beech", [("2.52", "2341"), ("2.98", "2077"), ("3.98", "2093")])
+  type_sapling(tab)
   expect verdict(tab) == "No candidate fits" and not tab.is_visible("Check first")
 }
 

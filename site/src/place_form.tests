@@ -1,14 +1,14 @@
 import test_tabs { css }
+import ./samples { from_sapling, sapling_tapes, three_tags }
 import ./worker {
   downloaded_rows, find_in_register, offered, open_after_sapling, open_blank_sheet, register_row,
-  sapling_stands, sapling_tapes, tape_afresh, tape_tagged, totals, type_beech, type_sapling,
-  verdict, whereabouts,
+  sapling_stands, tape_afresh, tape_tagged, totals, type_beech, type_sapling, verdict, whereabouts,
 }
 
 with test_tabs
 
 const save = "Save its place"
-const placed_row = "5001,New tree,5.5,beech,,2.52 m to 2341; 2.98 m to 2077; 3.98 m to 2093,2341; 2077; 2093,100.50,71.50,"
+const placed_row = "5001,New tree,5.5,beech,,{from_sapling},{three_tags},100.50,71.50,"
 
 test "a new tree is placed from the register, and then counts on the sheet in hand" {
   tab = open_after_sapling(tapes: 2)
@@ -79,7 +79,7 @@ test "a placed tree can be moved, and every tag but its own is added to those it
   tab.click(save)
   left_out = "left out: 1 m to 5001; left out: 2 m to untagged tree; left out: 3 m to 5002; left out: 4 m to 9"
   expect downloaded_rows(tab) == [
-    "5001,New tree,5.5,beech,,{left_out}; 2.76 m to 2341; 3.72 m to 2098; 4.36 m to 2077,2341; 2077; 2093; 2098; 2084; 5002,101.50,72.50,",
+    "5001,New tree,5.5,beech,,{left_out}; 2.76 m to 2341; 3.72 m to 2098; 4.36 m to 2077,{three_tags}; 2098; 2084; 5002,101.50,72.50,",
     "5002,New tree,150.0,,,,,,,",
   ]
   expect totals(tab) == ["2,400", "1,191", "1,209", "0", "2"]

@@ -1,4 +1,4 @@
-import ./samples { tagged, untagged }
+import ./samples { sapling_neighbors, tagged, untagged }
 
 const usual = Tolerances {}
 
@@ -6,9 +6,9 @@ fn placed_at(x: Int, y: Int) -> Placing { :placed(Point { x, y }) }
 fn tape(x: Int, y: Int, distance: Int) -> Tape { Tape { to: Point { x, y }, distance } }
 
 test "three tapes to the register's tags place a tree, if they meet in one place" {
-  two: List<Neighbor> = [tagged(2_341, 252), tagged(2_077, 298)]
+  two = sapling_neighbors[..2]
   expect locate([], usual) == :too_few_tapes and locate(two, usual) == :too_few_tapes
-  expect locate(two + [tagged(2_093, 398)], usual) == placed_at(10_050, 7_150)
+  expect locate(sapling_neighbors, usual) == placed_at(10_050, 7_150)
   expect locate(two + [tagged(2_093, 598)], usual) == :no_spot
 
   in_line: List<Neighbor> = [tagged(2_341, 252), tagged(2_098, 329), tagged(2_093, 398)]
@@ -17,10 +17,10 @@ test "three tapes to the register's tags place a tree, if they meet in one place
 }
 
 test "a tape to a new tree, or to one with no tag, neither places a tree nor stops that" {
-  two: List<Neighbor> = [tagged(2_341, 252), tagged(2_077, 298)]
+  two = sapling_neighbors[..2]
   others: List<Neighbor> = [tagged(5_001, 900), untagged(900)]
   expect locate(two + others, usual) == :too_few_tapes
-  expect locate(others + two + [tagged(2_093, 398)], usual) == placed_at(10_050, 7_150)
+  expect locate(others + sapling_neighbors, usual) == placed_at(10_050, 7_150)
 }
 
 test "ties go west, then south" {

@@ -1,6 +1,9 @@
 import test_tabs { BoundingBox, BrowserTab, css }
 import ./words
-import ./worker { open_with_beech, tape_tagged, tape_white_oak }
+import ./worker {
+  find_in_register, offered, open_after_sapling, open_blank_sheet, open_with_beech, open_with_twins,
+  tape_tagged, tape_white_oak, type_beech, type_sapling, type_trunk,
+}
 
 with test_tabs
 
@@ -85,28 +88,28 @@ test "the suggested tree, the scales and the forecast's tapes are drawn to size"
 }
 
 test "the place that the tapes give is marked where it is" {
-  tab = worker.open_blank_sheet()
-  worker.type_sapling(tab)
+  tab = open_blank_sheet()
+  type_sapling(tab)
 
   // The map is 420 pixels to 14.75 m, and the place is 92 cm east and 69.5 cm north of its middle.
   expect tab.attribute(css(".place-mark"), "transform") == "translate(426.2 190.2)"
 }
 
 test "a placed new tree has its own mark on the map and the cards, until it's taken back" {
-  tab = worker.open_after_sapling()
+  tab = open_after_sapling()
   expect tab.texts(css(".legend .is-new")) == ["new tree"]
   expect dots_in(tab, ".map .new-stems") == 1
   expect dots_in(tab, ".found-stems") == 1_190 and dots_in(tab, ".missing-stems") == 1_210
 
   // The map is 420 pixels to 12.44 m, and 5001 is 2.24 m east and 2.32 m north of its middle.
-  worker.type_beech(tab)
+  type_beech(tab)
   expect (tab.attribute(css(".map .new-stems"), "d") else "").starts_with("M475.6 131.7m")
   expect numbers(tab, ".next-mark", ["cx", "cy"]) == [475.6, 131.7]
   expect tab.texts(css(".stem-name")).has("5001") and tab.count(css(".sketch .new-stems")) == 2
   tape_tagged(tab, "B", "3.72", "5001")
   expect tab.count(css(".map .tape-ring")) == 2 and tab.count(css(".map .tape-line")) == 2
 
-  worker.find_in_register(tab, "5001")
+  find_in_register(tab, "5001")
   tab.click("Take back 5001")
   tab.click("Take it back")
   tab.click("Identify a trunk")
@@ -116,15 +119,15 @@ test "a placed new tree has its own mark on the map and the cards, until it's ta
 
 test "a new tree with no place, or from the other census, isn't on the map" {
   is_placed = each(true, false)
-  tab = worker.open_after_sapling(tapes: if is_placed { 3 } else { 2 })
+  tab = open_after_sapling(tapes: if is_placed { 3 } else { 2 })
   if is_placed { tab.click("Practice") }
   expect dots_in(tab, ".map .new-stems") == 0
 }
 
 test "labels are at least 11 pixels, and never overlap or run off the map" {
   set_time_limit(120s)
-  tab = worker.open_after_sapling()
-  worker.type_beech(tab)
+  tab = open_after_sapling()
+  type_beech(tab)
   tape_tagged(tab, "B", "", "2077")
   for width in [390, 320, 768, 769, 1_216, 1_217, 1_400, 1_920] {
     tab.resize(width, 800)
@@ -150,7 +153,7 @@ test "labels are at least 11 pixels, and never overlap or run off the map" {
 
 test "North and the scale are at least 11 pixels, and cover no label or stem" {
   set_time_limit(120s)
-  tab = worker.open_with_twins()
+  tab = open_with_twins()
   is_close = each(true, false)
   if not is_close { tab.click("Whole plot") }
   expect tab.texts(css(".scale text")) == ["North ↑", if is_close { "2 m" } else { "10 m" }]
@@ -185,10 +188,10 @@ test "in a clump on a phone, the candidates keep their labels and other stems lo
 }
 
 fn open_in_quadrat(width: Int, diameter: Str, species: Str, quadrat: Str) -> BrowserTab {
-  tab = worker.open_blank_sheet()
+  tab = open_blank_sheet()
   tab.resize(width, 800)
   tab.type("Quadrat", quadrat)
-  worker.type_trunk(tab, diameter, species, [])
+  type_trunk(tab, diameter, species, [])
   tab
 }
 
@@ -211,7 +214,7 @@ fn with_stroke(tab: BrowserTab, selector: Str, reach: F64) -> List<BoundingBox> 
 
 // What's wrong with the labels as they're drawn. The marks are in the same order as the cards.
 fn misleading_labels(tab: BrowserTab, width: Int) -> List<Text> {
-  (tags, names) = (worker.offered(tab), tab.texts(css(".stem-name")))
+  (tags, names) = (offered(tab), tab.texts(css(".stem-name")))
   marks = with_stroke(tab, ".map .marker", if width <= 768 { 8.0 } else { 4.0 })
   rings = with_stroke(tab, ".map .next-mark", 1.25)
   expect marks.size == tags.size
@@ -248,7 +251,7 @@ test "nor do two on a phone, where no label covers the ring either" {
 }
 
 test "two beeches that stand farther apart keep their labels on a phone" {
-  tab = worker.open_with_twins()
+  tab = open_with_twins()
   tab.resize(390, 800)
   expect misleading_labels(tab, 390) == []
   expect tab.texts(css(".map .marked")) == ["2075", "2080"]
@@ -271,13 +274,13 @@ fn close_look_alikes() -> List<Stem> {
 test "no label misleads in a clump, on any screen, or with a candidate picked out" {
   set_time_limit(5m)
   (width, first) = each((320, 0), (768, 1), (769, 2), (1_400, 3))
-  tab = worker.open_blank_sheet()
+  tab = open_blank_sheet()
   tab.resize(width, 800)
   clumps = close_look_alikes()
   for i in first..clumps.size by 4 {
     stem = clumps[i]
     tab.type("Quadrat", stem.at.quadrat().name())
-    worker.type_trunk(tab, words.in_centimeters(stem.diameter + 10), words.kind_of(stem), [])
+    type_trunk(tab, words.in_centimeters(stem.diameter + 10), words.kind_of(stem), [])
     while tab.count(css(".shortlist > button")) > 0 { tab.click(css(".shortlist > button")) }
     expect (stem.tag, misleading_labels(tab, width)) == (stem.tag, [])
     tab.click("Show {stem.tag} on the map")

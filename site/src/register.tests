@@ -1,10 +1,10 @@
-import csv
 import json
 import test_tabs { BrowserTab, css }
+import ./samples { from_sapling, three_tags }
 import ./worker {
-  downloaded_rows, find_in_register, offered, open_with_beech, open_with_twins, register_row,
-  sapling_stands, type_sapling, whereabouts, tape_tagged, tape_white_oak, totals, type_beech,
-  verdict,
+  downloaded_rows, find_in_register, offered, open_blank_sheet, open_with_beech, open_with_twins,
+  register_row, sapling_stands, tape_tagged, tape_white_oak, totals, type_beech, type_sapling,
+  verdict, whereabouts,
 }
 
 with test_tabs
@@ -26,9 +26,7 @@ test "the register, its totals and the download have what was recorded" {
   expect tab.texts(css("tbody tr > *")).join("|")
     == "2075|beech|E4|98.35|68.46|28.7|29.8|Retagged|Take back"
 
-  tab.click("Download my records")
-  rows = csv.rows(tab.downloads()[0].text(), ',')
-  expect rows[1..].map(cells => cells.join(",")) == [
+  expect downloaded_rows(tab) == [
     "2075,Retagged,29.8,beech,,4.40 m to 2341; 4.20 m to untagged white oak of 42.6 cm,2341,,,",
     "5001,New tree,150.0,,B2,,,,,",
   ]
@@ -63,7 +61,7 @@ test "a record's measurements aren't lost to one stray press in the register" {
   tab.click("Take back 2075")
   expect tab.has_text(css("tbody"), "Retagged") and not tab.has_text(css("dialog"), "count as read")
   tab.click("Cancel")
-  expect downloaded(tab).contains("2075,Retagged,29.8,beech,,4.40 m to 2341")
+  expect downloaded_rows(tab) == ["2075,Retagged,29.8,beech,,4.40 m to 2341,2341,,,"]
   tab.click("Take back 2075")
   tab.click("Take it back")
   expect tab.has_text(css("tbody"), "Not found yet")
@@ -106,18 +104,14 @@ test "a suggested tag that the worker never found isn't recorded as read" {
   expect tab.has_text(css("tbody"), "Not found yet") and tab.count(css(".toast")) == 0
 }
 
-fn downloaded(tab: BrowserTab) -> Text {
-  tab.click("Download my records")
-  tab.downloads()[0].text()
-}
-
 test "the download has a tag that was read without a distance" {
   tab = open_with_beech()
   tape_tagged(tab, "A", "4.4", "2341")
   tape_tagged(tab, "B", "", "2080")
   tab.click("Record as 2075")
   find_in_register(tab, "2080")
-  expect tab.has_text(css("tbody"), "Tag read") and downloaded(tab).contains("2080")
+  expect tab.has_text(css("tbody"), "Tag read")
+  expect downloaded_rows(tab) == ["2075,Retagged,29.8,beech,,4.40 m to 2341,2341; 2080,,,"]
 }
 
 type Nearby = Int where 2_070 <= it <= 2_100
@@ -177,7 +171,7 @@ test "a retagging that's taken back can be made again, though a later record rea
 }
 
 test "Undo takes the tag out of another tab's record, which stays recorded and can be undone" {
-  (first, second) = (open_with_twins(), worker.open_blank_sheet())
+  (first, second) = (open_with_twins(), open_blank_sheet())
   first.click("Record as 2075")
   record_twin(second)
   first.click("Undo")
@@ -189,7 +183,7 @@ test "Undo takes the tag out of another tab's record, which stays recorded and c
 }
 
 test "a record is taken back even if it loses a tag while the question is open" {
-  (first, second) = (open_with_twins(), worker.open_blank_sheet())
+  (first, second) = (open_with_twins(), open_blank_sheet())
   first.click("Record as 2075")
   record_twin(second)
   find_in_register(second, "2080")
@@ -265,7 +259,7 @@ test "every record that read a tag is named, and no other" {
 }
 
 test "a new tree's place is saved, and is in the register and the download" {
-  tab = worker.open_blank_sheet()
+  tab = open_blank_sheet()
   type_sapling(tab)
   noted = each("", "A1")
   tab.type("Quadrat", noted)
@@ -274,14 +268,12 @@ test "a new tree's place is saved, and is in the register and the download" {
   expect whereabouts(tab) == sapling_stands
   expect register_row(tab, "5001") == "5001|beech|F4|100.50|71.50||5.5|New tree"
   expect totals(tab) == ["2,400", "1,190", "1,210", "0", "1"]
-  expect downloaded(tab).lines()[0].ends_with(",tapes,tags_read,east_m,north_m,set_aside")
-  expect downloaded_rows(tab) == [
-    "5001,New tree,5.5,beech,{noted},2.52 m to 2341; 2.98 m to 2077; 3.98 m to 2093,2341; 2077; 2093,100.50,71.50,",
-  ]
+  expect downloaded_rows(tab)
+    == ["5001,New tree,5.5,beech,{noted},{from_sapling},{three_tags},100.50,71.50,"]
 }
 
 test "a new tree whose tapes don't place it is recorded without a place" {
-  tab = worker.open_blank_sheet()
+  tab = open_blank_sheet()
   type_sapling(tab, tapes: 2)
   if each(false, true) { tape_tagged(tab, "C", "5.98", "2093") }
   tab.type("Quadrat", "F4")
@@ -298,25 +290,25 @@ test "a retagged stem gets no place from its tapes" {
   tab.click("Record as 2075")
   expect whereabouts(tab) == ""
   expect register_row(tab, "2075") == "2075|beech|E4|98.35|68.46|28.7|29.8|Retagged"
-  expect downloaded_rows(tab)[0].ends_with("2341; 2077; 2093,,,")
+  expect downloaded_rows(tab)[0].ends_with("{three_tags},,,")
 }
 
 // The sapling, as the page saved it before it placed trees.
 const older_census =
   `{"entries":[{"tag":5001,"finding":"new_tree","diameter":55,"species":"beech","quadrat":"",`
-    + `"tapes":"2.52 m to 2341; 2.98 m to 2077; 3.98 m to 2093","tagged_neighbors":[2341,2077,2093]}]}`
+    + "\"tapes\":\"{from_sapling}\","
+    + `"tagged_neighbors":[2341,2077,2093]}]}`
 
 test "an older record has no place, whatever its tapes, and nothing set aside" {
   tab = test_tabs.open_tab("/")
   tab.store(:unsent, "census", older_census)
   expect register_row(tab, "5001") == "5001|beech|||||5.5|New tree"
-  expect downloaded_rows(tab)[0].ends_with(",2341; 2077; 2093,,,")
+  expect downloaded_rows(tab)[0].ends_with(",{three_tags},,,")
 }
 
 test "the download's last column has what a record set aside" {
   tab = test_tabs.open_tab("/")
   forced = `{"tag":2075,"finding":"retagged","diameter":275,"set_aside":"diameter"}`
   tab.store(:unsent, "census", "\{\"entries\":[{forced}]}")
-  tab.click("Register")
   expect downloaded_rows(tab) == ["2075,Retagged,27.5,,,,,,,diameter"]
 }

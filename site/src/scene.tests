@@ -1,6 +1,9 @@
 import test_tabs { BrowserTab, css, open_tab }
 import ./census
-import ./worker { offered, open_with_beech, verdict }
+import ./worker {
+  offered, open_with_beech, sapling_stands, tape_tagged, totals, type_beech, type_sapling, verdict,
+  whereabouts,
+}
 
 with test_tabs
 
@@ -46,7 +49,7 @@ test "a suggested tree is taped even if its tag is on a line that's left out" {
   tab = open_tab("/")
   tab.press_in("Tape red maple 2341", "enter")
   (distance, tag) = each(("453", "2093"), ("", "2093 "))
-  worker.tape_tagged(tab, "B", distance, tag)
+  tape_tagged(tab, "B", distance, tag)
   tab.click("Measure it")
   expect verdict(tab) == "Only 2075 fits" and tab.count(css(".neighbor")) == 2
 }
@@ -166,19 +169,19 @@ test "a new tree that practice placed stands in its woods, and can be taped" {
 
 test "practice places a new tree in its own census, and doesn't stand it beside itself" {
   tab = open_tab("/")
-  worker.type_sapling(tab)
+  type_sapling(tab)
   tab.click("Record as a new tree")
   tab.reload()
-  expect worker.whereabouts(tab) == worker.sapling_stands
+  expect whereabouts(tab) == sapling_stands
   expect tab.texts(css(".subject .plate")) == ["5001"] and not tab.is_visible("Tape beech 5001")
   tab.click("Next trunk")
-  worker.type_beech(tab)
+  type_beech(tab)
   expect tab.texts(css(".advice h2")) == ["The tree tagged 5001"]
 
   tab.click("My own trunk")
-  worker.type_beech(tab)
-  worker.tape_tagged(tab, "B", "3.72", "5001")
+  type_beech(tab)
+  tape_tagged(tab, "B", "3.72", "5001")
   expect tab.texts(css(".problem")) == ["The register has no such tag."]
   tab.click("Register")
-  expect worker.totals(tab) == ["2,400", "1,190", "1,210", "0", "0"]
+  expect totals(tab) == ["2,400", "1,190", "1,210", "0", "0"]
 }

@@ -3,22 +3,15 @@ import json { Json }
 import test_tabs { BrowserTab }
 import ./census { Census, Entry }
 import ./fit { Tolerances }
+import ./samples { beech_tapes, from_beech, from_sapling, sapling_tapes, three_tags }
 import ./sheet { Line, Sheet }
 import ./species { Species }
 import ./worker {
-  beech_tapes, downloaded_rows, open_after_sapling, open_with_beech, sapling_stands, sapling_tapes,
-  tape_afresh, tape_tagged, type_sapling, type_trunk, whereabouts,
+  downloaded_rows, open_after_sapling, open_with_beech, sapling_stands, tape_afresh, tape_tagged,
+  type_sapling, type_trunk, whereabouts,
 }
 
 with test_tabs
-
-const three_tapes = "4.40 m to 2341; 0.80 m to 2077; 4.53 m to 2093"
-const to_sapling = "2.52 m to 2341; 2.98 m to 2077; 3.98 m to 2093"
-
-fn last_row(tab: BrowserTab) -> Text {
-  tab.click("Register")
-  downloaded_rows(tab).last() else panic("there's a record")
-}
 
 test "a stem that's recorded anyway keeps the tapes that were left out" {
   tab = open_after_sapling(tapes: 2)
@@ -28,8 +21,8 @@ test "a stem that's recorded anyway keeps the tapes that were left out" {
   tape_tagged(tab, "F", "6.1", "9999")
   tab.click("Record as 2075 anyway")
   left_out = "left out: 3.72 m to 5001; left out: 3.105 m to 2098; left out: 6.1 m to 9999"
-  expect last_row(tab)
-    == "2075,Retagged,27.5,beech,,{three_tapes}; {left_out},2341; 2077; 2093; 5001; 2098,,,diameter"
+  expect downloaded_rows(tab)[1]
+    == "2075,Retagged,27.5,beech,,{from_beech}; {left_out},{three_tags}; 5001; 2098,,,diameter"
 }
 
 test "so do a candidate and a new tree, in the sheet's order" {
@@ -46,11 +39,10 @@ test "so do a candidate and a new tree, in the sheet's order" {
   type_sapling(tab)
   tape_tagged(tab, "D", "3.105", "2098")
   tab.click("Record as a new tree")
-  tab.click("Register")
   hemlock = "left out: 2 m to untagged hemlock of 400 cm"
   expect downloaded_rows(tab) == [
-    "2075,Retagged,29.8,beech,,{hemlock}; 4.40 m to 2341; 0.80 m to 2077,2341; 2077; 2093,,,",
-    "5001,New tree,5.5,beech,,{to_sapling}; left out: 3.105 m to 2098,2341; 2077; 2093; 2098,100.50,71.50,",
+    "2075,Retagged,29.8,beech,,{hemlock}; 4.40 m to 2341; 0.80 m to 2077,{three_tags},,,",
+    "5001,New tree,5.5,beech,,{from_sapling}; left out: 3.105 m to 2098,{three_tags}; 2098,100.50,71.50,",
   ]
 }
 
@@ -61,8 +53,8 @@ test "so does Place it, which places the tree without them" {
   expect whereabouts(tab) == sapling_stands
   tab.click("Save its place")
   first = "left out: 1,0 m to 5001; left out: 2 m to untagged tree"
-  expect last_row(tab)
-    == "5001,New tree,5.5,beech,,{first}; {to_sapling}; left out: 9 m to 2341,2341; 2077; 2093,100.50,71.50,"
+  expect downloaded_rows(tab)[0]
+    == "5001,New tree,5.5,beech,,{first}; {from_sapling}; left out: 9 m to 2341,{three_tags},100.50,71.50,"
 }
 
 // What's typed in a line's fields, and what a record says of each if the line counts. 2098 is
@@ -151,7 +143,7 @@ test "a record of any sheet has each line that has a distance, in order" (scribb
   }
 
   expect so_far.entries.last()?.tapes
-    == (tapes_for(scribbles, is_placing) + [to_sapling]).join("; ")
+    == (tapes_for(scribbles, is_placing) + [from_sapling]).join("; ")
 }
 
 // A tag hides the species and the diameter, so they're typed before it.
@@ -209,7 +201,7 @@ test "however the page records a sheet, it saves each line that has a distance, 
   }
 
   tab.click(way.button)
-  first = if way is :new_tree | :placing { to_sapling } else { three_tapes }
+  first = if way is :new_tree | :placing { from_sapling } else { from_beech }
   expect saved_census(tab, way == :practice).entries.last()?.tapes
     == (["{first}"] + tapes_for(scribbles, way == :placing)).join("; ")
 }

@@ -1,7 +1,8 @@
 import json
 import test_tabs { BrowserTab, css }
 import ./census { Census }
-import ./worker { find_in_register, offered, open_with_beech, verdict }
+import ./samples { sapling_tapes }
+import ./worker { find_in_register, offered, open_with_beech, tape_afresh, verdict }
 
 const notice = "Your saved records can't be read"
 
@@ -119,7 +120,7 @@ test "no change replaces a census that can't be read, whenever it was damaged" w
   if change == :place {
     tab.type("Diameter (cm)", "150")
     tab.click("Record as a new tree")
-    worker.tape_afresh(tab, worker.sapling_tapes)
+    tape_afresh(tab, sapling_tapes)
   }
 
   damaged: Text =

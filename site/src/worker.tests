@@ -3,6 +3,7 @@
 // page.
 import csv
 import test_tabs { BrowserTab, css, open_tab }
+import ./samples { sapling_tapes }
 
 pub fn open_blank_sheet() -> BrowserTab {
   tab = open_tab("/")
@@ -37,16 +38,12 @@ pub fn type_trunk(tab: BrowserTab, diameter: Str, species: Str, tapes: [(Str, St
   for i, (distance, tag) in tapes { tape_tagged(tab, ["A", "B", "C"][i], distance, tag) }
 }
 
-pub const beech_tapes: List<(Str, Str)> = [("4.4", "2341"), ("0.8", "2077"), ("4.53", "2093")]
 pub const its_2075 = "It's 2075, a beech, 28.7 cm in 2022."
 
-// A new tree that stands 3.72 m from 2075 and 2.83 m from 2080. It takes all three tapes to place
-// it.
 pub fn type_sapling(tab: BrowserTab, tapes: Size = 3) {
   type_trunk(tab, "5.5", "beech", sapling_tapes[..tapes])
 }
 
-pub const sapling_tapes: List<(Str, Str)> = [("2.52", "2341"), ("2.98", "2077"), ("3.98", "2093")]
 pub const sapling_stands = "It stands 100.50 m east and 71.50 m north, in F4."
 
 // Records the sapling as 5001, and goes on to a blank sheet.
@@ -101,9 +98,17 @@ pub fn register_row(tab: BrowserTab, tag: Str) -> Text {
   tab.texts(css("tbody tr > :not(:last-child)")).join("|")
 }
 
-// The rows under the heading.
+const heading =
+  "tag,finding,diameter_cm,likely_species,noted_quadrat,tapes,tags_read,east_m,north_m,set_aside"
+
+// The download's rows, under its heading. It leaves the tab on the screen that it was on.
 pub fn downloaded_rows(tab: BrowserTab) -> List<Text> {
+  was_in_register = tab.count(css(".register")) > 0
+  if not was_in_register { tab.click("Register") }
   tab.click("Download my records")
+  if not was_in_register { tab.click("Identify a trunk") }
   file = tab.downloads().last() else panic("the button downloads a file")
-  csv.rows(file.text(), ',')[1..].map(cells => cells.join(","))
+  rows = csv.rows(file.text(), ',').map(cells => cells.join(","))
+  expect rows[0] == heading
+  rows[1..]
 }
