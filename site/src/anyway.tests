@@ -3,19 +3,13 @@ import test_tabs { BrowserTab, css }
 import ./samples { beech_tapes, from_beech, three_tags }
 import ./worker {
   downloaded_rows, find_in_register, its_2075, offered, open_after_sapling, open_blank_sheet,
-  register_row, tape_afresh, tape_tagged, to_check, totals, type_trunk, verdict,
+  open_with_trunk, register_row, take_back, tape_afresh, tape_untagged, to_check, totals,
+  type_trunk, verdict,
 }
 
 with test_tabs
 
 const anyway = "Record as 2075 anyway"
-
-fn open_with(diameter: Str, species: Str = "beech", tape_c: Str = "4.53") -> BrowserTab {
-  tab = open_blank_sheet()
-  type_trunk(tab, diameter, species, beech_tapes)
-  tab.type("Distance (m) to C", tape_c)
-  tab
-}
 
 fn row_with(tape_c: Str, tags: Str, set_aside: Str) -> Text {
   tapes = "4.40 m to 2341; 0.80 m to 2077; {tape_c} m to 2093"
@@ -23,7 +17,7 @@ fn row_with(tape_c: Str, tags: Str, set_aside: Str) -> Text {
 }
 
 test "a beech that has shrunk is recorded with its true diameter, and can be taken back" {
-  tab = open_with("27.5")
+  tab = open_with_trunk("27.5", "beech", beech_tapes)
   line = "A stem of another diameter would fit. {its_2075}"
   expect verdict(tab) == "No candidate fits" and offered(tab).is_empty() and to_check(tab) == [line]
   tab.click(anyway)
@@ -34,15 +28,14 @@ test "a beech that has shrunk is recorded with its true diameter, and can be tak
   expect totals(tab) == ["2,400", "1,191", "1,209", "1", "0"]
   expect downloaded_rows(tab) == ["2075,Retagged,27.5,beech,,{from_beech},{three_tags},,,diameter"]
 
-  tab.click("Take back 2075")
-  tab.click("Take it back")
+  take_back(tab, "2075")
   expect totals(tab) == ["2,400", "1,190", "1,210", "0", "0"]
   tab.click("Identify a trunk")
   expect to_check(tab) == [line]
 }
 
 test "a tape that's set aside stays in the record, and Undo brings back the sheet and the line" {
-  tab = open_with("29.8", tape_c: "5.53")
+  tab = open_with_trunk("29.8", "beech", beech_tapes[..2] + [("5.53", "2093")])
   line = "A stem would fit without neighbor C. {its_2075}"
   expect to_check(tab) == [line]
   tab.click(anyway)
@@ -55,7 +48,7 @@ test "a tape that's set aside stays in the record, and Undo brings back the shee
 }
 
 test "two lines that name one stem each set aside their own entry, and leave the tolerances" {
-  tab = open_with("29.8", tape_c: "4.98")
+  tab = open_with_trunk("29.8", "beech", beech_tapes[..2] + [("4.98", "2093")])
   expect to_check(tab) == [
     "A stem would fit without neighbor C. {its_2075}",
     "A stem would fit with wider tolerances. {its_2075}",
@@ -71,7 +64,7 @@ test "two lines that name one stem each set aside their own entry, and leave the
 }
 
 test "a species that's set aside is in the download, and the register keeps its own" {
-  tab = open_with("29.8", species: "red oak")
+  tab = open_with_trunk("29.8", "red oak", beech_tapes)
   expect to_check(tab) == ["A stem of another species would fit. {its_2075}"]
   tab.click(anyway)
   expect register_row(tab, "2075") == "2075|beech|E4|98.35|68.46|28.7|29.8|Retagged"
@@ -79,7 +72,7 @@ test "a species that's set aside is in the download, and the register keeps its 
 }
 
 test "so is a quadrat" {
-  tab = open_with("29.8")
+  tab = open_with_trunk("29.8", "beech", beech_tapes)
   tab.type("Quadrat", "E2")
   expect to_check(tab) == ["A stem in another quadrat would fit. {its_2075}"]
   tab.click(anyway)
@@ -88,11 +81,8 @@ test "so is a quadrat" {
 }
 
 test "an untagged neighbor can be set aside, and nothing changes until that's saved" {
-  tab = open_with("29.8")
-  tab.click("Add a neighbor")
-  tab.type("Distance (m) to D", "2")
-  tab.type("Species of D", "hemlock")
-  tab.type("Diameter (cm) of D", "5.5")
+  tab = open_with_trunk("29.8", "beech", beech_tapes)
+  tape_untagged(tab, "D", "2", "hemlock", "5.5")
   line = "A stem would fit without neighbor D. {its_2075}"
   expect to_check(tab) == [line]
   tab.set_storage_full(true)
@@ -108,9 +98,9 @@ test "an untagged neighbor can be set aside, and nothing changes until that's sa
 }
 
 test "the right tape is set aside when a line above it is left out" {
-  tab = open_blank_sheet()
-  type_trunk(tab, "29.8", "beech", [("", "2084"), ("5.53", "2093"), ("4.4", "2341")])
-  tape_tagged(tab, "D", "0.8", "2077")
+  tab = open_with_trunk("29.8", "beech", [
+    ("", "2084"), ("5.53", "2093"), ("4.4", "2341"), ("0.8", "2077"),
+  ])
   expect to_check(tab) == ["A stem would fit without neighbor B. {its_2075}"]
   tab.click(anyway)
   expect downloaded_rows(tab)[0].ends_with(",2341; 2077; 2084,,,5.53 m to 2093")
@@ -130,15 +120,15 @@ test "practice records anyway in its own census" {
 }
 
 test "a stem whose tag was read on a neighbor is named, but can't be recorded" {
-  tab = open_with("29.8")
   (distance, neighbor) = each(("", "the neighbor tagged 2075"), ("1.45", "neighbor D"))
-  tape_tagged(tab, "D", distance, "2075")
+  tab = open_with_trunk("29.8", "beech", beech_tapes + [(distance, "2075")])
   expect to_check(tab) == ["A stem would fit without {neighbor}. {its_2075}"]
   expect tab.texts(css(".findings button")) == ["Record as a new tree"]
 }
 
 test "two tabs can't both record one stem anyway, even if one missed the other's record" {
-  (first, second) = (open_with("27.5"), open_with("29.8", species: "red oak"))
+  (first, second) =
+    (open_with_trunk("27.5", "beech", beech_tapes), open_with_trunk("29.8", "red oak", beech_tapes))
   first.click(anyway)
   expect not second.is_visible(anyway)
   saved = first.stored(:unsent, "census")
@@ -165,18 +155,14 @@ test "a new tree has nothing set aside, and is still placed by the worker's own 
 const uncounted = "3093 isn't counted as found, since its tape was set aside."
 
 // 3093 stands 75 m away.
-fn open_with_misread_tag() -> BrowserTab {
-  tab = open_with("29.8")
-  tab.type("Tag of C", "3093")
-  tab
-}
+const misread_tapes: List<(Str, Str)> = beech_tapes[..2] + [("4.53", "3093")]
 
 fn remarks(tab: BrowserTab) -> List<Text> { tab.texts(css(".outcome > p:not(.tag)")) }
 
 const counts_as_found = "2075 now counts as found in 2027, and won't be offered again."
 
 test "a misread tag that's set aside doesn't make its tree found, and the outcome says so" {
-  tab = open_with_misread_tag()
+  tab = open_with_trunk("29.8", "beech", misread_tapes)
   tab.click(anyway)
   expect remarks(tab) == [counts_as_found, uncounted]
   tab.reload()
@@ -192,9 +178,7 @@ test "a misread tag that's set aside doesn't make its tree found, and the outcom
 }
 
 test "nor does another line that repeats it" {
-  tab = open_with_misread_tag()
-  tape_tagged(tab, "D", each("", "4.5"), "3093")
-  tape_tagged(tab, "E", "", "2084")
+  tab = open_with_trunk("29.8", "beech", misread_tapes + [(each("", "4.5"), "3093"), ("", "2084")])
   tab.click(anyway)
   expect remarks(tab) == [counts_as_found, uncounted]
   expect downloaded_rows(tab)[0].ends_with(",2341; 2077; 2084,,,4.53 m to 3093")
@@ -203,8 +187,7 @@ test "nor does another line that repeats it" {
 test "a stem whose tag was set aside is still offered at its own trunk, in practice too" {
   tab = test_tabs.open_tab("/")
   if each(true, false) { tab.click("My own trunk") }
-  type_trunk(tab, "29.8", "beech", beech_tapes)
-  tape_tagged(tab, "D", "5.13", "2080")
+  type_trunk(tab, "29.8", "beech", beech_tapes + [("5.13", "2080")])
   tab.click(anyway)
   expect tab.is_visible("2080 isn't counted as found, since its tape was set aside.")
   tab.click("Next trunk")
@@ -213,7 +196,7 @@ test "a stem whose tag was set aside is still offered at its own trunk, in pract
 }
 
 test "a tree that was found already stays found when its tape is set aside" {
-  tab = open_with("29.8", tape_c: "4.98")
+  tab = open_with_trunk("29.8", "beech", beech_tapes[..2] + [("4.98", "2093")])
   tab.click(css(".doubts li:first-child button"))
   expect remarks(tab) == [counts_as_found]
   expect register_row(tab, "2093").ends_with("|Found by the crew")
@@ -222,14 +205,11 @@ test "a tree that was found already stays found when its tape is set aside" {
 
 test "a new tree whose tape was set aside isn't called missing, even once it's taken back" {
   tab = open_after_sapling()
-  type_trunk(tab, "29.8", "beech", beech_tapes)
-  tape_tagged(tab, "D", "9", "5001")
+  type_trunk(tab, "29.8", "beech", beech_tapes + [("9", "5001")])
   tab.click(anyway)
   expect remarks(tab) == [counts_as_found]
   expect downloaded_rows(tab)[1].ends_with(",{three_tags},,,9.00 m to 5001")
-  find_in_register(tab, "5001")
-  tab.click("Take back 5001")
-  tab.click("Take it back")
+  take_back(tab, "5001")
   tab.click("Identify a trunk")
   expect remarks(tab) == [counts_as_found]
 }
@@ -253,7 +233,7 @@ test "an older record that counted a tag that it set aside stays as it is" {
   tape = "4.53 m to 3093"
   older =
     `{"tag":2080,"finding":"retagged","tapes":"TAPE","tagged_neighbors":[3093],"set_aside":"TAPE"}`
-  tab = open_with_misread_tag()
+  tab = open_with_trunk("29.8", "beech", misread_tapes)
   tab.store(:unsent, "census", "\{\"entries\":[{older.replace("TAPE", tape)}]}")
   tab.click(anyway)
   expect remarks(tab) == [counts_as_found]

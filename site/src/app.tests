@@ -1,7 +1,8 @@
 import test_tabs { BrowserTab, css }
+import ./samples { beech_tapes }
 import ./worker {
-  its_2075, offered, open_blank_sheet, open_with_beech, tape_tagged, tape_white_oak, to_check,
-  type_trunk, verdict,
+  its_2075, letters, offered, open_blank_sheet, open_with_beech, open_with_trunk, open_with_twins,
+  tape_tagged, tape_white_oak, to_check, type_trunk, verdict,
 }
 
 with test_tabs
@@ -57,8 +58,7 @@ test "a half-filled or mistaken neighbor is left out, and the page says so" {
 }
 
 test "a neighbor whose tag was read isn't offered, even before it has a distance" {
-  tab = open_with_beech()
-  tape_tagged(tab, "A", "4.4", "2341")
+  tab = open_with_twins()
   tape_tagged(tab, "B", "", "2080")
   expect offered(tab) == ["2075"]
   expect tab.texts(css(".left-out"))
@@ -78,8 +78,7 @@ test "a misread tag that rules out the only candidate is named as one to check" 
 }
 
 test "the tolerances can be tightened and put back" {
-  tab = open_with_beech()
-  tape_tagged(tab, "A", "4.4", "2341")
+  tab = open_with_twins()
   tab.click("Tolerances")
   tab.type("Tape and map error", "10")
   expect verdict(tab) == "Only 2075 fits" and tab.has_text(css(".verdict"), "could be chance")
@@ -92,9 +91,7 @@ test "the tolerances can be tightened and put back" {
 }
 
 test "look-alike species are offered only while the worker allows them" {
-  tab = open_blank_sheet()
-  tab.type("Diameter (cm)", "40")
-  tab.type("Likely species", "red maple")
+  tab = open_with_trunk("40", "red maple", [])
   expect verdict(tab) == "17 candidates fit"
   tab.click("Tolerances")
   tab.click("Allow look-alike species")
@@ -102,8 +99,7 @@ test "look-alike species are offered only while the worker allows them" {
 }
 
 test "the suggested neighbor settles two candidates, as its forecast says" {
-  tab = open_with_beech()
-  tape_tagged(tab, "A", "4.4", "2341")
+  tab = open_with_twins()
   expect tab.texts(css(".advice h2")) == ["The tree tagged 2093"]
   expect tab.is_visible("Look for a white pine, 18.6 cm in 2022.")
   expect tab.has_text(css(".reason"), "at most one candidate")
@@ -120,8 +116,7 @@ test "the suggested neighbor settles two candidates, as its forecast says" {
 }
 
 test "following a suggestion again goes back to a distance that was mistyped" {
-  tab = open_with_beech()
-  tape_tagged(tab, "A", "4.4", "2341")
+  tab = open_with_twins()
   tab.click("Measure it")
   tab.type("Distance (m) to B", "453")
   tab.click("Measure it")
@@ -131,21 +126,18 @@ test "following a suggestion again goes back to a distance that was mistyped" {
 }
 
 test "a suggestion stays in sight until it's measured, on whichever line" {
-  tab = open_with_beech()
-  tape_tagged(tab, "A", "4.4", "2341")
-  letters = ["B", "C", "D", "E", "F", "G", "H"]
+  tab = open_with_twins()
   count = each(0, 5, 6)
-  for letter in letters[..count] { tape_tagged(tab, letter, "2", "5001") }
+  for letter in letters[1..1 + count] { tape_tagged(tab, letter, "2", "5001") }
   tab.click("Measure it")
   expect tab.texts(css(".forecasts li")) == ["If it's 2075 4.53 m", "If it's 2080 3.14 m"]
-  tab.type("Distance (m) to {letters[count]}", "4.5")
+  tab.type("Distance (m) to {letters[1 + count]}", "4.5")
   expect verdict(tab) == "Only 2075 fits"
   expect tab.has_text(css(".findings"), "The sheet is full.") == (count == 6)
 }
 
 test "the promise of at most one candidate goes by the worker's own tolerances" {
-  tab = open_with_beech()
-  tape_tagged(tab, "A", "4.4", "2341")
+  tab = open_with_twins()
   tab.click("Tolerances")
 
   // Of the tags in reach, 2098 sets the two candidates farthest apart, at 5.13 m and 3.68 m.
@@ -158,8 +150,7 @@ test "the promise of at most one candidate goes by the worker's own tolerances" 
 }
 
 test "suggestions can be passed over until they run out, and then begun again" {
-  tab = open_with_beech()
-  tape_tagged(tab, "A", "4.4", "2341")
+  tab = open_with_twins()
   var seen = Set<Text>()
   while tab.is_visible("Suggest another") {
     heading = tab.texts(css(".advice h2"))[0]
@@ -186,10 +177,7 @@ test "when nothing fits, the page says which entry to check" {
 }
 
 test "a slip in the diameter is named as one to check" {
-  tab = open_with_beech()
-  tape_tagged(tab, "A", "4.4", "2341")
-  tape_tagged(tab, "B", "0.8", "2077")
-  tape_tagged(tab, "C", "4.5", "2093")
+  tab = open_with_trunk("29.8", "beech", beech_tapes[..2] + [("4.5", "2093")])
   expect verdict(tab) == "Only 2075 fits"
 
   // These are its digits swapped, and its girth.
@@ -199,11 +187,7 @@ test "a slip in the diameter is named as one to check" {
 }
 
 test "a stem that's been found gives no reason to check an entry" {
-  tab = open_blank_sheet()
-  tab.type("Diameter (cm)", "29.8")
-  tab.type("Likely species", "hemlock")
-  tape_tagged(tab, "A", "0.8", "2077")
-  tape_tagged(tab, "B", "4.4", "2341")
+  tab = open_with_trunk("29.8", "hemlock", [("0.8", "2077"), ("4.4", "2341")])
   expect to_check(tab) == ["A stem of another species would fit. {its_2075}"]
 
   other = open_with_beech()

@@ -1,7 +1,7 @@
 import test_tabs { BrowserTab, css, open_tab }
 import ./worker {
-  downloaded_rows, find_in_register, offered, open_with_twins, tape_tagged, totals, type_beech,
-  verdict,
+  downloaded_rows, find_in_register, mark_found, offered, open_with_twins, record_giant, take_back,
+  tape_tagged, totals, type_beech, verdict,
 }
 
 with test_tabs
@@ -24,12 +24,7 @@ test "a practice record says that it's only practice, and a real one doesn't" {
   tab = open_with_twins()
   is_practice = each(true, false)
   if is_practice { tab.click("Practice") }
-  if each(true, false) {
-    tab.click("Record as 2075")
-  } else {
-    tab.type("Diameter (cm)", "150")
-    tab.click("Record as a new tree")
-  }
+  if each(true, false) { tab.click("Record as 2075") } else { record_giant(tab) }
 
   expect tab.is_visible(practice_only) == is_practice
   said = tab.texts(css(".outcome")).join("")
@@ -58,8 +53,7 @@ test "each census numbers its own new trees" {
   tab = open_tab("/")
   for mode in ["Practice", "My own trunk"] {
     tab.click(mode)
-    tab.type("Diameter (cm)", "150")
-    tab.click("Record as a new tree")
+    record_giant(tab)
     expect tab.texts(css(".outcome .tag")) == ["5001"]
   }
 
@@ -97,8 +91,7 @@ test "a practice record that an older page saved stays real, until it's taken ba
   expect verdict(tab) == "12 candidates fit" and tab.count(css(".scene")) == 1
   find_in_register(tab, "2075")
   expect downloaded_rows(tab) == ["2075,Retagged,29.8,,,,,,,"]
-  tab.click("Take back 2075")
-  tab.click("Take it back")
+  take_back(tab, "2075")
   expect totals(tab) == ["2,400", "1,190", "1,210", "0", "0"]
 }
 
@@ -110,8 +103,7 @@ fn in_sight(tab: BrowserTab) -> List<Text> {
 // All that depends on a census: what's shown for the beech, and the tag that a new tree would get.
 fn probe(tab: BrowserTab) -> List<Text> {
   var seen = in_sight(tab)
-  tab.type("Diameter (cm)", "150")
-  tab.click("Record as a new tree")
+  record_giant(tab)
   seen += tab.texts(css(".outcome"))
   tab.click("Undo")
   tab.type("Diameter (cm)", "29.8")
@@ -122,8 +114,7 @@ type Change = retag | retag_and_undo | new_tree | read_a_tag
 
 fn make(change: Change, tab: BrowserTab) {
   if change == :new_tree {
-    tab.type("Diameter (cm)", "150")
-    tab.click("Record as a new tree")
+    record_giant(tab)
     return
   }
 
@@ -167,8 +158,7 @@ test "nothing that happens to the real census changes practice" {
     }
     "other tab" => make(each(Change.all), open_with_twins())
     "register" => {
-      find_in_register(tab, "2075")
-      tab.click("Mark found: 2075")
+      mark_found(tab, "2075")
       tab.click("Identify a trunk")
     }
     else => tab.store(:unsent, "census", `{"entries":[{"tag":2072,`)

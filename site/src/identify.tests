@@ -1,8 +1,8 @@
 // New trees as neighbors.
 import test_tabs { BrowserTab, css }
 import ./worker {
-  downloaded_rows, find_in_register, offered, open_after_sapling, open_blank_sheet, tape_tagged,
-  type_beech, type_sapling, type_trunk, verdict, whereabouts,
+  downloaded_rows, offered, open_after_sapling, open_with_sapling, press_take_back, tape_tagged,
+  tape_untagged, type_beech, type_sapling, type_trunk, verdict, whereabouts,
 }
 
 with test_tabs
@@ -27,17 +27,10 @@ test "a placed new tree is suggested, and a tape to it settles two candidates" {
   expect tab.texts(css(".problem")) == ["The register has no such tag."]
 }
 
-fn tape_untagged(tab: BrowserTab, species: Str, diameter: Str) {
-  tab.click("Add a neighbor")
-  tab.type("Distance (m) to B", "3.72")
-  tab.type("Species of B", species)
-  tab.type("Diameter (cm) of B", diameter)
-}
-
 test "an untagged neighbor can be a new tree that hasn't grown, but two can't be" {
   tab = open_after_sapling()
   type_beech(tab)
-  tape_untagged(tab, "beech", "6.0")
+  tape_untagged(tab, "B", "3.72", "beech", "6.0")
   expect verdict(tab) == "Only 2075 fits" and tab.texts(css(".match"))[1] == "5001 at 3.72 m"
   tab.type("Diameter (cm) of B", "6.1")
   expect verdict(tab) == "No candidate fits"
@@ -47,15 +40,14 @@ test "an untagged neighbor can be a new tree that hasn't grown, but two can't be
 }
 
 test "a new tree fits another species only if its own wasn't sure" {
-  tab = open_blank_sheet()
-  type_sapling(tab)
+  tab = open_with_sapling()
   is_sure = each(true, false)
   if not is_sure { tab.type("Likely species", "not sure") }
   tab.click("Record as a new tree")
   tab.click("Next trunk")
   type_beech(tab)
   expect tab.is_visible("Look for a new tree, 5.5 cm in 2027.") == not is_sure
-  tape_untagged(tab, "hemlock", "5.5")
+  tape_untagged(tab, "B", "3.72", "hemlock", "5.5")
   expect verdict(tab) == if is_sure { "No candidate fits" } else { "Only 2075 fits" }
 }
 
@@ -93,8 +85,7 @@ test "taking back a new tree takes its tag out of the other records, and frees i
   type_beech(tab)
   tape_tagged(tab, "B", "3.72", "5001")
   tab.click("Record as 2075")
-  find_in_register(tab, "5001")
-  tab.click("Take back 5001")
+  press_take_back(tab, "5001")
   expect tab.is_visible("Its tag will no longer count as read in 2075's record.")
   tab.click("Take it back")
   expect downloaded_rows(tab)

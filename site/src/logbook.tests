@@ -1,7 +1,7 @@
 import test_tabs { BrowserTab, css }
 import ./worker {
-  find_in_register, offered, open_blank_sheet, open_with_beech, open_with_twins, tape_tagged,
-  verdict,
+  find_in_register, offered, open_blank_sheet, open_with_beech, open_with_trunk, open_with_twins,
+  record_giant, tape_tagged, type_giant, type_trunk, verdict,
 }
 
 with test_tabs
@@ -20,8 +20,7 @@ test "a recorded tree isn't offered again, even after a reload" {
 }
 
 test "undo brings back the sheet and the candidate" {
-  tab = open_with_beech()
-  tape_tagged(tab, "A", "4.4", "2341")
+  tab = open_with_twins()
   tab.click("Record as 2080")
   tab.click("Undo")
   expect offered(tab) == ["2075", "2080"] and tab.value("Tag of A") == "2341"
@@ -40,8 +39,8 @@ test "two tabs can't give one tag to two trunks" {
 
 test "new trees in two tabs get different tags" {
   (first, second) = (open_with_beech(), open_with_beech())
-  first.type("Diameter (cm)", "150")
-  second.type("Diameter (cm)", "150")
+  type_giant(first)
+  type_giant(second)
   first.click("Record as a new tree")
   second.click("Record as a new tree")
   expect first.texts(css(".outcome .tag")) == ["5001"]
@@ -49,8 +48,7 @@ test "new trees in two tabs get different tags" {
 }
 
 test "a reload loses neither a half-filled sheet nor the chance to undo" {
-  tab = open_with_beech()
-  tape_tagged(tab, "A", "4.4", "2341")
+  tab = open_with_twins()
   tape_tagged(tab, "B", "", "20")
   tab.reload()
   expect offered(tab) == ["2075", "2080"] and tab.value("Tag of B") == "20"
@@ -61,11 +59,9 @@ test "a reload loses neither a half-filled sheet nor the chance to undo" {
 }
 
 test "every tag on a recorded sheet counts as found, until the record is undone" {
-  tab = open_with_beech()
-  tape_tagged(tab, "A", "4.4", "2341")
-  tape_tagged(tab, "B", "1.45", "2080")
-  tape_tagged(tab, "C", "1.4", "2072")
-  tape_tagged(tab, "D", "", "2074")
+  tab = open_with_trunk("29.8", "beech", [
+    ("4.4", "2341"), ("1.45", "2080"), ("1.4", "2072"), ("", "2074"),
+  ])
   tab.click("Record as 2075")
   other = open_with_beech()
   other.type("Quadrat", "E4")
@@ -81,8 +77,7 @@ test "a neighbor whose tag was read isn't offered for the next trunk" {
   tape_tagged(tab, "A", "1", "2901")
   tab.click("Record as 2896")
   tab.click("Next trunk")
-  tab.type("Diameter (cm)", "29.8")
-  tab.type("Likely species", "beech")
+  type_trunk(tab, "29.8", "beech", [])
   tab.click("Show more (5 left)")
   expect not offered(tab).has("2901")
 
@@ -92,12 +87,6 @@ test "a neighbor whose tag was read isn't offered for the next trunk" {
 
 fn says_not_saved(tab: BrowserTab) -> Bool {
   tab.has_text(css(".toast"), "the census hasn't changed")
-}
-
-// Records a trunk that's nowhere near the twins, as a new tree.
-fn record_giant(tab: BrowserTab) {
-  tab.type("Diameter (cm)", "150")
-  tab.click("Record as a new tree")
 }
 
 test "a record that can't be saved isn't made, and can be made once there's room" {

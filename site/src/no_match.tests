@@ -1,8 +1,8 @@
 import test_tabs { BrowserTab, css }
 import ./samples { beech_tapes }
 import ./worker {
-  find_in_register, offered, open_blank_sheet, open_with_twins, sapling_stands, tape_tagged,
-  to_check, type_sapling, type_trunk, verdict, whereabouts,
+  mark_found, offered, open_blank_sheet, open_with_sapling, open_with_trunk, open_with_twins,
+  sapling_stands, take_back, tape_tagged, to_check, type_trunk, verdict, whereabouts,
 }
 
 with test_tabs
@@ -26,16 +26,13 @@ test "a stem whose tag went to the wrong trunk is a reason to check, at its own 
   expect tab.has_text(css(".verdict"), "may be a new tree")
     and tab.is_visible("Record as a new tree")
 
-  find_in_register(tab, "2080")
-  tab.click("Take back 2080")
-  tab.click("Take it back")
+  take_back(tab, "2080")
   tab.click("Identify a trunk")
   expect verdict(tab) == "Only 2080 fits" and not tab.is_visible(found_2080)
 }
 
 test "so is a stem that the crew found, and the trunk can still be recorded as new" {
-  tab = open_blank_sheet()
-  type_trunk(tab, "13.5", "white pine", [("3.6", "2341"), ("4.4", "2093"), ("4.76", "2098")])
+  tab = open_with_trunk("13.5", "white pine", [("3.6", "2341"), ("4.4", "2093"), ("4.76", "2098")])
   expect verdict(tab) == "No candidate fits"
   expect to_check(tab) == ["{found_line} It's 2077, a white pine, 12.3 cm in 2022."]
   tab.click("Record as a new tree")
@@ -55,8 +52,7 @@ test "so is a stem that was found in practice, but only there" {
 }
 
 test "a line names its stem if it has just one, and otherwise counts them" {
-  tab = open_blank_sheet()
-  type_trunk(tab, "27.5", "beech", beech_tapes[..1])
+  tab = open_with_trunk("27.5", "beech", beech_tapes[..1])
   expect to_check(tab) == [
     "A stem would fit without neighbor A. 9 stems would.",
     "A stem of another diameter would fit. 2 stems would.",
@@ -75,24 +71,19 @@ test "a count can be every missing stem, and doesn't look like a tag" {
 
 test "found trees are counted too" {
   tab = open_with_twins()
-  for tag in ["2075", "2080"] {
-    find_in_register(tab, tag)
-    tab.click("Mark found: {tag}")
-  }
+  for tag in ["2075", "2080"] { mark_found(tab, tag) }
 
   tab.click("Identify a trunk")
   expect to_check(tab)[0] == "{found_line} 2 stems would."
 }
 
 test "a trunk that no stem would fit has nothing to check" {
-  tab = open_blank_sheet()
-  type_sapling(tab)
+  tab = open_with_sapling()
   expect verdict(tab) == "No candidate fits" and not tab.is_visible("Check first")
 }
 
 test "a trunk is placed once three tapes meet" {
-  tab = open_blank_sheet()
-  type_sapling(tab, tapes: 2)
+  tab = open_with_sapling(tapes: 2)
   expect whereabouts(tab) == "To place it, tape three tags from the 2022 register."
   tape_tagged(tab, "C", "5.98", "2093")
   expect whereabouts(tab) == "These tapes don't meet. Check them."
@@ -108,8 +99,7 @@ test "a trunk is placed once three tapes meet" {
 }
 
 test "tags that are nearly in a line leave it in more than one place" {
-  tab = open_blank_sheet()
-  type_trunk(tab, "5.5", "beech", [("2.52", "2341"), ("3.29", "2098"), ("3.98", "2093")])
+  tab = open_with_trunk("5.5", "beech", [("2.52", "2341"), ("3.29", "2098"), ("3.98", "2093")])
   expect whereabouts(tab)
     == "It could stand in more than one place. Tape another tag, off to one side."
   expect tab.count(css(".map .place-mark")) == 0
@@ -118,8 +108,7 @@ test "tags that are nearly in a line leave it in more than one place" {
 }
 
 test "placing goes by the worker's own tolerance" {
-  tab = open_blank_sheet()
-  type_trunk(tab, "5.5", "beech", [("2.32", "2341"), ("2.98", "2077"), ("3.78", "2093")])
+  tab = open_with_trunk("5.5", "beech", [("2.32", "2341"), ("2.98", "2077"), ("3.78", "2093")])
   expect whereabouts(tab).starts_with("It stands")
   tab.click("Tolerances")
   tab.type("Tape and map error", "5")

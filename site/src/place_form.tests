@@ -1,8 +1,9 @@
 import test_tabs { css }
 import ./samples { from_sapling, sapling_tapes, three_tags }
 import ./worker {
-  downloaded_rows, find_in_register, offered, open_after_sapling, open_blank_sheet, register_row,
-  sapling_stands, tape_afresh, tape_tagged, totals, type_beech, type_sapling, verdict, whereabouts,
+  downloaded_rows, find_in_register, offered, open_after_sapling, open_blank_sheet,
+  open_with_sapling, record_giant, register_row, sapling_stands, tape_afresh, tape_tagged, totals,
+  type_beech, type_sapling, verdict, whereabouts,
 }
 
 with test_tabs
@@ -65,8 +66,7 @@ test "it goes by the worker's tolerance, which doesn't move a saved place" {
 
 test "a placed tree can be moved, and every tag but its own is added to those it read" {
   tab = open_after_sapling()
-  tab.type("Diameter (cm)", "150")
-  tab.click("Record as a new tree")
+  record_giant(tab)
   others: List<(Str, Str)> = [("", "2084"), ("1", "5001"), ("2", ""), ("3", "5002"), ("4", "9")]
   tape_afresh(tab, others + [("2.76", "2341"), ("3.72", "2098"), ("4.36", "2077")])
   expect tab.texts(css(".problem")) == [
@@ -86,8 +86,7 @@ test "a placed tree can be moved, and every tag but its own is added to those it
 }
 
 test "the sheet that a tree was recorded on stays recorded once it's placed, and can be undone" {
-  tab = open_blank_sheet()
-  type_sapling(tab, tapes: 2)
+  tab = open_with_sapling(tapes: 2)
   tab.click("Record as a new tree")
   other = if each(true, false) { tab } else { open_blank_sheet() }
   tape_afresh(other, sapling_tapes)

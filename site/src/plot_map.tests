@@ -1,8 +1,8 @@
 import test_tabs { BoundingBox, BrowserTab, css }
 import ./words
 import ./worker {
-  find_in_register, offered, open_after_sapling, open_blank_sheet, open_with_beech, open_with_twins,
-  tape_tagged, tape_white_oak, type_beech, type_sapling, type_trunk,
+  offered, open_after_sapling, open_blank_sheet, open_with_beech, open_with_sapling,
+  open_with_twins, take_back, tape_tagged, tape_white_oak, type_beech, type_trunk,
 }
 
 with test_tabs
@@ -40,8 +40,7 @@ test "the map and the sketch put each neighbor where the register has it" {
 }
 
 test "a candidate's sketch shows its tapes on the map, until it's ruled out" {
-  tab = open_with_beech()
-  tape_tagged(tab, "A", "4.4", "2341")
+  tab = open_with_twins()
   expect tab.texts(css(".map .marked")) == ["2075", "2080"]
   expect tab.count(css(".map .tape-line")) == 0
   tab.click("Show 2080 on the map")
@@ -52,8 +51,7 @@ test "a candidate's sketch shows its tapes on the map, until it's ruled out" {
 }
 
 test "the map of the next trunk shows all its candidates, whichever was picked out before" {
-  tab = open_with_beech()
-  tape_tagged(tab, "A", "4.4", "2341")
+  tab = open_with_twins()
   tab.click("Show 2080 on the map")
   expect tab.attribute("All candidates", "aria-pressed") == "false"
   if each(true, false) {
@@ -76,8 +74,7 @@ test "when nothing fits, the map shows the whole ring around the tagged neighbor
 }
 
 test "the suggested tree, the scales and the forecast's tapes are drawn to size" {
-  tab = open_with_beech()
-  tape_tagged(tab, "A", "4.4", "2341")
+  tab = open_with_twins()
 
   // The map is 420 pixels to 12.44 m, and 2093 is 1.56 m west and 3.5 m north of its middle.
   expect numbers(tab, ".next-mark", ["cx", "cy"]) == [347.3, 91.8]
@@ -88,8 +85,7 @@ test "the suggested tree, the scales and the forecast's tapes are drawn to size"
 }
 
 test "the place that the tapes give is marked where it is" {
-  tab = open_blank_sheet()
-  type_sapling(tab)
+  tab = open_with_sapling()
 
   // The map is 420 pixels to 14.75 m, and the place is 92 cm east and 69.5 cm north of its middle.
   expect tab.attribute(css(".place-mark"), "transform") == "translate(426.2 190.2)"
@@ -109,9 +105,7 @@ test "a placed new tree has its own mark on the map and the cards, until it's ta
   tape_tagged(tab, "B", "3.72", "5001")
   expect tab.count(css(".map .tape-ring")) == 2 and tab.count(css(".map .tape-line")) == 2
 
-  find_in_register(tab, "5001")
-  tab.click("Take back 5001")
-  tab.click("Take it back")
+  take_back(tab, "5001")
   tab.click("Identify a trunk")
   expect dots_in(tab, ".map .new-stems") == 0 and tab.count(css(".sketch .new-stems")) == 0
   expect not tab.texts(css(".stem-name")).has("5001") and tab.count(css(".map .tape-ring")) == 1

@@ -2,27 +2,23 @@ import json
 import test_tabs { BrowserTab, css }
 import ./samples { from_sapling, three_tags }
 import ./worker {
-  downloaded_rows, find_in_register, offered, open_blank_sheet, open_with_beech, open_with_twins,
-  register_row, sapling_stands, tape_tagged, tape_white_oak, totals, type_beech, type_sapling,
-  verdict, whereabouts,
+  downloaded_rows, find_in_register, mark_found, offered, open_blank_sheet, open_with_beech,
+  open_with_sapling, open_with_twins, press_take_back, register_row, sapling_stands, take_back,
+  tape_tagged, tape_white_oak, totals, type_beech, type_giant, type_trunk, verdict, whereabouts,
 }
 
 with test_tabs
 
 test "the register, its totals and the download have what was recorded" {
-  tab = open_with_beech()
-  tape_tagged(tab, "A", "4.4", "2341")
+  tab = open_with_twins()
   tape_white_oak(tab, "B")
   tab.click("Record as 2075")
   tab.click("Next trunk")
-  tab.type("Diameter (cm)", "150")
+  type_giant(tab)
   tab.type("Quadrat", "B2")
   tab.click("Record as a new tree")
-  tab.click("Register")
-  expect tab.texts(css(".stats dd")) == ["2,400", "1,191", "1,209", "1", "1"]
-
-  tab.type(css("input[type=search]"), "2075")
-  test_tabs.wait(1s)
+  find_in_register(tab, "2075")
+  expect totals(tab) == ["2,400", "1,191", "1,209", "1", "1"]
   expect tab.texts(css("tbody tr > *")).join("|")
     == "2075|beech|E4|98.35|68.46|28.7|29.8|Retagged|Take back"
 
@@ -33,11 +29,9 @@ test "the register, its totals and the download have what was recorded" {
 }
 
 test "a tree that's marked found in the register stops being a candidate" {
-  tab = open_with_beech()
-  tape_tagged(tab, "A", "4.4", "2341")
-  find_in_register(tab, "2080")
-  tab.click("Mark found: 2080")
-  expect tab.texts(css(".stats dd")) == ["2,400", "1,191", "1,209", "0", "0"]
+  tab = open_with_twins()
+  mark_found(tab, "2080")
+  expect totals(tab) == ["2,400", "1,191", "1,209", "0", "0"]
   tab.click("Identify a trunk")
   expect offered(tab) == ["2075"]
 }
@@ -45,25 +39,20 @@ test "a tree that's marked found in the register stops being a candidate" {
 test "taking a record back in the register reopens its sheet" {
   tab = open_with_beech()
   tab.click("Record as 2075")
-  find_in_register(tab, "2075")
-  tab.click("Take back 2075")
-  tab.click("Take it back")
+  take_back(tab, "2075")
   tab.click("Identify a trunk")
   expect verdict(tab) == "12 candidates fit"
 }
 
 test "a record's measurements aren't lost to one stray press in the register" {
-  tab = open_with_beech()
-  tape_tagged(tab, "A", "4.4", "2341")
+  tab = open_with_twins()
   tab.click("Record as 2075")
   tab.click("Next trunk")
-  find_in_register(tab, "2075")
-  tab.click("Take back 2075")
+  press_take_back(tab, "2075")
   expect tab.has_text(css("tbody"), "Retagged") and not tab.has_text(css("dialog"), "count as read")
   tab.click("Cancel")
   expect downloaded_rows(tab) == ["2075,Retagged,29.8,beech,,4.40 m to 2341,2341,,,"]
-  tab.click("Take back 2075")
-  tab.click("Take it back")
+  take_back(tab, "2075")
   expect tab.has_text(css("tbody"), "Not found yet")
 }
 
@@ -73,14 +62,12 @@ test "a tree isn't marked as found unless that's saved" {
   tab.set_storage_full(true)
   tab.click("Mark found: 2080")
   expect tab.has_text(css(".toast"), "couldn't be saved") and tab.is_visible("Mark found: 2080")
-  expect tab.texts(css(".stats dd")) == ["2,400", "1,190", "1,210", "0", "0"]
+  expect totals(tab) == ["2,400", "1,190", "1,210", "0", "0"]
 }
 
 test "a tree that's marked found can be suggested as a neighbor" {
-  tab = open_with_beech()
-  tape_tagged(tab, "A", "4.4", "2341")
-  find_in_register(tab, "2084")
-  tab.click("Mark found: 2084")
+  tab = open_with_twins()
+  mark_found(tab, "2084")
   tab.click("Identify a trunk")
   expect tab.texts(css(".advice h2")) == ["The tree tagged 2084"]
   expect tab.texts(css(".forecasts li")) == ["If it's 2075 2.68 m", "If it's 2080 1.56 m"]
@@ -88,10 +75,8 @@ test "a tree that's marked found can be suggested as a neighbor" {
 
 test "a suggested tag that the worker never found isn't recorded as read" {
   // 2084 is marked by mistake, so the page asks for a tag that has fallen off.
-  tab = open_with_beech()
-  tape_tagged(tab, "A", "4.4", "2341")
-  find_in_register(tab, "2084")
-  tab.click("Mark found: 2084")
+  tab = open_with_twins()
+  mark_found(tab, "2084")
   tab.click("Identify a trunk")
   tab.click("Measure it")
   expect tab.value("Tag of B") == "2084"
@@ -99,14 +84,12 @@ test "a suggested tag that the worker never found isn't recorded as read" {
   tape_tagged(tab, "C", "0.8", "2077")
   tab.click("Record as 2075")
 
-  find_in_register(tab, "2084")
-  tab.click("Take back 2084")
+  press_take_back(tab, "2084")
   expect tab.has_text(css("tbody"), "Not found yet") and tab.count(css(".toast")) == 0
 }
 
 test "the download has a tag that was read without a distance" {
-  tab = open_with_beech()
-  tape_tagged(tab, "A", "4.4", "2341")
+  tab = open_with_twins()
   tape_tagged(tab, "B", "", "2080")
   tab.click("Record as 2075")
   find_in_register(tab, "2080")
@@ -134,10 +117,7 @@ test "the download names every tree that the records count as found" (
 
 // The beech that stands beside 2075, with a tape to that tag.
 fn record_twin(tab: BrowserTab) {
-  tab.type("Diameter (cm)", "29.2")
-  tab.type("Likely species", "beech")
-  tape_tagged(tab, "A", "4.29", "2341")
-  tape_tagged(tab, "B", "1.45", "2075")
+  type_trunk(tab, "29.2", "beech", [("4.29", "2341"), ("1.45", "2075")])
   tab.click("Record as 2080")
 }
 
@@ -153,8 +133,7 @@ const twin_without_2075 = "2080,Retagged,29.2,beech,,4.29 m to 2341; 1.45 m to 2
 
 test "a retagging that's taken back can be made again, though a later record read its tag" {
   tab = open_with_both_recorded()
-  find_in_register(tab, "2075")
-  tab.click("Take back 2075")
+  press_take_back(tab, "2075")
   expect tab.is_visible("Its tag will no longer count as read in 2080's record.")
   tab.click("Take it back")
   expect tab.has_text(css("tbody"), "Not found yet") and tab.count(css(".toast")) == 0
@@ -186,8 +165,7 @@ test "a record is taken back even if it loses a tag while the question is open" 
   (first, second) = (open_with_twins(), open_blank_sheet())
   first.click("Record as 2075")
   record_twin(second)
-  find_in_register(second, "2080")
-  second.click("Take back 2080")
+  press_take_back(second, "2080")
   first.click("Undo")
   expect verdict(first) == "Only 2075 fits"
   second.click("Take it back")
@@ -199,30 +177,26 @@ test "if taking back a retagging can't be saved, no record loses its tag" {
   find_in_register(tab, "2075")
   before = downloaded_rows(tab)
   tab.set_storage_full(true)
-  tab.click("Take back 2075")
-  tab.click("Take it back")
+  take_back(tab, "2075")
   expect tab.has_text(css(".toast"), "couldn't be saved") and downloaded_rows(tab) == before
 
   tab.set_storage_full(false)
-  tab.click("Take back 2075")
-  tab.click("Take it back")
+  take_back(tab, "2075")
   expect downloaded_rows(tab) == [twin_without_2075]
 }
 
 test "a marked tree stays found if a record read its tag, and the page says which" {
   tab = open_with_twins()
-  find_in_register(tab, "2072")
-  tab.click("Mark found: 2072")
+  mark_found(tab, "2072")
   tab.click("Identify a trunk")
   tape_tagged(tab, "B", "1.4", "2072")
   tab.click("Record as 2075")
-  find_in_register(tab, "2072")
   tab.set_storage_full(true)
-  tab.click("Take back 2072")
+  press_take_back(tab, "2072")
   expect not tab.has_text(css("body"), "stays found")
 
   tab.set_storage_full(false)
-  tab.click("Take back 2072")
+  press_take_back(tab, "2072")
   expect tab.has_text(css("tbody"), "Tag read") and not tab.is_visible("Take back 2072")
   expect tab.is_visible("2072 stays found, since 2075's record read its tag.")
   expect downloaded_rows(tab)
@@ -247,8 +221,7 @@ test "every record that read a tag is named, and no other" {
 
   tab = test_tabs.open_tab("/")
   tab.store(:unsent, "census", json.encode(so_far))
-  find_in_register(tab, "2075")
-  tab.click("Take back 2075")
+  press_take_back(tab, "2075")
   expect tab.is_visible(
     if is_retagged {
       "Its tag will no longer count as read in the records of 2080 and 5001."
@@ -259,8 +232,7 @@ test "every record that read a tag is named, and no other" {
 }
 
 test "a new tree's place is saved, and is in the register and the download" {
-  tab = open_blank_sheet()
-  type_sapling(tab)
+  tab = open_with_sapling()
   noted = each("", "A1")
   tab.type("Quadrat", noted)
   tab.click("Record as a new tree")
@@ -273,8 +245,7 @@ test "a new tree's place is saved, and is in the register and the download" {
 }
 
 test "a new tree whose tapes don't place it is recorded without a place" {
-  tab = open_blank_sheet()
-  type_sapling(tab, tapes: 2)
+  tab = open_with_sapling(tapes: 2)
   if each(false, true) { tape_tagged(tab, "C", "5.98", "2093") }
   tab.type("Quadrat", "F4")
   tab.click("Record as a new tree")

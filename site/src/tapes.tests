@@ -7,18 +7,16 @@ import ./samples { beech_tapes, from_beech, from_sapling, sapling_tapes, three_t
 import ./sheet { Line, Sheet }
 import ./species { Species }
 import ./worker {
-  downloaded_rows, open_after_sapling, open_with_beech, sapling_stands, tape_afresh, tape_tagged,
-  type_sapling, type_trunk, whereabouts,
+  downloaded_rows, letters, open_after_sapling, open_with_beech, sapling_stands, tape_afresh,
+  tape_tagged, tape_untagged, type_sapling, type_trunk, whereabouts,
 }
 
 with test_tabs
 
 test "a stem that's recorded anyway keeps the tapes that were left out" {
   tab = open_after_sapling(tapes: 2)
-  type_trunk(tab, "27.5", "beech", beech_tapes)
-  tape_tagged(tab, "D", "3.72", "5001")
-  tape_tagged(tab, "E", "3.105", "2098")
-  tape_tagged(tab, "F", "6.1", "9999")
+  others: List<(Str, Str)> = [("3.72", "5001"), ("3.105", "2098"), ("6.1", "9999")]
+  type_trunk(tab, "27.5", "beech", beech_tapes + others)
   tab.click("Record as 2075 anyway")
   left_out = "left out: 3.72 m to 5001; left out: 3.105 m to 2098; left out: 6.1 m to 9999"
   expect downloaded_rows(tab)[1]
@@ -27,17 +25,13 @@ test "a stem that's recorded anyway keeps the tapes that were left out" {
 
 test "so do a candidate and a new tree, in the sheet's order" {
   tab = open_with_beech()
-  tab.click("Add a neighbor")
-  tab.type("Distance (m) to A", "2")
-  tab.type("Species of A", "hemlock")
-  tab.type("Diameter (cm) of A", "400")
+  tape_untagged(tab, "A", "2", "hemlock", "400")
   tape_tagged(tab, "B", "4.4", "2341")
   tape_tagged(tab, "C", "0.8", "2077")
   tape_tagged(tab, "D", "", "2093")
   tab.click("Record as 2075")
   tab.click("Next trunk")
-  type_sapling(tab)
-  tape_tagged(tab, "D", "3.105", "2098")
+  type_trunk(tab, "5.5", "beech", sapling_tapes + [("3.105", "2098")])
   tab.click("Record as a new tree")
   hemlock = "left out: 2 m to untagged hemlock of 400 cm"
   expect downloaded_rows(tab) == [
@@ -196,9 +190,7 @@ test "however the page records a sheet, it saves each line that has a distance, 
     :placing => tape_afresh(tab, sapling_tapes)
   }
 
-  for i, line in scribbles {
-    type_line(tab, ["D", "E", "F", "G", "H"][i], line, way == :placing)
-  }
+  for i, line in scribbles { type_line(tab, letters[3 + i], line, way == :placing) }
 
   tab.click(way.button)
   first = if way is :new_tree | :placing { from_sapling } else { from_beech }

@@ -2,7 +2,10 @@ import json
 import test_tabs { BrowserTab, css }
 import ./census { Census }
 import ./samples { sapling_tapes }
-import ./worker { find_in_register, offered, open_with_beech, tape_afresh, verdict }
+import ./worker {
+  find_in_register, offered, open_with_beech, record_giant, tape_afresh, type_giant, type_trunk,
+  verdict,
+}
 
 const notice = "Your saved records can't be read"
 
@@ -10,8 +13,7 @@ const notice = "Your saved records can't be read"
 fn record_beech(tab: BrowserTab) -> Text {
   tab.click("Record as 2075")
   tab.click("Next trunk")
-  tab.type("Diameter (cm)", "29.8")
-  tab.type("Likely species", "beech")
+  type_trunk(tab, "29.8", "beech", [])
   tab.stored(:unsent, "census") else panic("a record is saved")
 }
 
@@ -115,11 +117,10 @@ test "no change replaces a census that can't be read, whenever it was damaged" w
   change = each(Change.all)
   tab = open_with_beech()
   if change is :undo | :take_back { tab.click("Record as 2075") }
-  if change == :new_tree { tab.type("Diameter (cm)", "150") }
+  if change == :new_tree { type_giant(tab) }
   if change is :mark_found | :take_back { find_in_register(tab, "2075") }
   if change == :place {
-    tab.type("Diameter (cm)", "150")
-    tab.click("Record as a new tree")
+    record_giant(tab)
     tape_afresh(tab, sapling_tapes)
   }
 

@@ -3,7 +3,11 @@
 // page.
 import csv
 import test_tabs { BrowserTab, css, open_tab }
-import ./samples { sapling_tapes }
+import ./samples { beech_tapes, sapling_tapes }
+
+pub const letters: List<Text> = ["A", "B", "C", "D", "E", "F", "G", "H"]
+pub const its_2075 = "It's 2075, a beech, 28.7 cm in 2022."
+pub const sapling_stands = "It stands 100.50 m east and 71.50 m north, in F4."
 
 pub fn open_blank_sheet() -> BrowserTab {
   tab = open_tab("/")
@@ -11,19 +15,13 @@ pub fn open_blank_sheet() -> BrowserTab {
   tab
 }
 
-pub fn open_with_beech() -> BrowserTab {
+pub fn open_with_trunk(diameter: Str, species: Str, tapes: [(Str, Str)]) -> BrowserTab {
   tab = open_blank_sheet()
-  tab.type("Diameter (cm)", "29.8")
-  tab.type("Likely species", "beech")
+  type_trunk(tab, diameter, species, tapes)
   tab
 }
 
-// The beech, with the one tape that leaves 2075 and 2080.
-pub fn type_beech(tab: BrowserTab) {
-  tab.type("Diameter (cm)", "29.8")
-  tab.type("Likely species", "beech")
-  tape_tagged(tab, "A", "4.4", "2341")
-}
+pub fn open_with_beech() -> BrowserTab { open_with_trunk("29.8", "beech", []) }
 
 pub fn open_with_twins() -> BrowserTab {
   tab = open_blank_sheet()
@@ -31,28 +29,40 @@ pub fn open_with_twins() -> BrowserTab {
   tab
 }
 
+pub fn open_with_sapling(tapes: Size = 3) -> BrowserTab {
+  tab = open_blank_sheet()
+  type_sapling(tab, tapes: tapes)
+  tab
+}
+
+// Records the sapling as 5001, and goes on to a blank sheet.
+pub fn open_after_sapling(tapes: Size = 3) -> BrowserTab {
+  tab = open_with_sapling(tapes: tapes)
+  tab.click("Record as a new tree")
+  tab.click("Next trunk")
+  tab
+}
+
 // Each tape is a distance and a tag.
 pub fn type_trunk(tab: BrowserTab, diameter: Str, species: Str, tapes: [(Str, Str)]) {
   tab.type("Diameter (cm)", diameter)
   tab.type("Likely species", species)
-  for i, (distance, tag) in tapes { tape_tagged(tab, ["A", "B", "C"][i], distance, tag) }
+  for i, (distance, tag) in tapes { tape_tagged(tab, letters[i], distance, tag) }
 }
 
-pub const its_2075 = "It's 2075, a beech, 28.7 cm in 2022."
+// The beech, with the one tape that leaves the twins, 2075 and 2080.
+pub fn type_beech(tab: BrowserTab) { type_trunk(tab, "29.8", "beech", beech_tapes[..1]) }
 
 pub fn type_sapling(tab: BrowserTab, tapes: Size = 3) {
   type_trunk(tab, "5.5", "beech", sapling_tapes[..tapes])
 }
 
-pub const sapling_stands = "It stands 100.50 m east and 71.50 m north, in F4."
+// No stem is this thick, so it's a new tree whatever else is on the sheet.
+pub fn type_giant(tab: BrowserTab) { tab.type("Diameter (cm)", "150") }
 
-// Records the sapling as 5001, and goes on to a blank sheet.
-pub fn open_after_sapling(tapes: Size = 3) -> BrowserTab {
-  tab = open_blank_sheet()
-  type_sapling(tab, tapes: tapes)
+pub fn record_giant(tab: BrowserTab) {
+  type_giant(tab)
   tab.click("Record as a new tree")
-  tab.click("Next trunk")
-  tab
 }
 
 pub fn tape_tagged(tab: BrowserTab, letter: Str, distance: Str, tag: Str) {
@@ -61,11 +71,15 @@ pub fn tape_tagged(tab: BrowserTab, letter: Str, distance: Str, tag: Str) {
   tab.type("Tag of {letter}", tag)
 }
 
-pub fn tape_white_oak(tab: BrowserTab, letter: Str) {
+pub fn tape_untagged(tab: BrowserTab, letter: Str, distance: Str, species: Str, diameter: Str) {
   tab.click("Add a neighbor")
-  tab.type("Distance (m) to {letter}", "4.2")
-  tab.type("Species of {letter}", "white oak")
-  tab.type("Diameter (cm) of {letter}", "42.6")
+  tab.type("Distance (m) to {letter}", distance)
+  tab.type("Species of {letter}", species)
+  tab.type("Diameter (cm) of {letter}", diameter)
+}
+
+pub fn tape_white_oak(tab: BrowserTab, letter: Str) {
+  tape_untagged(tab, letter, "4.2", "white oak", "42.6")
 }
 
 pub fn find_in_register(tab: BrowserTab, tag: Str) {
@@ -74,15 +88,30 @@ pub fn find_in_register(tab: BrowserTab, tag: Str) {
   test_tabs.wait(1s)
 }
 
+pub fn mark_found(tab: BrowserTab, tag: Str) {
+  find_in_register(tab, tag)
+  tab.click("Mark found: {tag}")
+}
+
+// If the record has measurements, this leaves the register's question open.
+pub fn press_take_back(tab: BrowserTab, tag: Str) {
+  find_in_register(tab, tag)
+  tab.click("Take back {tag}")
+}
+
+pub fn take_back(tab: BrowserTab, tag: Str) {
+  press_take_back(tab, tag)
+  tab.click("Take it back")
+}
+
 // Opens "Place it" for 5001, and fills in its first lines.
 pub fn tape_afresh(tab: BrowserTab, tapes: [(Str, Str)]) {
   find_in_register(tab, "5001")
   tab.click("Place it: 5001")
   for i, (distance, tag) in tapes {
-    letter = ["A", "B", "C", "D", "E", "F", "G", "H"][i]
     if i >= 3 { tab.click("Add a neighbor") }
-    tab.type("Distance (m) to {letter}", distance)
-    tab.type("Tag of {letter}", tag)
+    tab.type("Distance (m) to {letters[i]}", distance)
+    tab.type("Tag of {letters[i]}", tag)
   }
 }
 
