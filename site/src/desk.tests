@@ -1,12 +1,34 @@
 import test_tabs { BrowserTab, css, open_tab }
 import ./worker {
-  downloaded_rows, find_in_register, mark_found, offered, open_with_twins, record_giant, take_back,
-  tape_tagged, totals, type_beech, verdict,
+  downloaded_rows, find_in_register, mark_found, offered, open_with_beech, open_with_twins,
+  record_giant, take_back, tape_tagged, totals, type_beech, verdict,
 }
 
 with test_tabs
 
 const practice_only = "Practice only: this isn't in your records."
+
+test "switching between practice and one's own trunk loses neither sheet" {
+  tab = open_with_beech()
+  expect tab.count(css(".scene")) == 0
+  tab.click("Practice")
+  tab.click("Measure it")
+  tab.click("My own trunk")
+  tab.click("My own trunk")
+  expect verdict(tab) == "12 candidates fit" and tab.count(css(".neighbor")) == 0
+  tab.click("Practice")
+  expect tab.count(css(".neighbor")) == 1
+}
+
+test "clearing one's own sheet asks first" {
+  tab = open_with_beech()
+  tab.click("Clear")
+  tab.click("Cancel")
+  expect verdict(tab) == "12 candidates fit"
+  tab.click("Clear")
+  tab.click("Clear it")
+  expect verdict(tab) == "Start with the diameter"
+}
 
 test "a practice record is in neither the worker's candidates nor the register" {
   tab = open_tab("/")

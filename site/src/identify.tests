@@ -1,30 +1,94 @@
-// New trees as neighbors.
-import test_tabs { BrowserTab, css }
+// The screen on which a trunk is identified: its sheet, its verdict and its candidates.
+import test_tabs { css }
 import ./worker {
-  downloaded_rows, offered, open_after_sapling, open_with_sapling, press_take_back, tape_tagged,
-  tape_untagged, type_beech, type_sapling, type_trunk, verdict, whereabouts,
+  downloaded_rows, offered, open_after_sapling, open_blank_sheet, open_with_beech,
+  open_with_sapling, open_with_trunk, open_with_twins, tape_tagged, tape_untagged, tape_white_oak,
+  type_beech, verdict,
 }
 
 with test_tabs
 
-test "a placed new tree is suggested, and a tape to it settles two candidates" {
-  tab = open_after_sapling()
-  type_beech(tab)
+test "a diameter, a species and two tapes narrow the register to one stem" {
+  tab = open_blank_sheet()
+  expect verdict(tab) == "Start with the diameter"
+  tab.type("Diameter (cm)", "29.8")
+  expect verdict(tab) == "72 candidates fit"
+  tab.type("Likely species", "beech")
+  expect verdict(tab) == "12 candidates fit"
+  tape_tagged(tab, "A", "4.4", "2341")
   expect offered(tab) == ["2075", "2080"]
-  expect tab.texts(css(".advice h2")) == ["The tree tagged 5001"]
-  expect tab.is_visible("Look for a beech, 5.5 cm in 2027.")
-  expect tab.texts(css(".forecasts li")) == ["If it's 2075 3.72 m", "If it's 2080 2.83 m"]
-  expect tab.has_text(css(".reason"), "at most one candidate")
-  tab.click("Measure it")
-  tab.click("Measure it")
-  expect tab.value("Tag of B") == "5001" and tab.count(css(".neighbor")) == 2
-  tab.type("Distance (m) to B", "3.72")
-  expect verdict(tab) == "Only 2075 fits"
-  expect tab.texts(css(".match")) == ["2341 at 4.36 m", "5001 at 3.72 m"]
+  tape_white_oak(tab, "B")
+  expect verdict(tab) == "Only 2075 fits" and tab.is_visible("It agrees with both tapes.")
+  expect tab.texts(css(".candidate header p > *")) == ["beech in E4", "was 28.7 cm, up 1.1 cm"]
+  expect tab.texts(css(".match")) == ["2341 at 4.36 m", "2086 at 4.18 m"]
+  expect tab.texts(css(".matches small")) == ["4 cm off", "2 cm off"]
 
-  tab.click("Practice")
-  tape_tagged(tab, "A", "3.72", "5001")
-  expect tab.texts(css(".problem")) == ["The register has no such tag."]
+  tab.click("Remove A")
+  expect offered(tab) == ["2075", "2072"]
+  expect tab.texts(css(".matches .letter")) == ["B", "B"]
+}
+
+test "every candidate can be listed, and a quadrat narrows them" {
+  tab = open_with_beech()
+  tab.click("Show more (6 left)")
+  expect offered(tab).sorted().join(" ")
+    == "2072 2074 2075 2079 2080 2143 2223 2344 2654 2901 3134 3200"
+  tab.type("Quadrat", "E4")
+  expect offered(tab).sorted() == ["2072", "2074", "2075", "2079", "2080"]
+}
+
+test "one recorded oak can't stand for two neighbors, so the page raises a new tree" {
+  tab = open_with_beech()
+  tape_white_oak(tab, "A")
+  tape_white_oak(tab, "B")
+  expect verdict(tab) == "No candidate fits" and offered(tab).is_empty()
+  expect tab.has_text(css(".verdict"), "may be a new tree")
+}
+
+test "a half-filled or mistaken neighbor is left out, and the page says so" {
+  tab = open_with_beech()
+  tab.click("Add a neighbor")
+  expect tab.is_focused("Distance (m) to A")
+  tape_tagged(tab, "B", "4.4", "9341")
+  expect verdict(tab) == "12 candidates fit"
+  expect tab.is_visible("The register has no such tag.")
+  expect tab.is_visible("The search leaves out A and B for now.")
+  tab.type("Diameter (cm)", "29..8")
+  expect verdict(tab) == "Start with the diameter" and offered(tab).is_empty()
+  expect tab.has_text(css(".sheet"), "The diameter has to be")
+}
+
+test "a neighbor whose tag was read isn't offered, even before it has a distance" {
+  tab = open_with_twins()
+  tape_tagged(tab, "B", "", "2080")
+  expect offered(tab) == ["2075"]
+  expect tab.texts(css(".left-out"))
+    == ["The search leaves out B for now.", "2080 can't be this trunk, since its tag was read."]
+  tab.type("Distance (m) to B", "145")
+  expect offered(tab) == ["2075"]
+  tab.click("Remove B")
+  expect offered(tab) == ["2075", "2080"]
+}
+
+test "the tolerances can be tightened and put back" {
+  tab = open_with_twins()
+  tab.click("Tolerances")
+  tab.type("Tape and map error", "10")
+  expect verdict(tab) == "Only 2075 fits" and tab.has_text(css(".verdict"), "could be chance")
+  tab.type("Growth allowed", "0")
+  expect verdict(tab) == "No candidate fits"
+  tab.type("Diameter error", "11")
+  expect verdict(tab) == "Only 2075 fits"
+  tab.click("Use the usual tolerances")
+  expect offered(tab) == ["2075", "2080"]
+}
+
+test "look-alike species are offered only while the worker allows them" {
+  tab = open_with_trunk("40", "red maple", [])
+  expect verdict(tab) == "17 candidates fit"
+  tab.click("Tolerances")
+  tab.click("Allow look-alike species")
+  expect offered(tab).sorted() == ["1660", "1856", "2786", "3038"]
 }
 
 test "an untagged neighbor can be a new tree that hasn't grown, but two can't be" {
@@ -51,23 +115,6 @@ test "a new tree fits another species only if its own wasn't sure" {
   expect verdict(tab) == if is_sure { "No candidate fits" } else { "Only 2075 fits" }
 }
 
-test "a new tree isn't a candidate at its own trunk, but is the first thing to check" {
-  tab = open_after_sapling()
-  type_sapling(tab)
-  expect verdict(tab) == "No candidate fits"
-  expect tab.texts(css(".doubts li")) == [
-    "A tree that's already been found would fit. Check its tag and its record. It's 5001, a beech, 5.5 cm in 2027.",
-  ]
-
-  // A tape to it doesn't help to place another.
-  tab.click("Clear")
-  tab.click("Clear it")
-  type_trunk(tab, "6.0", "hemlock", [("2.76", "2341"), ("3.72", "2098"), ("1.41", "5001")])
-  expect whereabouts(tab) == "To place it, tape three tags from the 2022 register."
-  tape_tagged(tab, "D", "4.36", "2077")
-  expect whereabouts(tab) == "It stands 101.50 m east and 72.50 m north, in F4."
-}
-
 test "a new tree with no place is left out and isn't suggested, but its tag is read" {
   tab = open_after_sapling(tapes: 2)
   type_beech(tab)
@@ -78,38 +125,4 @@ test "a new tree with no place is left out and isn't suggested, but its tag is r
   tab.click("Record as 2075")
   expect downloaded_rows(tab)[1]
     == "2075,Retagged,29.8,beech,,4.40 m to 2341; left out: 3.72 m to 5001,2341; 5001,,,"
-}
-
-test "taking back a new tree takes its tag out of the other records, and frees it" {
-  tab = open_after_sapling()
-  type_beech(tab)
-  tape_tagged(tab, "B", "3.72", "5001")
-  tab.click("Record as 2075")
-  press_take_back(tab, "5001")
-  expect tab.is_visible("Its tag will no longer count as read in 2075's record.")
-  tab.click("Take it back")
-  expect downloaded_rows(tab)
-    == ["2075,Retagged,29.8,beech,,4.40 m to 2341; 3.72 m to 5001,2341,,,"]
-
-  tab.click("Identify a trunk")
-  tab.click("Next trunk")
-  type_sapling(tab)
-  expect not tab.is_visible("Check first")
-  tab.click("Record as a new tree")
-  expect tab.texts(css(".outcome .tag")) == ["5001"]
-}
-
-test "a tab that missed a new tree being taken back doesn't leave its tag as read" {
-  tab = open_after_sapling()
-  type_beech(tab)
-  tape_tagged(tab, "B", "3.72", "5001")
-  tab.store(:unsent, "census", `{"entries":[]}`, is_heard: false)
-  tab.click("Record as 2075")
-  tab.click("Next trunk")
-
-  // Or the next new tree would be refused, since its tag would count as found.
-  type_sapling(tab)
-  tab.click("Record as a new tree")
-  expect tab.texts(css(".outcome .tag")) == ["5001"]
-  expect downloaded_rows(tab)[0].ends_with("3.72 m to 5001,2341,,,")
 }

@@ -1,7 +1,8 @@
 import test_tabs { BrowserTab, css }
 import ./worker {
-  find_in_register, offered, open_blank_sheet, open_with_beech, open_with_trunk, open_with_twins,
-  record_giant, tape_tagged, type_giant, type_trunk, verdict,
+  downloaded_rows, find_in_register, offered, open_after_sapling, open_blank_sheet, open_with_beech,
+  open_with_trunk, open_with_twins, record_giant, tape_tagged, type_beech, type_giant, type_sapling,
+  type_trunk, verdict,
 }
 
 with test_tabs
@@ -145,4 +146,19 @@ test "a tab that missed another's record can't give the same tag again, or erase
   expect offered(tab) == ["2080"]
   tab.click("Record as 2080")
   expect verdict(open_with_twins()) == "No candidate fits"
+}
+
+test "a tab that missed a new tree being taken back doesn't leave its tag as read" {
+  tab = open_after_sapling()
+  type_beech(tab)
+  tape_tagged(tab, "B", "3.72", "5001")
+  tab.store(:unsent, "census", `{"entries":[]}`, is_heard: false)
+  tab.click("Record as 2075")
+  tab.click("Next trunk")
+
+  // Or the next new tree would be refused, since its tag would count as found.
+  type_sapling(tab)
+  tab.click("Record as a new tree")
+  expect tab.texts(css(".outcome .tag")) == ["5001"]
+  expect downloaded_rows(tab)[0].ends_with("3.72 m to 5001,2341,,,")
 }

@@ -1,11 +1,64 @@
+// What the page says when no candidate fits: what to check first, and where the trunk stands.
 import test_tabs { BrowserTab, css }
 import ./samples { beech_tapes }
 import ./worker {
-  mark_found, offered, open_blank_sheet, open_with_sapling, open_with_trunk, open_with_twins,
-  sapling_stands, take_back, tape_tagged, to_check, type_trunk, verdict, whereabouts,
+  its_2075, mark_found, offered, open_after_sapling, open_blank_sheet, open_with_beech,
+  open_with_sapling, open_with_trunk, open_with_twins, sapling_stands, take_back, tape_tagged,
+  to_check, type_sapling, type_trunk, verdict, whereabouts,
 }
 
 with test_tabs
+
+test "when nothing fits, the page says which entry to check" {
+  tab = open_with_beech()
+  tab.click("Add a neighbor")
+  tape_tagged(tab, "B", "4.4", "2341")
+  tape_tagged(tab, "C", "8.4", "2087")
+  expect verdict(tab) == "No candidate fits"
+  expect to_check(tab) == ["A stem would fit without neighbor C. 2 stems would."]
+  expect tab.has_text(css(".no-match"), "that crew missed it")
+  tab.type("Diameter (cm)", "6")
+  expect tab.count(css(".doubts li")) == 0
+  expect tab.has_text(css(".no-match"), "could have grown past the register's 5.0 cm minimum")
+}
+
+test "a slip in the diameter is named as one to check" {
+  tab = open_with_trunk("29.8", "beech", beech_tapes[..2] + [("4.5", "2093")])
+  expect verdict(tab) == "Only 2075 fits"
+
+  // These are its digits swapped, and its girth.
+  tab.type("Diameter (cm)", each("92.8", "93.6"))
+  expect verdict(tab) == "No candidate fits"
+  expect to_check(tab) == ["A stem of another diameter would fit. {its_2075}"]
+}
+
+test "a misread tag that rules out the only candidate is named as one to check" {
+  tab = open_with_beech()
+  tape_tagged(tab, "A", "0.8", "2077")
+  tape_tagged(tab, "B", "", "2075")
+  expect verdict(tab) == "No candidate fits"
+  expect to_check(tab).has("A stem would fit without the neighbor tagged 2075. {its_2075}")
+}
+
+test "a stem that's been found gives no reason to check an entry" {
+  tab = open_with_trunk("29.8", "hemlock", [("0.8", "2077"), ("4.4", "2341")])
+  expect to_check(tab) == ["A stem of another species would fit. {its_2075}"]
+
+  other = open_with_beech()
+  other.click("Record as 2075")
+  expect tab.count(css(".doubts li")) == 0 and tab.has_text(css(".no-match"), "Nothing fits even")
+}
+
+test "the entries to check go by the worker's own tolerances" {
+  // 2075 is 80 cm from 2077, so this tape is 70 cm out.
+  tab = open_with_beech()
+  tape_tagged(tab, "A", "0.1", "2077")
+  wider = "A stem would fit with wider tolerances."
+  expect verdict(tab) == "No candidate fits" and not tab.has_text(css(".no-match"), wider)
+  tab.click("Tolerances")
+  tab.type("Tape and map error", "40")
+  expect to_check(tab).has("{wider} {its_2075}")
+}
 
 const found_line = "A tree that's already been found would fit. Check its tag and its record."
 
@@ -49,6 +102,23 @@ test "so is a stem that was found in practice, but only there" {
   tab.click("My own trunk")
   type_2080(tab)
   expect verdict(tab) == "Only 2080 fits"
+}
+
+test "a new tree isn't a candidate at its own trunk, but is the first thing to check" {
+  tab = open_after_sapling()
+  type_sapling(tab)
+  expect verdict(tab) == "No candidate fits"
+  expect tab.texts(css(".doubts li")) == [
+    "A tree that's already been found would fit. Check its tag and its record. It's 5001, a beech, 5.5 cm in 2027.",
+  ]
+
+  // A tape to it doesn't help to place another.
+  tab.click("Clear")
+  tab.click("Clear it")
+  type_trunk(tab, "6.0", "hemlock", [("2.76", "2341"), ("3.72", "2098"), ("1.41", "5001")])
+  expect whereabouts(tab) == "To place it, tape three tags from the 2022 register."
+  tape_tagged(tab, "D", "4.36", "2077")
+  expect whereabouts(tab) == "It stands 101.50 m east and 72.50 m north, in F4."
 }
 
 test "a line names its stem if it has just one, and otherwise counts them" {

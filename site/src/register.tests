@@ -2,9 +2,10 @@ import json
 import test_tabs { BrowserTab, css }
 import ./samples { from_sapling, three_tags }
 import ./worker {
-  downloaded_rows, find_in_register, mark_found, offered, open_blank_sheet, open_with_beech,
-  open_with_sapling, open_with_twins, press_take_back, register_row, sapling_stands, take_back,
-  tape_tagged, tape_white_oak, totals, type_beech, type_giant, type_trunk, verdict, whereabouts,
+  downloaded_rows, find_in_register, mark_found, offered, open_after_sapling, open_blank_sheet,
+  open_with_beech, open_with_sapling, open_with_twins, press_take_back, register_row,
+  sapling_stands, take_back, tape_tagged, tape_white_oak, totals, type_beech, type_giant,
+  type_sapling, type_trunk, verdict, whereabouts,
 }
 
 with test_tabs
@@ -147,6 +148,25 @@ test "a retagging that's taken back can be made again, though a later record rea
   expect verdict(tab) == "Only 2075 fits"
   tab.click("Record as 2075")
   expect tab.is_visible("Recorded as 2075")
+}
+
+test "taking back a new tree takes its tag out of the other records, and frees it" {
+  tab = open_after_sapling()
+  type_beech(tab)
+  tape_tagged(tab, "B", "3.72", "5001")
+  tab.click("Record as 2075")
+  press_take_back(tab, "5001")
+  expect tab.is_visible("Its tag will no longer count as read in 2075's record.")
+  tab.click("Take it back")
+  expect downloaded_rows(tab)
+    == ["2075,Retagged,29.8,beech,,4.40 m to 2341; 3.72 m to 5001,2341,,,"]
+
+  tab.click("Identify a trunk")
+  tab.click("Next trunk")
+  type_sapling(tab)
+  expect not tab.is_visible("Check first")
+  tab.click("Record as a new tree")
+  expect tab.texts(css(".outcome .tag")) == ["5001"]
 }
 
 test "Undo takes the tag out of another tab's record, which stays recorded and can be undone" {

@@ -1,8 +1,7 @@
 import test_tabs { BrowserTab, css, open_tab }
 import ./census
 import ./worker {
-  offered, open_with_beech, sapling_stands, tape_tagged, totals, type_beech, type_sapling, verdict,
-  whereabouts,
+  offered, sapling_stands, tape_tagged, totals, type_beech, type_sapling, verdict, whereabouts,
 }
 
 with test_tabs
@@ -60,28 +59,6 @@ test "a full sheet takes no more tapes, and says why" {
   tab.press_in("Tape untagged red oak 2 of 2", "enter")
   expect tab.count(css(".neighbor")) == 8 and tab.is_disabled("Add a neighbor")
   expect tab.has_text(css(".toast"), "full")
-}
-
-test "switching between practice and one's own trunk loses neither sheet" {
-  tab = open_with_beech()
-  expect tab.count(css(".scene")) == 0
-  tab.click("Practice")
-  tab.click("Measure it")
-  tab.click("My own trunk")
-  tab.click("My own trunk")
-  expect verdict(tab) == "12 candidates fit" and tab.count(css(".neighbor")) == 0
-  tab.click("Practice")
-  expect tab.count(css(".neighbor")) == 1
-}
-
-test "clearing one's own sheet asks first" {
-  tab = open_with_beech()
-  tab.click("Clear")
-  tab.click("Cancel")
-  expect verdict(tab) == "12 candidates fit"
-  tab.click("Clear")
-  tab.click("Clear it")
-  expect verdict(tab) == "Start with the diameter"
 }
 
 test "the pin tapes the suggested tree" {
