@@ -1,10 +1,11 @@
-// What the page says when no candidate fits: what to check first, and where the trunk stands.
+// When no candidate fits: what to check first, recording a stem anyway, and where the trunk stands.
 import test_tabs { BrowserTab, css }
-import ./samples { beech_tapes }
+import ./samples { beech_tapes, from_beech, three_tags }
 import ./worker {
-  its_2075, mark_found, offered, open_after_sapling, open_blank_sheet, open_with_beech,
-  open_with_sapling, open_with_trunk, open_with_twins, sapling_stands, take_back, tape_tagged,
-  to_check, type_sapling, type_trunk, verdict, whereabouts,
+  anyway, downloaded_rows, find_in_register, its_2075, mark_found, offered, open_after_sapling,
+  open_blank_sheet, open_with_beech, open_with_sapling, open_with_trunk, open_with_twins,
+  register_row, sapling_stands, take_back, tape_tagged, tape_untagged, to_check, totals,
+  type_sapling, type_trunk, verdict, whereabouts,
 }
 
 with test_tabs
@@ -150,6 +151,149 @@ test "found trees are counted too" {
 test "a trunk that no stem would fit has nothing to check" {
   tab = open_with_sapling()
   expect verdict(tab) == "No candidate fits" and not tab.is_visible("Check first")
+}
+
+fn row_with(tape_c: Str, tags: Str, set_aside: Str) -> Text {
+  tapes = "4.40 m to 2341; 0.80 m to 2077; {tape_c} m to 2093"
+  "2075,Retagged,29.8,beech,,{tapes},{tags},,,{set_aside}"
+}
+
+test "a beech that has shrunk is recorded with its true diameter, and can be taken back" {
+  tab = open_with_trunk("27.5", "beech", beech_tapes)
+  line = "A stem of another diameter would fit. {its_2075}"
+  expect verdict(tab) == "No candidate fits" and offered(tab).is_empty() and to_check(tab) == [line]
+  tab.click(anyway)
+  expect tab.is_visible("Recorded as 2075")
+  tab.reload()
+  expect tab.is_visible("Recorded as 2075")
+  find_in_register(tab, "2075")
+  expect totals(tab) == ["2,400", "1,191", "1,209", "1", "0"]
+  expect downloaded_rows(tab) == ["2075,Retagged,27.5,beech,,{from_beech},{three_tags},,,diameter"]
+
+  take_back(tab, "2075")
+  expect totals(tab) == ["2,400", "1,190", "1,210", "0", "0"]
+  tab.click("Identify a trunk")
+  expect to_check(tab) == [line]
+}
+
+test "a tape that's set aside stays in the record, and Undo brings back the sheet and the line" {
+  tab = open_with_trunk("29.8", "beech", beech_tapes[..2] + [("5.53", "2093")])
+  line = "A stem would fit without neighbor C. {its_2075}"
+  expect to_check(tab) == [line]
+  tab.click(anyway)
+  expect downloaded_rows(tab) == [row_with("5.53", "2341; 2077", "5.53 m to 2093")]
+  tab.click("Undo")
+  expect to_check(tab) == [line] and tab.value("Distance (m) to C") == "5.53"
+  tab.type("Distance (m) to C", "4.53")
+  tab.click("Record as 2075")
+  expect downloaded_rows(tab) == [row_with("4.53", three_tags, "")]
+}
+
+test "two lines that name one stem each set aside their own entry, and leave the tolerances" {
+  tab = open_with_trunk("29.8", "beech", beech_tapes[..2] + [("4.98", "2093")])
+  expect to_check(tab) == [
+    "A stem would fit without neighbor C. {its_2075}",
+    "A stem would fit with wider tolerances. {its_2075}",
+  ]
+  expect tab.texts(css(".doubts button")) == [anyway, anyway]
+  (line, tags, set_aside) = each((1, "2341; 2077", "4.98 m to 2093"), (2, three_tags, "tolerances"))
+  tab.click(css(".doubts li:nth-child({line}) button"))
+  expect downloaded_rows(tab) == [row_with("4.98", tags, set_aside)]
+  tab.click("Undo")
+  tab.click("Tolerances")
+  sliders = ["Tape and map error", "Diameter error", "Growth allowed"]
+  expect sliders.map(slider => tab.value(slider)) == ["30", "5", "100"]
+}
+
+test "a species that's set aside is in the download, and the register keeps its own" {
+  tab = open_with_trunk("29.8", "red oak", beech_tapes)
+  expect to_check(tab) == ["A stem of another species would fit. {its_2075}"]
+  tab.click(anyway)
+  expect register_row(tab, "2075") == "2075|beech|E4|98.35|68.46|28.7|29.8|Retagged"
+  expect downloaded_rows(tab) == ["2075,Retagged,29.8,red oak,,{from_beech},{three_tags},,,species"]
+}
+
+test "so is a quadrat" {
+  tab = open_with_trunk("29.8", "beech", beech_tapes)
+  tab.type("Quadrat", "E2")
+  expect to_check(tab) == ["A stem in another quadrat would fit. {its_2075}"]
+  tab.click(anyway)
+  expect register_row(tab, "2075") == "2075|beech|E4|98.35|68.46|28.7|29.8|Retagged"
+  expect downloaded_rows(tab) == ["2075,Retagged,29.8,beech,E2,{from_beech},{three_tags},,,quadrat"]
+}
+
+test "an untagged neighbor can be set aside, and nothing changes until that's saved" {
+  tab = open_with_trunk("29.8", "beech", beech_tapes)
+  tape_untagged(tab, "D", "2", "hemlock", "5.5")
+  line = "A stem would fit without neighbor D. {its_2075}"
+  expect to_check(tab) == [line]
+  tab.set_storage_full(true)
+  tab.click(anyway)
+  expect tab.has_text(css(".toast"), "couldn't be saved")
+  expect to_check(tab) == [line] and tab.stored(:unsent, "census") is none
+
+  tab.set_storage_full(false)
+  tab.click(anyway)
+  hemlock = "2.00 m to untagged hemlock of 5.5 cm"
+  expect downloaded_rows(tab)
+    == ["2075,Retagged,29.8,beech,,{from_beech}; {hemlock},{three_tags},,,{hemlock}"]
+}
+
+test "the right tape is set aside when a line above it is left out" {
+  tab = open_with_trunk("29.8", "beech", [
+    ("", "2084"), ("5.53", "2093"), ("4.4", "2341"), ("0.8", "2077"),
+  ])
+  expect to_check(tab) == ["A stem would fit without neighbor B. {its_2075}"]
+  tab.click(anyway)
+  expect downloaded_rows(tab)[0].ends_with(",2341; 2077; 2084,,,5.53 m to 2093")
+}
+
+test "practice records anyway in its own census" {
+  tab = test_tabs.open_tab("/")
+  tab.press_in("Tape red maple 2341", "enter")
+  tab.press_in("Tape white pine 2093", "enter")
+  tab.type("Diameter (cm)", "27.5")
+  expect to_check(tab).has("A stem of another diameter would fit. {its_2075}")
+  tab.click(anyway)
+  expect tab.is_visible("That's right.")
+  expect tab.is_visible("Practice only: this isn't in your records.")
+  tab.click("Register")
+  expect totals(tab) == ["2,400", "1,190", "1,210", "0", "0"]
+}
+
+test "a stem whose tag was read on a neighbor is named, but can't be recorded" {
+  (distance, neighbor) = each(("", "the neighbor tagged 2075"), ("1.45", "neighbor D"))
+  tab = open_with_trunk("29.8", "beech", beech_tapes + [(distance, "2075")])
+  expect to_check(tab) == ["A stem would fit without {neighbor}. {its_2075}"]
+  expect tab.texts(css(".findings button")) == ["Record as a new tree"]
+}
+
+test "two tabs can't both record one stem anyway, even if one missed the other's record" {
+  (first, second) =
+    (open_with_trunk("27.5", "beech", beech_tapes), open_with_trunk("29.8", "red oak", beech_tapes))
+  first.click(anyway)
+  expect not second.is_visible(anyway)
+  saved = first.stored(:unsent, "census")
+  first.click("Undo")
+  second.store(:unsent, "census", saved, is_heard: false)
+  second.click(anyway)
+  expect second.has_text(css(".toast"), "2075 has just been recorded for another trunk.")
+  expect second.stored(:unsent, "census") == saved
+}
+
+test "wider tolerances allow look-alikes, and leave the worker's own setting off" {
+  tab = open_blank_sheet()
+  tab.click("Tolerances")
+  tab.type("Tape and map error", "10")
+  tab.click("Allow look-alike species")
+  type_trunk(tab, "13.4", "sugar maple", [("7.98", "2042"), ("7.91", "2077"), ("8.39", "2082")])
+  expect to_check(tab)
+    == ["A stem would fit with wider tolerances. It's 2058, a red maple, 12.4 cm in 2022."]
+  tab.click("Record as 2058 anyway")
+  expect not tab.is_checked("Allow look-alike species")
+  tapes = "7.98 m to 2042; 7.91 m to 2077; 8.39 m to 2082"
+  expect downloaded_rows(tab)
+    == ["2058,Retagged,13.4,sugar maple,,{tapes},2042; 2077; 2082,,,tolerances"]
 }
 
 test "a trunk is placed once three tapes meet" {

@@ -3,7 +3,7 @@ import ./samples { from_sapling, sapling_tapes, three_tags }
 import ./worker {
   downloaded_rows, find_in_register, offered, open_after_sapling, open_blank_sheet,
   open_with_sapling, record_giant, register_row, sapling_stands, tape_afresh, tape_tagged, totals,
-  type_beech, type_sapling, verdict, whereabouts,
+  type_beech, type_sapling, type_trunk, verdict, whereabouts,
 }
 
 with test_tabs
@@ -62,6 +62,19 @@ test "it goes by the worker's tolerance, which doesn't move a saved place" {
   expect whereabouts(tab) == "These tapes don't meet. Check them."
   tab.click("Cancel")
   expect downloaded_rows(tab) == [placed_row]
+}
+
+test "a new tree has nothing set aside, and is still placed by the worker's own tolerance" {
+  tab = open_blank_sheet()
+  tab.click("Tolerances")
+  tab.type("Tape and map error", "5")
+  type_trunk(tab, "5.5", "beech", [("2.32", "2341"), ("2.98", "2077"), ("3.78", "2093")])
+  expect verdict(tab) == "No candidate fits" and not tab.is_visible("Check first")
+  tab.click("Record as a new tree")
+  expect tab.is_visible("It has no place yet.")
+  tape_afresh(tab, [("2.52", "2341"), ("3.29", "2098"), ("3.98", "2093")])
+  tab.click("Save its place")
+  expect downloaded_rows(tab)[0].ends_with(",100.50,71.50,")
 }
 
 test "a placed tree can be moved, and every tag but its own is added to those it read" {

@@ -7,6 +7,7 @@ import ./samples { beech_tapes, sapling_tapes }
 
 pub const letters: List<Text> = ["A", "B", "C", "D", "E", "F", "G", "H"]
 pub const its_2075 = "It's 2075, a beech, 28.7 cm in 2022."
+pub const anyway = "Record as 2075 anyway"
 pub const sapling_stands = "It stands 100.50 m east and 71.50 m north, in F4."
 
 pub fn open_blank_sheet() -> BrowserTab {
