@@ -1,15 +1,15 @@
 // The suggestion of which neighbor to measure next, and its forecasts.
-import test_tabs { BrowserTab, css }
+import test_tabs { css }
 import ./worker {
-  letters, offered, open_after_sapling, open_with_beech, open_with_twins, tape_tagged, type_beech,
-  type_trunk, verdict,
+  forecasts, letters, offered, open_after_sapling, open_with_beech, open_with_trunk,
+  open_with_twins, suggestion, tape_tagged, type_beech, type_trunk, verdict,
 }
 
 with test_tabs
 
 test "the suggested neighbor settles two candidates, as its forecast says" {
   tab = open_with_twins()
-  expect tab.texts(css(".advice h2")) == ["The tree tagged 2093"]
+  expect suggestion(tab) == "The tree tagged 2093"
   expect tab.is_visible("Look for a white pine, 18.6 cm in 2022.")
   expect tab.has_text(css(".reason"), "at most one candidate")
   expect tab.texts(css(".forecasts li")) == ["If it's 2075 4.53 m", "If it's 2080 3.14 m"]
@@ -51,7 +51,7 @@ test "the promise of at most one candidate goes by the worker's own tolerances" 
 
   // Of the tags in reach, 2098 sets the two candidates farthest apart, at 5.13 m and 3.68 m.
   tab.type("Tape and map error", "70")
-  expect tab.texts(css(".advice h2")) == ["The tree tagged 2098"]
+  expect suggestion(tab) == "The tree tagged 2098"
   expect tab.has_text(css(".reason"), "at most one candidate")
   tab.type("Tape and map error", "75")
   expect offered(tab) == ["2075", "2080"]
@@ -62,21 +62,21 @@ test "suggestions can be passed over until they run out, and then begun again" {
   tab = open_with_twins()
   var seen = Set<Text>()
   while tab.is_visible("Suggest another") {
-    heading = tab.texts(css(".advice h2"))[0]
+    heading = suggestion(tab)
     expect not seen.has(heading)
     seen.add(heading)
     tab.click("Suggest another")
   }
 
   tab.click("Start the suggestions again")
-  expect tab.texts(css(".advice h2")) == ["The tree tagged 2093"]
+  expect suggestion(tab) == "The tree tagged 2093"
 }
 
 test "a placed new tree is suggested, and a tape to it settles two candidates" {
   tab = open_after_sapling()
   type_beech(tab)
   expect offered(tab) == ["2075", "2080"]
-  expect tab.texts(css(".advice h2")) == ["The tree tagged 5001"]
+  expect suggestion(tab) == "The tree tagged 5001"
   expect tab.is_visible("Look for a beech, 5.5 cm in 2027.")
   expect tab.texts(css(".forecasts li")) == ["If it's 2075 3.72 m", "If it's 2080 2.83 m"]
   expect tab.has_text(css(".reason"), "at most one candidate")
@@ -94,19 +94,17 @@ test "a placed new tree is suggested, and a tape to it settles two candidates" {
 
 test "scattered candidates each say which tree would be nearest" {
   tab = open_with_beech()
-  expect tab.texts(css(".advice h2")) == ["The nearest tree"]
+  expect suggestion(tab) == "The nearest tree"
   expect tab.texts(css(".forecasts li:nth-child(2) > :is(b, small)"))
     == ["0.80 m", "to 2077: white pine, 12.3 cm"]
   expect offered(tab)[1] == "2075" and tab.is_visible("…and 6 more.")
 }
 
-// Each row's candidate, and then its figure and its tree.
-fn forecasts(tab: BrowserTab) -> List<Text> {
-  List
-    .filled_by(tab.count(css(".forecasts li")), row => {
-      tab.texts(css(".forecasts li:nth-child({row + 1}) > :is(:first-child, b, small)")).join(" ")
-    })
-    .sorted()
+test "a forecast can name a tree that's on a line that's left out" {
+  tab = open_with_trunk("29.8", "beech", [("0.805", "2077")])
+  expect tab.is_visible("The search leaves out A for now.") and verdict(tab) == "12 candidates fit"
+  expect suggestion(tab) == "The nearest tree"
+  expect forecasts(tab).has("If it's 2075 0.80 m to 2077: white pine, 12.3 cm")
 }
 
 test "there's no forecast where it depends on which tree an untagged neighbor is" {
@@ -114,7 +112,7 @@ test "there's no forecast where it depends on which tree an untagged neighbor is
   if each(true, false) { tab.click("My own trunk") }
   type_trunk(tab, "38.1", "hemlock", [("1.02", "")])
   tab.type("Quadrat", "H2")
-  expect tab.texts(css(".advice h2")) == ["The nearest yellow birch"]
+  expect suggestion(tab) == "The nearest yellow birch"
   expect forecasts(tab) == [
     "If it's 2714 2.52 m to 2979: yellow birch, 11.3 cm",
     "If it's 2732 2.76 m to 2729: yellow birch, 26.8 cm",

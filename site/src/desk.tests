@@ -1,7 +1,8 @@
 import test_tabs { BrowserTab, css, open_tab }
 import ./worker {
-  downloaded_rows, find_in_register, mark_found, offered, open_with_beech, open_with_twins,
-  record_giant, take_back, tape_tagged, totals, type_beech, verdict,
+  downloaded_rows, find_in_register, mark_found, offered, open_blank_sheet, open_with_beech,
+  open_with_twins, record_giant, sapling_stands, take_back, tape_tagged, totals, type_beech,
+  type_sapling, verdict, whereabouts,
 }
 
 with test_tabs
@@ -80,6 +81,17 @@ test "each census numbers its own new trees" {
   }
 
   expect downloaded_rows(tab) == ["5001,New tree,150.0,,,,,,,"]
+}
+
+test "no new tree is recorded once the tags have run out, and its sheet stays in hand" {
+  tab = open_blank_sheet()
+  tab.store(:unsent, "census", `{"entries":[{"tag":9999,"finding":"new_tree","diameter":55}]}`)
+  type_sapling(tab)
+  tab.click("Record as a new tree")
+  expect tab.is_visible("There are no new tags left.")
+  expect verdict(tab) == "No candidate fits" and whereabouts(tab) == sapling_stands
+  expect tab.value("Diameter (cm)") == "5.5" and not tab.is_disabled("Diameter (cm)")
+  expect downloaded_rows(tab) == ["9999,New tree,5.5,,,,,,,"]
 }
 
 test "practice can record and undo while storage is full, and the worker's own trunk can't" {

@@ -2,8 +2,8 @@
 import test_tabs { css }
 import ./worker {
   downloaded_rows, offered, open_after_sapling, open_blank_sheet, open_with_beech,
-  open_with_sapling, open_with_trunk, open_with_twins, tape_tagged, tape_untagged, tape_white_oak,
-  type_beech, verdict,
+  open_with_sapling, open_with_trunk, open_with_twins, suggestion, tape_tagged, tape_untagged,
+  tape_white_oak, type_beech, verdict,
 }
 
 with test_tabs
@@ -70,6 +70,16 @@ test "a neighbor whose tag was read isn't offered, even before it has a distance
   expect offered(tab) == ["2075", "2080"]
 }
 
+test "a line is left out if one above has its tag, even one with no distance" {
+  tab = open_with_trunk("29.8", "beech", [("", "2341"), ("4.4", "2341")])
+  expect tab.texts(css("[aria-label='Neighbor B'] .problem"))
+    == ["Another neighbor already has that tag."]
+  expect verdict(tab) == "12 candidates fit"
+  expect tab.is_visible("The search leaves out A and B for now.")
+  tab.click("Record as 2075")
+  expect downloaded_rows(tab) == ["2075,Retagged,29.8,beech,,left out: 4.4 m to 2341,2341,,,"]
+}
+
 test "the tolerances can be tightened and put back" {
   tab = open_with_twins()
   tab.click("Tolerances")
@@ -118,7 +128,7 @@ test "a new tree fits another species only if its own wasn't sure" {
 test "a new tree with no place is left out and isn't suggested, but its tag is read" {
   tab = open_after_sapling(tapes: 2)
   type_beech(tab)
-  expect tab.texts(css(".advice h2")) == ["The tree tagged 2093"]
+  expect suggestion(tab) == "The tree tagged 2093"
   tape_tagged(tab, "B", "3.72", "5001")
   expect tab.texts(css(".problem")) == ["That new tree has no place yet."]
   expect offered(tab) == ["2075", "2080"]

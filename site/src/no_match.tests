@@ -1,6 +1,6 @@
 // When no candidate fits: what to check first, recording a stem anyway, and where the trunk stands.
 import test_tabs { BrowserTab, css }
-import ./samples { beech_tapes, from_beech, three_tags }
+import ./samples { beech_tapes, from_beech, sapling_tapes, three_tags }
 import ./worker {
   anyway, downloaded_rows, find_in_register, its_2075, mark_found, offered, open_after_sapling,
   open_blank_sheet, open_with_beech, open_with_sapling, open_with_trunk, open_with_twins,
@@ -310,6 +310,15 @@ test "a trunk is placed once three tapes meet" {
   tab.type("Distance (m) to B", "2.9")
   tab.type("Distance (m) to C", "3.8")
   expect whereabouts(tab) == "It stands 100.30 m east and 71.50 m north, in F4."
+}
+
+test "a trunk under 5 cm is placed, but can't be recorded as a new tree" {
+  tab = open_with_trunk("4.9", "beech", sapling_tapes)
+  expect verdict(tab) == "No candidate fits" and whereabouts(tab) == sapling_stands
+  expect tab.is_visible("At 4.9 cm, it's still under the 5.0 cm at which trees enter the register.")
+  expect not tab.is_visible("Record as a new tree")
+  tab.type("Diameter (cm)", "5.0")
+  expect tab.is_visible("Record as a new tree")
 }
 
 test "tags that are nearly in a line leave it in more than one place" {

@@ -112,6 +112,28 @@ test "the sheet that a tree was recorded on stays recorded once it's placed, and
   expect totals(tab) == ["2,400", "1,190", "1,210", "0", "0"]
 }
 
+test "so does one whose tree is placed twice, and Undo brings back its own tapes" {
+  tab = open_with_sapling(tapes: 2)
+  tab.click("Record as a new tree")
+  tape_afresh(tab, sapling_tapes)
+  tab.click(save)
+  tape_afresh(tab, [("2.76", "2341"), ("3.72", "2098"), ("4.36", "2077")])
+  tab.click(save)
+  tab.reload()
+  expect tab.has_text(css(".outcome"), "Hang tag 5001 on the trunk.")
+  expect whereabouts(tab) == "It stands 101.50 m east and 72.50 m north, in F4."
+  tapes = "2.76 m to 2341; 3.72 m to 2098; 4.36 m to 2077"
+  expect downloaded_rows(tab)
+    == ["5001,New tree,5.5,beech,,{tapes},{three_tags}; 2098,101.50,72.50,"]
+
+  tab.click("Undo")
+  fields = ["Distance (m) to A", "Tag of A", "Distance (m) to B", "Tag of B"]
+  expect fields.map(field => tab.value(field)) == ["2.52", "2341", "2.98", "2077"]
+  expect tab.count(css(".neighbor")) == 2 and verdict(tab) == "No candidate fits"
+  tab.click("Register")
+  expect totals(tab) == ["2,400", "1,190", "1,210", "0", "0"]
+}
+
 test "a place isn't given to another tree that got the tag while the form was open" {
   (first, second) = (open_blank_sheet(), open_blank_sheet())
   type_sapling(first, tapes: 2)

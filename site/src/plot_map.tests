@@ -2,7 +2,7 @@ import test_tabs { BoundingBox, BrowserTab, css }
 import ./words
 import ./worker {
   offered, open_after_sapling, open_blank_sheet, open_with_beech, open_with_sapling,
-  open_with_twins, take_back, tape_tagged, tape_white_oak, type_beech, type_trunk,
+  open_with_twins, suggestion, take_back, tape_tagged, tape_white_oak, type_beech, type_trunk,
 }
 
 with test_tabs
@@ -240,7 +240,7 @@ test "two oaks that stand close together don't get each other's labels" {
 
 test "nor do two on a phone, where no label covers the ring either" {
   tab = open_in_quadrat(390, "12.9", "white oak", "E4")
-  expect tab.texts(css(".advice h2")) == ["The tree tagged 2094"]
+  expect suggestion(tab) == "The tree tagged 2094"
   expect misleading_labels(tab, 390) == []
 }
 

@@ -4,8 +4,8 @@ import ./samples { from_sapling, three_tags }
 import ./worker {
   downloaded_rows, find_in_register, mark_found, offered, open_after_sapling, open_blank_sheet,
   open_with_beech, open_with_sapling, open_with_twins, press_take_back, register_row,
-  sapling_stands, take_back, tape_tagged, tape_white_oak, totals, type_beech, type_giant,
-  type_sapling, type_trunk, verdict, whereabouts,
+  sapling_stands, suggestion, take_back, tape_tagged, tape_white_oak, totals, type_beech,
+  type_giant, type_sapling, type_trunk, verdict, whereabouts,
 }
 
 with test_tabs
@@ -70,7 +70,7 @@ test "a tree that's marked found can be suggested as a neighbor" {
   tab = open_with_twins()
   mark_found(tab, "2084")
   tab.click("Identify a trunk")
-  expect tab.texts(css(".advice h2")) == ["The tree tagged 2084"]
+  expect suggestion(tab) == "The tree tagged 2084"
   expect tab.texts(css(".forecasts li")) == ["If it's 2075 2.68 m", "If it's 2080 1.56 m"]
 }
 

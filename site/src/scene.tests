@@ -1,7 +1,8 @@
 import test_tabs { BrowserTab, css, open_tab }
 import ./census
 import ./worker {
-  offered, sapling_stands, tape_tagged, totals, type_beech, type_sapling, verdict, whereabouts,
+  forecasts, offered, sapling_stands, suggestion, tape_tagged, totals, type_beech, type_sapling,
+  verdict, whereabouts,
 }
 
 with test_tabs
@@ -65,6 +66,16 @@ test "the pin tapes the suggested tree" {
   tab = open_tab("/")
   tab.click(css(".pin"))
   expect tab.value("Tag of A") == "2077"
+}
+
+test "a suggested tree that isn't in sight adds no line, and is passed over" {
+  tab = open_tab("/")
+  for _ in 0..9 { tab.click("Suggest another") }
+  expect suggestion(tab) == "The nearest yellow birch"
+  expect forecasts(tab).has("If it's 2075 none within 7.50 m")
+  tab.click("Measure it")
+  expect tab.is_visible("There's no such tree in sight, so here's another suggestion.")
+  expect tab.count(css(".neighbor")) == 0 and tab.is_visible("Start the suggestions again")
 }
 
 test "some practice trunks are new trees" {
@@ -153,7 +164,7 @@ test "practice places a new tree in its own census, and doesn't stand it beside 
   expect tab.texts(css(".subject .plate")) == ["5001"] and not tab.is_visible("Tape beech 5001")
   tab.click("Next trunk")
   type_beech(tab)
-  expect tab.texts(css(".advice h2")) == ["The tree tagged 5001"]
+  expect suggestion(tab) == "The tree tagged 5001"
 
   tab.click("My own trunk")
   type_beech(tab)

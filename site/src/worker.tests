@@ -118,9 +118,19 @@ pub fn tape_afresh(tab: BrowserTab, tapes: [(Str, Str)]) {
 
 pub fn verdict(tab: BrowserTab) -> Text { tab.texts(css(".verdict h2")).join("") }
 pub fn whereabouts(tab: BrowserTab) -> Text { tab.texts(css(".whereabouts")).join("") }
+pub fn suggestion(tab: BrowserTab) -> Text { tab.texts(css(".advice h2")).join("") }
 pub fn to_check(tab: BrowserTab) -> List<Text> { tab.texts(css(".doubts p")) }
 pub fn offered(tab: BrowserTab) -> List<Text> { tab.texts(css(".candidate h3")) }
 pub fn totals(tab: BrowserTab) -> List<Text> { tab.texts(css(".stats dd")) }
+
+// Each row's candidate, and then its figure and its tree.
+pub fn forecasts(tab: BrowserTab) -> List<Text> {
+  List
+    .filled_by(tab.count(css(".forecasts li")), row => {
+      tab.texts(css(".forecasts li:nth-child({row + 1}) > :is(:first-child, b, small)")).join(" ")
+    })
+    .sorted()
+}
 
 // The cells of a tree's row in the register, without its buttons.
 pub fn register_row(tab: BrowserTab, tag: Str) -> Text {
