@@ -6,17 +6,18 @@ import ./advice
 import ./census { Census }
 import ./desk
 import ./identify { Identify }
+import ./inquiry
 import ./logbook
 import ./place_form
 import ./register { Register }
 import ./search
 import ./unreadable { Unreadable }
 
-// The page searches and advises only through the census, which knows what has been found.
-claim never uses search.search except [Census.candidates_for, Census.doubts_about]
-claim never uses search.stems_of_any_diameter except [Census.doubts_about]
-claim never uses search.found_stems_that_fit except [Census.doubts_about]
-claim never uses advice.advise except [Census.advice_for]
+// The page searches and advises only through `inquiry`, which goes by what a census has found.
+claim never uses search.search except [inquiry.candidates_for, inquiry.doubts_about]
+claim never uses search.stems_of_any_diameter except [inquiry.doubts_about]
+claim never uses search.found_stems_that_fit except [inquiry.doubts_about]
+claim never uses advice.advise except [inquiry.advice_for]
 
 // A trunk that practice set never goes in the worker's records.
 claim before logbook.record(entry) { entry.practice_round is none }

@@ -1,3 +1,4 @@
+import ./fit { Neighbor, Trunk }
 import ./samples { from_sapling, sapling_neighbors, tagged }
 import ./words
 

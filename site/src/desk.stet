@@ -7,6 +7,7 @@ import ./advice { Advice, Target }
 import ./census { Census, Entry, Finding }
 import ./doubts { Offer }
 import ./fit { Tolerances }
+import ./inquiry
 import ./logbook { Answer }
 import ./placing { Placing }
 import ./plot { Tag }
@@ -62,7 +63,7 @@ pub live recorded: Entry? = match @visit.job.last_entry {
 pub live reading = if @recorded is not none { none } else { @visit.job.entries.reading(@so_far) }
 
 pub live candidates: List<Candidate> = match @reading {
-  some(reading) => @so_far.candidates_for(reading.trunk, @tolerances)
+  some(reading) => inquiry.candidates_for(@so_far, reading.trunk, @tolerances)
   none => []
 }
 
@@ -73,7 +74,7 @@ pub live whereabouts: Placing? = match @reading {
 }
 
 pub live suggested: Advice? = match @reading {
-  some(reading) => @so_far.advice_for(reading.trunk, @candidates, @tolerances, @skipped)
+  some(reading) => inquiry.advice_for(@so_far, reading.trunk, @candidates, @tolerances, @skipped)
   none => none
 }
 

@@ -3,6 +3,7 @@ import icons { Icon }
 import ./census { Census }
 import ./doubts { Doubt, Offer, could_be_recruit }
 import ./fit { Tolerances, Trunk }
+import ./inquiry
 import ./placing { Placing }
 import ./plot { Stem }
 import ./sheet { Reading }
@@ -16,7 +17,7 @@ pub view NoMatch(
   on.record,
   on.record_anyway: Offer,
 ) {
-  live worth_checking = so_far.doubts_about(reading.trunk, tolerances)
+  live worth_checking = inquiry.doubts_about(so_far, reading.trunk, tolerances)
 
   <div class="no-match panel">
     <p class="eyebrow"><Icon name={icons.sprout}/>"Is it a new tree?"</p>

@@ -1,5 +1,6 @@
 import ./census { Census }
 import ./fit { Tolerances }
+import ./inquiry
 
 // Follows the page's advice until it's down to one candidate with two tapes, or to none. Returns
 // the tags that are left.
@@ -8,10 +9,11 @@ fn play(round: Int, so_far: Census) -> List<Tag> {
   var entries = subject.first_sheet(), skipped = List<Target>()
   loop {
     reading = entries.reading(so_far) else panic("a practice sheet has a diameter")
-    candidates = so_far.candidates_for(reading.trunk, usual)
+    candidates = inquiry.candidates_for(so_far, reading.trunk, usual)
     left = candidates.map(candidate => candidate.stem.tag)
     if entries.is_full() or (left.size == 1 and entries.lines.size >= 2) { return left }
-    suggested = so_far.advice_for(reading.trunk, candidates, usual, skipped) else return left
+    suggested =
+      inquiry.advice_for(so_far, reading.trunk, candidates, usual, skipped) else return left
     match find(
       suggested.target,
       subject.surroundings(found, new_trees_beside(round, so_far)),
