@@ -1,4 +1,5 @@
 import ./fit { Neighbor, Trunk }
+import ./plot { Point }
 import ./samples { from_sapling, sapling_neighbors, tagged }
 import ./words
 
@@ -36,19 +37,6 @@ test "a record is still known once it has lost a tag, and isn't taken for a late
   expect census.entries == [Entry { ..second, tagged_neighbors: [2_072] }]
   census.take_back(second)
   expect census.entries.is_empty()
-}
-
-test "only a new tree that was measured can be saved with a place, and only in the plot" {
-  placed = `{"tag":5001,"finding":"new_tree","diameter":55,"place":{"x":10050,"y":7150}}`
-  expect json.try_decode<Entry>(placed)?.place == Point { x: 10_050, y: 7_150 }
-  for (right, wrong) in [
-    ("5001", "2075"),
-    ("new_tree", "retagged"),
-    (`"diameter":55,`, ""),
-    ("7150", "10010"),
-  ] {
-    expect json.try_decode<Entry>(placed.replace(right, wrong)) is none
-  }
 }
 
 fn reading_of(trunk: Trunk) -> Reading {

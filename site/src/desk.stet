@@ -4,8 +4,9 @@ import storage
 import widgets/dialog
 import widgets/toasts
 import ./advice { Advice, Target }
-import ./census { Census, Entry, Finding }
+import ./census { Census }
 import ./doubts { Offer }
+import ./entry { Entry, Finding }
 import ./fit { Tolerances }
 import ./inquiry
 import ./logbook { Answer }

@@ -3,7 +3,8 @@
 import json
 import storage
 import widgets/toasts
-import ./census { Census, Entry }
+import ./census { Census }
+import ./entry { Entry }
 import ./fit { Tolerances }
 import ./sheet { Reading }
 

@@ -1,5 +1,6 @@
 // What's shown once a trunk has been recorded.
-import ./census { Census, Entry }
+import ./census { Census }
+import ./entry { Entry }
 import ./plot
 import ./woods { Subject }
 import ./words

@@ -2,7 +2,7 @@
 import icons { Icon }
 import widgets/dialog
 import widgets/toasts
-import ./census { Entry }
+import ./entry { Entry }
 import ./fit { Tolerances }
 import ./logbook
 import ./placing

@@ -6,7 +6,8 @@ import icons { Icon }
 import extra/data_table { DataTable, column }
 import widgets/dialog
 import widgets/toasts
-import ./census { Census, Entry }
+import ./census { Census }
+import ./entry { Entry, Finding }
 import ./fit { Tolerances }
 import ./forest
 import ./logbook
@@ -156,7 +157,7 @@ view Change(tag: Tag, on.place: Entry) {
 fn listings(so_far: Census) -> List<Listing> {
   var rows = Map.of(forest.register, stem => (stem.tag, listing(stem)))
   for tag in so_far.found() {
-    if edit rows.get(tag) is some(row) { row.status = census.Finding.tag_read.label }
+    if edit rows.get(tag) is some(row) { row.status = Finding.tag_read.label }
   }
 
   for tag in forest.found_by_crew { rows[tag].status = "Found by the crew" }

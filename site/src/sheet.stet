@@ -4,7 +4,8 @@
 import json { Json }
 import unicode
 import ./advice { Target }
-import ./census { Census, Entry }
+import ./census { Census }
+import ./entry { Entry }
 import ./fit { Distance, Identity, Neighbor, Trunk }
 import ./plot { Diameter, Tag }
 import ./species { Species }

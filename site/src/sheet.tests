@@ -145,8 +145,8 @@ test "a tape to a tag counts, whatever else is on the sheet" (
 
 test "a new tree's tag is read, and its line counts once the tree has a place" {
   var so_far = Census()
-  unplaced = census.Entry { tag: 5_001, finding: :new_tree, diameter: 55 }
-  placed = census.Entry { ..unplaced, tag: 5_002, place: plot.Point { x: 100, y: 100 } }
+  unplaced = Entry { tag: 5_001, finding: :new_tree, diameter: 55 }
+  placed = Entry { ..unplaced, tag: 5_002, place: plot.Point { x: 100, y: 100 } }
   expect so_far.record(unplaced) and so_far.record(placed)
 
   var sheet = Sheet { diameter: "23.4" }

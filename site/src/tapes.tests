@@ -1,7 +1,8 @@
 // A record keeps every line that has a distance, even one that the search leaves out.
 import json { Json }
 import test_tabs { BrowserTab }
-import ./census { Census, Entry }
+import ./census { Census }
+import ./entry { Entry }
 import ./fit { Tolerances }
 import ./samples { beech_tapes, from_beech, from_sapling, sapling_tapes, three_tags }
 import ./sheet { Line, Sheet }

@@ -1,6 +1,7 @@
 import json
 import test_tabs { BrowserTab, css }
 import ./census { Census }
+import ./entry { Entry }
 import ./samples { sapling_tapes }
 import ./worker {
   find_in_register, offered, open_with_beech, record_giant, tape_afresh, type_giant, type_trunk,
@@ -19,8 +20,8 @@ fn record_beech(tab: BrowserTab) -> Text {
 
 test "a census that's cut short anywhere is never taken for a smaller one" {
   var so_far = Census()
-  expect so_far.record(census.Entry { tag: 2_075, finding: :retagged, tagged_neighbors: [2_080] })
-  expect so_far.record(census.Entry { tag: 5_001, finding: :new_tree })
+  expect so_far.record(Entry { tag: 2_075, finding: :retagged, tagged_neighbors: [2_080] })
+  expect so_far.record(Entry { tag: 5_001, finding: :new_tree })
   text = json.encode(so_far)
   expect json.try_decode<Census>(text) == so_far
   for size in 0..text.size {

@@ -1,4 +1,5 @@
 import ./census { Census }
+import ./entry { Entry }
 import ./fit { Tolerances }
 import ./inquiry
 
@@ -40,7 +41,7 @@ test "following the advice leads to the right tree, or to none for a new one" {
 test "a trunk that has its tag back isn't set again" {
   expect subject_of(0).tag == 2_075 and playable_round(0, Census()) == 0
   var so_far = Census()
-  expect so_far.record(census.Entry { tag: 2_075, finding: :tag_read })
+  expect so_far.record(Entry { tag: 2_075, finding: :tag_read })
   expect playable_round(0, so_far) > 0
 }
 
@@ -53,8 +54,8 @@ test "the advice still leads to the right tree with new trees placed around it" 
     for i, (east, north) in [(90, 0), (-40, 110), (-150, -150)] {
       place = Point { x: (subject.at.x + east).abs(), y: (subject.at.y + north).abs() }
       species = if i == 0 { none } else { subject.species }
-      entry = census.Entry { tag: 5_001 + i, finding: :new_tree, diameter: 55, species, place }
-      expect so_far.record(census.Entry { ..entry, practice_round: 1_000 + i })
+      entry = Entry { tag: 5_001 + i, finding: :new_tree, diameter: 55, species, place }
+      expect so_far.record(Entry { ..entry, practice_round: 1_000 + i })
     }
 
     expected: List<Tag> = if subject.tag is some(tag) { [tag] } else { [] }

@@ -1,0 +1,173 @@
+// One record of the census, and how it's made from a sheet.
+import json { Json }
+import ./doubts { Lead, Offer }
+import ./fit { Tolerances }
+import ./placing
+import ./plot { Diameter, Point, Stem, Tag }
+import ./sheet { Reading }
+import ./species { Species }
+
+// New trees get their tags from a fresh roll.
+pub const first_new_tag = 5_001
+
+pub table Finding | label: Str {
+  tag_read        | "Tag read"
+  retagged        | "Retagged"
+  new_tree        | "New tree"
+}
+
+pub data Entry {
+  tag: Tag,
+  finding: Finding,
+  diameter: Diameter? = none,
+  species: Species? = none,
+  quadrat: Text = "",
+  tapes: Text = "",
+  // These neighbors were seen wearing their tags, so they've been found too.
+  tagged_neighbors: List<Tag> = [],
+  // The round that set this trunk, if it was recorded in practice.
+  practice_round: Size? = none,
+  // Where a new tree stands, once its tapes have placed it.
+  place: Point? = none,
+  // If it has been placed by fresh tapes, the ones that it was recorded with. They only serve to
+  // tell it from a later record of the same tag.
+  first_tapes: Text? = none,
+  // If the stem was recorded anyway, what had to be set aside for it to fit.
+  set_aside: Text = "",
+  // If that was a tape to a tag, the tag. It may have been misread, so it doesn't count as read.
+  set_aside_tag: Tag? = none,
+}
+  where place is none
+    or (place is some(at)
+      and at.y <= plot.height
+      and finding == :new_tree
+      and tag >= first_new_tag
+      and diameter is not none)
+
+pub Finding is Json
+pub Entry is Json
+
+pub fn Entry.for_trunk(
+  reading: Reading,
+  tag: Tag,
+  finding: Finding,
+  tolerances: Tolerances,
+) -> Entry {
+  require finding != :new_tree or tag >= first_new_tag
+  claim result.tag == tag and result.finding == finding and result.has_all_of(reading)
+  claim result.set_aside == "" and result.set_aside_tag is none
+
+  // It lists every tag that was read beside the trunk, and no other.
+  claim every other: Tag {
+    result.tagged_neighbors.has(other) == reading.trunk.has_read(other)
+  }
+
+  // Only a new tree gets a place, and it's the one that the page gave for its sheet.
+  claim result.place
+    == if finding == :new_tree {
+      placing.locate(reading.trunk.neighbors, tolerances).place()
+    } else {
+      none
+    }
+
+  trunk = reading.trunk
+  Entry {
+    tag,
+    finding,
+    diameter: trunk.diameter,
+    species: trunk.species,
+    quadrat: trunk.quadrat?.name() else "",
+    tapes: tapes_of(reading),
+    tagged_neighbors: trunk.tagged_neighbors(),
+    place: if finding == :new_tree {
+      placing.locate(trunk.neighbors, tolerances).place()
+    } else {
+      none
+    },
+  }
+}
+
+pub fn Entry.for_offer(reading: Reading, offer: Offer, tolerances: Tolerances) -> Entry {
+  // It's an ordinary retagging, which says what was set aside.
+  claim result.tag == offer.tag and result.finding == :retagged and result.place is none
+  claim result.set_aside == offer.set_aside and result.set_aside_tag == offer.set_aside_tag
+
+  // No measurement is dropped or altered, not even that one.
+  claim result.has_all_of(reading)
+
+  ordinary = Entry.for_trunk(reading, offer.tag, :retagged, tolerances)
+  Entry {
+    ..ordinary,
+    tagged_neighbors: ordinary.tagged_neighbors.filter(tag => tag != offer.set_aside_tag),
+    set_aside: offer.set_aside,
+    set_aside_tag: offer.set_aside_tag,
+  }
+}
+
+// A record that's made anyway lists every tag that was read beside the trunk, except that of a
+// neighbor that was set aside, however many lines have it. `Census.record` finds no other tree.
+pub proof fn reads_no_tag_set_aside(
+  reading: Reading,
+  lead: Lead,
+  made: Entry,
+  tolerances: Tolerances,
+) {
+  require lead.offer(reading.trunk) is some(offer)
+    and made == Entry.for_offer(reading, offer, tolerances)
+  claim every tag: Tag {
+    is_set_aside = lead.doubt is :neighbor(position)
+      and reading.trunk.neighbors[position].identity == :tagged(tag)
+    made.tagged_neighbors.has(tag) == (reading.trunk.has_read(tag) and not is_set_aside)
+  }
+}
+
+// The record has every measurement on the sheet, even on a line that's left out.
+spec fn Entry.has_all_of(self, reading: Reading) -> Bool {
+  @diameter == reading.trunk.diameter
+    and @species == reading.trunk.species
+    and @quadrat == (reading.trunk.quadrat?.name() else "")
+    and @tapes == reading.tapes.join("; ")
+}
+
+pub fn tapes_of(reading: Reading) -> Text { reading.tapes.join("; ") }
+
+pub fn Entry.tapes_when_made(self) -> Text { @first_tapes else @tapes }
+
+// Whether this is the record that was made as `earlier`, though tags that it read may have come
+// off, and it may have been placed by fresh tapes.
+pub fn Entry.was_made_as(self, earlier: Entry) -> Bool {
+  claim if self == earlier { result }
+  claim if result {
+    @tag == earlier.tag
+      and @diameter == earlier.diameter
+      and @tapes_when_made() == earlier.tapes_when_made()
+  }
+
+  if @first_tapes is some(first) {
+    return first == earlier.tapes_when_made() and @is_same_trunk(earlier)
+  }
+
+  self == Entry { ..earlier, tagged_neighbors: @tagged_neighbors }
+    and @tagged_neighbors.all(tag => earlier.tagged_neighbors.has(tag))
+}
+
+// Whether the two agree in all that placing a tree leaves alone.
+pub fn Entry.is_same_trunk(self, other: Entry) -> Bool {
+  (@tag, @finding, @diameter, @species) == (other.tag, other.finding, other.diameter, other.species)
+    and @quadrat == other.quadrat
+    and @practice_round == other.practice_round
+    and (@set_aside, @set_aside_tag) == (other.set_aside, other.set_aside_tag)
+}
+
+pub fn Entry.can_be_placed(self) -> Bool {
+  @finding == :new_tree and @tag >= first_new_tag and @diameter is not none
+}
+
+// A new tree that has been placed is a stem on the map.
+pub fn Entry.stem(self) -> Stem? {
+  Stem { tag: @tag, species: @species, diameter: try @diameter, at: try @place, is_new: true }
+}
+
+pub fn Entry.without_tag(self, removed: Tag) -> Entry {
+  Entry { ..self, tagged_neighbors: @tagged_neighbors.filter(tag => tag != removed) }
+}
