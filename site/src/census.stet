@@ -1,6 +1,6 @@
 // What has been found in this census: the crew's first sweep, and what's been recorded here since.
 import json { Json }
-import ./entry { Entry, first_new_tag, tapes_of }
+import ./entry { Entry, first_new_tag }
 import ./fit { Tolerances }
 import ./forest
 import ./placing
@@ -144,9 +144,13 @@ pub fn Census.place(edit self, entry: Entry, taped: Reading, tolerances: Toleran
   claim every i, before in old @entries {
     after = @entries[i]
     if result and before.tag == entry.tag {
-      after.place == place
-        and after.tapes == taped.tapes.join("; ")
-        and after.is_same_trunk(before)
+      after == Entry {
+        ..before,
+        place,
+        tapes: taped.tapes.join("; "),
+        first_tapes: after.first_tapes,
+        tagged_neighbors: after.tagged_neighbors,
+      }
         and after.was_made_as(entry)
         and every tag: Tag {
           after.tagged_neighbors.has(tag)
@@ -160,12 +164,7 @@ pub fn Census.place(edit self, entry: Entry, taped: Reading, tolerances: Toleran
   position = @entries.find_where(record => record.was_made_as(entry) and record.can_be_placed())
     else return false
   tags_read = taped.trunk.tagged_neighbors().filter(tag => @knows(tag))
-  edit placed = @entries[position]
-  added = tags_read.filter(tag => not placed.tagged_neighbors.has(tag))
-  placed.tagged_neighbors.extend(added)
-  placed.first_tapes = placed.tapes_when_made()
-  placed.tapes = tapes_of(taped)
-  placed.place = at
+  @entries[position] = @entries[position].placed_at(at, taped.tapes, tags_read)
   true
 }
 

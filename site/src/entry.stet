@@ -29,8 +29,7 @@ pub data Entry {
   practice_round: Size? = none,
   // Where a new tree stands, once its tapes have placed it.
   place: Point? = none,
-  // If it has been placed by fresh tapes, the ones that it was recorded with. They only serve to
-  // tell it from a later record of the same tag.
+  // If it has been placed by fresh tapes, the ones that it was recorded with, for `was_made_as`.
   first_tapes: Text? = none,
   // If the stem was recorded anyway, what had to be set aside for it to fit.
   set_aside: Text = "",
@@ -77,7 +76,7 @@ pub fn Entry.for_trunk(
     diameter: trunk.diameter,
     species: trunk.species,
     quadrat: trunk.quadrat?.name() else "",
-    tapes: tapes_of(reading),
+    tapes: joined(reading.tapes),
     tagged_neighbors: trunk.tagged_neighbors(),
     place: if finding == :new_tree {
       placing.locate(trunk.neighbors, tolerances).place()
@@ -129,35 +128,7 @@ spec fn Entry.has_all_of(self, reading: Reading) -> Bool {
     and @tapes == reading.tapes.join("; ")
 }
 
-pub fn tapes_of(reading: Reading) -> Text { reading.tapes.join("; ") }
-
-pub fn Entry.tapes_when_made(self) -> Text { @first_tapes else @tapes }
-
-// Whether this is the record that was made as `earlier`, though tags that it read may have come
-// off, and it may have been placed by fresh tapes.
-pub fn Entry.was_made_as(self, earlier: Entry) -> Bool {
-  claim if self == earlier { result }
-  claim if result {
-    @tag == earlier.tag
-      and @diameter == earlier.diameter
-      and @tapes_when_made() == earlier.tapes_when_made()
-  }
-
-  if @first_tapes is some(first) {
-    return first == earlier.tapes_when_made() and @is_same_trunk(earlier)
-  }
-
-  self == Entry { ..earlier, tagged_neighbors: @tagged_neighbors }
-    and @tagged_neighbors.all(tag => earlier.tagged_neighbors.has(tag))
-}
-
-// Whether the two agree in all that placing a tree leaves alone.
-pub fn Entry.is_same_trunk(self, other: Entry) -> Bool {
-  (@tag, @finding, @diameter, @species) == (other.tag, other.finding, other.diameter, other.species)
-    and @quadrat == other.quadrat
-    and @practice_round == other.practice_round
-    and (@set_aside, @set_aside_tag) == (other.set_aside, other.set_aside_tag)
-}
+fn joined(tapes: [Text]) -> Text { tapes.join("; ") }
 
 pub fn Entry.can_be_placed(self) -> Bool {
   @finding == :new_tree and @tag >= first_new_tag and @diameter is not none
@@ -168,6 +139,54 @@ pub fn Entry.stem(self) -> Stem? {
   Stem { tag: @tag, species: @species, diameter: try @diameter, at: try @place, is_new: true }
 }
 
+// A record can change in just two ways. It loses a tag that has come off another tree.
 pub fn Entry.without_tag(self, removed: Tag) -> Entry {
   Entry { ..self, tagged_neighbors: @tagged_neighbors.filter(tag => tag != removed) }
+}
+
+// Or it's placed by fresh tapes.
+pub fn Entry.placed_at(self, at: Point, tapes: [Text], tags: [Tag]) -> Entry {
+  require @can_be_placed() and at.y <= plot.height
+
+  added = tags.filter(tag => not @tagged_neighbors.has(tag))
+  Entry {
+    ..self,
+    place: at,
+    tapes: joined(tapes),
+    first_tapes: @first_tapes else @tapes,
+    tagged_neighbors: @tagged_neighbors + added,
+  }
+}
+
+// The record with its first tapes, and without the rest of what those changes touch.
+fn Entry.lasting_part(self) -> Entry {
+  Entry {
+    ..self,
+    place: none,
+    tapes: @first_tapes else @tapes,
+    first_tapes: none,
+    tagged_neighbors: [],
+  }
+}
+
+// Whether this is the record that `earlier` is a copy of. A recorded sheet, "Place it" and the
+// register's question each hold such a copy. Its tag isn't enough to find the record by, since
+// meanwhile that may have been taken back and the tag given to another trunk, whose record they
+// would then show, place or erase. So the two have to agree in all but the changes above.
+pub fn Entry.was_made_as(self, earlier: Entry) -> Bool {
+  claim if self == earlier { result }
+  claim if result {
+    @tag == earlier.tag
+      and @diameter == earlier.diameter
+      and (@first_tapes else @tapes) == (earlier.first_tapes else earlier.tapes)
+  }
+
+  // The tag rules out all but one of a census's records, without copying them.
+  if @tag != earlier.tag or @lasting_part() != earlier.lasting_part() { return false }
+
+  // Only placing moves a record or adds to its tags read, and one that's been placed stays so.
+  must_have_been_placed = earlier.first_tapes is not none
+    or @place != earlier.place
+    or @tagged_neighbors.any(tag => not earlier.tagged_neighbors.has(tag))
+  @first_tapes is not none or not must_have_been_placed
 }
