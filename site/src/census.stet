@@ -3,9 +3,9 @@ import json { Json }
 import ./entry { Entry, first_new_tag }
 import ./fit { Tolerances }
 import ./forest
+import ./fresh_tapes { FreshTapes }
 import ./placing
 import ./plot { Stem, Tag }
-import ./sheet { Reading }
 
 pub type Census { pub readonly entries: List<Entry> }
   // No tag is given to two trunks.
@@ -126,10 +126,9 @@ pub fn Census.record(edit self, entry: Entry) -> Bool {
   true
 }
 
-// Places a new tree by the fresh tapes that `taped` has. Returns false if they give no place, or if
-// that record has gone.
-pub fn Census.place(edit self, entry: Entry, taped: Reading, tolerances: Tolerances) -> Bool {
-  spec place = placing.locate(taped.trunk.neighbors, tolerances).place()
+// Places a new tree. Returns false if the tapes give no place, or if that record has gone.
+pub fn Census.place(edit self, entry: Entry, fresh: FreshTapes, tolerances: Tolerances) -> Bool {
+  spec place = placing.locate(fresh.neighbors, tolerances).place()
   claim result
     == (place is not none
       and any record in old @entries { record.was_made_as(entry) and record.can_be_placed() })
@@ -147,7 +146,7 @@ pub fn Census.place(edit self, entry: Entry, taped: Reading, tolerances: Toleran
       after == Entry {
         ..before,
         place,
-        tapes: taped.tapes.join("; "),
+        tapes: fresh.tapes.join("; "),
         first_tapes: after.first_tapes,
         tagged_neighbors: after.tagged_neighbors,
       }
@@ -155,16 +154,16 @@ pub fn Census.place(edit self, entry: Entry, taped: Reading, tolerances: Toleran
         and every tag: Tag {
           after.tagged_neighbors.has(tag)
             == (before.tagged_neighbors.has(tag)
-              or (taped.trunk.has_read(tag) and (old self).knows(tag)))
+              or (fresh.tags_read.has(tag) and (old self).knows(tag)))
         }
     }
   }
 
-  at = placing.locate(taped.trunk.neighbors, tolerances).place() else return false
+  at = placing.locate(fresh.neighbors, tolerances).place() else return false
   position = @entries.find_where(record => record.was_made_as(entry) and record.can_be_placed())
     else return false
-  tags_read = taped.trunk.tagged_neighbors().filter(tag => @knows(tag))
-  @entries[position] = @entries[position].placed_at(at, taped.tapes, tags_read)
+  tags_read = fresh.tags_read.filter(tag => @knows(tag))
+  @entries[position] = @entries[position].placed_at(at, fresh.tapes, tags_read)
   true
 }
 

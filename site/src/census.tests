@@ -1,6 +1,7 @@
 import ./fit { Neighbor, Trunk }
 import ./plot { Point }
 import ./samples { from_sapling, sapling_neighbors, tagged }
+import ./sheet { Reading }
 import ./words
 
 test "a tree can be recorded once, and again only after that's taken back" {
@@ -39,25 +40,25 @@ test "a record is still known once it has lost a tag, and isn't taken for a late
   expect census.entries.is_empty()
 }
 
-fn reading_of(trunk: Trunk) -> Reading {
-  Reading { trunk, letters: [], left_out: [], tapes: trunk.neighbors.map(words.tape) }
+fn new_tree(neighbors: List<Neighbor>, untaped_tags: List<Tag> = []) -> Entry {
+  trunk = Trunk { diameter: 55, species: :beech, neighbors, untaped_tags }
+  reading = Reading { trunk, letters: [], left_out: [], tapes: neighbors.map(words.tape) }
+  Entry.for_trunk(reading, 5_001, :new_tree, Tolerances {})
 }
 
-fn sapling_with(neighbors: List<Neighbor>, untaped_tags: List<Tag> = []) -> Reading {
-  reading_of(Trunk { diameter: 55, species: :beech, neighbors, untaped_tags })
+fn taped(neighbors: List<Neighbor>, untaped_tags: List<Tag> = []) -> FreshTapes {
+  tags_read = neighbors.filter_map(neighbor => neighbor.tag()) + untaped_tags
+  FreshTapes { neighbors, tags_read, tapes: neighbors.map(words.tape) }
 }
-
-fn new_tree(reading: Reading) -> Entry { Entry.for_trunk(reading, 5_001, :new_tree, Tolerances {}) }
 
 test "fresh tapes replace a record's place and tapes, and add to its tags read" {
   var census = Census()
-  made = new_tree(sapling_with([tagged(2_098, 100)], untaped_tags: [2_077]))
+  made = new_tree([tagged(2_098, 100)], untaped_tags: [2_077])
   expect census.record(made)
-  expect not census.place(made, sapling_with([tagged(2_341, 252)]), Tolerances {})
+  expect not census.place(made, taped([tagged(2_341, 252)]), Tolerances {})
   expect census.entries == [made]
 
-  fresh = Trunk { diameter: 999, neighbors: sapling_neighbors, untaped_tags: [2_084, 5_002] }
-  expect census.place(made, reading_of(fresh), Tolerances {})
+  expect census.place(made, taped(sapling_neighbors, untaped_tags: [2_084, 5_002]), Tolerances {})
   expect census.entries == [
     Entry {
       ..made,
@@ -71,17 +72,17 @@ test "fresh tapes replace a record's place and tapes, and add to its tags read" 
 
 test "a record is still known once it's been placed, and isn't taken for a later one of its tag" {
   var census = Census()
-  (made, later) = (new_tree(sapling_with([])), new_tree(sapling_with([tagged(2_098, 100)])))
+  (made, later) = (new_tree([]), new_tree([tagged(2_098, 100)]))
   expect census.record(made)
   for _ in 0..2 {
-    expect census.place(made, sapling_with(sapling_neighbors), Tolerances {})
+    expect census.place(made, taped(sapling_neighbors), Tolerances {})
   }
 
   census.take_back(made)
   expect census.entries.is_empty() and census.record(later)
 
-  expect not census.place(made, sapling_with(sapling_neighbors), Tolerances {})
-  expect census.place(later, sapling_with(sapling_neighbors), Tolerances {})
+  expect not census.place(made, taped(sapling_neighbors), Tolerances {})
+  expect census.place(later, taped(sapling_neighbors), Tolerances {})
   census.take_back(made)
   expect census.entries.size == 1
 }
@@ -90,5 +91,5 @@ test "a retagged stem can't be placed" {
   var census = Census()
   entry = Entry { tag: 2_075, finding: :retagged, diameter: 298 }
   expect census.record(entry)
-  expect not census.place(entry, sapling_with(sapling_neighbors), Tolerances {})
+  expect not census.place(entry, taped(sapling_neighbors), Tolerances {})
 }

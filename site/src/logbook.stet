@@ -6,7 +6,7 @@ import widgets/toasts
 import ./census { Census }
 import ./entry { Entry }
 import ./fit { Tolerances }
-import ./sheet { Reading }
+import ./fresh_tapes { FreshTapes }
 
 const key = "census"
 
@@ -31,11 +31,11 @@ pub fn record(entry: Entry) -> Answer {
 }
 
 // It's refused if that record has been taken back.
-pub fn place(entry: Entry, taped: Reading, tolerances: Tolerances) -> Answer {
+pub fn place(entry: Entry, fresh: FreshTapes, tolerances: Tolerances) -> Answer {
   if not can_be_read() { return report_unreadable() }
   before = @saved.change(it => {
     earlier = copy it
-    if it.place(entry, taped, tolerances) { some(earlier) } else { none }
+    if it.place(entry, fresh, tolerances) { some(earlier) } else { none }
   })
 
   keep_if_saved(before else return :refused)

@@ -4,32 +4,32 @@ import widgets/dialog
 import widgets/toasts
 import ./entry { Entry }
 import ./fit { Tolerances }
+import ./fresh_tapes { FreshTapes }
 import ./logbook
 import ./placing
-import ./sheet { Line, Reading, Sheet }
+import ./sheet { Line, Sheet }
 import ./sheet_form { NeighborFields }
 import ./words
 
-fn blank_tapes() -> Sheet {
-  var tapes = Sheet {}
-  for _ in 0..placing.least_tapes { _ = tapes.add_line(Line {}) }
-  tapes
+fn blank_form() -> Sheet {
+  var form = Sheet {}
+  for _ in 0..placing.least_tapes { _ = form.add_line(Line {}) }
+  form
 }
 
 pub view PlaceForm(entry: Entry, tolerances: Tolerances, on.close) {
-  var tapes = blank_tapes()
+  var form = blank_form()
 
-  live taped: Reading = @tapes.reading_to_place(entry, logbook.current)
-    else panic("a tree that can be placed has a diameter")
-  live answer = placing.locate(@taped.trunk.neighbors, tolerances)
+  live fresh = FreshTapes.of(@form, entry.tag, logbook.current)
+  live answer = placing.locate(@fresh.neighbors, tolerances)
 
   fn add_tape() {
-    position = @tapes.add_line(Line {}) else return
+    position = @form.add_line(Line {}) else return
     Window.focus("distance-{position}")
   }
 
   fn save() {
-    match logbook.place(entry, @taped, tolerances) {
+    match logbook.place(entry, @fresh, tolerances) {
       :saved => toasts.show("{entry.tag}'s place is saved.")
       :refused => toasts.show("{entry.tag}'s record has just been taken back.", kind: :warning)
       :not_saved => return
@@ -47,16 +47,16 @@ pub view PlaceForm(entry: Entry, tolerances: Tolerances, on.close) {
         "replace the ones in its record."
       </p>
       <div class="neighbors" tabindex="-1">
-        for position, line in @tapes.lines {
+        for position, line in @form.lines {
           <NeighborFields
-            line={edit @tapes.lines[position]}
+            line={edit @form.lines[position]}
             position={position}
-            problem={@tapes.placing_problem_at(position, entry.tag, logbook.current)}
+            problem={fresh_tapes.ruling_at(@form, position, entry.tag, logbook.current).problem()}
             needs_tag={true}
-            on.remove={@tapes.lines.retain(other => other.letter != line.letter)}
+            on.remove={@form.lines.retain(other => other.letter != line.letter)}
           />
         }
-        <button disabled={@tapes.is_full()} on.click={add_tape()}>
+        <button disabled={@form.is_full()} on.click={add_tape()}>
           <Icon name={icons.plus}/>"Add a neighbor"
         </button>
       </div>

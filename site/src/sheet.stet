@@ -2,10 +2,8 @@
 // out of the search, so that a slip of the finger isn't taken for a new tree. Its tag still counts
 // as read, and its distance is still recorded.
 import json { Json }
-import unicode
 import ./advice { Target }
 import ./census { Census }
-import ./entry { Entry }
 import ./fit { Distance, Identity, Neighbor, Trunk }
 import ./plot { Diameter, Tag }
 import ./species { Species }
@@ -49,6 +47,17 @@ pub table Problem | message: Str {
   repeated_tag    | "Another neighbor already has that tag."
   no_tag          | "Enter the tag, and this tape will count."
   own_tag         | "That's this tree's own tag."
+}
+
+// A line either counts, as a neighbor, or is left out.
+pub type Ruling = counts(Neighbor) | left_out(Problem)
+
+pub fn Ruling.neighbor(self) -> Neighbor? {
+  if self is :counts(neighbor) { neighbor } else { none }
+}
+
+pub fn Ruling.problem(self) -> Problem? {
+  if self is :left_out(problem) { problem } else { none }
 }
 
 pub fn Sheet.is_full(self) -> Bool { @lines.size >= letters.size }
@@ -124,7 +133,7 @@ fn Line.is_to(self, tree: Tag) -> Bool { @practice_tree == tree or @written_tag(
 
 // A tag has been read if it's on any line, left out or not. One that the page wrote counts only
 // once it has a distance.
-spec fn Sheet.has_read(self, tag: Tag) -> Bool {
+pub spec fn Sheet.has_read(self, tag: Tag) -> Bool {
   any line in @lines { line.has_read(tag) }
 }
 
@@ -144,7 +153,7 @@ spec fn Sheet.is_read_as(self, made: Reading, count: Int, so_far: Census) -> Boo
 
 // The line has a distance, and either a mapped stem's tag that no line above has, or no tag and no
 // mistake in its diameter.
-spec fn Sheet.is_sound(self, position: Int, so_far: Census) -> Bool {
+pub spec fn Sheet.is_sound(self, position: Int, so_far: Census) -> Bool {
   if not 0 <= position < @lines.size { return false }
   line = @lines[position]
   if line.distance.is_blank() or read_distance(line.distance) is none { return false }
@@ -158,7 +167,7 @@ spec fn Sheet.is_sound(self, position: Int, so_far: Census) -> Bool {
 }
 
 // The neighbor has all that's written on the line, and nothing else.
-spec fn Line.says(self, neighbor: Neighbor) -> Bool {
+pub spec fn Line.says(self, neighbor: Neighbor) -> Bool {
   neighbor.distance == read_distance(@distance) and match neighbor.identity {
     :tagged(tag) => @written_tag() == tag
     :untagged(species, diameter) => @tag.is_blank()
@@ -168,16 +177,15 @@ spec fn Line.says(self, neighbor: Neighbor) -> Bool {
 }
 
 // Of the first `count` lines, each that has a distance has one tape, in order. That's its neighbor
-// if the line counts, and otherwise what was typed. `placed` is the tree that the sheet is to
-// place.
-spec fn Sheet.is_kept_as(self, tapes: [Text], count: Int, placed: Tag?, so_far: Census) -> Bool {
+// if the line at that position `is_counted`, and otherwise what was typed.
+pub spec fn Sheet.is_kept_as(self, tapes: [Text], count: Int, is_counted: fn(Int) -> Bool) -> Bool {
   taped = range_list(0, count).filter(position => not @lines[position].distance.is_blank())
   tapes.size == taped.size and every i in 0..taped.size {
     line = @lines[taped[i]]
-    if @is_sound(taped[i], so_far) and not line.is_unfit_to_place(placed) {
+    if is_counted(taped[i]) {
       any neighbor: Neighbor { line.says(neighbor) and tapes[i] == words.tape(neighbor) }
     } else {
-      tapes[i] == line.as_left_out()
+      tapes[i] == words.left_out_tape(line.distance, line.tag, line.species, line.diameter)
     }
   }
 }
@@ -200,7 +208,9 @@ pub fn Sheet.reading(self, so_far: Census) -> Reading? {
   claim if result is some(made) { @is_read_as(made, @lines.size, so_far) }
 
   // No distance is dropped or altered.
-  claim if result is some(made) { @is_kept_as(made.tapes, @lines.size, none, so_far) }
+  claim if result is some(made) {
+    @is_kept_as(made.tapes, @lines.size, position => @is_sound(position, so_far))
+  }
 
   // The trunk has every tag that was read on the sheet and is the register's or a new tree's, and
   // no other.
@@ -212,32 +222,70 @@ pub fn Sheet.reading(self, so_far: Census) -> Reading? {
 
   diameter = try read_diameter(@diameter)
   quadrat = plot.quadrats.first_where(square => square.name() == @quadrat)
+  rulings = List.filled_by(@lines.size, position => @ruling_at(position, so_far))
   trunk = Trunk { diameter, species: @species, quadrat }
-  var reading = Reading { trunk, letters: [], left_out: [], tapes: @tapes(none, so_far) }
+  var reading = Reading { trunk, letters: [], left_out: [], tapes: @tapes(rulings) }
   for position, line in @lines {
     invariant @is_read_as(reading, position, so_far)
-    invariant every tag: Tag {
-      reading.trunk.has_read(tag)
-        == (so_far.knows(tag) and any above in @lines[..position] { above.has_read(tag) })
+    invariant every neighbor in reading.trunk.neighbors {
+      if neighbor.identity is :tagged(tag) { @has_read(tag) and so_far.knows(tag) }
     }
 
-    neighbor = @neighbor_at(position, so_far) catch _ {
+    if rulings[position] is :counts(neighbor) {
+      reading.trunk.neighbors.push(neighbor)
+      reading.letters.push(line.letter)
+    } else {
       reading.left_out.push(line.letter)
-      if line.written_tag() is some(tag)
-          and line.has_read(tag)
-          and so_far.knows(tag)
-          and not reading.trunk.tagged_neighbors().has(tag) {
-        reading.trunk.untaped_tags.push(tag)
-      }
-
-      continue
     }
-
-    reading.trunk.neighbors.push(neighbor)
-    reading.letters.push(line.letter)
   }
 
+  reading.trunk.untaped_tags = @untaped_tags(reading.trunk.neighbors, so_far)
   reading
+}
+
+// What a record says of each line that has a distance, given each line's ruling.
+pub fn Sheet.tapes(self, rulings: [Ruling]) -> List<Text> {
+  proved require rulings.size == @lines.size
+  proved require every position, ruling in rulings {
+    if ruling is :counts(neighbor) { @lines[position].says(neighbor) }
+  }
+
+  claim @is_kept_as(result, @lines.size, position => rulings[position] is :counts(_))
+
+  var tapes = List<Text>()
+  for position, line in @lines {
+    invariant @is_kept_as(tapes, position, above => rulings[above] is :counts(_))
+
+    if not line.distance.is_blank() { tapes.push(line.as_tape(rulings[position])) }
+  }
+
+  tapes
+}
+
+fn Line.as_tape(self, ruling: Ruling) -> Text {
+  match ruling {
+    :counts(neighbor) => words.tape(neighbor)
+    :left_out(_) => words.left_out_tape(@distance, @tag, @species, @diameter)
+  }
+}
+
+// The tags that were read, and are the register's or a new tree's, but aren't these neighbors'.
+pub fn Sheet.untaped_tags(self, neighbors: [Neighbor], so_far: Census) -> List<Tag> {
+  claim every tag: Tag {
+    result.has(tag)
+      == (@has_read(tag)
+        and so_far.knows(tag)
+        and every neighbor in neighbors { neighbor.identity != :tagged(tag) })
+  }
+
+  var tags = List<Tag>()
+  for line in @lines {
+    tag = line.written_tag() else continue
+    if tags.has(tag) or neighbors.any(neighbor => neighbor.tag() == tag) { continue }
+    if line.has_read(tag) and so_far.knows(tag) { tags.push(tag) }
+  }
+
+  tags
 }
 
 pub fn Sheet.problem_at(self, position: Size, so_far: Census) -> Problem? {
@@ -246,86 +294,24 @@ pub fn Sheet.problem_at(self, position: Size, so_far: Census) -> Problem? {
   // The form shows a problem beside just those lines that are left out.
   claim (result is none) == @is_sound(position, so_far)
 
-  _ = @neighbor_at(position, so_far) catch problem { return problem }
-  none
+  @ruling_at(position, so_far).problem()
 }
 
-// A recorded tree is placed by tapes to other trees' tags, so any other line is left out.
-pub fn Sheet.placing_problem_at(self, position: Size, tree: Tag, so_far: Census) -> Problem? {
+// This alone decides whether a line counts. The search, the record and the form all go by it.
+pub fn Sheet.ruling_at(self, position: Size, so_far: Census) -> Ruling {
   require position < @lines.size
-
-  @lines[position].problem_in_placing(tree) else @problem_at(position, so_far)
-}
-
-// The recorded tree, with this sheet's tapes and tags.
-pub fn Sheet.reading_to_place(self, entry: Entry, so_far: Census) -> Reading? {
-  // It's placed only by tapes to tags, and never reads its own.
-  claim if result is some(made) {
-    not made.trunk.has_read(entry.tag)
-      and every neighbor in made.trunk.neighbors { neighbor.identity is :tagged(_) }
-  }
-
-  // No distance is dropped or altered.
-  claim if result is some(made) { @is_kept_as(made.tapes, @lines.size, entry.tag, so_far) }
-
-  lines = @lines.filter(line => line.problem_in_placing(entry.tag) is none)
-  to_others =
-    try Sheet { diameter: words.in_centimeters(try entry.diameter), lines }.reading(so_far)
-  left_out = @lines.map(line => line.letter).filter(letter => not to_others.letters.has(letter))
-  Reading { ..to_others, left_out, tapes: @tapes(entry.tag, so_far) }
-}
-
-fn Sheet.tapes(self, placed: Tag?, so_far: Census) -> List<Text> {
-  claim @is_kept_as(result, @lines.size, placed, so_far)
-
-  var tapes = List<Text>()
-  for position, line in @lines {
-    invariant @is_kept_as(tapes, position, placed, so_far)
-
-    if not line.distance.is_blank() { tapes.push(@tape_at(position, placed, so_far)) }
-  }
-
-  tapes
-}
-
-fn Sheet.tape_at(self, position: Size, placed: Tag?, so_far: Census) -> Text {
-  require position < @lines.size
+  claim (result is :counts(_)) == @is_sound(position, so_far)
+  claim if result is :counts(neighbor) { @lines[position].says(neighbor) }
 
   line = @lines[position]
-  if line.is_unfit_to_place(placed) { return line.as_left_out() }
-  words.tape(@neighbor_at(position, so_far)) catch _ { line.as_left_out() }
-}
-
-// The form hides the species and the diameter once there's a tag.
-fn Line.as_left_out(self) -> Text {
-  start = "left out: {unicode.trim(@distance)} m to"
-  if not @tag.is_blank() { return "{start} {unicode.trim(@tag)}" }
-  size = if @diameter.is_blank() { "" } else { " of {unicode.trim(@diameter)} cm" }
-  "{start} {words.untagged(@species)}{size}"
-}
-
-fn Line.is_unfit_to_place(self, placed: Tag?) -> Bool {
-  placed is some(tree) and @problem_in_placing(tree) is not none
-}
-
-fn Line.problem_in_placing(self, tree: Tag) -> Problem? {
-  if @tag.is_blank() { return :no_tag }
-  if @written_tag() == tree { :own_tag } else { none }
-}
-
-fn Sheet.neighbor_at(self, position: Size, so_far: Census) -> Neighbor {
-  require position < @lines.size
-  claim succeeds == @is_sound(position, so_far)
-  claim if succeeds { @lines[position].says(result) }
-
-  line = @lines[position]
-  identity = line.identity(so_far)
+  identity = line.identity(so_far) catch problem { return :left_out(problem) }
   if identity is :tagged(tag) and @lines[..position].any(above => above.written_tag() == tag) {
-    fail Problem.repeated_tag
+    return :left_out(:repeated_tag)
   }
 
-  if line.distance.is_blank() { fail Problem.no_distance }
-  Neighbor { distance: read_distance(line.distance) else fail Problem.bad_distance, identity }
+  if line.distance.is_blank() { return :left_out(:no_distance) }
+  distance = read_distance(line.distance) else return :left_out(:bad_distance)
+  :counts(Neighbor { distance, identity })
 }
 
 fn Line.identity(self, so_far: Census) -> Identity {
@@ -340,7 +326,7 @@ fn Line.identity(self, so_far: Census) -> Identity {
 }
 
 // The tag that's written on the line, whether or not a tree has it.
-fn Line.written_tag(self) -> Tag? {
+pub fn Line.written_tag(self) -> Tag? {
   claim every tag: Tag {
     (result == tag) == (not @tag.is_blank() and @tag.trim().to_int() == Int(tag))
   }

@@ -1,3 +1,4 @@
+import ./entry { Entry }
 import ./samples { tagged, untagged }
 
 expect ["23.4", " 23,4 ", "23.40"].all(text => read_diameter(text) == 234)
@@ -43,16 +44,20 @@ test "a tag counts as read even if its line is left out, unless the register lac
     == Reading { trunk, letters: ["A"], left_out: ["B", "C", "D", "E", "F"], tapes }
 }
 
+fn tapes_on(line: Line) -> List<Text> {
+  Sheet { diameter: "20", lines: [line] }.reading(Census())?.tapes
+    else panic("the sheet has a diameter")
+}
+
 test "a line that's left out loses the spaces at the ends of its entries, of any kind" {
   line = Line { distance: "\u{a0}3 or 4\u{3000}", diameter: " 12 " }
-  expect line.as_left_out() == "left out: 3 or 4 m to untagged tree of 12 cm"
+  expect tapes_on(line) == ["left out: 3 or 4 m to untagged tree of 12 cm"]
 }
 
 test "every distance that counts is recorded as the one that was typed" {
   for centimeters in 1..=3_000 {
     distance = "{centimeters / 100}.{(centimeters % 100).zero_pad(2)}"
-    expect Sheet { lines: [Line { distance, tag: "1500" }] }.tapes(none, Census())
-      == ["{distance} m to 1500"]
+    expect tapes_on(Line { distance, tag: "1500" }) == ["{distance} m to 1500"]
   }
 }
 

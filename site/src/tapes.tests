@@ -4,6 +4,7 @@ import test_tabs { BrowserTab }
 import ./census { Census }
 import ./entry { Entry }
 import ./fit { Tolerances }
+import ./fresh_tapes { FreshTapes }
 import ./samples { beech_tapes, from_beech, from_sapling, sapling_tapes, three_tags }
 import ./sheet { Line, Sheet }
 import ./species { Species }
@@ -127,11 +128,7 @@ test "a record of any sheet has each line that has a distance, in order" (scribb
   for (distance, tag) in sapling_tapes { _ = sheet.add_line(Line { distance, tag }) }
 
   if is_placing {
-    expect so_far.place(
-      unplaced,
-      sheet.reading_to_place(unplaced, so_far) else panic("it has a diameter"),
-      usual,
-    )
+    expect so_far.place(unplaced, FreshTapes.of(sheet, unplaced.tag, so_far), usual)
   } else {
     reading = sheet.reading(so_far) else panic("it has a diameter")
     expect so_far.record(Entry.for_trunk(reading, 5_002, :new_tree, usual))

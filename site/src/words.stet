@@ -1,4 +1,5 @@
 // How measurements and lists are written on the page.
+import unicode
 import ./fit { Neighbor }
 import ./placing { Placing }
 import ./plot { Stem, Tag }
@@ -22,16 +23,32 @@ pub fn growth(millimeters: Int) -> Text {
   "{if millimeters > 0 { "up" } else { "down" }} {diameter(millimeters.abs())}"
 }
 
-pub fn untagged(kind: Species?) -> Text { "untagged {kind?.label else "tree"}" }
-
+// A record's tape for a line that counts.
 pub fn tape(neighbor: Neighbor) -> Text {
   tree = match neighbor.identity {
     :tagged(tag) => "{tag}"
-    :untagged(kind, none) => untagged(kind)
-    :untagged(kind, some(size)) => "{untagged(kind)} of {diameter(size)}"
+    :untagged(kind, size) => untagged(kind, size.map(millimeters => in_centimeters(millimeters)))
   }
 
-  "{distance(neighbor.distance)} to {tree}"
+  tape_to(tree, in_meters(neighbor.distance))
+}
+
+// A record's tape for a line that's left out, from what was typed on it. The form hides the species
+// and the diameter once there's a tag.
+pub fn left_out_tape(meters: Str, tag: Str, kind: Species?, centimeters: Str) -> Text {
+  tree = as_typed(tag) else untagged(kind, as_typed(centimeters))
+  "left out: {tape_to(tree, unicode.trim(meters))}"
+}
+
+fn as_typed(field: Str) -> Text? {
+  if field.is_blank() { none } else { "{unicode.trim(field)}" }
+}
+
+fn tape_to(tree: Str, meters: Str) -> Text { "{meters} m to {tree}" }
+
+fn untagged(kind: Species?, centimeters: Text?) -> Text {
+  tree = "untagged {kind?.label else "tree"}"
+  if centimeters is some(size) { "{tree} of {size} cm" } else { tree }
 }
 
 pub fn whereabouts(answer: Placing) -> Text {
