@@ -55,7 +55,7 @@ spec fn Prospect.always_holds(
   self,
   center: Stem,
   target: Target,
-  register: [Stem],
+  mapped: [Stem],
   trunk: Trunk,
   tolerances: Tolerances,
 ) -> Bool {
@@ -67,8 +67,8 @@ spec fn Prospect.always_holds(
   }
 
   every matched: List<Stem> {
-    if search.is_arrangement(center, matched, register, trunk, tolerances) {
-      (if self is :seen(nearest) { not matched.has(nearest.stem) }) and every stem in register {
+    if search.is_arrangement(center, matched, mapped, trunk, tolerances) {
+      (if self is :seen(nearest) { not matched.has(nearest.stem) }) and every stem in mapped {
         if stem != center
             and target.describes(stem)
             and is_in_reach(stem, center)
@@ -83,7 +83,7 @@ spec fn Prospect.always_holds(
 // Returns the target that leaves the candidates least alike. Of those that tie, it prefers a tag,
 // which can't be mistaken, and then the shortest tape.
 pub fn advise(
-  register: [Stem],
+  mapped: [Stem],
   found: Set<Tag>,
   trunk: Trunk,
   candidates: [Candidate],
@@ -94,14 +94,14 @@ pub fn advise(
   claim if result?.target is some(target) {
     not skipped.has(target)
       and if target is :tagged(tag) {
-        found.has(tag) and any stem in register { stem.tag == tag }
+        found.has(tag) and any stem in mapped { stem.tag == tag }
       }
   }
 
   // After decisive advice, no reading of the tape fits two of the candidates, however many there
   // are.
-  claim if plot.has_distinct_tags(register) and result is some(advice) and advice.is_decisive {
-    advice.target is :tagged(tag) and every marked in register {
+  claim if plot.has_distinct_tags(mapped) and result is some(advice) and advice.is_decisive {
+    advice.target is :tagged(tag) and every marked in mapped {
       if marked.tag == tag { separates(marked, candidates, tolerances) }
     }
   }
@@ -113,7 +113,7 @@ pub fn advise(
         and forecast.prospect.always_holds(
           candidates[i].stem,
           advice.target,
-          register,
+          mapped,
           trunk,
           tolerances,
         )
@@ -121,7 +121,7 @@ pub fn advise(
   }
 
   weighed = candidates[..min(candidates.size, most_weighed)]
-  outlooks = weighed.map(candidate => outlook_from(candidate, register))
+  outlooks = weighed.map(candidate => outlook_from(candidate, mapped))
   targets = targets_for(outlooks, found).filter(target => not skipped.has(target))
   best = try targets.min_by(
     target => (
@@ -134,19 +134,19 @@ pub fn advise(
   prove if best is :tagged(_) { outlooks.size > 0 and outlooks[0].find(best) is not none }
   forecasts = weighed.map(candidate => Forecast {
     candidate: candidate.stem.tag,
-    prospect: prospect_at(candidate, best, register, trunk, tolerances),
+    prospect: prospect_at(candidate, best, mapped, trunk, tolerances),
   })
 
   is_decisive = best is :tagged(_)
     and weighed.size == candidates.size
     and confusion(best, outlooks, tolerances) == 0
 
-  prove every marked in register {
-    if plot.has_distinct_tags(register) and is_decisive and best == :tagged(marked.tag) {
+  prove every marked in mapped {
+    if plot.has_distinct_tags(mapped) and is_decisive and best == :tagged(marked.tag) {
       separates(marked, candidates, tolerances)
     }
   } by {
-    one_tape_decides(marked, register, candidates, outlooks, tolerances)
+    one_tape_decides(marked, mapped, candidates, outlooks, tolerances)
   }
 
   Advice { target: best, forecasts, is_decisive }
@@ -155,20 +155,20 @@ pub fn advise(
 fn prospect_at(
   candidate: Candidate,
   target: Target,
-  register: [Stem],
+  mapped: [Stem],
   trunk: Trunk,
   tolerances: Tolerances,
 ) -> Prospect {
   claim if target is :nearest(_) {
-    result.always_holds(candidate.stem, target, register, trunk, tolerances)
+    result.always_holds(candidate.stem, target, mapped, trunk, tolerances)
   }
 
   center = candidate.stem
-  all_around = outlook_from(Candidate { stem: center, neighbors: [] }, register)
+  all_around = outlook_from(Candidate { stem: center, neighbors: [] }, mapped)
   nearest = all_around.sightings.first_where(
     seen => target.describes(seen.stem)
       and not (candidate.neighbors.has(seen.stem)
-        and search.is_always_matched(seen.stem, center, register, trunk, tolerances))
+        and search.is_always_matched(seen.stem, center, mapped, trunk, tolerances))
   ) else return :none_in_reach
 
   // Some arrangement leaves that tree untaped. If it fits a neighbor, another has it taped.
@@ -181,15 +181,15 @@ fn is_in_reach(stem: Stem, center: Stem) -> Bool {
   stem.at.squared_distance(center.at) <= reach * reach
 }
 
-spec fn Outlook.is_from(self, center: Stem, register: [Stem]) -> Bool {
+spec fn Outlook.is_from(self, center: Stem, mapped: [Stem]) -> Bool {
   @candidate == center.tag and every seen in @sightings {
-    register.has(seen.stem) and seen.distance == seen.stem.at.distance(center.at)
+    mapped.has(seen.stem) and seen.distance == seen.stem.at.distance(center.at)
   }
 }
 
-fn outlook_from(candidate: Candidate, register: [Stem]) -> Outlook {
-  claim result.is_from(candidate.stem, register)
-  claim every stem in register {
+fn outlook_from(candidate: Candidate, mapped: [Stem]) -> Outlook {
+  claim result.is_from(candidate.stem, mapped)
+  claim every stem in mapped {
     if is_in_reach(stem, candidate.stem)
         and stem != candidate.stem
         and not candidate.neighbors.has(stem) {
@@ -203,7 +203,7 @@ fn outlook_from(candidate: Candidate, register: [Stem]) -> Outlook {
 
   center = candidate.stem
   var sightings = List<Sighting>()
-  for stem in register {
+  for stem in mapped {
     if not is_in_reach(stem, center) { continue }
     if stem == center or candidate.neighbors.has(stem) { continue }
     sightings.push(Sighting { stem, distance: stem.at.distance(center.at) })

@@ -5,21 +5,21 @@ const usual = Tolerances {}
 
 const beech = Trunk { diameter: 210, species: :beech }
 
-fn candidates_in(register: [Stem], found: [Tag], neighbors: List<Neighbor>) -> List<Candidate> {
-  search.search(register, Set.of(found), Trunk { ..beech, neighbors }, usual)
+fn candidates_in(mapped: [Stem], found: [Tag], neighbors: List<Neighbor>) -> List<Candidate> {
+  search.search(mapped, Set.of(found), Trunk { ..beech, neighbors }, usual)
 }
 
 fn advice_in(
-  register: [Stem],
+  mapped: [Stem],
   found: [Tag],
   neighbors: List<Neighbor> = [],
   skipped: List<Target> = [],
 ) -> Advice? {
   advise(
-    register,
+    mapped,
     Set.of(found),
     Trunk { ..beech, neighbors },
-    candidates_in(register, found, neighbors),
+    candidates_in(mapped, found, neighbors),
     usual,
     skipped,
   )
@@ -59,13 +59,13 @@ test "a lone candidate is checked by the nearest tag that hasn't been taped" {
 }
 
 test "candidates that are far apart get advice that can be followed at either" {
-  register = [
+  mapped = [
     stem_at(1, 1_000, 1_000),
     stem_at(2, 9_000, 1_000),
     stem_at(3, 1_200, 1_000, species: :hemlock),
     stem_at(4, 9_500, 1_000, species: :hemlock),
   ]
-  expect advice_in(register, [3, 4])?.target == :nearest(:hemlock)
+  expect advice_in(mapped, [3, 4])?.target == :nearest(:hemlock)
 }
 
 test "there's no advice without a candidate, or without a tree in reach" {
@@ -75,10 +75,9 @@ test "there's no advice without a candidate, or without a tree in reach" {
 
 // Two beeches in line with a tagged oak.
 fn is_decisive_for(apart: Int, tape: Int) -> Bool {
-  register = [stem_at(1, 100, 0), stem_at(2, 100 + apart, 0), stem_at(3, 0, 0, species: :red_oak)]
-  candidates = candidates_in(register, [3], [])
-  advise(register, Set.of([Tag(3)]), beech, candidates, Tolerances { tape }, [])?.is_decisive
-    == true
+  mapped = [stem_at(1, 100, 0), stem_at(2, 100 + apart, 0), stem_at(3, 0, 0, species: :red_oak)]
+  candidates = candidates_in(mapped, [3], [])
+  advise(mapped, Set.of([Tag(3)]), beech, candidates, Tolerances { tape }, [])?.is_decisive == true
 }
 
 test "advice is decisive once two forecasts are farther apart than twice the tape's error" {
@@ -90,23 +89,23 @@ test "advice is decisive once two forecasts are farther apart than twice the tap
 test "advice isn't decisive if there are candidates that weren't weighed" {
   // Forty beeches are each 15 cm farther from the oak. The last has a twin, which is listed after
   // it.
-  var register = List.filled_by(40, i => stem_at(i + 1, 100 + 15 * i, 0))
-  register.extend([stem_at(41, 0, 100 + 15 * 39), stem_at(50, 0, 0, species: :red_oak)])
+  var mapped = List.filled_by(40, i => stem_at(i + 1, 100 + 15 * i, 0))
+  mapped.extend([stem_at(41, 0, 100 + 15 * 39), stem_at(50, 0, 0, species: :red_oak)])
   (found, tight) = (Set.of([Tag(50)]), Tolerances { tape: 5 })
-  candidates = candidates_in(register, [50], [])
-  expect advise(register, found, beech, candidates[..40], tight, [])?.is_decisive == true
-  advice = advise(register, found, beech, candidates, tight, []) else panic("there's advice")
+  candidates = candidates_in(mapped, [50], [])
+  expect advise(mapped, found, beech, candidates[..40], tight, [])?.is_decisive == true
+  advice = advise(mapped, found, beech, candidates, tight, []) else panic("there's advice")
   expect advice.target == :tagged(50) and not advice.is_decisive
 }
 
 type Nearby = Int where 0 <= it <= 250
 
 test "after decisive advice, no reading leaves two candidates" (a: Nearby, b: Nearby, c: Nearby) {
-  register = [stem_at(1, a, b), stem_at(2, b, c), stem_at(3, c, a), stem_at(4, 300, 0)]
-  advice = advice_in(register, [4]) else panic("there's advice")
+  mapped = [stem_at(1, a, b), stem_at(2, b, c), stem_at(3, c, a), stem_at(4, 300, 0)]
+  advice = advice_in(mapped, [4]) else panic("there's advice")
   if not advice.is_decisive { return }
   for reading in 1..=450 {
-    expect candidates_in(register, [4], [tagged(4, reading)]).size <= 1
+    expect candidates_in(mapped, [4], [tagged(4, reading)]).size <= 1
   }
 }
 
@@ -123,8 +122,8 @@ test "a new tree can't have caught up with a thicker stem" {
 }
 
 test "a tag's forecast stands, though an untagged neighbor could be that tree" {
-  register = [stem_at(1, 0, 0), stem_at(2, 100, 0, :hemlock), stem_at(3, 0, 110, :hemlock)]
-  advice = advice_in(register, [3], [untagged(100)]) else panic("there's advice")
+  mapped = [stem_at(1, 0, 0), stem_at(2, 100, 0, :hemlock), stem_at(3, 0, 110, :hemlock)]
+  advice = advice_in(mapped, [3], [untagged(100)]) else panic("there's advice")
   expect advice.target == :tagged(3) and advice.forecasts[0].sighting()?.distance == 110
 }
 
@@ -138,13 +137,8 @@ fn arrangements(center: Stem, others: [Stem], neighbors: [Neighbor]) -> List<Lis
 }
 
 // The tree that the worker would come to under each arrangement, without repeats.
-fn could_find(
-  center: Stem,
-  register: [Stem],
-  neighbors: [Neighbor],
-  wanted: Species?,
-) -> List<Tag?> {
-  others = register.filter(stem => stem != center)
+fn could_find(center: Stem, mapped: [Stem], neighbors: [Neighbor], wanted: Species?) -> List<Tag?> {
+  others = mapped.filter(stem => stem != center)
   fitting = others.filter(stem => wanted is none or stem.species == wanted)
   nearest = arrangements(center, others, neighbors).map(
     taped => fitting
@@ -163,18 +157,18 @@ test "the nearest tree is forecast just when every arrangement agrees on it" (
   grove: Grove,
   tapes: Tapes,
 ) {
-  var register: List<Stem> = [stem_at(1, 100, 100)]
+  var mapped: List<Stem> = [stem_at(1, 100, 100)]
   for i, (x, y, is_beech) in grove {
-    register.push(stem_at(i + 2, x * 50, y * 50, if is_beech { :beech } else { :hemlock }))
+    mapped.push(stem_at(i + 2, x * 50, y * 50, if is_beech { :beech } else { :hemlock }))
   }
 
   neighbors =
     tapes.map(((steps, is_sure)) => untagged(steps * 50, if is_sure { :hemlock } else { none }))
   var skipped = List<Target>()
-  while advice_in(register, [], neighbors, skipped) is some(advice) {
+  while advice_in(mapped, [], neighbors, skipped) is some(advice) {
     :nearest(wanted) = advice.target else panic("no tag has been seen")
     for forecast in advice.forecasts {
-      ways = could_find(register[forecast.candidate - 1], register, neighbors, wanted)
+      ways = could_find(mapped[forecast.candidate - 1], mapped, neighbors, wanted)
       expect forecast.sighting()?.stem.tag == if ways is [only] { only } else { none }
       expect (forecast.prospect == :depends) == (ways.size > 1)
     }

@@ -22,23 +22,23 @@ pub fn Census.has_found(self, tag: Tag) -> Bool {
   // Other claims call this, so it says for itself what's still missing.
   claim (not result)
     == (not forest.found_by_crew.has(tag)
-      and every entry in @entries { entry.tag != tag and not entry.tagged_neighbors.has(tag) })
+      and every entry in @entries { entry.tag != tag and not entry.tags_read.has(tag) })
 
   forest.found_by_crew.has(tag)
-    or @entries.any(entry => entry.tag == tag or entry.tagged_neighbors.has(tag))
+    or @entries.any(entry => entry.tag == tag or entry.tags_read.has(tag))
 }
 
 pub fn Census.found(self) -> Set<Tag> {
   claim every tag: Tag { result.has(tag) == @has_found(tag) }
 
   recorded = @entries.map(entry => entry.tag)
-  neighbors = @entries.flat_map(entry => entry.tagged_neighbors)
+  neighbors = @entries.flat_map(entry => entry.tags_read)
   prove every tag: Tag {
     recorded.has(tag) == any entry in @entries { entry.tag == tag }
   }
 
   prove every tag: Tag {
-    neighbors.has(tag) == any entry in @entries { entry.tagged_neighbors.has(tag) }
+    neighbors.has(tag) == any entry in @entries { entry.tags_read.has(tag) }
   }
 
   Set.of(forest.found_by_crew + recorded + neighbors)
@@ -95,25 +95,24 @@ pub fn Census.left_missing_by(self, entry: Entry) -> Tag? {
 // The trees whose records read this tag.
 pub fn Census.readers_of(self, tag: Tag) -> List<Tag> {
   claim every reader: Tag {
-    result.has(reader)
-      == any entry in @entries { entry.tag == reader and entry.tagged_neighbors.has(tag) }
+    result.has(reader) == any entry in @entries { entry.tag == reader and entry.tags_read.has(tag) }
   }
 
-  @entries.filter(entry => entry.tagged_neighbors.has(tag)).map(entry => entry.tag)
+  @entries.filter(entry => entry.tags_read.has(tag)).map(entry => entry.tag)
 }
 
 // Returns false if that tree was already found. Another tab may have just taken back a new tree
 // whose tag the entry read, and then that tag is left out.
 pub fn Census.record(edit self, entry: Entry) -> Bool {
   claim result == not old @has_found(entry.tag)
-  spec known = entry.tagged_neighbors.filter(tag => (old self).knows(tag))
+  spec known = entry.tags_read.filter(tag => (old self).knows(tag))
   claim if result {
-    @entries == old @entries + [Entry { ..entry, tagged_neighbors: known }]
+    @entries == old @entries + [Entry { ..entry, tags_read: known }]
   } else {
     identical(self, old self)
   }
 
-  // The tree and its tagged neighbors are now found, and no other tree's standing has changed.
+  // The tree and those whose tags it read are now found, and no other's standing has changed.
   claim if result {
     every tag: Tag {
       @has_found(tag) == (old @has_found(tag) or tag == entry.tag or known.has(tag))
@@ -121,8 +120,8 @@ pub fn Census.record(edit self, entry: Entry) -> Bool {
   }
 
   if @has_found(entry.tag) { return false }
-  tagged_neighbors = entry.tagged_neighbors.filter(tag => @knows(tag))
-  @entries.push(Entry { ..entry, tagged_neighbors })
+  tags_read = entry.tags_read.filter(tag => @knows(tag))
+  @entries.push(Entry { ..entry, tags_read })
   true
 }
 
@@ -148,13 +147,12 @@ pub fn Census.place(edit self, entry: Entry, fresh: FreshTapes, tolerances: Tole
         place,
         tapes: fresh.tapes.join("; "),
         first_tapes: after.first_tapes,
-        tagged_neighbors: after.tagged_neighbors,
+        tags_read: after.tags_read,
       }
         and after.was_made_as(entry)
         and every tag: Tag {
-          after.tagged_neighbors.has(tag)
-            == (before.tagged_neighbors.has(tag)
-              or (fresh.tags_read.has(tag) and (old self).knows(tag)))
+          after.tags_read.has(tag)
+            == (before.tags_read.has(tag) or (fresh.tags_read.has(tag) and (old self).knows(tag)))
         }
     }
   }
@@ -185,9 +183,8 @@ pub fn Census.take_back(edit self, entry: Entry) {
   // off.
   claim every other in old @entries {
     other.tag == entry.tag or any kept in @entries {
-      kept == Entry { ..other, tagged_neighbors: kept.tagged_neighbors }
-        and kept.tagged_neighbors
-          == other.tagged_neighbors.filter(tag => not (comes_off and tag == entry.tag))
+      kept == Entry { ..other, tags_read: kept.tags_read }
+        and kept.tags_read == other.tags_read.filter(tag => not (comes_off and tag == entry.tag))
     }
   }
 

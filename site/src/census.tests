@@ -29,13 +29,13 @@ test "new trees are numbered from 5001" {
 test "a record is still known once it has lost a tag, and isn't taken for a later one of its tree" {
   var census = Census()
   first = Entry { tag: 2_075, finding: :retagged, diameter: 298 }
-  second = Entry { tag: 2_080, finding: :retagged, tagged_neighbors: [2_075, 2_072] }
+  second = Entry { tag: 2_080, finding: :retagged, tags_read: [2_075, 2_072] }
   expect census.record(first) and census.record(second)
   census.take_back(Entry { ..first, diameter: 299 })
-  census.take_back(Entry { ..second, tagged_neighbors: [2_075] })
+  census.take_back(Entry { ..second, tags_read: [2_075] })
   expect census.entries == [first, second]
   census.take_back(first)
-  expect census.entries == [Entry { ..second, tagged_neighbors: [2_072] }]
+  expect census.entries == [Entry { ..second, tags_read: [2_072] }]
   census.take_back(second)
   expect census.entries.is_empty()
 }
@@ -65,7 +65,7 @@ test "fresh tapes replace a record's place and tapes, and add to its tags read" 
       place: Point { x: 10_050, y: 7_150 },
       tapes: from_sapling,
       first_tapes: "1.00 m to 2098",
-      tagged_neighbors: [2_098, 2_077, 2_341, 2_093, 2_084],
+      tags_read: [2_098, 2_077, 2_341, 2_093, 2_084],
     },
   ]
 }

@@ -18,19 +18,20 @@ import ./sheet_form { SheetForm, TolerancesForm }
 import ./woods { Standing }
 
 // The work on one trunk. Only a practice trunk has a `round`.
-data Job { entries: Sheet = Sheet {}, last_entry: Entry? = none, round: Size? = none }
+data Job { sheet: Sheet = Sheet {}, last_entry: Entry? = none, round: Size? = none }
 
-// One job is the practice trunk, and the other is the worker's own.
+// One job is the practice trunk, and the other is the worker's own. `job` is the one in hand.
 data Visit {
   job: Job = Job {},
-  set_aside: Job = Job {},
+  idle_job: Job = Job {},
   tolerances: Tolerances = Tolerances {},
   // Practice has a census of its own. The logbook has the real one.
   practice: Census = Census(),
 }
 
-Job is Json
-Visit is Json
+// Tabs have saved these fields under their first names.
+Job is Json { sheet as "entries" }
+Visit is Json { idle_job as "set_aside" }
 
 // A phone may reload the page while it's in a pocket. Each tab has a visit of its own.
 live saved = storage.slot("visit", Visit {}, area: :tab)
@@ -44,7 +45,7 @@ task save_visit {
   @saved.set(@visit)
 }
 
-pub live entries = @visit.job.entries
+pub live sheet = @visit.job.sheet
 pub live tolerances = @visit.tolerances
 
 pub live is_practicing = @round is not none
@@ -61,7 +62,7 @@ pub live recorded: Entry? = match @visit.job.last_entry {
 }
 
 // Nothing is searched for once the trunk has been recorded.
-pub live reading = if @recorded is not none { none } else { @visit.job.entries.reading(@so_far) }
+pub live reading = if @recorded is not none { none } else { @visit.job.sheet.reading(@so_far) }
 
 pub live candidates: List<Candidate> = match @reading {
   some(reading) => inquiry.candidates_for(@so_far, reading.trunk, @tolerances)
@@ -85,21 +86,21 @@ live new_trees = @round.map(number => woods.new_trees_beside(number, @visit.prac
 pub live surroundings: List<Standing> = @subject?.surroundings(@found, @new_trees) else []
 
 pub live suggested_tree: Standing? = match @suggested {
-  some(suggested) => woods.find(suggested.target, @surroundings, @entries, @so_far)
+  some(suggested) => woods.find(suggested.target, @surroundings, @sheet, @so_far)
   none => none
 }
 
 fn practice_job(from: Int, practice: Census) -> Job {
   next = woods.playable_round(from, practice)
-  Job { entries: woods.subject_of(next).first_sheet(), round: next }
+  Job { sheet: woods.subject_of(next).first_sheet(), round: next }
 }
 
 // In practice the page runs the tape. Otherwise it gets a line ready for the worker's reading.
 pub fn follow(target: Target) {
   if @subject is none {
-    position = @visit.job.entries.line_for(target) else return
+    position = @visit.job.sheet.line_for(target) else return
     Window.focus("distance-{position}")
-  } else if woods.find(target, @surroundings, @entries, @so_far) is some(tree) {
+  } else if woods.find(target, @surroundings, @sheet, @so_far) is some(tree) {
     tape(tree)
   } else {
     toasts.show("There's no such tree in sight, so here's another suggestion.")
@@ -109,8 +110,8 @@ pub fn follow(target: Target) {
 
 pub fn tape(tree: Standing) {
   measured = @subject?.tape_to(tree) else return
-  if @recorded is not none or @entries.line_of(tree.today.tag, @so_far) is not none { return }
-  if not @visit.job.entries.write_down(measured) { toasts.show("The sheet is full.") }
+  if @recorded is not none or @sheet.line_of(tree.today.tag, @so_far) is not none { return }
+  if not @visit.job.sheet.write_down(measured) { toasts.show("The sheet is full.") }
 }
 
 pub fn skip(target: Target) { @skipped.push(target) }
@@ -171,7 +172,7 @@ pub fn start_next_trunk() {
 
 fn set_practicing(wanted: Bool) {
   if wanted == @is_practicing { return }
-  @visit = Visit { ..@visit, job: @visit.set_aside, set_aside: @visit.job }
+  @visit = Visit { ..@visit, job: @visit.idle_job, idle_job: @visit.job }
   @skipped = []
 }
 
@@ -189,7 +190,7 @@ pub view Modes() {
       <button aria-pressed={@round is not none} on.click={set_practicing(true)}>"Practice"</button>
       <button aria-pressed={@round is none} on.click={set_practicing(false)}>"My own trunk"</button>
     </div>
-    if @round is none and @recorded is none and @entries != Sheet {} and not logbook.is_unreadable {
+    if @round is none and @recorded is none and @sheet != Sheet {} and not logbook.is_unreadable {
       <button class="ghost small end" on.click={clear_sheet()}>"Clear"</button>
     }
   </div>
@@ -198,7 +199,7 @@ pub view Modes() {
 // This view is here because only a var's own file can tie fields to it.
 pub view FieldSheet() {
   <fieldset class="sheet panel" aria-label="Field sheet" disabled={@recorded is not none}>
-    <SheetForm entries={edit @visit.job.entries} so_far={@so_far}/>
+    <SheetForm sheet={edit @visit.job.sheet} so_far={@so_far}/>
     <TolerancesForm tolerances={edit @visit.tolerances}/>
   </fieldset>
 }

@@ -30,27 +30,27 @@ pub type Offer {
 // it a stem that hasn't been found would fit.
 pub spec fn is_worth_checking(
   doubt: Doubt,
-  register: [Stem],
+  mapped: [Stem],
   found: Set<Tag>,
   trunk: Trunk,
   tolerances: Tolerances,
 ) -> Bool {
   match doubt {
-    :found_tree => any stem in register {
+    :found_tree => any stem in mapped {
       found.has(stem.tag) and tolerances.fits_trunk(stem, trunk) and any matched: List<Stem> {
-        search.is_arrangement(stem, matched, register, trunk, tolerances)
+        search.is_arrangement(stem, matched, mapped, trunk, tolerances)
       }
     }
     :neighbor(position) => position < trunk.neighbors.size
-      and search.something_fits(register, found, without(trunk, doubt), tolerances)
+      and search.something_fits(mapped, found, without(trunk, doubt), tolerances)
     :untaped_tag(tag) => trunk.untaped_tags.has(tag)
-      and search.something_fits(register, found, without(trunk, doubt), tolerances)
+      and search.something_fits(mapped, found, without(trunk, doubt), tolerances)
     :diameter => any diameter: Diameter {
-      search.something_fits(register, found, Trunk { ..trunk, diameter }, tolerances)
+      search.something_fits(mapped, found, Trunk { ..trunk, diameter }, tolerances)
     }
-    :species => search.something_fits(register, found, Trunk { ..trunk, species: none }, tolerances)
-    :quadrat => search.something_fits(register, found, Trunk { ..trunk, quadrat: none }, tolerances)
-    :tolerances => search.something_fits(register, found, trunk, widened(tolerances))
+    :species => search.something_fits(mapped, found, Trunk { ..trunk, species: none }, tolerances)
+    :quadrat => search.something_fits(mapped, found, Trunk { ..trunk, quadrat: none }, tolerances)
+    :tolerances => search.something_fits(mapped, found, trunk, widened(tolerances))
   }
 }
 
@@ -58,35 +58,35 @@ pub spec fn is_worth_checking(
 pub spec fn would_fit(
   stem: Stem,
   doubt: Doubt,
-  register: [Stem],
+  mapped: [Stem],
   found: Set<Tag>,
   trunk: Trunk,
   tolerances: Tolerances,
 ) -> Bool {
-  register.has(stem) and found.has(stem.tag) == (doubt == :found_tree) and match doubt {
-    :found_tree => search.fits(stem, register, trunk, tolerances)
+  mapped.has(stem) and found.has(stem.tag) == (doubt == :found_tree) and match doubt {
+    :found_tree => search.fits(stem, mapped, trunk, tolerances)
     :neighbor(position) => position < trunk.neighbors.size
-      and search.fits(stem, register, without(trunk, doubt), tolerances)
-    :untaped_tag(_) => search.fits(stem, register, without(trunk, doubt), tolerances)
+      and search.fits(stem, mapped, without(trunk, doubt), tolerances)
+    :untaped_tag(_) => search.fits(stem, mapped, without(trunk, doubt), tolerances)
     :diameter => any diameter: Diameter {
-      search.fits(stem, register, Trunk { ..trunk, diameter }, tolerances)
+      search.fits(stem, mapped, Trunk { ..trunk, diameter }, tolerances)
     }
-    :species => search.fits(stem, register, Trunk { ..trunk, species: none }, tolerances)
-    :quadrat => search.fits(stem, register, Trunk { ..trunk, quadrat: none }, tolerances)
-    :tolerances => search.fits(stem, register, trunk, widened(tolerances))
+    :species => search.fits(stem, mapped, Trunk { ..trunk, species: none }, tolerances)
+    :quadrat => search.fits(stem, mapped, Trunk { ..trunk, quadrat: none }, tolerances)
+    :tolerances => search.fits(stem, mapped, trunk, widened(tolerances))
   }
 }
 
 // Returns all that's worth checking, starting with a found tree.
 pub fn doubts_about(
-  register: [Stem],
+  mapped: [Stem],
   found: Set<Tag>,
   trunk: Trunk,
   tolerances: Tolerances,
 ) -> List<Lead> {
   claim every doubt: Doubt {
     result.any(lead => lead.doubt == doubt)
-      == is_worth_checking(doubt, register, found, trunk, tolerances)
+      == is_worth_checking(doubt, mapped, found, trunk, tolerances)
   }
 
   claim if result.any(lead => lead.doubt == :found_tree) { result[0].doubt == :found_tree }
@@ -94,28 +94,28 @@ pub fn doubts_about(
   // Each has just the stems that would fit as it says, once each.
   claim every lead in result {
     every stem: Stem {
-      lead.stems.has(stem) == would_fit(stem, lead.doubt, register, found, trunk, tolerances)
+      lead.stems.has(stem) == would_fit(stem, lead.doubt, mapped, found, trunk, tolerances)
     }
   }
 
   claim every lead in result {
-    if plot.has_distinct_tags(register) { plot.has_distinct_tags(lead.stems) }
+    if plot.has_distinct_tags(mapped) { plot.has_distinct_tags(lead.stems) }
   }
 
   // No missing stem that would fit at the usual tolerances goes unmentioned.
-  claim every stem in register {
-    if not found.has(stem.tag) and search.fits(stem, register, trunk, Tolerances {}) {
+  claim every stem in mapped {
+    if not found.has(stem.tag) and search.fits(stem, mapped, trunk, Tolerances {}) {
       any lead in result { lead.stems.has(stem) }
     }
   }
 
-  prove every stem in register {
-    if not found.has(stem.tag) and search.fits(stem, register, trunk, Tolerances {}) {
-      would_fit(stem, :tolerances, register, found, trunk, tolerances)
-        and is_worth_checking(:tolerances, register, found, trunk, tolerances)
+  prove every stem in mapped {
+    if not found.has(stem.tag) and search.fits(stem, mapped, trunk, Tolerances {}) {
+      would_fit(stem, :tolerances, mapped, found, trunk, tolerances)
+        and is_worth_checking(:tolerances, mapped, found, trunk, tolerances)
     }
   } by {
-    wider_ones_lose_no_stem(stem, register, trunk, tolerances)
+    wider_ones_lose_no_stem(stem, mapped, trunk, tolerances)
   }
 
   var doubts: List<Doubt> = [:found_tree]
@@ -126,19 +126,19 @@ pub fn doubts_about(
   prove doubts[0] == :found_tree, doubts.has(:found_tree)
   prove every position in 0..trunk.neighbors.size { doubts[1 + position] == :neighbor(position) }
 
-  // So every entry on the sheet is tried.
+  // So everything on the sheet is tried.
   prove every doubt: Doubt {
-    if is_worth_checking(doubt, register, found, trunk, tolerances) { doubts.has(doubt) }
+    if is_worth_checking(doubt, mapped, found, trunk, tolerances) { doubts.has(doubt) }
   }
 
   doubts
-    .map(doubt => Lead { doubt, stems: stems_for(doubt, register, found, trunk, tolerances) })
+    .map(doubt => Lead { doubt, stems: stems_for(doubt, mapped, found, trunk, tolerances) })
     .filter(lead => not lead.stems.is_empty())
 }
 
 fn stems_for(
   doubt: Doubt,
-  register: [Stem],
+  mapped: [Stem],
   found: Set<Tag>,
   trunk: Trunk,
   tolerances: Tolerances,
@@ -146,22 +146,22 @@ fn stems_for(
   require if doubt is :neighbor(position) { position < trunk.neighbors.size }
   require if doubt is :untaped_tag(tag) { trunk.untaped_tags.has(tag) }
   claim every stem: Stem {
-    result.has(stem) == would_fit(stem, doubt, register, found, trunk, tolerances)
+    result.has(stem) == would_fit(stem, doubt, mapped, found, trunk, tolerances)
   }
 
-  claim if plot.has_distinct_tags(register) { plot.has_distinct_tags(result) }
-  claim result.is_empty() == not is_worth_checking(doubt, register, found, trunk, tolerances)
+  claim if plot.has_distinct_tags(mapped) { plot.has_distinct_tags(result) }
+  claim result.is_empty() == not is_worth_checking(doubt, mapped, found, trunk, tolerances)
 
   if doubt == :found_tree {
-    return search.found_stems_that_fit(register, found, trunk, tolerances)
+    return search.found_stems_that_fit(mapped, found, trunk, tolerances)
   }
 
   if doubt == :diameter {
-    return search.stems_of_any_diameter(register, found, trunk, tolerances)
+    return search.stems_of_any_diameter(mapped, found, trunk, tolerances)
   }
 
   allowed = if doubt == :tolerances { widened(tolerances) } else { tolerances }
-  candidates = search.search(register, found, without(copy trunk, doubt), allowed)
+  candidates = search.search(mapped, found, without(copy trunk, doubt), allowed)
   candidates.map(candidate => candidate.stem)
 }
 
@@ -175,7 +175,7 @@ pub fn Lead.offer(self, trunk: Trunk) -> Offer? {
   claim if result is some(made) { made.tag == @stems[0].tag }
 
   [only] = @stems else return none
-  if trunk.tagged_neighbors().has(only.tag) { return none }
+  if trunk.tags_read().has(only.tag) { return none }
   set_aside: Text = match @doubt {
     :found_tree | :untaped_tag(_) => return none
     :neighbor(position) => words.tape(trunk.neighbors[position])
@@ -190,7 +190,7 @@ pub fn Lead.offer(self, trunk: Trunk) -> Offer? {
 }
 
 fn without(take trunk: Trunk, doubt: Doubt) -> Trunk {
-  // Just that entry goes.
+  // Just that part of the sheet goes.
   claim if doubt is :neighbor(position) {
     result.neighbors == (old trunk).neighbors.without(position)
       and result == Trunk { ..old trunk, neighbors: result.neighbors }
@@ -215,13 +215,13 @@ fn without(take trunk: Trunk, doubt: Doubt) -> Trunk {
 // Whatever fits the worker's own tolerances or the usual ones fits the wider ones.
 pub proof fn wider_ones_lose_no_stem(
   stem: Stem,
-  register: [Stem],
+  mapped: [Stem],
   trunk: Trunk,
   tolerances: Tolerances,
 ) {
   claim every least in [tolerances, Tolerances {}] {
-    if search.fits(stem, register, trunk, least) {
-      search.fits(stem, register, trunk, widened(tolerances))
+    if search.fits(stem, mapped, trunk, least) {
+      search.fits(stem, mapped, trunk, widened(tolerances))
     }
   }
 }

@@ -2,12 +2,12 @@ import ./plot { Quadrat }
 import ./samples { stem_at, tagged, untagged }
 
 fn doubts_in_grove(trunk: Trunk, found: List<Tag> = []) -> List<Doubt> {
-  register = [
+  mapped = [
     stem_at(1, 1_000, 1_000),
     stem_at(2, 1_300, 1_000, diameter: 500),
     stem_at(3, 1_000, 1_400, diameter: 500),
   ]
-  doubts_about(register, Set.of(found), trunk, Tolerances {}).map(lead => lead.doubt)
+  doubts_about(mapped, Set.of(found), trunk, Tolerances {}).map(lead => lead.doubt)
 }
 
 test "each kind of slip is traced to its entry" {
@@ -22,14 +22,14 @@ test "each kind of slip is traced to its entry" {
 }
 
 test "a tolerance that was turned right down is widened to the usual one" {
-  register = [stem_at(1, 1_000, 1_000), stem_at(2, 1_300, 1_000, diameter: 500)]
+  mapped = [stem_at(1, 1_000, 1_000), stem_at(2, 1_300, 1_000, diameter: 500)]
   trunk = Trunk { diameter: 230, neighbors: [tagged(2, 330)] }
   usual = Tolerances {}
   for tight in [
     Tolerances { ..usual, tape: 5 },
     Tolerances { ..usual, diameter: 0, growth_percent: 0 },
   ] {
-    expect doubts_about(register, Set(), trunk, tight).any(lead => lead.doubt == :tolerances)
+    expect doubts_about(mapped, Set(), trunk, tight).any(lead => lead.doubt == :tolerances)
   }
 }
 
@@ -73,20 +73,20 @@ type Steps = Int where 1 <= it <= 4
 type Kind = Int where 0 <= it <= 2
 
 // Finds the stems as the worker used to, by changing the sheet and searching again.
-fn by_trial(doubt: Doubt, register: [Stem], found: Set<Tag>, trunk: Trunk) -> List<Tag> {
+fn by_trial(doubt: Doubt, mapped: [Stem], found: Set<Tag>, trunk: Trunk) -> List<Tag> {
   var sheets: List<Trunk> = [copy trunk], allowed = Tolerances {}, passed_over = copy found
   match doubt {
-    :found_tree => passed_over = Set.of(register.map(it => it.tag).filter(it => not found.has(it)))
+    :found_tree => passed_over = Set.of(mapped.map(it => it.tag).filter(it => not found.has(it)))
     :neighbor(position) => _ = sheets[0].neighbors.remove(position)
     :untaped_tag(_) => sheets[0].untaped_tags = []
-    :diameter => sheets = register.map(stem => Trunk { ..trunk, diameter: stem.diameter })
+    :diameter => sheets = mapped.map(stem => Trunk { ..trunk, diameter: stem.diameter })
     :species => sheets[0].species = none
     :quadrat => sheets[0].quadrat = none
     :tolerances => allowed = Tolerances { tape: 60, diameter: 10, growth_percent: 200 }
   }
 
-  fitting = sheets.flat_map(sheet => search.search(register, passed_over, sheet, allowed))
-  register.map(stem => stem.tag).filter(tag => fitting.any(it => it.stem.tag == tag))
+  fitting = sheets.flat_map(sheet => search.search(mapped, passed_over, sheet, allowed))
+  mapped.map(stem => stem.tag).filter(tag => fitting.any(it => it.stem.tag == tag))
 }
 
 test "each line has the stems that changing the sheet would turn up" (
@@ -94,10 +94,10 @@ test "each line has the stems that changing the sheet would turn up" (
   tapes: List<(Steps, Steps?)>,
   column: Kind,
 ) {
-  var register = List<Stem>(), found = Set<Tag>()
+  var mapped = List<Stem>(), found = Set<Tag>()
   for i, (x, y, size, kind, is_found) in stems[..min(stems.size, 8)] {
     species = if kind == 0 { Species.hemlock } else { Species.beech }
-    register.push(stem_at(i + 1, 1_700 + x * 50, y * 50, species, diameter: 160 + 40 * size))
+    mapped.push(stem_at(i + 1, 1_700 + x * 50, y * 50, species, diameter: 160 + 40 * size))
     if is_found { found.add(i + 1) }
   }
 
@@ -111,8 +111,8 @@ test "each line has the stems that changing the sheet would turn up" (
   in_order = [Doubt.found_tree]
     + List.filled_by(neighbors.size, position => Doubt.neighbor(position))
     + [:untaped_tag(5), :diameter, :species, :quadrat, :tolerances]
-  expected = in_order.map(doubt => (doubt, by_trial(doubt, register, found, trunk)))
-  leads = doubts_about(register, found, trunk, Tolerances {})
+  expected = in_order.map(doubt => (doubt, by_trial(doubt, mapped, found, trunk)))
+  leads = doubts_about(mapped, found, trunk, Tolerances {})
   expect leads.map(lead => (lead.doubt, lead.stems.map(stem => stem.tag).sorted()))
     == expected.filter(((_, tags)) => not tags.is_empty())
 }

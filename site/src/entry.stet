@@ -23,8 +23,9 @@ pub data Entry {
   species: Species? = none,
   quadrat: Text = "",
   tapes: Text = "",
-  // These neighbors were seen wearing their tags, so they've been found too.
-  tagged_neighbors: List<Tag> = [],
+  // These trees were seen wearing their tags, so they've been found too, even if their lines were
+  // left out.
+  tags_read: List<Tag> = [],
   // The round that set this trunk, if it was recorded in practice.
   practice_round: Size? = none,
   // Where a new tree stands, once its tapes have placed it.
@@ -44,7 +45,9 @@ pub data Entry {
       and diameter is not none)
 
 pub Finding is Json
-pub Entry is Json
+
+// Records have been saved with this field under its first name.
+pub Entry is Json { tags_read as "tagged_neighbors" }
 
 pub fn Entry.for_trunk(
   reading: Reading,
@@ -57,9 +60,7 @@ pub fn Entry.for_trunk(
   claim result.set_aside == "" and result.set_aside_tag is none
 
   // It lists every tag that was read beside the trunk, and no other.
-  claim every other: Tag {
-    result.tagged_neighbors.has(other) == reading.trunk.has_read(other)
-  }
+  claim every other: Tag { result.tags_read.has(other) == reading.trunk.has_read(other) }
 
   // Only a new tree gets a place, and it's the one that the page gave for its sheet.
   claim result.place
@@ -77,7 +78,7 @@ pub fn Entry.for_trunk(
     species: trunk.species,
     quadrat: trunk.quadrat?.name() else "",
     tapes: joined(reading.tapes),
-    tagged_neighbors: trunk.tagged_neighbors(),
+    tags_read: trunk.tags_read(),
     place: if finding == :new_tree {
       placing.locate(trunk.neighbors, tolerances).place()
     } else {
@@ -97,7 +98,7 @@ pub fn Entry.for_offer(reading: Reading, offer: Offer, tolerances: Tolerances) -
   ordinary = Entry.for_trunk(reading, offer.tag, :retagged, tolerances)
   Entry {
     ..ordinary,
-    tagged_neighbors: ordinary.tagged_neighbors.filter(tag => tag != offer.set_aside_tag),
+    tags_read: ordinary.tags_read.filter(tag => tag != offer.set_aside_tag),
     set_aside: offer.set_aside,
     set_aside_tag: offer.set_aside_tag,
   }
@@ -116,7 +117,7 @@ pub proof fn reads_no_tag_set_aside(
   claim every tag: Tag {
     is_set_aside = lead.doubt is :neighbor(position)
       and reading.trunk.neighbors[position].identity == :tagged(tag)
-    made.tagged_neighbors.has(tag) == (reading.trunk.has_read(tag) and not is_set_aside)
+    made.tags_read.has(tag) == (reading.trunk.has_read(tag) and not is_set_aside)
   }
 }
 
@@ -141,32 +142,26 @@ pub fn Entry.stem(self) -> Stem? {
 
 // A record can change in just two ways. It loses a tag that has come off another tree.
 pub fn Entry.without_tag(self, removed: Tag) -> Entry {
-  Entry { ..self, tagged_neighbors: @tagged_neighbors.filter(tag => tag != removed) }
+  Entry { ..self, tags_read: @tags_read.filter(tag => tag != removed) }
 }
 
 // Or it's placed by fresh tapes.
 pub fn Entry.placed_at(self, at: Point, tapes: [Text], tags: [Tag]) -> Entry {
   require @can_be_placed() and at.y <= plot.height
 
-  added = tags.filter(tag => not @tagged_neighbors.has(tag))
+  added = tags.filter(tag => not @tags_read.has(tag))
   Entry {
     ..self,
     place: at,
     tapes: joined(tapes),
     first_tapes: @first_tapes else @tapes,
-    tagged_neighbors: @tagged_neighbors + added,
+    tags_read: @tags_read + added,
   }
 }
 
 // The record with its first tapes, and without the rest of what those changes touch.
 fn Entry.lasting_part(self) -> Entry {
-  Entry {
-    ..self,
-    place: none,
-    tapes: @first_tapes else @tapes,
-    first_tapes: none,
-    tagged_neighbors: [],
-  }
+  Entry { ..self, place: none, tapes: @first_tapes else @tapes, first_tapes: none, tags_read: [] }
 }
 
 // Whether this is the record that `earlier` is a copy of. A recorded sheet, "Place it" and the
@@ -187,6 +182,6 @@ pub fn Entry.was_made_as(self, earlier: Entry) -> Bool {
   // Only placing moves a record or adds to its tags read, and one that's been placed stays so.
   must_have_been_placed = earlier.first_tapes is not none
     or @place != earlier.place
-    or @tagged_neighbors.any(tag => not earlier.tagged_neighbors.has(tag))
+    or @tags_read.any(tag => not earlier.tags_read.has(tag))
   @first_tapes is not none or not must_have_been_placed
 }

@@ -16,14 +16,14 @@ const made = Entry {
   finding: :new_tree,
   diameter: 55,
   tapes: "2.52 m to 2341",
-  tagged_neighbors: [2_341, 2_077],
+  tags_read: [2_341, 2_077],
 }
 
 const placed = Entry {
   ..made,
   tapes: "3.72 m to 2098",
   first_tapes: made.tapes,
-  tagged_neighbors: [2_341, 2_077, 2_098],
+  tags_read: [2_341, 2_077, 2_098],
   place: Point { x: 100, y: 100 },
 }
 
@@ -53,9 +53,9 @@ test "a record of the same tag is another if it differs in anything that never c
 
 test "so is one that differs as only placing could explain, if it hasn't been placed" {
   expect not Entry { ..made, place: placed.place }.was_made_as(made)
-  expect not Entry { ..made, tagged_neighbors: placed.tagged_neighbors }.was_made_as(made)
+  expect not Entry { ..made, tags_read: placed.tags_read }.was_made_as(made)
 
   // The tree was placed, taken back, and recorded again from the same sheet.
   first = Entry { ..made, place: placed.place }
-  expect not first.was_made_as(Entry { ..placed, tagged_neighbors: first.tagged_neighbors })
+  expect not first.was_made_as(Entry { ..placed, tags_read: first.tags_read })
 }

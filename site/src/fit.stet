@@ -53,7 +53,7 @@ pub spec fn Trunk.has_read(self, tag: Tag) -> Bool {
   @untaped_tags.has(tag) or any neighbor in @neighbors { neighbor.identity == :tagged(tag) }
 }
 
-pub fn Trunk.tagged_neighbors(self) -> List<Tag> {
+pub fn Trunk.tags_read(self) -> List<Tag> {
   claim every tag: Tag { result.has(tag) == @has_read(tag) }
 
   @neighbors.filter_map(neighbor => neighbor.tag()) + @untaped_tags

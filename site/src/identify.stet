@@ -58,7 +58,7 @@ view Practice() {
     key="{subject.at.x} {subject.at.y}"
     subject={subject}
     trees={desk.surroundings}
-    entries={desk.entries}
+    sheet={desk.sheet}
     so_far={desk.so_far}
     next={desk.suggested_tree}
     new_tag={desk.recorded?.tag}
@@ -103,7 +103,7 @@ view Findings() {
 }
 
 view NextStep() {
-  if desk.suggested is some(suggested) and desk.entries.has_room_for(suggested.target) {
+  if desk.suggested is some(suggested) and desk.sheet.has_room_for(suggested.target) {
     <AdviceCard
       suggested={suggested}
       so_far={desk.so_far}
@@ -111,7 +111,7 @@ view NextStep() {
       on.follow={desk.follow(suggested.target)}
       on.skip={desk.skip(suggested.target)}
     />
-  } else if desk.entries.is_full() {
+  } else if desk.sheet.is_full() {
     <p class="panel">"The sheet is full. Remove a neighbor to make room for another."</p>
   } else {
     <div class="panel">

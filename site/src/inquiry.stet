@@ -13,7 +13,7 @@ pub fn candidates_for(so_far: Census, trunk: Trunk, tolerances: Tolerances) -> L
   // A tree that was found is never offered.
   claim every offered in result {
     not forest.found_by_crew.has(offered.stem.tag) and every entry in so_far.entries {
-      entry.tag != offered.stem.tag and not entry.tagged_neighbors.has(offered.stem.tag)
+      entry.tag != offered.stem.tag and not entry.tags_read.has(offered.stem.tag)
     }
   }
 
@@ -114,8 +114,8 @@ pub proof fn keeps_its_promise(
 }
 
 pub fn doubts_about(so_far: Census, trunk: Trunk, tolerances: Tolerances) -> List<Lead> {
-  // An entry is worth checking just when a stem that's still missing would fit without it, and a
-  // found tree just when one fits the sheet as it stands.
+  // A part of the sheet is worth checking just when a stem that's still missing would fit without
+  // it, and a found tree just when one fits the sheet as it stands.
   claim every doubt: Doubt {
     result.any(lead => lead.doubt == doubt)
       == doubts.is_worth_checking(doubt, so_far.mapped(), so_far.found(), trunk, tolerances)

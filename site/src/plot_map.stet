@@ -112,7 +112,7 @@ pub view PlotMap(
   </section>
 }
 
-// With no candidates, the tagged neighbors still say where the worker is.
+// With no candidates, the tags that were read still say where the worker is.
 fn close_frame(
   candidates: [Candidate],
   reading: Reading?,
@@ -122,7 +122,7 @@ fn close_frame(
 ) -> Frame {
   trunk = reading?.trunk else return frame.whole_plot
   stems = if candidates.is_empty() {
-    trunk.tagged_neighbors().filter_map(tag => so_far.stem_with(tag))
+    trunk.tags_read().filter_map(tag => so_far.stem_with(tag))
   } else {
     candidates.map(candidate => candidate.stem)
   }
@@ -147,7 +147,7 @@ fn wanted_tags(
 ) -> List<Tag> {
   var tags = candidates.map(candidate => candidate.stem.tag)
   if chosen is some(one) { tags.insert(0, one.stem.tag) }
-  if reading is some(measured) { tags += measured.trunk.tagged_neighbors() }
+  if reading is some(measured) { tags += measured.trunk.tags_read() }
   if suggested is some(next) {
     tags += next.forecasts.filter_map(it => it.sighting()?.stem.tag)
   }

@@ -205,7 +205,7 @@ fn as_csv(entries: [Entry]) -> Text {
       likely,
       entry.quadrat,
       entry.tapes,
-      entry.tagged_neighbors.map(tag => "{tag}").join("; "),
+      entry.tags_read.map(tag => "{tag}").join("; "),
       entry.place.map(at => words.in_meters(at.x)) else "",
       entry.place.map(at => words.in_meters(at.y)) else "",
       entry.set_aside,

@@ -105,8 +105,8 @@ test "the download names every tree that the records count as found" (
 ) {
   var so_far = Census()
   for (tag, others) in trunks {
-    tagged_neighbors = others.map(other => Tag(other))
-    _ = so_far.record(Entry { tag, finding: :retagged, tagged_neighbors })
+    tags_read = others.map(other => Tag(other))
+    _ = so_far.record(Entry { tag, finding: :retagged, tags_read })
   }
 
   text = as_csv(so_far.entries)
@@ -232,9 +232,9 @@ test "every record that read a tag is named, and no other" {
       finding: if is_retagged { :retagged } else { :tag_read },
       diameter: if is_retagged { 298 } else { none },
     },
-    Entry { tag: 2_080, finding: :retagged, tagged_neighbors: [2_341, 2_075] },
-    Entry { tag: 2_072, finding: :retagged, tagged_neighbors: [2_080] },
-    Entry { tag: 5_001, finding: :new_tree, tagged_neighbors: [2_075] },
+    Entry { tag: 2_080, finding: :retagged, tags_read: [2_341, 2_075] },
+    Entry { tag: 2_072, finding: :retagged, tags_read: [2_080] },
+    Entry { tag: 5_001, finding: :new_tree, tags_read: [2_075] },
   ] {
     expect so_far.record(entry)
   }

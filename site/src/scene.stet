@@ -13,7 +13,7 @@ const breast_height = 52.0
 pub view Scene(
   subject: Subject,
   trees: [Standing],
-  entries: Sheet,
+  sheet: Sheet,
   so_far: Census,
   next: Standing?,
   new_tag: Tag?,
@@ -57,7 +57,7 @@ pub view Scene(
       }
       <scenery.Canopy/>
       for tree in @far_to_near key tree.today.tag {
-        if entries.line_of(tree.today.tag, so_far) is some(line) {
+        if sheet.line_of(tree.today.tag, so_far) is some(line) {
           <Tape spot={@eye.spot(tree.today.at)} line={line}/>
         }
       }

@@ -37,12 +37,12 @@ test "a tree that was found isn't offered, but can still be a neighbor" {
 }
 
 test "middling growth comes before none, and the likely species before its look-alike" {
-  register = [
+  mapped = [
     stem_at(1, 0, 0, species: :red_maple, diameter: 215),
     stem_at(2, 0, 0, species: :sugar_maple, diameter: 203),
     stem_at(3, 0, 0, species: :red_maple, diameter: 200),
   ]
-  candidates = search(register, Set(), Trunk { diameter: 215, species: :red_maple }, Tolerances {})
+  candidates = search(mapped, Set(), Trunk { diameter: 215, species: :red_maple }, Tolerances {})
   expect candidates.map(candidate => candidate.stem.tag) == [3, 2, 1]
 }
 
@@ -63,18 +63,18 @@ test "the search agrees with trying every arrangement" (
   places: List<(Steps, Steps, Bool)>,
   steps: List<Steps>,
 ) {
-  var register = List<Stem>(), found = Set<Tag>()
+  var mapped = List<Stem>(), found = Set<Tag>()
   for i, (x, y, is_found) in places[..min(places.size, 8)] {
-    register.push(stem_at(i + 1, x * 50, y * 50))
+    mapped.push(stem_at(i + 1, x * 50, y * 50))
     if is_found { found.add(i + 1) }
   }
 
   tapes = steps[..min(steps.size, 5)].map(count => count * 50)
   trunk = Trunk { diameter: 200, neighbors: tapes.map(tape => untagged(tape)) }
-  expected = register.filter(
+  expected = mapped.filter(
     stem => not found.has(stem.tag)
-      and can_be_taped(stem, register.filter(other => other != stem), tapes)
+      and can_be_taped(stem, mapped.filter(other => other != stem), tapes)
   )
-  stems = search(register, found, trunk, Tolerances {}).map(candidate => candidate.stem)
+  stems = search(mapped, found, trunk, Tolerances {}).map(candidate => candidate.stem)
   expect stems.sorted_by(stem => stem.tag) == expected
 }

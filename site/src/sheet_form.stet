@@ -6,12 +6,11 @@ import ./plot
 import ./sheet { Line, Problem, Sheet, read_diameter }
 import ./species { Species }
 
-pub view SheetForm(edit entries: Sheet, so_far: Census) {
-  live is_diameter_bad =
-    not @entries.diameter.is_blank() and read_diameter(@entries.diameter) is none
+pub view SheetForm(edit sheet: Sheet, so_far: Census) {
+  live is_diameter_bad = not @sheet.diameter.is_blank() and read_diameter(@sheet.diameter) is none
 
   fn add_neighbor() {
-    position = @entries.add_line(Line {}) else return
+    position = @sheet.add_line(Line {}) else return
     Window.focus("distance-{position}")
   }
 
@@ -24,12 +23,12 @@ pub view SheetForm(edit entries: Sheet, so_far: Census) {
         inputmode="decimal"
         autocomplete="off"
         aria-invalid={@is_diameter_bad}
-        value={edit @entries.diameter}
+        value={edit @sheet.diameter}
       />
     </label>
     <label>
       "Quadrat"
-      <select value={edit @entries.quadrat}>
+      <select value={edit @sheet.quadrat}>
         <option value="">"not sure"</option>
         for quadrat in plot.quadrats key quadrat.name() {
           <option value={quadrat.name()}>{quadrat.name()}</option>
@@ -39,7 +38,7 @@ pub view SheetForm(edit entries: Sheet, so_far: Census) {
     if @is_diameter_bad {
       <p class="problem danger">{Problem.bad_diameter.message}</p>
     }
-    <label class="whole">"Likely species" <SpeciesSelect choice={edit @entries.species}/></label>
+    <label class="whole">"Likely species" <SpeciesSelect choice={edit @sheet.species}/></label>
   </div>
 
   <h2>"Its neighbors"</h2>
@@ -47,15 +46,15 @@ pub view SheetForm(edit entries: Sheet, so_far: Census) {
     "Tape from the middle of the trunk to the middle of a nearby tree, tagged or not."
   </p>
   <div class="neighbors" tabindex="-1">
-    for position, line in @entries.lines {
+    for position, line in @sheet.lines {
       <NeighborFields
-        line={edit @entries.lines[position]}
+        line={edit @sheet.lines[position]}
         position={position}
-        problem={@entries.problem_at(position, so_far)}
-        on.remove={@entries.lines.retain(other => other.letter != line.letter)}
+        problem={@sheet.problem_at(position, so_far)}
+        on.remove={@sheet.lines.retain(other => other.letter != line.letter)}
       />
     }
-    <button disabled={@entries.is_full()} on.click={add_neighbor()}>
+    <button disabled={@sheet.is_full()} on.click={add_neighbor()}>
       <Icon name={icons.plus}/>"Add a neighbor"
     </button>
   </div>

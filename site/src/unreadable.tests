@@ -20,7 +20,7 @@ fn record_beech(tab: BrowserTab) -> Text {
 
 test "a census that's cut short anywhere is never taken for a smaller one" {
   var so_far = Census()
-  expect so_far.record(Entry { tag: 2_075, finding: :retagged, tagged_neighbors: [2_080] })
+  expect so_far.record(Entry { tag: 2_075, finding: :retagged, tags_read: [2_080] })
   expect so_far.record(Entry { tag: 5_001, finding: :new_tree })
   text = json.encode(so_far)
   expect json.try_decode<Census>(text) == so_far

@@ -120,7 +120,7 @@ pub fn Subject.tape_to(self, tree: Standing) -> Line {
 }
 
 // The tree that a worker would walk to on this advice, if there is one.
-pub fn find(target: Target, surroundings: [Standing], entries: Sheet, so_far: Census) -> Standing? {
-  untaped = surroundings.filter(tree => entries.line_of(tree.today.tag, so_far) is none)
+pub fn find(target: Target, surroundings: [Standing], sheet: Sheet, so_far: Census) -> Standing? {
+  untaped = surroundings.filter(tree => sheet.line_of(tree.today.tag, so_far) is none)
   untaped.first_where(tree => target.describes(tree.today))
 }

@@ -7,21 +7,21 @@ import ./inquiry
 // the tags that are left.
 fn play(round: Int, so_far: Census) -> List<Tag> {
   (subject, found, usual) = (subject_of(round), so_far.found(), Tolerances {})
-  var entries = subject.first_sheet(), skipped = List<Target>()
+  var sheet = subject.first_sheet(), skipped = List<Target>()
   loop {
-    reading = entries.reading(so_far) else panic("a practice sheet has a diameter")
+    reading = sheet.reading(so_far) else panic("a practice sheet has a diameter")
     candidates = inquiry.candidates_for(so_far, reading.trunk, usual)
     left = candidates.map(candidate => candidate.stem.tag)
-    if entries.is_full() or (left.size == 1 and entries.lines.size >= 2) { return left }
+    if sheet.is_full() or (left.size == 1 and sheet.lines.size >= 2) { return left }
     suggested =
       inquiry.advice_for(so_far, reading.trunk, candidates, usual, skipped) else return left
     match find(
       suggested.target,
       subject.surroundings(found, new_trees_beside(round, so_far)),
-      entries,
+      sheet,
       so_far,
     ) {
-      some(tree) => _ = entries.write_down(subject.tape_to(tree))
+      some(tree) => _ = sheet.write_down(subject.tape_to(tree))
       none => skipped.push(suggested.target)
     }
   }
