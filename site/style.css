@@ -120,7 +120,7 @@ h2 { font-size: 1.15rem }
 .depends { grid-column: 2 / -1; white-space: normal }
 .forecasts b { text-align: end }
 .tape { display: block; height: 0.9rem; border-inline-end: 2px solid var(--flag); background: repeating-linear-gradient(90deg, #0008 0 1px, transparent 1px 6px) top / 100% 35% no-repeat, var(--tape) }
-.next-mark { fill: none; stroke: var(--next); stroke-width: 2.5 }
+.next-mark { fill: none; stroke: var(--next) }
 .legend .is-next::before { border: 2px solid var(--next) }
 
 /* When nothing fits */
@@ -131,7 +131,7 @@ h2 { font-size: 1.15rem }
 .doubts .which { display: inline-block }
 .doubts button { margin-top: 0.3rem }
 .whereabouts { font-weight: 600 }
-.place-mark { fill: none; stroke: var(--new); stroke-width: 2.5 }
+.place-mark { fill: none; stroke: var(--new) }
 .legend .is-place::before { border: 2px solid var(--new); background: linear-gradient(var(--new) 0 0) center / 2px 100% no-repeat, linear-gradient(var(--new) 0 0) center / 100% 2px no-repeat }
 
 /* A trunk that has been recorded */

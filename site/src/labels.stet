@@ -32,11 +32,6 @@ pub fn type_size(window_width: Int) -> Int {
   (least_pixels * 800).ceil_div(map_width)
 }
 
-// A candidate's mark has a halo this wide, which is wider on a phone so that it stands out.
-pub fn halo(window_width: Int) -> Int {
-  if window_width > 768 { 4 } else { 8 }
-}
-
 // Four digits are drawn to just this width, whatever the font.
 pub fn text_width(size: Int) -> Int { size * 23 / 10 }
 

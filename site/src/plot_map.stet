@@ -5,6 +5,7 @@ import ./census { Census }
 import ./forest
 import ./frame { Frame, canvas_height, canvas_width }
 import ./labels
+import ./marks
 import ./plot { Point, Stem, Tag }
 import ./search { Candidate }
 import ./sheet { Reading }
@@ -33,7 +34,7 @@ pub view PlotMap(
   }
 
   live type_size = labels.type_size(@window_width)
-  live halo = labels.halo(@window_width)
+  live halo = marks.halo(@window_width)
   live strip = strip_height(@type_size)
   live chosen = candidates.first_where(candidate => candidate.stem.tag == @spotlight)
   live next: Stem? = if suggested?.target is some(:tagged(tag)) {
@@ -86,13 +87,11 @@ pub view PlotMap(
             if candidates.size == 1 or candidate == @chosen {
               <Tapes shown={@shown} candidate={candidate} letters={measured.letters}/>
             }
-            <Marker shown={@shown} stem={candidate.stem} halo={@halo}/>
+            <marks.CandidateMark shown={@shown} stem={candidate.stem} halo_width={@halo}/>
           }
         }
-        if @next is some(next) {
-          <circle class="next-mark" cx={@shown.x(next.at.x)} cy={@shown.y(next.at.y)} r="9"/>
-        }
-        if place is some(at) { <PlaceMark x={@shown.x(at.x)} y={@shown.y(at.y)}/> }
+        if @next is some(next) { <marks.Ring shown={@shown} at={next.at}/> }
+        if place is some(at) { <marks.Place shown={@shown} at={at}/> }
         if @shown.is_close() {
           <TagLabels
             shown={@shown}
@@ -178,7 +177,7 @@ view Ground(shown: Frame) {
   for quadrat in plot.quadrats key quadrat.name() {
     (left, bottom) = (shown.x(quadrat.corner().x), shown.y(quadrat.corner().y))
     <rect class="quadrat" x={left} y={bottom - side} width={side} height={side}/>
-    <text class="quadrat-name" x={left + 4.0} y={bottom - 4.0}>{quadrat.name()}</text>
+    <marks.QuadratName shown={shown} quadrat={quadrat}/>
   }
   <circle
     class="burn"
@@ -194,9 +193,12 @@ view Stems(shown: Frame, so_far: Census, found: Set<Tag>) {
   live stems = forest.register.filter(stem => shown.shows(stem.at))
   live new_stems = so_far.new_stems().filter(stem => shown.shows(stem.at))
 
-  <path class="found-stems" d={dots(@stems.filter(stem => found.has(stem.tag)), shown)}/>
-  <path class="missing-stems" d={dots(@stems.filter(stem => not found.has(stem.tag)), shown)}/>
-  <path class="new-stems" d={diamonds(@new_stems, shown)}/>
+  <path class="found-stems" d={marks.path_of(@stems.filter(stem => found.has(stem.tag)), shown)}/>
+  <path
+    class="missing-stems"
+    d={marks.path_of(@stems.filter(stem => not found.has(stem.tag)), shown)}
+  />
+  <path class="new-stems" d={marks.path_of(@new_stems, shown)}/>
 }
 
 // A tagged neighbor's place is known, so the trunk has to be on a ring around it.
@@ -212,7 +214,9 @@ view TapeRings(shown: Frame, so_far: Census, reading: Reading, tape_error: Int) 
       r={shown.length(neighbor.distance)}
       stroke-width={shown.length(2 * tape_error)}
     />
-    if shown.is_close() { <LetterMark x={x} y={y} letter={reading.letters[i]}/> }
+    if shown.is_close() {
+      <marks.Letter x={x} y={y} letter={reading.letters[i]}/>
+    }
   }
 }
 
@@ -222,28 +226,8 @@ view Tapes(shown: Frame, candidate: Candidate, letters: [Text]) {
   for i, other in candidate.neighbors key i {
     (x, y) = (shown.x(other.at.x), shown.y(other.at.y))
     <line class="tape-line" x1={shown.x(from.x)} y1={shown.y(from.y)} x2={x} y2={y}/>
-    if shown.is_close() { <LetterMark x={x} y={y} letter={letters[i]}/> }
+    if shown.is_close() { <marks.Letter x={x} y={y} letter={letters[i]}/> }
   }
-}
-
-view Marker(shown: Frame, stem: Stem, halo: Int) {
-  (x, y) = (shown.x(stem.at.x), shown.y(stem.at.y))
-
-  <circle class="marker" cx={x} cy={y} r={marker_radius(stem, shown)} style.stroke-width={2 * halo}>
-    <title>"Candidate {stem.tag}"</title>
-  </circle>
-}
-
-view PlaceMark(x: F64, y: F64) {
-  <g class="place-mark" transform="translate({x} {y})">
-    <title>"Where it stands"</title>
-    <circle r="9"/>
-    <path d="M-14 0h28M0 -14v28"/>
-  </g>
-}
-
-pub view LetterMark(x: F64, y: F64, letter: Str) {
-  <g class="letter-mark"><circle cx={x} cy={y} r="8"/><text x={x} y={y + 3.6}>{letter}</text></g>
 }
 
 // North and the scale have a strip above the canvas, where they can't hide a label or a stem.
@@ -261,30 +245,3 @@ view Scale(shown: Frame, size: Int) {
 }
 
 fn strip_height(size: Int) -> Int { size * 3 / 2 }
-
-// Stems are drawn thicker than they are, or most wouldn't show.
-pub fn radius(stem: Stem, shown: Frame) -> F64 {
-  (0.62 * (F64(stem.diameter) * shown.scale).sqrt()).round_to(1)
-}
-
-pub fn marker_radius(stem: Stem, shown: Frame) -> F64 { max(radius(stem, shown), 4.5) }
-
-fn dots(stems: [Stem], shown: Frame) -> Text {
-  circles = stems.map(stem => {
-    r = radius(stem, shown)
-    "M{shown.x(stem.at.x)} {shown.y(stem.at.y)}m-{r} 0a{r} {r} 0 1 0 0 -0.01z"
-  })
-
-  circles.join("")
-}
-
-fn diamonds(stems: [Stem], shown: Frame) -> Text {
-  least = if shown.is_close() { 7.0 } else { 4.0 }
-  marks = stems.map(
-    stem => diamond(shown.x(stem.at.x), shown.y(stem.at.y), max(radius(stem, shown), least))
-  )
-  marks.join("")
-}
-
-// A new tree's mark.
-pub fn diamond(x: F64, y: F64, r: F64) -> Text { "M{x} {y}m-{r} 0l{r} -{r} {r} {r} -{r} {r}z" }

@@ -1,6 +1,6 @@
 // A candidate's surroundings as they are mapped, to hold up against the trees themselves.
+import ./marks
 import ./plot { Point, Stem }
-import ./plot_map { LetterMark, diamond }
 import ./search { Candidate }
 import ./sheet { Reading }
 
@@ -31,7 +31,7 @@ pub view Sketch(candidate: Candidate, mapped: [Stem], reading: Reading, tape_err
       (x, y) = offset(center.at, stem.at, scale)
       r = 0.28 * F64(stem.diameter).sqrt()
       if stem.is_new {
-        <path class="new-stems" d={diamond(x, y, max(r, 4.5))}/>
+        <path class="new-stems" d={marks.diamond(x, y, max(r, 4.5))}/>
       } else {
         <circle class="bystander" cx={x} cy={y} r={r}/>
       }
@@ -39,7 +39,7 @@ pub view Sketch(candidate: Candidate, mapped: [Stem], reading: Reading, tape_err
     for i, stem in candidate.neighbors key i {
       (x, y) = offset(center.at, stem.at, scale)
       <line class="tape-line" x2={x} y2={y}/>
-      <LetterMark x={x} y={y} letter={reading.letters[i]}/>
+      <marks.Letter x={x} y={y} letter={reading.letters[i]}/>
     }
     <circle class="marker" r={0.28 * F64(center.diameter).sqrt()}/>
   </svg>

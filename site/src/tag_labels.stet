@@ -1,11 +1,8 @@
 // The tags that are written beside the stems on the map.
 import ./frame { Frame }
 import ./labels { Area, Dot }
+import ./marks
 import ./plot { Point, Stem, Tag }
-import ./plot_map { marker_radius, radius }
-
-// The ring on the tree to measure next reaches this far, with its stroke.
-const ring_reach = 11
 
 // `wanted` has the tags to keep longest, starting with the last to drop. `next` has the ring.
 pub view TagLabels(
@@ -19,7 +16,7 @@ pub view TagLabels(
   halo: Int,
 ) {
   live marked = candidates.map(stem => candidate_dot(stem, shown, halo))
-  live ring = next.map(stem => around(stem.at, ring_reach, shown))
+  live ring = next.map(stem => around(stem.at, marks.ring_reach, shown))
   live dots = dots_for(stems, wanted, @marked, next, shown)
   live laid_out = labels.lay_out(@dots, @marked, @ring, other_marks(place, shown), size)
 
@@ -39,10 +36,9 @@ pub view TagLabels(
   </g>
 }
 
-// The half unit allows for rounding its place.
 fn candidate_dot(stem: Stem, shown: Frame, halo: Int) -> Dot {
-  reach = (marker_radius(stem, shown) + 0.5).ceil().to_int_clamped() + halo
-  Dot { tag: stem.tag, mark: around(stem.at, reach, shown), is_wanted: true }
+  mark = around(stem.at, marks.candidate_reach(stem, shown, halo), shown)
+  Dot { tag: stem.tag, mark, is_wanted: true }
 }
 
 // The wanted stems come first, and then the new trees.
@@ -58,28 +54,21 @@ fn dots_for(
   in_order.map(stem => {
     if candidates.first_where(dot => dot.tag == stem.tag) is some(dot) { return dot }
     is_wanted = wanted.has(stem.tag)
-    least = if stem == next {
-      ring_reach
-    } else if is_wanted {
-      10
-    } else if stem.is_new {
-      7
-    } else {
-      0
-    }
-
-    reach = max(radius(stem, shown), F64(least))
-    Dot { tag: stem.tag, mark: around(stem.at, reach.ceil().to_int_clamped(), shown), is_wanted }
+    var reach = marks.stem_reach(stem, shown)
+    if is_wanted { reach = max(reach, marks.letter_reach) }
+    if stem == next { reach = max(reach, marks.ring_reach) }
+    Dot { tag: stem.tag, mark: around(stem.at, reach, shown), is_wanted }
   })
 }
 
 // The place, and the quadrats' names.
 fn other_marks(place: Point?, shown: Frame) -> List<Area> {
-  var marks = plot.quadrats.map(quadrat => around(quadrat.corner(), 18, shown))
-  if place is some(at) { marks.push(around(at, 14, shown)) }
-  marks
+  var areas = plot.quadrats.map(quadrat => around(quadrat.corner(), marks.name_reach, shown))
+  if place is some(at) { areas.push(around(at, marks.place_reach, shown)) }
+  areas
 }
 
-fn around(at: Point, reach: Int, shown: Frame) -> Area {
-  Area.around(shown.x(at.x).round().to_int_clamped(), shown.y(at.y).round().to_int_clamped(), reach)
+fn around(at: Point, reach: F64, shown: Frame) -> Area {
+  (x, y) = (shown.x(at.x).round(), shown.y(at.y).round())
+  Area.around(x.to_int_clamped(), y.to_int_clamped(), reach.ceil().to_int_clamped())
 }
