@@ -19,9 +19,13 @@ fn Area.is_on_canvas(self) -> Bool {
   @left >= 0 and @top >= 0 and F64(@right) <= canvas_width and F64(@bottom) <= canvas_height
 }
 
-// A stem that could be labeled, and the area that its mark takes. The worker is looking for one
-// that `is_wanted`.
-pub data Dot { tag: Tag, mark: Area, is_wanted: Bool = false }
+// The worker is looking for the candidates, and for the other stems that are `wanted`.
+pub type Role = candidate | wanted | bystander
+
+// A stem, and the area that its mark takes. One that's out of sight gets no label.
+pub data Dot { tag: Tag, mark: Area, role: Role = :bystander, is_in_sight: Bool = true }
+
+fn Dot.is_wanted(self) -> Bool { @role != :bystander }
 
 pub data Label { key tag: Tag, area: Area }
 
@@ -62,13 +66,7 @@ spec fn is_by_own_stem(label: Label, candidates: [Dot]) -> Bool {
 // Labels as many of the dots as there's room for, in their order. A label never goes where it could
 // mislead. It also keeps off the wanted dots and off `other_marks`, unless it's wanted itself and
 // has nowhere else to go.
-pub fn lay_out(
-  dots: [Dot],
-  candidates: [Dot],
-  ring: Area?,
-  other_marks: [Area],
-  size: Int,
-) -> List<Label> {
+pub fn lay_out(dots: [Dot], ring: Area?, other_marks: [Area], size: Int) -> List<Label> {
   // No two labels overlap.
   claim every i in 0..result.size {
     every j in 0..i { are_apart(result[i].area, result[j].area) }
@@ -76,24 +74,28 @@ pub fn lay_out(
 
   // None covers a candidate's mark, or the ring on the tree to measure next.
   claim every label in result {
-    every candidate in candidates { are_apart(label.area, candidate.mark) }
+    every dot in dots { dot.role != :candidate or are_apart(label.area, dot.mark) }
       and if ring is some(next) { are_apart(label.area, next) }
   }
 
   // The middle of a candidate's label is nearer its own stem than any other candidate.
-  claim every label in result { is_by_own_stem(label, candidates) }
+  claim every label in result {
+    is_by_own_stem(label, dots.filter(dot => dot.role == :candidate))
+  }
 
   // None reaches above the canvas, where the scale is.
   claim every label in result { label.area.top >= 0 }
 
-  marks = dots.filter(dot => dot.is_wanted).map(dot => dot.mark) + other_marks
+  candidates = dots.filter(dot => dot.role == :candidate)
+  marks = dots.filter(dot => dot.role == :wanted).map(dot => dot.mark) + other_marks
   var labels = List<Label>()
   for dot in dots {
+    if not dot.is_in_sight { continue }
     free = areas_for(dot, size)
       .filter(area => area.is_on_canvas() and labels.all(label => not label.area.overlaps(area)))
       .filter(area => not could_mislead(Label { tag: dot.tag, area }, candidates, ring))
     clear = free.first_where(area => marks.all(mark => not mark.overlaps(area)))
-    if (if clear is none and dot.is_wanted { free.first() } else { clear }) is some(area) {
+    if (if clear is none and dot.is_wanted() { free.first() } else { clear }) is some(area) {
       labels.push(Label { tag: dot.tag, area })
     }
   }
@@ -135,7 +137,7 @@ fn Area.offset_from(self, other: Area) -> (Int, Int) {
 // A label goes below its dot. A wanted one may also go above it or to either side, and then a
 // little farther out, where it may clear a mark that touches its own.
 fn areas_for(dot: Dot, size: Int) -> List<Area> {
-  if not dot.is_wanted { return [areas_beside(dot.mark, 0, size)[0]] }
+  if not dot.is_wanted() { return [areas_beside(dot.mark, 0, size)[0]] }
   areas_beside(dot.mark, 0, size) + areas_beside(dot.mark, size / 3, size)
 }
 

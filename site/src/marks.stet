@@ -1,5 +1,5 @@
-// The marks that are drawn on the map. Each has a reach, which is how far from its middle a label
-// has to stay, and is worked out from the sizes that it's drawn with. All are in the canvas's units.
+// The marks that are drawn on the map, in the canvas's units. A mark's reach is how far from its
+// middle a label has to stay, and is worked out from the sizes that it's drawn with.
 import ./frame { Frame }
 import ./plot { Point, Quadrat, Stem }
 
@@ -11,7 +11,13 @@ pub const ring_reach = ring_radius + line_width / 2.0
 
 // It goes on the tree to measure next.
 pub view Ring(shown: Frame, at: Point) {
-  <circle class="next-mark" cx={shown.x(at.x)} cy={shown.y(at.y)} r={ring_radius} stroke-width={line_width}/>
+  <circle
+    class="next-mark"
+    cx={shown.x(at.x)}
+    cy={shown.y(at.y)}
+    r={ring_radius}
+    stroke-width={line_width}
+  />
 }
 
 // The place is a cross in a ring.
@@ -19,7 +25,11 @@ const cross_arm = 14.0
 pub const place_reach = max(cross_arm, ring_reach)
 
 pub view Place(shown: Frame, at: Point) {
-  <g class="place-mark" transform="translate({shown.x(at.x)} {shown.y(at.y)})" stroke-width={line_width}>
+  <g
+    class="place-mark"
+    transform="translate({shown.x(at.x)} {shown.y(at.y)})"
+    stroke-width={line_width}
+  >
     <title>"Where it stands"</title>
     <circle r={ring_radius}/>
     <path d="M-{cross_arm} 0H{cross_arm}M0 -{cross_arm}V{cross_arm}"/>
@@ -31,7 +41,9 @@ const letter_radius = 8.0
 pub const letter_reach = letter_radius + 2.0
 
 pub view Letter(x: F64, y: F64, letter: Str) {
-  <g class="letter-mark"><circle cx={x} cy={y} r={letter_radius}/><text x={x} y={y + 3.6}>{letter}</text></g>
+  <g class="letter-mark">
+    <circle cx={x} cy={y} r={letter_radius}/><text x={x} y={y + 3.6}>{letter}</text>
+  </g>
 }
 
 // A quadrat's name is just inside its corner, and its two characters are 14 wide at most.
@@ -59,7 +71,13 @@ pub fn candidate_reach(stem: Stem, shown: Frame, halo_width: Int) -> F64 {
 pub view CandidateMark(shown: Frame, stem: Stem, halo_width: Int) {
   (x, y) = (shown.x(stem.at.x), shown.y(stem.at.y))
 
-  <circle class="marker" cx={x} cy={y} r={candidate_radius(stem, shown)} style.stroke-width={2 * halo_width}>
+  <circle
+    class="marker"
+    cx={x}
+    cy={y}
+    r={candidate_radius(stem, shown)}
+    style.stroke-width={2 * halo_width}
+  >
     <title>"Candidate {stem.tag}"</title>
   </circle>
 }

@@ -1,6 +1,6 @@
 // The tags that are written beside the stems on the map.
 import ./frame { Frame }
-import ./labels { Area, Dot }
+import ./labels { Area, Dot, Role }
 import ./marks
 import ./plot { Point, Stem, Tag }
 
@@ -15,10 +15,10 @@ pub view TagLabels(
   size: Int,
   halo: Int,
 ) {
-  live marked = candidates.map(stem => candidate_dot(stem, shown, halo))
   live ring = next.map(stem => around(stem.at, marks.ring_reach, shown))
-  live dots = dots_for(stems, wanted, @marked, next, shown)
-  live laid_out = labels.lay_out(@dots, @marked, @ring, other_marks(place, shown), size)
+  live dots = with_roles(stems, wanted, candidates, shown)
+    .map(((stem, role)) => dot_for(stem, role, stem == next, halo, shown))
+  live laid_out = labels.lay_out(@dots, @ring, other_marks(place, shown), size)
 
   <g font-size={size}>
     for label in @laid_out {
@@ -36,29 +36,37 @@ pub view TagLabels(
   </g>
 }
 
-fn candidate_dot(stem: Stem, shown: Frame, halo: Int) -> Dot {
-  mark = around(stem.at, marks.candidate_reach(stem, shown, halo), shown)
-  Dot { tag: stem.tag, mark, is_wanted: true }
-}
-
-// The wanted stems come first, and then the new trees.
-fn dots_for(
+// The wanted stems come first, and then the new trees. Labels keep clear of a candidate even if
+// it's just out of sight, so those come last.
+fn with_roles(
   stems: [Stem],
   wanted: [Tag],
-  candidates: [Dot],
-  next: Stem?,
+  candidates: [Stem],
   shown: Frame,
-) -> List<Dot> {
+) -> List<(Stem, Role)> {
   in_sight = stems.filter(stem => shown.shows(stem.at))
   in_order = in_sight.sorted_by(stem => (wanted.find(stem.tag) else wanted.size, not stem.is_new))
-  in_order.map(stem => {
-    if candidates.first_where(dot => dot.tag == stem.tag) is some(dot) { return dot }
-    is_wanted = wanted.has(stem.tag)
-    var reach = marks.stem_reach(stem, shown)
-    if is_wanted { reach = max(reach, marks.letter_reach) }
-    if stem == next { reach = max(reach, marks.ring_reach) }
-    Dot { tag: stem.tag, mark: around(stem.at, reach, shown), is_wanted }
-  })
+  out_of_sight = candidates.filter(stem => not shown.shows(stem.at))
+  in_order.map(stem => (stem, role_of(stem.tag, wanted, candidates)))
+    + out_of_sight.map(stem => (stem, Role.candidate))
+}
+
+fn role_of(tag: Tag, wanted: [Tag], candidates: [Stem]) -> Role {
+  if candidates.any(stem => stem.tag == tag) { return :candidate }
+  if wanted.has(tag) { :wanted } else { :bystander }
+}
+
+// A wanted stem has room for a neighbor's letter, whether or not it has one yet.
+fn dot_for(stem: Stem, role: Role, has_ring: Bool, halo: Int, shown: Frame) -> Dot {
+  var reach = match role {
+    :candidate => marks.candidate_reach(stem, shown, halo)
+    :wanted => max(marks.stem_reach(stem, shown), marks.letter_reach)
+    :bystander => marks.stem_reach(stem, shown)
+  }
+
+  if has_ring { reach = max(reach, marks.ring_reach) }
+  mark = around(stem.at, reach, shown)
+  Dot { tag: stem.tag, mark, role, is_in_sight: shown.shows(stem.at) }
 }
 
 // The place, and the quadrats' names.
