@@ -26,35 +26,17 @@ pub type Offer {
   pub readonly set_aside_tag: Tag?,
 }
 
-// A stem that's been found fits the sheet as it stands. Or the entry is on the sheet, and without
-// it a stem that hasn't been found would fit.
-pub spec fn is_worth_checking(
-  doubt: Doubt,
-  mapped: [Stem],
-  found: Set<Tag>,
-  trunk: Trunk,
-  tolerances: Tolerances,
-) -> Bool {
+// A neighbor or a tag can only be in doubt if it's on the sheet.
+pub spec fn applies_to(doubt: Doubt, trunk: Trunk) -> Bool {
   match doubt {
-    :found_tree => any stem in mapped {
-      found.has(stem.tag) and tolerances.fits_trunk(stem, trunk) and any matched: List<Stem> {
-        search.is_arrangement(stem, matched, mapped, trunk, tolerances)
-      }
-    }
     :neighbor(position) => position < trunk.neighbors.size
-      and search.something_fits(mapped, found, without(trunk, doubt), tolerances)
     :untaped_tag(tag) => trunk.untaped_tags.has(tag)
-      and search.something_fits(mapped, found, without(trunk, doubt), tolerances)
-    :diameter => any diameter: Diameter {
-      search.something_fits(mapped, found, Trunk { ..trunk, diameter }, tolerances)
-    }
-    :species => search.something_fits(mapped, found, Trunk { ..trunk, species: none }, tolerances)
-    :quadrat => search.something_fits(mapped, found, Trunk { ..trunk, quadrat: none }, tolerances)
-    :tolerances => search.something_fits(mapped, found, trunk, widened(tolerances))
+    :found_tree | :diameter | :species | :quadrat | :tolerances => true
   }
 }
 
-// The stem would fit just as this doubt's line says.
+// The stem would fit just as this doubt's line says. It's been found and fits the sheet as it
+// stands, or it's missing and would fit but for what's in doubt.
 pub spec fn would_fit(
   stem: Stem,
   doubt: Doubt,
@@ -63,11 +45,17 @@ pub spec fn would_fit(
   trunk: Trunk,
   tolerances: Tolerances,
 ) -> Bool {
+  if not applies_to(doubt, trunk) { return false }
   mapped.has(stem) and found.has(stem.tag) == (doubt == :found_tree) and match doubt {
     :found_tree => search.fits(stem, mapped, trunk, tolerances)
-    :neighbor(position) => position < trunk.neighbors.size
-      and search.fits(stem, mapped, without(trunk, doubt), tolerances)
-    :untaped_tag(_) => search.fits(stem, mapped, without(trunk, doubt), tolerances)
+    :neighbor(position) => {
+      neighbors = trunk.neighbors.without(position)
+      search.fits(stem, mapped, Trunk { ..trunk, neighbors }, tolerances)
+    }
+    :untaped_tag(tag) => {
+      untaped_tags = trunk.untaped_tags.filter(other => other != tag)
+      search.fits(stem, mapped, Trunk { ..trunk, untaped_tags }, tolerances)
+    }
     :diameter => any diameter: Diameter {
       search.fits(stem, mapped, Trunk { ..trunk, diameter }, tolerances)
     }
@@ -75,6 +63,16 @@ pub spec fn would_fit(
     :quadrat => search.fits(stem, mapped, Trunk { ..trunk, quadrat: none }, tolerances)
     :tolerances => search.fits(stem, mapped, trunk, widened(tolerances))
   }
+}
+
+pub spec fn is_worth_checking(
+  doubt: Doubt,
+  mapped: [Stem],
+  found: Set<Tag>,
+  trunk: Trunk,
+  tolerances: Tolerances,
+) -> Bool {
+  any stem in mapped { would_fit(stem, doubt, mapped, found, trunk, tolerances) }
 }
 
 // Returns all that's worth checking, starting with a found tree.
@@ -127,9 +125,7 @@ pub fn doubts_about(
   prove every position in 0..trunk.neighbors.size { doubts[1 + position] == :neighbor(position) }
 
   // So everything on the sheet is tried.
-  prove every doubt: Doubt {
-    if is_worth_checking(doubt, mapped, found, trunk, tolerances) { doubts.has(doubt) }
-  }
+  prove every doubt: Doubt { applies_to(doubt, trunk) == doubts.has(doubt) }
 
   doubts
     .map(doubt => Lead { doubt, stems: stems_for(doubt, mapped, found, trunk, tolerances) })

@@ -38,9 +38,7 @@ pub spec fn something_fits(
   tolerances: Tolerances,
 ) -> Bool {
   any stem in mapped {
-    not found.has(stem.tag)
-      and tolerances.fits_trunk(stem, trunk)
-      and any matched: List<Stem> { is_arrangement(stem, matched, mapped, trunk, tolerances) }
+    not found.has(stem.tag) and fits(stem, mapped, trunk, tolerances)
   }
 }
 
