@@ -32,16 +32,12 @@ pub fn Census.found(self) -> Set<Tag> {
   claim every tag: Tag { result.has(tag) == @has_found(tag) }
 
   recorded = @entries.map(entry => entry.tag)
-  neighbors = @entries.flat_map(entry => entry.tags_read)
+  tags_read = @entries.flat_map(entry => entry.tags_read)
   prove every tag: Tag {
-    recorded.has(tag) == any entry in @entries { entry.tag == tag }
+    tags_read.has(tag) == any entry in @entries { entry.tags_read.has(tag) }
   }
 
-  prove every tag: Tag {
-    neighbors.has(tag) == any entry in @entries { entry.tags_read.has(tag) }
-  }
-
-  Set.of(forest.found_by_crew + recorded + neighbors)
+  Set.of(forest.found_by_crew + recorded + tags_read)
 }
 
 pub fn Census.new_stems(self) -> List<Stem> { @entries.filter_map(entry => entry.stem()) }
