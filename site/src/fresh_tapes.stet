@@ -20,6 +20,19 @@ pub fn FreshTapes.of(form: Sheet, tree: Tag, so_far: Census) -> FreshTapes {
   // It's placed only by tapes to other trees' tags.
   claim every neighbor in result.neighbors { neighbor.identity is :tagged(tag) and tag != tree }
 
+  // Every line that counts is a neighbor, as it was written, and no other is.
+  claim every position, line in form.lines {
+    if can_place(form, position, tree, so_far) {
+      any neighbor in result.neighbors { line.says(neighbor) }
+    }
+  }
+
+  claim every neighbor in result.neighbors {
+    any position, line in form.lines {
+      can_place(form, position, tree, so_far) and line.says(neighbor)
+    }
+  }
+
   // It reads every tag that's the register's or a new tree's, but never its own.
   claim every tag: Tag {
     result.tags_read.has(tag) == (form.has_read(tag) and so_far.knows(tag) and tag != tree)
@@ -39,7 +52,7 @@ pub fn FreshTapes.of(form: Sheet, tree: Tag, so_far: Census) -> FreshTapes {
   FreshTapes { neighbors, tags_read, tapes: form.tapes(rulings) }
 }
 
-// This alone decides whether a line of "Place it" counts.
+// Whether a line of "Place it" counts. The place, the record and the form all go by this.
 pub fn ruling_at(form: Sheet, position: Size, tree: Tag, so_far: Census) -> Ruling {
   require position < form.lines.size
   claim (result is :counts(_)) == can_place(form, position, tree, so_far)

@@ -297,7 +297,7 @@ pub fn Sheet.problem_at(self, position: Size, so_far: Census) -> Problem? {
   @ruling_at(position, so_far).problem()
 }
 
-// This alone decides whether a line counts. The search, the record and the form all go by it.
+// Whether a line counts. The search, the record and the form all go by this.
 pub fn Sheet.ruling_at(self, position: Size, so_far: Census) -> Ruling {
   require position < @lines.size
   claim (result is :counts(_)) == @is_sound(position, so_far)
